@@ -1,0 +1,3 @@
+# cluster
+
+Evolves a star cluster by direct mutual gravity. SPEC.md says what it will do.

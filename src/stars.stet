@@ -1,0 +1,47 @@
+// Stars, and the CSV files that hold them. The units are any in which G is 1.
+import csv
+import vectors { Vec3, vec3 }
+
+pub type Vector = Vec3<F64>
+pub type Positive = F64 where it > 0.0 and it.is_finite(), "has to be finite and above 0"
+
+pub data Star { mass: Positive, position: Vector, velocity: Vector }
+
+pub fn Star.is_finite(self) -> Bool { @position.is_finite() and @velocity.is_finite() }
+
+pub fn total_mass(stars: [Star]) -> F64 { stars.sum(star => star.mass) }
+
+// The number that names a star in files and messages. Ids count from 1, in the input's order.
+pub fn id(index: Size) -> Int { index + 1 }
+
+pub type NoStars {}
+
+NoStars is Shown {
+  fn text(self) -> LogLine { "there are no stars in it" }
+}
+
+type Finite = F64 where it.is_finite(), "has to be finite"
+
+data Row { mass: Positive, x: Finite, y: Finite, z: Finite, vx: Finite, vy: Finite, vz: Finite }
+Row is csv.Csv
+
+// Columns are found by name and others are ignored, so a snapshot can start another run.
+pub fn parse(text: Str) -> List<Star> {
+  rows = csv.decode<Row>(text, ',', csv.RecordOptions { trim_cells: true })
+  if rows.is_empty() { fail NoStars {} }
+
+  rows.map(row => Star {
+    mass: row.mass,
+    position: vec3(row.x, row.y, row.z),
+    velocity: vec3(row.vx, row.vy, row.vz),
+  })
+}
+
+pub const columns = "id,mass,x,y,z,vx,vy,vz"
+
+// Each number has as many digits as it needs to be read back exactly.
+pub fn Star.cells(self, index: Size) -> Text {
+  "{id(index)},{@mass},{vector_cells(@position)},{vector_cells(@velocity)}"
+}
+
+pub fn vector_cells(vector: Vector) -> Text { "{vector.x},{vector.y},{vector.z}" }
