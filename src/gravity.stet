@@ -1,0 +1,89 @@
+// The pull of all the stars on one of them, summed eight stars at a time.
+import vectors { vec3 }
+import ./stars { Star, Vector }
+
+// A row of this many F64s is one AVX-512 vector, or two of AVX2's.
+pub const lanes = 8
+pub type Row = [F64; lanes]
+
+// The softening length: two stars that are r apart attract as if they were sqrt(r² + s²) apart.
+pub type Softening = F64 where it >= 0.0 and it.is_finite(), "has to be finite and at least 0"
+
+// One vector for each lane.
+pub data Rows { x: Row = [0.0; lanes], y: Row = [0.0; lanes], z: Row = [0.0; lanes] }
+
+pub inline fn Rows.get(self, lane: Size) -> Vector { vec3(@x[lane], @y[lane], @z[lane]) }
+
+pub inline fn Rows.set(edit self, lane: Size, vector: Vector) {
+  @x[lane] = vector.x
+  @y[lane] = vector.y
+  @z[lane] = vector.z
+}
+
+inline fn Rows.total(self) -> Vector { vec3(row_total(@x), row_total(@y), row_total(@z)) }
+
+inline fn row_total(row: Row) -> F64 {
+  ((row[0] + row[4]) + (row[2] + row[6])) + ((row[1] + row[5]) + (row[3] + row[7]))
+}
+
+// Star i is in lane i % lanes of block i / lanes. A lane with no star in it has no mass.
+pub data Block { mass: Row = [0.0; lanes], position: Rows = Rows {}, velocity: Rows = Rows {} }
+
+pub fn pack(cluster: [Star]) -> List<Block> {
+  var blocks = List.filled(cluster.size.ceil_div(lanes), Block {})
+  for index, star in cluster {
+    edit block = blocks[index / lanes]
+    block.mass[index % lanes] = star.mass
+    block.position.set(index % lanes, star.position)
+    block.velocity.set(index % lanes, star.velocity)
+  }
+
+  blocks
+}
+
+// The jerk is the acceleration's rate of change. The potential is for each unit of mass.
+pub data Pull { acceleration: Vector, jerk: Vector, potential: F64 }
+
+const lane_numbers: Row = [0.0, 1.0, 2.0, 3.0, 4.0, 5.0, 6.0, 7.0]
+
+pub simd fn pull_on(blocks: [Block], index: Size, softening: Softening) -> Pull {
+  position = blocks[index / lanes].position.get(index % lanes)
+  velocity = blocks[index / lanes].velocity.get(index % lanes)
+  softening_squared = softening * softening
+  var acceleration = Rows {}, jerk = Rows {}, potential = [0.0; lanes]
+  var own_lane = F64(index)  // This counts down, so it's a lane's number only in the star's block.
+
+  for block in blocks {
+    for k in 0..lanes {
+      offset = block.position.get(k) - position
+      drift = block.velocity.get(k) - velocity
+      square = dot_plus(offset, offset, softening_squared)
+
+      // The square root and the division set the pace, so skipping a lane costs nothing.
+      is_other = (block.mass[k] > 0.0) & (lane_numbers[k] != own_lane)
+      reciprocal = 1.0 / square.sqrt()
+      inverse = if is_other { reciprocal } else { 0.0 }
+
+      depth = block.mass[k] * inverse
+      strength = depth * (inverse * inverse)
+      approach = -3.0 * dot_plus(offset, drift, 0.0) * (inverse * inverse)
+      potential[k] -= depth
+      acceleration.set(k, scale_plus(offset, strength, acceleration.get(k)))
+      jerk.set(k, scale_plus(scale_plus(offset, approach, drift), strength, jerk.get(k)))
+    }
+
+    own_lane -= F64(lanes)
+  }
+
+  Pull { acceleration: acceleration.total(), jerk: jerk.total(), potential: row_total(potential) }
+}
+
+// a · b + plus, in fused multiply-adds.
+inline fn dot_plus(a: Vector, b: Vector, plus: F64) -> F64 {
+  a.x.mul_add(b.x, a.y.mul_add(b.y, a.z.mul_add(b.z, plus)))
+}
+
+// a * factor + plus, in fused multiply-adds.
+pub inline fn scale_plus(a: Vector, factor: F64, plus: Vector) -> Vector {
+  vec3(a.x.mul_add(factor, plus.x), a.y.mul_add(factor, plus.y), a.z.mul_add(factor, plus.z))
+}
