@@ -1,0 +1,155 @@
+// Carries a cluster from one snapshot to the next, each star on its own step.
+import parallel
+import ./gravity { Block, Softening, lanes }
+import ./hermite { Motion, Motions }
+import ./schedule { Level, Schedule, Tick, Turn, ticks_per_snapshot }
+import ./stars { Positive, Star }
+
+pub data Physics { softening: Softening = 0.0 }
+
+// Why the stars can't be followed any further. Each case holds a star's index.
+pub type Breakdown = not_finite(Size) | step_too_short(Size)
+
+Breakdown is Shown {
+  fn text(self) -> LogLine {
+    match self {
+      :not_finite(star) =>
+        "star {stars.id(star)} is on top of another, or its numbers are too large to work with"
+      :step_too_short(star) =>
+        "star {stars.id(star)} needs a step of less than one tick, as in a collision"
+    }
+  }
+}
+
+// With fewer pairs than this to sum, handing them to other cores takes longer than it saves.
+const min_parallel_pairs = 4096
+
+pub type Evolution {
+  pub readonly stars: List<Star>,  // as they were at the last snapshot
+  pub readonly steps: Int = 0,     // how many steps the stars have taken between them
+  physics: Physics,
+  accuracy: F64,
+  tick_length: F64,
+  total_mass: F64,
+  schedule: Schedule,
+  motions: List<Motions>,
+  predicted: List<Block>,
+}
+
+// `interval` is the time between snapshots, and `accuracy` is the η of Aarseth's criterion.
+pub fn Evolution.new(
+  initial: [Star],
+  physics: Physics,
+  interval: Positive,
+  accuracy: Positive,
+) -> Evolution {
+  require initial.size > 0
+
+  tick_length = interval / F64(ticks_per_snapshot)
+  predicted = gravity.pack(initial)
+  starts = parallel.filled_by(initial.size, index => {
+    star = initial[index]
+    pull = gravity.pull_on(predicted, index, physics.softening)
+    motion = Motion {
+      position: star.position,
+      velocity: star.velocity,
+      acceleration: pull.acceleration,
+      jerk: pull.jerk,
+    }
+
+    first_step = 0.1 * accuracy.sqrt() * hermite.encounter_time(initial, index, physics.softening)
+    outcome(index, motion, first_step / tick_length)
+  })
+
+  var motions = List.filled(predicted.size, Motions {})
+  for index, start in starts { motions[index / lanes].set(index % lanes, start.motion, 0.0) }
+
+  Evolution {
+    stars: initial,
+    physics,
+    accuracy,
+    tick_length,
+    total_mass: stars.total_mass(initial),
+    schedule: Schedule(starts.map(start => start.wanted)),
+    motions,
+    predicted,
+  }
+}
+
+// Where a step left a star, and how long a step it would like next.
+data Outcome { motion: Motion, wanted: Level }
+
+fn outcome(index: Size, motion: Motion, wanted_ticks: F64) -> Outcome {
+  if not motion.is_finite() { fail Breakdown.not_finite(index) }
+  wanted = schedule.level_within(wanted_ticks) else fail Breakdown.step_too_short(index)
+  Outcome { motion, wanted }
+}
+
+// After a failure, `stars` still holds the last snapshot, and the evolution can't go on.
+pub fn Evolution.advance_to_snapshot(edit self) {
+  // No star vanishes, or changes its mass.
+  claim @stars.size == old @stars.size
+  claim every index, star in @stars { identical(star.mass, (old @stars)[index].mass) }
+
+  var wanted = List<Level>()
+  loop {
+    @step_due_stars(edit wanted)
+    if @schedule.now == 0 { break }
+  }
+
+  for index, edit star in @stars {
+    edit motions = @motions[index / lanes]
+    lane = index % lanes
+    if motions.tick[lane] != F64(ticks_per_snapshot) { panic("a star missed the snapshot") }
+    motions.tick[lane] = 0.0
+    star.position = motions.position.get(lane)
+    star.velocity = motions.velocity.get(lane)
+  }
+}
+
+// `wanted` is scratch space. The pulls come from `predicted` alone, so a star's outcome doesn't
+// depend on which of the others have been stepped yet, or on the number of cores.
+fn Evolution.step_due_stars(edit self, edit wanted: List<Level>) {
+  tick = @schedule.next_tick()
+  due = @schedule.queue[..@schedule.due_count()]
+  hermite.predict(@motions, F64(tick), @tick_length, edit @predicted)
+
+  wanted.clear()
+  if due.size * @stars.size < min_parallel_pairs {
+    for turn in due {
+      record(edit @motions, edit wanted, turn, @step(turn, tick), tick)
+    }
+  } else {
+    for at, stepped in parallel.map(due, turn => @step(turn, tick)) {
+      record(edit @motions, edit wanted, due[at], stepped, tick)
+    }
+  }
+
+  @steps += wanted.size
+  @schedule.advance(wanted)
+}
+
+fn record(
+  edit motions: [Motions],
+  edit wanted: List<Level>,
+  turn: Turn,
+  stepped: Outcome,
+  tick: Tick,
+) {
+  motions[turn.star / lanes].set(turn.star % lanes, stepped.motion, F64(tick))
+  wanted.push(stepped.wanted)
+}
+
+fn Evolution.step(self, turn: Turn, tick: Tick) -> Outcome {
+  motions = @motions[turn.star / lanes]
+  lane = turn.star % lanes
+  ticks = F64(1 << turn.level)
+  if motions.tick[lane] + ticks != F64(tick) { panic("a star was stepped out of turn") }
+
+  dt = ticks * @tick_length
+  start = motions.get(lane)
+  pull = gravity.pull_on(@predicted, turn.star, @physics.softening)
+  end = hermite.correct(start, pull.acceleration, pull.jerk, dt)
+  ratio = hermite.step_ratio(start, end, dt, @accuracy, hermite.noise_floor(pull, @total_mass))
+  outcome(turn.star, end, ticks * ratio)
+}

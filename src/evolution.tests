@@ -1,0 +1,130 @@
+import math { pi, tau }
+import vectors { vec3 }
+import ./helpers { FewStars, scattered, star }
+
+fn evolve(
+  initial: [Star],
+  time: F64,
+  physics: Physics = Physics {},
+  accuracy: F64 = 0.01,
+) -> Evolution {
+  var evolution = Evolution(initial, physics, time, accuracy)
+  evolution.advance_to_snapshot()
+  evolution
+}
+
+fn largest_gap(found: [Star], expected: [Star]) -> F64 {
+  var gap = 0.0
+  for index, one in found {
+    gap = max(gap, (one.position - expected[index].position).length())
+  }
+
+  gap
+}
+
+// Two stars at their farthest, on an orbit whose semi-major axis is 1 and whose period is 2π.
+fn kepler_pair(eccentricity: F64) -> List<Star> {
+  apart = 1.0 + eccentricity
+  speed = ((1.0 - eccentricity) / apart).sqrt()
+  [
+    star(0.75, [-0.25 * apart, 0.0, 0.0], [0.0, -0.25 * speed, 0.0]),
+    star(0.25, [0.75 * apart, 0.0, 0.0], [0.0, 0.75 * speed, 0.0]),
+  ]
+}
+
+test "a pair comes back after one period" {
+  pair = kepler_pair(each(0.0, 0.5, 0.99))
+  expect largest_gap(evolve(pair, tau).stars, pair) < 1e-4
+}
+
+test "halving the steps makes the error about 16 times smaller" {
+  pair = kepler_pair(0.5)
+  coarse = largest_gap(evolve(pair, tau, accuracy: 0.004).stars, pair)
+  fine = largest_gap(evolve(pair, tau, accuracy: 0.001).stars, pair)
+  expect 12.0 < coarse / fine < 24.0
+}
+
+// Chenciner and Montgomery's orbit. The third star starts with no acceleration.
+test "three stars go around the figure eight" {
+  eight = [
+    star(1.0, [0.97000436, -0.24308753, 0.0], [0.466203685, 0.43236573, 0.0]),
+    star(1.0, [-0.97000436, 0.24308753, 0.0], [0.466203685, 0.43236573, 0.0]),
+    star(1.0, [0.0, 0.0, 0.0], [-0.93240737, -0.86473146, 0.0]),
+  ]
+  expect largest_gap(evolve(eight, 6.32591398).stars, eight) < 1e-4
+}
+
+test "a close pair takes short steps, and distant stars don't" {
+  var cluster = kepler_pair(0.9)
+  alone = evolve(cluster, tau).steps
+  for k in 1..=10 { cluster.push(star(1e-6, [0.0, 0.0, 1000.0 * F64(k)])) }
+  expect alone > 300 and evolve(cluster, tau).steps < 2 * alone
+}
+
+test "a star whose pulls cancel doesn't stall the run" {
+  var ring: List<Star> = [star(1.0, [0.0, 0.0, 0.0])]
+  for k in 0..7 {
+    angle = tau * F64(k) / 7.0
+    ring.push(star(0.001, [angle.cos(), angle.sin(), 0.0], [-angle.sin(), angle.cos(), 0.0]))
+  }
+
+  expect evolve(ring, 1.0).steps < 1000
+}
+
+test "a lone star goes straight, in one step" {
+  evolution = evolve([star(1.0, [1.0, 2.0, 3.0], [0.5, 0.0, -1.0])], 4.0)
+  expect evolution.stars == [star(1.0, [3.0, 2.0, -1.0], [0.5, 0.0, -1.0])]
+  expect evolution.steps == 1
+}
+
+const at_rest: List<Star> = [star(0.5, [-1.0, 0.0, 0.0]), star(0.5, [1.0, 0.0, 0.0])]
+
+test "stars that start at rest fall together on time" {
+  fallen = evolve(at_rest, pi / 2.0 + 1.0).stars
+  expect fallen[1].position.x.is_near(0.5, 1e-5)
+}
+
+test "a collision stops the run, unless it's softened" {
+  expect evolve(at_rest, 4.0) fails :step_too_short(_)
+  expect evolve(at_rest, 4.0, Physics { softening: 0.01 }).stars[0].position.x > 0.0
+}
+
+test "stars in one place are refused" {
+  expect evolve([star(1.0, [1.0; 3]), star(1.0, [1.0; 3])], 1.0) fails :not_finite(0)
+}
+
+// A plain version: leapfrog, with one tiny step for all.
+fn leapfrog(initial: [Star], time: F64, softening: F64, steps: Int) -> List<Star> {
+  var cluster = copy initial
+  dt = time / F64(steps)
+  for _ in 0..steps {
+    for edit one in cluster { one.position = one.position + one.velocity.scale(dt / 2.0) }
+    for i in 0..cluster.size {
+      for j in 0..cluster.size {
+        r = cluster[j].position - cluster[i].position
+        kick = dt * cluster[j].mass / (r.dot(r) + softening * softening).sqrt().powi(3)
+        cluster[i].velocity = cluster[i].velocity + r.scale(kick)
+      }
+    }
+
+    for edit one in cluster { one.position = one.position + one.velocity.scale(dt / 2.0) }
+  }
+
+  cluster
+}
+
+test "a cluster follows a plain integrator, on one core or several" {
+  cluster = scattered(each(13, 70), 5)
+  var evolution = Evolution(cluster, Physics { softening: 0.1 }, 0.25, 0.005)
+  for _ in 0..2 { evolution.advance_to_snapshot() }
+  expect largest_gap(evolution.stars, leapfrog(cluster, 0.5, 0.1, 400)) < 1e-5
+}
+
+test "every star reaches the snapshot, with its mass" (count: FewStars, seed: Int) {
+  cluster = scattered(count, seed)
+  after = evolve(cluster, 0.1, Physics { softening: 0.01 }).stars
+  expect after.map(one => one.mass) == cluster.map(one => one.mass)
+  for index, one in after {
+    expect one.is_finite() and one.position != cluster[index].position
+  }
+}

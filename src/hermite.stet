@@ -1,0 +1,107 @@
+// One star's step, by the fourth-order Hermite scheme of Makino and Aarseth (1992): predict where
+// every star will be, sum the pull there, and correct the step with it.
+import ./gravity { Block, Pull, Row, Rows, lanes, scale_plus }
+import ./stars { Star, Vector }
+
+// A star's position and its first three derivatives, at the end of its last step.
+pub data Motion { position: Vector, velocity: Vector, acceleration: Vector, jerk: Vector }
+
+pub fn Motion.is_finite(self) -> Bool {
+  @position.is_finite()
+    and @velocity.is_finite()
+    and @acceleration.is_finite()
+    and @jerk.is_finite()
+}
+
+// The motions of one block's stars, and the ticks that they're from.
+pub data Motions {
+  tick: Row = [0.0; lanes],
+  position: Rows = Rows {},
+  velocity: Rows = Rows {},
+  acceleration: Rows = Rows {},
+  jerk: Rows = Rows {},
+}
+
+pub inline fn Motions.get(self, lane: Size) -> Motion {
+  Motion {
+    position: @position.get(lane),
+    velocity: @velocity.get(lane),
+    acceleration: @acceleration.get(lane),
+    jerk: @jerk.get(lane),
+  }
+}
+
+pub fn Motions.set(edit self, lane: Size, motion: Motion, tick: F64) {
+  @tick[lane] = tick
+  @position.set(lane, motion.position)
+  @velocity.set(lane, motion.velocity)
+  @acceleration.set(lane, motion.acceleration)
+  @jerk.set(lane, motion.jerk)
+}
+
+// Puts every star in `blocks` where its Taylor series says that it will be at `tick`.
+pub simd fn predict(motions: [Motions], tick: F64, tick_length: F64, edit blocks: [Block]) {
+  require motions.size == blocks.size
+
+  for at, from in motions {
+    var position = Rows {}, velocity = Rows {}
+    for k in 0..lanes {
+      dt = (tick - from.tick[k]) * tick_length
+      motion = from.get(k)
+      third = scale_plus(motion.jerk, dt * (1.0 / 3.0), motion.acceleration)
+      position.set(k, scale_plus(scale_plus(third, dt * 0.5, motion.velocity), dt, motion.position))
+      half = scale_plus(motion.jerk, dt * 0.5, motion.acceleration)
+      velocity.set(k, scale_plus(half, dt, motion.velocity))
+    }
+
+    blocks[at].position = position
+    blocks[at].velocity = velocity
+  }
+}
+
+// The motion after a step of `dt`, given the acceleration and the jerk at its end.
+pub fn correct(start: Motion, acceleration: Vector, jerk: Vector, dt: F64) -> Motion {
+  half = dt * 0.5
+  twelfth = dt * dt * (1.0 / 12.0)
+  velocity = start.velocity
+    + ((start.acceleration + acceleration).scale(half) + (start.jerk - jerk).scale(twelfth))
+  position = start.position
+    + ((start.velocity + velocity).scale(half) + (start.acceleration - acceleration).scale(twelfth))
+  Motion { position, velocity, acceleration, jerk }
+}
+
+// Where pulls cancel, as in the middle of a ring, the acceleration is only rounding error, and no
+// step is short enough to follow that. This is a size below which it needn't be followed.
+pub fn noise_floor(pull: Pull, total_mass: F64) -> F64 {
+  1e-6 * pull.potential * (pull.potential / total_mass)
+}
+
+// How long the next step should be, as a multiple of the last, by Aarseth's criterion. Each
+// derivative is multiplied by its power of `dt`, which makes it an acceleration.
+pub fn step_ratio(start: Motion, end: Motion, dt: F64, accuracy: F64, floor: F64) -> F64 {
+  fall = start.acceleration - end.acceleration
+  jerk = end.jerk.length() * dt
+  snap = (fall.scale(6.0) + (start.jerk.scale(2.0) + end.jerk.scale(4.0)).scale(dt)).length()
+  crackle = (fall.scale(12.0) + (start.jerk + end.jerk).scale(6.0 * dt)).length()
+  roughness = jerk * crackle + snap * snap
+  if roughness == 0.0 { return F64.infinity() }
+
+  (accuracy * ((end.acceleration.length() + floor) * snap + jerk * jerk) / roughness).sqrt()
+}
+
+// The shortest time in which another star could fly past this one or fall onto it. A first step is
+// sized by this, since the usual acceleration / jerk is infinite for stars that start at rest.
+pub fn encounter_time(cluster: [Star], index: Size, softening: F64) -> F64 {
+  star = cluster[index]
+  var fastest = 0.0
+  for at, other in cluster {
+    if at == index { continue }
+    inverse_square =
+      1.0 / ((other.position - star.position).length_squared() + softening * softening)
+    fall = (star.mass + other.mass) * inverse_square.sqrt()
+    fastest =
+      max(fastest, ((other.velocity - star.velocity).length_squared() + fall) * inverse_square)
+  }
+
+  1.0 / fastest.sqrt()
+}
