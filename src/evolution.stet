@@ -1,11 +1,23 @@
 // Carries a cluster from one snapshot to the next, each star on its own step.
 import parallel
-import ./gravity { Block, Softening, lanes }
+import ./galaxy { Galaxy }
+import ./gravity { Block, Pull, Softening, lanes }
 import ./hermite { Motion, Motions }
 import ./schedule { Level, Schedule, Tick, Turn, ticks_per_snapshot }
-import ./stars { Positive, Star }
+import ./stars { Positive, Star, Vector }
 
-pub data Physics { softening: Softening = 0.0 }
+pub data Physics { softening: Softening = 0.0, galaxy: Galaxy = Galaxy {} }
+
+// Adds the galaxy's pull to that of the other stars.
+fn Physics.motion(self, position: Vector, velocity: Vector, pull: Pull) -> Motion {
+  acceleration = pull.acceleration + @galaxy.pull(position, velocity)
+  Motion {
+    position,
+    velocity,
+    acceleration,
+    jerk: pull.jerk + @galaxy.pull(velocity, acceleration),
+  }
+}
 
 // Why the stars can't be followed any further. Each case holds a star's index.
 pub type Breakdown = not_finite(Size) | step_too_short(Size)
@@ -23,6 +35,9 @@ Breakdown is Shown {
 
 // With fewer pairs than this to sum, handing them to other cores takes longer than it saves.
 const min_parallel_pairs = 4096
+
+// Each round cuts an epicycle's error about tenfold, and after three it's small beside the others.
+const coriolis_rounds = 3
 
 pub type Evolution {
   pub readonly stars: List<Star>,  // as they were at the last snapshot
@@ -50,15 +65,9 @@ pub fn Evolution.new(
   starts = parallel.filled_by(initial.size, index => {
     star = initial[index]
     pull = gravity.pull_on(predicted, index, physics.softening)
-    motion = Motion {
-      position: star.position,
-      velocity: star.velocity,
-      acceleration: pull.acceleration,
-      jerk: pull.jerk,
-    }
-
-    first_step = 0.1 * accuracy.sqrt() * hermite.encounter_time(initial, index, physics.softening)
-    outcome(index, motion, first_step / tick_length)
+    encounter = hermite.encounter_time(initial, index, physics.softening)
+    first_step = 0.1 * accuracy.sqrt() * min(encounter, 1.0 / physics.galaxy.spin)
+    outcome(index, physics.motion(star.position, star.velocity, pull), first_step / tick_length)
   })
 
   var motions = List.filled(predicted.size, Motions {})
@@ -149,7 +158,18 @@ fn Evolution.step(self, turn: Turn, tick: Tick) -> Outcome {
   dt = ticks * @tick_length
   start = motions.get(lane)
   pull = gravity.pull_on(@predicted, turn.star, @physics.softening)
-  end = hermite.correct(start, pull.acceleration, pull.jerk, dt)
+  block = @predicted[turn.star / lanes]
+  guess = @physics.motion(block.position.get(lane), block.velocity.get(lane), pull)
+  var end = hermite.correct(start, guess, dt)
+
+  // The Coriolis force depends on the velocity, whose prediction is only of second order. Each
+  // round with the galaxy's pull at the corrected velocity gains an order, and needs no new sum.
+  if @physics.galaxy.spin != 0.0 {
+    for _ in 0..coriolis_rounds {
+      end = hermite.correct(start, @physics.motion(end.position, end.velocity, pull), dt)
+    }
+  }
+
   ratio = hermite.step_ratio(start, end, dt, @accuracy, hermite.noise_floor(pull, @total_mass))
   outcome(turn.star, end, ticks * ratio)
 }

@@ -1,5 +1,6 @@
 import math { pi, tau }
 import vectors { vec3 }
+import ./energy { Energy }
 import ./helpers { FewStars, scattered, star }
 
 fn evolve(
@@ -127,4 +128,22 @@ test "every star reaches the snapshot, with its mass" (count: FewStars, seed: In
   for index, one in after {
     expect one.is_finite() and one.position != cluster[index].position
   }
+}
+
+// Hill's equations have an exact solution for a lone star: an ellipse that drifts along the orbit.
+test "a lone star follows its epicycle, to fourth order" {
+  physics = Physics { galaxy: Galaxy { spin: 0.5 } }
+  lone = [star(1.0, [3.0, 0.0, 1.0], [0.0, -2.5, 0.0])]
+  exact = [star(1.0, [2.0 + F64(5).cos(), -15.0 - 2.0 * F64(5).sin(), F64(5).cos()])]
+  coarse = largest_gap(evolve(lone, 10.0, physics, 0.01).stars, exact)
+  fine = largest_gap(evolve(lone, 10.0, physics, 0.0025).stars, exact)
+  expect coarse < 1e-4 and coarse / fine > 12.0
+}
+
+test "energy is kept, with a galaxy or without" {
+  physics = Physics { softening: 0.01, galaxy: Galaxy { spin: each(0.0, 0.1) } }
+  cluster = scattered(24, each(1..4))
+  before = Energy.of(cluster, physics.softening, physics.galaxy)
+  after = Energy.of(evolve(cluster, 5.0, physics).stars, physics.softening, physics.galaxy)
+  expect (after.total() - before.total()).abs() < 1e-5 * before.mutual.abs()
 }

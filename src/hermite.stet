@@ -59,8 +59,9 @@ pub simd fn predict(motions: [Motions], tick: F64, tick_length: F64, edit blocks
   }
 }
 
-// The motion after a step of `dt`, given the acceleration and the jerk at its end.
-pub fn correct(start: Motion, acceleration: Vector, jerk: Vector, dt: F64) -> Motion {
+// The motion after a step of `dt`, from the acceleration and the jerk of a guess at its end.
+pub fn correct(start: Motion, guess: Motion, dt: F64) -> Motion {
+  (acceleration, jerk) = (guess.acceleration, guess.jerk)
   half = dt * 0.5
   twelfth = dt * dt * (1.0 / 12.0)
   velocity = start.velocity

@@ -1,0 +1,32 @@
+// The energy of all the stars, escaped or not. Only the integrator's errors change its total, which
+// in a galaxy is the Jacobi integral.
+import math
+import parallel
+import ./galaxy { Galaxy }
+import ./gravity { Softening }
+import ./stars { Star }
+
+// Each star's potential from all the others.
+pub fn potentials(cluster: [Star], softening: Softening) -> List<F64> {
+  blocks = gravity.pack(cluster)
+  parallel.filled_by(cluster.size, index => gravity.pull_on(blocks, index, softening).potential)
+}
+
+pub data Energy { kinetic: F64, mutual: F64, tidal: F64 }
+
+pub fn Energy.of(cluster: [Star], softening: Softening, host: Galaxy) -> Energy {
+  depths = potentials(cluster, softening)
+  Energy {
+    kinetic: 0.5 * cluster.sum(star => star.mass * star.velocity.length_squared()),
+    mutual: 0.5 * math.sum_of_pairs(cluster, depths, (star, depth) => star.mass * depth),
+    tidal: cluster.sum(star => star.mass * host.potential(star.position)),
+  }
+}
+
+pub fn Energy.total(self) -> F64 { @kinetic + @mutual + @tidal }
+
+// The total's change, as a fraction of its size at the start, or none if it started at 0.
+pub fn Energy.error_since(self, start: Energy) -> F64? {
+  if start.total() == 0.0 { return none }
+  (@total() - start.total()) / start.total().abs()
+}

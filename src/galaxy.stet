@@ -1,0 +1,30 @@
+// The galaxy's pull, by Hill's equations. The origin is on a circular orbit around a distant point
+// mass, and the axes turn with it: x points away from the galaxy, and y along the orbit.
+import vectors { vec3 }
+import ./stars { Positive, Star, Vector }
+
+// The orbit's angular speed. At 0 there's no galaxy, and the axes don't turn.
+pub data Galaxy { spin: F64 = 0.0 }
+
+// The galaxy whose tide balances the pull of `mass` at `radius` along x.
+pub fn Galaxy.with_tidal_radius(radius: Positive, mass: F64) -> Galaxy {
+  Galaxy { spin: (mass / (3.0 * radius)).sqrt() / radius }
+}
+
+// The tidal, centrifugal and Coriolis terms. They're linear, so a velocity and an acceleration in
+// place of the position and the velocity give the jerk.
+pub fn Galaxy.pull(self, position: Vector, velocity: Vector) -> Vector {
+  vec3(3.0 * @spin * position.x + 2.0 * velocity.y, -2.0 * velocity.x, -@spin * position.z)
+    .scale(@spin)
+}
+
+// For each unit of mass. The Coriolis force does no work, so it has no part in this.
+pub fn Galaxy.potential(self, position: Vector) -> F64 {
+  turning = position.scale(@spin)
+  0.5 * (turning.z * turning.z - 3.0 * turning.x * turning.x)
+}
+
+// The star's velocity as it's seen from axes that don't turn.
+pub fn Galaxy.unturned_velocity(self, star: Star) -> Vector {
+  star.velocity + vec3(-star.position.y, star.position.x, 0.0).scale(@spin)
+}
