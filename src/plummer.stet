@@ -1,0 +1,61 @@
+// Generates a Plummer sphere of equal stars, by the method of Aarseth, Hénon and Wielen (1974).
+import math { tau }
+import random { Rng }
+import vectors { vec3 }
+import ./energy { Energy }
+import ./galaxy { Galaxy }
+import ./stars { Star, Vector }
+
+pub type Count = Int where it >= 2, "has to be at least 2"
+
+// The model has no edge. Its outermost thousandth is left out, as is usual.
+const mass_kept = 0.999
+
+// The cluster is at rest at the origin, in Hénon's units: its mass is 1, its kinetic energy 1/4 and
+// its potential energy -1/2, without softening.
+pub fn generate(count: Count, seed: Int) -> List<Star> {
+  var rng = random.new(seed), cluster = List<Star>()
+  var middle = vec3(0.0, 0.0, 0.0), drift = vec3(0.0, 0.0, 0.0)
+  for _ in 0..count {
+    star = draw_star(edit rng, 1.0 / F64(count))
+    middle = middle + star.position.scale(star.mass)
+    drift = drift + star.velocity.scale(star.mass)
+    cluster.push(star)
+  }
+
+  for edit star in cluster {
+    star.position = star.position - middle
+    star.velocity = star.velocity - drift
+  }
+
+  drawn = Energy.of(cluster, 0.0, Galaxy {})
+  for edit star in cluster {
+    star.position = star.position.scale(drawn.mutual / -0.5)
+    star.velocity = star.velocity.scale((0.25 / drawn.kinetic).sqrt())
+  }
+
+  cluster
+}
+
+fn draw_star(edit rng: Rng, mass: F64) -> Star {
+  radius = 1.0 / ((mass_kept * rng.float()).pow(-2.0 / 3.0) - 1.0).sqrt()
+  escape_speed = (2.0 / radius.hypot(1.0)).sqrt()
+  speed = draw_speed_fraction(edit rng) * escape_speed
+  position = draw_direction(edit rng).scale(radius)
+  Star { mass, position, velocity: draw_direction(edit rng).scale(speed) }
+}
+
+// A fraction q of the escape speed has the density q²(1 - q²)^3.5, which stays under 0.1.
+fn draw_speed_fraction(edit rng: Rng) -> F64 {
+  loop {
+    q = rng.float()
+    if 0.1 * rng.float() < q * q * (1.0 - q * q).pow(3.5) { return q }
+  }
+}
+
+fn draw_direction(edit rng: Rng) -> Vector {
+  z = 2.0 * rng.float() - 1.0
+  angle = tau * rng.float()
+  across = (1.0 - z * z).sqrt()
+  vec3(across * angle.cos(), across * angle.sin(), z)
+}

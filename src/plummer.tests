@@ -1,0 +1,36 @@
+test "a cluster is at rest at the origin, in Hénon's units" (more: u8, seed: Int) {
+  count = 2 + Int(more) % 50
+  cluster = generate(count, seed)
+  expect cluster.size == count and stars.total_mass(cluster).is_near(1.0, 1e-12)
+
+  found = Energy.of(cluster, 0.0, Galaxy {})
+  expect found.kinetic.is_near(0.25, 1e-12) and found.mutual.is_near(-0.5, 1e-12)
+  for axis in 0..3 {
+    expect cluster.sum(star => star.position.component(axis)).abs() < 1e-12
+    expect cluster.sum(star => star.velocity.component(axis)).abs() < 1e-12
+  }
+}
+
+test "the seed decides the cluster" {
+  expect generate(10, 1) == generate(10, 1) and generate(10, 1) != generate(10, 2)
+}
+
+// In these units, 10%, 50% and 90% of a Plummer sphere are within 0.309, 0.769 and 2.18.
+test "the stars have Plummer's profile, and no direction is favored" {
+  cluster = generate(2000, 1)
+  for (radius, share) in [(0.309, 0.1), (0.769, 0.5), (2.18, 0.9)] {
+    inside = cluster.count(star => star.position.length() < radius)
+    expect (F64(inside) / 2000.0).is_near(share, 0.03)
+  }
+
+  for axis in 0..3 {
+    mean_square = cluster.sum(star => star.mass * star.velocity.component(axis).powi(2))
+    expect mean_square.is_near(1.0 / 6.0, 0.015)
+  }
+}
+
+test "a star's mean square speed is a quarter of its escape speed's square" {
+  var rng = random.new(1), total = 0.0
+  for _ in 0..5000 { total += draw_speed_fraction(edit rng).powi(2) }
+  expect (total / 5000.0).is_near(0.25, 0.01)
+}
