@@ -1,5 +1,4 @@
 import math { pi, tau }
-import vectors { vec3 }
 import ./energy { Energy }
 import ./helpers { FewStars, scattered, star }
 

@@ -1,24 +1,108 @@
-// The command: it reads the options and the stars.
+// The command: it gets the stars, evolves them, and writes the results at each snapshot.
 import cli
 import io
 import system
-import ./stars
+import ./energy { Energy }
+import ./evolution { Breakdown, Evolution, Physics }
+import ./galaxy { Galaxy }
+import ./gravity { Softening }
+import ./plummer
+import ./report { Snapshot }
+import ./results
+import ./stars { Positive, Star }
 
 // Evolves a star cluster by direct mutual gravity, in units where G is 1.
 data Options {
-  input: cli.File,  // read the stars from this CSV file, with columns mass,x,y,z,vx,vy,vz
+  out: cli.File,  // write the results in this folder, which has to be new or empty
+  stars: plummer.Count?,  // generate a Plummer sphere of N stars, with mass 1 and virial radius 1
+  seed: Int = 1,  // which such sphere to generate
+  input: cli.File?,  // or read the stars from a CSV file, with columns mass,x,y,z,vx,vy,vz
+  snapshots: Snapshots = 10,  // how many snapshots to take after the first
+  interval: Positive = 1.0,  // the time between snapshots
+  tidal_radius: Positive?,  // orbit a galaxy whose tide balances the stars' total mass at R
+  softening: Softening = 0.001,  // weaken gravity within about this distance; 0 is exact
+  accuracy: Positive = 0.01,  // Aarseth's eta: a quarter of it halves the steps
+} where (stars is none) != (input is none), "give either --stars or --input"
+
+Options is cli.Cli {
+  out as "-o --out FOLDER",
+  stars as "-n --stars N",
+  input as "-i --input FILE",
+  interval as "--interval T",
+  tidal_radius as "--tidal-radius R",
+  softening as "--softening R",
+  accuracy as "--accuracy ETA"
 }
 
-Options is cli.Cli { input as "-i --input FILE" }
+type Snapshots = Int where it >= 0, "can't be negative"
+
+type Failure = bad_input(Text) | broke_down(since: F64, Breakdown)
+
+fn initial_stars(options: Options) -> List<Star> {
+  if options.stars is some(count) { return plummer.generate(count, options.seed) }
+
+  file = options.input else panic("the options have either --stars or --input")
+  text = io.read_text(file.path()) catch e { fail Failure.bad_input("{e}") }
+  stars.parse(text) catch e { fail Failure.bad_input("{file.text()}: {e}") }
+}
+
+fn Options.physics(self, initial: [Star]) -> Physics {
+  radius = @tidal_radius else return Physics { softening: @softening }
+  Physics {
+    softening: @softening,
+    galaxy: Galaxy.with_tidal_radius(radius, stars.total_mass(initial)),
+  }
+}
+
+fn run(options: Options) {
+  initial = initial_stars(options)
+  physics = options.physics(initial)
+  var cluster = Evolution(initial, physics, options.interval, options.accuracy) catch e {
+    fail Failure.bad_input("at the start, {e}")
+  }
+
+  first_energy = Energy.of(initial, physics.softening, physics.galaxy)
+  folder = options.out.path()
+  results.start(folder)
+  print_now(report.progress_header())
+  for number in 0..=options.snapshots {
+    if number > 0 {
+      cluster.advance_to_snapshot() catch e {
+        fail Failure.broke_down(F64(number - 1) * options.interval, e)
+      }
+    }
+
+    now = Energy.of(cluster.stars, physics.softening, physics.galaxy)
+    snapshot = Snapshot {
+      number,
+      time: F64(number) * options.interval,
+      steps: cluster.steps,
+      stars: cluster.stars,
+      energy: now,
+      energy_error: now.error_since(first_energy),
+    }
+
+    results.add(folder, snapshot)
+    print_now(snapshot.progress_line())
+  }
+}
+
+// A run can be long, so its progress isn't held back in a buffer.
+fn print_now(line: Str) { io.write_stdout("{line}\n") }
 
 fn main() -> u8 {
   options = cli.read<Options>("cluster") catch e { return cli.report(e) }
-  text = io.read_text(options.input.path()) catch e { return report(2, "{e}") }
-  initial = stars.parse(text) catch e { return report(2, "{options.input.text()}: {e}") }
-  Console.print("{initial.size.with_noun("star", "stars")}")
+  run(options) catch e {
+    return match e {
+      Failure(:broke_down(since, why)) => complain(1, "stopped after time {since}: {why}")
+      Failure(:bad_input(message)) => complain(2, message)
+      io.Error(problem) => complain(3, "can't write the results: {problem}")
+    }
+  }
+
   0
 }
 
-fn report(exit_code: u8, message: Str) -> u8 {
+fn complain(exit_code: u8, message: Str) -> u8 {
   io.report(exit_code, "cluster: {system.unquoted_line(message)}")
 }

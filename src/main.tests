@@ -1,27 +1,144 @@
 // These tests run the real main on a simulated machine.
-import server/scenarios { CommandResult, run_command }
+import csv
+import server/scenarios { CommandResult, check_concurrent, read_file, run_command }
 
 const header = "mass,x,y,z,vx,vy,vz\n"
-const pair = "{header}0.5,-0.5,0,0,0,-0.5,0\n0.5,0.5,0,0,0,0.5,0\n"
+const lone_star = "{header}2,1,0,0,0,0.5,0\n"
+const falling_pair = "{header}0.5,-1,0,0,0,0,0\n0.5,1,0,0,0,0,0\n"
 
 fn with_input(input: Str, scene: fn()) {
   scenarios.run(main, autostart: false, files: [("in.csv", input)], scene)
 }
 
-fn refusal(message: Str) -> CommandResult {
-  CommandResult { exit_code: 2, stderr: "cluster: {message}\n" }
+fn complaint(exit_code: u8, message: Str) -> CommandResult {
+  CommandResult { exit_code, stderr: "cluster: {message}\n" }
 }
 
-test "the stars are read" with scenarios {
-  with_input(pair, () => {
-    expect run_command("-i in.csv") == CommandResult { stdout: "2 stars\n" }
+fn saved(name: Str) -> Text { read_file(name) else panic("{name} wasn't written") }
+
+fn column(file: Str, name: Str) -> List<Text> {
+  text = saved(file)
+  var reader = csv.named_reader(text, ','), cells = List<Text>()
+  while reader.next() {
+    cells.push(reader.get(name) else panic("there's no column {name}"))
+  }
+
+  cells
+}
+
+fn numbers(file: Str, name: Str) -> List<F64> {
+  column(file, name).map(cell => cell.to_float() else panic("{cell} isn't a number"))
+}
+
+test "a run writes its snapshots, its history and its progress" with scenarios {
+  with_input(lone_star, () => {
+    expect run_command("-i in.csv -o run --snapshots 1 --interval 4") == CommandResult {
+      stdout: """
+                time  energy error
+                   0       0.0e+00
+                   4       0.0e+00
+
+        """,
+    }
+
+    expect saved("run/snapshot-00000.csv") == "id,mass,x,y,z,vx,vy,vz\n1,2,1,0,0,0,0.5,0\n"
+    expect saved("run/snapshot-00001.csv") == "id,mass,x,y,z,vx,vy,vz\n1,2,1,2,0,0,0.5,0\n"
+    expect read_file("run/snapshot-00002.csv") is none
+    expect saved("run/history.csv") == """
+      snapshot,time,kinetic,mutual,tidal,energy,energy_error,steps
+      0,0,0.25,0,0,0.25,0,0
+      1,4,0.25,0,0,0.25,0,1
+
+      """
   })
 }
 
-test "bad input is refused" with scenarios {
+test "a cluster in a galaxy keeps every star, and its energy" with scenarios {
+  with_input("", () => {
+    expect run_command("-n 16 -o run --snapshots 3 --tidal-radius 2").exit_code == 0
+    expect numbers("run/history.csv", "energy_error").all(error => error.abs() < 1e-5)
+    expect numbers("run/history.csv", "tidal").all(tidal => tidal != 0.0)
+    for number in 0..=3 {
+      expect column("run/snapshot-0000{number}.csv", "id") == List.filled_by(16, i => "{i + 1}")
+      expect column("run/snapshot-0000{number}.csv", "mass").all(mass => mass == "0.0625")
+    }
+  })
+}
+
+test "a snapshot can start another run" with scenarios {
+  with_input("", () => {
+    expect run_command("-n 8 -o whole --snapshots 2 --tidal-radius 3").exit_code == 0
+    expect run_command(
+      "-i whole/snapshot-00001.csv -o rest --snapshots 1 --tidal-radius 3"
+    ).exit_code == 0
+    expect saved("rest/snapshot-00000.csv") == saved("whole/snapshot-00001.csv")
+    resumed = numbers("rest/snapshot-00001.csv", "x")
+    for index, x in numbers("whole/snapshot-00002.csv", "x") {
+      expect x.is_near(resumed[index], 1e-4)
+    }
+  })
+}
+
+test "a collision ends the run, and keeps the snapshots before it" with scenarios {
+  with_input(falling_pair, () => {
+    result = run_command("-i in.csv -o run --softening 0")
+    expect result.exit_code == 1
+    expect result.stderr
+      == "cluster: stopped after time 3: star 1 needs a step of less than one tick, as in a collision\n"
+    expect column("run/history.csv", "time") == ["0", "1", "2", "3"]
+    expect read_file("run/snapshot-00004.csv") is none
+  })
+}
+
+test "bad input is refused before anything is written" with scenarios {
   with_input("{header}-1,0,0,0,0,0,0\n", () => {
-    expect run_command("-i x.csv") == refusal("\"x.csv\": no such file or folder")
-    expect run_command("-i in.csv")
-      == refusal("in.csv: mass: has to be finite and above 0, on line 2")
+    expect run_command("-o run -i x.csv") == complaint(2, "\"x.csv\": no such file or folder")
+    expect run_command("-o run -i in.csv")
+      == complaint(2, "in.csv: mass: has to be finite and above 0, on line 2")
+    expect read_file("run/history.csv") is none
+  })
+}
+
+test "so are stars in one place, without softening" with scenarios {
+  with_input("{header}1,0,0,0,0,0,0\n1,0,0,0,0,0,0\n", () => {
+    expect run_command("-o run -i in.csv --softening 0") == complaint(
+      2,
+      "at the start, star 1 is on top of another, or its numbers are too large to work with",
+    )
+    expect read_file("run/history.csv") is none
+  })
+}
+
+test "so are bad options" with scenarios {
+  (options, message) = each(
+    ("", "give either --stars or --input"),
+    ("-n 4 -i in.csv", "give either --stars or --input"),
+    ("-n 1", "has to be at least 2"),
+    ("-n 4 --snapshots -1", "can't be negative"),
+    ("-n 4 --interval 0", "above 0"),
+    ("-n 4 --accuracy -1", "above 0"),
+    ("-n 4 --tidal-radius 0", "above 0"),
+    ("-n 4 --softening -1", "at least 0"),
+  )
+  with_input(lone_star, () => {
+    result = run_command("-o run {options}")
+    expect result.exit_code == 2 and result.stderr.contains(message)
+  })
+}
+
+test "a folder that has files in it is left alone" with scenarios {
+  with_input(lone_star, () => {
+    expect run_command("-i in.csv -o .")
+      == complaint(3, "can't write the results: \".\": the folder isn't empty")
+    expect saved("in.csv") == lone_star and read_file("history.csv") is none
+  })
+}
+
+test "of two runs at once, only one gets the folder" with scenarios {
+  with_input(lone_star, () => {
+    check_concurrent(
+      "-i in.csv -o run --snapshots 1",
+      "-i in.csv -o run --snapshots 1 --interval 2",
+    )
   })
 }

@@ -2,5 +2,6 @@
 # Runs the built program, $PROGRAM, in an empty folder.
 set -eu
 
-printf 'mass,x,y,z,vx,vy,vz\n1,0,0,0,0,0,0\n' > in.csv
-[ "$("$PROGRAM" -i in.csv)" = "1 star" ]
+"$PROGRAM" --stars 100 --snapshots 2 --out run > progress
+[ "$(wc -l < run/snapshot-00002.csv)" -eq 101 ]
+[ "$(wc -l < run/history.csv)" -eq 4 ]

@@ -1,0 +1,48 @@
+// The text of everything that a run writes.
+import printf
+import ./energy { Energy }
+import ./stars { Star }
+
+// All that's known at one snapshot.
+pub data Snapshot {
+  number: Int,
+  time: F64,
+  steps: Int,
+  stars: [Star],
+  energy: Energy,
+  energy_error: F64?,
+}
+
+pub fn Snapshot.file_name(self) -> Text { "snapshot-{@number.zero_pad(5)}.csv" }
+
+pub fn Snapshot.star_table(self) -> Text {
+  var text = "{stars.columns}\n"
+  for index, star in @stars { text.add("{star.cells(index)}\n") }
+  text
+}
+
+pub const history_header = "snapshot,time,kinetic,mutual,tidal,energy,energy_error,steps\n"
+
+pub fn Snapshot.history_row(self) -> Text {
+  [
+    "{@number},{@time}",
+    "{@energy.kinetic},{@energy.mutual},{@energy.tidal},{@energy.total()},{cell(@energy_error)}",
+    "{@steps}\n",
+  ].join(",")
+}
+
+fn cell(number: F64?) -> Text {
+  if number is some(known) { "{known}" } else { "" }
+}
+
+pub fn progress_header() -> Text { aligned(["time", "energy error"]) }
+
+pub fn Snapshot.progress_line(self) -> Text {
+  aligned([rounded(@time, 'g', 6), rounded(@energy_error, 'e', 1)])
+}
+
+fn aligned(cells: [Text]) -> Text { cells.map(text => text.pad_start(12)).join("  ") }
+
+fn rounded(number: F64?, conversion: u8, precision: Int) -> Text {
+  if number is some(known) { printf.format_double(known, conversion, precision) } else { "-" }
+}
