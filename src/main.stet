@@ -2,10 +2,12 @@
 import cli
 import io
 import system
+import ./binaries
 import ./energy { Energy }
 import ./evolution { Breakdown, Evolution, Physics }
 import ./galaxy { Galaxy }
 import ./gravity { Softening }
+import ./neighbors
 import ./plummer
 import ./report { Snapshot }
 import ./results
@@ -80,6 +82,7 @@ fn run(options: Options) {
       stars: cluster.stars,
       energy: now,
       energy_error: now.error_since(first_energy),
+      binaries: binaries.find(cluster.stars, neighbors.find(cluster.stars), physics),
     }
 
     results.add(folder, snapshot)

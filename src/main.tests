@@ -34,9 +34,9 @@ test "a run writes its snapshots, its history and its progress" with scenarios {
   with_input(lone_star, () => {
     expect run_command("-i in.csv -o run --snapshots 1 --interval 4") == CommandResult {
       stdout: """
-                time  energy error
-                   0       0.0e+00
-                   4       0.0e+00
+                time      binaries  energy error
+                   0             0       0.0e+00
+                   4             0       0.0e+00
 
         """,
     }
@@ -45,9 +45,9 @@ test "a run writes its snapshots, its history and its progress" with scenarios {
     expect saved("run/snapshot-00001.csv") == "id,mass,x,y,z,vx,vy,vz\n1,2,1,2,0,0,0.5,0\n"
     expect read_file("run/snapshot-00002.csv") is none
     expect saved("run/history.csv") == """
-      snapshot,time,kinetic,mutual,tidal,energy,energy_error,steps
-      0,0,0.25,0,0,0.25,0,0
-      1,4,0.25,0,0,0.25,0,1
+      snapshot,time,kinetic,mutual,tidal,energy,energy_error,binaries,steps
+      0,0,0.25,0,0,0.25,0,0,0
+      1,4,0.25,0,0,0.25,0,0,1
 
       """
   })
@@ -62,6 +62,18 @@ test "a cluster in a galaxy keeps every star, and its energy" with scenarios {
       expect column("run/snapshot-0000{number}.csv", "id") == List.filled_by(16, i => "{i + 1}")
       expect column("run/snapshot-0000{number}.csv", "mass").all(mass => mass == "0.0625")
     }
+  })
+}
+
+test "a bound pair is listed at each snapshot" with scenarios {
+  with_input(falling_pair, () => {
+    expect run_command("-i in.csv -o run --snapshots 2 --softening 0").exit_code == 0
+    expect saved("run/binaries.csv").starts_with("""
+      snapshot,time,first,second,binding_energy,semi_major_axis,eccentricity
+      0,0,1,2,0.125,1,1
+      """)
+    expect column("run/binaries.csv", "snapshot") == ["0", "1", "2"]
+    expect column("run/history.csv", "binaries") == ["1", "1", "1"]
   })
 }
 

@@ -1,5 +1,6 @@
 // The text of everything that a run writes.
 import printf
+import ./binaries { Binary }
 import ./energy { Energy }
 import ./stars { Star }
 
@@ -11,6 +12,7 @@ pub data Snapshot {
   stars: [Star],
   energy: Energy,
   energy_error: F64?,
+  binaries: List<Binary>,
 }
 
 pub fn Snapshot.file_name(self) -> Text { "snapshot-{@number.zero_pad(5)}.csv" }
@@ -21,24 +23,37 @@ pub fn Snapshot.star_table(self) -> Text {
   text
 }
 
-pub const history_header = "snapshot,time,kinetic,mutual,tidal,energy,energy_error,steps\n"
+pub const history_header = "snapshot,time,kinetic,mutual,tidal,energy,energy_error,binaries,steps\n"
 
 pub fn Snapshot.history_row(self) -> Text {
   [
     "{@number},{@time}",
     "{@energy.kinetic},{@energy.mutual},{@energy.tidal},{@energy.total()},{cell(@energy_error)}",
-    "{@steps}\n",
+    "{@binaries.size},{@steps}\n",
   ].join(",")
+}
+
+pub const binaries_header =
+  "snapshot,time,first,second,binding_energy,semi_major_axis,eccentricity\n"
+
+pub fn Snapshot.binary_rows(self) -> Text {
+  var text = ""
+  for pair in @binaries {
+    text.add("{@number},{@time},{stars.id(pair.first)},{stars.id(pair.second)},")
+    text.add("{pair.binding_energy},{pair.semi_major_axis},{pair.eccentricity}\n")
+  }
+
+  text
 }
 
 fn cell(number: F64?) -> Text {
   if number is some(known) { "{known}" } else { "" }
 }
 
-pub fn progress_header() -> Text { aligned(["time", "energy error"]) }
+pub fn progress_header() -> Text { aligned(["time", "binaries", "energy error"]) }
 
 pub fn Snapshot.progress_line(self) -> Text {
-  aligned([rounded(@time, 'g', 6), rounded(@energy_error, 'e', 1)])
+  aligned([rounded(@time, 'g', 6), "{@binaries.size}", rounded(@energy_error, 'e', 1)])
 }
 
 fn aligned(cells: [Text]) -> Text { cells.map(text => text.pad_start(12)).join("  ") }

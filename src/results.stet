@@ -8,10 +8,12 @@ pub fn start(folder: Path) {
   io.make_folders(folder)
   if not io.list_names(folder).is_empty() { fail io.error(folder, :not_empty) }
   io.save_new("{folder}/history.csv", report.history_header)
+  io.save_new("{folder}/binaries.csv", report.binaries_header)
 }
 
 // The history's row goes last, so if a run is cut short, each snapshot that it lists is all there.
 pub fn add(folder: Path, snapshot: Snapshot) {
   io.save_new("{folder}/{snapshot.file_name()}", snapshot.star_table())
+  io.append_lines("{folder}/binaries.csv", snapshot.binary_rows())
   io.append_lines("{folder}/history.csv", snapshot.history_row())
 }

@@ -1,0 +1,48 @@
+// Bound pairs: two stars that are each other's nearest neighbor, and too slow to part.
+import ./evolution { Physics }
+import ./neighbors { Neighbor }
+import ./stars { Star }
+
+// `first` and `second` are indexes of stars. The orbit is the one that they'd follow if left alone.
+pub data Binary {
+  first: Size,
+  second: Size,
+  binding_energy: F64,
+  semi_major_axis: F64,
+  eccentricity: F64,
+}
+
+// The most tightly bound come first.
+pub fn find(cluster: [Star], near: [List<Neighbor>], physics: Physics) -> List<Binary> {
+  var found = List<Binary>()
+  for first, around in near {
+    nearest = around.first() else continue
+    second = nearest.star
+    if first < second and near[second][0].star == first {
+      if orbit(cluster, first, second, physics) is some(binary) { found.push(binary) }
+    }
+  }
+
+  found.sort_by(binary => -binary.binding_energy)
+  found
+}
+
+// Returns none if the two aren't bound.
+fn orbit(cluster: [Star], first: Size, second: Size, physics: Physics) -> Binary? {
+  (a, b) = (cluster[first], cluster[second])
+  mass = a.mass + b.mass
+  offset = b.position - a.position
+  drift = physics.galaxy.unturned_velocity(b) - physics.galaxy.unturned_velocity(a)
+  binding = mass / offset.length().hypot(physics.softening) - 0.5 * drift.length_squared()
+  if not (binding > 0.0) { return none }
+
+  semi_major_axis = 0.5 * mass / binding
+  roundness = offset.cross(drift).length_squared() / (mass * semi_major_axis)
+  Binary {
+    first,
+    second,
+    binding_energy: a.mass * (b.mass / mass) * binding,
+    semi_major_axis,
+    eccentricity: max(1.0 - roundness, 0.0).sqrt(),  // A circle's roundness may round to above 1.
+  }
+}
