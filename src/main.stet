@@ -11,6 +11,7 @@ import ./neighbors
 import ./plummer
 import ./report { Snapshot }
 import ./results
+import ./shape
 import ./stars { Positive, Star }
 
 // Evolves a star cluster by direct mutual gravity, in units where G is 1.
@@ -75,6 +76,8 @@ fn run(options: Options) {
     }
 
     now = Energy.of(cluster.stars, physics.softening, physics.galaxy)
+    near = neighbors.find(cluster.stars)
+    center = shape.center(cluster.stars, near)
     snapshot = Snapshot {
       number,
       time: F64(number) * options.interval,
@@ -82,7 +85,9 @@ fn run(options: Options) {
       stars: cluster.stars,
       energy: now,
       energy_error: now.error_since(first_energy),
-      binaries: binaries.find(cluster.stars, neighbors.find(cluster.stars), physics),
+      center,
+      half_mass_radius: shape.half_mass_radius(cluster.stars, center),
+      binaries: binaries.find(cluster.stars, near, physics),
     }
 
     results.add(folder, snapshot)

@@ -34,9 +34,9 @@ test "a run writes its snapshots, its history and its progress" with scenarios {
   with_input(lone_star, () => {
     expect run_command("-i in.csv -o run --snapshots 1 --interval 4") == CommandResult {
       stdout: """
-                time      binaries  energy error
-                   0             0       0.0e+00
-                   4             0       0.0e+00
+                time   half-mass r      binaries  energy error
+                   0             0             0       0.0e+00
+                   4             0             0       0.0e+00
 
         """,
     }
@@ -45,9 +45,9 @@ test "a run writes its snapshots, its history and its progress" with scenarios {
     expect saved("run/snapshot-00001.csv") == "id,mass,x,y,z,vx,vy,vz\n1,2,1,2,0,0,0.5,0\n"
     expect read_file("run/snapshot-00002.csv") is none
     expect saved("run/history.csv") == """
-      snapshot,time,kinetic,mutual,tidal,energy,energy_error,binaries,steps
-      0,0,0.25,0,0,0.25,0,0,0
-      1,4,0.25,0,0,0.25,0,0,1
+      snapshot,time,half_mass_radius,binaries,center_x,center_y,center_z,kinetic,mutual,tidal,energy,energy_error,steps
+      0,0,0,0,1,0,0,0.25,0,0,0.25,0,0
+      1,4,0,0,1,2,0,0.25,0,0,0.25,0,1
 
       """
   })
@@ -74,6 +74,7 @@ test "a bound pair is listed at each snapshot" with scenarios {
       """)
     expect column("run/binaries.csv", "snapshot") == ["0", "1", "2"]
     expect column("run/history.csv", "binaries") == ["1", "1", "1"]
+    expect numbers("run/history.csv", "half_mass_radius")[0] == 1.0
   })
 }
 

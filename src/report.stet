@@ -2,7 +2,7 @@
 import printf
 import ./binaries { Binary }
 import ./energy { Energy }
-import ./stars { Star }
+import ./stars { Star, Vector }
 
 // All that's known at one snapshot.
 pub data Snapshot {
@@ -12,6 +12,8 @@ pub data Snapshot {
   stars: [Star],
   energy: Energy,
   energy_error: F64?,
+  center: Vector,
+  half_mass_radius: F64?,
   binaries: List<Binary>,
 }
 
@@ -23,13 +25,15 @@ pub fn Snapshot.star_table(self) -> Text {
   text
 }
 
-pub const history_header = "snapshot,time,kinetic,mutual,tidal,energy,energy_error,binaries,steps\n"
+pub const history_header = "snapshot,time,half_mass_radius,binaries,center_x,center_y,center_z,"
+  + "kinetic,mutual,tidal,energy,energy_error,steps\n"
 
 pub fn Snapshot.history_row(self) -> Text {
   [
-    "{@number},{@time}",
+    "{@number},{@time},{cell(@half_mass_radius)},{@binaries.size}",
+    stars.vector_cells(@center),
     "{@energy.kinetic},{@energy.mutual},{@energy.tidal},{@energy.total()},{cell(@energy_error)}",
-    "{@binaries.size},{@steps}\n",
+    "{@steps}\n",
   ].join(",")
 }
 
@@ -50,10 +54,15 @@ fn cell(number: F64?) -> Text {
   if number is some(known) { "{known}" } else { "" }
 }
 
-pub fn progress_header() -> Text { aligned(["time", "binaries", "energy error"]) }
+pub fn progress_header() -> Text { aligned(["time", "half-mass r", "binaries", "energy error"]) }
 
 pub fn Snapshot.progress_line(self) -> Text {
-  aligned([rounded(@time, 'g', 6), "{@binaries.size}", rounded(@energy_error, 'e', 1)])
+  aligned([
+    rounded(@time, 'g', 6),
+    rounded(@half_mass_radius, 'g', 3),
+    "{@binaries.size}",
+    rounded(@energy_error, 'e', 1),
+  ])
 }
 
 fn aligned(cells: [Text]) -> Text { cells.map(text => text.pad_start(12)).join("  ") }

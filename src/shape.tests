@@ -1,0 +1,50 @@
+import ./helpers { FewStars, scattered, star }
+import ./plummer
+
+const origin = vec3(0.0, 0.0, 0.0)
+
+fn center_of(cluster: [Star]) -> Vector { center(cluster, neighbors.find(cluster)) }
+
+test "the center of one or two stars is their center of mass" {
+  expect center_of([star(3.0, [1.0, 2.0, 3.0])]) == vec3(1.0, 2.0, 3.0)
+  expect center_of([star(3.0, [0.0; 3]), star(1.0, [8.0, 0.0, 0.0])]) == vec3(2.0, 0.0, 0.0)
+}
+
+test "the center follows the cluster, and not a long tail of escaped stars" {
+  place = vec3(5.0, -20.0, 1.0)
+  var cluster = plummer.generate(100, 1).map(one => Star { ..one, position: one.position + place })
+  for k in 1..=200 { cluster.push(star(0.01, [0.0, 10.0 * F64(k), 0.0])) }
+  expect (center_of(cluster) - place).length() < 0.3
+}
+
+test "stars in one place are the center" {
+  expect center_of([star(1.0, [2.0; 3]), star(1.0, [2.0; 3]), star(2.0, [9.0; 3])])
+    == vec3(2.0, 2.0, 2.0)
+}
+
+test "the center doesn't depend on the units" {
+  unit = each(1e-100, 1e100)
+  cluster = scattered(20, 1)
+  scaled =
+    cluster.map(one => Star { ..one, mass: one.mass * unit, position: one.position.scale(unit) })
+  expect (center_of(scaled).scale(1.0 / unit) - center_of(cluster)).length() < 1e-12
+}
+
+test "half the mass is within the radius, and less is within any smaller one" (
+  count: FewStars,
+  seed: Int,
+) {
+  cluster = scattered(count, seed)
+  radius = half_mass_radius(cluster, origin) else panic("there are stars")
+  half = stars.total_mass(cluster) / 2.0
+  expect stars.total_mass(cluster.filter(one => one.position.length() <= radius)) >= half
+  expect stars.total_mass(cluster.filter(one => one.position.length() < radius)) < half
+}
+
+test "rounding doesn't move the middle of equal stars" {
+  count = each(1..=30)
+  line = List.filled_by(count, k => star(0.1, [0.0, F64(count - k), 0.0]))
+  expect half_mass_radius(line, origin) == F64(count.ceil_div(2))
+}
+
+expect half_mass_radius([], origin) is none
