@@ -1,0 +1,106 @@
+import ./galaxy { Galaxy }
+import ./helpers { FewStars, scattered, star }
+import ./neighbors
+import ./shape
+
+fn judged(cluster: [Star], radius: F64, physics: Physics = Physics {}) -> List<Standing> {
+  near = neighbors.find(cluster)
+  judge(
+    cluster,
+    binaries.find(cluster, near, physics),
+    shape.center(cluster, near),
+    radius,
+    physics,
+  )
+}
+
+fn escaped(cluster: [Star], radius: F64, physics: Physics = Physics {}) -> List<Bool> {
+  judged(cluster, radius, physics).map(standing => standing.has_escaped)
+}
+
+// Its escape speed is 1 at a distance of 2, and 0.5 at 8.
+const sun = star(1.0, [0.0; 3])
+
+fn comet(x: F64, speed: F64) -> Star { star(1e-30, [x, 0.0, 0.0], [0.0, speed, 0.0]) }
+
+test "a star has to be both unbound and beyond the radius" {
+  expect escaped([sun, comet(2.0, 0.99)], 4.0) == [false, false]
+  expect escaped([sun, comet(2.0, 100.0)], 4.0) == [false, false]
+  expect escaped([sun, comet(8.0, 0.49)], 4.0) == [false, false]
+  expect escaped([sun, comet(8.0, 0.51)], 4.0) == [false, true]
+}
+
+test "a star that's just on the radius, or just at the escape speed, remains" {
+  expect escaped([sun, comet(8.0, 9.0)], 8.0) == [false, false]
+  expect escaped([sun, comet(8.0, 0.5)], 4.0) == [false, false]
+}
+
+test "the turning of the axes counts" {
+  physics = Physics { galaxy: Galaxy { spin: 0.1 } }
+  expect escaped([sun, comet(8.0, 0.0)], 4.0, physics) == [false, true]
+  expect escaped([sun, comet(8.0, -0.8)], 4.0, physics) == [false, false]
+}
+
+test "a tight pair goes or stays as one, however fast its stars circle" {
+  (speed, leaves) = each((0.4, false), (0.6, true))
+  cluster = [
+    star(0.5, [0.0, 0.0, -0.01]),
+    star(0.5, [0.0, 0.0, 0.01]),
+    star(0.003, [8.0, 0.0, 0.0], [speed, -0.5, 0.0]),
+    star(0.001, [8.001, 0.0, 0.0], [speed, 1.5, 0.0]),
+  ]
+  expect escaped(cluster, 4.0) == [false, false, leaves, leaves]
+}
+
+test "a wide pair that's the whole cluster remains" {
+  pair = [
+    star(0.3, [-70.0, 0.0, 0.0], [0.1, 0.07, 0.0]),
+    star(0.7, [30.0, 0.0, 0.0], [0.1, -0.03, 0.0]),
+  ]
+  expect escaped(pair, 4.0) == [false, false]
+}
+
+test "a heavy runaway doesn't make the stars that it left look unbound" {
+  runaway = star(0.5, [0.0, 0.0, 1e6], [0.0, 0.0, 30.0])
+  expect escaped([sun, comet(8.0, 0.4), runaway], 4.0) == [false, false, true]
+}
+
+test "every star may leave" {
+  parting = [
+    star(1.0, [-9.0, 0.0, 0.0], [-1.0, 0.0, 0.0]),
+    star(1.0, [9.0, 0.0, 0.0], [1.0, 0.0, 0.0]),
+  ]
+  expect escaped(parting, 4.0) == [true, true]
+}
+
+test "it doesn't matter where the cluster is, or how fast it's going" (count: FewStars, seed: Int) {
+  cluster = scattered(count, seed)
+  moved = cluster.map(one => Star {
+    ..one,
+    position: one.position + vec3(100.0, -50.0, 7.0),
+    velocity: one.velocity + vec3(0.0, 30.0, -4.0),
+  })
+
+  expect escaped(moved, 2.0) == escaped(cluster, 2.0)
+}
+
+test "a single star's energy matches a plain sum over the others" {
+  cluster = scattered(40, each(1..=8))
+  found = judge(cluster, [], vec3(0.0, 0.0, 0.0), 3.0, Physics {})
+  members = remaining(cluster, found)
+  expect 0 < members.size < cluster.size
+
+  var momentum = vec3(0.0, 0.0, 0.0)
+  for member in members { momentum = momentum + member.velocity.scale(member.mass) }
+  drift = momentum.scale(1.0 / members.sum(member => member.mass))
+  for index, one in cluster {
+    var expected = (one.velocity - drift).length().powi(2) / 2.0
+    for other in cluster {
+      if other != one {
+        expected -= other.mass / (other.position - one.position).length()
+      }
+    }
+
+    expect found[index].energy.is_near(expected, 1e-12)
+  }
+}
