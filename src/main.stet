@@ -2,17 +2,14 @@
 import cli
 import io
 import system
-import ./binaries
-import ./energy { Energy }
 import ./evolution { Breakdown, Evolution, Physics }
 import ./galaxy { Galaxy }
 import ./gravity { Softening }
-import ./neighbors
 import ./plummer
-import ./report { Snapshot }
+import ./report
 import ./results
-import ./shape
 import ./stars { Positive, Star }
+import ./survey { Survey }
 
 // Evolves a star cluster by direct mutual gravity, in units where G is 1.
 data Options {
@@ -23,6 +20,7 @@ data Options {
   snapshots: Snapshots = 10,  // how many snapshots to take after the first
   interval: Positive = 1.0,  // the time between snapshots
   tidal_radius: Positive?,  // orbit a galaxy whose tide balances the stars' total mass at R
+  escape_radius: Positive?,  // an unbound star has escaped beyond R (twice the tidal radius, or 20)
   softening: Softening = 0.001,  // weaken gravity within about this distance; 0 is exact
   accuracy: Positive = 0.01,  // Aarseth's eta: a quarter of it halves the steps
 } where (stars is none) != (input is none), "give either --stars or --input"
@@ -33,6 +31,7 @@ Options is cli.Cli {
   input as "-i --input FILE",
   interval as "--interval T",
   tidal_radius as "--tidal-radius R",
+  escape_radius as "--escape-radius R",
   softening as "--softening R",
   accuracy as "--accuracy ETA"
 }
@@ -57,6 +56,10 @@ fn Options.physics(self, initial: [Star]) -> Physics {
   }
 }
 
+fn Options.chosen_radius(self) -> F64 {
+  @escape_radius else @tidal_radius.map(radius => 2.0 * radius) else 20.0
+}
+
 fn run(options: Options) {
   initial = initial_stars(options)
   physics = options.physics(initial)
@@ -64,7 +67,7 @@ fn run(options: Options) {
     fail Failure.bad_input("at the start, {e}")
   }
 
-  first_energy = Energy.of(initial, physics.softening, physics.galaxy)
+  var observer = Survey(initial, physics, options.chosen_radius())
   folder = options.out.path()
   results.start(folder)
   print_now(report.progress_header())
@@ -75,24 +78,13 @@ fn run(options: Options) {
       }
     }
 
-    now = Energy.of(cluster.stars, physics.softening, physics.galaxy)
-    near = neighbors.find(cluster.stars)
-    center = shape.center(cluster.stars, near)
-    snapshot = Snapshot {
-      number,
-      time: F64(number) * options.interval,
-      steps: cluster.steps,
-      stars: cluster.stars,
-      energy: now,
-      energy_error: now.error_since(first_energy),
-      center,
-      half_mass_radius: shape.half_mass_radius(cluster.stars, center),
-      binaries: binaries.find(cluster.stars, near, physics),
-    }
-
+    snapshot =
+      observer.observe(cluster.stars, number, F64(number) * options.interval, cluster.steps)
     results.add(folder, snapshot)
-    print_now(snapshot.progress_line())
+    print_now(report.progress_line(snapshot))
   }
+
+  print_now(report.conclusion(observer.half_life))
 }
 
 // A run can be long, so its progress isn't held back in a buffer.

@@ -34,20 +34,23 @@ test "a run writes its snapshots, its history and its progress" with scenarios {
   with_input(lone_star, () => {
     expect run_command("-i in.csv -o run --snapshots 1 --interval 4") == CommandResult {
       stdout: """
-                time   half-mass r      binaries  energy error
-                   0             0             0       0.0e+00
-                   4             0             0       0.0e+00
+                time       escaped   half-mass r      binaries  energy error
+                   0             0             0             0       0.0e+00
+                   4             0             0             0       0.0e+00
+        Less than half the mass has escaped.
 
         """,
     }
 
-    expect saved("run/snapshot-00000.csv") == "id,mass,x,y,z,vx,vy,vz\n1,2,1,0,0,0,0.5,0\n"
-    expect saved("run/snapshot-00001.csv") == "id,mass,x,y,z,vx,vy,vz\n1,2,1,2,0,0,0.5,0\n"
+    expect saved("run/snapshot-00000.csv")
+      == "id,mass,x,y,z,vx,vy,vz,escaped\n1,2,1,0,0,0,0.5,0,0\n"
+    expect saved("run/snapshot-00001.csv")
+      == "id,mass,x,y,z,vx,vy,vz,escaped\n1,2,1,2,0,0,0.5,0,0\n"
     expect read_file("run/snapshot-00002.csv") is none
     expect saved("run/history.csv") == """
-      snapshot,time,half_mass_radius,binaries,center_x,center_y,center_z,kinetic,mutual,tidal,energy,energy_error,steps
-      0,0,0,0,1,0,0,0.25,0,0,0.25,0,0
-      1,4,0,0,1,2,0,0.25,0,0,0.25,0,1
+      snapshot,time,escaped,remaining_mass,half_mass_radius,binaries,center_x,center_y,center_z,kinetic,mutual,tidal,energy,energy_error,steps
+      0,0,0,2,0,0,1,0,0,0.25,0,0,0.25,0,0
+      1,4,0,2,0,0,1,2,0,0.25,0,0,0.25,0,1
 
       """
   })
@@ -75,6 +78,46 @@ test "a bound pair is listed at each snapshot" with scenarios {
     expect column("run/binaries.csv", "snapshot") == ["0", "1", "2"]
     expect column("run/history.csv", "binaries") == ["1", "1", "1"]
     expect numbers("run/history.csv", "half_mass_radius")[0] == 1.0
+  })
+}
+
+// The second star flies through the cluster from one side to the other, at 10 units in each
+// interval.
+const flyby = "{header}1,0,0,0,0,0,0\n1e-9,-25,1,0,10,0,0\n"
+
+test "a fast star counts as escaped only while it's beyond the radius" with scenarios {
+  with_input(flyby, () => {
+    expect run_command("-i in.csv -o run --snapshots 5").exit_code == 0
+    expect column("run/history.csv", "escaped") == ["1", "0", "0", "0", "0", "1"]
+    expect column("run/snapshot-00004.csv", "escaped") == ["0", "0"]
+    expect column("run/snapshot-00005.csv", "escaped") == ["0", "1"]
+    expect column("run/escapes.csv", "time") == ["0", "1", "5"]
+    expect column("run/escapes.csv", "id") == ["2", "2", "2"]
+    expect column("run/escapes.csv", "event") == ["escaped", "returned", "escaped"]
+    expect numbers("run/escapes.csv", "distance")[0].is_near(25.02, 0.001)
+    expect numbers("run/escapes.csv", "energy")[0].is_near(49.96, 0.001)
+  })
+}
+
+test "the escape radius is the chosen one, or else twice the tidal radius" with scenarios {
+  (options, escaped) = each(
+    ("--escape-radius 26", "0"),
+    ("--tidal-radius 13", "0"),
+    ("--tidal-radius 12", "1"),
+    ("--tidal-radius 13 --escape-radius 25", "1"),
+  )
+  with_input(flyby, () => {
+    expect run_command("-i in.csv -o run --snapshots 0 {options}").exit_code == 0
+    expect column("run/history.csv", "escaped") == [escaped]
+  })
+}
+
+test "a cluster that has dissolved has no half-mass radius" with scenarios {
+  with_input("{header}1,-15,0,0,-10,0,0\n1,15,0,0,10,0,0\n", () => {
+    expect run_command("-i in.csv -o run --snapshots 2").stdout
+      .ends_with("Half the mass had escaped by time 1.\n")
+    expect column("run/history.csv", "half_mass_radius") == ["15", "", ""]
+    expect column("run/snapshot-00002.csv", "id") == ["1", "2"]
   })
 }
 
@@ -131,6 +174,7 @@ test "so are bad options" with scenarios {
     ("-n 4 --interval 0", "above 0"),
     ("-n 4 --accuracy -1", "above 0"),
     ("-n 4 --tidal-radius 0", "above 0"),
+    ("-n 4 --escape-radius 0", "above 0"),
     ("-n 4 --softening -1", "at least 0"),
   )
   with_input(lone_star, () => {

@@ -1,68 +1,82 @@
 // The text of everything that a run writes.
 import printf
-import ./binaries { Binary }
-import ./energy { Energy }
-import ./stars { Star, Vector }
+import ./stars
+import ./survey { Snapshot }
 
-// All that's known at one snapshot.
-pub data Snapshot {
-  number: Int,
-  time: F64,
-  steps: Int,
-  stars: [Star],
-  energy: Energy,
-  energy_error: F64?,
-  center: Vector,
-  half_mass_radius: F64?,
-  binaries: List<Binary>,
-}
+pub fn file_name(snapshot: Snapshot) -> Text { "snapshot-{snapshot.number.zero_pad(5)}.csv" }
 
-pub fn Snapshot.file_name(self) -> Text { "snapshot-{@number.zero_pad(5)}.csv" }
+pub fn star_table(snapshot: Snapshot) -> Text {
+  var text = "{stars.columns},escaped\n"
+  for index, star in snapshot.stars {
+    text.add("{star.cells(index)},{Int(snapshot.standings[index].has_escaped)}\n")
+  }
 
-pub fn Snapshot.star_table(self) -> Text {
-  var text = "{stars.columns}\n"
-  for index, star in @stars { text.add("{star.cells(index)}\n") }
   text
 }
 
-pub const history_header = "snapshot,time,half_mass_radius,binaries,center_x,center_y,center_z,"
-  + "kinetic,mutual,tidal,energy,energy_error,steps\n"
+pub const history_header = "snapshot,time,escaped,remaining_mass,half_mass_radius,binaries,"
+  + "center_x,center_y,center_z,kinetic,mutual,tidal,energy,energy_error,steps\n"
 
-pub fn Snapshot.history_row(self) -> Text {
+pub fn history_row(snapshot: Snapshot) -> Text {
+  energy = snapshot.energy
   [
-    "{@number},{@time},{cell(@half_mass_radius)},{@binaries.size}",
-    stars.vector_cells(@center),
-    "{@energy.kinetic},{@energy.mutual},{@energy.tidal},{@energy.total()},{cell(@energy_error)}",
-    "{@steps}\n",
+    "{when(snapshot)},{snapshot.escaped_count()},{snapshot.remaining_mass}",
+    "{cell(snapshot.half_mass_radius)},{snapshot.binaries.size}",
+    stars.vector_cells(snapshot.center),
+    "{energy.kinetic},{energy.mutual},{energy.tidal},{energy.total()}",
+    "{cell(snapshot.energy_error)},{snapshot.steps}\n",
   ].join(",")
 }
 
 pub const binaries_header =
   "snapshot,time,first,second,binding_energy,semi_major_axis,eccentricity\n"
 
-pub fn Snapshot.binary_rows(self) -> Text {
+pub fn binary_rows(snapshot: Snapshot) -> Text {
   var text = ""
-  for pair in @binaries {
-    text.add("{@number},{@time},{stars.id(pair.first)},{stars.id(pair.second)},")
+  for pair in snapshot.binaries {
+    text.add("{when(snapshot)},{stars.id(pair.first)},{stars.id(pair.second)},")
     text.add("{pair.binding_energy},{pair.semi_major_axis},{pair.eccentricity}\n")
   }
 
   text
 }
 
+pub const escapes_header = "snapshot,time,id,event,distance,energy\n"
+
+pub fn escape_rows(snapshot: Snapshot) -> Text {
+  var text = ""
+  for index in snapshot.changed {
+    standing = snapshot.standings[index]
+    event = if standing.has_escaped { "escaped" } else { "returned" }
+    text.add("{when(snapshot)},{stars.id(index)},{event},{standing.distance},{standing.energy}\n")
+  }
+
+  text
+}
+
+fn when(snapshot: Snapshot) -> Text { "{snapshot.number},{snapshot.time}" }
+
 fn cell(number: F64?) -> Text {
   if number is some(known) { "{known}" } else { "" }
 }
 
-pub fn progress_header() -> Text { aligned(["time", "half-mass r", "binaries", "energy error"]) }
+pub fn progress_header() -> Text {
+  aligned(["time", "escaped", "half-mass r", "binaries", "energy error"])
+}
 
-pub fn Snapshot.progress_line(self) -> Text {
+pub fn progress_line(snapshot: Snapshot) -> Text {
   aligned([
-    rounded(@time, 'g', 6),
-    rounded(@half_mass_radius, 'g', 3),
-    "{@binaries.size}",
-    rounded(@energy_error, 'e', 1),
+    rounded(snapshot.time, 'g', 6),
+    "{snapshot.escaped_count()}",
+    rounded(snapshot.half_mass_radius, 'g', 3),
+    "{snapshot.binaries.size}",
+    rounded(snapshot.energy_error, 'e', 1),
   ])
+}
+
+pub fn conclusion(half_life: F64?) -> Text {
+  time = half_life else return "Less than half the mass has escaped."
+  "Half the mass had escaped by time {rounded(time, 'g', 6)}."
 }
 
 fn aligned(cells: [Text]) -> Text { cells.map(text => text.pad_start(12)).join("  ") }

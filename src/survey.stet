@@ -1,0 +1,80 @@
+// Measures the cluster at each snapshot, and compares it with the earlier ones.
+import ./binaries { Binary }
+import ./energy { Energy }
+import ./escape { Standing }
+import ./evolution { Physics }
+import ./neighbors
+import ./shape
+import ./stars { Star, Vector }
+
+// All that's known at one snapshot.
+pub data Snapshot {
+  number: Int,
+  time: F64,
+  steps: Int,
+  stars: [Star],
+  standings: List<Standing>,
+  changed: List<Size>,  // the stars that have escaped or come back since the last snapshot
+  remaining_mass: F64,
+  center: Vector,
+  half_mass_radius: F64?,
+  binaries: List<Binary>,
+  energy: Energy,
+  energy_error: F64?,
+}
+
+pub fn Snapshot.escaped_count(self) -> Int { @standings.count(standing => standing.has_escaped) }
+
+pub type Survey {
+  pub readonly half_life: F64? = none,  // the first snapshot's time when half the mass had escaped
+  physics: Physics,
+  escape_radius: F64,
+  first_energy: Energy,
+  had_escaped: List<Bool>,
+}
+
+pub fn Survey.new(initial: [Star], physics: Physics, escape_radius: F64) -> Survey {
+  Survey {
+    physics,
+    escape_radius,
+    first_energy: Energy.of(initial, physics.softening, physics.galaxy),
+    had_escaped: List.filled(initial.size, false),
+  }
+}
+
+pub fn Survey.observe(edit self, cluster: [Star], number: Int, time: F64, steps: Int) -> Snapshot {
+  from cluster
+  require cluster.size == @had_escaped.size
+
+  near = neighbors.find(cluster)
+  center = shape.center(cluster, near)
+  pairs = binaries.find(cluster, near, @physics)
+  standings = escape.judge(cluster, pairs, center, @escape_radius, @physics)
+  members = escape.remaining(cluster, standings)
+
+  var changed = List<Size>(), escaped_mass = 0.0
+  for index, standing in standings {
+    if standing.has_escaped != @had_escaped[index] { changed.push(index) }
+    if standing.has_escaped { escaped_mass += cluster[index].mass }
+    @had_escaped[index] = standing.has_escaped
+  }
+
+  remaining_mass = stars.total_mass(members)
+  if @half_life is none and escaped_mass >= remaining_mass { @half_life = time }
+
+  now = Energy.of(cluster, @physics.softening, @physics.galaxy)
+  Snapshot {
+    number,
+    time,
+    steps,
+    stars: cluster,
+    standings,
+    changed,
+    remaining_mass,
+    center,
+    half_mass_radius: shape.half_mass_radius(members, center),
+    binaries: pairs,
+    energy: now,
+    energy_error: now.error_since(@first_energy),
+  }
+}

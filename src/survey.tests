@@ -1,0 +1,31 @@
+import ./helpers { star }
+
+// A tight pair, and a third star that's as heavy as both.
+fn trio(distance: F64, speed: F64) -> List<Star> {
+  [
+    star(0.5, [-0.125, 0.0, 0.0]),
+    star(0.5, [0.125, 0.0, 0.0]),
+    star(1.0, [0.0, distance, 0.0], [0.0, speed, 0.0]),
+  ]
+}
+
+test "an escape is noted once, and undone if the star comes back" {
+  var survey = Survey(trio(50.0, 0.0), Physics {}, 100.0)
+  var changes = List<List<Size>>(), masses = List<F64>()
+  for number, (distance, speed) in [
+    (50.0, 5.0),
+    (200.0, 5.0),
+    (300.0, 5.0),
+    (300.0, 0.0),
+    (400.0, 5.0),
+  ] {
+    cluster = trio(distance, speed)
+    snapshot = survey.observe(cluster, number, 10.0 * F64(number), 0)
+    changes.push(snapshot.changed)
+    masses.push(snapshot.remaining_mass)
+  }
+
+  expect changes == [[], [2], [], [2], [2]]
+  expect masses == [2.0, 1.0, 1.0, 2.0, 1.0]
+  expect survey.half_life == 10.0
+}
