@@ -8,7 +8,7 @@ fn judged(cluster: [Star], radius: F64, physics: Physics = Physics {}) -> List<S
   judge(
     cluster,
     binaries.find(cluster, near, physics),
-    shape.center(cluster, near),
+    shape.center(cluster, near, radius),
     radius,
     physics,
   )
@@ -65,12 +65,15 @@ test "a heavy runaway doesn't make the stars that it left look unbound" {
   expect escaped([sun, comet(8.0, 0.4), runaway], 4.0) == [false, false, true]
 }
 
-test "every star may leave" {
+test "of two stars that part, one is what's left of the cluster" {
   parting = [
     star(1.0, [-9.0, 0.0, 0.0], [-1.0, 0.0, 0.0]),
     star(1.0, [9.0, 0.0, 0.0], [1.0, 0.0, 0.0]),
   ]
-  expect escaped(parting, 4.0) == [true, true]
+  expect escaped(parting, 4.0) == [false, true]
+
+  // Seen from a center between them, both have gone.
+  expect remaining(parting, judge(parting, [], vec3(0.0, 0.0, 0.0), 4.0, Physics {})).is_empty()
 }
 
 test "it doesn't matter where the cluster is, or how fast it's going" (count: FewStars, seed: Int) {

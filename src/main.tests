@@ -112,11 +112,11 @@ test "the escape radius is the chosen one, or else twice the tidal radius" with 
   })
 }
 
-test "a cluster that has dissolved has no half-mass radius" with scenarios {
-  with_input("{header}1,-15,0,0,-10,0,0\n1,15,0,0,10,0,0\n", () => {
+test "a cluster dissolves down to its last star" with scenarios {
+  with_input("{header}1,-8,0,0,-10,0,0\n1,8,0,0,10,0,0\n", () => {
     expect run_command("-i in.csv -o run --snapshots 2").stdout
       .ends_with("Half the mass had escaped by time 1.\n")
-    expect column("run/history.csv", "half_mass_radius") == ["15", "", ""]
+    expect column("run/history.csv", "half_mass_radius") == ["8", "0", "0"]
     expect column("run/snapshot-00002.csv", "id") == ["1", "2"]
   })
 }

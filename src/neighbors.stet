@@ -2,7 +2,7 @@
 import parallel
 import ./stars { Star }
 
-pub data Neighbor { star: Size, distance_squared: F64 }
+pub data Neighbor { star: Size, distance: F64 }
 
 // Six is the usual number for a density. Among a handful of stars that would reach them all.
 const most_neighbors = 6
@@ -15,16 +15,15 @@ pub fn find(cluster: [Star]) -> List<List<Neighbor>> {
 
 fn nearest(cluster: [Star], index: Size, count: Size) -> List<Neighbor> {
   position = cluster[index].position
-  var found = List<Neighbor>()
+  var found = List<(Size, F64)>()  // each with its distance squared, which needs no square root
   for at, other in cluster {
     if at == index { continue }
-    distance_squared = (other.position - position).length_squared()
-    if found.size == count and distance_squared >= found[count - 1].distance_squared { continue }
+    square = (other.position - position).length_squared()
+    if found.size == count and square >= found[count - 1].1 { continue }
 
-    place = found.partition_point(neighbor => neighbor.distance_squared <= distance_squared)
-    found.insert(place, Neighbor { star: at, distance_squared })
+    found.insert(found.partition_point(kept => kept.1 <= square), (at, square))
     found.truncate(count)
   }
 
-  found
+  found.map(((star, square)) => Neighbor { star, distance: square.sqrt() })
 }

@@ -13,5 +13,5 @@ test "neighbors match a full sort" (count: FewStars, seed: Int) {
 
 test "a tie goes to the earlier star" {
   line = [star(1.0, [-1.0, 0.0, 0.0]), star(1.0, [0.0; 3]), star(1.0, [1.0, 0.0, 0.0])]
-  expect find(line)[1] == [Neighbor { star: 0, distance_squared: 1.0 }]
+  expect find(line)[1] == [Neighbor { star: 0, distance: 1.0 }]
 }

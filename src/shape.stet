@@ -3,27 +3,38 @@ import vectors { vec3 }
 import ./neighbors { Neighbor }
 import ./stars { Star, Vector }
 
-// The density center of Casertano and Hut (1985), with the density squared. One star that's thrown
-// far away drags the center of mass after it, but doesn't move this.
-pub fn center(cluster: [Star], near: [List<Neighbor>]) -> Vector {
+// The density center of Casertano and Hut (1985), with the density squared. Only stars within
+// `radius` of the densest one count, or those that left long ago could drag it into empty space.
+pub fn center(cluster: [Star], near: [List<Neighbor>], radius: F64) -> Vector {
   require cluster.size > 0, near.size == cluster.size
 
-  if cluster.size == 1 { return cluster[0].position }
-
-  // Masses and volumes are relative, so that no choice of units makes a weight overflow.
-  total_mass = stars.total_mass(cluster)
-  reaches = near.map(around => around[around.size - 1].distance_squared)
-  least_reach = reaches.min() else panic("there are stars")
+  density = densities(cluster, near, radius)
+  densest = density.find_max_by(value => value) else panic("there are stars")
   var moment = vec3(0.0, 0.0, 0.0), total_weight = 0.0
   for index, star in cluster {
-    mass_around = star.mass + near[index].sum(neighbor => cluster[neighbor.star].mass)
-    crowding = if reaches[index] == least_reach { 1.0 } else { least_reach / reaches[index] }
-    weight = star.mass / total_mass * (mass_around / total_mass).powi(2) * crowding.powi(3)
-    moment = moment + star.position.scale(weight)
+    offset = star.position - cluster[densest].position
+    if offset.length() > radius { continue }
+    weight = star.mass * (density[index] / density[densest]).powi(2)
+    moment = moment + offset.scale(weight)
     total_weight += weight
   }
 
-  moment.map(part => part / total_weight)
+  cluster[densest].position + moment.map(part => part / total_weight)
+}
+
+// Each star's density is that of the ball that holds its neighbors. The ball stops at `radius`, for
+// a remnant with too few stars to fill it. Volumes are relative, so that none overflows.
+fn densities(cluster: [Star], near: [List<Neighbor>], radius: F64) -> List<F64> {
+  reaches = near.map(around => min(around.last()?.distance else radius, radius))
+  least_reach = reaches.min() else panic("there are stars")
+  List.filled_by(cluster.size, index => {
+    var mass = cluster[index].mass
+    for neighbor in near[index] {
+      if neighbor.distance <= radius { mass += cluster[neighbor.star].mass }
+    }
+
+    if reaches[index] == least_reach { mass } else { mass * (least_reach / reaches[index]).powi(3) }
+  })
 }
 
 // The least radius that holds at least half of these stars' mass, or none if there are no stars.

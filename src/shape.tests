@@ -3,7 +3,9 @@ import ./plummer
 
 const origin = vec3(0.0, 0.0, 0.0)
 
-fn center_of(cluster: [Star]) -> Vector { center(cluster, neighbors.find(cluster)) }
+fn center_of(cluster: [Star], radius: F64 = 20.0) -> Vector {
+  center(cluster, neighbors.find(cluster), radius)
+}
 
 test "the center of one or two stars is their center of mass" {
   expect center_of([star(3.0, [1.0, 2.0, 3.0])]) == vec3(1.0, 2.0, 3.0)
@@ -17,6 +19,12 @@ test "the center follows the cluster, and not a long tail of escaped stars" {
   expect (center_of(cluster) - place).length() < 0.3
 }
 
+test "the center stays on a remnant of a few stars" {
+  var cluster = plummer.generate(each(2..=6), 1)
+  for k in 1..=10 { cluster.push(star(0.2, [1000.0 * F64(k), 0.0, 0.0])) }
+  expect center_of(cluster).length() < 1.0
+}
+
 test "stars in one place are the center" {
   expect center_of([star(1.0, [2.0; 3]), star(1.0, [2.0; 3]), star(2.0, [9.0; 3])])
     == vec3(2.0, 2.0, 2.0)
@@ -27,7 +35,7 @@ test "the center doesn't depend on the units" {
   cluster = scattered(20, 1)
   scaled =
     cluster.map(one => Star { ..one, mass: one.mass * unit, position: one.position.scale(unit) })
-  expect (center_of(scaled).scale(1.0 / unit) - center_of(cluster)).length() < 1e-12
+  expect (center_of(scaled, 20.0 * unit).scale(1.0 / unit) - center_of(cluster)).length() < 1e-12
 }
 
 test "half the mass is within the radius, and less is within any smaller one" (

@@ -47,7 +47,7 @@ pub fn Survey.observe(edit self, cluster: [Star], number: Int, time: F64, steps:
   require cluster.size == @had_escaped.size
 
   near = neighbors.find(cluster)
-  center = shape.center(cluster, near)
+  center = shape.center(cluster, near, @escape_radius)
   pairs = binaries.find(cluster, near, @physics)
   standings = escape.judge(cluster, pairs, center, @escape_radius, @physics)
   members = escape.remaining(cluster, standings)

@@ -29,3 +29,11 @@ test "an escape is noted once, and undone if the star comes back" {
   expect masses == [2.0, 1.0, 1.0, 2.0, 1.0]
   expect survey.half_life == 10.0
 }
+
+test "the half-mass radius leaves out the stars that have escaped" {
+  cluster = trio(1000.0, 5.0) + [star(1.0, [0.0, 0.0, 2000.0], [0.0, 0.0, 5.0])]
+  var survey = Survey(cluster, Physics {}, 100.0)
+  snapshot = survey.observe(cluster, 0, 0.0, 0)
+  expect snapshot.escaped_count() == 2
+  expect snapshot.half_mass_radius is some(radius) and radius.is_near(0.125, 1e-9)
+}
