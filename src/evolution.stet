@@ -135,6 +135,8 @@ fn Evolution.step_due_stars(edit self, edit wanted: List<Level>) {
   }
 
   @steps += wanted.size
+
+  // allow(slow-guard): checking `wanted` looks at just the due stars, which have each had a whole sum.
   @schedule.advance(wanted)
 }
 
@@ -162,14 +164,14 @@ fn Evolution.step(self, turn: Turn, tick: Tick) -> Outcome {
   guess = @physics.motion(block.position.get(lane), block.velocity.get(lane), pull)
   var end = hermite.correct(start, guess, dt)
 
-  // The Coriolis force depends on the velocity, whose prediction is only of second order. Each
-  // round with the galaxy's pull at the corrected velocity gains an order, and needs no new sum.
+  // The Coriolis force depends on the velocity, which was only predicted. Each round with the
+  // galaxy's pull at the corrected velocity gains an order, and needs no new sum.
   if @physics.galaxy.spin != 0.0 {
     for _ in 0..coriolis_rounds {
       end = hermite.correct(start, @physics.motion(end.position, end.velocity, pull), dt)
     }
   }
 
-  ratio = hermite.step_ratio(start, end, dt, @accuracy, hermite.noise_floor(pull, @total_mass))
+  ratio = hermite.step_ratio(end, dt, @accuracy, hermite.noise_floor(pull, @total_mass))
   outcome(turn.star, end, ticks * ratio)
 }

@@ -44,6 +44,12 @@ test "halving the steps makes the error about 16 times smaller" {
   expect 12.0 < coarse / fine < 24.0
 }
 
+test "a binary's energy barely drifts in a hundred orbits" {
+  pair = kepler_pair(0.0)
+  after = Energy.of(evolve(pair, 100.0 * tau).stars, 0.0, Galaxy {})
+  expect after.error_since(Energy.of(pair, 0.0, Galaxy {})) is some(error) and error.abs() < 1e-5
+}
+
 // Chenciner and Montgomery's orbit. The third star starts with no acceleration.
 test "three stars go around the figure eight" {
   eight = [

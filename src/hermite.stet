@@ -1,16 +1,38 @@
 // One star's step, by the fourth-order Hermite scheme of Makino and Aarseth (1992): predict where
 // every star will be, sum the pull there, and correct the step with it.
+import vectors { vec3 }
 import ./gravity { Block, Pull, Row, Rows, lanes, scale_plus }
 import ./stars { Star, Vector }
 
-// A star's position and its first three derivatives, at the end of its last step.
-pub data Motion { position: Vector, velocity: Vector, acceleration: Vector, jerk: Vector }
+// A star's position and its first five derivatives, at the end of its last step. The last two are
+// fitted to that step, and are 0 before the first.
+pub data Motion {
+  position: Vector,
+  velocity: Vector,
+  acceleration: Vector,
+  jerk: Vector,
+  snap: Vector = vec3(0.0, 0.0, 0.0),
+  crackle: Vector = vec3(0.0, 0.0, 0.0),
+}
 
 pub fn Motion.is_finite(self) -> Bool {
   @position.is_finite()
     and @velocity.is_finite()
     and @acceleration.is_finite()
     and @jerk.is_finite()
+}
+
+inline fn Motion.position_after(self, dt: F64) -> Vector {
+  fourth = scale_plus(@crackle, dt * (1.0 / 5.0), @snap)
+  third = scale_plus(fourth, dt * (1.0 / 4.0), @jerk)
+  second = scale_plus(third, dt * (1.0 / 3.0), @acceleration)
+  scale_plus(scale_plus(second, dt * 0.5, @velocity), dt, @position)
+}
+
+inline fn Motion.velocity_after(self, dt: F64) -> Vector {
+  third = scale_plus(@crackle, dt * (1.0 / 4.0), @snap)
+  second = scale_plus(third, dt * (1.0 / 3.0), @jerk)
+  scale_plus(scale_plus(second, dt * 0.5, @acceleration), dt, @velocity)
 }
 
 // The motions of one block's stars, and the ticks that they're from.
@@ -20,6 +42,8 @@ pub data Motions {
   velocity: Rows = Rows {},
   acceleration: Rows = Rows {},
   jerk: Rows = Rows {},
+  snap: Rows = Rows {},
+  crackle: Rows = Rows {},
 }
 
 pub inline fn Motions.get(self, lane: Size) -> Motion {
@@ -28,6 +52,8 @@ pub inline fn Motions.get(self, lane: Size) -> Motion {
     velocity: @velocity.get(lane),
     acceleration: @acceleration.get(lane),
     jerk: @jerk.get(lane),
+    snap: @snap.get(lane),
+    crackle: @crackle.get(lane),
   }
 }
 
@@ -37,9 +63,12 @@ pub fn Motions.set(edit self, lane: Size, motion: Motion, tick: F64) {
   @velocity.set(lane, motion.velocity)
   @acceleration.set(lane, motion.acceleration)
   @jerk.set(lane, motion.jerk)
+  @snap.set(lane, motion.snap)
+  @crackle.set(lane, motion.crackle)
 }
 
-// Puts every star in `blocks` where its Taylor series says that it will be at `tick`.
+// Puts every star in `blocks` where its Taylor series says that it will be at `tick`. The usual
+// series stops at the jerk, but then a hard binary's energy drifts several times as fast.
 pub simd fn predict(motions: [Motions], tick: F64, tick_length: F64, edit blocks: [Block]) {
   require motions.size == blocks.size
 
@@ -48,10 +77,8 @@ pub simd fn predict(motions: [Motions], tick: F64, tick_length: F64, edit blocks
     for k in 0..lanes {
       dt = (tick - from.tick[k]) * tick_length
       motion = from.get(k)
-      third = scale_plus(motion.jerk, dt * (1.0 / 3.0), motion.acceleration)
-      position.set(k, scale_plus(scale_plus(third, dt * 0.5, motion.velocity), dt, motion.position))
-      half = scale_plus(motion.jerk, dt * 0.5, motion.acceleration)
-      velocity.set(k, scale_plus(half, dt, motion.velocity))
+      position.set(k, motion.position_after(dt))
+      velocity.set(k, motion.velocity_after(dt))
     }
 
     blocks[at].position = position
@@ -68,7 +95,12 @@ pub fn correct(start: Motion, guess: Motion, dt: F64) -> Motion {
     + ((start.acceleration + acceleration).scale(half) + (start.jerk - jerk).scale(twelfth))
   position = start.position
     + ((start.velocity + velocity).scale(half) + (start.acceleration - acceleration).scale(twelfth))
-  Motion { position, velocity, acceleration, jerk }
+
+  rate = 1.0 / dt
+  fall = (start.acceleration - acceleration).scale(rate)
+  snap = (fall.scale(6.0) + start.jerk.scale(2.0) + jerk.scale(4.0)).scale(rate)
+  crackle = (fall.scale(12.0) + (start.jerk + jerk).scale(6.0)).scale(rate * rate)
+  Motion { position, velocity, acceleration, jerk, snap, crackle }
 }
 
 // Where pulls cancel, as in the middle of a ring, the acceleration is only rounding error, and no
@@ -79,11 +111,10 @@ pub fn noise_floor(pull: Pull, total_mass: F64) -> F64 {
 
 // How long the next step should be, as a multiple of the last, by Aarseth's criterion. Each
 // derivative is multiplied by its power of `dt`, which makes it an acceleration.
-pub fn step_ratio(start: Motion, end: Motion, dt: F64, accuracy: F64, floor: F64) -> F64 {
-  fall = start.acceleration - end.acceleration
-  jerk = end.jerk.length() * dt
-  snap = (fall.scale(6.0) + (start.jerk.scale(2.0) + end.jerk.scale(4.0)).scale(dt)).length()
-  crackle = (fall.scale(12.0) + (start.jerk + end.jerk).scale(6.0 * dt)).length()
+pub fn step_ratio(end: Motion, dt: F64, accuracy: F64, floor: F64) -> F64 {
+  jerk = end.jerk.scale(dt).length()
+  snap = end.snap.scale(dt * dt).length()
+  crackle = end.crackle.scale(dt * dt * dt).length()
   roughness = jerk * crackle + snap * snap
   if roughness == 0.0 { return F64.infinity() }
 
