@@ -68,6 +68,10 @@ fn run(options: Options) {
   }
 
   var observer = Survey(initial, physics, options.chosen_radius())
+  if not observer.first_energy.total().is_finite() {
+    fail Failure.bad_input("the stars' energy is too large to work with")
+  }
+
   folder = options.out.path()
   results.start(folder)
   print_now(report.progress_header())
@@ -85,6 +89,9 @@ fn run(options: Options) {
   }
 
   print_now(report.conclusion(observer.half_life))
+  if report.warning(observer.worst_error) is some(text) {
+    io.print_error("cluster: warning: {text}")
+  }
 }
 
 // A run can be long, so its progress isn't held back in a buffer.

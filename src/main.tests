@@ -146,6 +146,15 @@ test "a collision ends the run, and keeps the snapshots before it" with scenario
   })
 }
 
+test "a run that loses its energy says so" with scenarios {
+  with_input("{header}1,0,0,0,0,0,0\n1,1,0,0,0,1,0\n", () => {
+    result = run_command("-i in.csv -o run --snapshots 1 --accuracy 1000")
+    expect result.exit_code == 0
+    expect result.stderr
+      == "cluster: warning: the energy error reached 2.3e+00, so try a lower --accuracy or more --softening\n"
+  })
+}
+
 test "bad input is refused before anything is written" with scenarios {
   with_input("{header}-1,0,0,0,0,0,0\n", () => {
     expect run_command("-o run -i x.csv") == complaint(2, "\"x.csv\": no such file or folder")
@@ -162,6 +171,13 @@ test "so are stars in one place, without softening" with scenarios {
       "at the start, star 1 is on top of another, or its numbers are too large to work with",
     )
     expect read_file("run/history.csv") is none
+  })
+}
+
+test "so is a speed whose square overflows" with scenarios {
+  with_input("{header}1,0,0,0,1e200,0,0\n", () => {
+    expect run_command("-o run -i in.csv")
+      == complaint(2, "the stars' energy is too large to work with")
   })
 }
 

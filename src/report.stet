@@ -79,6 +79,14 @@ pub fn conclusion(half_life: F64?) -> Text {
   "Half the mass had escaped by time {rounded(time, 'g', 6)}."
 }
 
+// Past this, the escapes may be the integrator's doing and not the cluster's.
+const tolerable_error = 0.01
+
+pub fn warning(worst_error: F64) -> Text? {
+  if worst_error <= tolerable_error { return none }
+  "the energy error reached {rounded(worst_error, 'e', 1)}, so try a lower --accuracy or more --softening"
+}
+
 fn aligned(cells: [Text]) -> Text { cells.map(text => text.pad_start(12)).join("  ") }
 
 fn rounded(number: F64?, conversion: u8, precision: Int) -> Text {

@@ -27,9 +27,10 @@ pub fn Snapshot.escaped_count(self) -> Int { @standings.count(standing => standi
 
 pub type Survey {
   pub readonly half_life: F64? = none,  // the first snapshot's time when half the mass had escaped
+  pub readonly worst_error: F64 = 0.0,  // the size of the largest energy error so far
+  pub readonly first_energy: Energy,
   physics: Physics,
   escape_radius: F64,
-  first_energy: Energy,
   had_escaped: List<Bool>,
 }
 
@@ -63,6 +64,9 @@ pub fn Survey.observe(edit self, cluster: [Star], number: Int, time: F64, steps:
   if @half_life is none and escaped_mass >= remaining_mass { @half_life = time }
 
   now = Energy.of(cluster, @physics.softening, @physics.galaxy)
+  energy_error = now.error_since(@first_energy)
+  if energy_error is some(error) { @worst_error = max(@worst_error, error.abs()) }
+
   Snapshot {
     number,
     time,
@@ -75,6 +79,6 @@ pub fn Survey.observe(edit self, cluster: [Star], number: Int, time: F64, steps:
     half_mass_radius: shape.half_mass_radius(members, center),
     binaries: pairs,
     energy: now,
-    energy_error: now.error_since(@first_energy),
+    energy_error,
   }
 }
