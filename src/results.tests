@@ -1,0 +1,46 @@
+import system { FakeDisk }
+import ./evolution { Physics }
+import ./helpers { star }
+import ./survey { Survey }
+
+with Fs, Disk, FileInfo, FileControl = FakeDisk.new()
+
+// Writes one snapshot, which has a binary and an escape, and checks what's there after `mishap`.
+fn expect_whole_or_unlisted(mishap: fn()) {
+  cluster = [
+    star(1.0, [0.0; 3]),
+    star(1.0, [1.0, 0.0, 0.0]),
+    star(0.001, [50.0, 0.0, 0.0], [9.0, 0.0, 0.0]),
+  ]
+  var observer = Survey(cluster, Physics {}, 20.0), succeeded = true
+  snapshot = observer.observe(cluster, 0, 0.0, 0)
+  expect snapshot.binaries.size == 1 and snapshot.changed.size == 1
+  {
+    start("run")
+    add("run", snapshot)
+  } catch _ {
+    succeeded = false
+  }
+
+  mishap()
+  history = io.read("run/history.csv") catch io.Error { reason: :missing, .. } { List<u8>() }
+  if succeeded {
+    expect history == (report.history_header + report.history_row(snapshot)).bytes
+  }
+
+  if history.size > report.history_header.size {
+    expect io.read_text("run/snapshot-00000.csv") == report.star_table(snapshot)
+    expect io.read_text("run/binaries.csv") == report.binaries_header + report.binary_rows(snapshot)
+    expect io.read_text("run/escapes.csv") == report.escapes_header + report.escape_rows(snapshot)
+  }
+}
+
+test "after a power cut, a snapshot that the history lists is all there" {
+  Disk.power_loss_after = each(0..45)
+  expect_whole_or_unlisted(() => Disk.restart(each(0..4)))
+}
+
+test "so it is after a write fails" {
+  Fs.failing_changes = [each(0..45)]
+  expect_whole_or_unlisted(() => { Fs.failing_changes = [] })
+}
