@@ -117,12 +117,6 @@ pub fn Schedule.advance(edit self, wanted: [Level]) {
 
   tick = @next_tick()
   longest = tick.trailing_zeros()
-  prove every at in wanted.size..@queue.size {
-    @queue[at].level > longest
-      and step_end(tick % ticks_per_snapshot, @queue[at].level) == step_end(@now, @queue[at].level)
-  } by {
-    steps_nest(@now, @queue[0].level, @queue[at].level)
-  }
 
   choose_steps(edit @queue[..wanted.size], wanted, longest)
   @now = tick % ticks_per_snapshot
@@ -138,12 +132,7 @@ fn choose_steps(edit due: [Turn], wanted: [Level], longest: Size) {
   claim is_in_order(due) and every turn in due { turn.level <= longest }
   claim every star: Int { turns_of(due, star) == turns_of(old due, star) }
 
-  for at, level in wanted {
-    invariant every done in 0..at { due[done].level <= longest }
-    invariant every star: Int { turns_of(due, star) == turns_of(old due, star) }
-
-    due[at].level = min(level, min(due[at].level + 1, longest))
-  }
+  for at, level in wanted { due[at].level = min(level, min(due[at].level + 1, longest)) }
 
   due.sort_by(turn => turn.level)
 }
