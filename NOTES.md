@@ -13,5 +13,18 @@
 3. Forces match a plain double loop within tolerance.
 4. A star counts as escaped only when it is both unbound and beyond the chosen radius.
 5. No star ever vanishes: every snapshot has every star, with its id and its mass.
-6. A run that can't follow the stars says so and stops. It never writes a star that isn't finite.
+6. A run that can't follow the stars says so. It stops before it would write a star that isn't finite.
 7. A run never overwrites my files, or mixes its results with another run's.
+
+## Other rules
+- A tick is 2^-52 of the time between snapshots, which is also the longest step. A star that needs less than a tick stops the run.
+- Ids count from 1 in the input's order. Other columns of the input are ignored, `id` among them, and a run's time always starts at 0.
+- Masses have to be above 0. Two stars may start in one place only with softening.
+- A generated cluster has equal masses, and is at rest in the turning axes.
+- `--tidal-radius` is for the total mass of all the stars, escaped or not, so a run that starts from a snapshot gets the same galaxy from the same option.
+- Escapes and binaries are only looked for at snapshots. An escaped star still pulls and is pulled, and counts in the energy.
+- The center is the density center, from up to six neighbors, of the stars within the escape radius of the densest star. Once a cluster has dissolved, its densest clump or last star counts as what remains.
+- The cluster's velocity is the mean of its remaining stars'. Since that decides which remain, it starts as the mean of all and is corrected three times.
+- A binary is two stars that are each other's nearest neighbor and are bound, by their softened energy and without the tide. Escaped pairs are listed too. Its orbit is the Kepler orbit with that energy, which is only a guide for a pair about as close as the softening.
+- A binary that's smaller than its distance from the center is bound to the cluster, or not, as one body.
+- The energy error is relative to the starting energy, and is blank if that's exactly 0.
