@@ -1,6 +1,9 @@
 import math { pi, tau }
+import vectors { vec3 }
 import ./energy { Energy }
 import ./helpers { FewStars, scattered, star }
+import ./plain
+import ./plummer
 
 fn evolve(
   initial: [Star],
@@ -68,10 +71,11 @@ test "a close pair takes short steps, and distant stars don't" {
 }
 
 test "a star whose pulls cancel doesn't stall the run" {
+  mass = each(0.001, 1e-7)
   var ring: List<Star> = [star(1.0, [0.0, 0.0, 0.0])]
   for k in 0..7 {
     angle = tau * F64(k) / 7.0
-    ring.push(star(0.001, [angle.cos(), angle.sin(), 0.0], [-angle.sin(), angle.cos(), 0.0]))
+    ring.push(star(mass, [angle.cos(), angle.sin(), 0.0], [-angle.sin(), angle.cos(), 0.0]))
   }
 
   expect evolve(ring, 1.0).steps < 1000
@@ -151,4 +155,47 @@ test "energy is kept, with a galaxy or without" {
   before = Energy.of(cluster, physics.softening, physics.galaxy)
   after = Energy.of(evolve(cluster, 5.0, physics).stars, physics.softening, physics.galaxy)
   expect (after.total() - before.total()).abs() < 1e-5 * before.mutual.abs()
+}
+
+// Only their rounding differs, so the two take the same steps, and end far closer to each other
+// than to the true orbits. `unit` is the cluster's size.
+fn expect_plain_answers(cluster: [Star], physics: Physics, interval: Positive, unit: F64 = 1.0) {
+  var evolution = Evolution(cluster, physics, interval, 0.01)
+  for _ in 0..2 { evolution.advance_to_snapshot() }
+  (expected, steps) = plain.evolve(cluster, physics, interval, 0.01, 2)
+  expect evolution.steps == steps
+  expect largest_gap(evolution.stars, expected) < 1e-11 * unit
+}
+
+test "any stars take the plain version's steps" (count: FewStars, seed: Int, has_galaxy: Bool) {
+  galaxy = Galaxy { spin: if has_galaxy { 0.3 } else { 0.0 } }
+  expect_plain_answers(scattered(count, seed), Physics { softening: 0.01, galaxy }, 0.1)
+}
+
+test "so does a Plummer sphere with a hard binary" {
+  var cluster = plummer.generate(each(15, 128, 300), 1)
+  host = cluster[9]
+  cluster.push(Star {
+    mass: 0.02,
+    position: host.position + vec3(0.004, 0.0, 0.0),
+    velocity: host.velocity + vec3(0.0, 1.5, 0.5),
+  })
+
+  expect_plain_answers(cluster, Physics { softening: 0.001, galaxy: Galaxy { spin: 0.1 } }, 0.01)
+}
+
+test "so do stars in very large and very small units" {
+  unit = each(1e-30, 1e-20, 1e-19, 1e-18, 1e16, 1e18, 1e19, 1e30)
+  cluster = scattered(27, 3).map(one => Star {
+    mass: one.mass * unit,
+    position: one.position.scale(unit),
+    velocity: one.velocity,
+  })
+
+  expect_plain_answers(cluster, Physics {}, 0.1 * unit, unit)
+}
+
+test "so does a pair that parts to a vast distance" {
+  pair = [star(1e15, [0.0; 3]), star(1e15, [1e15, 0.0, 0.0], [0.0, 2.02, 0.0])]
+  expect_plain_answers(pair, Physics {}, 1e21, 1e21)
 }
