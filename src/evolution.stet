@@ -1,8 +1,10 @@
 // Carries a cluster from one snapshot to the next, each star on its own step.
 import parallel
+import ./estimate
 import ./galaxy { Galaxy }
-import ./gravity { Block, Pull, Softening, lanes }
+import ./gravity { Block, Pull, Softening }
 import ./hermite { Motion, Motions }
+import ./rows { lanes }
 import ./schedule { Level, Schedule, Tick, Turn, ticks_per_snapshot }
 import ./stars { Positive, Star, Vector }
 
@@ -46,6 +48,8 @@ pub type Evolution {
   accuracy: F64,
   tick_length: F64,
   total_mass: F64,
+  least_mass: F64,
+  can_estimate: Bool,  // Once estimated roots won't do, the rest of the run has exact ones.
   schedule: Schedule,
   motions: List<Motions>,
   predicted: List<Block>,
@@ -67,7 +71,9 @@ pub fn Evolution.new(
     pull = gravity.pull_on(predicted, index, physics.softening)
     encounter = hermite.encounter_time(initial, index, physics.softening)
     first_step = 0.1 * accuracy.sqrt() * min(encounter, 1.0 / physics.galaxy.spin)
-    outcome(index, physics.motion(star.position, star.velocity, pull), first_step / tick_length)
+    motion = physics.motion(star.position, star.velocity, pull)
+    reach = max(motion.reach(min(first_step, interval)), physics.softening)
+    outcome(index, motion, first_step / tick_length, reach <= estimate.max_reach)
   })
 
   var motions = List.filled(predicted.size, Motions {})
@@ -79,6 +85,8 @@ pub fn Evolution.new(
     accuracy,
     tick_length,
     total_mass: stars.total_mass(initial),
+    least_mass: initial.map(star => star.mass).min() else panic("there are stars"),
+    can_estimate: starts.all(start => start.can_estimate),
     schedule: Schedule(starts.map(start => start.wanted)),
     motions,
     predicted,
@@ -86,12 +94,12 @@ pub fn Evolution.new(
 }
 
 // Where a step left a star, and how long a step it would like next.
-data Outcome { motion: Motion, wanted: Level }
+data Outcome { motion: Motion, wanted: Level, can_estimate: Bool }
 
-fn outcome(index: Size, motion: Motion, wanted_ticks: F64) -> Outcome {
+fn outcome(index: Size, motion: Motion, wanted_ticks: F64, can_estimate: Bool) -> Outcome {
   if not motion.is_finite() { fail Breakdown.not_finite(index) }
   wanted = schedule.level_within(wanted_ticks) else fail Breakdown.step_too_short(index)
-  Outcome { motion, wanted }
+  Outcome { motion, wanted, can_estimate }
 }
 
 // After a failure, `stars` still holds the last snapshot, and the evolution can't go on.
@@ -126,11 +134,11 @@ fn Evolution.step_due_stars(edit self, edit wanted: List<Level>) {
   wanted.clear()
   if due.size * @stars.size < min_parallel_pairs {
     for turn in due {
-      record(edit @motions, edit wanted, turn, @step(turn, tick), tick)
+      record(edit @motions, edit wanted, edit @can_estimate, turn, @step(turn, tick), tick)
     }
   } else {
     for at, stepped in parallel.map(due, turn => @step(turn, tick)) {
-      record(edit @motions, edit wanted, due[at], stepped, tick)
+      record(edit @motions, edit wanted, edit @can_estimate, due[at], stepped, tick)
     }
   }
 
@@ -143,12 +151,14 @@ fn Evolution.step_due_stars(edit self, edit wanted: List<Level>) {
 fn record(
   edit motions: [Motions],
   edit wanted: List<Level>,
+  edit can_estimate: Bool,
   turn: Turn,
   stepped: Outcome,
   tick: Tick,
 ) {
   motions[turn.star / lanes].set(turn.star % lanes, stepped.motion, F64(tick))
   wanted.push(stepped.wanted)
+  if not stepped.can_estimate { can_estimate = false }
 }
 
 fn Evolution.step(self, turn: Turn, tick: Tick) -> Outcome {
@@ -159,7 +169,12 @@ fn Evolution.step(self, turn: Turn, tick: Tick) -> Outcome {
 
   dt = ticks * @tick_length
   start = motions.get(lane)
-  pull = gravity.pull_on(@predicted, turn.star, @physics.softening)
+  pull = if @can_estimate {
+    estimate.pull_on(@predicted, turn.star, @physics.softening)
+  } else {
+    gravity.pull_on(@predicted, turn.star, @physics.softening)
+  }
+
   block = @predicted[turn.star / lanes]
   guess = @physics.motion(block.position.get(lane), block.velocity.get(lane), pull)
   var end = hermite.correct(start, guess, dt)
@@ -173,5 +188,8 @@ fn Evolution.step(self, turn: Turn, tick: Tick) -> Outcome {
   }
 
   ratio = hermite.step_ratio(end, dt, @accuracy, hermite.noise_floor(pull, @total_mass))
-  outcome(turn.star, end, ticks * ratio)
+  noise = estimate.noise(pull.potential, @least_mass)
+  can_estimate =
+    end.reach(dt) <= estimate.max_reach and noise <= @accuracy * hermite.span(end.acceleration)
+  outcome(turn.star, end, ticks * ratio, can_estimate)
 }

@@ -1,30 +1,9 @@
 // The pull of all the stars on one of them, summed eight stars at a time.
-import vectors { vec3 }
+import ./rows { Row, Rows, dot_plus, lane_numbers, lanes, row_total, scale_plus }
 import ./stars { Star, Vector }
-
-// A row of this many F64s is one AVX-512 vector, or two of AVX2's.
-pub const lanes = 8
-pub type Row = [F64; lanes]
 
 // The softening length: two stars that are r apart attract as if they were sqrt(r² + s²) apart.
 pub type Softening = F64 where it >= 0.0 and it.is_finite(), "has to be finite and at least 0"
-
-// One vector for each lane.
-pub data Rows { x: Row = [0.0; lanes], y: Row = [0.0; lanes], z: Row = [0.0; lanes] }
-
-pub inline fn Rows.get(self, lane: Size) -> Vector { vec3(@x[lane], @y[lane], @z[lane]) }
-
-pub inline fn Rows.set(edit self, lane: Size, vector: Vector) {
-  @x[lane] = vector.x
-  @y[lane] = vector.y
-  @z[lane] = vector.z
-}
-
-inline fn Rows.total(self) -> Vector { vec3(row_total(@x), row_total(@y), row_total(@z)) }
-
-inline fn row_total(row: Row) -> F64 {
-  ((row[0] + row[4]) + (row[2] + row[6])) + ((row[1] + row[5]) + (row[3] + row[7]))
-}
 
 // Star i is in lane i % lanes of block i / lanes. A lane with no star in it has no mass.
 pub data Block { mass: Row = [0.0; lanes], position: Rows = Rows {}, velocity: Rows = Rows {} }
@@ -43,8 +22,6 @@ pub fn pack(cluster: [Star]) -> List<Block> {
 
 // The jerk is the acceleration's rate of change. The potential is for each unit of mass.
 pub data Pull { acceleration: Vector, jerk: Vector, potential: F64 }
-
-const lane_numbers: Row = [0.0, 1.0, 2.0, 3.0, 4.0, 5.0, 6.0, 7.0]
 
 pub simd fn pull_on(blocks: [Block], index: Size, softening: Softening) -> Pull {
   position = blocks[index / lanes].position.get(index % lanes)
@@ -76,14 +53,4 @@ pub simd fn pull_on(blocks: [Block], index: Size, softening: Softening) -> Pull 
   }
 
   Pull { acceleration: acceleration.total(), jerk: jerk.total(), potential: row_total(potential) }
-}
-
-// a · b + plus, in fused multiply-adds.
-inline fn dot_plus(a: Vector, b: Vector, plus: F64) -> F64 {
-  a.x.mul_add(b.x, a.y.mul_add(b.y, a.z.mul_add(b.z, plus)))
-}
-
-// a * factor + plus, in fused multiply-adds.
-pub inline fn scale_plus(a: Vector, factor: F64, plus: Vector) -> Vector {
-  vec3(a.x.mul_add(factor, plus.x), a.y.mul_add(factor, plus.y), a.z.mul_add(factor, plus.z))
 }

@@ -1,3 +1,5 @@
+import vectors { vec3 }
+import ./estimate
 import ./helpers { FewStars, scattered, star }
 
 const tolerance = 1e-12
@@ -28,15 +30,22 @@ fn is_sum_of(found: Vector, terms: [Vector]) -> Bool {
   (found - total).length() <= tolerance * terms.sum(term => term.length())
 }
 
+fn expect_plain_pull(pull: Pull, terms: [Pull]) {
+  expect is_sum_of(pull.acceleration, terms.map(term => term.acceleration))
+  expect is_sum_of(pull.jerk, terms.map(term => term.jerk))
+  potential = terms.sum(term => term.potential)
+  expect (pull.potential - potential).abs() <= tolerance * potential.abs()
+}
+
 fn expect_plain_forces(cluster: [Star], softening: Softening) {
   blocks = pack(cluster)
+  is_in_reach = cluster.all(one => one.position.length() <= estimate.max_reach)
   for index in 0..cluster.size {
-    pull = pull_on(blocks, index, softening)
     terms = plain_terms(cluster, index, softening)
-    expect is_sum_of(pull.acceleration, terms.map(term => term.acceleration))
-    expect is_sum_of(pull.jerk, terms.map(term => term.jerk))
-    potential = terms.sum(term => term.potential)
-    expect (pull.potential - potential).abs() <= tolerance * potential.abs()
+    expect_plain_pull(pull_on(blocks, index, softening), terms)
+    if is_in_reach {
+      expect_plain_pull(estimate.pull_on(blocks, index, softening), terms)
+    }
   }
 }
 
@@ -51,7 +60,7 @@ test "they match however full the last block is" {
 test "they match in a larger cluster" { expect_plain_forces(scattered(301, 2), 0.001) }
 
 test "they match in very large and very small units" {
-  unit = each(1e-30, 1e30)
+  unit = each(1e-30, 1e-20, 1e-19, 1e-18, 1e16, 1e30)
   cluster = scattered(11, 3).map(one => Star { ..one, position: one.position.scale(unit) })
   expect_plain_forces(cluster, 0.0)
 }

@@ -1,7 +1,8 @@
 // One star's step, by the fourth-order Hermite scheme of Makino and Aarseth (1992): predict where
 // every star will be, sum the pull there, and correct the step with it.
 import vectors { vec3 }
-import ./gravity { Block, Pull, Row, Rows, lanes, scale_plus }
+import ./gravity { Block, Pull }
+import ./rows { Row, Rows, lanes, scale_plus }
 import ./stars { Star, Vector }
 
 // A star's position and its first five derivatives, at the end of its last step. The last two are
@@ -34,6 +35,18 @@ inline fn Motion.velocity_after(self, dt: F64) -> Vector {
   second = scale_plus(third, dt * (1.0 / 3.0), @jerk)
   scale_plus(scale_plus(second, dt * 0.5, @acceleration), dt, @velocity)
 }
+
+// The star is predicted to stay within this distance of the origin for a time of twice `dt`.
+pub inline fn Motion.reach(self, dt: F64) -> F64 {
+  late = span(@crackle).mul_add(dt, span(@snap)).mul_add(dt, span(@jerk))
+  late
+    .mul_add(dt, span(@acceleration))
+    .mul_add(dt, span(@velocity))
+    .mul_add(2.0 * dt, span(@position))
+}
+
+// At least the vector's length, and less than twice that.
+pub inline fn span(vector: Vector) -> F64 { vector.x.abs() + vector.y.abs() + vector.z.abs() }
 
 // The motions of one block's stars, and the ticks that they're from.
 pub data Motions {

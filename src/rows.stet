@@ -1,0 +1,58 @@
+// Numbers and vectors side by side, one in each lane of the processor's vectors.
+import vectors { vec3 }
+import ./stars { Vector }
+
+// A row of this many F64s is one AVX-512 vector, or two of AVX2's.
+pub const lanes = 8
+pub type Row = [F64; lanes]
+
+pub const lane_numbers: Row = [0.0, 1.0, 2.0, 3.0, 4.0, 5.0, 6.0, 7.0]
+
+// One vector for each lane.
+pub data Rows { x: Row = [0.0; lanes], y: Row = [0.0; lanes], z: Row = [0.0; lanes] }
+
+pub inline fn Rows.get(self, lane: Size) -> Vector { vec3(@x[lane], @y[lane], @z[lane]) }
+
+pub inline fn Rows.set(edit self, lane: Size, vector: Vector) {
+  @x[lane] = vector.x
+  @y[lane] = vector.y
+  @z[lane] = vector.z
+}
+
+pub inline fn Rows.total(self) -> Vector { vec3(row_total(@x), row_total(@y), row_total(@z)) }
+
+pub inline fn row_total(row: Row) -> F64 {
+  ((row[0] + row[4]) + (row[2] + row[6])) + ((row[1] + row[5]) + (row[3] + row[7]))
+}
+
+// The totals of all three, in far fewer instructions than they take one by one.
+pub inline fn totals(a: Rows, b: Rows, c: Row) -> (Vector, Vector, F64) {
+  sums = paired(paired(paired(a.x, a.y), paired(a.z, b.x)), paired(paired(b.y, b.z), paired(c, c)))
+  (vec3(sums[0], sums[1], sums[2]), vec3(sums[3], sums[4], sums[5]), sums[6])
+}
+
+// The sums of neighboring lanes: first a's, and then b's.
+inline fn paired(a: Row, b: Row) -> Row {
+  var even = [0.0; lanes], odd = [0.0; lanes], sums = [0.0; lanes]
+  for k in 0..lanes {
+    even[k] = if k < 4 { a[(2 * k) & 7] } else { b[(2 * k) & 7] }
+  }
+
+  for k in 0..lanes {
+    odd[k] = if k < 4 { a[(2 * k + 1) & 7] } else { b[(2 * k + 1) & 7] }
+  }
+
+  for k in 0..lanes { sums[k] = even[k] + odd[k] }
+  sums
+}
+
+// These three work on one lane, in fused multiply-adds.
+pub inline fn dot(a: Vector, b: Vector) -> F64 { a.x.mul_add(b.x, a.y.mul_add(b.y, a.z * b.z)) }
+
+pub inline fn dot_plus(a: Vector, b: Vector, plus: F64) -> F64 {
+  a.x.mul_add(b.x, a.y.mul_add(b.y, a.z.mul_add(b.z, plus)))
+}
+
+pub inline fn scale_plus(a: Vector, factor: F64, plus: Vector) -> Vector {
+  vec3(a.x.mul_add(factor, plus.x), a.y.mul_add(factor, plus.y), a.z.mul_add(factor, plus.z))
+}
