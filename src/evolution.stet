@@ -2,24 +2,13 @@
 import parallel
 import ./estimate
 import ./galaxy { Galaxy }
-import ./gravity { Block, Pull, Softening }
-import ./hermite { Motion, Motions }
+import ./gravity { Block, Pull, Pulls, Softening }
+import ./hermite { Instant, Motion, Motions }
 import ./rows { lanes }
-import ./schedule { Level, Schedule, Tick, Turn, ticks_per_snapshot }
+import ./schedule { Level, Schedule, Turn, ticks_per_snapshot }
 import ./stars { Positive, Star, Vector }
 
 pub data Physics { softening: Softening = 0.0, galaxy: Galaxy = Galaxy {} }
-
-// Adds the galaxy's pull to that of the other stars.
-fn Physics.motion(self, position: Vector, velocity: Vector, pull: Pull) -> Motion {
-  acceleration = pull.acceleration + @galaxy.pull(position, velocity)
-  Motion {
-    position,
-    velocity,
-    acceleration,
-    jerk: pull.jerk + @galaxy.pull(velocity, acceleration),
-  }
-}
 
 // Why the stars can't be followed any further. Each case holds a star's index.
 pub type Breakdown = not_finite(Size) | step_too_short(Size)
@@ -38,9 +27,6 @@ Breakdown is Shown {
 // With fewer pairs than this to sum, handing them to other cores takes longer than it saves.
 const min_parallel_pairs = 4096
 
-// Each round cuts an epicycle's error about tenfold, and after three it's small beside the others.
-const coriolis_rounds = 3
-
 pub type Evolution {
   pub readonly stars: List<Star>,  // as they were at the last snapshot
   pub readonly steps: Int = 0,     // how many steps the stars have taken between them
@@ -51,8 +37,12 @@ pub type Evolution {
   least_mass: F64,
   can_estimate: Bool,  // Once estimated roots won't do, the rest of the run has exact ones.
   schedule: Schedule,
+  // in the order of the schedule's queue, so the due stars are side by side
   motions: List<Motions>,
+  places: List<Size>,  // where each star is in that order
   predicted: List<Block>,
+  pulls: List<Pulls>,        // on the due stars
+  wanted: List<Level> = [],  // by the due stars
 }
 
 // `interval` is the time between snapshots, and `accuracy` is the η of Aarseth's criterion.
@@ -71,13 +61,20 @@ pub fn Evolution.new(
     pull = gravity.pull_on(predicted, index, physics.softening)
     encounter = hermite.encounter_time(initial, index, physics.softening)
     first_step = 0.1 * accuracy.sqrt() * min(encounter, 1.0 / physics.galaxy.spin)
-    motion = physics.motion(star.position, star.velocity, pull)
-    reach = max(motion.reach(min(first_step, interval)), physics.softening)
-    outcome(index, motion, first_step / tick_length, reach <= estimate.max_reach)
+    motion = Motion(star, pull, physics.galaxy)
+    if not motion.is_finite() { fail Breakdown.not_finite(index) }
+    level =
+      schedule.level_within(first_step / tick_length) else fail Breakdown.step_too_short(index)
+    Start { motion, level, reach: motion.reach_squared(min(first_step, interval)).sqrt() }
   })
 
-  var motions = List.filled(predicted.size, Motions {})
-  for index, start in starts { motions[index / lanes].set(index % lanes, start.motion, 0.0) }
+  turns = Schedule(starts.map(start => start.level))
+  var motions = List.filled(predicted.size, Motions {}), places = List<Size>.filled(initial.size, 0)
+  for place, turn in turns.queue {
+    places[turn.star] = place
+    motions[place / lanes].mass[place % lanes] = initial[turn.star].mass
+    motions[place / lanes].set(place % lanes, starts[turn.star].motion)
+  }
 
   Evolution {
     stars: initial,
@@ -86,21 +83,16 @@ pub fn Evolution.new(
     tick_length,
     total_mass: stars.total_mass(initial),
     least_mass: initial.map(star => star.mass).min() else panic("there are stars"),
-    can_estimate: starts.all(start => start.can_estimate),
-    schedule: Schedule(starts.map(start => start.wanted)),
+    can_estimate: starts.all(start => max(start.reach, physics.softening) <= estimate.max_reach),
+    schedule: turns,
+    pulls: List.filled(motions.size, Pulls {}),
     motions,
+    places,
     predicted,
   }
 }
 
-// Where a step left a star, and how long a step it would like next.
-data Outcome { motion: Motion, wanted: Level, can_estimate: Bool }
-
-fn outcome(index: Size, motion: Motion, wanted_ticks: F64, can_estimate: Bool) -> Outcome {
-  if not motion.is_finite() { fail Breakdown.not_finite(index) }
-  wanted = schedule.level_within(wanted_ticks) else fail Breakdown.step_too_short(index)
-  Outcome { motion, wanted, can_estimate }
-}
+data Start { motion: Motion, level: Level, reach: F64 }
 
 // After a failure, `stars` still holds the last snapshot, and the evolution can't go on.
 pub fn Evolution.advance_to_snapshot(edit self) {
@@ -108,15 +100,14 @@ pub fn Evolution.advance_to_snapshot(edit self) {
   claim @stars.size == old @stars.size
   claim every index, star in @stars { identical(star.mass, (old @stars)[index].mass) }
 
-  var wanted = List<Level>()
   loop {
-    @step_due_stars(edit wanted)
+    @step_due_stars()
     if @schedule.now == 0 { break }
   }
 
   for index, edit star in @stars {
-    edit motions = @motions[index / lanes]
-    lane = index % lanes
+    edit motions = @motions[@places[index] / lanes]
+    lane = @places[index] % lanes
     if motions.tick[lane] != F64(ticks_per_snapshot) { panic("a star missed the snapshot") }
     motions.tick[lane] = 0.0
     star.position = motions.position.get(lane)
@@ -124,72 +115,81 @@ pub fn Evolution.advance_to_snapshot(edit self) {
   }
 }
 
-// `wanted` is scratch space. The pulls come from `predicted` alone, so a star's outcome doesn't
-// depend on which of the others have been stepped yet, or on the number of cores.
-fn Evolution.step_due_stars(edit self, edit wanted: List<Level>) {
-  tick = @schedule.next_tick()
-  due = @schedule.queue[..@schedule.due_count()]
-  hermite.predict(@motions, F64(tick), @tick_length, edit @predicted)
-
-  wanted.clear()
-  if due.size * @stars.size < min_parallel_pairs {
-    for turn in due {
-      record(edit @motions, edit wanted, edit @can_estimate, turn, @step(turn, tick), tick)
-    }
+// All the pulls are summed before any star is corrected, so the order of the stars doesn't matter.
+fn Evolution.step_due_stars(edit self) {
+  now = Instant { tick: F64(@schedule.next_tick()), tick_length: @tick_length }
+  due = @schedule.due_count()
+  hermite.predict(@motions, now, edit @predicted)
+  if due * @stars.size < min_parallel_pairs {
+    for place in 0..due { @pulls[place / lanes].set(place % lanes, @pull_on(place)) }
   } else {
-    for at, stepped in parallel.map(due, turn => @step(turn, tick)) {
-      record(edit @motions, edit wanted, edit @can_estimate, due[at], stepped, tick)
+    for place, pull in parallel.filled_by(due, at => @pull_on(at)) {
+      @pulls[place / lanes].set(place % lanes, pull)
     }
   }
 
-  @steps += wanted.size
+  @wanted.clear()
+  for first in 0..due by lanes { @correct_block(first / lanes, min(due - first, lanes), now) }
+  @steps += due
 
   // allow(slow-guard): checking `wanted` looks at just the due stars, which have each had a whole sum.
-  @schedule.advance(wanted)
+  @schedule.advance(@wanted)
+  for place, turn in @schedule.queue[..due] {
+    if @places[turn.star] != place {
+      follow_queue(@schedule.queue, place, edit @motions, edit @places)
+    }
+  }
 }
 
-fn record(
-  edit motions: [Motions],
-  edit wanted: List<Level>,
-  edit can_estimate: Bool,
-  turn: Turn,
-  stepped: Outcome,
-  tick: Tick,
-) {
-  motions[turn.star / lanes].set(turn.star % lanes, stepped.motion, F64(tick))
-  wanted.push(stepped.wanted)
-  if not stepped.can_estimate { can_estimate = false }
-}
-
-fn Evolution.step(self, turn: Turn, tick: Tick) -> Outcome {
-  motions = @motions[turn.star / lanes]
-  lane = turn.star % lanes
-  ticks = F64(1 << turn.level)
-  if motions.tick[lane] + ticks != F64(tick) { panic("a star was stepped out of turn") }
-
-  dt = ticks * @tick_length
-  start = motions.get(lane)
-  pull = if @can_estimate {
-    estimate.pull_on(@predicted, turn.star, @physics.softening)
-  } else {
-    gravity.pull_on(@predicted, turn.star, @physics.softening)
+fn Evolution.pull_on(self, place: Size) -> Pull {
+  if @can_estimate {
+    return estimate.pull_on(@predicted, place, @physics.softening)
   }
 
-  block = @predicted[turn.star / lanes]
-  guess = @physics.motion(block.position.get(lane), block.velocity.get(lane), pull)
-  var end = hermite.correct(start, guess, dt)
+  gravity.pull_on(@predicted, place, @physics.softening)
+}
 
-  // The Coriolis force depends on the velocity, which was only predicted. Each round with the
-  // galaxy's pull at the corrected velocity gains an order, and needs no new sum.
-  if @physics.galaxy.spin != 0.0 {
-    for _ in 0..coriolis_rounds {
-      end = hermite.correct(start, @physics.motion(end.position, end.velocity, pull), dt)
+// Ends the steps of a block's first `count` stars, and notes how long a step each wants next.
+fn Evolution.correct_block(edit self, block: Size, count: Size, now: Instant) {
+  require count <= lanes
+
+  edit motions = @motions[block]
+  turns = @schedule.queue[block * lanes..][..count]
+  for lane, turn in turns {
+    if motions.tick[lane] + F64(1 << turn.level) != now.tick {
+      panic("a star was stepped out of turn")
     }
   }
 
-  ratio = hermite.step_ratio(end, dt, @accuracy, hermite.noise_floor(pull, @total_mass))
-  noise = estimate.noise(pull.potential, @least_mass)
-  can_estimate =
-    end.reach(dt) <= estimate.max_reach and noise <= @accuracy * hermite.span(end.acceleration)
-  outcome(turn.star, end, ticks * ratio, can_estimate)
+  pulls = @pulls[block]
+  sizes = motions.correct(count, pulls, now, @physics.galaxy)
+  for lane, turn in turns {
+    // A star that isn't finite has no finite reach either.
+    is_in_reach = sizes.reach[lane] <= estimate.max_reach * estimate.max_reach
+    noise = estimate.noise(pulls.potential[lane], @least_mass)
+    if not (is_in_reach and noise <= @accuracy * sizes.acceleration[lane].sqrt()) {
+      if not motions.get(lane).is_finite() { fail Breakdown.not_finite(turn.star) }
+      @can_estimate = false
+    }
+
+    floor = hermite.noise_floor(pulls.potential[lane], @total_mass)
+    ticks = F64(1 << turn.level) * sizes.step_ratio(lane, @accuracy, floor)
+    @wanted.push(schedule.level_within(ticks) else fail Breakdown.step_too_short(turn.star))
+  }
+}
+
+// Fills the place `first` with the star that the queue has there, and then the place that it left,
+// until the star that was pushed out has its own.
+fn follow_queue(queue: [Turn], first: Size, edit motions: [Motions], edit places: [Size]) {
+  pushed_out = motions[first / lanes].lane(first % lanes)
+  var to = first
+  loop {
+    from = replace(edit places[queue[to].star], to)
+    if from == first { break }
+    moved = motions[from / lanes].lane(from % lanes)
+    motions[to / lanes].set_lane(to % lanes, moved)
+    to = from
+  }
+
+  motions[to / lanes].set_lane(to % lanes, pushed_out)
 }

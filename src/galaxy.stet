@@ -11,11 +11,20 @@ pub fn Galaxy.with_tidal_radius(radius: Positive, mass: F64) -> Galaxy {
   Galaxy { spin: (mass / (3.0 * radius)).sqrt() / radius }
 }
 
-// The tidal, centrifugal and Coriolis terms. They're linear, so a velocity and an acceleration in
-// place of the position and the velocity give the jerk.
-pub fn Galaxy.pull(self, position: Vector, velocity: Vector) -> Vector {
-  vec3(3.0 * @spin * position.x + 2.0 * velocity.y, -2.0 * velocity.x, -@spin * position.z)
-    .scale(@spin)
+// Adds the tidal, centrifugal and Coriolis terms to `plus`. They're linear, so a velocity and an
+// acceleration in place of the position and the velocity give the jerk.
+pub inline fn Galaxy.pull(
+  self,
+  position: Vector,
+  velocity: Vector,
+  plus: Vector = vec3(0.0, 0.0, 0.0),
+) -> Vector {
+  (coriolis, tide) = (2.0 * @spin, @spin * @spin)
+  vec3(
+    position.x.mul_add(3.0 * tide, velocity.y.mul_add(coriolis, plus.x)),
+    velocity.x.mul_add(-coriolis, plus.y),
+    position.z.mul_add(-tide, plus.z),
+  )
 }
 
 // For each unit of mass. The Coriolis force does no work, so it has no part in this.

@@ -23,6 +23,19 @@ pub fn pack(cluster: [Star]) -> List<Block> {
 // The jerk is the acceleration's rate of change. The potential is for each unit of mass.
 pub data Pull { acceleration: Vector, jerk: Vector, potential: F64 }
 
+// The pulls on one block's stars.
+pub data Pulls { acceleration: Rows = Rows {}, jerk: Rows = Rows {}, potential: Row = [0.0; lanes] }
+
+pub inline fn Pulls.get(self, lane: Size) -> Pull {
+  Pull { acceleration: @acceleration.get(lane), jerk: @jerk.get(lane), potential: @potential[lane] }
+}
+
+pub inline fn Pulls.set(edit self, lane: Size, pull: Pull) {
+  @acceleration.set(lane, pull.acceleration)
+  @jerk.set(lane, pull.jerk)
+  @potential[lane] = pull.potential
+}
+
 pub simd fn pull_on(blocks: [Block], index: Size, softening: Softening) -> Pull {
   position = blocks[index / lanes].position.get(index % lanes)
   velocity = blocks[index / lanes].velocity.get(index % lanes)

@@ -1,19 +1,18 @@
 // One star's step, by the fourth-order Hermite scheme of Makino and Aarseth (1992): predict where
 // every star will be, sum the pull there, and correct the step with it.
-import vectors { vec3 }
-import ./gravity { Block, Pull }
-import ./rows { Row, Rows, lanes, scale_plus }
+import ./galaxy { Galaxy }
+import ./gravity { Block, Pull, Pulls }
+import ./rows { Row, Rows, dot, dot_plus, lanes, scale_plus }
 import ./stars { Star, Vector }
 
-// A star's position and its first five derivatives, at the end of its last step. The last two are
-// fitted to that step, and are 0 before the first.
-pub data Motion {
-  position: Vector,
-  velocity: Vector,
-  acceleration: Vector,
-  jerk: Vector,
-  snap: Vector = vec3(0.0, 0.0, 0.0),
-  crackle: Vector = vec3(0.0, 0.0, 0.0),
+// A star's position and its first three derivatives.
+pub data Motion { position: Vector, velocity: Vector, acceleration: Vector, jerk: Vector }
+
+// Adds the galaxy's pull to that of the other stars.
+pub fn Motion.new(star: Star, pull: Pull, galaxy: Galaxy) -> Motion {
+  (position, velocity) = (star.position, star.velocity)
+  acceleration = galaxy.pull(position, velocity, pull.acceleration)
+  Motion { position, velocity, acceleration, jerk: galaxy.pull(velocity, acceleration, pull.jerk) }
 }
 
 pub fn Motion.is_finite(self) -> Bool {
@@ -23,115 +22,198 @@ pub fn Motion.is_finite(self) -> Bool {
     and @jerk.is_finite()
 }
 
-inline fn Motion.position_after(self, dt: F64) -> Vector {
-  fourth = scale_plus(@crackle, dt * (1.0 / 5.0), @snap)
-  third = scale_plus(fourth, dt * (1.0 / 4.0), @jerk)
-  second = scale_plus(third, dt * (1.0 / 3.0), @acceleration)
-  scale_plus(scale_plus(second, dt * 0.5, @velocity), dt, @position)
+pub fn Motion.reach_squared(self, dt: F64) -> F64 {
+  reach_squared(@position, @velocity, squared(@acceleration) + squared(@jerk.scale(dt)), dt)
 }
 
-inline fn Motion.velocity_after(self, dt: F64) -> Vector {
-  third = scale_plus(@crackle, dt * (1.0 / 4.0), @snap)
-  second = scale_plus(third, dt * (1.0 / 3.0), @jerk)
-  scale_plus(scale_plus(second, dt * 0.5, @acceleration), dt, @velocity)
-}
-
-// The star is predicted to stay within this distance of the origin for a time of twice `dt`.
-pub inline fn Motion.reach(self, dt: F64) -> F64 {
-  late = span(@crackle).mul_add(dt, span(@snap)).mul_add(dt, span(@jerk))
-  late
-    .mul_add(dt, span(@acceleration))
-    .mul_add(dt, span(@velocity))
-    .mul_add(2.0 * dt, span(@position))
-}
-
-// At least the vector's length, and less than twice that.
-pub inline fn span(vector: Vector) -> F64 { vector.x.abs() + vector.y.abs() + vector.z.abs() }
-
-// The motions of one block's stars, and the ticks that they're from.
+// The motions of one block's stars, each as a polynomial in the time since its tick. So `second` is
+// half the acceleration, `third` is a sixth of the jerk, and so on. The last two terms are fitted
+// to a star's last step, and are 0 before its first.
 pub data Motions {
   tick: Row = [0.0; lanes],
+  mass: Row = [0.0; lanes],
   position: Rows = Rows {},
   velocity: Rows = Rows {},
-  acceleration: Rows = Rows {},
-  jerk: Rows = Rows {},
-  snap: Rows = Rows {},
-  crackle: Rows = Rows {},
+  second: Rows = Rows {},
+  third: Rows = Rows {},
+  fourth: Rows = Rows {},
+  fifth: Rows = Rows {},
 }
 
 pub inline fn Motions.get(self, lane: Size) -> Motion {
   Motion {
     position: @position.get(lane),
     velocity: @velocity.get(lane),
-    acceleration: @acceleration.get(lane),
-    jerk: @jerk.get(lane),
-    snap: @snap.get(lane),
-    crackle: @crackle.get(lane),
+    acceleration: @second.get(lane).scale(2.0),
+    jerk: @third.get(lane).scale(6.0),
   }
 }
 
-pub fn Motions.set(edit self, lane: Size, motion: Motion, tick: F64) {
-  @tick[lane] = tick
+pub inline fn Motions.set(edit self, lane: Size, motion: Motion) {
   @position.set(lane, motion.position)
   @velocity.set(lane, motion.velocity)
-  @acceleration.set(lane, motion.acceleration)
-  @jerk.set(lane, motion.jerk)
-  @snap.set(lane, motion.snap)
-  @crackle.set(lane, motion.crackle)
+  @second.set(lane, motion.acceleration.scale(0.5))
+  @third.set(lane, motion.jerk.scale(1.0 / 6.0))
 }
 
-// Puts every star in `blocks` where its Taylor series says that it will be at `tick`. The usual
-// series stops at the jerk, but then a hard binary's energy drifts several times as fast.
-pub simd fn predict(motions: [Motions], tick: F64, tick_length: F64, edit blocks: [Block]) {
-  require motions.size == blocks.size
+// All that one lane of a Motions holds, to be moved to another lane without rounding.
+pub type Lane { tick: F64, mass: F64, terms: [Vector; 6] }
 
-  for at, from in motions {
-    var position = Rows {}, velocity = Rows {}
-    for k in 0..lanes {
-      dt = (tick - from.tick[k]) * tick_length
-      motion = from.get(k)
-      position.set(k, motion.position_after(dt))
-      velocity.set(k, motion.velocity_after(dt))
-    }
-
-    blocks[at].position = position
-    blocks[at].velocity = velocity
+pub inline fn Motions.lane(self, k: Size) -> Lane {
+  Lane {
+    tick: @tick[k],
+    mass: @mass[k],
+    terms: [
+      @position.get(k),
+      @velocity.get(k),
+      @second.get(k),
+      @third.get(k),
+      @fourth.get(k),
+      @fifth.get(k),
+    ],
   }
 }
 
-// The motion after a step of `dt`, from the acceleration and the jerk of a guess at its end.
-pub fn correct(start: Motion, guess: Motion, dt: F64) -> Motion {
-  (acceleration, jerk) = (guess.acceleration, guess.jerk)
-  half = dt * 0.5
-  twelfth = dt * dt * (1.0 / 12.0)
-  velocity = start.velocity
-    + ((start.acceleration + acceleration).scale(half) + (start.jerk - jerk).scale(twelfth))
-  position = start.position
-    + ((start.velocity + velocity).scale(half) + (start.acceleration - acceleration).scale(twelfth))
-
-  rate = 1.0 / dt
-  fall = (start.acceleration - acceleration).scale(rate)
-  snap = (fall.scale(6.0) + start.jerk.scale(2.0) + jerk.scale(4.0)).scale(rate)
-  crackle = (fall.scale(12.0) + (start.jerk + jerk).scale(6.0)).scale(rate * rate)
-  Motion { position, velocity, acceleration, jerk, snap, crackle }
+pub inline fn Motions.set_lane(edit self, k: Size, lane: Lane) {
+  @tick[k] = lane.tick
+  @mass[k] = lane.mass
+  @position.set(k, lane.terms[0])
+  @velocity.set(k, lane.terms[1])
+  @second.set(k, lane.terms[2])
+  @third.set(k, lane.terms[3])
+  @fourth.set(k, lane.terms[4])
+  @fifth.set(k, lane.terms[5])
 }
+
+// A tick, and how long each one lasts.
+pub data Instant { tick: F64, tick_length: F64 }
+
+// Where the stars will be, by Horner's rule for a polynomial and its slope. The usual series stops
+// at the jerk, but then a hard binary's energy drifts several times as fast.
+pub inline fn Motions.predict(self, now: Instant) -> Block {
+  var position = Rows {}, velocity = Rows {}
+  for k in 0..lanes {
+    dt = (now.tick - @tick[k]) * now.tick_length
+    fourth = scale_plus(@fifth.get(k), dt, @fourth.get(k))
+    third = scale_plus(fourth, dt, @third.get(k))
+    second = scale_plus(third, dt, @second.get(k))
+    first = scale_plus(second, dt, @velocity.get(k))
+    position.set(k, scale_plus(first, dt, @position.get(k)))
+    slope = scale_plus(scale_plus(@fifth.get(k), dt, fourth), dt, third)
+    velocity.set(k, scale_plus(scale_plus(slope, dt, second), dt, first))
+  }
+
+  Block { mass: @mass, position, velocity }
+}
+
+pub simd fn predict(motions: [Motions], now: Instant, edit blocks: [Block]) {
+  require motions.size == blocks.size
+
+  for at, from in motions { blocks[at] = from.predict(now) }
+}
+
+// The Coriolis force depends on the velocity, which was only predicted. Each further round of the
+// corrector cuts an epicycle's error about tenfold, and needs no new sum. After three it's small
+// beside the other errors.
+const coriolis_rounds = 3
+
+// What the next steps of a block's stars are chosen by. Each derivative is multiplied by its power
+// of the last step, which makes it an acceleration, and then squared.
+pub data Sizes {
+  acceleration: Row = [0.0; lanes],
+  jerk: Row = [0.0; lanes],
+  snap: Row = [0.0; lanes],
+  crackle: Row = [0.0; lanes],
+  reach: Row = [0.0; lanes],
+}
+
+// Ends the steps of the block's first `count` stars.
+pub simd fn Motions.correct(
+  edit self,
+  count: Size,
+  pulls: Pulls,
+  now: Instant,
+  galaxy: Galaxy,
+) -> Sizes {
+  guess = @predict(now)
+  var position = copy guess.position, velocity = copy guess.velocity
+  var acceleration = Rows {}, jerk = Rows {}, dts = [0.0; lanes]
+  for k in 0..lanes { dts[k] = (now.tick - @tick[k]) * now.tick_length }
+
+  for _ in 0..=(if galaxy.spin == 0.0 { 0 } else { coriolis_rounds }) {
+    for k in 0..lanes {
+      (half, sixth) = (dts[k] * 0.5, dts[k] * (1.0 / 6.0))
+      start = @get(k)
+      a = galaxy.pull(position.get(k), velocity.get(k), pulls.acceleration.get(k))
+      j = galaxy.pull(velocity.get(k), a, pulls.jerk.get(k))
+      v = scale_plus(
+        scale_plus(start.jerk - j, sixth, start.acceleration + a),
+        half,
+        start.velocity,
+      )
+      drift = scale_plus(start.acceleration - a, sixth, start.velocity + v)
+      position.set(k, scale_plus(drift, half, start.position))
+      velocity.set(k, v)
+      acceleration.set(k, a)
+      jerk.set(k, j)
+    }
+  }
+
+  var fourth = Rows {}, fifth = Rows {}, sizes = Sizes {}
+  for k in 0..lanes {
+    (dt, rate) = (dts[k], 1.0 / dts[k])
+    (start, a, j) = (@get(k), acceleration.get(k), jerk.get(k))
+    bend = scale_plus(start.acceleration - a, 2.0 * rate, start.jerk + j)
+    turn = scale_plus(bend, 3.0, j - start.jerk)
+    fourth.set(k, turn.scale(rate * (1.0 / 24.0)))
+    fifth.set(k, bend.scale(rate * rate * (1.0 / 20.0)))
+    sizes.acceleration[k] = squared(a)
+    sizes.jerk[k] = squared(j.scale(dt))
+    sizes.snap[k] = squared(turn.scale(dt))
+    sizes.crackle[k] = squared(bend.scale(6.0 * dt))
+  }
+
+  for k in 0..lanes {
+    pulled = (sizes.acceleration[k] + sizes.jerk[k]) + (sizes.snap[k] + sizes.crackle[k])
+    sizes.reach[k] = reach_squared(position.get(k), velocity.get(k), pulled, dts[k])
+  }
+
+  rows.copy_first(count, [now.tick; lanes], edit @tick)
+  @position.copy_first(count, position)
+  @velocity.copy_first(count, velocity)
+  @second.copy_first(count, acceleration.scale(0.5))
+  @third.copy_first(count, jerk.scale(1.0 / 6.0))
+  @fourth.copy_first(count, fourth)
+  @fifth.copy_first(count, fifth)
+  sizes
+}
+
+// A bound on a star's predicted distance from the origin, squared, for a time of twice `dt`.
+// `pulled` is the total of its Sizes. The square of a sum of six terms is at most six times the sum
+// of their squares.
+inline fn reach_squared(position: Vector, velocity: Vector, pulled: F64, dt: F64) -> F64 {
+  6.0 * dot_plus(
+    position,
+    position,
+    4.0 * (dt * dt) * dot_plus(velocity, velocity, pulled * (dt * dt)),
+  )
+}
+
+inline fn squared(vector: Vector) -> F64 { dot(vector, vector) }
 
 // Where pulls cancel, as in the middle of a ring, the acceleration is only rounding error, and no
 // step is short enough to follow that. This is a size below which it needn't be followed.
-pub fn noise_floor(pull: Pull, total_mass: F64) -> F64 {
-  1e-6 * pull.potential * (pull.potential / total_mass)
+pub fn noise_floor(potential: F64, total_mass: F64) -> F64 {
+  1e-6 * potential * (potential / total_mass)
 }
 
-// How long the next step should be, as a multiple of the last, by Aarseth's criterion. Each
-// derivative is multiplied by its power of `dt`, which makes it an acceleration.
-pub fn step_ratio(end: Motion, dt: F64, accuracy: F64, floor: F64) -> F64 {
-  jerk = end.jerk.scale(dt).length()
-  snap = end.snap.scale(dt * dt).length()
-  crackle = end.crackle.scale(dt * dt * dt).length()
-  roughness = jerk * crackle + snap * snap
+// How long a star's next step should be, as a multiple of the last, by Aarseth's criterion.
+pub inline fn Sizes.step_ratio(self, lane: Size, accuracy: F64, floor: F64) -> F64 {
+  roughness = @jerk[lane].sqrt() * @crackle[lane].sqrt() + @snap[lane]
   if roughness == 0.0 { return F64.infinity() }
 
-  (accuracy * ((end.acceleration.length() + floor) * snap + jerk * jerk) / roughness).sqrt()
+  smoothness = (@acceleration[lane].sqrt() + floor) * @snap[lane].sqrt() + @jerk[lane]
+  (accuracy * smoothness / roughness).sqrt()
 }
 
 // The shortest time in which another star could fly past this one or fall onto it. A first step is

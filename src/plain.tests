@@ -33,6 +33,11 @@ fn pull(cluster: [Star], index: Size, softening: F64) -> (Vector, Vector, F64) {
   (acceleration, jerk, potential)
 }
 
+fn tide(spin: F64, position: Vector, velocity: Vector) -> Vector {
+  vec3(3.0 * spin * position.x + 2.0 * velocity.y, -2.0 * velocity.x, -spin * position.z)
+    .scale(spin)
+}
+
 fn halved_to_fit(longest: F64, wanted: F64) -> F64 {
   var step = longest
   while step > wanted { step /= 2.0 }
@@ -57,8 +62,8 @@ fn Body.new(
   }
 
   (mutual, mutual_jerk, _) = pull(cluster, index, physics.softening)
-  acceleration = mutual + physics.galaxy.pull(star.position, star.velocity)
-  jerk = mutual_jerk + physics.galaxy.pull(star.velocity, acceleration)
+  acceleration = mutual + tide(physics.galaxy.spin, star.position, star.velocity)
+  jerk = mutual_jerk + tide(physics.galaxy.spin, star.velocity, acceleration)
   Body {
     series: [star.position, star.velocity, acceleration, jerk, zero, zero],
     step: halved_to_fit(ticks_per_snapshot, 0.1 * accuracy.sqrt() * shortest / tick_length),
@@ -78,8 +83,8 @@ fn Body.take_step(
   (mutual, mutual_jerk, potential) = pull(predicted, index, physics.softening)
   var x = predicted[index].position, v = predicted[index].velocity, a = zero, j = zero
   for _ in 0..4 {
-    a = mutual + physics.galaxy.pull(x, v)
-    j = mutual_jerk + physics.galaxy.pull(v, a)
+    a = mutual + tide(physics.galaxy.spin, x, v)
+    j = mutual_jerk + tide(physics.galaxy.spin, v, a)
     v = v0 + ((a0 + a).scale(dt / 2.0) + (j0 - j).scale(dt * dt / 12.0))
     x = x0 + ((v0 + v).scale(dt / 2.0) + (a0 - a).scale(dt * dt / 12.0))
   }

@@ -19,6 +19,28 @@ pub inline fn Rows.set(edit self, lane: Size, vector: Vector) {
   @z[lane] = vector.z
 }
 
+pub inline fn Rows.scale(self, factor: F64) -> Rows {
+  var scaled = Rows {}
+  for k in 0..lanes { scaled.set(k, @get(k).scale(factor)) }
+  scaled
+}
+
+// Overwrites the first `count` lanes.
+pub inline fn Rows.copy_first(edit self, count: Size, from: Rows) {
+  copy_first(count, from.x, edit @x)
+  copy_first(count, from.y, edit @y)
+  copy_first(count, from.z, edit @z)
+}
+
+pub inline fn copy_first(count: Size, from: Row, edit to: Row) {
+  var mixed = copy to
+  for k in 0..lanes {
+    mixed[k] = if lane_numbers[k] < F64(count) { from[k] } else { mixed[k] }
+  }
+
+  to = mixed
+}
+
 pub inline fn Rows.total(self) -> Vector { vec3(row_total(@x), row_total(@y), row_total(@z)) }
 
 pub inline fn row_total(row: Row) -> F64 {
