@@ -1,8 +1,9 @@
 // Carries a cluster from one snapshot to the next, each star on its own step.
 import parallel
 import ./estimate
+import ./forces { Forces, Job }
 import ./galaxy { Galaxy }
-import ./gravity { Block, Pull, Pulls, Softening }
+import ./gravity { Softening }
 import ./hermite { Instant, Motion, Motions }
 import ./rows { lanes }
 import ./schedule { Level, Schedule, Turn, ticks_per_snapshot }
@@ -24,9 +25,6 @@ Breakdown is Shown {
   }
 }
 
-// With fewer pairs than this to sum, handing them to other cores takes longer than it saves.
-const min_parallel_pairs = 4096
-
 pub type Evolution {
   pub readonly stars: List<Star>,  // as they were at the last snapshot
   pub readonly steps: Int = 0,     // how many steps the stars have taken between them
@@ -35,13 +33,11 @@ pub type Evolution {
   tick_length: F64,
   total_mass: F64,
   least_mass: F64,
-  can_estimate: Bool,  // Once estimated roots won't do, the rest of the run has exact ones.
   schedule: Schedule,
   // in the order of the schedule's queue, so the due stars are side by side
   motions: List<Motions>,
   places: List<Size>,  // where each star is in that order
-  predicted: List<Block>,
-  pulls: List<Pulls>,        // on the due stars
+  forces: Forces,
   wanted: List<Level> = [],  // by the due stars
 }
 
@@ -55,10 +51,10 @@ pub fn Evolution.new(
   require initial.size > 0
 
   tick_length = interval / F64(ticks_per_snapshot)
-  predicted = gravity.pack(initial)
+  blocks = gravity.pack(initial)
   starts = parallel.filled_by(initial.size, index => {
     star = initial[index]
-    pull = gravity.pull_on(predicted, index, physics.softening)
+    pull = gravity.pull_on(blocks, index, physics.softening)
     encounter = hermite.encounter_time(initial, index, physics.softening)
     first_step = 0.1 * accuracy.sqrt() * min(encounter, 1.0 / physics.galaxy.spin)
     motion = Motion(star, pull, physics.galaxy)
@@ -69,11 +65,16 @@ pub fn Evolution.new(
   })
 
   turns = Schedule(starts.map(start => start.level))
-  var motions = List.filled(predicted.size, Motions {}), places = List<Size>.filled(initial.size, 0)
+  var motions = List.filled(blocks.size, Motions {}), places = List<Size>.filled(initial.size, 0)
   for place, turn in turns.queue {
     places[turn.star] = place
     motions[place / lanes].mass[place % lanes] = initial[turn.star].mass
     motions[place / lanes].set(place % lanes, starts[turn.star].motion)
+  }
+
+  var summer = Forces()
+  if not starts.all(start => max(start.reach, physics.softening) <= estimate.max_reach) {
+    summer.stop_estimating()
   }
 
   Evolution {
@@ -83,12 +84,10 @@ pub fn Evolution.new(
     tick_length,
     total_mass: stars.total_mass(initial),
     least_mass: initial.map(star => star.mass).min() else panic("there are stars"),
-    can_estimate: starts.all(start => max(start.reach, physics.softening) <= estimate.max_reach),
     schedule: turns,
-    pulls: List.filled(motions.size, Pulls {}),
     motions,
     places,
-    predicted,
+    forces: summer,
   }
 }
 
@@ -119,14 +118,7 @@ pub fn Evolution.advance_to_snapshot(edit self) {
 fn Evolution.step_due_stars(edit self) {
   now = Instant { tick: F64(@schedule.next_tick()), tick_length: @tick_length }
   due = @schedule.due_count()
-  hermite.predict(@motions, now, edit @predicted)
-  if due * @stars.size < min_parallel_pairs {
-    for place in 0..due { @pulls[place / lanes].set(place % lanes, @pull_on(place)) }
-  } else {
-    for place, pull in parallel.filled_by(due, at => @pull_on(at)) {
-      @pulls[place / lanes].set(place % lanes, pull)
-    }
-  }
+  @forces.sum(@motions, Job { due, now, softening: @physics.softening })
 
   @wanted.clear()
   for first in 0..due by lanes { @correct_block(first / lanes, min(due - first, lanes), now) }
@@ -141,14 +133,6 @@ fn Evolution.step_due_stars(edit self) {
   }
 }
 
-fn Evolution.pull_on(self, place: Size) -> Pull {
-  if @can_estimate {
-    return estimate.pull_on(@predicted, place, @physics.softening)
-  }
-
-  gravity.pull_on(@predicted, place, @physics.softening)
-}
-
 // Ends the steps of a block's first `count` stars, and notes how long a step each wants next.
 fn Evolution.correct_block(edit self, block: Size, count: Size, now: Instant) {
   require count <= lanes
@@ -161,21 +145,24 @@ fn Evolution.correct_block(edit self, block: Size, count: Size, now: Instant) {
     }
   }
 
-  pulls = @pulls[block]
+  pulls = @forces.on_block(block)
   sizes = motions.correct(count, pulls, now, @physics.galaxy)
+  var can_estimate = true
   for lane, turn in turns {
     // A star that isn't finite has no finite reach either.
     is_in_reach = sizes.reach[lane] <= estimate.max_reach * estimate.max_reach
     noise = estimate.noise(pulls.potential[lane], @least_mass)
     if not (is_in_reach and noise <= @accuracy * sizes.acceleration[lane].sqrt()) {
       if not motions.get(lane).is_finite() { fail Breakdown.not_finite(turn.star) }
-      @can_estimate = false
+      can_estimate = false
     }
 
     floor = hermite.noise_floor(pulls.potential[lane], @total_mass)
     ticks = F64(1 << turn.level) * sizes.step_ratio(lane, @accuracy, floor)
     @wanted.push(schedule.level_within(ticks) else fail Breakdown.step_too_short(turn.star))
   }
+
+  if not can_estimate { @forces.stop_estimating() }
 }
 
 // Fills the place `first` with the star that the queue has there, and then the place that it left,

@@ -1,4 +1,5 @@
 // The pull of all the stars on one of them, summed eight stars at a time.
+import hint
 import ./rows { Row, Rows, dot_plus, lane_numbers, lanes, row_total, scale_plus }
 import ./stars { Star, Vector }
 
@@ -7,6 +8,15 @@ pub type Softening = F64 where it >= 0.0 and it.is_finite(), "has to be finite a
 
 // Star i is in lane i % lanes of block i / lanes. A lane with no star in it has no mass.
 pub data Block { mass: Row = [0.0; lanes], position: Rows = Rows {}, velocity: Rows = Rows {} }
+
+// One lane's star, in every lane.
+pub inline fn Block.spread(self, lane: Size) -> Block {
+  Block {
+    mass: [@mass[lane]; lanes],
+    position: @position.spread(lane),
+    velocity: @velocity.spread(lane),
+  }
+}
 
 pub fn pack(cluster: [Star]) -> List<Block> {
   var blocks = List.filled(cluster.size.ceil_div(lanes), Block {})
@@ -36,12 +46,32 @@ pub inline fn Pulls.set(edit self, lane: Size, pull: Pull) {
   @potential[lane] = pull.potential
 }
 
-pub simd fn pull_on(blocks: [Block], index: Size, softening: Softening) -> Pull {
-  position = blocks[index / lanes].position.get(index % lanes)
-  velocity = blocks[index / lanes].velocity.get(index % lanes)
+pub inline fn Pulls.plus(self, other: Pulls) -> Pulls {
+  Pulls {
+    acceleration: @acceleration.plus(other.acceleration),
+    jerk: @jerk.plus(other.jerk),
+    potential: rows.added(@potential, other.potential),
+  }
+}
+
+pub fn pull_on(blocks: [Block], index: Size, softening: Softening) -> Pull {
+  pull_from(blocks[index / lanes], index % lanes, blocks, index / lanes, softening)
+}
+
+// The pull of `blocks` on one of `targets`. `home` is where that block is among them, or else is
+// past their end.
+pub simd fn pull_from(
+  targets: Block,
+  lane: Size,
+  blocks: [Block],
+  home: Size,
+  softening: Softening,
+) -> Pull {
+  hint.no_inline()
+  (position, velocity) = (targets.position.get(lane), targets.velocity.get(lane))
   softening_squared = softening * softening
   var acceleration = Rows {}, jerk = Rows {}, potential = [0.0; lanes]
-  var own_lane = F64(index)  // This counts down, so it's a lane's number only in the star's block.
+  var own_lane = F64(home * lanes + lane)  // This counts down, to a lane's number at home.
 
   for block in blocks {
     for k in 0..lanes {

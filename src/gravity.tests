@@ -1,51 +1,11 @@
 import vectors { vec3 }
-import ./estimate
 import ./helpers { FewStars, scattered, star }
-
-const tolerance = 1e-12
-
-// The inner half of the plain double loop: one term for each other star.
-fn plain_terms(cluster: [Star], index: Size, softening: F64) -> List<Pull> {
-  var terms = List<Pull>()
-  for j, other in cluster {
-    if j == index { continue }
-    r = other.position - cluster[index].position
-    v = other.velocity - cluster[index].velocity
-    distance = (r.dot(r) + softening * softening).sqrt()
-    terms.push(Pull {
-      acceleration: r.scale(other.mass / distance.powi(3)),
-      jerk: v.scale(other.mass / distance.powi(3))
-        - r.scale(3.0 * other.mass * r.dot(v) / distance.powi(5)),
-      potential: -other.mass / distance,
-    })
-  }
-
-  terms
-}
-
-// Terms can cancel, so the error is measured against their sizes and not against their sum.
-fn is_sum_of(found: Vector, terms: [Vector]) -> Bool {
-  var total = vec3(0.0, 0.0, 0.0)
-  for term in terms { total = total + term }
-  (found - total).length() <= tolerance * terms.sum(term => term.length())
-}
-
-fn expect_plain_pull(pull: Pull, terms: [Pull]) {
-  expect is_sum_of(pull.acceleration, terms.map(term => term.acceleration))
-  expect is_sum_of(pull.jerk, terms.map(term => term.jerk))
-  potential = terms.sum(term => term.potential)
-  expect (pull.potential - potential).abs() <= tolerance * potential.abs()
-}
+import ./plain
 
 fn expect_plain_forces(cluster: [Star], softening: Softening) {
   blocks = pack(cluster)
-  is_in_reach = cluster.all(one => one.position.length() <= estimate.max_reach)
   for index in 0..cluster.size {
-    terms = plain_terms(cluster, index, softening)
-    expect_plain_pull(pull_on(blocks, index, softening), terms)
-    if is_in_reach {
-      expect_plain_pull(estimate.pull_on(blocks, index, softening), terms)
-    }
+    plain.expect_sum(pull_on(blocks, index, softening), plain.terms_on(cluster, index, softening))
   }
 }
 

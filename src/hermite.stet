@@ -106,12 +106,6 @@ pub inline fn Motions.predict(self, now: Instant) -> Block {
   Block { mass: @mass, position, velocity }
 }
 
-pub simd fn predict(motions: [Motions], now: Instant, edit blocks: [Block]) {
-  require motions.size == blocks.size
-
-  for at, from in motions { blocks[at] = from.predict(now) }
-}
-
 // The Coriolis force depends on the velocity, which was only predicted. Each further round of the
 // corrector cuts an epicycle's error about tenfold, and needs no new sum. After three it's small
 // beside the other errors.

@@ -1,8 +1,44 @@
-// The integrator at its plainest, which the fast one is compared with. Each star keeps its own
-// clock, and each pair has an exact square root.
+// The forces and the integrator at their plainest, which the fast ones are compared with. Each star
+// keeps its own clock, and each pair has an exact square root.
 import vectors { vec3 }
 import ./evolution { Physics }
+import ./gravity { Pull }
 import ./stars { Star, Vector }
+
+const tolerance = 1e-12
+
+// The inner half of the plain double loop: one term for each other star.
+pub fn terms_on(cluster: [Star], index: Size, softening: F64) -> List<Pull> {
+  var terms = List<Pull>()
+  for j, other in cluster {
+    if j == index { continue }
+    r = other.position - cluster[index].position
+    v = other.velocity - cluster[index].velocity
+    distance = (r.dot(r) + softening * softening).sqrt()
+    terms.push(Pull {
+      acceleration: r.scale(other.mass / distance.powi(3)),
+      jerk: v.scale(other.mass / distance.powi(3))
+        - r.scale(3.0 * other.mass * r.dot(v) / distance.powi(5)),
+      potential: -other.mass / distance,
+    })
+  }
+
+  terms
+}
+
+// Terms can cancel, so the error is measured against their sizes and not against their sum.
+fn is_sum_of(found: Vector, terms: [Vector]) -> Bool {
+  var total = vec3(0.0, 0.0, 0.0)
+  for term in terms { total = total + term }
+  (found - total).length() <= tolerance * terms.sum(term => term.length())
+}
+
+pub fn expect_sum(pull: Pull, terms: [Pull]) {
+  expect is_sum_of(pull.acceleration, terms.map(term => term.acceleration))
+  expect is_sum_of(pull.jerk, terms.map(term => term.jerk))
+  potential = terms.sum(term => term.potential)
+  expect (pull.potential - potential).abs() <= tolerance * potential.abs()
+}
 
 const ticks_per_snapshot = F64(1 << 52)
 const zero: Vector = vec3(0.0, 0.0, 0.0)

@@ -25,6 +25,21 @@ pub inline fn Rows.scale(self, factor: F64) -> Rows {
   scaled
 }
 
+pub inline fn Rows.plus(self, other: Rows) -> Rows {
+  Rows { x: added(@x, other.x), y: added(@y, other.y), z: added(@z, other.z) }
+}
+
+pub inline fn added(a: Row, b: Row) -> Row {
+  var sums = [0.0; lanes]
+  for k in 0..lanes { sums[k] = a[k] + b[k] }
+  sums
+}
+
+// One lane's vector, in every lane.
+pub inline fn Rows.spread(self, lane: Size) -> Rows {
+  Rows { x: [@x[lane]; lanes], y: [@y[lane]; lanes], z: [@z[lane]; lanes] }
+}
+
 // Overwrites the first `count` lanes.
 pub inline fn Rows.copy_first(edit self, count: Size, from: Rows) {
   copy_first(count, from.x, edit @x)
@@ -53,19 +68,31 @@ pub inline fn totals(a: Rows, b: Rows, c: Row) -> (Vector, Vector, F64) {
   (vec3(sums[0], sums[1], sums[2]), vec3(sums[3], sums[4], sums[5]), sums[6])
 }
 
+// Lane k is the total of `row(k)`.
+pub inline fn total_of_each(row: fn(Size) -> Row) -> Row {
+  paired(
+    paired(paired(row(0), row(1)), paired(row(2), row(3))),
+    paired(paired(row(4), row(5)), paired(row(6), row(7))),
+  )
+}
+
+pub inline fn Rows.total_of_each(rows: fn(Size) -> Rows) -> Rows {
+  Rows {
+    x: total_of_each(k => rows(k).x),
+    y: total_of_each(k => rows(k).y),
+    z: total_of_each(k => rows(k).z),
+  }
+}
+
 // The sums of neighboring lanes: first a's, and then b's.
 inline fn paired(a: Row, b: Row) -> Row {
-  var even = [0.0; lanes], odd = [0.0; lanes], sums = [0.0; lanes]
+  var even = [0.0; lanes], odd = [0.0; lanes]
   for k in 0..lanes {
     even[k] = if k < 4 { a[(2 * k) & 7] } else { b[(2 * k) & 7] }
-  }
-
-  for k in 0..lanes {
     odd[k] = if k < 4 { a[(2 * k + 1) & 7] } else { b[(2 * k + 1) & 7] }
   }
 
-  for k in 0..lanes { sums[k] = even[k] + odd[k] }
-  sums
+  added(even, odd)
 }
 
 // These three work on one lane, in fused multiply-adds.
