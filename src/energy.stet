@@ -2,12 +2,23 @@
 // in a galaxy is the Jacobi integral.
 import math
 import parallel
+import ./estimate
 import ./galaxy { Galaxy }
 import ./gravity { Softening }
 import ./stars { Star }
 
 // Each star's potential from all the others.
 pub fn potentials(cluster: [Star], softening: Softening) -> List<F64> {
+  if cluster.all(star => max(star.position.length(), softening) <= estimate.max_reach) {
+    blocks = gravity.pack(cluster)
+    found = parallel.filled_by(cluster.size, index => estimate.potential(blocks, index, softening))
+    if found.all(potential => potential.is_finite()) { return found }
+  }
+
+  exact_potentials(cluster, softening)
+}
+
+pub fn exact_potentials(cluster: [Star], softening: Softening) -> List<F64> {
   blocks = gravity.pack(cluster)
   parallel.filled_by(cluster.size, index => gravity.pull_on(blocks, index, softening).potential)
 }
@@ -15,7 +26,10 @@ pub fn potentials(cluster: [Star], softening: Softening) -> List<F64> {
 pub data Energy { kinetic: F64, mutual: F64, tidal: F64 }
 
 pub fn Energy.of(cluster: [Star], softening: Softening, host: Galaxy) -> Energy {
-  depths = potentials(cluster, softening)
+  Energy.with_potentials(cluster, potentials(cluster, softening), host)
+}
+
+pub fn Energy.with_potentials(cluster: [Star], depths: [F64], host: Galaxy) -> Energy {
   Energy {
     kinetic: 0.5 * cluster.sum(star => star.mass * star.velocity.length_squared()),
     mutual: 0.5 * math.sum_of_pairs(cluster, depths, (star, depth) => star.mass * depth),

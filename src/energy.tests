@@ -1,4 +1,4 @@
-import ./helpers { star }
+import ./helpers { FewStars, scattered, star }
 
 test "each pair counts once" {
   pair = [star(2.0, [0.0; 3], [0.0, 3.0, 0.0]), star(10.0, [0.0, 0.0, 4.0])]
@@ -11,4 +11,15 @@ test "a gain is a positive error, and there's none relative to 0" {
   bound = Energy { kinetic: 1.0, mutual: -5.0, tidal: 0.0 }
   expect Energy { ..bound, tidal: 1.0 }.error_since(bound) == 0.25
   expect bound.error_since(Energy { ..bound, kinetic: 5.0 }) is none
+}
+
+test "potentials match the exact ones, in any units" (count: FewStars, seed: Int, soft: Bool) {
+  for unit in [1e-30, 1e-20, 1e-19, 1.0, 1e17, 1e19, 1e30] {
+    cluster = scattered(count, seed).map(one => Star { ..one, position: one.position.scale(unit) })
+    softening = if soft { 0.05 * unit } else { 0.0 }
+    found = potentials(cluster, softening)
+    for index, exact in exact_potentials(cluster, softening) {
+      expect (found[index] - exact).abs() <= 2e-15 * exact.abs()
+    }
+  }
 }

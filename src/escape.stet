@@ -1,7 +1,6 @@
 // Which stars have escaped. They're only marked, and go on pulling and being pulled like the rest.
 import vectors { vec3 }
 import ./binaries { Binary }
-import ./energy
 import ./evolution { Physics }
 import ./stars { Star, Vector }
 
@@ -15,6 +14,7 @@ const corrections = 3
 
 pub fn judge(
   cluster: [Star],
+  potentials: [F64],
   pairs: [Binary],
   center: Vector,
   radius: F64,
@@ -31,7 +31,7 @@ pub fn judge(
     if (star.position - center).length() <= radius { not result[index].has_escaped }
   }
 
-  orbits = orbits_of(cluster, pairs, center, physics)
+  orbits = orbits_of(cluster, potentials, pairs, center, physics)
   var velocity = mean_velocity(cluster, physics)
   for _ in 0..corrections {
     members = remaining(cluster, standings(cluster, orbits, center, velocity, radius))
@@ -61,8 +61,13 @@ data Orbit { velocity: Vector, potential: F64 }
 
 // A pair's hold on each other would keep both stars bound wherever they went. So a pair that's
 // small beside its distance from the center has one orbit, that of its center of mass.
-fn orbits_of(cluster: [Star], pairs: [Binary], center: Vector, physics: Physics) -> List<Orbit> {
-  potentials = energy.potentials(cluster, physics.softening)
+fn orbits_of(
+  cluster: [Star],
+  potentials: [F64],
+  pairs: [Binary],
+  center: Vector,
+  physics: Physics,
+) -> List<Orbit> {
   var orbits = List.filled_by(cluster.size, index => Orbit {
     velocity: physics.galaxy.unturned_velocity(cluster[index]),
     potential: potentials[index],

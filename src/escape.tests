@@ -1,3 +1,4 @@
+import ./energy
 import ./galaxy { Galaxy }
 import ./helpers { FewStars, scattered, star }
 import ./neighbors
@@ -7,6 +8,7 @@ fn judged(cluster: [Star], radius: F64, physics: Physics = Physics {}) -> List<S
   near = neighbors.find(cluster)
   judge(
     cluster,
+    energy.potentials(cluster, physics.softening),
     binaries.find(cluster, near, physics),
     shape.center(cluster, near, radius),
     radius,
@@ -73,7 +75,10 @@ test "of two stars that part, one is what's left of the cluster" {
   expect escaped(parting, 4.0) == [false, true]
 
   // Seen from a center between them, both have gone.
-  expect remaining(parting, judge(parting, [], vec3(0.0, 0.0, 0.0), 4.0, Physics {})).is_empty()
+  expect remaining(
+    parting,
+    judge(parting, energy.potentials(parting, 0.0), [], vec3(0.0, 0.0, 0.0), 4.0, Physics {}),
+  ).is_empty()
 }
 
 test "it doesn't matter where the cluster is, or how fast it's going" (count: FewStars, seed: Int) {
@@ -89,7 +94,7 @@ test "it doesn't matter where the cluster is, or how fast it's going" (count: Fe
 
 test "a single star's energy matches a plain sum over the others" {
   cluster = scattered(40, each(1..=8))
-  found = judge(cluster, [], vec3(0.0, 0.0, 0.0), 3.0, Physics {})
+  found = judge(cluster, energy.potentials(cluster, 0.0), [], vec3(0.0, 0.0, 0.0), 3.0, Physics {})
   members = remaining(cluster, found)
   expect 0 < members.size < cluster.size
 

@@ -25,13 +25,18 @@ const root_scale = 1.7320508075688772
 // arrive, so each loop starts the next Gap before it finishes with the last.
 data Gap { offset: Rows, square: Row, guess: [F32; lanes] }
 
-inline fn Gap.new(targets: Block, sources: Block, softening_squared: F64) -> Gap {
+inline fn Gap.new(
+  targets: Block,
+  sources: Block,
+  softening_squared: F64,
+  scale: F64 = seed_scale,
+) -> Gap {
   var offset = Rows {}, square = [0.0; lanes], guess = [F32(0); lanes]
   for k in 0..lanes {
     apart = targets.position.get(k) - sources.position.get(k)
     offset.set(k, apart)
     square[k] = dot_plus(apart, apart, softening_squared)
-    guess[k] = (F32(seed_scale) / F32(square[k])).sqrt()
+    guess[k] = (F32(scale) / F32(square[k])).sqrt()
   }
 
   Gap { offset, square, guess }
@@ -202,4 +207,22 @@ pub simd fn between(one: Block, blocks: [Block], edit sums: [Sums], softening: S
       potential: rows.total_of_each(k => on_lane[k].raw.potential),
     },
   }
+}
+
+// A star's potential alone. The energy error is measured by this, so each root is refined to second
+// order, which leaves it as good as an exact one.
+pub simd fn potential(blocks: [Block], index: Size, softening: Softening) -> F64 {
+  target = blocks[index / lanes].spread(index % lanes)
+  var sum = [0.0; lanes]
+  for at, block in blocks {
+    var gap = Gap(target, block, softening * softening, scale: 1.0)
+    if at == index / lanes { gap.skip(index % lanes) }
+    for k in 0..lanes {
+      guess = F64(gap.guess[k])
+      miss = (-gap.square[k]).mul_add(guess * guess, 1.0)
+      sum[k] -= block.mass[k] * (guess * miss).mul_add(miss.mul_add(0.375, 0.5), guess)
+    }
+  }
+
+  rows.row_total(sum)
 }

@@ -15,3 +15,8 @@ test "a tie goes to the earlier star" {
   line = [star(1.0, [-1.0, 0.0, 0.0]), star(1.0, [0.0; 3]), star(1.0, [1.0, 0.0, 0.0])]
   expect find(line)[1] == [Neighbor { star: 0, distance: 1.0 }]
 }
+
+test "stars too far apart to measure are still neighbors" {
+  far = [star(1.0, [-1e200, 0.0, 0.0]), star(1.0, [1e200, 0.0, 0.0])]
+  expect find(far)[0] == [Neighbor { star: 1, distance: F64.infinity() }]
+}

@@ -28,7 +28,8 @@ pub fn generate(count: Count, seed: Int) -> List<Star> {
     star.velocity = star.velocity - drift
   }
 
-  drawn = Energy.of(cluster, 0.0, Galaxy {})
+  // A seed has to give the same stars to the last digit, however the faster sums are tuned.
+  drawn = Energy.with_potentials(cluster, energy.exact_potentials(cluster, 0.0), Galaxy {})
   for edit star in cluster {
     star.position = star.position.scale(drawn.mutual / -0.5)
     star.velocity = star.velocity.scale((0.25 / drawn.kinetic).sqrt())

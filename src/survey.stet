@@ -50,7 +50,8 @@ pub fn Survey.observe(edit self, cluster: [Star], number: Int, time: F64, steps:
   near = neighbors.find(cluster)
   center = shape.center(cluster, near, @escape_radius)
   pairs = binaries.find(cluster, near, @physics)
-  standings = escape.judge(cluster, pairs, center, @escape_radius, @physics)
+  potentials = energy.potentials(cluster, @physics.softening)
+  standings = escape.judge(cluster, potentials, pairs, center, @escape_radius, @physics)
   members = escape.remaining(cluster, standings)
 
   var changed = List<Size>(), escaped_mass = 0.0
@@ -63,7 +64,7 @@ pub fn Survey.observe(edit self, cluster: [Star], number: Int, time: F64, steps:
   remaining_mass = stars.total_mass(members)
   if @half_life is none and escaped_mass >= remaining_mass { @half_life = time }
 
-  now = Energy.of(cluster, @physics.softening, @physics.galaxy)
+  now = Energy.with_potentials(cluster, potentials, @physics.galaxy)
   energy_error = now.error_since(@first_energy)
   if energy_error is some(error) { @worst_error = max(@worst_error, error.abs()) }
 
