@@ -72,7 +72,7 @@ pub fn Evolution.new(
     motions[place / lanes].set(place % lanes, starts[turn.star].motion)
   }
 
-  var summer = Forces()
+  var summer = Forces(motions.size)
   if not starts.all(start => max(start.reach, physics.softening) <= estimate.max_reach) {
     summer.stop_estimating()
   }

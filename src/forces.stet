@@ -8,10 +8,13 @@ import ./rows { lanes }
 
 // Handing work to other cores takes about as long as this many sums of a block's pull on a star.
 const min_parallel_work = 500
-const blocks_per_share = 64
 
-// Each share has its own pulls, which take memory, and time to add up.
+// More shares keep the cores evenly busy, but each has its own pulls, which take time to add up.
+const blocks_per_share = 16
 const max_shares = 16
+
+// A share holds the pulls on only this many due blocks at a time.
+const blocks_per_band = 64
 
 // This sets the order of the additions, so it mustn't depend on the number of cores.
 fn share_count(blocks: Size, due: Size) -> Size {
@@ -27,26 +30,29 @@ pub data Job { due: Size, now: Instant, softening: Softening }
 // last are still in the cache, so the next reads them in the other direction.
 data Mode { is_exact: Bool = false, is_backward: Bool = false }
 
-pub type Forces { shares: List<Share>, mode: Mode = Mode {} }
+pub type Forces { shares: List<Share>, totals: List<Pulls>, mode: Mode = Mode {} }
 
-pub fn Forces.new() -> Forces { Forces { shares: List.filled(max_shares, Share {}) } }
+pub fn Forces.new(blocks: Size) -> Forces {
+  Forces { shares: List.filled(max_shares, Share {}), totals: List.filled(blocks, Pulls {}) }
+}
 
 pub fn Forces.stop_estimating(edit self) { @mode.is_exact = true }
 
 pub fn Forces.sum(edit self, motions: [Motions], job: Job) {
-  @sum_in_shares(motions, job, share_count(motions.size, job.due))
+  @sum_in_shares(motions, job, share_count(motions.size, job.due), blocks_per_band)
 }
 
 // The pulls on a block's due stars, from the last sum.
-pub inline fn Forces.on_block(self, block: Size) -> read Pulls { @shares[0].pulls[block] }
+pub inline fn Forces.on_block(self, block: Size) -> read Pulls { @totals[block] }
 
-fn Forces.sum_in_shares(edit self, motions: [Motions], job: Job, count: Size) {
+fn Forces.sum_in_shares(edit self, motions: [Motions], job: Job, count: Size, band: Size) {
   @mode.is_backward = not @mode.is_backward
   loop {
+    edit totals = @totals[..job.due.ceil_div(lanes)]
     if count == 1 {
-      @shares[0].sum_all(motions, job, @mode)
+      @shares[0].hand.sum_all(motions, job, @mode, edit totals)
     } else {
-      sum_on_all_cores(edit @shares[..count], motions, job, @mode)
+      sum_on_all_cores(edit @shares[..count], motions, job, @mode, band, edit totals)
     }
 
     // A pair that's too close to estimate leaves a potential that isn't finite. Exact sums divide
@@ -58,19 +64,40 @@ fn Forces.sum_in_shares(edit self, motions: [Motions], job: Job, count: Size) {
   }
 }
 
-// Leaves the totals in the first share.
-fn sum_on_all_cores(edit shares: [Share], motions: [Motions], job: Job, mode: Mode) {
+fn sum_on_all_cores(
+  edit shares: [Share],
+  motions: [Motions],
+  job: Job,
+  mode: Mode,
+  band: Size,
+  edit totals: [Pulls],
+) {
   hint.no_inline()
   stride = shares.size
-  shares.parallel_each(
-    (first, edit share) => share.sum_part(Deal { first, stride }, motions, job, mode)
-  )
-  add_up(edit shares[0], shares[1..], job.due.ceil_div(lanes))
+  for number in 0..totals.size.ceil_div(band) {
+    start = number * band
+    size = min(band, totals.size - start)
+    shares.parallel_each((first, edit share) => {
+      if share.pulls.size < size { share.pulls = List.filled(min(band, motions.size), Pulls {}) }
+      share.hand.sum_band(
+        Deal { first, stride },
+        motions,
+        job,
+        mode,
+        start,
+        edit share.pulls[..size],
+      )
+    })
+
+    add_up(shares, edit totals[start..start + size])
+  }
 }
 
-simd fn add_up(edit total: Share, others: [Share], blocks: Size) {
-  for other in others {
-    for at, edit pulls in total.pulls[..blocks] { pulls = pulls.plus(other.pulls[at]) }
+simd fn add_up(shares: [Share], edit totals: [Pulls]) {
+  for at, edit total in totals {
+    var sum = Pulls {}
+    for share in shares { sum = sum.plus(share.pulls[at]) }
+    total = sum
   }
 }
 
@@ -81,42 +108,63 @@ inline fn Deal.block(self, at: Size) -> Size { @first + at * @stride }
 
 inline fn Deal.count_before(self, block: Size) -> Size { (block + @stride - 1 - @first) / @stride }
 
-// Where one share's stars are predicted to be, and their pulls on those that are due.
-data Share { blocks: List<Block> = [], pulls: List<Pulls> = [] }
+// Where a share's stars are predicted to be, and the pulls of earlier blocks on its full, due ones.
+data Hand { blocks: List<Block> = [], from_earlier: List<Sums> = [] }
+data Share { hand: Hand = Hand {}, pulls: List<Pulls> = [] }
 
-simd fn Share.sum_part(edit self, deal: Deal, motions: [Motions], job: Job, mode: Mode) {
-  @sum(deal, motions, job, mode)
+simd fn Hand.sum_band(
+  edit self,
+  deal: Deal,
+  motions: [Motions],
+  job: Job,
+  mode: Mode,
+  start: Size,
+  edit pulls: [Pulls],
+) {
+  if start == 0 { @predict(deal, motions, job.now, mode) }
+  @sum(deal, motions, job, mode, start, edit pulls)
 }
 
 // A hard binary's steps come here, so they get a copy of the code with no divisions in it.
-simd fn Share.sum_all(edit self, motions: [Motions], job: Job, mode: Mode) {
-  @sum(Deal { first: 0, stride: 1 }, motions, job, mode)
+simd fn Hand.sum_all(edit self, motions: [Motions], job: Job, mode: Mode, edit pulls: [Pulls]) {
+  deal = Deal { first: 0, stride: 1 }
+  @predict(deal, motions, job.now, mode)
+  @sum(deal, motions, job, mode, 0, edit pulls)
 }
 
-inline fn Share.sum(edit self, deal: Deal, motions: [Motions], job: Job, mode: Mode) {
+inline fn Hand.predict(edit self, deal: Deal, motions: [Motions], now: Instant, mode: Mode) {
   size = deal.count_before(motions.size)
-  if @blocks.size < size {
-    hint.cold_path()
-    @blocks = List.filled(size, Block {})
-    @pulls = List.filled(motions.size, Pulls {})
-  }
+  if @blocks.size < size { @blocks = List.filled(size, Block {}) }
 
   edit blocks = @blocks[..size]
   if mode.is_backward {
-    for at in reverse 0..size { blocks[at] = motions[deal.block(at)].predict(job.now) }
+    for at in reverse 0..size { blocks[at] = motions[deal.block(at)].predict(now) }
   } else {
-    for at in 0..size { blocks[at] = motions[deal.block(at)].predict(job.now) }
+    for at in 0..size { blocks[at] = motions[deal.block(at)].predict(now) }
   }
+}
 
-  full = if mode.is_exact { 0 } else { job.due / lanes }
+// `pulls` is for the due blocks from `start` on.
+inline fn Hand.sum(
+  edit self,
+  deal: Deal,
+  motions: [Motions],
+  job: Job,
+  mode: Mode,
+  start: Size,
+  edit pulls: [Pulls],
+) {
+  full = if mode.is_exact { 0 } else { min(job.due / lanes - start, pulls.size) }
   if full > 0 {
-    sum_full_blocks(blocks, deal, motions, job, edit @pulls[..full])
+    @sum_full_blocks(deal, motions, job, start, edit pulls[..full])
   }
 
-  for block in full..job.due.ceil_div(lanes) {
+  blocks = @blocks[..deal.count_before(motions.size)]
+  for at in full..pulls.size {
+    block = start + at
     before = deal.count_before(block)
-    home = if deal.block(before) == block { before } else { size }
-    targets = if home < size { blocks[home] } else { motions[block].predict(job.now) }
+    home = if deal.block(before) == block { before } else { blocks.size }
+    targets = if home < blocks.size { blocks[home] } else { motions[block].predict(job.now) }
     for lane in 0..min(job.due - block * lanes, lanes) {
       pull = if mode.is_exact {
         gravity.pull_from(targets, lane, blocks, home, job.softening)
@@ -124,31 +172,37 @@ inline fn Share.sum(edit self, deal: Deal, motions: [Motions], job: Job, mode: M
         estimate.pull_from(targets, lane, blocks, home, job.softening)
       }
 
-      @pulls[block].set(lane, pull)
+      pulls[at].set(lane, pull)
     }
   }
 }
 
-// Sums the pulls on the blocks whose stars are all due. A pair between two such blocks is worked
-// out just once, by the share that has the later one.
-simd fn sum_full_blocks(
-  blocks: [Block],
+// Sums the pulls on blocks whose stars are all due. A pair between two such blocks is worked out
+// just once, by the share that has the later one.
+simd fn Hand.sum_full_blocks(
+  edit self,
   deal: Deal,
   motions: [Motions],
   job: Job,
+  start: Size,
   edit pulls: [Pulls],
 ) {
   hint.no_inline()
-  due_end = deal.count_before(pulls.size)
-  var from_earlier = List.filled(due_end, Sums())
-  for block, edit total in pulls {
+  due_end = deal.count_before(job.due / lanes)
+  (due, others) = (@blocks[..due_end], @blocks[due_end..deal.count_before(motions.size)])
+  if start == 0 {
+    @from_earlier.clear()
+    @from_earlier.grow_to(due_end, Sums())
+  }
+
+  for at, edit total in pulls {
+    block = start + at
     targets = motions[block].predict(job.now)
     later = deal.count_before(block + 1)
-    var sums =
-      estimate.between(targets, blocks[later..due_end], edit from_earlier[later..], job.softening)
-    sums.add_blocks(targets, blocks[due_end..], job.softening)
+    var sums = estimate.between(targets, due[later..], edit @from_earlier[later..], job.softening)
+    sums.add_blocks(targets, others, job.softening)
     if block % deal.stride == deal.first {
-      sums = sums.plus(from_earlier[later - 1])
+      sums = sums.plus(@from_earlier[later - 1])
       sums.add_own_block(targets, job.softening)
     }
 

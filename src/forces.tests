@@ -7,11 +7,11 @@ fn expect_plain_forces(cluster: [Star], due: Size, shares: Size, softening: Soft
   motions = gravity.pack(cluster)
     .map(block => Motions { mass: block.mass, position: block.position, velocity: block.velocity })
   terms = List.filled_by(due, index => plain.terms_on(cluster, index, softening))
-  var forces = Forces()
+  var forces = Forces(motions.size)
   for is_exact in [false, false, true] {
     if is_exact { forces.stop_estimating() }
     job = Job { due, now: Instant { tick: 0.0, tick_length: 1.0 }, softening }
-    forces.sum_in_shares(motions, job, min(shares, motions.size))
+    forces.sum_in_shares(motions, job, min(shares, motions.size), 2)
     for index in 0..due {
       plain.expect_sum(forces.on_block(index / lanes).get(index % lanes), terms[index])
     }
