@@ -43,7 +43,7 @@ pub type Evolution {
 
 // `interval` is the time between snapshots, and `accuracy` is the η of Aarseth's criterion.
 pub fn Evolution.new(
-  initial: [Star],
+  take initial: List<Star>,
   physics: Physics,
   interval: Positive,
   accuracy: Positive,
@@ -52,46 +52,47 @@ pub fn Evolution.new(
 
   tick_length = interval / F64(ticks_per_snapshot)
   blocks = gravity.pack(initial)
-  starts = parallel.filled_by(initial.size, index => {
-    star = initial[index]
-    pull = gravity.pull_on(blocks, index, physics.softening)
-    encounter = hermite.encounter_time(initial, index, physics.softening)
-    first_step = 0.1 * accuracy.sqrt() * min(encounter, 1.0 / physics.galaxy.spin)
-    motion = Motion(star, pull, physics.galaxy)
-    if not motion.is_finite() { fail Breakdown.not_finite(index) }
-    level =
-      schedule.level_within(first_step / tick_length) else fail Breakdown.step_too_short(index)
-    Start { motion, level, reach: motion.reach_squared(min(first_step, interval)).sqrt() }
+  var motions = List.filled(blocks.size, Motions {}), starts = List.filled(initial.size, Start {})
+  parallel.each_index(blocks.size, block => {
+    motions[block].mass = blocks[block].mass
+    for lane, edit start in starts.chunk_up_to(block, lanes) {
+      index = block * lanes + lane
+      pull = gravity.pull_on(blocks, index, physics.softening)
+      motion = Motion(initial[index], pull, physics.galaxy)
+      if not motion.is_finite() { fail Breakdown.not_finite(index) }
+
+      encounter = hermite.encounter_time(blocks, index, physics.softening)
+      first_step = 0.1 * accuracy.sqrt() * min(encounter, 1.0 / physics.galaxy.spin)
+      level =
+        schedule.level_within(first_step / tick_length) else fail Breakdown.step_too_short(index)
+      start = Start { level, reach: motion.reach_squared(min(first_step, interval)).sqrt() }
+      motions[block].set(lane, motion)
+    }
   })
 
-  turns = Schedule(starts.map(start => start.level))
-  var motions = List.filled(blocks.size, Motions {}), places = List<Size>.filled(initial.size, 0)
-  for place, turn in turns.queue {
-    places[turn.star] = place
-    motions[place / lanes].mass[place % lanes] = initial[turn.star].mass
-    motions[place / lanes].set(place % lanes, starts[turn.star].motion)
-  }
-
-  var summer = Forces(motions.size)
-  if not starts.all(start => max(start.reach, physics.softening) <= estimate.max_reach) {
-    summer.stop_estimating()
-  }
-
-  Evolution {
-    stars: initial,
+  var evolution = Evolution {
     physics,
     accuracy,
     tick_length,
     total_mass: stars.total_mass(initial),
-    least_mass: initial.map(star => star.mass).min() else panic("there are stars"),
-    schedule: turns,
+    least_mass: initial.min_by(star => star.mass)?.mass else panic("there are stars"),
+    schedule: Schedule(starts.map(start => start.level)),
+    places: List.filled_by(initial.size, index => index),
+    forces: Forces(motions.size),
     motions,
-    places,
-    forces: summer,
+    stars: initial,
   }
+
+  evolution.follow_queue(starts.size)
+  if not starts.all(start => max(start.reach, physics.softening) <= estimate.max_reach) {
+    evolution.forces.stop_estimating()
+  }
+
+  evolution
 }
 
-data Start { motion: Motion, level: Level, reach: F64 }
+// A star's first step, and how far from the origin that could take it.
+data Start { level: Level = 0, reach: F64 = 0.0 }
 
 // After a failure, `stars` still holds the last snapshot, and the evolution can't go on.
 pub fn Evolution.advance_to_snapshot(edit self) {
@@ -126,11 +127,7 @@ fn Evolution.step_due_stars(edit self) {
 
   // allow(slow-guard): checking `wanted` looks at just the due stars, which have each had a whole sum.
   @schedule.advance(@wanted)
-  for place, turn in @schedule.queue[..due] {
-    if @places[turn.star] != place {
-      follow_queue(@schedule.queue, place, edit @motions, edit @places)
-    }
-  }
+  @follow_queue(due)
 }
 
 // Ends the steps of a block's first `count` stars, and notes how long a step each wants next.
@@ -165,9 +162,18 @@ fn Evolution.correct_block(edit self, block: Size, count: Size, now: Instant) {
   if not can_estimate { @forces.stop_estimating() }
 }
 
+// Puts the first `count` motions in the queue's order.
+fn Evolution.follow_queue(edit self, count: Size) {
+  for place, turn in @schedule.queue[..count] {
+    if @places[turn.star] != place {
+      move_cycle(@schedule.queue, place, edit @motions, edit @places)
+    }
+  }
+}
+
 // Fills the place `first` with the star that the queue has there, and then the place that it left,
 // until the star that was pushed out has its own.
-fn follow_queue(queue: [Turn], first: Size, edit motions: [Motions], edit places: [Size]) {
+fn move_cycle(queue: [Turn], first: Size, edit motions: [Motions], edit places: [Size]) {
   pushed_out = motions[first / lanes].lane(first % lanes)
   var to = first
   loop {

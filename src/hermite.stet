@@ -212,17 +212,24 @@ pub inline fn Sizes.step_ratio(self, lane: Size, accuracy: F64, floor: F64) -> F
 
 // The shortest time in which another star could fly past this one or fall onto it. A first step is
 // sized by this, since the usual acceleration / jerk is infinite for stars that start at rest.
-pub fn encounter_time(cluster: [Star], index: Size, softening: F64) -> F64 {
-  star = cluster[index]
-  var fastest = 0.0
-  for at, other in cluster {
-    if at == index { continue }
-    inverse_square =
-      1.0 / ((other.position - star.position).length_squared() + softening * softening)
-    fall = (star.mass + other.mass) * inverse_square.sqrt()
-    fastest =
-      max(fastest, ((other.velocity - star.velocity).length_squared() + fall) * inverse_square)
+pub simd fn encounter_time(blocks: [Block], index: Size, softening: F64) -> F64 {
+  star = blocks[index / lanes].spread(index % lanes)
+  var fastest = [0.0; lanes], own_lane = F64(index)
+  for other in blocks {
+    for k in 0..lanes {
+      apart = (other.position.get(k) - star.position.get(k)).length_squared()
+      speed = (other.velocity.get(k) - star.velocity.get(k)).length_squared()
+      inverse_square = 1.0 / (apart + softening * softening)
+      fall = (star.mass[k] + other.mass[k]) * inverse_square.sqrt()
+      rate = (speed + fall) * inverse_square
+      is_other = (other.mass[k] > 0.0) & (rows.lane_numbers[k] != own_lane)
+      fastest[k] = max(fastest[k], if is_other { rate } else { 0.0 })
+    }
+
+    own_lane -= F64(lanes)
   }
 
-  1.0 / fastest.sqrt()
+  var overall = 0.0
+  for rate in fastest { overall = max(overall, rate) }
+  1.0 / overall.sqrt()
 }

@@ -67,7 +67,7 @@ fn run(options: Options) {
     fail Failure.bad_input("at the start, {e}")
   }
 
-  var observer = Survey(initial, physics, options.chosen_radius())
+  var observer = Survey(cluster.stars, physics, options.chosen_radius())
   if not observer.first_energy.total().is_finite() {
     fail Failure.bad_input("the stars' energy is too large to work with")
   }
