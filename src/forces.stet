@@ -14,7 +14,7 @@ const blocks_per_share = 16
 const max_shares = 16
 
 // A share holds the pulls on only this many due blocks at a time.
-const blocks_per_band = 64
+const blocks_per_band = 32
 
 // This sets the order of the additions, so it mustn't depend on the number of cores.
 fn share_count(blocks: Size, due: Size) -> Size {
