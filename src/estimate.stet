@@ -1,7 +1,6 @@
 // The sums of gravity.stet, at twice their speed. Their square roots and divisions set the pace,
 // so here those are done in F32, and refined by one step of Newton's method. Each pair's terms are
 // then right to about 1e-13.
-import hint
 import ./gravity { Block, Pull, Pulls, Softening }
 import ./rows { Row, Rows, dot, dot_plus, lane_numbers, lanes, scale_plus }
 
@@ -118,10 +117,7 @@ pub inline fn pull_from(
     next = Gap(target, blocks[at], softening * softening)
     sums.add(gap.finish(target, blocks[at - 1]), blocks[at - 1].mass)
     gap = copy next
-    if at == home {
-      hint.cold_path()
-      gap.skip(lane)
-    }
+    if at == home { gap.skip(lane) }
   }
 
   last = blocks[blocks.size - 1]
@@ -138,7 +134,6 @@ pub inline fn pull_from(
 
 // Adds the pulls of other blocks on `targets`.
 pub simd fn Sums.add_blocks(edit self, targets: Block, blocks: [Block], softening: Softening) {
-  hint.no_inline()
   if blocks.is_empty() { return }
 
   squared = softening * softening
@@ -181,7 +176,6 @@ pub simd fn Sums.add_own_block(edit self, targets: Block, softening: Softening) 
 pub simd fn between(one: Block, blocks: [Block], edit sums: [Sums], softening: Softening) -> Sums {
   require sums.size == blocks.size
 
-  hint.no_inline()
   if blocks.is_empty() { return Sums() }
 
   var on_lane = [Sums(); lanes], gap = Gap(blocks[0], one.spread(0), softening * softening)

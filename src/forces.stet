@@ -1,6 +1,5 @@
 // The pulls of all the stars on those that are due. The blocks are dealt out into shares, and a
 // core both predicts a share and sums its pull, so that little has to pass between cores.
-import hint
 import ./estimate { Sums }
 import ./gravity { Block, Pulls, Softening }
 import ./hermite { Instant, Motions }
@@ -72,7 +71,6 @@ fn sum_on_all_cores(
   band: Size,
   edit totals: [Pulls],
 ) {
-  hint.no_inline()
   stride = shares.size
   for number in 0..totals.size.ceil_div(band) {
     start = number * band
@@ -187,7 +185,6 @@ simd fn Hand.sum_full_blocks(
   start: Size,
   edit pulls: [Pulls],
 ) {
-  hint.no_inline()
   due_end = deal.count_before(job.due / lanes)
   (due, others) = (@blocks[..due_end], @blocks[due_end..deal.count_before(motions.size)])
   if start == 0 {

@@ -1,5 +1,4 @@
 // The pull of all the stars on one of them, summed eight stars at a time.
-import hint
 import ./rows { Row, Rows, dot_plus, lane_numbers, lanes, row_total, scale_plus }
 import ./stars { Star, Vector }
 
@@ -67,7 +66,6 @@ pub simd fn pull_from(
   home: Size,
   softening: Softening,
 ) -> Pull {
-  hint.no_inline()
   (position, velocity) = (targets.position.get(lane), targets.velocity.get(lane))
   softening_squared = softening * softening
   var acceleration = Rows {}, jerk = Rows {}, potential = [0.0; lanes]
