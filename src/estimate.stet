@@ -1,5 +1,5 @@
-// The sums of gravity.stet, at twice their speed. Their square roots and divisions set the pace,
-// so here those are done in F32, and refined by one step of Newton's method. Each pair's terms are
+// The sums of gravity.stet, made faster. Their square roots and divisions set the pace, so
+// here those are done in F32, and refined by one step of Newton's method. Each pair's terms are
 // then right to about 1e-13.
 import ./gravity { Block, Pull, Pulls, Softening }
 import ./rows { Row, Rows, dot, dot_plus, lane_numbers, lanes, scale_plus }
@@ -9,8 +9,8 @@ import ./rows { Row, Rows, dot, dot_plus, lane_numbers, lanes, scale_plus }
 pub const max_reach = 1e18
 
 // Far more than the error in a star's acceleration, whose terms' sizes add up to no more than
-// potential² / least_mass. Where pulls cancel so well that a step has to follow changes this small,
-// it would shrink to follow the errors.
+// potential² / least_mass. Where pulls cancel so well that a step has to follow changes this
+// small, it would shrink to follow the errors.
 pub inline fn noise(potential: F64, least_mass: F64) -> F64 {
   potential * (1e-11 / least_mass) * potential
 }

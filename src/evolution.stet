@@ -34,9 +34,8 @@ pub type Evolution {
   total_mass: F64,
   least_mass: F64,
   schedule: Schedule,
-  // in the order of the schedule's queue, so the due stars are side by side
-  motions: List<Motions>,
-  places: List<Size>,  // where each star is in that order
+  motions: List<Motions>,  // in the queue's order, so the due stars are side by side
+  places: List<Size>,      // where each star is in that order
   forces: Forces,
   wanted: List<Level> = [],  // by the due stars
 }
@@ -125,7 +124,7 @@ fn Evolution.step_due_stars(edit self) {
   for first in 0..due by lanes { @correct_block(first / lanes, min(due - first, lanes), now) }
   @steps += due
 
-  // allow(slow-guard): checking `wanted` looks at just the due stars, which have each had a whole sum.
+  // allow(slow-guard): checking `wanted` looks at just the due stars, which each had a whole sum.
   @schedule.advance(@wanted)
   @follow_queue(due)
 }
@@ -146,11 +145,15 @@ fn Evolution.correct_block(edit self, block: Size, count: Size, now: Instant) {
   sizes = motions.correct(count, pulls, now, @physics.galaxy)
   var can_estimate = true
   for lane, turn in turns {
-    // A star that isn't finite has no finite reach either.
-    is_in_reach = sizes.reach[lane] <= estimate.max_reach * estimate.max_reach
+    // A star that isn't finite has no finite reach, and nor has a step whose square overflows.
+    is_in_reach = sizes.reach_squared[lane] <= estimate.max_reach * estimate.max_reach
     noise = estimate.noise(pulls.potential[lane], @least_mass)
     if not (is_in_reach and noise <= @accuracy * sizes.acceleration[lane].sqrt()) {
-      if not motions.get(lane).is_finite() { fail Breakdown.not_finite(turn.star) }
+      dt = F64(1 << turn.level) * now.tick_length
+      if not (motions.get(lane).is_finite() and (dt * dt).is_finite()) {
+        fail Breakdown.not_finite(turn.star)
+      }
+
       can_estimate = false
     }
 

@@ -81,6 +81,18 @@ test "a star whose pulls cancel doesn't stall the run" {
   expect evolve(ring, 1.0).steps < 1000
 }
 
+// A ring's stars are all equally far, so their errors cancel too. These two stars' errors don't.
+test "nor does one between unequal stars" {
+  balanced = [
+    star(1.0, [0.0; 3]),
+    star(1e-7, [-1.0, 0.0, 0.0], [-1e9, 0.0, 0.0]),
+    star(9e-7, [3.0, 0.0, 0.0], [3e9, 0.0, 0.0]),
+  ]
+  physics = Physics { softening: each(0.0, 1e-12) }
+  (_, plain_steps) = plain.evolve(balanced, physics, 1e-9, 0.01, 1)
+  expect evolve(balanced, 1e-9, physics).steps < 2 * plain_steps
+}
+
 test "a lone star goes straight, in one step" {
   evolution = evolve([star(1.0, [1.0, 2.0, 3.0], [0.5, 0.0, -1.0])], 4.0)
   expect evolution.stars == [star(1.0, [3.0, 2.0, -1.0], [0.5, 0.0, -1.0])]
@@ -97,6 +109,12 @@ test "stars that start at rest fall together on time" {
 test "a collision stops the run, unless it's softened" {
   expect evolve(at_rest, 4.0) fails :step_too_short(_)
   expect evolve(at_rest, 4.0, Physics { softening: 0.01 }).stars[0].position.x > 0.0
+}
+
+test "a run stops if its steps are too long to work with" {
+  pair = [star(1.0, [0.0; 3]), star(1.0, [1e120, 0.0, 0.0])]
+  expect evolve(pair, 1e110) fails :step_too_short(_)
+  expect evolve(pair, 1e170) fails :not_finite(_)
 }
 
 test "stars in one place are refused" {

@@ -118,7 +118,7 @@ pub data Sizes {
   jerk: Row = [0.0; lanes],
   snap: Row = [0.0; lanes],
   crackle: Row = [0.0; lanes],
-  reach: Row = [0.0; lanes],
+  reach_squared: Row = [0.0; lanes],
 }
 
 // Ends the steps of the block's first `count` stars.
@@ -153,23 +153,25 @@ pub simd fn Motions.correct(
     }
   }
 
+  // The snap and the crackle are those of the cubic through both ends' accelerations and jerks.
   var fourth = Rows {}, fifth = Rows {}, sizes = Sizes {}
   for k in 0..lanes {
     (dt, rate) = (dts[k], 1.0 / dts[k])
     (start, a, j) = (@get(k), acceleration.get(k), jerk.get(k))
     bend = scale_plus(start.acceleration - a, 2.0 * rate, start.jerk + j)
-    turn = scale_plus(bend, 3.0, j - start.jerk)
-    fourth.set(k, turn.scale(rate * (1.0 / 24.0)))
-    fifth.set(k, bend.scale(rate * rate * (1.0 / 20.0)))
+    snap = scale_plus(bend, 3.0, j - start.jerk).scale(rate)
+    crackle = bend.scale(6.0 * rate * rate)
+    fourth.set(k, snap.scale(1.0 / 24.0))
+    fifth.set(k, crackle.scale(1.0 / 120.0))
     sizes.acceleration[k] = squared(a)
     sizes.jerk[k] = squared(j.scale(dt))
-    sizes.snap[k] = squared(turn.scale(dt))
-    sizes.crackle[k] = squared(bend.scale(6.0 * dt))
+    sizes.snap[k] = squared(snap.scale(dt * dt))
+    sizes.crackle[k] = squared(crackle.scale(dt * dt * dt))
   }
 
   for k in 0..lanes {
     pulled = (sizes.acceleration[k] + sizes.jerk[k]) + (sizes.snap[k] + sizes.crackle[k])
-    sizes.reach[k] = reach_squared(position.get(k), velocity.get(k), pulled, dts[k])
+    sizes.reach_squared[k] = reach_squared(position.get(k), velocity.get(k), pulled, dts[k])
   }
 
   rows.copy_first(count, [now.tick; lanes], edit @tick)
