@@ -6,6 +6,7 @@
 - **Is an escape final?** No. "Only when it is both unbound and beyond the chosen radius" is taken to hold at every snapshot, so a star that comes back stops counting as escaped.
 - **Half of which mass?** That of the stars that haven't escaped.
 - **What tolerance do forces have?** 1e-12 of the sum of the sizes of the pairs' terms.
+- **Is every pair summed at every step?** Taken to be yes, even for a hard binary, whose steps are most of a small cluster's time. Regularizing it, or summing distant stars less often, should be much faster, but not within that tolerance.
 
 ## Rules that must always hold
 1. Every step is a power of two of whole ticks, and no star is ever stepped early or late.
