@@ -1,6 +1,7 @@
 // These tests run the real main on a simulated machine.
 import csv
 import server/scenarios { CommandResult, check_concurrent, read_file, run_command }
+import ./plain
 
 const header = "mass,x,y,z,vx,vy,vz\n"
 const lone_star = "{header}2,1,0,0,0,0.5,0\n"
@@ -64,6 +65,59 @@ test "a cluster in a galaxy keeps every star, and its energy" with scenarios {
     for number in 0..=3 {
       expect column("run/snapshot-0000{number}.csv", "id") == List.filled_by(16, i => "{i + 1}")
       expect column("run/snapshot-0000{number}.csv", "mass").all(mass => mass == "0.0625")
+    }
+  })
+}
+
+fn saved_stars(file: Str) -> List<Star> { stars.parse(saved(file)) }
+
+test "a grain at the tidal radius stays there, whatever the cluster's mass" with scenarios {
+  mass = each(0.25, 1.0, 8.0)
+  with_input("{header}{mass},0,0,0,0,0,0\n1e-30,4,0,0,0,0,0\n", () => {
+    expect run_command("-i in.csv -o run --snapshots 1 --tidal-radius 4 --softening 0").exit_code
+      == 0
+    expect saved_stars("run/snapshot-00001.csv")[1].position.x.is_near(4.0, 1e-9)
+  })
+}
+
+// A total of 24 and a radius of 2 give a spin of 1, so the tidal energy is -1.5 m x² for each star.
+test "the tide is for the mass of the escaped stars too" with scenarios {
+  with_input("{header}20,0,0,0,0,0,0\n4,100,0,0,0,0,0\n", () => {
+    expect run_command("-i in.csv -o run --snapshots 0 --tidal-radius 2").exit_code == 0
+    expect column("run/history.csv", "escaped") == ["1"]
+    expect numbers("run/history.csv", "tidal") == [-60_000.0]
+  })
+}
+
+test "the seed chooses the sphere" with scenarios {
+  (option, seed) = each(("", 1), ("--seed 1", 1), ("--seed 2", 2), ("--seed -7", -7))
+  with_input("", () => {
+    expect run_command("-n 5 -o run --snapshots 0 {option}").exit_code == 0
+    expect saved_stars("run/snapshot-00000.csv") == plummer.generate(5, seed)
+  })
+}
+
+// Their masses add up to 6.
+const unequal_trio = "{header}1,0.3,0,0.1,0,1,0\n2,-1,0.5,0,0,-0.5,0.2\n3,0,4,-1,0.7,0,0\n"
+
+test "each option, or its default, reaches the integrator" with scenarios {
+  (options, softening, spin, interval, accuracy, snapshots) = each(
+    ("", 0.001, 0.0, 1.0, 0.01, 10),
+    ("--snapshots 2 --softening 0.3", 0.3, 0.0, 1.0, 0.01, 2),
+    ("--snapshots 2 --softening 0.3 --tidal-radius 2", 0.3, 0.5, 1.0, 0.01, 2),
+    ("--snapshots 3 --interval 0.7 --accuracy 0.04", 0.001, 0.0, 0.7, 0.04, 3),
+  )
+  physics = Physics { softening, galaxy: Galaxy { spin } }
+  (expected, steps) =
+    plain.evolve(stars.parse(unequal_trio), physics, interval, accuracy, snapshots)
+  with_input(unequal_trio, () => {
+    expect run_command("-i in.csv -o run {options}").exit_code == 0
+    expect column("run/history.csv", "steps")[snapshots..] == ["{steps}"]
+    found = saved_stars("run/snapshot-{snapshots.zero_pad(5)}.csv")
+    expect found.map(star => star.mass) == [1.0, 2.0, 3.0]
+    for index, star in found {
+      expect (star.position - expected[index].position).length() < 1e-10
+      expect (star.velocity - expected[index].velocity).length() < 1e-10
     }
   })
 }

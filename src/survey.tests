@@ -37,3 +37,18 @@ test "the half-mass radius leaves out the stars that have escaped" {
   expect snapshot.escaped_count() == 2
   expect snapshot.half_mass_radius is some(radius) and radius.is_near(0.125, 1e-9)
 }
+
+// A lone star's energy is half its speed squared.
+fn lone(speed: F64) -> List<Star> { [star(1.0, [0.0; 3], [speed, 0.0, 0.0])] }
+
+test "the worst energy error is the largest so far, as a gain or a loss" {
+  var survey = Survey(lone(2.0), Physics {}, 100.0), errors = List<F64?>(), worst = List<F64>()
+  for number, speed in [2.0, 1.0, 2.0, 4.0, 3.0] {
+    cluster = lone(speed)
+    errors.push(survey.observe(cluster, number, F64(number), 0).energy_error)
+    worst.push(survey.worst_error)
+  }
+
+  expect errors == [0.0, -0.75, 0.0, 3.0, 1.25]
+  expect worst == [0.0, 0.75, 0.75, 3.0, 3.0]
+}
