@@ -23,6 +23,19 @@ pub fn exact_potentials(cluster: [Star], softening: Softening) -> List<F64> {
   parallel.filled_by(cluster.size, index => gravity.pull_on(blocks, index, softening).potential)
 }
 
+// A star's potential from all the others but its partner. It's summed anew, since a tight partner's
+// term may have rounded the rest away in the whole potential.
+pub fn potential_without(cluster: [Star], index: Size, partner: Size, softening: Softening) -> F64 {
+  var potential = 0.0
+  for at, other in cluster {
+    if at == index or at == partner { continue }
+    square = (other.position - cluster[index].position).length_squared() + softening * softening
+    potential -= other.mass / square.sqrt()
+  }
+
+  potential
+}
+
 pub data Energy { kinetic: F64, mutual: F64, tidal: F64 }
 
 pub fn Energy.of(cluster: [Star], softening: Softening, host: Galaxy) -> Energy {

@@ -23,3 +23,8 @@ test "potentials match the exact ones, in any units" (count: FewStars, seed: Int
     }
   }
 }
+
+test "a potential can leave out a star's partner" {
+  line = [star(1.0, [0.0; 3]), star(7.0, [0.0; 3]), star(10.0, [0.0, 4.0, 0.0])]
+  expect potential_without(line, 0, 1, 0.0) == -2.5 and potential_without(line, 1, 0, 3.0) == -2.0
+}

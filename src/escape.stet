@@ -1,6 +1,7 @@
 // Which stars have escaped. They're only marked, and go on pulling and being pulled like the rest.
 import vectors { vec3 }
 import ./binaries { Binary }
+import ./energy
 import ./evolution { Physics }
 import ./stars { Star, Vector }
 
@@ -79,11 +80,11 @@ fn orbits_of(
     apart = (b.position - a.position).length()
     if apart >= (a.position.mix(b.position, share) - center).length() { continue }
 
-    softened = apart.hypot(physics.softening)
+    on_first = energy.potential_without(cluster, pair.first, pair.second, physics.softening)
+    on_second = energy.potential_without(cluster, pair.second, pair.first, physics.softening)
     together = Orbit {
       velocity: orbits[pair.first].velocity.mix(orbits[pair.second].velocity, share),
-      potential: (1.0 - share) * (potentials[pair.first] + b.mass / softened)
-        + share * (potentials[pair.second] + a.mass / softened),
+      potential: (1.0 - share) * on_first + share * on_second,
     }
 
     orbits[pair.first] = together

@@ -1,4 +1,3 @@
-import ./energy
 import ./galaxy { Galaxy }
 import ./helpers { FewStars, scattered, star }
 import ./neighbors
@@ -52,6 +51,27 @@ test "a tight pair goes or stays as one, however fast its stars circle" {
     star(0.001, [8.001, 0.0, 0.0], [speed, 1.5, 0.0]),
   ]
   expect escaped(cluster, 4.0) == [false, false, leaves, leaves]
+}
+
+test "a pair's hold on each other doesn't round the cluster's pull away" {
+  (speed, leaves) = each((0.49, false), (0.51, true))
+  apart = each(1e-3, 1e-19, 1e-30)
+  cluster = [
+    star(5e5, [0.0, 0.0, -0.01]),
+    star(5e5, [0.0, 0.0, 0.01]),
+    star(1.0, [8e6, 0.0, 0.0], [speed, 0.0, 0.0]),
+    star(1.0, [8e6, apart, 0.0], [speed, 0.0, 0.0]),
+  ]
+  found = judge(
+    cluster,
+    energy.potentials(cluster, 0.0),
+    binaries.find(cluster, neighbors.find(cluster), Physics {}),
+    vec3(0.0, 0.0, 0.0),
+    4.0,
+    Physics {},
+  )
+
+  expect found.map(standing => standing.has_escaped) == [false, false, leaves, leaves]
 }
 
 test "a wide pair that's the whole cluster remains" {
