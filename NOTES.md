@@ -21,6 +21,7 @@
 - A tick is 2^-52 of the time between snapshots, which is also the longest step. A star that needs less than a tick stops the run.
 - Ids count from 1 in the input's order. Other columns of the input are ignored, `id` among them, and a run's time always starts at 0.
 - Masses have to be above 0. Two stars may start in one place only with softening.
+- A star more than about 1e153 from the origin, or a softening that long, is refused at the start and stops the run at a snapshot, since a distance's square could overflow.
 - A generated cluster has equal masses, and is at rest in the turning axes.
 - `--tidal-radius` is for the total mass of all the stars, escaped or not, so a run that starts from a snapshot gets the same galaxy from the same option.
 - Escapes and binaries are only looked for at snapshots. An escaped star still pulls and is pulled, and counts in the energy.

@@ -58,7 +58,9 @@ pub fn Evolution.new(
       index = block * lanes + lane
       pull = gravity.pull_on(blocks, index, physics.softening)
       motion = Motion(initial[index], pull, physics.galaxy)
-      if not motion.is_finite() { fail Breakdown.not_finite(index) }
+      if not (motion.is_finite() and initial[index].is_in_range(physics.softening)) {
+        fail Breakdown.not_finite(index)
+      }
 
       encounter = hermite.encounter_time(blocks, index, physics.softening)
       first_step = 0.1 * accuracy.sqrt() * min(encounter, 1.0 / physics.galaxy.spin)
@@ -104,14 +106,22 @@ pub fn Evolution.advance_to_snapshot(edit self) {
     if @schedule.now == 0 { break }
   }
 
-  for index, edit star in @stars {
-    edit motions = @motions[@places[index] / lanes]
-    lane = @places[index] % lanes
-    if motions.tick[lane] != F64(ticks_per_snapshot) { panic("a star missed the snapshot") }
-    motions.tick[lane] = 0.0
-    star.position = motions.position.get(lane)
-    star.velocity = motions.velocity.get(lane)
+  for index in 0..@stars.size {
+    if not @star_now(index).is_in_range(@physics.softening) { fail Breakdown.not_finite(index) }
   }
+
+  for index, place in @places {
+    @stars[index] = @star_now(index)
+    edit tick = @motions[place / lanes].tick[place % lanes]
+    if tick != F64(ticks_per_snapshot) { panic("a star missed the snapshot") }
+    tick = 0.0
+  }
+}
+
+// A star as it was at the end of its last step.
+fn Evolution.star_now(self, index: Size) -> Star {
+  motion = @motions[@places[index] / lanes].get(@places[index] % lanes)
+  Star { mass: @stars[index].mass, position: motion.position, velocity: motion.velocity }
 }
 
 // All the pulls are summed before any star is corrected, so the order of the stars doesn't matter.

@@ -9,6 +9,12 @@ pub data Star { mass: Positive, position: Vector, velocity: Vector }
 
 pub fn Star.is_finite(self) -> Bool { @position.is_finite() and @velocity.is_finite() }
 
+// Whether the softened distance between any two such stars can be squared, with room for rounding.
+// If it overflowed, they wouldn't pull each other at all, and a bound star could count as escaped.
+pub fn Star.is_in_range(self, softening: F64) -> Bool {
+  @is_finite() and (8.0 * (@position.length_squared() + softening * softening)).is_finite()
+}
+
 pub fn total_mass(stars: [Star]) -> F64 { stars.sum(star => star.mass) }
 
 // The number that names a star in files and messages. Ids count from 1, in the input's order.
