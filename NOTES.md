@@ -29,4 +29,4 @@
 - The cluster's velocity is the mean of its remaining stars'. Since that decides which remain, it starts as the mean of all and is corrected three times.
 - A binary is two stars that are each other's nearest neighbor and are bound, by their softened energy and without the tide. Escaped pairs are listed too. Its orbit is the Kepler orbit with that energy, which is only a guide for a pair about as close as the softening.
 - A binary that's smaller than its distance from the center is bound to the cluster, or not, as one body.
-- The energy error is relative to the starting energy, and is blank if that's exactly 0.
+- The energy error is relative to the starting energy, and is blank if that's exactly 0. The warning then goes by the change as a fraction of the starting kinetic or mutual energy, whichever is larger in size.

@@ -57,3 +57,10 @@ pub fn Energy.error_since(self, start: Energy) -> F64? {
   if start.total() == 0.0 { return none }
   (@total() - start.total()) / start.total().abs()
 }
+
+// The size of that error. If the total started at 0, it's a fraction of the energies that canceled
+// there, so that a parabolic encounter that goes wrong is still noticed.
+pub fn Energy.drift_since(self, start: Energy) -> F64 {
+  if @error_since(start) is some(error) { return error.abs() }
+  if @total() == 0.0 { 0.0 } else { @total().abs() / max(start.kinetic, start.mutual.abs()) }
+}

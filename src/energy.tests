@@ -13,6 +13,17 @@ test "a gain is a positive error, and there's none relative to 0" {
   expect bound.error_since(Energy { ..bound, kinetic: 5.0 }) is none
 }
 
+test "a drift is the error's size, or from 0 a fraction of the energies that canceled" {
+  bound = Energy { kinetic: 1.0, mutual: -5.0, tidal: 0.0 }
+  expect Energy { ..bound, tidal: -1.0 }.drift_since(bound) == 0.25
+  for parabolic in [Energy { ..bound, kinetic: 5.0 }, Energy { ..bound, tidal: 4.0 }] {
+    expect bound.drift_since(parabolic) == 0.8
+  }
+
+  still = Energy { kinetic: 0.0, mutual: 0.0, tidal: 0.0 }
+  expect still.drift_since(still) == 0.0
+}
+
 test "potentials match the exact ones, in any units" (count: FewStars, seed: Int, soft: Bool) {
   for unit in [1e-30, 1e-20, 1e-19, 1.0, 1e17, 1e19, 1e30] {
     cluster = scattered(count, seed).map(one => Star { ..one, position: one.position.scale(unit) })

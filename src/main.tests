@@ -209,6 +209,17 @@ test "a run that loses its energy says so" with scenarios {
   })
 }
 
+test "so does one whose energy starts at 0, though its errors are blank" with scenarios {
+  with_input("{header}1,0,0,0,0,1,0\n1,1,0,0,0,-1,0\n", () => {
+    options = "-i in.csv --snapshots 2 --softening 0"
+    expect run_command("{options} -o fine").stderr == ""
+    result = run_command("{options} -o coarse --accuracy 1000")
+    expect result.stderr.starts_with("cluster: warning: the energy error reached 1.6e-01,")
+    expect result.stdout.lines()[1..4].all(line => line.ends_with(" -"))
+    expect column("coarse/history.csv", "energy_error") == ["", "", ""]
+  })
+}
+
 test "bad input is refused before anything is written" with scenarios {
   with_input("{header}-1,0,0,0,0,0,0\n", () => {
     expect run_command("-o run -i x.csv") == complaint(2, "\"x.csv\": no such file or folder")

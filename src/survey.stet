@@ -65,8 +65,7 @@ pub fn Survey.observe(edit self, cluster: [Star], number: Int, time: F64, steps:
   if @half_life is none and escaped_mass >= remaining_mass { @half_life = time }
 
   now = Energy.with_potentials(cluster, potentials, @physics.galaxy)
-  energy_error = now.error_since(@first_energy)
-  if energy_error is some(error) { @worst_error = max(@worst_error, error.abs()) }
+  @worst_error = max(@worst_error, now.drift_since(@first_energy))
 
   Snapshot {
     number,
@@ -80,6 +79,6 @@ pub fn Survey.observe(edit self, cluster: [Star], number: Int, time: F64, steps:
     half_mass_radius: shape.half_mass_radius(members, center),
     binaries: pairs,
     energy: now,
-    energy_error,
+    energy_error: now.error_since(@first_energy),
   }
 }

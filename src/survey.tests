@@ -1,4 +1,6 @@
+import ./galaxy { Galaxy }
 import ./helpers { star }
+import ./report
 
 // A tight pair, and a third star that's as heavy as both.
 fn trio(distance: F64, speed: F64) -> List<Star> {
@@ -51,4 +53,14 @@ test "the worst energy error is the largest so far, as a gain or a loss" {
 
   expect errors == [0.0, -0.75, 0.0, 3.0, 1.25]
   expect worst == [0.0, 0.75, 0.75, 3.0, 3.0]
+}
+
+test "an energy that stops being a number isn't forgotten" {
+  physics = Physics { galaxy: Galaxy { spin: 1e100 } }
+  var survey = Survey(lone(2.0), physics, 100.0)
+  for cluster in [[star(1.0, [1e100, 0.0, 0.0], [1e200, 0.0, 0.0])], [star(1.0, [0.0; 3])]] {
+    _ = survey.observe(cluster, 0, 0.0, 0)
+    expect report.warning(survey.worst_error) is not none
+    expect survey.worst_error.is_nan()
+  }
 }
