@@ -4,9 +4,10 @@ import ./estimate
 import ./forces { Forces, Job }
 import ./galaxy { Galaxy }
 import ./gravity { Softening }
-import ./hermite { Instant, Motion, Motions }
+import ./hermite { Instant, Lane, Motion, Motions }
+import ./lineup { lane_at }
 import ./rows { lanes }
-import ./schedule { Level, Schedule, Turn, ticks_per_snapshot }
+import ./schedule { Level, Schedule, Tick, ticks_per_snapshot }
 import ./stars { Positive, Star, Vector }
 
 pub data Physics { softening: Softening = 0.0, galaxy: Galaxy = Galaxy {} }
@@ -40,6 +41,51 @@ pub type Evolution {
   wanted: List<Level> = [],  // by the due stars
 }
 
+// Each star has a place of its own, which is its place in the queue, and pulls from there with its
+// own mass. The spare lanes after the last star have none.
+spec fn Evolution.has_every_star(self) -> Bool {
+  @places.size == @stars.size
+    and @schedule.queue.size == @stars.size
+    and @stars.size <= @motions.size * lanes
+    and lineup.is_permutation_of_places(@places)
+    and (every place, turn in @schedule.queue {
+      turn.star < @places.size and @places[turn.star] == place
+    })
+    and (every index, star in @stars {
+      identical(lane_at(@motions, @places[index]).mass, star.mass)
+    })
+    and every spare in @stars.size..@motions.size * lanes {
+      identical(lane_at(@motions, spare).mass, 0.0)
+    }
+}
+
+// Each star's own clock is at the start of the step that the schedule has it in.
+spec fn Evolution.is_on_time(self) -> Bool {
+  every place, turn in @schedule.queue {
+    identical(lane_at(@motions, place).tick, F64(schedule.step_start(@schedule.now, turn.level)))
+  }
+}
+
+spec fn Evolution.has_every_clock_at(self, tick: Tick) -> Bool {
+  every place in 0..@stars.size { identical(lane_at(@motions, place).tick, F64(tick)) }
+}
+
+// `stars` is just what the integrator holds, with every star at the same tick.
+pub spec fn Evolution.is_at_snapshot(self) -> Bool {
+  @has_every_star()
+    and @schedule.now == 0
+    and @has_every_clock_at(0)
+    and every index, star in @stars {
+      holds(lane_at(@motions, @places[index]), star) and star.is_in_range(@physics.softening)
+    }
+}
+
+spec fn holds(lane: Lane, star: Star) -> Bool {
+  identical(lane.mass, star.mass)
+    and identical(lane.terms[0], star.position)
+    and identical(lane.terms[1], star.velocity)
+}
+
 // `interval` is the time between snapshots, and `accuracy` is the η of Aarseth's criterion.
 pub fn Evolution.new(
   take initial: List<Star>,
@@ -48,28 +94,33 @@ pub fn Evolution.new(
   accuracy: Positive,
 ) -> Evolution {
   require initial.size > 0
+  claim if succeeds {
+    identical(result.stars, old initial) and result.is_at_snapshot()
+  }
 
+  check_range(initial, physics.softening)
   tick_length = interval / F64(ticks_per_snapshot)
   blocks = gravity.pack(initial)
-  var motions = List.filled(blocks.size, Motions {}), starts = List.filled(initial.size, Start {})
+  var motions = blocks.map(block => Motions(block)), starts = List.filled(initial.size, Start {})
   parallel.each_index(blocks.size, block => {
-    motions[block].mass = blocks[block].mass
     for lane, edit start in starts.chunk_up_to(block, lanes) {
       index = block * lanes + lane
       pull = gravity.pull_on(blocks, index, physics.softening)
       motion = Motion(initial[index], pull, physics.galaxy)
-      if not (motion.is_finite() and initial[index].is_in_range(physics.softening)) {
-        fail Breakdown.not_finite(index)
-      }
+      if not motion.is_finite() { fail Breakdown.not_finite(index) }
 
       encounter = hermite.encounter_time(blocks, index, physics.softening)
       first_step = 0.1 * accuracy.sqrt() * min(encounter, 1.0 / physics.galaxy.spin)
       level =
         schedule.level_within(first_step / tick_length) else fail Breakdown.step_too_short(index)
       start = Start { level, reach: motion.reach_squared(min(first_step, interval)).sqrt() }
-      motions[block].set(lane, motion)
+      motions[block].set_derivatives(lane, motion)
     }
   })
+
+  prove every index, star in initial {
+    identical(lane_at(motions, index).tick, 0.0) and holds(lane_at(motions, index), star)
+  }
 
   var evolution = Evolution {
     physics,
@@ -84,7 +135,13 @@ pub fn Evolution.new(
     stars: initial,
   }
 
-  evolution.follow_queue(starts.size)
+  proof schedule.queue_has_each_star_once(evolution.schedule)
+  lineup.follow_queue(
+    evolution.schedule.queue,
+    starts.size,
+    edit evolution.motions,
+    edit evolution.places,
+  )
   if not starts.all(start => max(start.reach, physics.softening) <= estimate.max_reach) {
     evolution.forces.stop_estimating()
   }
@@ -92,26 +149,59 @@ pub fn Evolution.new(
   evolution
 }
 
+fn check_range(cluster: [Star], softening: Softening) {
+  claim succeeds == every star in cluster { star.is_in_range(softening) }
+
+  for index, star in cluster {
+    if not star.is_in_range(softening) { fail Breakdown.not_finite(index) }
+  }
+}
+
 // A star's first step, and how far from the origin that could take it.
 data Start { level: Level = 0, reach: F64 = 0.0 }
 
 // After a failure, `stars` still holds the last snapshot, and the evolution can't go on.
 pub fn Evolution.advance_to_snapshot(edit self) {
+  proved require @is_at_snapshot()
+  claim if succeeds { @is_at_snapshot() } else { identical(@stars, old @stars) }
+
   // No star vanishes, or changes its mass.
   claim @stars.size == old @stars.size
   claim every index, star in @stars { identical(star.mass, (old @stars)[index].mass) }
 
   loop {
+    invariant @has_every_star() and @is_on_time()
+
     @step_due_stars()
     if @schedule.now == 0 { break }
   }
 
-  for index in 0..@stars.size {
-    if not @star_now(index).is_in_range(@physics.softening) { fail Breakdown.not_finite(index) }
+  @take_snapshot()
+}
+
+// Copies the stars out of their lanes, and starts their clocks again.
+fn Evolution.take_snapshot(edit self) {
+  proved require @has_every_star()
+    and @schedule.now == 0
+    and @has_every_clock_at(ticks_per_snapshot)
+  claim if succeeds { @is_at_snapshot() } else { identical(@stars, old @stars) }
+  claim @stars.size == old @stars.size and @motions.size == old @motions.size
+  claim every place in 0..@motions.size * lanes {
+    identical(lane_at(@motions, place).mass, lane_at(old @motions, place).mass)
+      and identical(lane_at(@motions, place).terms, lane_at(old @motions, place).terms)
   }
 
-  for index, place in @places {
-    @stars[index] = @star_now(index)
+  arrived = List.filled_by(@stars.size, index => @star_now(index))
+  check_range(arrived, @physics.softening)
+  @stars = arrived
+  for place in 0..@stars.size {
+    invariant @motions.size == old @motions.size
+    invariant every at in 0..@motions.size * lanes {
+      identical(lane_at(@motions, at).mass, lane_at(old @motions, at).mass)
+        and identical(lane_at(@motions, at).terms, lane_at(old @motions, at).terms)
+        and (at >= place or identical(lane_at(@motions, at).tick, 0.0))
+    }
+
     edit tick = @motions[place / lanes].tick[place % lanes]
     if tick != F64(ticks_per_snapshot) { panic("a star missed the snapshot") }
     tick = 0.0
@@ -126,22 +216,77 @@ fn Evolution.star_now(self, index: Size) -> Star {
 
 // All the pulls are summed before any star is corrected, so the order of the stars doesn't matter.
 fn Evolution.step_due_stars(edit self) {
+  proved require @has_every_star() and @is_on_time()
+  claim if succeeds { @has_every_star() }
+
+  // Time moves on, and all stars reach the snapshot together.
+  claim if succeeds {
+    if @schedule.now == 0 {
+      @has_every_clock_at(ticks_per_snapshot)
+    } else {
+      @schedule.now > old @schedule.now and @is_on_time()
+    }
+  }
+
+  // A star that isn't due keeps its motion.
+  claim if succeeds {
+    every index, place in old @places {
+      if place >= (old @schedule).due_count() {
+        identical(lane_at(@motions, @places[index]), lane_at(old @motions, place))
+      }
+    }
+  }
+
   now = Instant { tick: F64(@schedule.next_tick()), tick_length: @tick_length }
   due = @schedule.due_count()
   @forces.sum(@motions, Job { due, now, softening: @physics.softening })
 
   @wanted.clear()
-  for first in 0..due by lanes { @correct_block(first / lanes, min(due - first, lanes), now) }
+  for block in 0..due.ceil_div(lanes) {
+    invariant @motions.size == old @motions.size
+    invariant every place in 0..@motions.size * lanes {
+      if place < min(block * lanes, due) {
+        identical(lane_at(@motions, place).tick, now.tick)
+          and identical(lane_at(@motions, place).mass, lane_at(old @motions, place).mass)
+      } else {
+        identical(lane_at(@motions, place), lane_at(old @motions, place))
+      }
+    }
+
+    @correct_block(block, min(due - block * lanes, lanes), now)
+  }
+
   @steps += due
 
   // allow(slow-guard): checking `wanted` looks at just the due stars, which each had a whole sum.
   @schedule.advance(@wanted)
-  @follow_queue(due)
+  proof schedule.queue_has_each_star_once(@schedule)
+  lineup.follow_queue(@schedule.queue, due, edit @motions, edit @places)
 }
 
 // Ends the steps of a block's first `count` stars, and notes how long a step each wants next.
 fn Evolution.correct_block(edit self, block: Size, count: Size, now: Instant) {
   require count <= lanes
+
+  // No star is stepped early or late: each has had exactly one whole step since its last.
+  proved require block * lanes + count <= @schedule.queue.size and block < @motions.size
+  proved require identical(now.tick, F64(@schedule.next_tick()))
+  proved require every place in block * lanes..block * lanes + count {
+    identical(
+      lane_at(@motions, place).tick,
+      F64(@schedule.next_tick() - (1 << @schedule.queue[place].level)),
+    )
+  }
+
+  claim @motions.size == old @motions.size
+  claim every place in 0..@motions.size * lanes {
+    if block * lanes <= place < block * lanes + count {
+      identical(lane_at(@motions, place).tick, now.tick)
+        and identical(lane_at(@motions, place).mass, lane_at(old @motions, place).mass)
+    } else {
+      identical(lane_at(@motions, place), lane_at(old @motions, place))
+    }
+  }
 
   edit motions = @motions[block]
   turns = @schedule.queue[block * lanes..][..count]
@@ -173,29 +318,4 @@ fn Evolution.correct_block(edit self, block: Size, count: Size, now: Instant) {
   }
 
   if not can_estimate { @forces.stop_estimating() }
-}
-
-// Puts the first `count` motions in the queue's order.
-fn Evolution.follow_queue(edit self, count: Size) {
-  for place, turn in @schedule.queue[..count] {
-    if @places[turn.star] != place {
-      move_cycle(@schedule.queue, place, edit @motions, edit @places)
-    }
-  }
-}
-
-// Fills the place `first` with the star that the queue has there, and then the place that it left,
-// until the star that was pushed out has its own.
-fn move_cycle(queue: [Turn], first: Size, edit motions: [Motions], edit places: [Size]) {
-  pushed_out = motions[first / lanes].lane(first % lanes)
-  var to = first
-  loop {
-    from = replace(edit places[queue[to].star], to)
-    if from == first { break }
-    moved = motions[from / lanes].lane(from % lanes)
-    motions[to / lanes].set_lane(to % lanes, moved)
-    to = from
-  }
-
-  motions[to / lanes].set_lane(to % lanes, pushed_out)
 }

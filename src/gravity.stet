@@ -18,6 +18,17 @@ pub inline fn Block.spread(self, lane: Size) -> Block {
 }
 
 pub fn pack(cluster: [Star]) -> List<Block> {
+  claim result.size == cluster.size.ceil_div(lanes)
+  claim every index, star in cluster {
+    identical(result[index / lanes].mass[index % lanes], star.mass)
+      and identical(result[index / lanes].position.get(index % lanes), star.position)
+      and identical(result[index / lanes].velocity.get(index % lanes), star.velocity)
+  }
+
+  claim every spare in cluster.size..result.size * lanes {
+    identical(result[spare / lanes].mass[spare % lanes], 0.0)
+  }
+
   var blocks = List.filled(cluster.size.ceil_div(lanes), Block {})
   for index, star in cluster {
     edit block = blocks[index / lanes]

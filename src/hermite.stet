@@ -40,6 +40,11 @@ pub data Motions {
   fifth: Rows = Rows {},
 }
 
+// A block's stars at tick 0, before anything has pulled them.
+pub fn Motions.new(block: Block) -> Motions {
+  Motions { mass: block.mass, position: block.position, velocity: block.velocity }
+}
+
 pub inline fn Motions.get(self, lane: Size) -> Motion {
   Motion {
     position: @position.get(lane),
@@ -49,15 +54,13 @@ pub inline fn Motions.get(self, lane: Size) -> Motion {
   }
 }
 
-pub inline fn Motions.set(edit self, lane: Size, motion: Motion) {
-  @position.set(lane, motion.position)
-  @velocity.set(lane, motion.velocity)
+pub inline fn Motions.set_derivatives(edit self, lane: Size, motion: Motion) {
   @second.set(lane, motion.acceleration.scale(0.5))
   @third.set(lane, motion.jerk.scale(1.0 / 6.0))
 }
 
 // All that one lane of a Motions holds, to be moved to another lane without rounding.
-pub type Lane { tick: F64, mass: F64, terms: [Vector; 6] }
+pub data Lane { tick: F64, mass: F64, terms: [Vector; 6] }
 
 pub inline fn Motions.lane(self, k: Size) -> Lane {
   Lane {
@@ -75,6 +78,11 @@ pub inline fn Motions.lane(self, k: Size) -> Lane {
 }
 
 pub inline fn Motions.set_lane(edit self, k: Size, lane: Lane) {
+  claim identical(@lane(k), lane)
+  claim every other in 0..lanes {
+    if other != k { identical(@lane(other), (old self).lane(other)) }
+  }
+
   @tick[k] = lane.tick
   @mass[k] = lane.mass
   @position.set(k, lane.terms[0])
@@ -83,6 +91,12 @@ pub inline fn Motions.set_lane(edit self, k: Size, lane: Lane) {
   @third.set(k, lane.terms[3])
   @fourth.set(k, lane.terms[4])
   @fifth.set(k, lane.terms[5])
+}
+
+// A Lane leaves nothing out, so a field that's added to Motions has to be moved too.
+pub proof fn lanes_hold_everything(a: Motions, b: Motions) {
+  require every k in 0..lanes { identical(a.lane(k), b.lane(k)) }
+  claim identical(a, b)
 }
 
 // A tick, and how long each one lasts.
@@ -129,6 +143,11 @@ pub simd fn Motions.correct(
   now: Instant,
   galaxy: Galaxy,
 ) -> Sizes {
+  require count <= lanes
+  claim identical(@mass, old @mass)
+  claim every k in 0..count { identical(@tick[k], now.tick) }
+  claim every k in count..lanes { identical(@lane(k), (old self).lane(k)) }
+
   guess = @predict(now)
   var position = copy guess.position, velocity = copy guess.velocity
   var acceleration = Rows {}, jerk = Rows {}, dts = [0.0; lanes]

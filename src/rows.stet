@@ -48,6 +48,10 @@ pub inline fn Rows.copy_first(edit self, count: Size, from: Rows) {
 }
 
 pub inline fn copy_first(count: Size, from: Row, edit to: Row) {
+  claim every k in 0..lanes {
+    identical(to[k], if k < count { from[k] } else { (old to)[k] })
+  }
+
   var mixed = copy to
   for k in 0..lanes {
     mixed[k] = if lane_numbers[k] < F64(count) { from[k] } else { mixed[k] }

@@ -23,6 +23,9 @@ fn step_end(now: Tick, level: Level) -> Tick {
   (now | ((1 << level) - 1)) + 1
 }
 
+// When the step that's under way at `now` began.
+pub spec fn step_start(now: Tick, level: Level) -> Int { step_end(now, level) - (1 << level) }
+
 // Steps nest: a longer one ends with a shorter one if that tick is a multiple of it. Otherwise it's
 // still under way there, and ends later.
 proof fn steps_nest(now: Tick, short: Level, long: Level) {
@@ -51,8 +54,32 @@ pub type Schedule { pub readonly now: Tick, pub readonly queue: List<Turn> }
   claim is_in_order(@queue)
   // Each star has exactly one turn.
   claim every star in 0..@queue.size { turns_of(@queue, star) == 1 }
+  claim every turn in @queue { turn.star < @queue.size }
 
 spec fn turns_of(turns: [Turn], star: Int) -> Int { turns.count(turn => turn.star == star) }
+
+// Every turn is a different star's.
+pub spec fn has_each_star_once(queue: [Turn]) -> Bool {
+  (every turn in queue { turn.star < queue.size }) and every i in 0..queue.size {
+    every j in 0..queue.size {
+      if queue[i].star == queue[j].star { i == j }
+    }
+  }
+}
+
+pub proof fn queue_has_each_star_once(schedule: Schedule) {
+  claim has_each_star_once(schedule.queue)
+
+  prove every j in 0..schedule.queue.size {
+    every i in 0..j { schedule.queue[i].star != schedule.queue[j].star }
+  } by {
+    spec star = schedule.queue[j].star
+    prove turns_of(schedule.queue[j..], star) >= 1
+    prove turns_of(schedule.queue, star)
+      == turns_of(schedule.queue[..j], star) + turns_of(schedule.queue[j..], star)
+    prove turns_of(schedule.queue[..j], star) == 0
+  }
+}
 
 spec fn is_in_order(turns: [Turn]) -> Bool {
   every i in 0..turns.size {
@@ -131,6 +158,9 @@ fn choose_steps(edit due: [Turn], wanted: [Level], longest: Size) {
   require wanted.size == due.size
   claim is_in_order(due) and every turn in due { turn.level <= longest }
   claim every star: Int { turns_of(due, star) == turns_of(old due, star) }
+  claim every turn in due {
+    any was in old due { was.star == turn.star }
+  }
 
   for at, level in wanted { due[at].level = min(level, min(due[at].level + 1, longest)) }
 
