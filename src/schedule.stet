@@ -90,6 +90,7 @@ spec fn is_in_order(turns: [Turn]) -> Bool {
 pub fn Schedule.new(levels: [Level]) -> Schedule {
   require levels.size > 0
   claim result.now == 0 and result.queue.size == levels.size
+  claim every turn in result.queue { turn.level == levels[turn.star] }
 
   var queue = List.filled_by(levels.size, star => Turn { star, level: levels[star] })
   queue.sort_by(turn => turn.level)
@@ -142,6 +143,15 @@ pub fn Schedule.advance(edit self, wanted: [Level]) {
     step_end(@now, @queue[at].level) == @now + (1 << @queue[at].level)
   }
 
+  // That step is the longest that it may take, and never longer than the one that it asked for.
+  claim every at, level in wanted {
+    any turn in @queue[..wanted.size] {
+      turn.star == (old @queue)[at].star
+        and turn.level
+          == min(level, min((old @queue)[at].level + 1, (old self).next_tick().trailing_zeros()))
+    }
+  }
+
   tick = @next_tick()
   longest = tick.trailing_zeros()
 
@@ -160,6 +170,13 @@ fn choose_steps(edit due: [Turn], wanted: [Level], longest: Size) {
   claim every star: Int { turns_of(due, star) == turns_of(old due, star) }
   claim every turn in due {
     any was in old due { was.star == turn.star }
+  }
+
+  claim every at, level in wanted {
+    any turn in due {
+      turn.star == (old due)[at].star
+        and turn.level == min(level, min((old due)[at].level + 1, longest))
+    }
   }
 
   for at, level in wanted { due[at].level = min(level, min(due[at].level + 1, longest)) }
