@@ -32,7 +32,92 @@ pub fn judge(
     if (star.position - center).length() <= radius { not result[index].has_escaped }
   }
 
+  // The energy is that of the star's motion through the cluster and of the other stars' pull. For
+  // a pair that goes as one body, it's that of their center of mass.
+  spec drift = cluster_velocity(
+    cluster,
+    orbits_of(cluster, potentials, pairs, center, physics),
+    center,
+    radius,
+    physics,
+  )
+  claim every index, standing in result {
+    if is_single(cluster, pairs, center, index) {
+      identical(
+        standing.energy,
+        kinetic(unturned(cluster[index], physics), drift) + potentials[index],
+      )
+    } else {
+      any pair in pairs {
+        is_one_body_with(cluster, pair, center, index)
+          and identical(
+            standing.energy,
+            kinetic(pair_velocity(cluster, pair, physics), drift)
+              + pair_potential(cluster, pair, physics),
+          )
+      }
+    }
+  }
+
+  // No single star that's too slow to climb out is written off, however far away it is.
+  claim every index, star in cluster {
+    if is_single(cluster, pairs, center, index)
+        and kinetic(unturned(star, physics), drift) <= -potentials[index] {
+      not result[index].has_escaped
+    }
+  }
+
   orbits = orbits_of(cluster, potentials, pairs, center, physics)
+  standings(
+    cluster,
+    orbits,
+    center,
+    cluster_velocity(cluster, orbits, center, radius, physics),
+    radius,
+  )
+}
+
+// These restate the rule for the claims, and are kept apart from the code that they check.
+spec fn unturned(star: Star, physics: Physics) -> Vector {
+  star.velocity + vec3(-star.position.y, star.position.x, 0.0).scale(physics.galaxy.spin)
+}
+
+spec fn kinetic(velocity: Vector, drift: Vector) -> F64 {
+  0.5 * (velocity - drift).length_squared()
+}
+
+spec fn second_share(cluster: [Star], pair: Binary) -> F64 {
+  cluster[pair.second].mass / (cluster[pair.first].mass + cluster[pair.second].mass)
+}
+
+spec fn is_one_body_with(cluster: [Star], pair: Binary, center: Vector, index: Int) -> Bool {
+  if index != pair.first and index != pair.second { return false }
+  (a, b) = (cluster[pair.first].position, cluster[pair.second].position)
+  not ((b - a).length() >= (a.mix(b, second_share(cluster, pair)) - center).length())
+}
+
+spec fn is_single(cluster: [Star], pairs: [Binary], center: Vector, index: Int) -> Bool {
+  every pair in pairs { not is_one_body_with(cluster, pair, center, index) }
+}
+
+spec fn pair_velocity(cluster: [Star], pair: Binary, physics: Physics) -> Vector {
+  unturned(cluster[pair.first], physics)
+    .mix(unturned(cluster[pair.second], physics), second_share(cluster, pair))
+}
+
+spec fn pair_potential(cluster: [Star], pair: Binary, physics: Physics) -> F64 {
+  share = second_share(cluster, pair)
+  (1.0 - share) * energy.potential_without(cluster, pair.first, pair.second, physics.softening)
+    + share * energy.potential_without(cluster, pair.second, pair.first, physics.softening)
+}
+
+fn cluster_velocity(
+  cluster: [Star],
+  orbits: [Orbit],
+  center: Vector,
+  radius: F64,
+  physics: Physics,
+) -> Vector {
   var velocity = mean_velocity(cluster, physics)
   for _ in 0..corrections {
     members = remaining(cluster, standings(cluster, orbits, center, velocity, radius))
@@ -40,7 +125,7 @@ pub fn judge(
     velocity = mean_velocity(members, physics)
   }
 
-  standings(cluster, orbits, center, velocity, radius)
+  velocity
 }
 
 pub fn remaining(cluster: [Star], judged: [Standing]) -> List<Star> {
@@ -60,6 +145,27 @@ pub fn remaining(cluster: [Star], judged: [Standing]) -> List<Star> {
 // How a star moves through the cluster, in axes that don't turn.
 data Orbit { velocity: Vector, potential: F64 }
 
+spec fn is_orbit_of(
+  cluster: [Star],
+  potentials: [F64],
+  pairs: [Binary],
+  center: Vector,
+  physics: Physics,
+  index: Int,
+  orbit: Orbit,
+) -> Bool {
+  if is_single(cluster, pairs, center, index) {
+    identical(orbit.velocity, unturned(cluster[index], physics))
+      and identical(orbit.potential, potentials[index])
+  } else {
+    any pair in pairs {
+      is_one_body_with(cluster, pair, center, index)
+        and identical(orbit.velocity, pair_velocity(cluster, pair, physics))
+        and identical(orbit.potential, pair_potential(cluster, pair, physics))
+    }
+  }
+}
+
 // A pair's hold on each other would keep both stars bound wherever they went. So a pair that's
 // small beside its distance from the center has one orbit, that of its center of mass.
 fn orbits_of(
@@ -69,12 +175,23 @@ fn orbits_of(
   center: Vector,
   physics: Physics,
 ) -> List<Orbit> {
+  claim result.size == cluster.size
+  claim every pair in pairs { pair.first < cluster.size and pair.second < cluster.size }
+  claim every index, orbit in result {
+    is_orbit_of(cluster, potentials, pairs, center, physics, index, orbit)
+  }
+
   var orbits = List.filled_by(cluster.size, index => Orbit {
     velocity: physics.galaxy.unturned_velocity(cluster[index]),
     potential: potentials[index],
   })
 
-  for pair in pairs {
+  for at, pair in pairs {
+    invariant every done in pairs[..at] { done.first < cluster.size and done.second < cluster.size }
+    invariant every index, orbit in orbits {
+      is_orbit_of(cluster, potentials, pairs[..at], center, physics, index, orbit)
+    }
+
     (a, b) = (cluster[pair.first], cluster[pair.second])
     share = b.mass / (a.mass + b.mass)
     apart = (b.position - a.position).length()
@@ -83,7 +200,7 @@ fn orbits_of(
     on_first = energy.potential_without(cluster, pair.first, pair.second, physics.softening)
     on_second = energy.potential_without(cluster, pair.second, pair.first, physics.softening)
     together = Orbit {
-      velocity: orbits[pair.first].velocity.mix(orbits[pair.second].velocity, share),
+      velocity: physics.galaxy.unturned_velocity(a).mix(physics.galaxy.unturned_velocity(b), share),
       potential: (1.0 - share) * on_first + share * on_second,
     }
 
