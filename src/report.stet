@@ -1,13 +1,36 @@
 // The text of everything that a run writes.
 import printf
-import ./stars
+import ./stars { digits }
 import ./survey { Snapshot }
 
 pub fn file_name(snapshot: Snapshot) -> Text { "snapshot-{snapshot.number.zero_pad(5)}.csv" }
 
+// A star's line in its snapshot's file, as README.md gives it.
+spec fn star_line(snapshot: Snapshot, index: Int) -> [u8] {
+  star = snapshot.stars[index]
+  (p, v) = (star.position, star.velocity)
+  flag = if snapshot.standings[index].has_escaped { 1 } else { 0 }
+  "{index + 1},{digits(star.mass)},".bytes
+    + "{digits(p.x)},{digits(p.y)},{digits(p.z)},".bytes
+    + "{digits(v.x)},{digits(v.y)},{digits(v.z)},{flag}\n".bytes
+}
+
 pub fn star_table(snapshot: Snapshot) -> Text {
+  require snapshot.standings.size == snapshot.stars.size
+
+  // Every star has a line, in order, with its own id, mass, motion and flag.
+  claim result.bytes
+    == "id,mass,x,y,z,vx,vy,vz,escaped\n".bytes
+      + range_list(0, snapshot.stars.size).flat_map(index => star_line(snapshot, index))
+
   var text = "{stars.columns},escaped\n"
   for index, star in snapshot.stars {
+    invariant text.bytes
+      == "id,mass,x,y,z,vx,vy,vz,escaped\n".bytes
+        + range_list(0, index).flat_map(at => star_line(snapshot, at))
+
+    prove "{star.cells(index)},{Int(snapshot.standings[index].has_escaped)}\n".bytes
+      == star_line(snapshot, index)
     text.add("{star.cells(index)},{Int(snapshot.standings[index].has_escaped)}\n")
   }
 
@@ -18,14 +41,19 @@ pub const history_header = "snapshot,time,escaped,remaining_mass,half_mass_radiu
   + "center_x,center_y,center_z,kinetic,mutual,tidal,energy,energy_error,steps\n"
 
 pub fn history_row(snapshot: Snapshot) -> Text {
+  // The count is that of the flags in the snapshot's file.
+  spec escaped = snapshot.standings.count(standing => standing.has_escaped)
+  claim result.starts_with("{snapshot.number},{digits(snapshot.time)},{escaped},")
+
   energy = snapshot.energy
-  [
-    "{when(snapshot)},{snapshot.escaped_count()},{snapshot.remaining_mass}",
-    "{cell(snapshot.half_mass_radius)},{snapshot.binaries.size}",
+  rest = [
+    "{snapshot.remaining_mass},{cell(snapshot.half_mass_radius)},{snapshot.binaries.size}",
     stars.vector_cells(snapshot.center),
     "{energy.kinetic},{energy.mutual},{energy.tidal},{energy.total()}",
-    "{cell(snapshot.energy_error)},{snapshot.steps}\n",
+    "{cell(snapshot.energy_error)},{snapshot.steps}",
   ].join(",")
+
+  "{when(snapshot)},{snapshot.escaped_count()},{rest}\n"
 }
 
 pub const binaries_header =
@@ -43,18 +71,30 @@ pub fn binary_rows(snapshot: Snapshot) -> Text {
 
 pub const escapes_header = "snapshot,time,id,event,distance,energy\n"
 
+spec fn escape_line(snapshot: Snapshot, index: Int) -> [u8] {
+  standing = snapshot.standings.get(index) else return []
+  event = if standing.has_escaped { "escaped" } else { "returned" }
+  "{snapshot.number},{digits(snapshot.time)},{index + 1},{event},".bytes
+    + "{digits(standing.distance)},{digits(standing.energy)}\n".bytes
+}
+
 pub fn escape_rows(snapshot: Snapshot) -> Text {
+  claim result.bytes == snapshot.changed.flat_map(index => escape_line(snapshot, index))
+
   var text = ""
-  for index in snapshot.changed {
+  for at, index in snapshot.changed {
+    invariant text.bytes == snapshot.changed[..at].flat_map(done => escape_line(snapshot, done))
+
     standing = snapshot.standings[index]
     event = if standing.has_escaped { "escaped" } else { "returned" }
-    text.add("{when(snapshot)},{stars.id(index)},{event},{standing.distance},{standing.energy}\n")
+    text.add("{when(snapshot)},{stars.id(index)},{event},")
+    text.add("{digits(standing.distance)},{digits(standing.energy)}\n")
   }
 
   text
 }
 
-fn when(snapshot: Snapshot) -> Text { "{snapshot.number},{snapshot.time}" }
+fn when(snapshot: Snapshot) -> Text { "{snapshot.number},{digits(snapshot.time)}" }
 
 fn cell(number: F64?) -> Text {
   if number is some(known) { "{known}" } else { "" }

@@ -45,9 +45,14 @@ pub fn parse(text: Str) -> List<Star> {
 
 pub const columns = "id,mass,x,y,z,vx,vy,vz"
 
-// Each number has as many digits as it needs to be read back exactly.
+// As many digits as it takes to read the number back exactly. A proof can follow a float into a
+// line by way of this, but not if it's interpolated there directly.
+pub fn digits(number: F64) -> Text { "{number}" }
+
 pub fn Star.cells(self, index: Size) -> Text {
-  "{id(index)},{@mass},{vector_cells(@position)},{vector_cells(@velocity)}"
+  "{id(index)},{digits(@mass)},{vector_cells(@position)},{vector_cells(@velocity)}"
 }
 
-pub fn vector_cells(vector: Vector) -> Text { "{vector.x},{vector.y},{vector.z}" }
+pub fn vector_cells(vector: Vector) -> Text {
+  "{digits(vector.x)},{digits(vector.y)},{digits(vector.z)}"
+}

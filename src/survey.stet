@@ -29,8 +29,8 @@ pub type Survey {
   pub readonly half_life: F64? = none,  // the first snapshot's time when half the mass had escaped
   pub readonly worst_error: F64 = 0.0,  // the size of the largest energy error so far
   pub readonly first_energy: Energy,
-  physics: Physics,
-  escape_radius: F64,
+  pub readonly physics: Physics,
+  pub readonly escape_radius: F64,
   had_escaped: List<Bool>,
 }
 
@@ -46,6 +46,32 @@ pub fn Survey.new(initial: [Star], physics: Physics, escape_radius: F64) -> Surv
 pub fn Survey.observe(edit self, cluster: [Star], number: Int, time: F64, steps: Int) -> Snapshot {
   from cluster
   require cluster.size == @had_escaped.size
+  claim identical(result.stars, cluster) and result.standings.size == cluster.size
+  claim result.number == number and identical(result.time, time)
+
+  // The stars are judged by their own potentials, and by the center and pairs that are reported.
+  claim identical(
+    result.standings,
+    escape.judge(
+      cluster,
+      energy.potentials(cluster, @physics.softening),
+      result.binaries,
+      result.center,
+      @escape_radius,
+      @physics,
+    ),
+  )
+
+  // Each escape and each return is noted once.
+  claim @had_escaped == result.standings.map(standing => standing.has_escaped)
+  claim result.changed == range_list(0, cluster.size)
+    .filter(index => result.standings[index].has_escaped != (old @had_escaped)[index])
+
+  // A later snapshot never hides an earlier one's error, or moves the half-life.
+  claim identical(@worst_error, max(old @worst_error, result.energy.drift_since(@first_energy)))
+  claim not (@worst_error < old @worst_error)
+  claim if result.energy_error is some(error) { not (@worst_error < error.abs()) }
+  claim if old @half_life is not none { identical(@half_life, old @half_life) }
 
   near = neighbors.find(cluster)
   center = shape.center(cluster, near, @escape_radius)
