@@ -2,6 +2,8 @@
 import cli
 import io
 import system
+import ./energy
+import ./escape
 import ./evolution { Breakdown, Evolution, Physics }
 import ./galaxy { Galaxy }
 import ./gravity { Softening }
@@ -10,6 +12,9 @@ import ./report
 import ./results
 import ./stars { Positive, Star }
 import ./survey { Survey }
+
+// Only `run` touches files, so its claims cover all that's written.
+claim never uses files except [run]
 
 // Evolves a star cluster by direct mutual gravity, in units where G is 1.
 data Options {
@@ -60,8 +65,74 @@ fn Options.chosen_radius(self) -> F64 {
   @escape_radius else @tidal_radius.map(radius => 2.0 * radius) else 20.0
 }
 
+spec fn is_chosen_physics(physics: Physics, options: Options, initial: [Star]) -> Bool {
+  identical(physics.softening, options.softening)
+    and if options.tidal_radius is some(radius) {
+      identical(physics.galaxy, Galaxy.with_tidal_radius(radius, initial.sum(star => star.mass)))
+    } else {
+      physics.galaxy.spin == 0.0
+    }
+}
+
 fn run(options: Options) {
+  // Nothing is replaced or removed, and results go only in a folder that this run has taken.
+  claim never uses files except [io.read_text, results.start, results.add]
+  claim before results.add(folder, _) { results.start(folder) returned _ }
+
+  // Every snapshot that was asked for is written, in order.
+  claim before results.add(_, snapshot) {
+    snapshot.number == results.add.calls.size
+      and snapshot.number == Evolution.advance_to_snapshot.calls.size
+      and identical(snapshot.time, F64(snapshot.number) * options.interval)
+  }
+
+  claim if succeeds {
+    results.add.calls.size == options.snapshots + 1 and results.add never failed
+  }
+
+  // Each has every star that the run began with, with its own mass, and none that isn't finite.
+  claim before results.add(_, snapshot) {
+    any initial_stars(_) returned first {
+      snapshot.stars.size == first.size and every index, star in snapshot.stars {
+        identical(star.mass, first[index].mass) and star.is_finite()
+      }
+    }
+  }
+
+  // Its escaped stars are those that are unbound and beyond the chosen radius.
+  claim before results.add(_, snapshot) {
+    snapshot.standings.size == snapshot.stars.size and every index, standing in snapshot.standings {
+      standing.has_escaped
+        == (standing.energy > 0.0
+          and (snapshot.stars[index].position - snapshot.center).length() > options.chosen_radius())
+    }
+  }
+
+  // The stars are moved and judged with the options' softening, in a tide for their own total mass.
+  claim before Evolution.new(first, physics, interval, accuracy) {
+    is_chosen_physics(physics, options, first)
+      and identical(interval, options.interval)
+      and identical(accuracy, options.accuracy)
+  }
+
+  claim before results.add(_, snapshot) {
+    any Evolution.new(_, physics, _, _) returned _ {
+      identical(
+        snapshot.standings,
+        escape.judge(
+          snapshot.stars,
+          energy.potentials(snapshot.stars, options.softening),
+          snapshot.binaries,
+          snapshot.center,
+          options.chosen_radius(),
+          physics,
+        ),
+      )
+    }
+  }
+
   initial = initial_stars(options)
+  spec given = initial
   physics = options.physics(initial)
   var cluster = Evolution(initial, physics, options.interval, options.accuracy) catch e {
     fail Failure.bad_input("at the start, {e}")
@@ -76,6 +147,11 @@ fn run(options: Options) {
   results.start(folder)
   print_now(report.progress_header())
   for number in 0..=options.snapshots {
+    invariant results.add.calls.size == number and results.add never failed
+    invariant Evolution.advance_to_snapshot.calls.size == max(number - 1, 0)
+    invariant cluster.is_at_snapshot() and cluster.stars.size == given.size
+    invariant every index, star in cluster.stars { identical(star.mass, given[index].mass) }
+
     if number > 0 {
       cluster.advance_to_snapshot() catch e {
         fail Failure.broke_down(F64(number - 1) * options.interval, e)

@@ -29,8 +29,8 @@ pub type Survey {
   pub readonly half_life: F64? = none,  // the first snapshot's time when half the mass had escaped
   pub readonly worst_error: F64 = 0.0,  // the size of the largest energy error so far
   pub readonly first_energy: Energy,
-  pub readonly physics: Physics,
-  pub readonly escape_radius: F64,
+  physics: Physics,
+  escape_radius: F64,
   had_escaped: List<Bool>,
 }
 
