@@ -33,6 +33,20 @@ test "the tightest pair is first, and a triple's outer star is in none" {
   expect found_in(line).map(binary => (binary.first, binary.second)) == [(3, 4), (0, 1)]
 }
 
+test "tightest means the most binding energy, and not the smallest orbit" {
+  line = [(1.0, 0.0), (1.0, 1.0), (5.0, 100.0), (5.0, 102.0)].map(((mass, x)) => star(mass, [
+    x,
+    0.0,
+    0.0,
+  ]))
+  expect found_in(line).map(binary => binary.binding_energy) == [12.5, 1.0]
+}
+
+test "an orbit is as it's seen from axes that don't turn" {
+  expect found_in(passing_at(0.5), Physics { galaxy: Galaxy { spin: 0.25 } })
+    == found_in(passing_at(1.0))
+}
+
 test "no star is in two pairs, and every orbit is an ellipse" (count: FewStars, seed: Int) {
   var paired = Set<Int>()
   for binary in found_in(scattered(count, seed).map(one => Star { ..one, mass: 1.0 })) {

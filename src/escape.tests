@@ -74,6 +74,28 @@ test "a pair's hold on each other doesn't round the cluster's pull away" {
   expect found.map(standing => standing.has_escaped) == [false, false, leaves, leaves]
 }
 
+// The light star is too fast for the cluster. But the pair's center of mass is at rest at x = 10,
+// so as one body they remain.
+test "a pair is one body only if it's smaller than its distance from the center" {
+  (apart, light_escapes) = each((9.9, false), (10.1, true))
+  cluster = [
+    star(100.0, [0.0; 3]),
+    star(0.75, [10.0 - 0.25 * apart, 0.0, 0.0], [0.0, -2.0, 0.0]),
+    star(0.25, [10.0 + 0.75 * apart, 0.0, 0.0], [0.0, 6.0, 0.0]),
+  ]
+  pair = Binary {
+    first: 1,
+    second: 2,
+    binding_energy: 1.0,
+    semi_major_axis: 1.0,
+    eccentricity: 0.0,
+  }
+
+  found =
+    judge(cluster, energy.potentials(cluster, 0.0), [pair], vec3(0.0, 0.0, 0.0), 4.0, Physics {})
+  expect found.map(standing => standing.has_escaped) == [false, false, light_escapes]
+}
+
 test "a wide pair that's the whole cluster remains" {
   pair = [
     star(0.3, [-70.0, 0.0, 0.0], [0.1, 0.07, 0.0]),

@@ -166,6 +166,15 @@ test "the escape radius is the chosen one, or else twice the tidal radius" with 
   })
 }
 
+test "without either it's 20, and a star has to be beyond it" with scenarios {
+  (x, escaped) = each((20.0, "0"), (20.000001, "1"))
+  option = each("", "--escape-radius 20", "--tidal-radius 10")
+  with_input("{header}1,0,0,0,0,0,0\n1e-30,{x},0,0,10,0,0\n", () => {
+    expect run_command("-i in.csv -o run --snapshots 0 {option}").exit_code == 0
+    expect column("run/history.csv", "escaped") == [escaped]
+  })
+}
+
 test "a cluster dissolves down to its last star" with scenarios {
   with_input("{header}1,-8,0,0,-10,0,0\n1,8,0,0,10,0,0\n", () => {
     expect run_command("-i in.csv -o run --snapshots 2").stdout
@@ -197,6 +206,8 @@ test "a collision ends the run, and keeps the snapshots before it" with scenario
       == "cluster: stopped after time 3: star 1 needs a step of less than one tick, as in a collision\n"
     expect column("run/history.csv", "time") == ["0", "1", "2", "3"]
     expect read_file("run/snapshot-00004.csv") is none
+    expect run_command("-i in.csv -o coarse --softening 0 --interval 1.25").stderr
+      .starts_with("cluster: stopped after time 2.5:")
   })
 }
 
@@ -226,6 +237,12 @@ test "bad input is refused before anything is written" with scenarios {
     expect run_command("-o run -i in.csv")
       == complaint(2, "in.csv: mass: has to be finite and above 0, on line 2")
     expect read_file("run/history.csv") is none
+  })
+}
+
+test "so is a file with no stars" with scenarios {
+  with_input(header, () => {
+    expect run_command("-o run -i in.csv") == complaint(2, "in.csv: there are no stars in it")
   })
 }
 

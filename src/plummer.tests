@@ -15,6 +15,14 @@ test "the seed decides the cluster" {
   expect generate(10, 1) == generate(10, 1) and generate(10, 1) != generate(10, 2)
 }
 
+test "a seed gives the same stars as it always has" {
+  expect generate(3, 2)[2] == Star {
+    mass: 1.0 / 3.0,
+    position: vec3(-0.26498819537191715, 0.3553414724706544, -0.26690096675119146),
+    velocity: vec3(-0.0822211720826527, 0.664483507352064, 0.6320603810381447),
+  }
+}
+
 // In these units, 10%, 50% and 90% of a Plummer sphere are within 0.309, 0.769 and 2.18.
 test "the stars have Plummer's profile, and no direction is favored" {
   cluster = generate(2000, 1)

@@ -44,3 +44,13 @@ test "so it is after a write fails" {
   Fs.failing_changes = [each(0..45)]
   expect_whole_or_unlisted(() => { Fs.failing_changes = [] })
 }
+
+test "a file that turns up under a snapshot's name is left alone" {
+  cluster = [star(1.0, [0.0; 3])]
+  var observer = Survey(cluster, Physics {}, 20.0)
+  start("run")
+  io.save("run/snapshot-00000.csv", "mine")
+  expect add("run", observer.observe(cluster, 0, 0.0, 0)) fails io.Error { reason: :exists, .. }
+  expect io.read_text("run/snapshot-00000.csv") == "mine"
+  expect io.read_text("run/history.csv") == report.history_header
+}

@@ -32,6 +32,18 @@ test "an escape is noted once, and undone if the star comes back" {
   expect survey.half_life == 10.0
 }
 
+test "the half-life goes by mass, and not by the number of stars" {
+  (runaway_mass, half_life): (F64, F64?) = each((0.499, none), (0.5, 7.0))
+  cluster = [
+    star(1.0, [0.0; 3]),
+    star(runaway_mass, [1000.0, 0.0, 0.0], [5.0, 0.0, 0.0]),
+    star(runaway_mass, [-1000.0, 0.0, 0.0], [-5.0, 0.0, 0.0]),
+  ]
+  var survey = Survey(cluster, Physics {}, 100.0)
+  expect survey.observe(cluster, 0, 7.0, 0).escaped_count() == 2
+  expect survey.half_life == half_life
+}
+
 test "the half-mass radius leaves out the stars that have escaped" {
   cluster = trio(1000.0, 5.0) + [star(1.0, [0.0, 0.0, 2000.0], [0.0, 0.0, 5.0])]
   var survey = Survey(cluster, Physics {}, 100.0)

@@ -1,0 +1,83 @@
+import vectors { vec3 }
+import ./binaries { Binary }
+import ./energy { Energy }
+import ./escape { Standing }
+import ./helpers { star }
+import ./stars { Star }
+
+const trio: List<Star> = [
+  star(0.5, [10.0, 11.0, 12.0], [13.0, 14.0, 15.0]),
+  star(0.25, [20.0, 21.0, 22.0], [23.0, 24.0, 25.0]),
+  star(0.125, [30.0, 31.0, 32.0], [33.0, 34.0, 35.0]),
+]
+
+// Its numbers all differ, so that none can stand in another's column.
+fn sample(cluster: [Star]) -> Snapshot {
+  Snapshot {
+    number: 7,
+    time: 3.5,
+    steps: 900,
+    stars: cluster,
+    standings: [
+      Standing { distance: 40.0, energy: -41.0, has_escaped: false },
+      Standing { distance: 42.0, energy: 43.0, has_escaped: true },
+      Standing { distance: 44.0, energy: 45.0, has_escaped: true },
+    ],
+    changed: [0, 1, 2],
+    remaining_mass: 0.75,
+    center: vec3(50.0, 51.0, 52.0),
+    half_mass_radius: 1.2345,
+    binaries: [
+      Binary {
+        first: 1,
+        second: 2,
+        binding_energy: 60.0,
+        semi_major_axis: 61.0,
+        eccentricity: 0.6,
+      },
+    ],
+    energy: Energy { kinetic: 100.0, mutual: -300.0, tidal: 5.0 },
+    energy_error: -0.000123,
+  }
+}
+
+test "each number is under its own heading" {
+  snapshot = sample(trio)
+  expect file_name(snapshot) == "snapshot-00007.csv"
+  expect star_table(snapshot) == """
+    id,mass,x,y,z,vx,vy,vz,escaped
+    1,0.5,10,11,12,13,14,15,0
+    2,0.25,20,21,22,23,24,25,1
+    3,0.125,30,31,32,33,34,35,1
+
+    """
+  expect history_header + history_row(snapshot) == """
+    snapshot,time,escaped,remaining_mass,half_mass_radius,binaries,center_x,center_y,center_z,kinetic,mutual,tidal,energy,energy_error,steps
+    7,3.5,2,0.75,1.2345,1,50,51,52,100,-300,5,-195,-0.000123,900
+
+    """
+  expect binaries_header + binary_rows(snapshot) == """
+    snapshot,time,first,second,binding_energy,semi_major_axis,eccentricity
+    7,3.5,2,3,60,61,0.6
+
+    """
+  expect escapes_header + escape_rows(snapshot) == """
+    snapshot,time,id,event,distance,energy
+    7,3.5,1,returned,40,-41
+    7,3.5,2,escaped,42,43
+    7,3.5,3,escaped,44,45
+
+    """
+  expect progress_line(snapshot).words().list() == ["3.5", "2", "1.23", "1", "-1.2e-04"]
+}
+
+test "a radius or an error that there's none of is left blank" {
+  snapshot = Snapshot { ..sample(trio), half_mass_radius: none, energy_error: none }
+  expect history_row(snapshot) == "7,3.5,2,0.75,,1,50,51,52,100,-300,5,-195,,900\n"
+  expect progress_line(snapshot).words().list() == ["3.5", "2", "-", "1", "-"]
+}
+
+test "there's a warning once the error passes 1%" {
+  expect warning(0.0) is none and warning(0.01) is none
+  expect warning(each(0.0101, F64.infinity(), F64.nan())) is not none
+}
