@@ -93,6 +93,18 @@ test "nor does one between unequal stars" {
   expect evolve(balanced, 1e-9, physics).steps < 2 * plain_steps
 }
 
+// Rounding decides whether these take about 100 steps or 700, even with exact roots, so they can't
+// be compared with the plain version. Estimated roots would all but stop them.
+test "nor does one whose pulls only nearly cancel" {
+  offset = each(1e-14, 1e-13, 1e-12, 1e-11, 1e-10)
+  nearly = [
+    star(1.0, [offset, 0.0, 0.0]),
+    star(1e-7, [-1.0, 0.0, 0.0], [-1e9, 0.0, 0.0]),
+    star(9e-7, [3.0, 0.0, 0.0], [3e9, 0.0, 0.0]),
+  ]
+  expect evolve(nearly, 1e-9).steps < 1000
+}
+
 test "a lone star goes straight, in one step" {
   evolution = evolve([star(1.0, [1.0, 2.0, 3.0], [0.5, 0.0, -1.0])], 4.0)
   expect evolution.stars == [star(1.0, [3.0, 2.0, -1.0], [0.5, 0.0, -1.0])]
@@ -135,6 +147,28 @@ test "stars too far apart to pull each other are refused, at the start or at a s
 
 test "stars in one place are refused" {
   expect evolve([star(1.0, [1.0; 3]), star(1.0, [1.0; 3])], 1.0) fails :not_finite(0)
+}
+
+// Stars 9 and 10 are in the second block, and their short steps take them to the front of the
+// queue.
+fn after_nine_others(pair: [Star]) -> List<Star> {
+  List.filled_by(9, k => star(1e-300, [0.0, 1e3 * F64(k + 1), 0.0])) + pair
+}
+
+test "a breakdown names its own star, wherever that is in the queue" {
+  one = star(1.0, [0.0; 3])
+  expect evolve(after_nine_others([one, one]), 1.0) fails :not_finite(9)
+  expect evolve(after_nine_others([one, star(1.0, [1e-20, 0.0, 0.0])]), 1.0) fails :step_too_short(
+    9
+  )
+  expect evolve(after_nine_others(at_rest), 4.0) fails :step_too_short(9)
+
+  // These are too light to notice each other, until they meet exactly at the end of a step.
+  meeting = [
+    star(1e-300, [-1.0, 0.0, 0.0], [1.0, 0.0, 0.0]),
+    star(1e-300, [1.0, 0.0, 0.0], [-1.0, 0.0, 0.0]),
+  ]
+  expect evolve(after_nine_others(meeting), 2.0) fails :not_finite(9)
 }
 
 // A plain version: leapfrog, with one tiny step for all.
@@ -199,6 +233,9 @@ fn expect_plain_answers(cluster: [Star], physics: Physics, interval: Positive, u
   (expected, steps) = plain.evolve(cluster, physics, interval, 0.01, 2)
   expect evolution.steps == steps
   expect largest_gap(evolution.stars, expected) < 1e-11 * unit
+  for index, one in evolution.stars {
+    expect (one.velocity - expected[index].velocity).length() < 1e-9
+  }
 }
 
 test "any stars take the plain version's steps" (count: FewStars, seed: Int, has_galaxy: Bool) {
@@ -232,4 +269,9 @@ test "so do stars in very large and very small units" {
 test "so does a pair that parts to a vast distance" {
   pair = [star(1e15, [0.0; 3]), star(1e15, [1e15, 0.0, 0.0], [0.0, 2.02, 0.0])]
   expect_plain_answers(pair, Physics {}, 1e21, 1e21)
+}
+
+test "so do stars whose softening is too long to estimate" {
+  pair = [star(1e36, [0.0; 3]), star(1e36, [1e12, 0.0, 0.0])]
+  expect_plain_answers(pair, Physics { softening: 1e20 }, 5e11, 1e12)
 }

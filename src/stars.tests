@@ -10,6 +10,10 @@ test "columns are found by name, and others are ignored" {
     == [Star { mass: 0.5, position: vec3(1.0, 2.0, 3.0), velocity: vec3(4.0, 5.0, 6.0) }]
 }
 
+test "spaces around a name or a number are ignored" {
+  expect parse("mass, x, y, z, vx, vy, vz\n1 , 2, 0, 0, 0, 0, 0\n")[0].position.x == 2.0
+}
+
 test "a star that's written reads back exactly" (star: Star) {
   if star.is_finite() { expect parse("{columns}\n{star.cells(0)}\n") == [star] }
 }
