@@ -1,5 +1,5 @@
 #!/usr/bin/env python3
-"""Dissolves a small cluster with the built program, and works its results out again from the
+"""Dissolves two small clusters with the built program, and works their results out again from the
 snapshots alone, with plain loops that follow README.md and NOTES.md."""
 import csv
 import math
@@ -7,11 +7,12 @@ import os
 import subprocess
 
 COUNT, SNAPSHOTS, TIDAL_RADIUS, SOFTENING = 60, 30, 3, 0.01
-SPIN = math.sqrt(1 / (3 * TIDAL_RADIUS**3))
+ESCAPE_RADIUS = 2 * TIDAL_RADIUS
+EVERYONE = range(COUNT)
 
 
-def read(name):
-    with open(f"run/{name}.csv") as file:
+def read(path):
+    with open(f"{path}.csv") as file:
         return list(csv.DictReader(file))
 
 
@@ -19,76 +20,168 @@ def vector(row, prefix=""):
     return [float(row[prefix + axis]) for axis in "xyz"]
 
 
-def mean(vectors):  # Every star has the same mass.
-    return [sum(parts) / len(vectors) for parts in zip(*vectors)]
+def expect_near(cell, expected):
+    assert abs(float(cell) - expected) < 1e-12 * max(1, abs(expected)), (cell, expected)
 
 
-def check(summary, listed_pairs, noted_escapes):
-    stars = read(f"snapshot-{int(summary['snapshot']):05}")
-    mass, everyone = 1 / COUNT, range(COUNT)
-    assert [(int(s["id"]), float(s["mass"])) for s in stars] == [(i + 1, mass) for i in everyone]
+class Snapshot:
+    def __init__(self, stars):
+        self.mass = [float(star["mass"]) for star in stars]
+        self.spin = math.sqrt(sum(self.mass) / (3 * TIDAL_RADIUS**3))
+        self.place, self.velocity = [vector(s) for s in stars], [vector(s, "v") for s in stars]
+        self.unturned = [
+            (v[0] - self.spin * p[1], v[1] + self.spin * p[0], v[2])
+            for p, v in zip(self.place, self.velocity)
+        ]
+        self.neighbors = [
+            sorted((j for j in EVERYONE if j != i), key=lambda j: self.apart(i, j))[:6]
+            for i in EVERYONE
+        ]
 
-    place, velocity = [vector(s) for s in stars], [vector(s, "v") for s in stars]
-    unturned = [(v[0] - SPIN * p[1], v[1] + SPIN * p[0], v[2]) for p, v in zip(place, velocity)]
+    def apart(self, i, j):
+        return math.dist(self.place[i], self.place[j])
 
-    def depth(i, j):
-        return mass / math.hypot(math.dist(place[i], place[j]), SOFTENING)
+    def mass_of(self, group):
+        return sum(self.mass[i] for i in group)
 
-    def potential(i, group):
-        return -sum(depth(i, j) for j in everyone if j not in group)
+    def mean(self, vectors, group):
+        total = self.mass_of(group)
+        return [sum(self.mass[i] * vectors[i][k] for i in group) / total for k in range(3)]
 
-    energy = mass * sum(
-        math.hypot(*v) ** 2 / 2 + potential(i, [i]) / 2 + SPIN**2 * (p[2] ** 2 - 3 * p[0] ** 2) / 2
-        for i, (p, v) in enumerate(zip(place, velocity))
-    )
-    assert abs(energy - float(summary["energy"])) < 1e-12
+    def potential(self, group):
+        """For each unit of the group's mass, from all the other stars."""
+        return -sum(
+            self.mass[i] * self.mass[j] / math.hypot(self.apart(i, j), SOFTENING)
+            for i in group
+            for j in EVERYONE
+            if j not in group
+        ) / self.mass_of(group)
 
-    nearest = [
-        min((j for j in everyone if j != i), key=lambda j: math.dist(place[i], place[j]))
-        for i in everyone
-    ]
-    partner = {
-        i: j
-        for i, j in enumerate(nearest)
-        if nearest[j] == i and math.dist(unturned[i], unturned[j]) ** 2 / 2 < 2 * depth(i, j)
-    }
-    assert listed_pairs == {(i + 1, j + 1) for i, j in partner.items() if i < j}
+    def energies(self):
+        tide = [self.spin**2 * (p[2] ** 2 - 3 * p[0] ** 2) / 2 for p in self.place]
+        return {
+            "kinetic": sum(m * math.hypot(*v) ** 2 / 2 for m, v in zip(self.mass, self.velocity)),
+            "mutual": sum(self.mass[i] * self.potential([i]) / 2 for i in EVERYONE),
+            "tidal": sum(m * each for m, each in zip(self.mass, tide)),
+        }
 
-    center = vector(summary, "center_")
-    members = [i for i in everyone if stars[i]["escaped"] == "0"]
-    drift = mean([unturned[i] for i in members])
-    for i in everyone:
-        group = [i]
-        if i in partner:
-            ends = [place[i], place[partner[i]]]
-            if math.dist(*ends) < math.dist(mean(ends), center):
-                group.append(partner[i])
-        kinetic = math.dist(mean([unturned[k] for k in group]), drift) ** 2 / 2
-        is_unbound = kinetic + sum(potential(k, group) for k in group) / len(group) > 0
-        is_beyond = math.dist(place[i], center) > 2 * TIDAL_RADIUS
-        assert (i not in members) == (is_unbound and is_beyond), (summary["snapshot"], i + 1)
+    def center(self):
+        density = []
+        for i, near in enumerate(self.neighbors):
+            inside = [i] + [j for j in near if self.apart(i, j) <= ESCAPE_RADIUS]
+            density.append(self.mass_of(inside) / min(self.apart(i, near[-1]), ESCAPE_RADIUS) ** 3)
+        densest = density.index(max(density))
+        weights = [
+            self.mass[i] * density[i] ** 2 if self.apart(i, densest) <= ESCAPE_RADIUS else 0
+            for i in EVERYONE
+        ]
+        return [sum(w * p[k] for w, p in zip(weights, self.place)) / sum(weights) for k in range(3)]
 
-    assert noted_escapes == {i + 1 for i in everyone if i not in members}
+    def binaries(self):
+        """Each pair's binding energy, semi-major axis and squared eccentricity."""
+        found = {}
+        for i, (j, *_) in enumerate(self.neighbors):
+            mass, speed = self.mass_of([i, j]), math.dist(self.unturned[i], self.unturned[j])
+            binding = mass / math.hypot(self.apart(i, j), SOFTENING) - speed**2 / 2
+            if i < j and self.neighbors[j][0] == i and binding > 0:
+                ends = zip(self.place[i], self.place[j], self.unturned[i], self.unturned[j])
+                outward = sum((q - p) * (v - u) for p, q, u, v in ends)
+                momentum_squared = (self.apart(i, j) * speed) ** 2 - outward**2
+                axis = mass / (2 * binding)
+                energy = self.mass[i] * self.mass[j] / mass * binding
+                found[i, j] = (energy, axis, 1 - momentum_squared / (mass * axis))
+        return found
+
+    def judge(self, center, pairs):
+        """Each star's energy in the cluster, and the stars that remain."""
+        groups = [[i] for i in EVERYONE]
+        for i, j in pairs:
+            if self.apart(i, j) < math.dist(self.mean(self.place, [i, j]), center):
+                groups[i] = groups[j] = [i, j]
+        orbits = [(self.mean(self.unturned, group), self.potential(group)) for group in groups]
+        members = EVERYONE
+        for _ in range(4):
+            drift = self.mean(self.unturned, members)
+            energy = [math.dist(velocity, drift) ** 2 / 2 + depth for velocity, depth in orbits]
+            members = [
+                i
+                for i in EVERYONE
+                if energy[i] <= 0 or math.dist(self.place[i], center) <= ESCAPE_RADIUS
+            ]
+        return energy, members
+
+
+def check(stars, summary, listed_pairs, events, gone):
+    """Returns the total energy, and brings `gone` up to date."""
+    now = Snapshot(stars)
+    energies = now.energies()
+    for name, value in {**energies, "energy": sum(energies.values())}.items():
+        expect_near(summary[name], value)
+
+    center = now.center()
+    assert math.dist(center, vector(summary, "center_")) < 1e-12 * max(1, math.hypot(*center))
+
+    pairs = now.binaries()
+    listed = [(int(row["first"]) - 1, int(row["second"]) - 1) for row in listed_pairs]
+    assert listed == sorted(pairs, key=pairs.get, reverse=True)
+    assert int(summary["binaries"]) == len(pairs)
+    for row, pair in zip(listed_pairs, listed):
+        # A barely bound pair's energy is a small difference of large terms.
+        found = float(row["binding_energy"]), float(row["semi_major_axis"])
+        assert all(math.isclose(a, b, rel_tol=1e-9) for a, b in zip(found, pairs[pair]))
+        assert abs(float(row["eccentricity"]) ** 2 - pairs[pair][2]) < 1e-9
+
+    energy, members = now.judge(center, pairs)
+    assert [star["escaped"] for star in stars] == ["0" if i in members else "1" for i in EVERYONE]
     assert int(summary["escaped"]) + len(members) == COUNT
-    radii = sorted(math.dist(place[i], center) for i in members)
-    assert abs(radii[(len(radii) - 1) // 2] - float(summary["half_mass_radius"])) < 1e-12
-    return energy
+    expect_near(summary["remaining_mass"], now.mass_of(members))
 
-
-options = f"--stars {COUNT} --tidal-radius {TIDAL_RADIUS} --softening {SOFTENING}"
-options += f" --interval 4 --snapshots {SNAPSHOTS} --out run"
-subprocess.run([os.environ["PROGRAM"], *options.split()], check=True, stdout=subprocess.DEVNULL)
-
-history, pairs, events = read("history"), read("binaries"), read("escapes")
-assert [float(row["time"]) for row in history] == [4 * n for n in range(SNAPSHOTS + 1)]
-gone, energies = set(), []
-for summary in history:
+    distance = [math.dist(place, center) for place in now.place]
     for event in events:
-        if event["snapshot"] == summary["snapshot"]:
-            (gone.add if event["event"] == "escaped" else gone.remove)(int(event["id"]))
-    now = [row for row in pairs if row["snapshot"] == summary["snapshot"]]
-    energies.append(check(summary, {(int(r["first"]), int(r["second"])) for r in now}, gone))
-    error = (energies[-1] - energies[0]) / abs(energies[0])
-    assert abs(error - float(summary["energy_error"])) < 1e-10 and abs(error) < 1e-4
+        i = int(event["id"]) - 1
+        assert event["event"] == ("returned" if i in gone else "escaped")
+        gone ^= {i}
+        expect_near(event["distance"], distance[i])
+        expect_near(event["energy"], energy[i])
+    assert gone == set(EVERYONE) - set(members)
 
-assert pairs and len(gone) > COUNT / 2
+    outward = sorted(members, key=distance.__getitem__)
+    inner = next(
+        k for k in EVERYONE if now.mass_of(outward[: k + 1]) >= now.mass_of(outward[k + 1 :])
+    )
+    expect_near(summary["half_mass_radius"], distance[outward[inner]])
+    return sum(energies.values())
+
+
+def dissolve(out, source, masses):
+    options = f"{source} --tidal-radius {TIDAL_RADIUS} --softening {SOFTENING}"
+    options += f" --interval 4 --snapshots {SNAPSHOTS} --out {out}"
+    printed = subprocess.check_output([os.environ["PROGRAM"], *options.split()], text=True)
+
+    history, pairs, events = (read(f"{out}/{name}") for name in ["history", "binaries", "escapes"])
+    assert [float(row["time"]) for row in history] == [4 * n for n in range(SNAPSHOTS + 1)]
+    gone, energies, half_gone = set(), [], []
+    for number, summary in enumerate(history):
+        stars = read(f"{out}/snapshot-{number:05}")
+        assert [(int(s["id"]), float(s["mass"])) for s in stars] == list(enumerate(masses, 1))
+        rows = ([row for row in each if row["snapshot"] == str(number)] for each in [pairs, events])
+        energies.append(check(stars, summary, *rows, gone))
+        error = (energies[-1] - energies[0]) / abs(energies[0])
+        assert abs(error - float(summary["energy_error"])) < 1e-10 and abs(error) < 1e-4
+        if math.fsum(m if i in gone else -m for i, m in enumerate(masses)) >= 0:
+            half_gone.append(summary["time"])
+
+    assert pairs and len(gone) > COUNT / 2
+    assert printed.endswith(f"Half the mass had escaped by time {half_gone[0]}.\n")
+
+
+dissolve("equal", f"--stars {COUNT}", [1 / COUNT] * COUNT)
+
+# The same stars with unequal masses, which don't add up to 1.
+masses = [(1 + i % 5) / 128 for i in EVERYONE]
+with open("unequal.csv", "w") as file:
+    first = read("equal/snapshot-00000")
+    writer = csv.DictWriter(file, first[0].keys())
+    writer.writeheader()
+    writer.writerows({**star, "mass": mass} for star, mass in zip(first, masses))
+dissolve("unequal", "--input unequal.csv", masses)
