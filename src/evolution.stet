@@ -170,6 +170,7 @@ pub fn Evolution.advance_to_snapshot(edit self) {
   claim every index, star in @stars { identical(star.mass, (old @stars)[index].mass) }
 
   loop {
+    // What holds between any two steps.
     invariant @has_every_star() and @is_on_time()
 
     @step_due_stars()
@@ -195,7 +196,6 @@ fn Evolution.take_snapshot(edit self) {
   check_range(arrived, @physics.softening)
   @stars = arrived
   for place in 0..@stars.size {
-    invariant @motions.size == old @motions.size
     invariant every at in 0..@motions.size * lanes {
       identical(lane_at(@motions, at).mass, lane_at(old @motions, at).mass)
         and identical(lane_at(@motions, at).terms, lane_at(old @motions, at).terms)
@@ -243,7 +243,6 @@ fn Evolution.step_due_stars(edit self) {
 
   @wanted.clear()
   for block in 0..due.ceil_div(lanes) {
-    invariant @motions.size == old @motions.size
     invariant every place in 0..@motions.size * lanes {
       if place < min(block * lanes, due) {
         identical(lane_at(@motions, place).tick, now.tick)
@@ -261,7 +260,18 @@ fn Evolution.step_due_stars(edit self) {
   // allow(slow-guard): checking `wanted` looks at just the due stars, which each had a whole sum.
   @schedule.advance(@wanted)
   proof schedule.queue_has_each_star_once(@schedule)
+
+  // The due stars were only shuffled among themselves, so each is still one that was just stepped.
+  prove every turn in @schedule.queue[..due] { @places[turn.star] < due }
   lineup.follow_queue(@schedule.queue, due, edit @motions, edit @places)
+
+  // So the front's clocks are all at this tick, and the rest haven't moved.
+  prove every place in 0..@stars.size {
+    identical(
+      lane_at(@motions, place).tick,
+      if place < due { now.tick } else { lane_at(old @motions, place).tick },
+    )
+  }
 }
 
 // Ends the steps of a block's first `count` stars, and notes how long a step each wants next.

@@ -47,7 +47,7 @@ pub fn follow_queue(queue: [Turn], count: Size, edit motions: [Motions], edit pl
   claim every place, turn in queue { places[turn.star] == place }
 
   for place, turn in queue[..count] {
-    invariant is_only_reordered(motions, places, old motions, old places)
+    // A cycle never moves a star that's already in its place.
     invariant every at in 0..queue.size {
       if at < place or at >= count { places[queue[at].star] == at }
     }
@@ -69,13 +69,8 @@ fn move_cycle(queue: [Turn], first: Size, edit motions: [Motions], edit places: 
   pushed_out = motions[first / lanes].lane(first % lanes)
   var to = first
   loop {
-    invariant to < queue.size and (to == first or places[queue[first].star] == first)
     invariant every star, place in places {
       place < queue.size and (place == (old places)[star] or queue[place].star == star)
-    }
-
-    invariant every at, turn in queue {
-      if (old places)[turn.star] == at { places[turn.star] == at }
     }
 
     // The place `to` is free, and every star but the one that was pushed out has another.

@@ -74,10 +74,8 @@ pub proof fn queue_has_each_star_once(schedule: Schedule) {
     every i in 0..j { schedule.queue[i].star != schedule.queue[j].star }
   } by {
     spec star = schedule.queue[j].star
-    prove turns_of(schedule.queue[j..], star) >= 1
     prove turns_of(schedule.queue, star)
       == turns_of(schedule.queue[..j], star) + turns_of(schedule.queue[j..], star)
-    prove turns_of(schedule.queue[..j], star) == 0
   }
 }
 
