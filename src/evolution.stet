@@ -165,6 +165,9 @@ pub fn Evolution.advance_to_snapshot(edit self) {
   proved require @is_at_snapshot()
   claim if succeeds { @is_at_snapshot() } else { identical(@stars, old @stars) }
 
+  // It never returns without stepping, and its last step is every star's.
+  claim if succeeds { @steps >= old @steps + @stars.size }
+
   // No star vanishes, or changes its mass.
   claim @stars.size == old @stars.size
   claim every index, star in @stars { identical(star.mass, (old @stars)[index].mass) }
@@ -217,7 +220,11 @@ fn Evolution.star_now(self, index: Size) -> Star {
 // All the pulls are summed before any star is corrected, so the order of the stars doesn't matter.
 fn Evolution.step_due_stars(edit self) {
   proved require @has_every_star() and @is_on_time()
-  claim if succeeds { @has_every_star() }
+  claim if succeeds {
+    @has_every_star() and @steps == old @steps + (old @schedule).due_count()
+  }
+
+  claim if succeeds and @schedule.now == 0 { (old @schedule).due_count() == @stars.size }
 
   // Time moves on, and all stars reach the snapshot together.
   claim if succeeds {
