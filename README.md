@@ -53,16 +53,21 @@ Each pair's square root is estimated and then refined, which leaves its pull rig
 Close pairs aren't regularized, so once hard binaries form they set both the cost and the error. With the defaults, 256 stars in a tidal radius of 4 reach time 300 in about 50 s, with an energy error of 3e-4. More `--softening` is faster, and limits how hard a binary can get. With none, one nearly head-on pass can spoil the energy. A run warns if the error passes 1%.
 
 ## What's proved, and what's tested
-**Proved:**
-- The schedule gives each star exactly one step at a time, a power of two of ticks that ends on a multiple of itself. It never passes the end of a step, the stars that it calls due are exactly those whose steps end next, and at a snapshot that's all of them.
-- Advancing to a snapshot keeps the number of stars, and each one's mass. That each keeps its own motion, as they're reordered by step, is only tested.
-- A star is marked as escaped exactly when its energy is above 0 and it's beyond the radius from the center. Working out that energy and that center is only tested.
+**Proved,** for runs that don't panic:
+- **Steps.** The schedule gives each star exactly one step at a time, a power of two of ticks that ends on a multiple of itself, and is no longer than the one that it's asked for. Each star's own clock agrees with the schedule, so none is stepped early or late, and all reach each snapshot together. Working out how long a step to ask for is only tested.
+- **No star vanishes.** Each star always has a place of its own among those that pull, with its own mass, and the spare places have none. It takes its whole motion with it when the stars are reordered, and that motion only changes in its own steps. What a step does to it is only tested.
+- **Snapshots.** A run that succeeds has saved every snapshot, in order, one for each advance. Each has a line for every star that the run began with, with its id, its mass, its motion and its flag. Reading or generating those stars is only tested, and so are a number's digits, and that the command surveys the stars as they've been moved.
+- **Escapes.** A star is flagged exactly when it's beyond the chosen radius from the reported center and its energy is above 0. That energy is its kinetic energy relative to the cluster, in axes that don't turn, plus its potential, or that of the center of mass for a pair that goes as one body. The history's count is the number of flags, and a snapshot's escapes and returns are the flags that changed. Working out the potentials, the pairs, the center, the cluster's velocity and the default radius is only tested.
+- **The tide** is made for the stars' own total mass, and the stars are judged in the same one that the integrator is given. Its formulas are only tested.
+- **The worst energy error** never falls, and is never below a snapshot's. Working out the energy, and printing the warning, are only tested.
+- **Files.** A run never replaces or removes a file, and saves nothing until it has found its folder empty. A snapshot's row goes in the history after the rest of it is saved. Which file gets which rows is only tested.
 
-**Checked as it runs:** each star's own clock agrees with the schedule, at every step and every snapshot, and its motion is finite.
+**Checked as it runs:** at the start and at each snapshot, every star is finite, and near enough to the origin that distances can be squared. It's proved that no star is written without that check. Each step also checks that its star's motion is finite, and that its clock is right.
 
 **Only tested:**
-- Forces match a plain double loop, to 1e-12 of the sum of the terms' sizes.
-- Over short runs, the stars take as many steps as in a plain version of the integrator, and end within 1e-11 of the cluster's size from its answers.
+- Forces match a plain double loop, to 1e-12 of the sum of the terms' sizes. No proof covers the sums.
+- Over short runs, the stars take as many steps as in a plain version of the integrator, and end within 1e-11 of the cluster's size from its answers. The whole command is compared with it too, with each of the integrator's options.
 - Orbits match Kepler's, the figure eight, a tidal epicycle and a plain leapfrog, and keep their energy.
-- The generator, the binaries, the half-mass radius, and what's read and written. test/dissolve.py works out a whole run's results again from its snapshots.
+- A collision stops the run, and the message names a star that was in it.
+- The generator and its seed, the binaries, the half-mass radius, the half-life, and the other columns. test/dissolve.py works out the results of two whole runs again from their snapshots, one with equal masses and one without.
 - Results are the same on one core as on several. Two runs can't share a folder, and after a power cut, each snapshot that the history lists is all there.
