@@ -1,4 +1,3 @@
-import arrays
 import random
 import vectors { vec3 }
 import ./helpers { FewStars }
@@ -6,13 +5,12 @@ import ./helpers { FewStars }
 // No two stars share a number, and nor do two of a star's terms.
 fn marked(star: Size) -> Lane {
   mark = 100.0 * F64(star)
-  Lane {
-    tick: mark + 1.0,
-    mass: mark + 2.0,
-    terms: arrays.map([10.0, 20.0, 30.0, 40.0, 50.0, 60.0], term => {
-      vec3(mark + term, mark + term + 1.0, mark + term + 2.0)
-    }),
+  var terms = [vec3(0.0, 0.0, 0.0); 6]
+  for order in 0..6 {
+    terms[order] = vec3(0.25, 0.5, 0.75).map(part => part + mark + F64(order + 3))
   }
+
+  Lane { tick: mark + 1.0, mass: mark + 2.0, terms }
 }
 
 test "each star keeps its own motion, however the queue's front is shuffled" (
