@@ -71,7 +71,7 @@ test "a close pair takes short steps, and distant stars don't" {
 }
 
 test "a star whose pulls cancel doesn't stall the run" {
-  mass = each(0.001, 1e-7)
+  mass = each(0.001, 1e-7, 1e-9, 1e-12, 1e-30)
   var ring: List<Star> = [star(1.0, [0.0, 0.0, 0.0])]
   for k in 0..7 {
     angle = tau * F64(k) / 7.0
@@ -103,6 +103,26 @@ test "nor does one whose pulls only nearly cancel" {
     star(9e-7, [3.0, 0.0, 0.0], [3e9, 0.0, 0.0]),
   ]
   expect evolve(nearly, 1e-9).steps < 1000
+}
+
+fn expect_energy_kept(before: [Star], after: [Star], physics: Physics) {
+  start = Energy.of(before, physics.softening, physics.galaxy)
+  end = Energy.of(after, physics.softening, physics.galaxy)
+  expect (end.total() - start.total()).abs() < 1e-3 * max(start.kinetic, start.mutual.abs())
+}
+
+test "a lattice keeps its energy as it falls onto its middle star" {
+  lattice =
+    List.filled_by(27, k => star(1.0 / 27.0, [F64(k / 9 - 1), F64(k / 3 % 3 - 1), F64(k % 3 - 1)]))
+  physics = Physics { softening: 0.01 }
+  var evolution = Evolution(lattice, physics, 1.0, 0.01)
+  for _ in 0..4 { evolution.advance_to_snapshot() }
+  expect_energy_kept(lattice, evolution.stars, physics)
+}
+
+test "a softened pair far from the origin passes through itself" {
+  far = [star(0.5, [1e8 - 1.0, 0.0, 0.0]), star(0.5, [1e8 + 1.0, 0.0, 0.0])]
+  expect evolve(far, 4.0, Physics { softening: 0.001 }).steps < 10_000
 }
 
 test "a lone star goes straight, in one step" {
