@@ -120,6 +120,38 @@ test "a lattice keeps its energy as it falls onto its middle star" {
   expect_energy_kept(lattice, evolution.stars, physics)
 }
 
+// Six copies of each star, turned and reflected so that their pulls on the origin cancel.
+fn sixfold(seeds: [Star]) -> List<Star> {
+  seeds.flat_map(one => List.filled_by(6, k => {
+    (angle, up) = (tau * F64(k) / 6.0, if k % 2 == 0 { 1.0 } else { -1.0 })
+    Star {
+      ..one,
+      position: turned(one.position, angle, up),
+      velocity: turned(one.velocity, angle, up),
+    }
+  }))
+}
+
+fn turned(v: Vector, angle: F64, up: F64) -> Vector {
+  vec3(v.x * angle.cos() - v.y * angle.sin(), v.x * angle.sin() + v.y * angle.cos(), up * v.z)
+}
+
+type Decades = Int where 0 <= it <= 40
+
+test "a star that's balanced among any others is followed as well as one that isn't" (
+  seed: Int,
+  lightness: Decades,
+  has_galaxy: Bool,
+) {
+  physics = Physics { softening: 0.05, galaxy: Galaxy { spin: if has_galaxy { 0.3 } else { 0.0 } } }
+  others = sixfold(scattered(2, seed))
+    .map(one => Star { ..one, mass: one.mass / 6.0 * F64(10).powi(-lightness) })
+  balanced = others + [star(1.0, [0.0; 3])]
+  evolution = evolve(balanced, 1.0, physics)
+  expect_energy_kept(balanced, evolution.stars, physics)
+  expect evolution.steps < 10 * evolve(others + [star(1.0, [0.01; 3])], 1.0, physics).steps
+}
+
 test "a softened pair far from the origin passes through itself" {
   far = [star(0.5, [1e8 - 1.0, 0.0, 0.0]), star(0.5, [1e8 + 1.0, 0.0, 0.0])]
   expect evolve(far, 4.0, Physics { softening: 0.001 }).steps < 10_000
