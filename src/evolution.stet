@@ -32,7 +32,6 @@ pub type Evolution {
   physics: Physics,
   accuracy: F64,
   tick_length: F64,
-  total_mass: F64,
   least_mass: F64,
   schedule: Schedule,
   motions: List<Motions>,  // in the queue's order, so the due stars are side by side
@@ -109,8 +108,8 @@ pub fn Evolution.new(
       motion = Motion(initial[index], pull, physics.galaxy)
       if not motion.is_finite() { fail Breakdown.not_finite(index) }
 
-      encounter = hermite.encounter_time(blocks, index, physics.softening)
-      first_step = 0.1 * accuracy.sqrt() * min(encounter, 1.0 / physics.galaxy.spin)
+      // The usual acceleration / jerk would be infinite for stars that start at rest.
+      first_step = hermite.cautious_step(blocks, index, physics.softening, physics.galaxy, accuracy)
       level =
         schedule.level_within(first_step / tick_length) else fail Breakdown.step_too_short(index)
       start = Start { level, reach: motion.reach_squared(min(first_step, interval)).sqrt() }
@@ -126,7 +125,6 @@ pub fn Evolution.new(
     physics,
     accuracy,
     tick_length,
-    total_mass: stars.total_mass(initial),
     least_mass: initial.min_by(star => star.mass)?.mass else panic("there are stars"),
     schedule: Schedule(starts.map(start => start.level)),
     places: List.filled_by(initial.size, index => index),
@@ -305,16 +303,15 @@ fn Evolution.correct_block(edit self, block: Size, count: Size, now: Instant) {
     }
   }
 
-  edit motions = @motions[block]
   turns = @schedule.queue[block * lanes..][..count]
   for lane, turn in turns {
-    if motions.tick[lane] + F64(1 << turn.level) != now.tick {
+    if @motions[block].tick[lane] + F64(1 << turn.level) != now.tick {
       panic("a star was stepped out of turn")
     }
   }
 
   pulls = @forces.on_block(block)
-  sizes = motions.correct(count, pulls, now, @physics.galaxy)
+  sizes = @motions[block].correct(count, pulls, now, @physics.galaxy)
   var can_estimate = true
   for lane, turn in turns {
     // A star that isn't finite has no finite reach, and nor has a step whose square overflows.
@@ -322,17 +319,31 @@ fn Evolution.correct_block(edit self, block: Size, count: Size, now: Instant) {
     noise = estimate.noise(pulls.potential[lane], @least_mass)
     if not (is_in_reach and noise <= @accuracy * sizes.acceleration[lane].sqrt()) {
       dt = F64(1 << turn.level) * now.tick_length
-      if not (motions.get(lane).is_finite() and (dt * dt).is_finite()) {
+      if not (@motions[block].get(lane).is_finite() and (dt * dt).is_finite()) {
         fail Breakdown.not_finite(turn.star)
       }
 
       can_estimate = false
     }
-
-    floor = hermite.noise_floor(pulls.potential[lane], @total_mass)
-    ticks = F64(1 << turn.level) * sizes.step_ratio(lane, @accuracy, floor)
-    @wanted.push(schedule.level_within(ticks) else fail Breakdown.step_too_short(turn.star))
   }
 
   if not can_estimate { @forces.stop_estimating() }
+
+  // A cautious step looks at the other stars, so this waits until they're known to be finite.
+  for lane, turn in turns {
+    // A step never more than doubles, so one that will needs no second opinion.
+    ratio = sizes.step_ratio(lane, @accuracy)
+    var ticks = F64(1 << turn.level) * ratio
+    if ratio < 2.0 and sizes.may_be_noise(lane) {
+      ticks = max(ticks, @cautious_ticks(block * lanes + lane, now))
+    }
+
+    @wanted.push(schedule.level_within(ticks) else fail Breakdown.step_too_short(turn.star))
+  }
+}
+
+fn Evolution.cautious_ticks(self, place: Size, now: Instant) -> F64 {
+  blocks = @motions.map(motions => motions.predict(now))
+  hermite.cautious_step(blocks, place, @physics.softening, @physics.galaxy, @accuracy)
+    / now.tick_length
 }

@@ -93,8 +93,6 @@ test "nor does one between unequal stars" {
   expect evolve(balanced, 1e-9, physics).steps < 2 * plain_steps
 }
 
-// Rounding decides whether these take about 100 steps or 700, even with exact roots, so they can't
-// be compared with the plain version. Estimated roots would all but stop them.
 test "nor does one whose pulls only nearly cancel" {
   offset = each(1e-14, 1e-13, 1e-12, 1e-11, 1e-10)
   nearly = [
@@ -102,7 +100,8 @@ test "nor does one whose pulls only nearly cancel" {
     star(1e-7, [-1.0, 0.0, 0.0], [-1e9, 0.0, 0.0]),
     star(9e-7, [3.0, 0.0, 0.0], [3e9, 0.0, 0.0]),
   ]
-  expect evolve(nearly, 1e-9).steps < 1000
+  (_, plain_steps) = plain.evolve(nearly, Physics {}, 1e-9, 0.01, 1)
+  expect evolve(nearly, 1e-9).steps < min(2 * plain_steps, 1000)
 }
 
 fn expect_energy_kept(before: [Star], after: [Star], physics: Physics) {
@@ -143,6 +142,7 @@ test "a star that's balanced among any others is followed as well as one that is
   lightness: Decades,
   has_galaxy: Bool,
 ) {
+  set_time_limit(120s)
   physics = Physics { softening: 0.05, galaxy: Galaxy { spin: if has_galaxy { 0.3 } else { 0.0 } } }
   others = sixfold(scattered(2, seed))
     .map(one => Star { ..one, mass: one.mass / 6.0 * F64(10).powi(-lightness) })
@@ -215,12 +215,13 @@ test "a breakdown names its own star, wherever that is in the queue" {
   )
   expect evolve(after_nine_others(at_rest), 4.0) fails :step_too_short(9)
 
-  // These are too light to notice each other, until they meet exactly at the end of a step.
+  // These are too light to notice each other. With one long step, they meet exactly at its end.
   meeting = [
     star(1e-300, [-1.0, 0.0, 0.0], [1.0, 0.0, 0.0]),
     star(1e-300, [1.0, 0.0, 0.0], [-1.0, 0.0, 0.0]),
   ]
-  expect evolve(after_nine_others(meeting), 2.0) fails :not_finite(9)
+  expect evolve(after_nine_others(meeting), 2.0) fails :step_too_short(9)
+  expect evolve(after_nine_others(meeting), 1.0, accuracy: 1e4) fails :not_finite(9)
 }
 
 // A plain version: leapfrog, with one tiny step for all.

@@ -216,24 +216,36 @@ inline fn reach_squared(position: Vector, velocity: Vector, pulled: F64, dt: F64
 
 inline fn squared(vector: Vector) -> F64 { dot(vector, vector) }
 
-// Where pulls cancel, as in the middle of a ring, the acceleration is only rounding error, and no
-// step is short enough to follow that. This is a size below which it needn't be followed.
-pub fn noise_floor(potential: F64, total_mass: F64) -> F64 {
-  1e-6 * potential * (potential / total_mass)
-}
-
-// How long a star's next step should be, as a multiple of the last, by Aarseth's criterion.
-pub inline fn Sizes.step_ratio(self, lane: Size, accuracy: F64, floor: F64) -> F64 {
+// How long a star's next step should be, as a multiple of the last, by Aarseth's criterion. It's 0
+// if the last step showed no change to go by.
+pub inline fn Sizes.step_ratio(self, lane: Size, accuracy: F64) -> F64 {
   roughness = @jerk[lane].sqrt() * @crackle[lane].sqrt() + @snap[lane]
-  if roughness == 0.0 { return F64.infinity() }
+  if roughness == 0.0 { return 0.0 }
 
-  smoothness = (@acceleration[lane].sqrt() + floor) * @snap[lane].sqrt() + @jerk[lane]
+  smoothness = @acceleration[lane].sqrt() * @snap[lane].sqrt() + @jerk[lane]
   (accuracy * smoothness / roughness).sqrt()
 }
 
-// The shortest time in which another star could fly past this one or fall onto it. A first step is
-// sized by this, since the usual acceleration / jerk is infinite for stars that start at rest.
-pub simd fn encounter_time(blocks: [Block], index: Size, softening: F64) -> F64 {
+// Whether a star's last derivatives might only be rounding error, which no step is short enough to
+// follow. Over a step of a smooth pull, the snap is smaller than the acceleration, and the crackle
+// smaller still. An error at either end makes the crackle about twice the snap.
+pub inline fn Sizes.may_be_noise(self, lane: Size) -> Bool {
+  @snap[lane] >= @acceleration[lane] or @crackle[lane] >= @snap[lane]
+}
+
+// A step that's short enough for a star whatever its derivatives are, since they aren't used.
+pub fn cautious_step(
+  blocks: [Block],
+  index: Size,
+  softening: F64,
+  galaxy: Galaxy,
+  accuracy: F64,
+) -> F64 {
+  0.1 * accuracy.sqrt() * min(encounter_time(blocks, index, softening), 1.0 / galaxy.spin)
+}
+
+// The shortest time in which another star could fly past this one or fall onto it.
+simd fn encounter_time(blocks: [Block], index: Size, softening: F64) -> F64 {
   star = blocks[index / lanes].spread(index % lanes)
   var fastest = [0.0; lanes], own_lane = F64(index)
   for other in blocks {

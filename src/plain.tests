@@ -52,9 +52,9 @@ fn taylor(series: [Vector], dt: F64) -> Vector {
   sum
 }
 
-// A star's acceleration, jerk and potential from all the others.
-fn pull(cluster: [Star], index: Size, softening: F64) -> (Vector, Vector, F64) {
-  var acceleration = zero, jerk = zero, potential = 0.0
+// A star's acceleration and jerk from all the others.
+fn pull(cluster: [Star], index: Size, softening: F64) -> (Vector, Vector) {
+  var acceleration = zero, jerk = zero
   for at, other in cluster {
     if at == index { continue }
     r = other.position - cluster[index].position
@@ -63,10 +63,9 @@ fn pull(cluster: [Star], index: Size, softening: F64) -> (Vector, Vector, F64) {
     depth = other.mass / square.sqrt()
     acceleration = acceleration + r.scale(depth / square)
     jerk = jerk + (v - r.scale(3.0 * r.dot(v) / square)).scale(depth / square)
-    potential -= depth
   }
 
-  (acceleration, jerk, potential)
+  (acceleration, jerk)
 }
 
 fn tide(spin: F64, position: Vector, velocity: Vector) -> Vector {
@@ -80,13 +79,7 @@ fn halved_to_fit(longest: F64, wanted: F64) -> F64 {
   step
 }
 
-fn Body.new(
-  cluster: [Star],
-  index: Size,
-  physics: Physics,
-  tick_length: F64,
-  accuracy: F64,
-) -> Body {
+fn cautious_step(cluster: [Star], index: Size, physics: Physics, accuracy: F64) -> F64 {
   star = cluster[index]
   var shortest = 1.0 / physics.galaxy.spin
   for at, other in cluster {
@@ -97,12 +90,26 @@ fn Body.new(
     shortest = min(shortest, distance / speed)
   }
 
-  (mutual, mutual_jerk, _) = pull(cluster, index, physics.softening)
+  0.1 * accuracy.sqrt() * shortest
+}
+
+fn Body.new(
+  cluster: [Star],
+  index: Size,
+  physics: Physics,
+  tick_length: F64,
+  accuracy: F64,
+) -> Body {
+  star = cluster[index]
+  (mutual, mutual_jerk) = pull(cluster, index, physics.softening)
   acceleration = mutual + tide(physics.galaxy.spin, star.position, star.velocity)
   jerk = mutual_jerk + tide(physics.galaxy.spin, star.velocity, acceleration)
   Body {
     series: [star.position, star.velocity, acceleration, jerk, zero, zero],
-    step: halved_to_fit(ticks_per_snapshot, 0.1 * accuracy.sqrt() * shortest / tick_length),
+    step: halved_to_fit(
+      ticks_per_snapshot,
+      cautious_step(cluster, index, physics, accuracy) / tick_length,
+    ),
   }
 }
 
@@ -116,7 +123,7 @@ fn Body.take_step(
 ) {
   dt = @step * tick_length
   (x0, v0, a0, j0) = (@series[0], @series[1], @series[2], @series[3])
-  (mutual, mutual_jerk, potential) = pull(predicted, index, physics.softening)
+  (mutual, mutual_jerk) = pull(predicted, index, physics.softening)
   var x = predicted[index].position, v = predicted[index].velocity, a = zero, j = zero
   for _ in 0..4 {
     a = mutual + tide(physics.galaxy.spin, x, v)
@@ -130,13 +137,22 @@ fn Body.take_step(
   @series = [x, v, a, j, snap.scale(dt.powi(-2)), crackle.scale(dt.powi(-3))]
   @tick += @step
 
-  floor = 1e-6 * potential * potential / stars.total_mass(predicted)
   jerk = j.scale(dt).length()
-  smoothness = (a.length() + floor) * snap.length() + jerk * jerk
+  smoothness = a.length() * snap.length() + jerk * jerk
   roughness = jerk * crackle.length() + snap.length_squared()
+  var wanted = if roughness > 0.0 {
+    @step * (accuracy * smoothness / roughness).sqrt()
+  } else {
+    0.0
+  }
+
+  if snap.length() >= a.length() or crackle.length() >= snap.length() {
+    wanted = max(wanted, cautious_step(predicted, index, physics, accuracy) / tick_length)
+  }
+
   may_double = @tick.floor_mod(2.0 * @step) == 0.0
   longest = if may_double { 2.0 * @step } else { @step }
-  @step = halved_to_fit(longest, @step * (accuracy * smoothness / roughness).sqrt())
+  @step = halved_to_fit(longest, wanted)
 }
 
 // Returns the stars at the last snapshot, and the number of steps that they took.
