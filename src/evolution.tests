@@ -175,6 +175,11 @@ test "a collision stops the run, unless it's softened" {
   expect evolve(at_rest, 4.0, Physics { softening: 0.01 }).stars[0].position.x > 0.0
 }
 
+test "so does one that's far from the origin" {
+  far = [star(0.5, [1e8 - 1.0, 0.0, 0.0]), star(0.5, [1e8 + 1.0, 0.0, 0.0])]
+  expect evolve(far, 4.0) fails :not_finite(_)
+}
+
 test "a run stops if its steps are too long to work with" {
   pair = [star(1.0, [0.0; 3]), star(1.0, [1e120, 0.0, 0.0])]
   expect evolve(pair, 1e110) fails :step_too_short(_)
