@@ -180,6 +180,18 @@ test "so does one that's far from the origin" {
   expect evolve(far, 4.0) fails :not_finite(_)
 }
 
+type Digits = Int where 0 <= it <= 13
+
+test "a collision stops the run wherever it is, at any accuracy" (
+  remoteness: Digits,
+  lightness: Digits,
+  is_careful: Bool,
+) {
+  x = F64(10).powi(remoteness)
+  pair = [star(1.0, [x, -x, 0.0]), star(F64(10).powi(-lightness), [x + 2.0, -x, 0.0])]
+  expect evolve(pair, 4.0, accuracy: if is_careful { 1e-4 } else { 0.01 }) fails _
+}
+
 test "a run stops if its steps are too long to work with" {
   pair = [star(1.0, [0.0; 3]), star(1.0, [1e120, 0.0, 0.0])]
   expect evolve(pair, 1e110) fails :step_too_short(_)
