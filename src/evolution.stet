@@ -327,19 +327,23 @@ fn Evolution.correct_block(edit self, block: Size, count: Size, now: Instant) {
     }
   }
 
-  if not can_estimate { @forces.stop_estimating() }
-
   // A cautious step looks at the other stars, so this waits until they're known to be finite.
   for lane, turn in turns {
     // A step never more than doubles, so one that will needs no second opinion.
     ratio = sizes.step_ratio(lane, @accuracy)
     var ticks = F64(1 << turn.level) * ratio
     if ratio < 2.0 and sizes.may_be_noise(lane) {
+      if hermite.is_stuck(@motions[block].position.get(lane), pulls.get(lane), @accuracy) {
+        fail Breakdown.not_finite(turn.star)
+      }
+
       ticks = max(ticks, @cautious_ticks(block * lanes + lane, now))
     }
 
     @wanted.push(schedule.level_within(ticks) else fail Breakdown.step_too_short(turn.star))
   }
+
+  if not can_estimate { @forces.stop_estimating() }
 }
 
 fn Evolution.cautious_ticks(self, place: Size, now: Instant) -> F64 {

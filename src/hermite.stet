@@ -244,6 +244,14 @@ pub fn cautious_step(
   0.1 * accuracy.sqrt() * min(encounter_time(blocks, index, softening), 1.0 / galaxy.spin)
 }
 
+// Whether a star is so near another that a cautious step would only move it by its position's last
+// few digits, so that the two could never meet or part. `pull` is that of the other stars, whose
+// potential / acceleration is never less than the distance to the nearest.
+pub fn is_stuck(position: Vector, pull: Pull, accuracy: F64) -> Bool {
+  gap = pull.potential.abs() / pull.acceleration.length()
+  0.1 * accuracy.sqrt() * gap < 4.0 * F64.epsilon() * position.length()
+}
+
 // The shortest time in which another star could fly past this one or fall onto it.
 simd fn encounter_time(blocks: [Block], index: Size, softening: F64) -> F64 {
   star = blocks[index / lanes].spread(index % lanes)
