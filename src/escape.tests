@@ -1,6 +1,7 @@
 import ./galaxy { Galaxy }
 import ./helpers { FewStars, scattered, star }
 import ./neighbors
+import ./plummer
 import ./shape
 
 fn judged(cluster: [Star], radius: F64, physics: Physics = Physics {}) -> List<Standing> {
@@ -119,6 +120,46 @@ test "nor does a runaway split a wide pair of heavy stars" {
   companion = star(0.5, [8.0, 0.0, 0.0], [0.0, 0.55, 0.0])
   runaway = star(0.1, [0.0, 0.0, 1000.0], [0.0, -5.0, 0.0])
   expect escaped([sun, companion, runaway], 4.0) == [false, false, true]
+}
+
+type Percent = Int where 1 <= it <= 99
+type Height = Int where 1 <= it <= 12
+
+// Kepler says whether the two part, with no need for the cluster's velocity. The third star is too
+// fast to stay, and its pull can't hold a pair at 1.5 times its escape speed.
+test "a companion escapes just if it would part from its sun, whatever flies by" (
+  mass: Percent,
+  speed: Percent,
+  parts: Bool,
+  third_mass: Percent,
+  height: Height,
+  heading: u8,
+) {
+  fraction = F64(speed) / 100.0 + if parts { 1.5 } else { 0.0 }
+  escape_speed = (2.0 * (1.0 + F64(mass) / 100.0) / 8.0).sqrt()
+  angle = F64(heading)
+  cluster = [
+    sun,
+    star(F64(mass) / 100.0, [8.0, 0.0, 0.0], [0.0, fraction * escape_speed, 0.0]),
+    star(
+      F64(third_mass) / 200.0,
+      [0.0, 0.0, F64(height)],
+      [10.0 * angle.cos(), 10.0 * angle.sin(), 0.0],
+    ),
+  ]
+  expect escaped(cluster, 4.0)[..2] == [false, parts]
+}
+
+test "a fast star in a whole cluster gets none of its bound stars written off" (
+  seed: Int,
+  mass: Percent,
+) {
+  cluster = plummer.generate(40, seed)
+  intruder = star(F64(mass) / 200.0, [0.0, 0.0, 1.0], [30.0, 0.0, 0.0])
+  flags = escaped(cluster + [intruder], 2.0)
+  for index, alone in judged(cluster, 2.0) {
+    if alone.energy < -0.05 { expect not flags[index] }
+  }
 }
 
 test "of two stars that part, one is what's left of the cluster" {
