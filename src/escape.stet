@@ -9,8 +9,8 @@ import ./stars { Star, Vector }
 // with the cluster and don't turn, and a star is unbound if that's above 0.
 pub data Standing { distance: F64, energy: F64, has_escaped: Bool }
 
-// The cluster's velocity is that of the stars that remain, and which remain depends on it. So it
-// starts as that of all the stars, and is then corrected this many times.
+// The cluster's velocity is that of its bound stars, and which are bound depends on it. So it
+// starts from the stars within the radius, and is then corrected this many times.
 const corrections = 3
 
 pub fn judge(
@@ -39,7 +39,6 @@ pub fn judge(
     orbits_of(cluster, potentials, pairs, center, physics),
     center,
     radius,
-    physics,
   )
   claim every index, standing in result {
     if is_single(cluster, pairs, center, index) {
@@ -68,13 +67,7 @@ pub fn judge(
   }
 
   orbits = orbits_of(cluster, potentials, pairs, center, physics)
-  standings(
-    cluster,
-    orbits,
-    center,
-    cluster_velocity(cluster, orbits, center, radius, physics),
-    radius,
-  )
+  standings(cluster, orbits, center, cluster_velocity(cluster, orbits, center, radius), radius)
 }
 
 // These restate the rule for the claims, and are kept apart from the code that they check.
@@ -111,21 +104,38 @@ spec fn pair_potential(cluster: [Star], pair: Binary, physics: Physics) -> F64 {
     + share * energy.potential_without(cluster, pair.second, pair.first, physics.softening)
 }
 
-fn cluster_velocity(
-  cluster: [Star],
-  orbits: [Orbit],
-  center: Vector,
-  radius: F64,
-  physics: Physics,
-) -> Vector {
-  var velocity = mean_velocity(cluster, physics)
-  for _ in 0..corrections {
-    members = remaining(cluster, standings(cluster, orbits, center, velocity, radius))
-    if members.is_empty() { break }
-    velocity = mean_velocity(members, physics)
+fn cluster_velocity(cluster: [Star], orbits: [Orbit], center: Vector, radius: F64) -> Vector {
+  var inside = List<Orbit>()
+  for index, star in cluster {
+    if (star.position - center).length() <= radius { inside.push(orbits[index]) }
   }
 
-  velocity
+  var members = bound_part(if inside.is_empty() { orbits } else { inside })
+  for _ in 0..corrections {
+    (mass, velocity) = (members.sum(orbit => orbit.mass), mean_velocity(members))
+    held = orbits.filter(orbit => orbit.is_held_by(mass, velocity))
+    if held.is_empty() { break }
+    members = bound_part(held)
+  }
+
+  mean_velocity(members)
+}
+
+// Leaves out the stars that are unbound from the rest. One fast star can make them all look
+// unbound, so each round only drops the worst, and never the best.
+fn bound_part(orbits: [Orbit]) -> List<Orbit> {
+  require orbits.size > 0
+
+  var members = copy orbits
+  loop {
+    velocity = mean_velocity(members)
+    energies = members.map(orbit => orbit.energy(velocity))
+    best = energies.min() else panic("there are stars")
+    worst = energies.max() else panic("there are stars")
+    limit = max(0.0, max(best, 0.5 * worst))
+    if not (worst > limit) { return members }
+    members.retain(orbit => orbit.energy(velocity) <= limit)
+  }
 }
 
 pub fn remaining(cluster: [Star], judged: [Standing]) -> List<Star> {
@@ -142,8 +152,18 @@ pub fn remaining(cluster: [Star], judged: [Standing]) -> List<Star> {
   members
 }
 
-// How a star moves through the cluster, in axes that don't turn.
-data Orbit { velocity: Vector, potential: F64 }
+// How a star moves through the cluster, in axes that don't turn. Each star of a pair that goes as
+// one body has half of its `body_mass`.
+data Orbit { mass: F64, body_mass: F64, velocity: Vector, potential: F64 }
+
+fn Orbit.energy(self, drift: Vector) -> F64 {
+  0.5 * (@velocity - drift).length_squared() + @potential
+}
+
+// Whether it's bound to a cluster that it isn't yet part of, and that it pulls along in turn.
+fn Orbit.is_held_by(self, mass: F64, drift: Vector) -> Bool {
+  0.5 * (@velocity - drift).length_squared() * (mass / (mass + @body_mass)) + @potential <= 0.0
+}
 
 spec fn is_orbit_of(
   cluster: [Star],
@@ -182,6 +202,8 @@ fn orbits_of(
   }
 
   var orbits = List.filled_by(cluster.size, index => Orbit {
+    mass: cluster[index].mass,
+    body_mass: cluster[index].mass,
     velocity: physics.galaxy.unturned_velocity(cluster[index]),
     potential: potentials[index],
   })
@@ -200,6 +222,8 @@ fn orbits_of(
     on_first = energy.potential_without(cluster, pair.first, pair.second, physics.softening)
     on_second = energy.potential_without(cluster, pair.second, pair.first, physics.softening)
     together = Orbit {
+      mass: 0.5 * (a.mass + b.mass),
+      body_mass: a.mass + b.mass,
       velocity: physics.galaxy.unturned_velocity(a).mix(physics.galaxy.unturned_velocity(b), share),
       potential: (1.0 - share) * on_first + share * on_second,
     }
@@ -211,13 +235,10 @@ fn orbits_of(
   orbits
 }
 
-fn mean_velocity(members: [Star], physics: Physics) -> Vector {
-  mass = stars.total_mass(members)
+fn mean_velocity(members: [Orbit]) -> Vector {
+  mass = members.sum(orbit => orbit.mass)
   var mean = vec3(0.0, 0.0, 0.0)
-  for star in members {
-    mean = mean + physics.galaxy.unturned_velocity(star).scale(star.mass / mass)
-  }
-
+  for orbit in members { mean = mean + orbit.velocity.scale(orbit.mass / mass) }
   mean
 }
 
@@ -230,7 +251,7 @@ fn standings(
 ) -> List<Standing> {
   List.filled_by(cluster.size, index => {
     distance = (cluster[index].position - center).length()
-    own = 0.5 * (orbits[index].velocity - velocity).length_squared() + orbits[index].potential
+    own = orbits[index].energy(velocity)
     Standing { distance, energy: own, has_escaped: own > 0.0 and distance > radius }
   })
 }

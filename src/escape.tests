@@ -190,8 +190,12 @@ test "it doesn't matter where the cluster is, or how fast it's going" (count: Fe
 test "a single star's energy matches a plain sum over the others" {
   cluster = scattered(40, each(1..=8))
   found = judge(cluster, energy.potentials(cluster, 0.0), [], vec3(0.0, 0.0, 0.0), 3.0, Physics {})
-  members = remaining(cluster, found)
-  expect 0 < members.size < cluster.size
+  expect 0 < remaining(cluster, found).size < cluster.size
+
+  var members = List<Star>()
+  for index, one in cluster {
+    if found[index].energy <= 0.0 { members.push(one) }
+  }
 
   var momentum = vec3(0.0, 0.0, 0.0)
   for member in members { momentum = momentum + member.velocity.scale(member.mass) }

@@ -99,16 +99,28 @@ class Snapshot:
             if self.apart(i, j) < math.dist(self.mean(self.place, [i, j]), center):
                 groups[i] = groups[j] = [i, j]
         orbits = [(self.mean(self.unturned, group), self.potential(group)) for group in groups]
-        members = EVERYONE
-        for _ in range(4):
-            drift = self.mean(self.unturned, members)
-            energy = [math.dist(velocity, drift) ** 2 / 2 + depth for velocity, depth in orbits]
-            members = [
-                i
-                for i in EVERYONE
-                if energy[i] <= 0 or math.dist(self.place[i], center) <= ESCAPE_RADIUS
+
+        def energies(group, share=lambda i: 1):
+            drift = self.mean([velocity for velocity, _ in orbits], group)
+            return [
+                share(i) * math.dist(velocity, drift) ** 2 / 2 + depth
+                for i, (velocity, depth) in enumerate(orbits)
             ]
-        return energy, members
+
+        def bound_part(group):
+            energy = energies(group)
+            own = [energy[i] for i in group]
+            kept = [i for i in group if energy[i] <= max(0, min(own), max(own) / 2)]
+            return group if kept == group else bound_part(kept)
+
+        inside = [i for i in EVERYONE if math.dist(self.place[i], center) <= ESCAPE_RADIUS]
+        bound = bound_part(inside)
+        for _ in range(3):
+            mass = self.mass_of(bound)
+            energy = energies(bound, lambda i: mass / (mass + self.mass_of(groups[i])))
+            bound = bound_part([i for i in EVERYONE if energy[i] <= 0])
+        energy = energies(bound)
+        return energy, [i for i in EVERYONE if energy[i] <= 0 or i in inside]
 
 
 def check(stars, summary, listed_pairs, events, gone):
