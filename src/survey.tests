@@ -52,6 +52,18 @@ test "the half-mass radius leaves out the stars that have escaped" {
   expect snapshot.half_mass_radius is some(radius) and radius.is_near(0.125, 1e-9)
 }
 
+test "a light binary that flies past a heavy star is what escapes" {
+  cluster = [
+    star(1000.0, [0.0; 3]),
+    star(1.0, [200.0, 0.0, 0.0], [30.0, 0.0, 0.0]),
+    star(1.0, [200.0, 0.125, 0.0], [30.0, 0.0, 0.0]),
+  ]
+  var survey = Survey(cluster, Physics {}, 100.0)
+  snapshot = survey.observe(cluster, 0, 0.0, 0)
+  expect snapshot.half_mass_radius == 0.0
+  expect snapshot.changed == [1, 2] and survey.half_life is none
+}
+
 // A lone star's energy is half its speed squared.
 fn lone(speed: F64) -> List<Star> { [star(1.0, [0.0; 3], [speed, 0.0, 0.0])] }
 
