@@ -25,6 +25,26 @@ test "the center stays on a remnant of a few stars" {
   expect center_of(cluster).length() < 1.0
 }
 
+type Handful = Int where 1 <= it <= 6
+
+test "of two small groups, the center is on a heavy one and not on a tight one" (
+  heavy_count: Handful,
+  light_count: Handful,
+  seed: Int,
+) {
+  group = scattered(heavy_count + light_count, seed)
+  cluster = List.filled_by(group.size, at => {
+    within = group[at].position.scale(1.0 / (1.0 + group[at].position.length()))
+    if at < heavy_count {
+      Star { ..group[at], mass: 1.0, position: within }
+    } else {
+      Star { ..group[at], mass: 0.1, position: within.scale(1e-3) + vec3(100.0, 0.0, 0.0) }
+    }
+  })
+
+  expect center_of(cluster).length() <= 1.0
+}
+
 test "stars in one place are the center" {
   expect center_of([star(1.0, [2.0; 3]), star(1.0, [2.0; 3]), star(2.0, [9.0; 3])])
     == vec3(2.0, 2.0, 2.0)
