@@ -27,7 +27,7 @@
 - A generated cluster has equal masses, and is at rest in the turning axes.
 - `--tidal-radius` is for the total mass of all the stars, escaped or not, so a run that starts from a snapshot gets the same galaxy from the same option.
 - Escapes and binaries are only looked for at snapshots. An escaped star still pulls and is pulled, and counts in the energy.
-- The center is the density center, from up to six neighbors, of the stars within the escape radius of the densest star. Once a cluster has dissolved, its densest clump or last star counts as what remains.
+- The center is the density center, from up to six neighbors, of the stars within the escape radius of the densest star. A star has fewer only if it and they are already most of the stars and at least half of the mass. Once a cluster has dissolved, its densest clump or last star counts as what remains.
 - The cluster's velocity is the mean of its bound stars', so a star that's flying through or away has no part in it. Since that decides which are bound, it starts from the stars within the escape radius and is corrected three times. A star joins them if it's bound as one of two bodies, counting its own pull on the cluster.
 - A binary is two stars that are each other's nearest neighbor and are bound, by their softened energy and without the tide. Escaped pairs are listed too. Its orbit is the Kepler orbit with that energy, which is only a guide for a pair about as close as the softening.
 - A binary that's smaller than its distance from the center is bound to the cluster, or not, as one body.

@@ -6,12 +6,12 @@ import ./stars { Star }
 
 pub data Neighbor { star: Size, distance: F64 }
 
-// Six is the usual number for a density. Among a handful of stars that would reach them all.
+// Six is the usual number for a density.
 const most_neighbors = 6
 
 // A list for each star, nearest first. Of two that are equally near, the earlier star comes first.
 pub fn find(cluster: [Star]) -> List<List<Neighbor>> {
-  count = min(most_neighbors, cluster.size / 2)
+  count = min(most_neighbors, cluster.size - 1)
   blocks = gravity.pack(cluster)
   parallel.filled_by(cluster.size, index => nearest(blocks, cluster.size, index, count))
 }

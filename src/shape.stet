@@ -25,16 +25,33 @@ pub fn center(cluster: [Star], near: [List<Neighbor>], radius: F64) -> Vector {
 // Each star's density is that of the ball that holds its neighbors. The ball stops at `radius`, for
 // a remnant with too few stars to fill it. Volumes are relative, so that none overflows.
 fn densities(cluster: [Star], near: [List<Neighbor>], radius: F64) -> List<F64> {
-  reaches = near.map(around => min(around.last()?.distance else radius, radius))
+  total_mass = stars.total_mass(cluster)
+  balls = List.filled_by(
+    cluster.size,
+    index => near[index][..ball_size(cluster, index, near[index], total_mass)],
+  )
+  reaches = balls.map(around => min(around.last()?.distance else radius, radius))
   least_reach = reaches.min() else panic("there are stars")
   List.filled_by(cluster.size, index => {
     var mass = cluster[index].mass
-    for neighbor in near[index] {
+    for neighbor in balls[index] {
       if neighbor.distance <= radius { mass += cluster[neighbor.star].mass }
     }
 
     if reaches[index] == least_reach { mass } else { mass * (least_reach / reaches[index]).powi(3) }
   })
+}
+
+// How many of a star's neighbors its ball holds. Among a handful of stars, all of them would reach
+// across the whole cluster, so it stops once it has most of the stars and half of the mass.
+fn ball_size(cluster: [Star], index: Size, around: [Neighbor], total_mass: F64) -> Size {
+  var mass = cluster[index].mass
+  for held, neighbor in around {
+    if held >= cluster.size / 2 and mass >= 0.5 * total_mass { return held }
+    mass += cluster[neighbor.star].mass
+  }
+
+  around.size
 }
 
 // The least radius that holds at least half of these stars' mass, or none if there are no stars.
