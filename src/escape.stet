@@ -195,7 +195,7 @@ fn orbits_of(
   center: Vector,
   physics: Physics,
 ) -> List<Orbit> {
-  claim result.size == cluster.size
+  claim result.size == cluster.size and cluster.size <= potentials.size
   claim every pair in pairs { pair.first < cluster.size and pair.second < cluster.size }
   claim every index, orbit in result {
     is_orbit_of(cluster, potentials, pairs, center, physics, index, orbit)
