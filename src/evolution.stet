@@ -332,8 +332,10 @@ fn Evolution.correct_block(edit self, block: Size, count: Size, now: Instant) {
     // A step never more than doubles, so one that will needs no second opinion.
     ratio = sizes.step_ratio(lane, @accuracy)
     var ticks = F64(1 << turn.level) * ratio
-    if ratio < 2.0 and sizes.may_be_noise(lane) {
-      if hermite.is_stuck(@motions[block].position.get(lane), pulls.get(lane), @accuracy) {
+    position = @motions[block].position.get(lane)
+    if ratio < 2.0
+        and sizes.may_be_noise(lane, () => @most_noise(position, pulls.potential[lane])) {
+      if hermite.is_stuck(position, pulls.get(lane), @accuracy) {
         fail Breakdown.not_finite(turn.star)
       }
 
@@ -344,6 +346,13 @@ fn Evolution.correct_block(edit self, block: Size, count: Size, now: Instant) {
   }
 
   if not can_estimate { @forces.stop_estimating() }
+}
+
+// Far more than the error in a star's acceleration, from the sum and from the positions' last
+// digits. `slope` is about the most that it could change for each unit of distance.
+fn Evolution.most_noise(self, position: Vector, potential: F64) -> F64 {
+  slope = potential.abs() * (potential / @least_mass).powi(2) + 3.0 * @physics.galaxy.spin.powi(2)
+  estimate.noise(potential, @least_mass) + 1e-13 * position.length() * slope
 }
 
 fn Evolution.cautious_ticks(self, place: Size, now: Instant) -> F64 {

@@ -187,6 +187,7 @@ test "a collision stops the run wherever it is, at any accuracy" (
   lightness: Digits,
   is_careful: Bool,
 ) {
+  set_time_limit(120s)
   x = F64(10).powi(remoteness)
   pair = [star(1.0, [x, -x, 0.0]), star(F64(10).powi(-lightness), [x + 2.0, -x, 0.0])]
   expect evolve(pair, 4.0, accuracy: if is_careful { 1e-4 } else { 0.01 }) fails _

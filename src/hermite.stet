@@ -228,9 +228,11 @@ pub inline fn Sizes.step_ratio(self, lane: Size, accuracy: F64) -> F64 {
 
 // Whether a star's last derivatives might only be rounding error, which no step is short enough to
 // follow. Over a step of a smooth pull, the snap is smaller than the acceleration, and the crackle
-// smaller still. An error at either end makes the crackle about twice the snap.
-pub inline fn Sizes.may_be_noise(self, lane: Size) -> Bool {
-  @snap[lane] >= @acceleration[lane] or @crackle[lane] >= @snap[lane]
+// smaller still. An error at either end makes the crackle about twice the snap. So does the ripple
+// from a distant binary, but that's usually more than rounding could explain.
+pub inline fn Sizes.may_be_noise(self, lane: Size, most_noise: fn() -> F64) -> Bool {
+  @snap[lane] >= @acceleration[lane]
+    or (@crackle[lane] >= @snap[lane] and not (@crackle[lane].sqrt() > most_noise()))
 }
 
 // A step that's short enough for a star whatever its derivatives are, since they aren't used.

@@ -52,9 +52,9 @@ fn taylor(series: [Vector], dt: F64) -> Vector {
   sum
 }
 
-// A star's acceleration and jerk from all the others.
-fn pull(cluster: [Star], index: Size, softening: F64) -> (Vector, Vector) {
-  var acceleration = zero, jerk = zero
+// A star's acceleration, jerk and potential from all the others.
+fn pull(cluster: [Star], index: Size, softening: F64) -> (Vector, Vector, F64) {
+  var acceleration = zero, jerk = zero, potential = 0.0
   for at, other in cluster {
     if at == index { continue }
     r = other.position - cluster[index].position
@@ -63,9 +63,10 @@ fn pull(cluster: [Star], index: Size, softening: F64) -> (Vector, Vector) {
     depth = other.mass / square.sqrt()
     acceleration = acceleration + r.scale(depth / square)
     jerk = jerk + (v - r.scale(3.0 * r.dot(v) / square)).scale(depth / square)
+    potential -= depth
   }
 
-  (acceleration, jerk)
+  (acceleration, jerk, potential)
 }
 
 fn tide(spin: F64, position: Vector, velocity: Vector) -> Vector {
@@ -101,7 +102,7 @@ fn Body.new(
   accuracy: F64,
 ) -> Body {
   star = cluster[index]
-  (mutual, mutual_jerk) = pull(cluster, index, physics.softening)
+  (mutual, mutual_jerk, _) = pull(cluster, index, physics.softening)
   acceleration = mutual + tide(physics.galaxy.spin, star.position, star.velocity)
   jerk = mutual_jerk + tide(physics.galaxy.spin, star.velocity, acceleration)
   Body {
@@ -123,7 +124,7 @@ fn Body.take_step(
 ) {
   dt = @step * tick_length
   (x0, v0, a0, j0) = (@series[0], @series[1], @series[2], @series[3])
-  (mutual, mutual_jerk) = pull(predicted, index, physics.softening)
+  (mutual, mutual_jerk, potential) = pull(predicted, index, physics.softening)
   var x = predicted[index].position, v = predicted[index].velocity, a = zero, j = zero
   for _ in 0..4 {
     a = mutual + tide(physics.galaxy.spin, x, v)
@@ -146,7 +147,10 @@ fn Body.take_step(
     0.0
   }
 
-  if snap.length() >= a.length() or crackle.length() >= snap.length() {
+  least = predicted.map(star => star.mass).min() else panic("there are stars")
+  slope = potential.abs().powi(3) / least.powi(2) + 3.0 * physics.galaxy.spin.powi(2)
+  noise = 1e-11 * potential.powi(2) / least + 1e-13 * x.length() * slope
+  if snap.length() >= a.length() or snap.length() <= crackle.length() <= noise {
     wanted = max(wanted, cautious_step(predicted, index, physics, accuracy) / tick_length)
   }
 
