@@ -50,10 +50,10 @@ A small cluster's steps are mostly too brief to share among cores, so run its se
 
 Each pair's square root is estimated and then refined, which leaves its pull right to about 1e-13. A run changes to exact roots, which are slower, if its distances are beyond about 1e18 or under 1e-19, or if a star's pulls might cancel so finely that the error would shorten its steps.
 
-Close pairs aren't regularized, so once hard binaries form they set both the cost and the error. With the defaults, 256 stars in a tidal radius of 4 reach time 300 in about 50 s, with an energy error of 3e-4. More `--softening` is faster, and limits how hard a binary can get. With none, one nearly head-on pass can spoil the energy. A run warns if the error passes 1%.
+Close pairs aren't regularized, so once hard binaries form they set both the cost and the error. With the defaults, 256 stars in a tidal radius of 4 reach time 300 in about 50 s, with an energy error of about 1e-4. More `--softening` is faster, and limits how hard a binary can get. With none, one nearly head-on pass can spoil the energy. A run warns if the error passes 1%. That's a fraction of all the energy, so subtract the cluster's own velocity from your input, or it can hide a large error. An `--accuracy` below 1e-6 gains nothing, and can be very slow.
 
 ## What's proved, and what's tested
-**Proved,** for runs that don't panic:
+**Proved,** for runs that don't panic. No proof says that a run ends, or that it only stops for a good reason.
 - **Steps.** The schedule gives each star exactly one step at a time, a power of two of ticks that ends on a multiple of itself, and is no longer than the one that it's asked for. Each star's own clock agrees with the schedule, so none is stepped early or late, and all reach each snapshot together. Working out how long a step to ask for is only tested.
 - **No star vanishes.** Each star always has a place of its own among those that pull, with its own mass, and the spare places have none. It takes its whole motion with it when the stars are reordered, and that motion only changes in its own steps. What a step does to it is only tested.
 - **Snapshots.** A run that succeeds has saved every snapshot, in order, one for each advance. Each has a line for every star that the run began with, with its id, its mass, its motion and its flag. Reading or generating those stars is only tested, and so are a number's digits, and that the command surveys the stars as they've been moved.
@@ -62,12 +62,13 @@ Close pairs aren't regularized, so once hard binaries form they set both the cos
 - **The worst energy error** never falls, and is never below a snapshot's. Working out the energy, and printing the warning, are only tested.
 - **Files.** A run never replaces or removes a file, and saves nothing until it has found its folder empty. A snapshot's row goes in the history after the rest of it is saved. Which file gets which rows is only tested.
 
-**Checked as it runs:** at the start and at each snapshot, every star is finite, and near enough to the origin that distances can be squared. It's proved that no star is written without that check. Each step also checks that its star's motion is finite, and that its clock is right.
+**Checked as it runs:** at the start and at each snapshot, every star is finite, and near enough to the origin that distances can be squared. It's proved that each star that's written is finite. Each step also checks that its star's motion is finite, and that its clock is right.
 
 **Only tested:**
 - Forces match a plain double loop, to 1e-12 of the sum of the terms' sizes. No proof covers the sums.
 - Over short runs, the stars take as many steps as in a plain version of the integrator, and end within 1e-11 of the cluster's size from its answers. The whole command is compared with it too, with each of the integrator's options.
 - Orbits match Kepler's, the figure eight, a tidal epicycle and a plain leapfrog, and keep their energy.
-- A collision stops the run, and the message names a star that was in it.
+- A collision stops the run, even far from the origin, and the message names a star that was in it. A star whose pulls cancel doesn't stop it, or spoil its energy.
+- A fast star that's lighter than the cluster doesn't get bound stars flagged as escaped, and a lone companion escapes just when Kepler says that it will.
 - The generator and its seed, the binaries, the half-mass radius, the half-life, and the other columns. test/dissolve.py works out the results of two whole runs again from their snapshots, one with equal masses and one without.
 - Results are the same on one core as on several. Two runs can't share a folder, and after a power cut, each snapshot that the history lists is all there.
