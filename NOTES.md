@@ -4,7 +4,7 @@
 - **What is "its galaxy's pull"?** Taken to be the tide of a point-mass galaxy on a cluster in a circular orbit (Hill's equations), in the frame that turns with the orbit.
 - **What is "unbound" in a tide?** Taken to be faster than the escape speed from all the other stars, as seen from a frame that moves with the cluster and doesn't turn. The Jacobi energy isn't used, since its threshold rises as the cluster loses mass, and would call stars bound that left long ago.
 - **Is an escape final?** No. "Only when it is both unbound and beyond the chosen radius" is taken to hold at every snapshot, so a star that comes back stops counting as escaped.
-- **Can three or more stars escape together?** Only a pair is judged as one body. A tight triple's stars hold each other, so without a tide it can be 1,000 radii away and still count as remaining. Judging any bound group by its center of mass would count it.
+- **Can three or more stars escape together?** Only a pair is judged as one body. A tight triple's stars hold each other, so without a tide it can go any distance and still count as remaining. Judging any bound group by its center of mass would count it.
 - **Which stars are the cluster once it has dissolved?** Taken to be the densest clump at each snapshot. That can be a chance meeting in a tidal tail, so the center jumps, and escapes.csv then lists returns that aren't real: dozens for 32 stars in a tide, all after about 28 had left. Following the last center would avoid them, but a run that starts from a snapshot couldn't.
 - **Should the energy error leave out the cluster's own motion?** Taken to be no. But a pair whose error is 230% at rest shows 0.01%, and no warning, if both stars also move at 100 times their orbital speed. Without a tide, it could be measured from the center of mass.
 - **Half of which mass?** That of the stars that haven't escaped.
