@@ -1,26 +1,21 @@
 # Notes
 
 ## Open questions about the spec
-- **What is "its galaxy's pull"?** Taken to be the tide of a point-mass galaxy on a cluster in a circular orbit (Hill's equations), in the frame that turns with the orbit.
-- **What is "unbound" in a tide?** Taken to be faster than the escape speed from all the other stars, as seen from a frame that moves with the cluster and doesn't turn. The Jacobi energy isn't used, since its threshold rises as the cluster loses mass, and would call stars bound that left long ago.
-- **Is an escape final?** No. "Only when it is both unbound and beyond the chosen radius" is taken to hold at every snapshot, so a star that comes back stops counting as escaped.
-- **Can three or more stars escape together?** Only a pair is judged as one body. A tight triple's stars hold each other, so without a tide it can go any distance and still count as remaining. Judging any bound group by its center of mass would count it.
 - **Which stars are the cluster once it has dissolved?** Taken to be the densest clump at each snapshot. That can be a chance meeting in a tidal tail, so the center jumps, and escapes.csv then lists returns that aren't real: dozens for 32 stars in a tide, all after about 28 had left. Following the last center would avoid them, but a run that starts from a snapshot couldn't.
 - **Should the energy error leave out the cluster's own motion?** Taken to be no. But a pair whose error is 230% at rest shows 0.01%, and no warning, if both stars also move at 100 times their orbital speed. Without a tide, it could be measured from the center of mass.
-- **Half of which mass?** That of the stars that haven't escaped.
-- **What tolerance do forces have?** 1e-12 of the sum of the sizes of the pairs' terms.
-- **Is every pair summed at every step?** Taken to be yes, even for a hard binary, whose steps are most of a small cluster's time. Regularizing it, or summing distant stars less often, should be much faster, but not within that tolerance.
 
 ## Rules that must always hold
 1. Every step is a power of two of whole ticks, and no star is ever stepped early or late.
 2. All stars reach each snapshot together.
-3. Forces match a plain double loop within tolerance.
+3. Forces match a plain double loop, to 1e-12 of the sum of the sizes of the pairs' terms.
 4. A star counts as escaped only when it is both unbound and beyond the chosen radius.
 5. No star ever vanishes: every snapshot has every star, with its id and its mass.
 6. A run that can't follow the stars says so. It stops before it would write a star that isn't finite.
 7. A run never overwrites my files, or mixes its results with another run's.
 
 ## Other rules
+- The galaxy's pull is the tide of a point mass on a cluster in a circular orbit (Hill's equations), in axes that turn with the orbit.
+- Every pair is summed at every step, even for a hard binary.
 - A tick is 2^-52 of the time between snapshots, which is also the longest step. A star that needs less than a tick stops the run.
 - A star also stops the run if it's too near another for a step to change its position: within about 1e-13 of its distance from the origin, at the default accuracy.
 - Where a star's pull may be only rounding error, as in the middle of a ring, its step goes by how soon another star could reach it, as its first step does.
@@ -30,8 +25,11 @@
 - A generated cluster has equal masses, and is at rest in the turning axes.
 - `--tidal-radius` is for the total mass of all the stars, escaped or not, so a run that starts from a snapshot gets the same galaxy from the same option.
 - Escapes and binaries are only looked for at snapshots. An escaped star still pulls and is pulled, and counts in the energy.
+- A star is unbound if it's faster than the escape speed from all the other stars, as seen from axes that move with the cluster and don't turn. The Jacobi energy isn't used, even in a tide.
+- An escape isn't final. Each star is judged again at every snapshot, so one that comes back stops counting as escaped.
+- The half-mass radius is that of the stars that haven't escaped.
 - The center is the density center, from up to six neighbors, of the stars within the escape radius of the densest star. A star has fewer only if it and they are already most of the stars and at least half of the mass. Once a cluster has dissolved, its densest clump or last star counts as what remains.
 - The cluster's velocity is the mean of its bound stars', so a star that's flying through or away has no part in it. Since that decides which are bound, it starts from the stars within the escape radius and is corrected three times. A star joins them if it's bound as one of two bodies, counting its own pull on the cluster.
 - A binary is two stars that are each other's nearest neighbor and are bound, by their softened energy and without the tide. Escaped pairs are listed too. Its orbit is the Kepler orbit with that energy, which is only a guide for a pair about as close as the softening.
-- A binary that's smaller than its distance from the center is bound to the cluster, or not, as one body.
+- A binary that's smaller than its distance from the center is bound to the cluster, or not, as one body with its whole mass. No larger group is.
 - The energy error is relative to the starting energy, and is blank if that's exactly 0. The warning then goes by the change as a fraction of the starting kinetic or mutual energy, whichever is larger in size.

@@ -34,6 +34,8 @@ With `--tidal-radius`, the cluster is on a circular orbit around a point-mass ga
 | `binaries.csv` | bound pair at each snapshot, tightest first | the two ids, binding energy, semi-major axis, eccentricity |
 | `escapes.csv` | escape or return | id, distance from the center, energy for each unit of mass |
 
+Only a pair is judged as one body. A tight triple's stars hold each other, so it may never count as escaped, however far it goes.
+
 It exits with 1 if the stars can't be followed, as in a collision, with 2 for bad options or input, and with 3 if it can't write the results.
 
 ## Speed and accuracy
