@@ -184,6 +184,37 @@ test "a cluster dissolves down to its last star" with scenarios {
   })
 }
 
+// Three stars stay near the origin. Four meet near x = 100 at time 1, and the last flies through
+// the cluster at time 2.
+test "escaped stars that meet don't take the center, and a real return counts" with scenarios {
+  meeting = """
+    1e-30,-1,0,0,0,0,0
+    1e-30,0,0,0,0,0,0
+    1e-30,1.5,0,0,0,0,0
+    1e-30,101,32,0,0,-32,0
+    1e-30,99,-32,0,0,32,0
+    1e-30,100,1,32,0,0,-32
+    1e-30,100,-1,-32,0,0,32
+    1e-30,0,3,-64,0,0,32
+    """
+  with_input(header + meeting, () => {
+    expect run_command("-i in.csv -o run --escape-radius 5 --snapshots 3") == CommandResult {
+      stdout: """
+                time       escaped   half-mass r      binaries  energy error
+                   0             5          1.17             1       0.0e+00
+                   1             5         0.584             1       0.0e+00
+                   2             4         0.584             1       0.0e+00
+                   3             5          1.02             1       0.0e+00
+        Half the mass had escaped by time 0.
+
+        """,
+    }
+
+    expect column("run/escapes.csv", "id") == ["4", "5", "6", "7", "8", "8", "8"]
+    expect column("run/escapes.csv", "event")[5..] == ["returned", "escaped"]
+  })
+}
+
 test "a snapshot can start another run" with scenarios {
   with_input("", () => {
     expect run_command("-n 8 -o whole --snapshots 2 --tidal-radius 3").exit_code == 0
