@@ -43,6 +43,10 @@ pub fn Survey.new(initial: [Star], physics: Physics, escape_radius: F64) -> Surv
   }
 }
 
+spec fn not_flagged(cluster: [Star], flags: [Bool]) -> List<Star> {
+  range_list(0, cluster.size).filter(index => not flags[index]).map(index => cluster[index])
+}
+
 pub fn Survey.observe(edit self, cluster: [Star], number: Int, time: F64, steps: Int) -> Snapshot {
   from cluster
   require cluster.size == @had_escaped.size
@@ -61,6 +65,11 @@ pub fn Survey.observe(edit self, cluster: [Star], number: Int, time: F64, steps:
       @physics,
     ),
   )
+
+  // The center is that of the stars that hadn't escaped, as if the others weren't there.
+  spec stayed = not_flagged(cluster, old @had_escaped)
+  spec counted = if stayed.is_empty() { cluster } else { stayed[..] }
+  claim identical(result.center, shape.center(counted, neighbors.find(counted), @escape_radius))
 
   // Each escape and each return is noted once.
   claim @had_escaped == result.standings.map(standing => standing.has_escaped)

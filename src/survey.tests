@@ -1,5 +1,6 @@
+import vectors { vec3 }
 import ./galaxy { Galaxy }
-import ./helpers { star }
+import ./helpers { FewStars, scattered, star }
 import ./report
 
 // A tight pair, and a third star that's as heavy as both.
@@ -62,6 +63,46 @@ test "a light binary that flies past a heavy star is what escapes" {
   snapshot = survey.observe(cluster, 0, 0.0, 0)
   expect snapshot.half_mass_radius == 0.0
   expect snapshot.changed == [1, 2] and survey.half_life is none
+}
+
+fn first_center(cluster: [Star], radius: F64) -> Vector {
+  var survey = Survey(cluster, Physics {}, radius)
+  survey.observe(cluster, 0, 0.0, 0).center
+}
+
+// The escaped stars turn into a dense knot, in the cluster or far from it.
+test "wherever the escaped stars go, the center is that of the others alone" (
+  count: FewStars,
+  seed: Int,
+  knot_x: u8,
+) {
+  before = scattered(count, seed).map(one => Star { ..one, velocity: one.velocity.scale(4.0) })
+  var survey = Survey(before, Physics {}, 2.0), after = copy before, stayed = List<Star>()
+  for index, standing in survey.observe(before, 0, 0.0, 0).standings {
+    edit one = after[index]
+    if standing.has_escaped {
+      one.position = vec3(F64(knot_x), 0.0, 0.0) + one.position.scale(1e-3)
+    } else {
+      stayed.push(one)
+    }
+  }
+
+  expect survey.observe(after, 1, 1.0, 0).center == first_center(stayed, 2.0)
+}
+
+test "if every star had escaped, they all count" {
+  cluster = scattered(9, 1)
+  var survey = Survey { ..Survey(cluster, Physics {}, 2.0), had_escaped: List.filled(9, true) }
+  expect survey.observe(cluster, 1, 1.0, 0).center == first_center(cluster, 2.0)
+}
+
+test "a star that has returned counts again at the next snapshot" {
+  var survey = Survey(trio(200.0, 5.0), Physics {}, 100.0), heights = List<F64>()
+  for number, cluster in [trio(200.0, 5.0), trio(0.25, 5.0), trio(0.25, 5.0)] {
+    heights.push(survey.observe(cluster, number, F64(number), 0).center.y)
+  }
+
+  expect heights[1] == 0.0 and heights[2] > 0.0
 }
 
 // A lone star's energy is half its speed squared.

@@ -33,10 +33,9 @@ class Snapshot:
             (v[0] - self.spin * p[1], v[1] + self.spin * p[0], v[2])
             for p, v in zip(self.place, self.velocity)
         ]
-        self.neighbors = [
-            sorted((j for j in EVERYONE if j != i), key=lambda j: self.apart(i, j))[:6]
-            for i in EVERYONE
-        ]
+
+    def neighbors(self, i, group):
+        return sorted((j for j in group if j != i), key=lambda j: self.apart(i, j))[:6]
 
     def apart(self, i, j):
         return math.dist(self.place[i], self.place[j])
@@ -65,25 +64,33 @@ class Snapshot:
             "tidal": sum(m * each for m, each in zip(self.mass, tide)),
         }
 
-    def center(self):
-        density = []
-        for i, near in enumerate(self.neighbors):
-            inside = [i] + [j for j in near if self.apart(i, j) <= ESCAPE_RADIUS]
-            density.append(self.mass_of(inside) / min(self.apart(i, near[-1]), ESCAPE_RADIUS) ** 3)
-        densest = density.index(max(density))
-        weights = [
-            self.mass[i] * density[i] ** 2 if self.apart(i, densest) <= ESCAPE_RADIUS else 0
-            for i in EVERYONE
-        ]
-        return [sum(w * p[k] for w, p in zip(weights, self.place)) / sum(weights) for k in range(3)]
+    def density(self, i, group):
+        ball = [i]
+        for j in self.neighbors(i, group):
+            if len(ball) > len(group) / 2 and self.mass_of(ball) >= self.mass_of(group) / 2:
+                break
+            ball.append(j)
+        reach = min(self.apart(i, ball[-1]), ESCAPE_RADIUS) if ball[1:] else ESCAPE_RADIUS
+        return self.mass_of(j for j in ball if self.apart(i, j) <= ESCAPE_RADIUS) / reach**3
+
+    def center(self, group):
+        density = {i: self.density(i, group) for i in group}
+        densest = max(group, key=density.get)
+        weights = {
+            i: self.mass[i] * density[i] ** 2
+            for i in group
+            if self.apart(i, densest) <= ESCAPE_RADIUS
+        }
+        total = sum(weights.values())
+        return [sum(w * self.place[i][k] for i, w in weights.items()) / total for k in range(3)]
 
     def binaries(self):
         """Each pair's binding energy, semi-major axis and squared eccentricity."""
-        found = {}
-        for i, (j, *_) in enumerate(self.neighbors):
+        found, nearest = {}, [self.neighbors(i, EVERYONE)[0] for i in EVERYONE]
+        for i, j in enumerate(nearest):
             mass, speed = self.mass_of([i, j]), math.dist(self.unturned[i], self.unturned[j])
             binding = mass / math.hypot(self.apart(i, j), SOFTENING) - speed**2 / 2
-            if i < j and self.neighbors[j][0] == i and binding > 0:
+            if i < j and nearest[j] == i and binding > 0:
                 ends = zip(self.place[i], self.place[j], self.unturned[i], self.unturned[j])
                 outward = sum((q - p) * (v - u) for p, q, u, v in ends)
                 momentum_squared = (self.apart(i, j) * speed) ** 2 - outward**2
@@ -130,7 +137,7 @@ def check(stars, summary, listed_pairs, events, gone):
     for name, value in {**energies, "energy": sum(energies.values())}.items():
         expect_near(summary[name], value)
 
-    center = now.center()
+    center = now.center([i for i in EVERYONE if i not in gone] or EVERYONE)
     assert math.dist(center, vector(summary, "center_")) < 1e-12 * max(1, math.hypot(*center))
 
     pairs = now.binaries()
