@@ -1,7 +1,6 @@
 # Notes
 
 ## Open questions about the spec
-- **Which stars are the cluster once it has dissolved?** Taken to be the densest clump at each snapshot. That can be a chance meeting in a tidal tail, so the center jumps, and escapes.csv then lists returns that aren't real: dozens for 32 stars in a tide, all after about 28 had left. Following the last center would avoid them, but a run that starts from a snapshot couldn't.
 - **Should the energy error leave out the cluster's own motion?** Taken to be no. But a pair whose error is 230% at rest shows 0.01%, and no warning, if both stars also move at 100 times their orbital speed. Without a tide, it could be measured from the center of mass.
 
 ## Rules that must always hold
@@ -12,6 +11,7 @@
 5. No star ever vanishes: every snapshot has every star, with its id and its mass.
 6. A run that can't follow the stars says so. It stops before it would write a star that isn't finite.
 7. A run never overwrites my files, or mixes its results with another run's.
+8. Stars that had escaped at one snapshot have no say in where the next one's center is, so long as any star remained.
 
 ## Other rules
 - The galaxy's pull is the tide of a point mass on a cluster in a circular orbit (Hill's equations), in axes that turn with the orbit.
@@ -28,7 +28,8 @@
 - A star is unbound if it's faster than the escape speed from all the other stars, as seen from axes that move with the cluster and don't turn. The Jacobi energy isn't used, even in a tide.
 - An escape isn't final. Each star is judged again at every snapshot, so one that comes back stops counting as escaped.
 - The half-mass radius is that of the stars that haven't escaped.
-- The center is the density center, from up to six neighbors, of the stars within the escape radius of the densest star. A star has fewer only if it and they are already most of the stars and at least half of the mass. Once a cluster has dissolved, its densest clump or last star counts as what remains.
+- The center is the density center, from up to six neighbors, of the stars within the escape radius of the densest star. A star has fewer only if it and they are already most of the stars and at least half of the mass.
+- After snapshot 0, that center is found from only the stars that weren't flagged as escaped at the snapshot before, as if the others weren't there, or from all if all were flagged. Every star is then judged against it, and binaries are found among all the stars. So once a cluster has dissolved, its last stars count as what remains.
 - The cluster's velocity is the mean of its bound stars', so a star that's flying through or away has no part in it. Since that decides which are bound, it starts from the stars within the escape radius and is corrected three times. A star joins them if it's bound as one of two bodies, counting its own pull on the cluster.
 - A binary is two stars that are each other's nearest neighbor and are bound, by their softened energy and without the tide. Escaped pairs are listed too. Its orbit is the Kepler orbit with that energy, which is only a guide for a pair about as close as the softening.
 - A binary that's smaller than its distance from the center is bound to the cluster, or not, as one body with its whole mass. No larger group is.

@@ -22,6 +22,8 @@ To use your own stars, give it a CSV file with the columns `mass,x,y,z,vx,vy,vz`
 
     $ out/cluster --input out/run/snapshot-00002.csv --tidal-radius 3 --out out/again
 
+A run finds each center from the stars that hadn't escaped at the snapshot before. But one that starts from a snapshot's file begins afresh from all of its stars, and ignores their flags. So if the cluster had nearly dissolved, it can take a clump of escaped stars for the cluster, and stay with that.
+
 `--help` lists the options. Their defaults suit a cluster whose mass and size are about 1.
 
 With `--tidal-radius`, the cluster is on a circular orbit around a point-mass galaxy. Positions and velocities are then in axes that turn with the orbit, with x away from the galaxy and y along the orbit. Without it, the cluster is alone.
@@ -59,7 +61,8 @@ Close pairs aren't regularized, so once hard binaries form they set both the cos
 - **Steps.** The schedule gives each star exactly one step at a time, a power of two of ticks that ends on a multiple of itself, and is no longer than the one that it's asked for. Each star's own clock agrees with the schedule, so none is stepped early or late, and all reach each snapshot together. Working out how long a step to ask for is only tested.
 - **No star vanishes.** Each star always has a place of its own among those that pull, with its own mass, and the spare places have none. It takes its whole motion with it when the stars are reordered, and that motion only changes in its own steps. What a step does to it is only tested.
 - **Snapshots.** A run that succeeds has saved every snapshot, in order, one for each advance. Each has a line for every star that the run began with, with its id, its mass, its motion and its flag. Reading or generating those stars is only tested, and so are a number's digits, and that the command surveys the stars as they've been moved.
-- **Escapes.** A star is flagged exactly when it's beyond the chosen radius from the reported center and its energy is above 0. That energy is its kinetic energy relative to the cluster, in axes that don't turn, plus its potential, or that of the center of mass for a pair that goes as one body. The history's count is the number of flags, and a snapshot's escapes and returns are the flags that changed. Working out the potentials, the pairs, the center, the cluster's velocity and which radius the options choose is only tested.
+- **Escapes.** A star is flagged exactly when it's beyond the chosen radius from the reported center and its energy is above 0. That energy is its kinetic energy relative to the cluster, in axes that don't turn, plus its potential, or that of the center of mass for a pair that goes as one body. The history's count is the number of flags, and a snapshot's escapes and returns are the flags that changed. Working out the potentials, the pairs, the cluster's velocity and which radius the options choose is only tested.
+- **The center** is found from just the stars that weren't flagged at the snapshot before, or from all if all were. Working it out from those stars is only tested, and so is that a run starts with none flagged.
 - **The tide** is made for the stars' own total mass, and the stars are judged in the same one that the integrator is given. Its formulas are only tested.
 - **The worst energy error** never falls, and is never below a snapshot's. Working out the energy, and printing the warning, are only tested.
 - **Files.** A run never replaces or removes a file, and saves nothing until it has found its folder empty. A snapshot's row goes in the history after the rest of it is saved. Which file gets which rows is only tested.

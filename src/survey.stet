@@ -3,7 +3,7 @@ import ./binaries { Binary }
 import ./energy { Energy }
 import ./escape { Standing }
 import ./evolution { Physics }
-import ./neighbors
+import ./neighbors { Neighbor }
 import ./shape
 import ./stars { Star, Vector }
 
@@ -44,7 +44,19 @@ pub fn Survey.new(initial: [Star], physics: Physics, escape_radius: F64) -> Surv
 }
 
 spec fn not_flagged(cluster: [Star], flags: [Bool]) -> List<Star> {
+  require cluster.size <= flags.size
+  claim result.size <= cluster.size
+
   range_list(0, cluster.size).filter(index => not flags[index]).map(index => cluster[index])
+}
+
+spec fn is_center_without(center: Vector, cluster: [Star], flags: [Bool], radius: F64) -> Bool {
+  stayed = not_flagged(cluster, flags)
+  if stayed.is_empty() {
+    identical(center, shape.center(cluster, neighbors.find(cluster), radius))
+  } else {
+    identical(center, shape.center(stayed, neighbors.find(stayed), radius))
+  }
 }
 
 pub fn Survey.observe(edit self, cluster: [Star], number: Int, time: F64, steps: Int) -> Snapshot {
@@ -67,9 +79,7 @@ pub fn Survey.observe(edit self, cluster: [Star], number: Int, time: F64, steps:
   )
 
   // The center is that of the stars that hadn't escaped, as if the others weren't there.
-  spec stayed = not_flagged(cluster, old @had_escaped)
-  spec counted = if stayed.is_empty() { cluster } else { stayed[..] }
-  claim identical(result.center, shape.center(counted, neighbors.find(counted), @escape_radius))
+  claim is_center_without(result.center, cluster, old @had_escaped, @escape_radius)
 
   // Each escape and each return is noted once.
   claim @had_escaped == result.standings.map(standing => standing.has_escaped)
@@ -83,7 +93,7 @@ pub fn Survey.observe(edit self, cluster: [Star], number: Int, time: F64, steps:
   claim if old @half_life is not none { identical(@half_life, old @half_life) }
 
   near = neighbors.find(cluster)
-  center = shape.center(cluster, near, @escape_radius)
+  center = @center(cluster, near)
   pairs = binaries.find(cluster, near, @physics)
   potentials = energy.potentials(cluster, @physics.softening)
   standings = escape.judge(cluster, potentials, pairs, center, @escape_radius, @physics)
@@ -115,5 +125,28 @@ pub fn Survey.observe(edit self, cluster: [Star], number: Int, time: F64, steps:
     binaries: pairs,
     energy: now,
     energy_error: now.error_since(@first_energy),
+  }
+}
+
+// Stars that have escaped are left out, or a chance meeting of a few could pass for the cluster.
+// `near` has the neighbors among all the stars.
+fn Survey.center(self, cluster: [Star], near: [List<Neighbor>]) -> Vector {
+  require cluster.size == @had_escaped.size
+  proved require identical(near, neighbors.find(cluster)[..])
+  claim is_center_without(result, cluster, @had_escaped, @escape_radius)
+
+  var stayed = List<Star>()
+  for index, star in cluster {
+    invariant identical(stayed, not_flagged(cluster[..index], @had_escaped))
+    invariant stayed.size <= index
+    invariant if stayed.size == index { identical(stayed[..], cluster[..index]) }
+
+    if not @had_escaped[index] { stayed.push(star) }
+  }
+
+  if 0 < stayed.size < cluster.size {
+    shape.center(stayed, neighbors.find(stayed), @escape_radius)
+  } else {
+    shape.center(cluster, near, @escape_radius)
   }
 }
