@@ -262,6 +262,59 @@ test "so does one whose energy starts at 0, though its errors are blank" with sc
   })
 }
 
+test "and so does a pair, however fast it moves as a whole" with scenarios {
+  speed = each(0, 100)
+  with_input("{header}0.5,-0.5,0,0,{speed},-0.3,0\n0.5,0.5,0,0,{speed},0.3,0\n", () => {
+    result = run_command("-i in.csv -o run --accuracy 0.5 --interval 8 --snapshots 2")
+    expect result == CommandResult {
+      stdout: """
+                time       escaped   half-mass r      binaries  energy error
+                   0             0           0.5             1       0.0e+00
+                   8             0         0.315             1       1.0e-02
+                  16             0         0.389             1       1.6e-02
+        Less than half the mass has escaped.
+
+        """,
+      stderr: "cluster: warning: the energy error reached 1.6e-02, so try a lower --accuracy or more --softening\n",
+    }
+
+    expect numbers("run/history.csv", "kinetic")[0].is_near(0.045 + F64(speed * speed) / 2.0, 1e-9)
+  })
+}
+
+test "a pair's place in the tide doesn't hide its error" with scenarios {
+  with_input("{header}0.5,399.5,0,0,0,-64.25,0\n0.5,400.5,0,0,0,-63.75,0\n", () => {
+    options = "--tidal-radius 3 --accuracy 0.1 --interval 2 --snapshots 2"
+    expect run_command("-i in.csv -o run {options}") == CommandResult {
+      stdout: """
+                time       escaped   half-mass r      binaries  energy error
+                   0             0           0.5             1       0.0e+00
+                   2             0         0.314             1       4.6e-05
+                   4             0         0.348             1       8.3e-05
+        Less than half the mass has escaped.
+
+        """,
+    }
+  })
+}
+
+test "a lone star's error is blank, and it never warns" with scenarios {
+  accuracy = each("1e-6", "1000")
+  with_input("{header}0.3,1,2,3,0.7,0.1,0.9\n", () => {
+    options = "--tidal-radius 3 --accuracy {accuracy} --snapshots 2"
+    expect run_command("-i in.csv -o run {options}") == CommandResult {
+      stdout: """
+                time       escaped   half-mass r      binaries  energy error
+                   0             0             0             0             -
+                   1             0             0             0             -
+                   2             0             0             0             -
+        Less than half the mass has escaped.
+
+        """,
+    }
+  })
+}
+
 test "bad input is refused before anything is written" with scenarios {
   with_input("{header}-1,0,0,0,0,0,0\n", () => {
     expect run_command("-o run -i x.csv") == complaint(2, "\"x.csv\": no such file or folder")
