@@ -129,3 +129,70 @@ test "an energy that stops being a number isn't forgotten" {
     expect survey.worst_error.is_nan()
   }
 }
+
+// The energy about the center of mass, from the pairs' differences alone, so with no center in it.
+fn energy_of_pairs(cluster: [Star], spin: F64) -> F64 {
+  var total = 0.0
+  for index, a in cluster {
+    for b in cluster[..index] {
+      (r, v) = (a.position - b.position, a.velocity - b.velocity)
+      motion = 0.5 * (v.length_squared() + spin * spin * (r.z * r.z - 3.0 * r.x * r.x))
+      total += a.mass * b.mass * (motion / stars.total_mass(cluster) - 1.0 / r.length())
+    }
+  }
+
+  total
+}
+
+type Triple = [i16; 3]
+
+fn moved(cluster: [Star], place: Triple, speed: Triple) -> List<Star> {
+  cluster.map(one => Star {
+    ..one,
+    position: one.position + vec3(F64(place[0]), F64(place[1]), F64(place[2])),
+    velocity: one.velocity + vec3(F64(speed[0]), F64(speed[1]), F64(speed[2])),
+  })
+}
+
+test "the energy error is the stars' own, wherever they are and however fast they all go" (
+  count: FewStars,
+  seed: Int,
+  has_galaxy: Bool,
+  places: [Triple; 2],
+  speeds: [Triple; 2],
+) {
+  spin = if has_galaxy { 0.3 } else { 0.0 }
+  cluster = scattered(count, seed)
+  heated = cluster.map(one => Star { ..one, velocity: one.velocity.scale(3.0) })
+  (before, after) = (moved(cluster, places[0], speeds[0]), moved(heated, places[1], speeds[1]))
+  var survey = Survey(before, Physics { galaxy: Galaxy { spin } }, 2.0)
+  found = survey.observe(after, 0, 0.0, 0).energy_error
+  if count == 1 {
+    expect found is none and survey.worst_error == 0.0
+  } else {
+    start = energy_of_pairs(before, spin)
+    expected = (energy_of_pairs(after, spin) - start) / start.abs()
+    expect found is some(error) and error.is_near(expected, 1e-9 * expected.abs())
+    expect survey.worst_error.is_near(expected.abs(), 1e-9 * expected.abs())
+  }
+}
+
+type Share = Int where 1 <= it <= 48
+
+// At a speed of 49 they're exactly parabolic, and each star's part of that is a whole number.
+fn passing(share: Share, speed: F64) -> List<Star> {
+  [
+    star(49.0 * F64(share), [0.0; 3]),
+    star(49.0 * F64(49 - share), [2.0, 0.0, 0.0], [0.0, speed, 0.0]),
+  ]
+}
+
+test "a parabolic pair's error is blank however it moves, and its drift still counts" (
+  share: Share,
+  speed: Triple,
+) {
+  var survey = Survey(moved(passing(share, 49.0), [0; 3], speed), Physics {}, 100.0)
+  faster = moved(passing(share, 98.0), [0; 3], speed)
+  expect survey.observe(faster, 0, 0.0, 0).energy_error is none
+  expect survey.worst_error == 3.0
+}

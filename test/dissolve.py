@@ -64,6 +64,15 @@ class Snapshot:
             "tidal": sum(m * each for m, each in zip(self.mass, tide)),
         }
 
+    def internal_energy(self):
+        """The total, with every position and velocity taken from the center of mass."""
+        middle, drift = self.mean(self.place, EVERYONE), self.mean(self.velocity, EVERYONE)
+        total = self.energies()["mutual"]
+        for m, p, v in zip(self.mass, self.place, self.velocity):
+            tide = self.spin**2 * ((p[2] - middle[2]) ** 2 - 3 * (p[0] - middle[0]) ** 2)
+            total += m * (math.dist(v, drift) ** 2 + tide) / 2
+        return total
+
     def density(self, i, group):
         ball = [i]
         for j in self.neighbors(i, group):
@@ -131,7 +140,7 @@ class Snapshot:
 
 
 def check(stars, summary, listed_pairs, events, gone):
-    """Returns the total energy, and brings `gone` up to date."""
+    """Returns the internal energy, and brings `gone` up to date."""
     now = Snapshot(stars)
     energies = now.energies()
     for name, value in {**energies, "energy": sum(energies.values())}.items():
@@ -169,7 +178,7 @@ def check(stars, summary, listed_pairs, events, gone):
         k for k in EVERYONE if now.mass_of(outward[: k + 1]) >= now.mass_of(outward[k + 1 :])
     )
     expect_near(summary["half_mass_radius"], distance[outward[inner]])
-    return sum(energies.values())
+    return now.internal_energy()
 
 
 def dissolve(out, source, masses):
