@@ -1,7 +1,7 @@
 # Notes
 
 ## Open questions about the spec
-- **Should the energy error leave out the cluster's own motion?** Taken to be no. But a pair whose error is 230% at rest shows 0.01%, and no warning, if both stars also move at 100 times their orbital speed. Without a tide, it could be measured from the center of mass.
+None.
 
 ## Rules that must always hold
 1. Every step is a power of two of whole ticks, and no star is ever stepped early or late.
@@ -12,6 +12,7 @@
 6. A run that can't follow the stars says so. It stops before it would write a star that isn't finite.
 7. A run never overwrites my files, or mixes its results with another run's.
 8. Stars that had escaped at one snapshot have no say in where the next one's center is, so long as any star remained.
+9. Where a cluster is, and how fast it moves as a whole, never hide its energy error.
 
 ## Other rules
 - The galaxy's pull is the tide of a point mass on a cluster in a circular orbit (Hill's equations), in axes that turn with the orbit.
@@ -33,4 +34,4 @@
 - The cluster's velocity is the mean of its bound stars', so a star that's flying through or away has no part in it. Since that decides which are bound, it starts from the stars within the escape radius and is corrected three times. A star joins them if it's bound as one of two bodies, counting its own pull on the cluster.
 - A binary is two stars that are each other's nearest neighbor and are bound, by their softened energy and without the tide. Escaped pairs are listed too. Its orbit is the Kepler orbit with that energy, which is only a guide for a pair about as close as the softening.
 - A binary that's smaller than its distance from the center is bound to the cluster, or not, as one body with its whole mass. No larger group is.
-- The energy error is relative to the starting energy, and is blank if that's exactly 0. The warning then goes by the change as a fraction of the starting kinetic or mutual energy, whichever is larger in size.
+- The energy error is relative to the starting energy about the center of mass, and is blank if that's exactly 0. The warning then goes by the change as a fraction of the starting kinetic energy about that center, or of the mutual energy, whichever is larger in size. So a lone star's error is always blank, and it never warns.

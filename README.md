@@ -36,6 +36,8 @@ With `--tidal-radius`, the cluster is on a circular orbit around a point-mass ga
 | `binaries.csv` | bound pair at each snapshot, tightest first | the two ids, binding energy, semi-major axis, eccentricity |
 | `escapes.csv` | escape or return | id, distance from the center, energy for each unit of mass |
 
+The columns `kinetic`, `mutual`, `tidal` and `energy` are in the input's axes, and the energy error isn't worked out from them. It goes by the energy with every position and velocity taken from the center of mass of all the stars, escaped or not, so the cluster's own place and motion can't hide it, even in a tide.
+
 Only a pair is judged as one body. A tight triple's stars hold each other, so it may never count as escaped, however far it goes.
 
 It exits with 1 if the stars can't be followed, as in a collision, with 2 for bad options or input, and with 3 if it can't write the results.
@@ -54,7 +56,7 @@ A small cluster's steps are mostly too brief to share among cores, so run its se
 
 Each pair's square root is estimated and then refined, which leaves its pull right to about 1e-13. A run changes to exact roots, which are slower, if its distances are beyond about 1e18 or under 1e-19, or if a star's pulls might cancel so finely that the error would shorten its steps.
 
-Close pairs aren't regularized, so once hard binaries form they set both the cost and the error. With the defaults, 256 stars in a tidal radius of 4 reach time 300 in about 50 s, with an energy error of about 1e-4. More `--softening` is faster, and limits how hard a binary can get. With none, one nearly head-on pass can spoil the energy. A run warns if the error passes 1%. That's a fraction of all the energy, so subtract the cluster's own velocity from your input, or it can hide a large error. An `--accuracy` below 1e-6 gains nothing, and can be very slow.
+Close pairs aren't regularized, so once hard binaries form they set both the cost and the error. With the defaults, 256 stars in a tidal radius of 4 reach time 300 in about 50 s, with an energy error of about 1e-4. More `--softening` is faster, and limits how hard a binary can get. With none, one nearly head-on pass can spoil the energy. A run warns if the error passes 1%. An `--accuracy` below 1e-6 gains nothing, and can be very slow.
 
 ## What's proved, and what's tested
 **Proved,** for runs that don't panic. No proof says that a run ends, or that it only stops for a good reason.
@@ -64,7 +66,7 @@ Close pairs aren't regularized, so once hard binaries form they set both the cos
 - **Escapes.** A star is flagged exactly when it's beyond the chosen radius from the reported center and its energy is above 0. That energy is its kinetic energy relative to the cluster, in axes that don't turn, plus its potential, or that of the center of mass for a pair that goes as one body. The history's count is the number of flags, and a snapshot's escapes and returns are the flags that changed. Working out the potentials, the pairs, the cluster's velocity and which radius the options choose is only tested.
 - **The center** is found from just the stars that weren't flagged at the snapshot before, or from all if all were. Working it out from those stars is only tested, and so is that a run starts with none flagged.
 - **The tide** is made for the stars' own total mass, and the stars are judged in the same one that the integrator is given. Its formulas are only tested.
-- **The worst energy error** never falls, and is never below a snapshot's. Working out the energy, and printing the warning, are only tested.
+- **The worst energy error** never falls, and is never below a snapshot's. Working out the energy, taking it from the center of mass, and printing the warning are only tested.
 - **Files.** A run never replaces or removes a file, and saves nothing until it has found its folder empty. A snapshot's row goes in the history after the rest of it is saved. Which file gets which rows is only tested.
 
 **Checked as it runs:** at the start and at each snapshot, every star is finite, and near enough to the origin that distances can be squared. It's proved that each star that's written is finite. Each step also checks that its star's motion is finite, and that its clock is right.
@@ -74,6 +76,7 @@ Close pairs aren't regularized, so once hard binaries form they set both the cos
 - Over short runs, the stars take as many steps as in a plain version of the integrator, and end within 1e-11 of the cluster's size from its answers. The whole command is compared with it too, with each of the integrator's options.
 - Orbits match Kepler's, the figure eight, a tidal epicycle and a plain leapfrog, and keep their energy.
 - A collision stops the run, even far from the origin, and the message names a star that was in it. A star whose pulls cancel doesn't stop it, or spoil its energy.
+- The energy error is the same wherever the cluster is and however fast it moves, with a tide or without.
 - A fast star that's lighter than the cluster doesn't get bound stars flagged as escaped, and a lone companion escapes just when Kepler says that it will.
 - The generator and its seed, the binaries, the half-mass radius, the half-life, and the other columns. test/dissolve.py works out the results of two whole runs again from their snapshots, one with equal masses and one without.
 - Results are the same on one core as on several. Two runs can't share a folder, and after a power cut, each snapshot that the history lists is all there.

@@ -43,11 +43,22 @@ pub fn Energy.of(cluster: [Star], softening: Softening, host: Galaxy) -> Energy 
 }
 
 pub fn Energy.with_potentials(cluster: [Star], depths: [F64], host: Galaxy) -> Energy {
+  mutual = 0.5 * math.sum_of_pairs(cluster, depths, (star, depth) => star.mass * depth)
+  Energy.with_mutual(cluster, mutual, host)
+}
+
+fn Energy.with_mutual(cluster: [Star], mutual: F64, host: Galaxy) -> Energy {
   Energy {
     kinetic: 0.5 * cluster.sum(star => star.mass * star.velocity.length_squared()),
-    mutual: 0.5 * math.sum_of_pairs(cluster, depths, (star, depth) => star.mass * depth),
+    mutual,
     tidal: cluster.sum(star => star.mass * host.potential(star.position)),
   }
+}
+
+// The part of these stars' energy that's about their center of mass. The rest belongs to the whole
+// cluster's place and motion, and could dwarf any error. The tide is linear, so each is conserved.
+pub fn Energy.internal(self, cluster: [Star], host: Galaxy) -> Energy {
+  Energy.with_mutual(stars.centered(cluster), @mutual, host)
 }
 
 pub fn Energy.total(self) -> F64 { @kinetic + @mutual + @tidal }

@@ -36,8 +36,8 @@ test "a run writes its snapshots, its history and its progress" with scenarios {
     expect run_command("-i in.csv -o run --snapshots 1 --interval 4") == CommandResult {
       stdout: """
                 time       escaped   half-mass r      binaries  energy error
-                   0             0             0             0       0.0e+00
-                   4             0             0             0       0.0e+00
+                   0             0             0             0             -
+                   4             0             0             0             -
         Less than half the mass has escaped.
 
         """,
@@ -50,8 +50,8 @@ test "a run writes its snapshots, its history and its progress" with scenarios {
     expect read_file("run/snapshot-00002.csv") is none
     expect saved("run/history.csv") == """
       snapshot,time,escaped,remaining_mass,half_mass_radius,binaries,center_x,center_y,center_z,kinetic,mutual,tidal,energy,energy_error,steps
-      0,0,0,2,0,0,1,0,0,0.25,0,0,0.25,0,0
-      1,4,0,2,0,0,1,2,0,0.25,0,0,0.25,0,1
+      0,0,0,2,0,0,1,0,0,0.25,0,0,0.25,,0
+      1,4,0,2,0,0,1,2,0,0.25,0,0,0.25,,1
 
       """
   })
@@ -247,7 +247,7 @@ test "a run that loses its energy says so" with scenarios {
     result = run_command("-i in.csv -o run --snapshots 1 --accuracy 1000")
     expect result.exit_code == 0
     expect result.stderr
-      == "cluster: warning: the energy error reached 2.3e+00, so try a lower --accuracy or more --softening\n"
+      == "cluster: warning: the energy error reached 1.5e+00, so try a lower --accuracy or more --softening\n"
   })
 }
 

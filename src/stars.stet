@@ -17,6 +17,27 @@ pub fn Star.is_in_range(self, softening: F64) -> Bool {
 
 pub fn total_mass(stars: [Star]) -> F64 { stars.sum(star => star.mass) }
 
+// The stars with every position and velocity taken from their center of mass. It's found from the
+// heaviest star, so that what they all share cancels exactly, and a lone star is left with nothing.
+pub fn centered(cluster: [Star]) -> List<Star> {
+  heaviest = cluster.max_by(star => star.mass) else return []
+  (_, exponent) = heaviest.mass.frexp()
+  var moment = vec3(0.0, 0.0, 0.0), momentum = vec3(0.0, 0.0, 0.0), total = 0.0
+  for star in cluster {
+    weight = star.mass.ldexp(-exponent)  // This isn't rounded, and is too small to overflow a sum.
+    moment = moment + (star.position - heaviest.position).scale(weight)
+    momentum = momentum + (star.velocity - heaviest.velocity).scale(weight)
+    total += weight
+  }
+
+  (middle, drift) = (moment.map(part => part / total), momentum.map(part => part / total))
+  cluster.map(star => Star {
+    mass: star.mass,
+    position: (star.position - heaviest.position) - middle,
+    velocity: (star.velocity - heaviest.velocity) - drift,
+  })
+}
+
 // The number that names a star in files and messages. Ids count from 1, in the input's order.
 pub fn id(index: Size) -> Int { index + 1 }
 

@@ -1,3 +1,5 @@
+import ./helpers { star }
+
 const header = "mass,x,y,z,vx,vy,vz\n"
 
 fn complaint(text: Str) -> Text {
@@ -41,4 +43,17 @@ test "damaged input gives finite stars or is refused" (position: u8, new_byte: u
   if new_byte is some(byte) { input[index] = byte } else { input.truncate(index) }
   found = parse(input.utf8_lossy()) catch _ { return }
   expect found.all(star => star.is_finite())
+}
+
+test "stars can be centered, even if a mass times a distance would overflow" {
+  mass = each(1.0, 1e200)
+  far = F64(2).powi(500)
+  pair = [
+    star(mass, [0.0, 5.0, 0.0], [7.0, 0.0, 0.0]),
+    star(mass, [2.0 * far, 5.0, 0.0], [9.0, 0.0, 0.0]),
+  ]
+  expect centered(pair) == [
+    star(mass, [-far, 0.0, 0.0], [-1.0, 0.0, 0.0]),
+    star(mass, [far, 0.0, 0.0], [1.0, 0.0, 0.0]),
+  ]
 }

@@ -19,8 +19,8 @@ pub data Snapshot {
   center: Vector,
   half_mass_radius: F64?,
   binaries: List<Binary>,
-  energy: Energy,
-  energy_error: F64?,
+  energy: Energy,      // in the input's axes
+  energy_error: F64?,  // of the internal energy
 }
 
 pub fn Snapshot.escaped_count(self) -> Int { @standings.count(standing => standing.has_escaped) }
@@ -29,16 +29,21 @@ pub type Survey {
   pub readonly half_life: F64? = none,  // the first snapshot's time when half the mass had escaped
   pub readonly worst_error: F64 = 0.0,  // the size of the largest energy error so far
   pub readonly first_energy: Energy,
+  first_internal: Energy,
   physics: Physics,
   escape_radius: F64,
   had_escaped: List<Bool>,
 }
 
 pub fn Survey.new(initial: [Star], physics: Physics, escape_radius: F64) -> Survey {
+  claim identical(result.first_internal, result.first_energy.internal(initial, physics.galaxy))
+
+  first_energy = Energy.of(initial, physics.softening, physics.galaxy)
   Survey {
     physics,
     escape_radius,
-    first_energy: Energy.of(initial, physics.softening, physics.galaxy),
+    first_energy,
+    first_internal: first_energy.internal(initial, physics.galaxy),
     had_escaped: List.filled(initial.size, false),
   }
 }
@@ -86,8 +91,21 @@ pub fn Survey.observe(edit self, cluster: [Star], number: Int, time: F64, steps:
   claim result.changed == range_list(0, cluster.size)
     .filter(index => result.standings[index].has_escaped != (old @had_escaped)[index])
 
+  // The error is that of the energy about the center of mass, now and at the start.
+  claim identical(
+    result.energy_error,
+    result.energy.internal(cluster, @physics.galaxy).error_since(@first_internal),
+  )
+  claim identical(@first_internal, old @first_internal)
+
   // A later snapshot never hides an earlier one's error, or moves the half-life.
-  claim identical(@worst_error, max(old @worst_error, result.energy.drift_since(@first_energy)))
+  claim identical(
+    @worst_error,
+    max(
+      old @worst_error,
+      result.energy.internal(cluster, @physics.galaxy).drift_since(@first_internal),
+    ),
+  )
   claim not (@worst_error < old @worst_error)
   claim if result.energy_error is some(error) { not (@worst_error < error.abs()) }
   claim if old @half_life is not none { identical(@half_life, old @half_life) }
@@ -110,7 +128,8 @@ pub fn Survey.observe(edit self, cluster: [Star], number: Int, time: F64, steps:
   if @half_life is none and escaped_mass >= remaining_mass { @half_life = time }
 
   now = Energy.with_potentials(cluster, potentials, @physics.galaxy)
-  @worst_error = max(@worst_error, now.drift_since(@first_energy))
+  own = now.internal(cluster, @physics.galaxy)
+  @worst_error = max(@worst_error, own.drift_since(@first_internal))
 
   Snapshot {
     number,
@@ -124,7 +143,7 @@ pub fn Survey.observe(edit self, cluster: [Star], number: Int, time: F64, steps:
     half_mass_radius: shape.half_mass_radius(members, center),
     binaries: pairs,
     energy: now,
-    energy_error: now.error_since(@first_energy),
+    energy_error: own.error_since(@first_internal),
   }
 }
 

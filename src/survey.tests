@@ -105,13 +105,15 @@ test "a star that has returned counts again at the next snapshot" {
   expect heights[1] == 0.0 and heights[2] > 0.0
 }
 
-// A lone star's energy is half its speed squared.
-fn lone(speed: F64) -> List<Star> { [star(1.0, [0.0; 3], [speed, 0.0, 0.0])] }
+// These are too far apart for their pull to count, so their energy is half the speed squared.
+fn parting(speed: F64) -> List<Star> {
+  [star(0.5, [0.0, -1e30, 0.0], [0.0, -speed, 0.0]), star(0.5, [0.0, 1e30, 0.0], [0.0, speed, 0.0])]
+}
 
 test "the worst energy error is the largest so far, as a gain or a loss" {
-  var survey = Survey(lone(2.0), Physics {}, 100.0), errors = List<F64?>(), worst = List<F64>()
+  var survey = Survey(parting(2.0), Physics {}, 100.0), errors = List<F64?>(), worst = List<F64>()
   for number, speed in [2.0, 1.0, 2.0, 4.0, 3.0] {
-    cluster = lone(speed)
+    cluster = parting(speed)
     errors.push(survey.observe(cluster, number, F64(number), 0).energy_error)
     worst.push(survey.worst_error)
   }
@@ -122,8 +124,9 @@ test "the worst energy error is the largest so far, as a gain or a loss" {
 
 test "an energy that stops being a number isn't forgotten" {
   physics = Physics { galaxy: Galaxy { spin: 1e100 } }
-  var survey = Survey(lone(2.0), physics, 100.0)
-  for cluster in [[star(1.0, [1e100, 0.0, 0.0], [1e200, 0.0, 0.0])], [star(1.0, [0.0; 3])]] {
+  var survey = Survey(parting(2.0), physics, 100.0)
+  overflowing = [star(0.5, [0.0; 3]), star(0.5, [1e100, 0.0, 0.0], [1e200, 0.0, 0.0])]
+  for cluster in [overflowing[..], parting(0.0)] {
     _ = survey.observe(cluster, 0, 0.0, 0)
     expect report.warning(survey.worst_error) is not none
     expect survey.worst_error.is_nan()
