@@ -229,6 +229,25 @@ test "a snapshot can start another run" with scenarios {
   })
 }
 
+test "one star that's listed twice takes few steps" with scenarios {
+  with_input("{header}1,0,0,0,0,0,0\n1,0,0,0,0,0,0\n", () => {
+    expect run_command("-i in.csv -o brief --interval 0.001 --snapshots 1").exit_code == 0
+    expect numbers("brief/history.csv", "steps")[1] < 1000.0
+    expect run_command("-i in.csv -o usual").exit_code == 0
+    expect numbers("usual/history.csv", "steps")[10] < 1000.0
+    expect run_command("-i in.csv -o long --interval 100 --snapshots 2") == CommandResult {
+      stdout: """
+                time       escaped   half-mass r      binaries  energy error
+                   0             0             0             1       0.0e+00
+                 100             0             0             1       0.0e+00
+                 200             0             0             1       0.0e+00
+        Less than half the mass has escaped.
+
+        """,
+    }
+  })
+}
+
 test "a collision ends the run, and keeps the snapshots before it" with scenarios {
   with_input(falling_pair, () => {
     result = run_command("-i in.csv -o run --softening 0")
