@@ -152,6 +152,38 @@ test "a star that's balanced among any others is followed as well as one that is
   expect evolution.steps < 10 * evolve(others + [star(1.0, [0.01; 3])], 1.0, physics).steps
 }
 
+type Copies = Int where 2 <= it <= 20
+type Course = at_rest | drifting | circling_the_galaxy | balanced_among_others
+
+test "a star that's listed several times goes as one, in about as many steps for each" (
+  copies: Copies,
+  course: Course,
+  seed: Int,
+  has_galaxy: Bool,
+) {
+  set_time_limit(120s)
+  spin = if has_galaxy { 0.3 } else { 0.0 }
+  physics = Physics { softening: 0.01, galaxy: Galaxy { spin } }
+  drawn = scattered(1, seed)[0]
+  x = drawn.position.x
+  (one, others): (Star, List<Star>) = match course {
+    :at_rest => (star(1.0, [0.0; 3]), [])
+    :drifting => (Star { ..drawn, mass: 1.0 }, [])
+    :circling_the_galaxy => (star(1.0, [x, 0.0, 0.0], [0.0, -1.5 * spin * x, 0.0]), [])
+    :balanced_among_others => (
+      star(1.0, [0.0; 3]),
+      [star(1.0, [5.0, 0.0, 0.0], [0.0, 0.5, 0.0]), star(1.0, [-5.0, 0.0, 0.0], [0.0, -0.5, 0.0])],
+    )
+  }
+
+  alone = evolve(others + [one], 1.0, physics)
+  listed =
+    evolve(others + List.filled(copies, Star { ..one, mass: 1.0 / F64(copies) }), 1.0, physics)
+  expect listed.steps < copies * (alone.steps + 30)
+  expect largest_gap(listed.stars, alone.stars + List.filled(copies - 1, alone.stars[others.size]))
+    < 1e-6
+}
+
 test "a softened pair far from the origin passes through itself" {
   far = [star(0.5, [1e8 - 1.0, 0.0, 0.0]), star(0.5, [1e8 + 1.0, 0.0, 0.0])]
   expect evolve(far, 4.0, Physics { softening: 0.001 }).steps < 10_000
