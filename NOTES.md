@@ -19,7 +19,7 @@ None.
 - Every pair is summed at every step, even for a hard binary.
 - A tick is 2^-52 of the time between snapshots, which is also the longest step. A star that needs less than a tick stops the run.
 - A star also stops the run if it's too near another for a step to change its position: within about 1e-13 of its distance from the origin, at the default accuracy.
-- Where a star's pull may be only rounding error, as in the middle of a ring, its step goes by how soon another star could reach it, as its first step does.
+- Where a star's pull may be only rounding error, as in the middle of a ring, its step goes by how soon another star could reach it, as its first step does. After that first step, a star that shares its position and velocity, to within rounding, doesn't count. So one star that's listed twice takes few steps.
 - Ids count from 1 in the input's order. Other columns of the input are ignored, `id` among them, and a run's time always starts at 0.
 - Masses have to be above 0. Two stars may start in one place only with softening.
 - A star more than about 1e153 from the origin, or a softening that long, is refused at the start and stops the run at a snapshot, since a distance's square could overflow.

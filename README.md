@@ -56,7 +56,7 @@ A small cluster's steps are mostly too brief to share among cores, so run its se
 
 Each pair's square root is estimated and then refined, which leaves its pull right to about 1e-13. A run changes to exact roots, which are slower, if its distances are beyond about 1e18 or under 1e-19, or if a star's pulls might cancel so finely that the error would shorten its steps.
 
-Close pairs aren't regularized, so once hard binaries form they set both the cost and the error. With the defaults, 256 stars in a tidal radius of 4 reach time 300 in about 50 s, with an energy error of about 1e-4. More `--softening` is faster, and limits how hard a binary can get. With none, one nearly head-on pass can spoil the energy. A run warns if the error passes 1%. An `--accuracy` below 1e-6 gains nothing, and can be very slow.
+Close pairs aren't regularized, so once hard binaries form they set both the cost and the error. With the defaults, 256 stars in a tidal radius of 4 reach time 300 in about 50 s, with an energy error of about 1e-4. More `--softening` is faster, and limits how hard a binary can get. With none, one nearly head-on pass can spoil the energy. So can a star that's listed twice among more than a few others, since rounding parts the two, and they become a very tight binary. A run warns if the error passes 1%. An `--accuracy` below 1e-6 gains nothing, and can be very slow.
 
 ## What's proved, and what's tested
 **Proved,** for runs that don't panic. No proof says that a run ends, or that it only stops for a good reason.
@@ -75,7 +75,7 @@ Close pairs aren't regularized, so once hard binaries form they set both the cos
 - Forces match a plain double loop, to 1e-12 of the sum of the terms' sizes. No proof covers the sums.
 - Over short runs, the stars take as many steps as in a plain version of the integrator, and end within 1e-11 of the cluster's size from its answers. The whole command is compared with it too, with each of the integrator's options.
 - Orbits match Kepler's, the figure eight, a tidal epicycle and a plain leapfrog, and keep their energy.
-- A collision stops the run, even far from the origin, and the message names a star that was in it. A star whose pulls cancel doesn't stop it, or spoil its energy.
+- A collision stops the run, even far from the origin, and the message names a star that was in it. A star whose pulls cancel doesn't stop it, or spoil its energy. A lone star that's listed several times goes as one, in few steps.
 - The energy error is the same wherever the cluster is and however fast it moves, with a tide or without.
 - A fast star that's lighter than the cluster doesn't get bound stars flagged as escaped, and a lone companion escapes just when Kepler says that it will.
 - The generator and its seed, the binaries, the half-mass radius, the half-life, and the other columns. test/dissolve.py works out the results of two whole runs again from their snapshots, one with equal masses and one without.

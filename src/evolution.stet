@@ -355,8 +355,16 @@ fn Evolution.most_noise(self, position: Vector, potential: F64) -> F64 {
   estimate.noise(potential, @least_mass) + 1e-13 * position.length() * slope
 }
 
+// Twins that are still together after a step are moving as one, so neither is about to hit the
+// other.
 fn Evolution.cautious_ticks(self, place: Size, now: Instant) -> F64 {
   blocks = @motions.map(motions => motions.predict(now))
-  hermite.cautious_step(blocks, place, @physics.softening, @physics.galaxy, @accuracy)
-    / now.tick_length
+  hermite.cautious_step(
+    blocks,
+    place,
+    @physics.softening,
+    @physics.galaxy,
+    @accuracy,
+    skips_twins: true,
+  ) / now.tick_length
 }

@@ -179,7 +179,13 @@ test "a star that's listed several times goes as one, in about as many steps for
   alone = evolve(others + [one], 1.0, physics)
   listed =
     evolve(others + List.filled(copies, Star { ..one, mass: 1.0 / F64(copies) }), 1.0, physics)
-  expect listed.steps < copies * (alone.steps + 30)
+
+  // Past one block, the others' pull on each copy is summed in a different order. That rounding
+  // parts them, and then they really do swing about each other, which takes short steps.
+  if others.is_empty() or listed.stars.size <= lanes {
+    expect listed.steps < copies * (alone.steps + 30)
+  }
+
   expect largest_gap(listed.stars, alone.stars + List.filled(copies - 1, alone.stars[others.size]))
     < 1e-6
 }
@@ -356,6 +362,14 @@ test "so does a Plummer sphere with a hard binary" {
   })
 
   expect_plain_answers(cluster, Physics { softening: 0.001, galaxy: Galaxy { spin: 0.1 } }, 0.01)
+}
+
+test "so does one star that's listed twice" {
+  expect_plain_answers(
+    List.filled(2, star(1.0, [1.0; 3], [0.5; 3])),
+    Physics { softening: 0.001 },
+    1.0,
+  )
 }
 
 test "so do stars in very large and very small units" {

@@ -235,15 +235,18 @@ pub inline fn Sizes.may_be_noise(self, lane: Size, most_noise: fn() -> F64) -> B
     or (@crackle[lane] >= @snap[lane] and not (@crackle[lane].sqrt() > most_noise()))
 }
 
-// A step that's short enough for a star whatever its derivatives are, since they aren't used.
+// A step that's short enough for a star whatever its derivatives are, since they aren't used. Its
+// twins are the stars that share its position and velocity, to within rounding.
 pub fn cautious_step(
   blocks: [Block],
   index: Size,
   softening: F64,
   galaxy: Galaxy,
   accuracy: F64,
+  skips_twins: Bool = false,
 ) -> F64 {
-  0.1 * accuracy.sqrt() * min(encounter_time(blocks, index, softening), 1.0 / galaxy.spin)
+  encounter = encounter_time(blocks, index, softening, skips_twins)
+  0.1 * accuracy.sqrt() * min(encounter, 1.0 / galaxy.spin)
 }
 
 // Whether a star is so near another that a cautious step would only move it by its position's last
@@ -255,8 +258,11 @@ pub fn is_stuck(position: Vector, pull: Pull, accuracy: F64) -> Bool {
 }
 
 // The shortest time in which another star could fly past this one or fall onto it.
-simd fn encounter_time(blocks: [Block], index: Size, softening: F64) -> F64 {
+simd fn encounter_time(blocks: [Block], index: Size, softening: F64, skips_twins: Bool) -> F64 {
   star = blocks[index / lanes].spread(index % lanes)
+  rounding = (4.0 * F64.epsilon()).powi(2)
+  twin_apart = rounding * star.position.get(0).length_squared()
+  twin_speed = rounding * star.velocity.get(0).length_squared()
   var fastest = [0.0; lanes], own_lane = F64(index)
   for other in blocks {
     for k in 0..lanes {
@@ -266,7 +272,8 @@ simd fn encounter_time(blocks: [Block], index: Size, softening: F64) -> F64 {
       fall = (star.mass[k] + other.mass[k]) * inverse_square.sqrt()
       rate = (speed + fall) * inverse_square
       is_other = (other.mass[k] > 0.0) & (rows.lane_numbers[k] != own_lane)
-      fastest[k] = max(fastest[k], if is_other { rate } else { 0.0 })
+      is_skipped = skips_twins & (apart <= twin_apart) & (speed <= twin_speed)
+      fastest[k] = max(fastest[k], if is_other & (not is_skipped) { rate } else { 0.0 })
     }
 
     own_lane -= F64(lanes)

@@ -80,11 +80,22 @@ fn halved_to_fit(longest: F64, wanted: F64) -> F64 {
   step
 }
 
-fn cautious_step(cluster: [Star], index: Size, physics: Physics, accuracy: F64) -> F64 {
+fn is_twin(star: Star, other: Star) -> Bool {
+  (other.position - star.position).length() <= 4.0 * F64.epsilon() * star.position.length()
+    and (other.velocity - star.velocity).length() <= 4.0 * F64.epsilon() * star.velocity.length()
+}
+
+fn cautious_step(
+  cluster: [Star],
+  index: Size,
+  physics: Physics,
+  accuracy: F64,
+  is_first: Bool,
+) -> F64 {
   star = cluster[index]
   var shortest = 1.0 / physics.galaxy.spin
   for at, other in cluster {
-    if at == index { continue }
+    if at == index or (not is_first and is_twin(star, other)) { continue }
     distance = (other.position - star.position).length().hypot(physics.softening)
     fall = (star.mass + other.mass) / distance
     speed = ((other.velocity - star.velocity).length_squared() + fall).sqrt()
@@ -109,7 +120,7 @@ fn Body.new(
     series: [star.position, star.velocity, acceleration, jerk, zero, zero],
     step: halved_to_fit(
       ticks_per_snapshot,
-      cautious_step(cluster, index, physics, accuracy) / tick_length,
+      cautious_step(cluster, index, physics, accuracy, is_first: true) / tick_length,
     ),
   }
 }
@@ -151,7 +162,8 @@ fn Body.take_step(
   slope = potential.abs().powi(3) / least.powi(2) + 3.0 * physics.galaxy.spin.powi(2)
   noise = 1e-11 * potential.powi(2) / least + 1e-13 * x.length() * slope
   if snap.length() >= a.length() or snap.length() <= crackle.length() <= noise {
-    wanted = max(wanted, cautious_step(predicted, index, physics, accuracy) / tick_length)
+    wanted =
+      max(wanted, cautious_step(predicted, index, physics, accuracy, is_first: false) / tick_length)
   }
 
   may_double = @tick.floor_mod(2.0 * @step) == 0.0
