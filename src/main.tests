@@ -384,6 +384,16 @@ test "so are bad options" with scenarios {
   })
 }
 
+test "so is an accuracy below 1e-6" with scenarios {
+  stars_option = each("-i in.csv --snapshots 0", "-n 64")
+  accuracy = each("9.99e-7", "1e-8", "1e-300", "0")
+  with_input(lone_star, () => {
+    expect run_command("{stars_option} --accuracy {accuracy} -o run")
+      == complaint(2, "--accuracy: has to be finite and at least 1e-6 (see --help)")
+    expect read_file("run/history.csv") is none
+  })
+}
+
 test "a folder that has files in it is left alone" with scenarios {
   with_input(lone_star, () => {
     expect run_command("-i in.csv -o .")
