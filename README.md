@@ -56,7 +56,7 @@ A small cluster's steps are mostly too brief to share among cores, so run its se
 
 Each pair's square root is estimated and then refined, which leaves its pull right to about 1e-13. A run changes to exact roots, which are slower, if its distances are beyond about 1e18 or under 1e-19, or if a star's pulls might cancel so finely that the error would shorten its steps.
 
-Close pairs aren't regularized, so once hard binaries form they set both the cost and the error. With the defaults, 256 stars in a tidal radius of 4 reach time 300 in about 50 s, with an energy error of about 1e-4. More `--softening` is faster, and limits how hard a binary can get. With none, one nearly head-on pass can spoil the energy. So can a star that's listed twice among more than a few others, since rounding parts the two, and they become a very tight binary. A run warns if the error passes 1%. An `--accuracy` below 1e-6 gains nothing, and can be very slow.
+Close pairs aren't regularized, so once hard binaries form they set both the cost and the error. With the defaults, 256 stars in a tidal radius of 4 reach time 300 in about 50 s, with an energy error of about 1e-4. More `--softening` is faster, and limits how hard a binary can get. With none, one nearly head-on pass can spoil the energy. So can a star that's listed twice among more than a few others, since rounding parts the two, and they become a very tight binary. A run warns if the error passes 1%. An `--accuracy` below 1e-6 would gain nothing, and is refused.
 
 ## What's proved, and what's tested
 **Proved,** for runs that don't panic. No proof says that a run ends, or that it only stops for a good reason.

@@ -27,7 +27,7 @@ data Options {
   tidal_radius: Positive?,  // orbit a galaxy whose tide balances the stars' total mass at R
   escape_radius: Positive?,  // an unbound star has escaped beyond R (twice the tidal radius, or 20)
   softening: Softening = 0.001,  // weaken gravity within about this distance; 0 is exact
-  accuracy: Positive = 0.01,  // Aarseth's eta: a quarter of it halves the steps
+  accuracy: Accuracy = 0.01,  // Aarseth's eta, at least 1e-6: a quarter of it halves the steps
 } where (stars is none) != (input is none), "give either --stars or --input"
 
 Options is cli.Cli {
@@ -42,6 +42,9 @@ Options is cli.Cli {
 }
 
 type Snapshots = Int where it >= 0, "can't be negative"
+
+// Any lower, and the steps would follow rounding error, which is very slow and gains nothing.
+type Accuracy = F64 where it >= 1e-6 and it.is_finite(), "has to be finite and at least 1e-6"
 
 type Failure = bad_input(Text) | broke_down(since: F64, Breakdown)
 

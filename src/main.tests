@@ -373,7 +373,7 @@ test "so are bad options" with scenarios {
     ("-n 1", "has to be at least 2"),
     ("-n 4 --snapshots -1", "can't be negative"),
     ("-n 4 --interval 0", "above 0"),
-    ("-n 4 --accuracy -1", "above 0"),
+    ("-n 4 --accuracy -1", "at least 1e-6"),
     ("-n 4 --tidal-radius 0", "above 0"),
     ("-n 4 --escape-radius 0", "above 0"),
     ("-n 4 --softening -1", "at least 0"),
