@@ -394,6 +394,26 @@ test "so is an accuracy below 1e-6" with scenarios {
   })
 }
 
+test "so are more than 1,000,000 stars" with scenarios {
+  count = each("1000001", "10000000000", "99999999999999999999")
+  with_input(lone_star, () => {
+    expect run_command("-n {count} -o run")
+      == complaint(2, "--stars: can't be more than 1,000,000 (see --help)")
+    expect read_file("run/history.csv") is none
+
+    // A million is allowed, so all that's wrong here is the second source.
+    expect run_command("-n 1000000 -i in.csv -o run").stderr.contains("give either")
+  })
+}
+
+test "the help gives both limits" with scenarios {
+  with_input("", () => {
+    help = run_command("--help").stdout
+    expect help.lines().any(line => line.contains("--stars N") and line.contains("1,000,000"))
+    expect help.lines().any(line => line.contains("--accuracy ETA") and line.contains("1e-6"))
+  })
+}
+
 test "a folder that has files in it is left alone" with scenarios {
   with_input(lone_star, () => {
     expect run_command("-i in.csv -o .")
