@@ -24,7 +24,7 @@ To use your own stars, give it a CSV file with the columns `mass,x,y,z,vx,vy,vz`
 
 A run finds each center from the stars that hadn't escaped at the snapshot before. But one that starts from a snapshot's file begins afresh from all of its stars, and ignores their flags. So if the cluster had nearly dissolved, it can take a clump of escaped stars for the cluster, and stay with that.
 
-`--help` lists the options. Their defaults suit a cluster whose mass and size are about 1.
+`--help` lists the options. Their defaults suit a cluster whose mass and size are about 1. `--stars` can be at most 1,000,000.
 
 With `--tidal-radius`, the cluster is on a circular orbit around a point-mass galaxy. Positions and velocities are then in axes that turn with the orbit, with x away from the galaxy and y along the orbit. Without it, the cluster is alone.
 

@@ -19,7 +19,7 @@ claim never uses files except [run]
 // Evolves a star cluster by direct mutual gravity, in units where G is 1.
 data Options {
   out: cli.File,  // write the results in this folder, which has to be new or empty
-  stars: plummer.Count?,  // generate a Plummer sphere of N stars, with mass 1 and virial radius 1
+  stars: Count?,  // generate a Plummer sphere of 2 to 1,000,000 stars, with mass 1, virial radius 1
   seed: Int = 1,  // which such sphere to generate
   input: cli.File?,  // or read the stars from a CSV file, with columns mass,x,y,z,vx,vy,vz
   snapshots: Snapshots = 10,  // how many snapshots to take after the first
@@ -41,6 +41,7 @@ Options is cli.Cli {
   accuracy as "--accuracy ETA"
 }
 
+type Count = plummer.Count where it <= 1_000_000, "can't be more than 1,000,000"
 type Snapshots = Int where it >= 0, "can't be negative"
 
 // Any lower, and the steps would follow rounding error, which is very slow and gains nothing.
@@ -177,7 +178,15 @@ fn run(options: Options) {
 fn print_now(line: Str) { io.write_stdout("{line}\n") }
 
 fn main() -> u8 {
-  options = cli.read<Options>("cluster") catch e { return cli.report(e) }
+  options = cli.read<Options>("cluster") catch e {
+    // A count that doesn't fit in an Int never reaches Count's rule, so this gives it the limits.
+    if "{e}".starts_with("--stars is out of range") {
+      return cli.report(cli.invalid("cluster", "--stars: has to be from 2 to 1,000,000"))
+    }
+
+    return cli.report(e)
+  }
+
   run(options) catch e {
     return match e {
       Failure(:broke_down(since, why)) => complain(1, "stopped after time {since}: {why}")

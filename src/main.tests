@@ -395,10 +395,14 @@ test "so is an accuracy below 1e-6" with scenarios {
 }
 
 test "so are more than 1,000,000 stars" with scenarios {
-  count = each("1000001", "10000000000", "99999999999999999999")
+  (count, rule) = each(
+    ("1000001", "can't be more than"),
+    ("10000000000", "can't be more than"),
+    ("99999999999999999999", "has to be from 2 to"),
+  )
   with_input(lone_star, () => {
     expect run_command("-n {count} -o run")
-      == complaint(2, "--stars: can't be more than 1,000,000 (see --help)")
+      == complaint(2, "--stars: {rule} 1,000,000 (see --help)")
     expect read_file("run/history.csv") is none
 
     // A million is allowed, so all that's wrong here is the second source.
