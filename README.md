@@ -77,6 +77,6 @@ Close pairs aren't regularized, so once hard binaries form they set both the cos
 - Orbits match Kepler's, the figure eight, a tidal epicycle and a plain leapfrog, and keep their energy.
 - A collision stops the run, even far from the origin, and the message names a star that was in it. A star whose pulls cancel doesn't stop it, or spoil its energy. A lone star that's listed several times goes as one, in few steps.
 - The energy error is the same wherever the cluster is and however fast it moves, with a tide or without.
-- A fast star that's lighter than the cluster doesn't get bound stars flagged as escaped, and a lone companion escapes just when Kepler says that it will.
+- A fast star that's lighter than the cluster doesn't get bound stars flagged as escaped, and a lone companion, whether a star or a binary, escapes just when Kepler says that it will.
 - The generator and its seed, the binaries, the half-mass radius, the half-life, and the other columns. test/dissolve.py works out the results of two whole runs again from their snapshots, one with equal masses and one without.
 - Results are the same on one core as on several. Two runs can't share a folder, and after a power cut, each snapshot that the history lists is all there.

@@ -150,6 +150,22 @@ test "a companion escapes just if it would part from its sun, whatever flies by"
   expect escaped(cluster, 4.0)[..2] == [false, parts]
 }
 
+test "a binary escapes just if its whole mass would part from its sun" (
+  mass: Percent,
+  share: Percent,
+  parts: Bool,
+) {
+  total = F64(mass) / 100.0
+  first = total * F64(share) / 100.0
+  speed = (2.0 * (1.0 + total) / 8.0).sqrt() * if parts { 1.001 } else { 0.999 }
+  cluster = [
+    sun,
+    star(first, [8.0, 0.0, 0.05], [0.0, speed, 0.0]),
+    star(total - first, [8.0, 0.0, -0.05], [0.0, speed, 0.0]),
+  ]
+  expect escaped(cluster, 4.0) == [false, parts, parts]
+}
+
 test "a fast star in a whole cluster gets none of its bound stars written off" (
   seed: Int,
   mass: Percent,

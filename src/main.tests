@@ -175,6 +175,20 @@ test "without either it's 20, and a star has to be beyond it" with scenarios {
   })
 }
 
+// The binary would need a speed of 0.61 to part from the star, or 0.5 if it had no mass.
+test "a heavy binary that's bound by its own pull remains" with scenarios {
+  with_input("{header}1,0,0,0,0,0,0\n0.25,8,0,0.05,0,0.55,0\n0.25,8,0,-0.05,0,0.55,0\n", () => {
+    expect run_command("-i in.csv -o run --escape-radius 4 --snapshots 0") == CommandResult {
+      stdout: """
+                time       escaped   half-mass r      binaries  energy error
+                   0             0             0             1       0.0e+00
+        Less than half the mass has escaped.
+
+        """,
+    }
+  })
+}
+
 test "a cluster dissolves down to its last star" with scenarios {
   with_input("{header}1,-8,0,0,-10,0,0\n1,8,0,0,10,0,0\n", () => {
     expect run_command("-i in.csv -o run --snapshots 2").stdout
