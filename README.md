@@ -64,7 +64,7 @@ Close pairs aren't regularized, so once hard binaries form they set both the cos
 - **No star vanishes.** Each star always has a place of its own among those that pull, with its own mass, and the spare places have none. It takes its whole motion with it when the stars are reordered, and that motion only changes in its own steps. What a step does to it is only tested.
 - **Snapshots.** A run that succeeds has saved every snapshot, in order, one for each advance. Each has a line for every star that the run began with, with its id, its mass, its motion and its flag. Reading or generating those stars is only tested, and so are a number's digits, and that the command surveys the stars as they've been moved.
 - **Escapes.** A star is flagged exactly when it's beyond the chosen radius from the reported center and its energy is above 0. That energy is its kinetic energy relative to the cluster, in axes that don't turn, plus its potential, or that of the center of mass for a pair that goes as one body. The history's count is the number of flags, and a snapshot's escapes and returns are the flags that changed. Working out the potentials, the pairs, the cluster's velocity and which radius the options choose is only tested.
-- **The center** is found from just the stars that weren't flagged at the snapshot before, or from all if all were. Working it out from those stars is only tested, and so is that a run starts with none flagged.
+- **The center** is found from just the stars that weren't flagged at the snapshot before, or from all if all were. Working it out from those stars is only tested, and so is that the command starts with none flagged and keeps the flags between snapshots.
 - **The tide** is made for the stars' own total mass, and the stars are judged in the same one that the integrator is given. Its formulas are only tested.
 - **The worst energy error** never falls, and is never below a snapshot's. Working out the energy, taking it from the center of mass, and printing the warning are only tested.
 - **Files.** A run never replaces or removes a file, and saves nothing until it has found its folder empty. A snapshot's row goes in the history after the rest of it is saved. Which file gets which rows is only tested.

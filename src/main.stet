@@ -153,6 +153,8 @@ fn run(options: Options) {
   for number in 0..=options.snapshots {
     invariant results.add.calls.size == number and results.add never failed
     invariant Evolution.advance_to_snapshot.calls.size == max(number - 1, 0)
+
+    // The prover can find these two itself, but they're why every snapshot has every star.
     invariant cluster.is_at_snapshot() and cluster.stars.size == given.size
     invariant every index, star in cluster.stars { identical(star.mass, given[index].mass) }
 
