@@ -13,6 +13,9 @@ None.
 7. A run never overwrites my files, or mixes its results with another run's.
 8. Stars that had escaped at one snapshot have no say in where the next one's center is, so long as any star remained.
 9. Where a cluster is, and how fast it moves as a whole, never hide its energy error.
+10. Units never change the physics. Until chaos parts them, a run in real units gives the same motions, escapes, binaries and energy error as the same stars with G = 1, converted.
+11. No snapshot is ever read in the wrong units.
+12. Without `--real-units`, `--orbit-radius`, `--orbit-speed`, `--masses` and `--virial-radius`, every result is as it was before they were added, to the last digit, and as fast.
 
 ## Other rules
 - The galaxy's pull is the tide of a point mass on a cluster in a circular orbit (Hill's equations), in axes that turn with the orbit.
@@ -21,9 +24,19 @@ None.
 - A star also stops the run if it's too near another for a step to change its position: within about 1e-13 of its distance from the origin, at the default accuracy.
 - Where a star's pull may be only rounding error, as in the middle of a ring, its step goes by how soon another star could reach it, as its first step does. After that first step, a star that shares its position and velocity, to within rounding, doesn't count. So one star that's listed twice takes few steps.
 - Ids count from 1 in the input's order. Other columns of the input are ignored, `id` among them, and a run's time always starts at 0.
+- The million-star limit is on `--stars` alone, and not on input files.
 - Masses have to be above 0. Two stars may start in one place only with softening.
 - A star more than about 1e153 from the origin, or a softening that long, is refused at the start and stops the run at a snapshot, since a distance's square could overflow.
-- A generated cluster has equal masses, and is at rest in the turning axes.
+- One star may be listed twice.
+- In real units, G is 0.004300917 pc (km/s)² per solar mass, and 1 km/s is 1.022712 pc/Myr. Defaults keep their numbers. Every snapshot keeps each mass to the last digit, and its time is its number times the interval.
+- In real units, the line above the table gives the total mass as the table writes a time, and the tidal radius as it writes a radius, or says `no tide`. A time in a sentence is followed by ` Myr`.
+- An input that has both units' columns is read by the run's own. One that has more of the other units' columns than of those is refused, with a message that names `--real-units`.
+- A generated cluster's center of mass is at rest at the origin, in the turning axes. Whatever its masses, its unsoftened mutual energy is -GM²/2R for the virial radius R, and its kinetic energy is half that in size.
+- `--masses LOW:HIGH` needs 0.01 ≤ LOW ≤ HIGH ≤ 150. Each mass is drawn regardless of its place, by Kroupa's law: dN/dm is continuous, and goes as m^-0.3 below 0.08, m^-1.3 up to 0.5, and m^-2.3 above. Equal limits give just that mass.
+- A seed gives the same cluster in either units and at any size, apart from scale.
+- An orbit's angular speed Ω is its speed over its radius. It only sets the tidal radius, to the cube root of GM/3Ω², and everything then goes as with that `--tidal-radius`.
+- These are refused with exit 2 and the option's name, before anything is created: a radius or speed that isn't finite and above 0, any other form of `--masses`, `--orbit-radius` without `--real-units` or with `--tidal-radius`, `--orbit-speed` without `--orbit-radius`, and `--masses` or `--virial-radius` with `--input`.
+- So are values so extreme that the stars or the tide would overflow, or round to nothing.
 - `--tidal-radius` is for the total mass of all the stars, escaped or not, so a run that starts from a snapshot gets the same galaxy from the same option.
 - Escapes and binaries are only looked for at snapshots. An escaped star still pulls and is pulled, and counts in the energy.
 - A star is unbound if it's faster than the escape speed from all the other stars, as seen from axes that move with the cluster and don't turn. The Jacobi energy isn't used, even in a tide.
