@@ -54,7 +54,7 @@ fn initial_stars(options: Options) -> List<Star> {
 
   file = options.input else panic("the options have either --stars or --input")
   text = io.read_text(file.path()) catch e { fail Failure.bad_input("{e}") }
-  stars.parse(text) catch e { fail Failure.bad_input("{file.text()}: {e}") }
+  stars.parse(text, :natural) catch e { fail Failure.bad_input("{file.text()}: {e}") }
 }
 
 fn Options.physics(self, initial: [Star]) -> Physics {

@@ -69,7 +69,7 @@ test "a cluster in a galaxy keeps every star, and its energy" with scenarios {
   })
 }
 
-fn saved_stars(file: Str) -> List<Star> { stars.parse(saved(file)) }
+fn saved_stars(file: Str) -> List<Star> { stars.parse(saved(file), :natural) }
 
 test "a grain at the tidal radius stays there, whatever the cluster's mass" with scenarios {
   mass = each(0.25, 1.0, 8.0)
@@ -109,7 +109,7 @@ test "each option, or its default, reaches the integrator" with scenarios {
   )
   physics = Physics { softening, galaxy: Galaxy { spin } }
   (expected, steps) =
-    plain.evolve(stars.parse(unequal_trio), physics, interval, accuracy, snapshots)
+    plain.evolve(stars.parse(unequal_trio, :natural), physics, interval, accuracy, snapshots)
   with_input(unequal_trio, () => {
     expect run_command("-i in.csv -o run {options}").exit_code == 0
     expect column("run/history.csv", "steps")[snapshots..] == ["{steps}"]

@@ -23,7 +23,7 @@ pub fn star_table(snapshot: Snapshot) -> Text {
     == "id,mass,x,y,z,vx,vy,vz,escaped\n".bytes
       + range_list(0, snapshot.stars.size).flat_map(index => star_line(snapshot, index))
 
-  var text = "{stars.columns},escaped\n"
+  var text = "id,{stars.columns(:natural)},escaped\n"
   for index, star in snapshot.stars {
     invariant text.bytes
       == "id,mass,x,y,z,vx,vy,vz,escaped\n".bytes

@@ -1,6 +1,7 @@
-// Stars, and the CSV files that hold them. The units are any in which G is 1.
+// Stars, and the CSV files that hold them. A Star is always in units where G is 1.
 import csv
 import vectors { Vec3, vec3 }
+import ./units { Units }
 
 pub type Vector = Vec3<F64>
 pub type Positive = F64 where it > 0.0 and it.is_finite(), "has to be finite and above 0"
@@ -47,24 +48,73 @@ NoStars is Shown {
   fn text(self) -> LogLine { "there are no stars in it" }
 }
 
+pub type WrongUnits { found: Units }
+
+WrongUnits is Shown {
+  fn text(self) -> LogLine {
+    match @found {
+      :natural => "its columns are in units where G is 1, so leave out --real-units"
+      :real => "its columns are in real units, so it needs --real-units"
+    }
+  }
+}
+
 type Finite = F64 where it.is_finite(), "has to be finite"
 
 data Row { mass: Positive, x: Finite, y: Finite, z: Finite, vx: Finite, vy: Finite, vz: Finite }
 Row is csv.Csv
 
-// Columns are found by name and others are ignored, so a snapshot can start another run.
-pub fn parse(text: Str) -> List<Star> {
-  rows = csv.decode<Row>(text, ',', csv.RecordOptions { trim_cells: true })
-  if rows.is_empty() { fail NoStars {} }
-
-  rows.map(row => Star {
-    mass: row.mass,
-    position: vec3(row.x, row.y, row.z),
-    velocity: vec3(row.vx, row.vy, row.vz),
-  })
+data RealRow {
+  mass_msun: Positive,
+  x_pc: Finite,
+  y_pc: Finite,
+  z_pc: Finite,
+  vx_kms: Finite,
+  vy_kms: Finite,
+  vz_kms: Finite,
 }
 
-pub const columns = "id,mass,x,y,z,vx,vy,vz"
+RealRow is csv.Csv
+
+// Columns are found by name and others are ignored, so a snapshot can start another run.
+pub fn parse(text: Str, units: Units) -> List<Star> {
+  check_units(text, units)
+  options = csv.RecordOptions { trim_cells: true }
+  found = match units {
+    :natural => csv.decode<Row>(text, ',', options).map(row => Star {
+      mass: row.mass,
+      position: vec3(row.x, row.y, row.z),
+      velocity: vec3(row.vx, row.vy, row.vz),
+    })
+    :real => csv.decode<RealRow>(text, ',', options).map(row => Star {
+      mass: row.mass_msun,
+      position: vec3(row.x_pc, row.y_pc, row.z_pc),
+      velocity: vec3(row.vx_kms, row.vy_kms, row.vz_kms).map(part => units.working_speed(part)),
+    })
+  }
+
+  if found.is_empty() { fail NoStars {} }
+  found
+}
+
+// Such a file would be refused anyway for the columns that it lacks, but this says what to do.
+fn check_units(text: Str, units: Units) {
+  names = csv.named_reader(text, ',').names
+  for other in Units.all {
+    if count_columns(names, other) > count_columns(names, units) {
+      fail WrongUnits { found: other }
+    }
+  }
+}
+
+fn count_columns(names: [Text], units: Units) -> Int {
+  columns(units).split(',').list().count(column => names.any(name => name.trim() == column))
+}
+
+pub fn columns(units: Units) -> Text {
+  (length, speed) = (units.length, units.speed)
+  "mass{units.mass},x{length},y{length},z{length},vx{speed},vy{speed},vz{speed}"
+}
 
 // As many digits as it takes to read the number back exactly. A proof can follow a float into a
 // line by way of this, but not if it's interpolated there directly.
