@@ -81,10 +81,10 @@ spec fn is_chosen_physics(physics: Physics, options: Options, initial: [Star]) -
 fn run(options: Options) {
   // Nothing is replaced or removed, and results go only in a folder that this run has taken.
   claim never uses files except [io.read_text, results.start, results.add]
-  claim before results.add(folder, _) { results.start(folder) returned _ }
+  claim before results.add(folder, _, _) { results.start(folder, _) returned _ }
 
   // Every snapshot that was asked for is written, in order.
-  claim before results.add(_, snapshot) {
+  claim before results.add(_, snapshot, _) {
     snapshot.number == results.add.calls.size
       and snapshot.number == Evolution.advance_to_snapshot.calls.size
       and identical(snapshot.time, F64(snapshot.number) * options.interval)
@@ -95,7 +95,7 @@ fn run(options: Options) {
   }
 
   // Each has every star that the run began with, with its own mass, and none that isn't finite.
-  claim before results.add(_, snapshot) {
+  claim before results.add(_, snapshot, _) {
     any initial_stars(_) returned first {
       snapshot.stars.size == first.size and every index, star in snapshot.stars {
         identical(star.mass, first[index].mass) and star.is_finite()
@@ -104,7 +104,7 @@ fn run(options: Options) {
   }
 
   // Its escaped stars are those that are unbound and beyond the chosen radius.
-  claim before results.add(_, snapshot) {
+  claim before results.add(_, snapshot, _) {
     snapshot.standings.size == snapshot.stars.size and every index, standing in snapshot.standings {
       standing.has_escaped
         == (standing.energy > 0.0
@@ -119,7 +119,7 @@ fn run(options: Options) {
       and identical(accuracy, options.accuracy)
   }
 
-  claim before results.add(_, snapshot) {
+  claim before results.add(_, snapshot, _) {
     any Evolution.new(_, physics, _, _) returned _ {
       identical(
         snapshot.standings,
@@ -148,7 +148,7 @@ fn run(options: Options) {
   }
 
   folder = options.out.path()
-  results.start(folder)
+  results.start(folder, :natural)
   print_now(report.progress_header())
   for number in 0..=options.snapshots {
     invariant results.add.calls.size == number and results.add never failed
@@ -166,7 +166,7 @@ fn run(options: Options) {
 
     snapshot =
       observer.observe(cluster.stars, number, F64(number) * options.interval, cluster.steps)
-    results.add(folder, snapshot)
+    results.add(folder, snapshot, :natural)
     print_now(report.progress_line(snapshot))
   }
 

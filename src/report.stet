@@ -2,45 +2,56 @@
 import printf
 import ./stars { digits }
 import ./survey { Snapshot }
+import ./units { Units }
 
 pub fn file_name(snapshot: Snapshot) -> Text { "snapshot-{snapshot.number.zero_pad(5)}.csv" }
 
-// A star's line in its snapshot's file, as README.md gives it.
-spec fn star_line(snapshot: Snapshot, index: Int) -> [u8] {
+// The first line of a snapshot's file, and a star's, as README.md gives them.
+spec fn star_header(units: Units) -> [u8] {
+  match units {
+    :natural => "id,mass,x,y,z,vx,vy,vz,escaped\n".bytes
+    :real => "id,mass_msun,x_pc,y_pc,z_pc,vx_kms,vy_kms,vz_kms,escaped\n".bytes
+  }
+}
+
+spec fn star_line(snapshot: Snapshot, units: Units, index: Int) -> [u8] {
   star = snapshot.stars[index]
-  (p, v) = (star.position, star.velocity)
+  (p, v) = (star.position, star.velocity.map(part => units.written_speed(part)))
   flag = if snapshot.standings[index].has_escaped { 1 } else { 0 }
   "{index + 1},{digits(star.mass)},".bytes
     + "{digits(p.x)},{digits(p.y)},{digits(p.z)},".bytes
     + "{digits(v.x)},{digits(v.y)},{digits(v.z)},{flag}\n".bytes
 }
 
-pub fn star_table(snapshot: Snapshot) -> Text {
+pub fn star_table(snapshot: Snapshot, units: Units) -> Text {
   require snapshot.standings.size == snapshot.stars.size
 
   // Every star has a line, in order, with its own id, mass, motion and flag.
   claim result.bytes
-    == "id,mass,x,y,z,vx,vy,vz,escaped\n".bytes
-      + range_list(0, snapshot.stars.size).flat_map(index => star_line(snapshot, index))
+    == star_header(units)
+      + range_list(0, snapshot.stars.size).flat_map(index => star_line(snapshot, units, index))
 
-  var text = "id,{stars.columns(:natural)},escaped\n"
+  var text = "id,{stars.columns(units)},escaped\n"
   for index, star in snapshot.stars {
     invariant text.bytes
-      == "id,mass,x,y,z,vx,vy,vz,escaped\n".bytes
-        + range_list(0, index).flat_map(at => star_line(snapshot, at))
+      == star_header(units) + range_list(0, index).flat_map(at => star_line(snapshot, units, at))
 
-    prove "{star.cells(index)},{Int(snapshot.standings[index].has_escaped)}\n".bytes
-      == star_line(snapshot, index)
-    text.add("{star.cells(index)},{Int(snapshot.standings[index].has_escaped)}\n")
+    prove "{star.cells(index, units)},{Int(snapshot.standings[index].has_escaped)}\n".bytes
+      == star_line(snapshot, units, index)
+    text.add("{star.cells(index, units)},{Int(snapshot.standings[index].has_escaped)}\n")
   }
 
   text
 }
 
-pub const history_header = "snapshot,time,escaped,remaining_mass,half_mass_radius,binaries,"
-  + "center_x,center_y,center_z,kinetic,mutual,tidal,energy,energy_error,steps\n"
+pub fn history_header(units: Units) -> Text {
+  (length, energy) = (units.length, units.energy)
+  "snapshot,time{units.time},escaped,remaining_mass{units.mass},half_mass_radius{length},binaries,"
+    + "center_x{length},center_y{length},center_z{length},"
+    + "kinetic{energy},mutual{energy},tidal{energy},energy{energy},energy_error,steps\n"
+}
 
-pub fn history_row(snapshot: Snapshot) -> Text {
+pub fn history_row(snapshot: Snapshot, units: Units) -> Text {
   // The count is that of the flags in the snapshot's file.
   spec escaped = snapshot.standings.count(standing => standing.has_escaped)
   claim result.starts_with("{snapshot.number},{digits(snapshot.time)},{escaped},")
@@ -49,46 +60,55 @@ pub fn history_row(snapshot: Snapshot) -> Text {
   rest = [
     "{snapshot.remaining_mass},{cell(snapshot.half_mass_radius)},{snapshot.binaries.size}",
     stars.vector_cells(snapshot.center),
-    "{energy.kinetic},{energy.mutual},{energy.tidal},{energy.total()}",
+    [energy.kinetic, energy.mutual, energy.tidal, energy.total()]
+      .map(part => digits(units.written_energy(part)))
+      .join(","),
     "{cell(snapshot.energy_error)},{snapshot.steps}",
   ].join(",")
 
   "{when(snapshot)},{snapshot.escaped_count()},{rest}\n"
 }
 
-pub const binaries_header =
-  "snapshot,time,first,second,binding_energy,semi_major_axis,eccentricity\n"
+pub fn binaries_header(units: Units) -> Text {
+  "snapshot,time{units.time},first,second,"
+    + "binding_energy{units.energy},semi_major_axis{units.length},eccentricity\n"
+}
 
-pub fn binary_rows(snapshot: Snapshot) -> Text {
+pub fn binary_rows(snapshot: Snapshot, units: Units) -> Text {
   var text = ""
   for pair in snapshot.binaries {
     text.add("{when(snapshot)},{stars.id(pair.first)},{stars.id(pair.second)},")
-    text.add("{pair.binding_energy},{pair.semi_major_axis},{pair.eccentricity}\n")
+    text.add(
+      "{units.written_energy(pair.binding_energy)},{pair.semi_major_axis},{pair.eccentricity}\n"
+    )
   }
 
   text
 }
 
-pub const escapes_header = "snapshot,time,id,event,distance,energy\n"
+pub fn escapes_header(units: Units) -> Text {
+  "snapshot,time{units.time},id,event,distance{units.length},energy{units.energy_per_mass}\n"
+}
 
-spec fn escape_line(snapshot: Snapshot, index: Int) -> [u8] {
+spec fn escape_line(snapshot: Snapshot, units: Units, index: Int) -> [u8] {
   standing = snapshot.standings.get(index) else return []
   event = if standing.has_escaped { "escaped" } else { "returned" }
   "{snapshot.number},{digits(snapshot.time)},{index + 1},{event},".bytes
-    + "{digits(standing.distance)},{digits(standing.energy)}\n".bytes
+    + "{digits(standing.distance)},{digits(units.written_energy(standing.energy))}\n".bytes
 }
 
-pub fn escape_rows(snapshot: Snapshot) -> Text {
-  claim result.bytes == snapshot.changed.flat_map(index => escape_line(snapshot, index))
+pub fn escape_rows(snapshot: Snapshot, units: Units) -> Text {
+  claim result.bytes == snapshot.changed.flat_map(index => escape_line(snapshot, units, index))
 
   var text = ""
   for at, index in snapshot.changed {
-    invariant text.bytes == snapshot.changed[..at].flat_map(done => escape_line(snapshot, done))
+    invariant text.bytes
+      == snapshot.changed[..at].flat_map(done => escape_line(snapshot, units, done))
 
     standing = snapshot.standings[index]
     event = if standing.has_escaped { "escaped" } else { "returned" }
     text.add("{when(snapshot)},{stars.id(index)},{event},")
-    text.add("{digits(standing.distance)},{digits(standing.energy)}\n")
+    text.add("{digits(standing.distance)},{digits(units.written_energy(standing.energy))}\n")
   }
 
   text

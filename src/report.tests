@@ -44,24 +44,24 @@ fn sample(cluster: [Star]) -> Snapshot {
 test "each number is under its own heading" {
   snapshot = sample(trio)
   expect file_name(snapshot) == "snapshot-00007.csv"
-  expect star_table(snapshot) == """
+  expect star_table(snapshot, :natural) == """
     id,mass,x,y,z,vx,vy,vz,escaped
     1,0.5,10,11,12,13,14,15,0
     2,0.25,20,21,22,23,24,25,1
     3,0.125,30,31,32,33,34,35,1
 
     """
-  expect history_header + history_row(snapshot) == """
+  expect history_header(:natural) + history_row(snapshot, :natural) == """
     snapshot,time,escaped,remaining_mass,half_mass_radius,binaries,center_x,center_y,center_z,kinetic,mutual,tidal,energy,energy_error,steps
     7,3.5,2,0.75,1.2345,1,50,51,52,100,-300,5,-195,-0.000123,900
 
     """
-  expect binaries_header + binary_rows(snapshot) == """
+  expect binaries_header(:natural) + binary_rows(snapshot, :natural) == """
     snapshot,time,first,second,binding_energy,semi_major_axis,eccentricity
     7,3.5,2,3,60,61,0.6
 
     """
-  expect escapes_header + escape_rows(snapshot) == """
+  expect escapes_header(:natural) + escape_rows(snapshot, :natural) == """
     snapshot,time,id,event,distance,energy
     7,3.5,1,returned,40,-41
     7,3.5,2,escaped,42,43
@@ -71,9 +71,42 @@ test "each number is under its own heading" {
   expect progress_line(snapshot).words().list() == ["3.5", "2", "1.23", "1", "-1.2e-04"]
 }
 
+// Each number of a table's rows, to eight digits.
+fn rounded_rows(rows: Str) -> List<Text> {
+  rows.lines().map(row => {
+    row.split(',')
+      .map(part => if part.to_float() is some(number) { rounded(number, 'g', 8) } else { "{part}" })
+      .join(",")
+  })
+}
+
+// A speed of 1 is 0.065581377 km/s, and an energy of 1 is 0.004300917 of a solar mass times
+// (km/s)².
+test "in real units, each column names its unit, and speeds and energies are converted" {
+  snapshot = sample(trio)
+  expect rounded_rows(star_table(snapshot, :real))[..2] == [
+    "id,mass_msun,x_pc,y_pc,z_pc,vx_kms,vy_kms,vz_kms,escaped",
+    "1,0.5,10,11,12,0.8525579,0.91813928,0.98372065,0",
+  ]
+  expect rounded_rows(history_header(:real) + history_row(snapshot, :real)) == [
+    "snapshot,time_myr,escaped,remaining_mass_msun,half_mass_radius_pc,binaries,"
+      + "center_x_pc,center_y_pc,center_z_pc,"
+      + "kinetic_msun_kms2,mutual_msun_kms2,tidal_msun_kms2,energy_msun_kms2,energy_error,steps",
+    "7,3.5,2,0.75,1.2345,1,50,51,52,0.4300917,-1.2902751,0.021504585,-0.83867881,-0.000123,900",
+  ]
+  expect rounded_rows(binaries_header(:real) + binary_rows(snapshot, :real)) == [
+    "snapshot,time_myr,first,second,binding_energy_msun_kms2,semi_major_axis_pc,eccentricity",
+    "7,3.5,2,3,0.25805502,61,0.6",
+  ]
+  expect rounded_rows(escapes_header(:real) + escape_rows(snapshot, :real))[..2] == [
+    "snapshot,time_myr,id,event,distance_pc,energy_kms2",
+    "7,3.5,1,returned,40,-0.1763376",
+  ]
+}
+
 test "a radius or an error that there's none of is left blank" {
   snapshot = Snapshot { ..sample(trio), half_mass_radius: none, energy_error: none }
-  expect history_row(snapshot) == "7,3.5,2,0.75,,1,50,51,52,100,-300,5,-195,,900\n"
+  expect history_row(snapshot, :natural) == "7,3.5,2,0.75,,1,50,51,52,100,-300,5,-195,,900\n"
   expect progress_line(snapshot).words().list() == ["3.5", "2", "-", "1", "-"]
 }
 

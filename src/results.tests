@@ -16,8 +16,8 @@ fn expect_whole_or_unlisted(mishap: fn()) {
   snapshot = observer.observe(cluster, 0, 0.0, 0)
   expect snapshot.binaries.size == 1 and snapshot.changed.size == 1
   {
-    start("run")
-    add("run", snapshot)
+    start("run", :natural)
+    add("run", snapshot, :natural)
   } catch _ {
     succeeded = false
   }
@@ -25,13 +25,16 @@ fn expect_whole_or_unlisted(mishap: fn()) {
   mishap()
   history = io.read("run/history.csv") catch io.Error { reason: :missing, .. } { List<u8>() }
   if succeeded {
-    expect history == (report.history_header + report.history_row(snapshot)).bytes
+    expect history
+      == (report.history_header(:natural) + report.history_row(snapshot, :natural)).bytes
   }
 
-  if history.size > report.history_header.size {
-    expect io.read_text("run/snapshot-00000.csv") == report.star_table(snapshot)
-    expect io.read_text("run/binaries.csv") == report.binaries_header + report.binary_rows(snapshot)
-    expect io.read_text("run/escapes.csv") == report.escapes_header + report.escape_rows(snapshot)
+  if history.size > report.history_header(:natural).size {
+    expect io.read_text("run/snapshot-00000.csv") == report.star_table(snapshot, :natural)
+    expect io.read_text("run/binaries.csv")
+      == report.binaries_header(:natural) + report.binary_rows(snapshot, :natural)
+    expect io.read_text("run/escapes.csv")
+      == report.escapes_header(:natural) + report.escape_rows(snapshot, :natural)
   }
 }
 
@@ -48,9 +51,13 @@ test "so it is after a write fails" {
 test "a file that turns up under a snapshot's name is left alone" {
   cluster = [star(1.0, [0.0; 3])]
   var observer = Survey(cluster, Physics {}, 20.0)
-  start("run")
+  start("run", :natural)
   io.save("run/snapshot-00000.csv", "mine")
-  expect add("run", observer.observe(cluster, 0, 0.0, 0)) fails io.Error { reason: :exists, .. }
+  expect add("run", observer.observe(cluster, 0, 0.0, 0), :natural) fails io.Error {
+    reason: :exists,
+    ..,
+  }
+
   expect io.read_text("run/snapshot-00000.csv") == "mine"
-  expect io.read_text("run/history.csv") == report.history_header
+  expect io.read_text("run/history.csv") == report.history_header(:natural)
 }

@@ -120,8 +120,9 @@ pub fn columns(units: Units) -> Text {
 // line by way of this, but not if it's interpolated there directly.
 pub fn digits(number: F64) -> Text { "{number}" }
 
-pub fn Star.cells(self, index: Size) -> Text {
-  "{id(index)},{digits(@mass)},{vector_cells(@position)},{vector_cells(@velocity)}"
+pub fn Star.cells(self, index: Size, units: Units) -> Text {
+  velocity = @velocity.map(part => units.written_speed(part))
+  "{id(index)},{digits(@mass)},{vector_cells(@position)},{vector_cells(velocity)}"
 }
 
 pub fn vector_cells(vector: Vector) -> Text {

@@ -1,4 +1,4 @@
-import ./helpers { star }
+import ./helpers { scattered, star }
 
 const header = "mass,x,y,z,vx,vy,vz\n"
 const real_header = "mass_msun,x_pc,y_pc,z_pc,vx_kms,vy_kms,vz_kms\n"
@@ -19,8 +19,15 @@ test "spaces around a name or a number are ignored" {
 
 test "a star that's written reads back exactly" (star: Star) {
   if star.is_finite() {
-    expect parse("id,{columns(:natural)}\n{star.cells(0)}\n", :natural) == [star]
+    expect parse("id,{columns(:natural)}\n{star.cells(0, :natural)}\n", :natural) == [star]
   }
+}
+
+test "in real units, only its velocity's last digit may change" (seed: Int) {
+  [one] = scattered(1, seed) else panic("there's one star")
+  found = parse("id,{columns(:real)}\n{one.cells(0, :real)}\n", :real)[0]
+  expect found.mass == one.mass and found.position == one.position
+  expect (found.velocity - one.velocity).length() <= 2.0 * F64.epsilon() * one.velocity.length()
 }
 
 test "a file with no stars is refused" { expect parse(header, :natural) fails NoStars {} }

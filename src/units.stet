@@ -6,9 +6,10 @@ const real_gravity = 0.004300917  // in pc (km/s)² for each solar mass
 
 // `natural` units are any in which G is 1. `real` ones are solar masses, parsecs, km/s and Myr.
 // The columns are the suffixes of a file's column names.
-pub table Units | mass: Str | length: Str | speed: Str {
-  natural       | ""        | ""          | ""
-  real          | "_msun"   | "_pc"       | "_kms"
+pub table Units | mass: Str | length: Str | speed: Str | time: Str | energy: Str
+    | energy_per_mass: Str {
+  natural | ""      | ""    | ""     | ""     | ""           | ""
+  real    | "_msun" | "_pc" | "_kms" | "_myr" | "_msun_kms2" | "_kms2"
 }
 
 fn Units.gravity(self) -> F64 {
@@ -20,3 +21,9 @@ fn Units.gravity(self) -> F64 {
 
 // A speed that's given in these units, as it's worked with.
 pub fn Units.working_speed(self, given: F64) -> F64 { given / @gravity().sqrt() }
+
+// A speed that was worked out, as it's written in these units.
+pub fn Units.written_speed(self, working: F64) -> F64 { working * @gravity().sqrt() }
+
+// Likewise for an energy, whole or for each unit of mass.
+pub fn Units.written_energy(self, working: F64) -> F64 { working * @gravity() }
