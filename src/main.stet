@@ -12,16 +12,21 @@ import ./report
 import ./results
 import ./stars { Positive, Star }
 import ./survey { Survey }
+import ./units { Units }
 
 // Only `run` touches files, so its claims cover all that's written.
 claim never uses files except [run]
 
-// Evolves a star cluster by direct mutual gravity, in units where G is 1.
+// Evolves a star cluster by direct mutual gravity, in units where G is 1, or else in real ones.
 data Options {
   out: cli.File,  // write the results in this folder, which has to be new or empty
+  // use solar masses, km/s, pc for each R and Myr for T, in options, input and results
+  real_units: Bool,
   stars: Count?,  // generate a Plummer sphere of 2 to 1,000,000 stars, with mass 1, virial radius 1
   seed: Int = 1,  // which such sphere to generate
-  input: cli.File?,  // or read the stars from a CSV file, with columns mass,x,y,z,vx,vy,vz
+  // or read the stars from a CSV file, with columns mass,x,y,z,vx,vy,vz (in real units,
+  // mass_msun,x_pc,y_pc,z_pc,vx_kms,vy_kms,vz_kms)
+  input: cli.File?,
   snapshots: Snapshots = 10,  // how many snapshots to take after the first
   interval: Positive = 1.0,  // the time between snapshots
   tidal_radius: Positive?,  // orbit a galaxy whose tide balances the stars' total mass at R
@@ -49,12 +54,22 @@ type Accuracy = F64 where it >= 1e-6 and it.is_finite(), "has to be finite and a
 
 type Failure = bad_input(Text) | broke_down(since: F64, Breakdown)
 
+fn Options.units(self) -> Units {
+  if @real_units { :real } else { :natural }
+}
+
 fn initial_stars(options: Options) -> List<Star> {
-  if options.stars is some(count) { return plummer.generate(count, options.seed) }
+  if options.stars is some(count) { return generated_stars(options, count) }
 
   file = options.input else panic("the options have either --stars or --input")
   text = io.read_text(file.path()) catch e { fail Failure.bad_input("{e}") }
-  stars.parse(text, :natural) catch e { fail Failure.bad_input("{file.text()}: {e}") }
+  stars.parse(text, options.units()) catch e { fail Failure.bad_input("{file.text()}: {e}") }
+}
+
+fn generated_stars(options: Options, count: Count) -> List<Star> {
+  cluster = plummer.generate(count, options.seed)
+  if not options.real_units { return cluster }
+  cluster.map(star => Star { ..star, mass: 1.0, velocity: star.velocity.scale(F64(count).sqrt()) })
 }
 
 fn Options.physics(self, initial: [Star]) -> Physics {
@@ -115,7 +130,7 @@ fn run(options: Options) {
   // The stars are moved and judged with the options' softening, in a tide for their own total mass.
   claim before Evolution.new(first, physics, interval, accuracy) {
     is_chosen_physics(physics, options, first)
-      and identical(interval, options.interval)
+      and identical(interval, options.units().working_time(options.interval))
       and identical(accuracy, options.accuracy)
   }
 
@@ -135,10 +150,14 @@ fn run(options: Options) {
     }
   }
 
+  units = options.units()
+  interval = Positive.of(units.working_time(options.interval))
+    else fail Failure.bad_input("--interval is so short that it would round to nothing")
+
   initial = initial_stars(options)
   spec given = initial
   physics = options.physics(initial)
-  var cluster = Evolution(initial, physics, options.interval, options.accuracy) catch e {
+  var cluster = Evolution(initial, physics, interval, options.accuracy) catch e {
     fail Failure.bad_input("at the start, {e}")
   }
 
@@ -148,8 +167,12 @@ fn run(options: Options) {
   }
 
   folder = options.out.path()
-  results.start(folder, :natural)
-  print_now(report.progress_header())
+  results.start(folder, units)
+  if options.real_units {
+    print_now(report.introduction(stars.total_mass(cluster.stars), options.tidal_radius))
+  }
+
+  print_now(report.progress_header(units))
   for number in 0..=options.snapshots {
     invariant results.add.calls.size == number and results.add never failed
     invariant Evolution.advance_to_snapshot.calls.size == max(number - 1, 0)
@@ -166,11 +189,11 @@ fn run(options: Options) {
 
     snapshot =
       observer.observe(cluster.stars, number, F64(number) * options.interval, cluster.steps)
-    results.add(folder, snapshot, :natural)
+    results.add(folder, snapshot, units)
     print_now(report.progress_line(snapshot))
   }
 
-  print_now(report.conclusion(observer.half_life))
+  print_now(report.conclusion(observer.half_life, units))
   if report.warning(observer.worst_error) is some(text) {
     io.print_error("cluster: warning: {text}")
   }
@@ -191,7 +214,8 @@ fn main() -> u8 {
 
   run(options) catch e {
     return match e {
-      Failure(:broke_down(since, why)) => complain(1, "stopped after time {since}: {why}")
+      Failure(:broke_down(since, why)) =>
+        complain(1, "stopped after time {since}{report.after_time(options.units())}: {why}")
       Failure(:bad_input(message)) => complain(2, message)
       io.Error(problem) => complain(3, "can't write the results: {problem}")
     }

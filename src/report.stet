@@ -120,8 +120,24 @@ fn cell(number: F64?) -> Text {
   if number is some(known) { "{known}" } else { "" }
 }
 
-pub fn progress_header() -> Text {
-  aligned(["time", "escaped", "half-mass r", "binaries", "energy error"])
+// The line above the table, for a run in real units.
+pub fn introduction(mass: F64, tidal_radius: F64?) -> Text {
+  tide = if tidal_radius is none {
+    "no tide"
+  } else {
+    "tidal radius {rounded(tidal_radius, 'g', 3)} pc"
+  }
+
+  "Mass {rounded(mass, 'g', 6)} Msun, {tide}."
+}
+
+pub fn progress_header(units: Units) -> Text {
+  (time, radius) = match units {
+    :natural => ("time", "half-mass r")
+    :real => ("time (Myr)", "half-mass pc")
+  }
+
+  aligned([time, "escaped", radius, "binaries", "energy error"])
 }
 
 pub fn progress_line(snapshot: Snapshot) -> Text {
@@ -134,9 +150,17 @@ pub fn progress_line(snapshot: Snapshot) -> Text {
   ])
 }
 
-pub fn conclusion(half_life: F64?) -> Text {
+pub fn conclusion(half_life: F64?, units: Units) -> Text {
   time = half_life else return "Less than half the mass has escaped."
-  "Half the mass had escaped by time {rounded(time, 'g', 6)}."
+  "Half the mass had escaped by time {rounded(time, 'g', 6)}{after_time(units)}."
+}
+
+// What follows a time in a sentence.
+pub fn after_time(units: Units) -> Str {
+  match units {
+    :natural => ""
+    :real => " Myr"
+  }
 }
 
 // Past this, the escapes may be the integrator's doing and not the cluster's.

@@ -10,7 +10,7 @@ import ./stars { Star, Vector }
 // All that's known at one snapshot.
 pub data Snapshot {
   number: Int,
-  time: F64,
+  time: F64,  // in the run's units, though all the rest is in those where G is 1
   steps: Int,
   stars: [Star],
   standings: List<Standing>,

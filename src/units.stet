@@ -3,6 +3,7 @@
 // mass or a length is never converted.
 
 const real_gravity = 0.004300917  // in pc (km/s)² for each solar mass
+const one_kms = 1.022712          // in pc/Myr
 
 // `natural` units are any in which G is 1. `real` ones are solar masses, parsecs, km/s and Myr.
 // The columns are the suffixes of a file's column names.
@@ -21,6 +22,14 @@ fn Units.gravity(self) -> F64 {
 
 // A speed that's given in these units, as it's worked with.
 pub fn Units.working_speed(self, given: F64) -> F64 { given / @gravity().sqrt() }
+
+// Likewise for a time.
+pub fn Units.working_time(self, given: F64) -> F64 {
+  match self {
+    :natural => given
+    :real => given * (real_gravity.sqrt() * one_kms)
+  }
+}
 
 // A speed that was worked out, as it's written in these units.
 pub fn Units.written_speed(self, working: F64) -> F64 { working * @gravity().sqrt() }
