@@ -11,6 +11,10 @@ pub fn Galaxy.with_tidal_radius(radius: Positive, mass: F64) -> Galaxy {
   Galaxy { spin: (mass / (3.0 * radius)).sqrt() / radius }
 }
 
+// Where the tide of an orbit with this angular speed balances the pull of `mass`. The roots are
+// taken first, so that nothing overflows unless the radius does.
+pub fn tidal_radius(spin: F64, mass: F64) -> F64 { (mass / 3.0).cbrt() / spin.cbrt().powi(2) }
+
 // Adds the tidal, centrifugal and Coriolis terms to `plus`. They're linear, so a velocity and an
 // acceleration in place of the position and the velocity give the jerk.
 pub inline fn Galaxy.pull(

@@ -28,12 +28,19 @@ data Options {
   // mass_msun,x_pc,y_pc,z_pc,vx_kms,vy_kms,vz_kms)
   input: cli.File?,
   snapshots: Snapshots = 10,  // how many snapshots to take after the first
-  interval: Positive = 1.0,  // the time between snapshots
-  tidal_radius: Positive?,  // orbit a galaxy whose tide balances the stars' total mass at R
+  interval: Positive = 1.0,   // the time between snapshots
+  tidal_radius: Positive?,    // orbit a galaxy whose tide balances the stars' total mass at R
+  // or, in real units, take the tide from a circular orbit of this radius in kpc
+  orbit_radius: Positive?,
+  orbit_speed: Positive?,  // that orbit's speed in km/s (220 by default)
   escape_radius: Positive?,  // an unbound star has escaped beyond R (twice the tidal radius, or 20)
   softening: Softening = 0.001,  // weaken gravity within about this distance; 0 is exact
   accuracy: Accuracy = 0.01,  // Aarseth's eta, at least 1e-6: a quarter of it halves the steps
-} where (stars is none) != (input is none), "give either --stars or --input"
+}
+  where (stars is none) != (input is none), "give either --stars or --input",
+    orbit_radius is none or real_units, "--orbit-radius needs --real-units",
+    orbit_radius is none or tidal_radius is none, "--orbit-radius can't go with --tidal-radius",
+    orbit_speed is none or orbit_radius is not none, "--orbit-speed needs --orbit-radius"
 
 Options is cli.Cli {
   out as "-o --out FOLDER",
@@ -41,6 +48,8 @@ Options is cli.Cli {
   input as "-i --input FILE",
   interval as "--interval T",
   tidal_radius as "--tidal-radius R",
+  orbit_radius as "--orbit-radius KPC",
+  orbit_speed as "--orbit-speed KMS",
   escape_radius as "--escape-radius R",
   softening as "--softening R",
   accuracy as "--accuracy ETA"
@@ -72,21 +81,35 @@ fn generated_stars(options: Options, count: Count) -> List<Star> {
   cluster.map(star => Star { ..star, mass: 1.0, velocity: star.velocity.scale(F64(count).sqrt()) })
 }
 
-fn Options.physics(self, initial: [Star]) -> Physics {
-  radius = @tidal_radius else return Physics { softening: @softening }
+// An orbit only chooses the tidal radius, so all else goes as it would with --tidal-radius.
+fn Options.chosen_tidal_radius(self, initial: [Star]) -> Positive? {
+  kpc = @orbit_radius else return @tidal_radius
+  spin = @units().working_speed((@orbit_speed else 220.0) / kpc / 1000.0)
+  Positive.of(galaxy.tidal_radius(spin, stars.total_mass(initial))) else fail Failure.bad_input(
+    "the tide from --orbit-radius and --orbit-speed would overflow, or round to nothing"
+  )
+}
+
+fn Options.physics(self, initial: [Star], tidal_radius: Positive?) -> Physics {
+  radius = tidal_radius else return Physics { softening: @softening }
   Physics {
     softening: @softening,
     galaxy: Galaxy.with_tidal_radius(radius, stars.total_mass(initial)),
   }
 }
 
-fn Options.chosen_radius(self) -> F64 {
-  @escape_radius else @tidal_radius.map(radius => 2.0 * radius) else 20.0
+fn Options.chosen_radius(self, tidal_radius: Positive?) -> F64 {
+  @escape_radius else tidal_radius.map(radius => 2.0 * radius) else 20.0
 }
 
-spec fn is_chosen_physics(physics: Physics, options: Options, initial: [Star]) -> Bool {
+spec fn is_chosen_physics(
+  physics: Physics,
+  options: Options,
+  initial: [Star],
+  tidal_radius: Positive?,
+) -> Bool {
   identical(physics.softening, options.softening)
-    and if options.tidal_radius is some(radius) {
+    and if tidal_radius is some(radius) {
       identical(physics.galaxy, Galaxy.with_tidal_radius(radius, initial.sum(star => star.mass)))
     } else {
       physics.galaxy.spin == 0.0
@@ -120,33 +143,41 @@ fn run(options: Options) {
 
   // Its escaped stars are those that are unbound and beyond the chosen radius.
   claim before results.add(_, snapshot, _) {
-    snapshot.standings.size == snapshot.stars.size and every index, standing in snapshot.standings {
-      standing.has_escaped
-        == (standing.energy > 0.0
-          and (snapshot.stars[index].position - snapshot.center).length() > options.chosen_radius())
+    any Options.chosen_tidal_radius(_, _) returned tide {
+      snapshot.standings.size == snapshot.stars.size
+        and every index, standing in snapshot.standings {
+          standing.has_escaped
+            == (standing.energy > 0.0
+              and (snapshot.stars[index].position - snapshot.center).length()
+                > options.chosen_radius(tide))
+        }
     }
   }
 
   // The stars are moved and judged with the options' softening, in a tide for their own total mass.
   claim before Evolution.new(first, physics, interval, accuracy) {
-    is_chosen_physics(physics, options, first)
+    (any Options.chosen_tidal_radius(_, weighed) returned tide {
+      identical(weighed, first[..]) and is_chosen_physics(physics, options, first, tide)
+    })
       and identical(interval, options.units().working_time(options.interval))
       and identical(accuracy, options.accuracy)
   }
 
   claim before results.add(_, snapshot, _) {
     any Evolution.new(_, physics, _, _) returned _ {
-      identical(
-        snapshot.standings,
-        escape.judge(
-          snapshot.stars,
-          energy.potentials(snapshot.stars, options.softening),
-          snapshot.binaries,
-          snapshot.center,
-          options.chosen_radius(),
-          physics,
-        ),
-      )
+      any Options.chosen_tidal_radius(_, _) returned tide {
+        identical(
+          snapshot.standings,
+          escape.judge(
+            snapshot.stars,
+            energy.potentials(snapshot.stars, options.softening),
+            snapshot.binaries,
+            snapshot.center,
+            options.chosen_radius(tide),
+            physics,
+          ),
+        )
+      }
     }
   }
 
@@ -156,12 +187,13 @@ fn run(options: Options) {
 
   initial = initial_stars(options)
   spec given = initial
-  physics = options.physics(initial)
+  tidal_radius = options.chosen_tidal_radius(initial)
+  physics = options.physics(initial, tidal_radius)
   var cluster = Evolution(initial, physics, interval, options.accuracy) catch e {
     fail Failure.bad_input("at the start, {e}")
   }
 
-  var observer = Survey(cluster.stars, physics, options.chosen_radius())
+  var observer = Survey(cluster.stars, physics, options.chosen_radius(tidal_radius))
   if not observer.first_energy.total().is_finite() {
     fail Failure.bad_input("the stars' energy is too large to work with")
   }
@@ -169,7 +201,7 @@ fn run(options: Options) {
   folder = options.out.path()
   results.start(folder, units)
   if options.real_units {
-    print_now(report.introduction(stars.total_mass(cluster.stars), options.tidal_radius))
+    print_now(report.introduction(stars.total_mass(cluster.stars), tidal_radius))
   }
 
   print_now(report.progress_header(units))

@@ -1,5 +1,6 @@
 // These tests run the real main on a simulated machine.
 import csv
+import math { pi }
 import server/scenarios { CommandResult, check_concurrent, read_file, run_command }
 import ./helpers { FewStars, scattered }
 import ./plain
@@ -594,5 +595,53 @@ test "an interval that would round to nothing is refused" with scenarios {
   with_input("", () => {
     expect run_command("--real-units -n 2 -o run --interval 5e-324")
       == complaint(2, "--interval is so short that it would round to nothing")
+  })
+}
+
+test "an orbit sets the tidal radius, and so the escape radius" with scenarios {
+  with_input("{heavy_pair}1e-09,0,0,24.7,0,0,5\n1e-09,0,0,-24.8,0,0,-5\n", () => {
+    expect run_command("--real-units -i in.csv --orbit-radius 8 --snapshots 0 -o run")
+      == first_row("Mass 1000 Msun, tidal radius 12.4 pc.", 1, "0.25")
+    expect column("run/escapes.csv", "id") == ["4"]
+  })
+}
+
+// A lone star swings through the orbit's plane once in each lap of the galaxy.
+test "the axes turn once in the orbit's length over its speed" with scenarios {
+  (option, kpc, kms) = each(("", 8.0, 220.0), ("--orbit-speed 150", 3.0, 150.0))
+  half_lap = pi * 1000.0 * kpc / (kms * 1.022712)
+  with_input("{real_header}{each(0.1, 5000.0)},0,0,1,0,0,0\n", () => {
+    options = "--orbit-radius {kpc} {option} --interval {half_lap / 2.0} --accuracy 1e-5"
+    expect run_command("--real-units -i in.csv -o run --snapshots 2 {options}").exit_code == 0
+    expect numbers("run/snapshot-00001.csv", "z_pc")[0].abs() < 1e-9
+    expect numbers("run/snapshot-00001.csv", "vz_kms")[0].is_near(-kms / kpc / 1000.0, 1e-10)
+    expect numbers("run/snapshot-00002.csv", "z_pc")[0].is_near(-1.0, 1e-9)
+  })
+}
+
+fn expect_refused(options: Str, named: Str) {
+  result = run_command("-o run {options}")
+  expect result.exit_code == 2 and result.stdout == "" and result.stderr.contains(named)
+  expect read_file("run/history.csv") is none
+}
+
+const not_positive: List<Text> = ["0", "-1", "nan", "inf", "1e999", "1e-999", "far"]
+
+test "an orbit's radius and speed have to be finite and above 0" with scenarios {
+  value = each(not_positive)
+  with_input("", () => {
+    expect_refused("--real-units -n 4 --orbit-radius {value}", "--orbit-radius")
+    expect_refused("--real-units -n 4 --orbit-radius 8 --orbit-speed {value}", "--orbit-speed")
+  })
+}
+
+test "an orbit needs real units and a radius, and no other tide" with scenarios {
+  with_input("", () => {
+    expect_refused("-n 4 --orbit-radius 8", "--orbit-radius needs --real-units")
+    expect_refused("--real-units -n 4 --orbit-speed 220", "--orbit-speed needs --orbit-radius")
+    expect_refused(
+      "--real-units -n 4 --orbit-radius 8 --tidal-radius 5",
+      "--orbit-radius can't go with --tidal-radius",
+    )
   })
 }
