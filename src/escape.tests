@@ -1,5 +1,5 @@
 import ./galaxy { Galaxy }
-import ./helpers { FewStars, scattered, star }
+import ./helpers { FewStars, equal_masses, scattered, star }
 import ./neighbors
 import ./plummer
 import ./shape
@@ -170,7 +170,7 @@ test "a fast star in a whole cluster gets none of its bound stars written off" (
   seed: Int,
   mass: Percent,
 ) {
-  cluster = plummer.generate(40, seed)
+  cluster = plummer.generate(equal_masses(40), seed)
   intruder = star(F64(mass) / 200.0, [0.0, 0.0, 1.0], [30.0, 0.0, 0.0])
   flags = escaped(cluster + [intruder], 2.0)
   for index, alone in judged(cluster, 2.0) {

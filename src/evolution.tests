@@ -1,7 +1,7 @@
 import math { pi, tau }
 import vectors { vec3 }
 import ./energy { Energy }
-import ./helpers { FewStars, scattered, star }
+import ./helpers { FewStars, equal_masses, scattered, star }
 import ./plain
 import ./plummer
 
@@ -353,7 +353,7 @@ test "any stars take the plain version's steps" (count: FewStars, seed: Int, has
 }
 
 test "so does a Plummer sphere with a hard binary" {
-  var cluster = plummer.generate(each(15, 128, 300), 1)
+  var cluster = plummer.generate(equal_masses(each(15, 128, 300)), 1)
   host = cluster[9]
   cluster.push(Star {
     mass: 0.02,

@@ -32,3 +32,5 @@ pub fn scattered(count: Size, seed: Int) -> List<Star> {
 
   cluster
 }
+
+pub fn equal_masses(count: Size) -> List<Positive> { List.filled(count, 1.0) }

@@ -7,6 +7,7 @@ import ./escape
 import ./evolution { Breakdown, Evolution, Physics }
 import ./galaxy { Galaxy }
 import ./gravity { Softening }
+import ./kroupa
 import ./plummer
 import ./report
 import ./results
@@ -22,8 +23,12 @@ data Options {
   out: cli.File,  // write the results in this folder, which has to be new or empty
   // use solar masses, km/s, pc for each R and Myr for T, in options, input and results
   real_units: Bool,
-  stars: Count?,  // generate a Plummer sphere of 2 to 1,000,000 stars, with mass 1, virial radius 1
+  // generate a Plummer sphere of 2 to 1,000,000 stars, with virial radius 1, and a total mass of 1
+  // unless in real units
+  stars: Count?,
   seed: Int = 1,  // which such sphere to generate
+  // draw its stars by Kroupa's law, from 0.01 to 150 solar masses (or each has 1)
+  masses: kroupa.Limits?,
   // or read the stars from a CSV file, with columns mass,x,y,z,vx,vy,vz (in real units,
   // mass_msun,x_pc,y_pc,z_pc,vx_kms,vy_kms,vz_kms)
   input: cli.File?,
@@ -38,6 +43,7 @@ data Options {
   accuracy: Accuracy = 0.01,  // Aarseth's eta, at least 1e-6: a quarter of it halves the steps
 }
   where (stars is none) != (input is none), "give either --stars or --input",
+    masses is none or input is none, "--masses can't go with --input",
     orbit_radius is none or real_units, "--orbit-radius needs --real-units",
     orbit_radius is none or tidal_radius is none, "--orbit-radius can't go with --tidal-radius",
     orbit_speed is none or orbit_radius is not none, "--orbit-speed needs --orbit-radius"
@@ -45,6 +51,7 @@ data Options {
 Options is cli.Cli {
   out as "-o --out FOLDER",
   stars as "-n --stars N",
+  masses as "--masses LOW:HIGH",
   input as "-i --input FILE",
   interval as "--interval T",
   tidal_radius as "--tidal-radius R",
@@ -76,9 +83,13 @@ fn initial_stars(options: Options) -> List<Star> {
 }
 
 fn generated_stars(options: Options, count: Count) -> List<Star> {
-  cluster = plummer.generate(count, options.seed)
-  if not options.real_units { return cluster }
-  cluster.map(star => Star { ..star, mass: 1.0, velocity: star.velocity.scale(F64(count).sqrt()) })
+  masses: List<Positive> = match options.masses {
+    some(limits) => kroupa.draw(limits, count, options.seed)
+    none => List.filled(count, 1.0)
+  }
+
+  cluster = plummer.generate(masses, options.seed)
+  if options.real_units { plummer.with_masses(cluster, masses) } else { cluster }
 }
 
 // An orbit only chooses the tidal radius, so all else goes as it would with --tidal-radius.

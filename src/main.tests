@@ -2,7 +2,7 @@
 import csv
 import math { pi }
 import server/scenarios { CommandResult, check_concurrent, read_file, run_command }
-import ./helpers { FewStars, scattered }
+import ./helpers { FewStars, equal_masses, scattered }
 import ./plain
 import ./stars { vector_cells }
 
@@ -96,7 +96,7 @@ test "the seed chooses the sphere" with scenarios {
   (option, seed) = each(("", 1), ("--seed 1", 1), ("--seed 2", 2), ("--seed -7", -7))
   with_input("", () => {
     expect run_command("-n 5 -o run --snapshots 0 {option}").exit_code == 0
-    expect saved_stars("run/snapshot-00000.csv") == plummer.generate(5, seed)
+    expect saved_stars("run/snapshot-00000.csv") == plummer.generate(equal_masses(5), seed)
   })
 }
 
@@ -640,8 +640,37 @@ test "an orbit needs real units and a radius, and no other tide" with scenarios 
     expect_refused("-n 4 --orbit-radius 8", "--orbit-radius needs --real-units")
     expect_refused("--real-units -n 4 --orbit-speed 220", "--orbit-speed needs --orbit-radius")
     expect_refused(
-      "--real-units -n 4 --orbit-radius 8 --tidal-radius 5",
+      "--real-units -n 100 --masses 0.08:10 --orbit-radius 8 --tidal-radius 5",
       "--orbit-radius can't go with --tidal-radius",
     )
+  })
+}
+
+test "in real units, each star has one solar mass, or the one that's drawn" with scenarios {
+  (option, mass) = each(("", "1"), ("--masses 0.1:0.1", "0.1"))
+  with_input("", () => {
+    expect run_command("--real-units -n 7 {option} -o run --snapshots 0").exit_code == 0
+    expect column("run/snapshot-00000.csv", "mass_msun") == List<Text>.filled(7, mass)
+  })
+}
+
+test "a star's mass has nothing to do with its place or its speed" with scenarios {
+  set_time_limit(120s)
+  with_input("", () => {
+    expect run_command("--real-units -n 2000 --masses 0.08:10 -o run --snapshots 0").exit_code == 0
+    cluster = stars.parse(saved("run/snapshot-00000.csv"), :real)
+    by_place = cluster.sorted_by(star => star.position.length())
+    by_speed = cluster.sorted_by(star => star.velocity.length())
+    for quarter in (by_place + by_speed).chunks(500) {
+      expect (F64(quarter.count(star => star.mass < 0.5)) / 500.0).is_near(0.764, 0.06)
+    }
+  })
+}
+
+test "masses in any other form are refused, and so are masses for an input" with scenarios {
+  limits = each("1", "2:1", "0.001:1", "1:151", "-1:1", "1:2:3", "nan:1")
+  with_input(lone_star, () => {
+    expect_refused("-n 4 --masses {limits}", "--masses has to be LOW:HIGH, with 0.01 <= LOW")
+    expect_refused("-i in.csv --masses 1:2", "--masses can't go with --input")
   })
 }

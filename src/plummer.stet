@@ -1,10 +1,10 @@
-// Generates a Plummer sphere of equal stars, by the method of Aarseth, Hénon and Wielen (1974).
+// Generates a Plummer sphere, by the method of Aarseth, Hénon and Wielen (1974).
 import math { tau }
 import random { Rng }
 import vectors { vec3 }
 import ./energy { Energy }
 import ./galaxy { Galaxy }
-import ./stars { Star, Vector }
+import ./stars { Positive, Star, Vector }
 
 pub type Count = Int where it >= 2, "has to be at least 2"
 
@@ -12,12 +12,16 @@ pub type Count = Int where it >= 2, "has to be at least 2"
 const mass_kept = 0.999
 
 // The cluster is at rest at the origin, in Hénon's units: its mass is 1, its kinetic energy 1/4 and
-// its potential energy -1/2, without softening.
-pub fn generate(count: Count, seed: Int) -> List<Star> {
+// its potential energy -1/2, without softening. Its stars share that mass in proportion to
+// `masses`.
+pub fn generate(masses: [Positive], seed: Int) -> List<Star> {
+  require masses.size >= 2
+
+  total = masses.sum(mass => mass)
   var rng = random.new(seed), cluster = List<Star>()
   var middle = vec3(0.0, 0.0, 0.0), drift = vec3(0.0, 0.0, 0.0)
-  for _ in 0..count {
-    star = draw_star(edit rng, 1.0 / F64(count))
+  for mass in masses {
+    star = draw_star(edit rng, mass / total)
     middle = middle + star.position.scale(star.mass)
     drift = drift + star.velocity.scale(star.mass)
     cluster.push(star)
@@ -36,6 +40,18 @@ pub fn generate(count: Count, seed: Int) -> List<Star> {
   }
 
   cluster
+}
+
+// Gives a generated cluster's stars the very masses that it was made from, and speeds to suit.
+pub fn with_masses(cluster: [Star], masses: [Positive]) -> List<Star> {
+  require masses.size == cluster.size
+
+  speedup = masses.sum(mass => mass).sqrt()
+  List.filled_by(cluster.size, index => Star {
+    mass: masses[index],
+    position: cluster[index].position,
+    velocity: cluster[index].velocity.scale(speedup),
+  })
 }
 
 fn draw_star(edit rng: Rng, mass: F64) -> Star {

@@ -1,4 +1,4 @@
-import ./helpers { FewStars, scattered, star }
+import ./helpers { FewStars, equal_masses, scattered, star }
 import ./plummer
 
 const origin = vec3(0.0, 0.0, 0.0)
@@ -14,13 +14,14 @@ test "the center of one or two stars is their center of mass" {
 
 test "the center follows the cluster, and not a long tail of escaped stars" {
   place = vec3(5.0, -20.0, 1.0)
-  var cluster = plummer.generate(100, 1).map(one => Star { ..one, position: one.position + place })
+  var cluster = plummer.generate(equal_masses(100), 1)
+    .map(one => Star { ..one, position: one.position + place })
   for k in 1..=200 { cluster.push(star(0.01, [0.0, 10.0 * F64(k), 0.0])) }
   expect (center_of(cluster) - place).length() < 0.3
 }
 
 test "the center stays on a remnant of a few stars" {
-  var cluster = plummer.generate(each(2..=6), 1)
+  var cluster = plummer.generate(equal_masses(each(2..=6)), 1)
   for k in 1..=10 { cluster.push(star(0.2, [1000.0 * F64(k), 0.0, 0.0])) }
   expect center_of(cluster).length() < 1.0
 }
