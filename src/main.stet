@@ -23,12 +23,12 @@ data Options {
   out: cli.File,  // write the results in this folder, which has to be new or empty
   // use solar masses, km/s, pc for each R and Myr for T, in options, input and results
   real_units: Bool,
-  // generate a Plummer sphere of 2 to 1,000,000 stars, with virial radius 1, and a total mass of 1
-  // unless in real units
+  // generate a Plummer sphere of 2 to 1,000,000 stars, of mass 1 unless in real units
   stars: Count?,
   seed: Int = 1,  // which such sphere to generate
   // draw its stars by Kroupa's law, from 0.01 to 150 solar masses (or each has 1)
   masses: kroupa.Limits?,
+  virial_radius: Positive?,  // its size (1 by default)
   // or read the stars from a CSV file, with columns mass,x,y,z,vx,vy,vz (in real units,
   // mass_msun,x_pc,y_pc,z_pc,vx_kms,vy_kms,vz_kms)
   input: cli.File?,
@@ -44,6 +44,7 @@ data Options {
 }
   where (stars is none) != (input is none), "give either --stars or --input",
     masses is none or input is none, "--masses can't go with --input",
+    virial_radius is none or input is none, "--virial-radius can't go with --input",
     orbit_radius is none or real_units, "--orbit-radius needs --real-units",
     orbit_radius is none or tidal_radius is none, "--orbit-radius can't go with --tidal-radius",
     orbit_speed is none or orbit_radius is not none, "--orbit-speed needs --orbit-radius"
@@ -52,6 +53,7 @@ Options is cli.Cli {
   out as "-o --out FOLDER",
   stars as "-n --stars N",
   masses as "--masses LOW:HIGH",
+  virial_radius as "--virial-radius R",
   input as "-i --input FILE",
   interval as "--interval T",
   tidal_radius as "--tidal-radius R",
@@ -88,7 +90,7 @@ fn generated_stars(options: Options, count: Count) -> List<Star> {
     none => List.filled(count, 1.0)
   }
 
-  cluster = plummer.generate(masses, options.seed)
+  cluster = plummer.resized(plummer.generate(masses, options.seed), options.virial_radius else 1.0)
   if options.real_units { plummer.with_masses(cluster, masses) } else { cluster }
 }
 

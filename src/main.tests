@@ -674,3 +674,52 @@ test "masses in any other form are refused, and so are masses for an input" with
     expect_refused("-i in.csv --masses 1:2", "--masses can't go with --input")
   })
 }
+
+test "a generated pair is half its virial radius apart, in either units" with scenarios {
+  with_input("", () => {
+    pair = "-n 2 --masses 3:3 --snapshots 0"
+    orbit = "--orbit-radius 4 --orbit-speed 200"
+    expect run_command("--real-units {pair} --virial-radius 0.8 {orbit} -o first")
+      == first_row("Mass 6 Msun, tidal radius 1.51 pc.", 0, "0.2")
+    expect_refused("-i first/snapshot-00000.csv", "--real-units")
+    expect run_command("--real-units -i first/snapshot-00000.csv --snapshots 0 -o second")
+      == first_row("Mass 6 Msun, no tide.", 0, "0.2")
+    expect run_command("{pair} --virial-radius 8 -o natural") == CommandResult {
+      stdout: """
+                time       escaped   half-mass r      binaries  energy error
+                   0             0             2             1       0.0e+00
+        Less than half the mass has escaped.
+
+        """,
+    }
+  })
+}
+
+test "a seed gives the same cluster in either units and at any size" with scenarios {
+  options = "-n 9 --seed 5 --snapshots 0 {each("", "--masses 0.01:150")}"
+  (flag, units, radius) = each(
+    ("", Units.natural, 0.3),
+    ("--real-units", Units.real, 1.0),
+    ("--real-units", Units.real, 7.0),
+  )
+  with_input("", () => {
+    expect run_command("{options} -o usual").exit_code == 0
+    expect run_command("{options} {flag} --virial-radius {radius} -o scaled").exit_code == 0
+    usual = saved_stars("usual/snapshot-00000.csv")
+    scaled = stars.parse(saved("scaled/snapshot-00000.csv"), units)
+    mass = stars.total_mass(scaled)
+    expect stars.total_mass(usual).is_near(1.0, 1e-14)
+    for index, star in usual {
+      expect (scaled[index].mass / mass).is_near(star.mass, 1e-14)
+      expect (scaled[index].position.scale(1.0 / radius) - star.position).length() < 1e-14
+      expect (scaled[index].velocity.scale((radius / mass).sqrt()) - star.velocity).length() < 1e-14
+    }
+  })
+}
+
+test "a virial radius has to be finite and above 0, and can't go with an input" with scenarios {
+  with_input(lone_star, () => {
+    expect_refused("-n 4 --virial-radius {each(not_positive)}", "--virial-radius")
+    expect_refused("-i in.csv --virial-radius 1", "--virial-radius can't go with --input")
+  })
+}

@@ -54,6 +54,15 @@ pub fn with_masses(cluster: [Star], masses: [Positive]) -> List<Star> {
   })
 }
 
+// A generated cluster with another virial radius, and speeds to suit.
+pub fn resized(cluster: [Star], radius: Positive) -> List<Star> {
+  cluster.map(star => Star {
+    mass: star.mass,
+    position: star.position.scale(radius),
+    velocity: star.velocity.scale(1.0 / radius.sqrt()),
+  })
+}
+
 fn draw_star(edit rng: Rng, mass: F64) -> Star {
   radius = 1.0 / ((mass_kept * rng.float()).pow(-2.0 / 3.0) - 1.0).sqrt()
   escape_speed = (2.0 / radius.hypot(1.0)).sqrt()

@@ -66,3 +66,9 @@ test "whatever its masses, a cluster is at rest at the origin, in balance" (more
   expect whole.map(star => star.mass) == masses
   expect_balanced(whole, masses.sum(mass => mass), 1.0)
 }
+
+test "so it is at any size" {
+  radius = each(1e-100, 0.8, 8.0, 1e100)
+  masses: List<Positive> = [0.01, 150.0, 2.0, 0.3]
+  expect_balanced(with_masses(resized(generate(masses, 1), radius), masses), 152.31, radius)
+}
