@@ -85,12 +85,17 @@ fn initial_stars(options: Options) -> List<Star> {
 }
 
 fn generated_stars(options: Options, count: Count) -> List<Star> {
+  radius = options.virial_radius else 1.0
+  if not can_square(radius) {
+    fail Failure.bad_input("at this --virial-radius, distances would overflow, or round to nothing")
+  }
+
   masses: List<Positive> = match options.masses {
     some(limits) => kroupa.draw(limits, count, options.seed)
     none => List.filled(count, 1.0)
   }
 
-  cluster = plummer.resized(plummer.generate(masses, options.seed), options.virial_radius else 1.0)
+  cluster = plummer.resized(plummer.generate(masses, options.seed), radius)
   if options.real_units { plummer.with_masses(cluster, masses) } else { cluster }
 }
 
@@ -98,17 +103,36 @@ fn generated_stars(options: Options, count: Count) -> List<Star> {
 fn Options.chosen_tidal_radius(self, initial: [Star]) -> Positive? {
   kpc = @orbit_radius else return @tidal_radius
   spin = @units().working_speed((@orbit_speed else 220.0) / kpc / 1000.0)
-  Positive.of(galaxy.tidal_radius(spin, stars.total_mass(initial))) else fail Failure.bad_input(
-    "the tide from --orbit-radius and --orbit-speed would overflow, or round to nothing"
-  )
+  Positive.of(galaxy.tidal_radius(spin, stars.total_mass(initial))) else fail @extreme_tide()
 }
 
 fn Options.physics(self, initial: [Star], tidal_radius: Positive?) -> Physics {
   radius = tidal_radius else return Physics { softening: @softening }
-  Physics {
-    softening: @softening,
-    galaxy: Galaxy.with_tidal_radius(radius, stars.total_mass(initial)),
-  }
+  host = Galaxy.with_tidal_radius(radius, stars.total_mass(initial))
+
+  // Where G is 1, a tide that rounds to nothing has always been allowed.
+  if @real_units and not can_square(host.spin) { fail @extreme_tide() }
+  Physics { softening: @softening, galaxy: host }
+}
+
+// Whether its square neither overflows nor loses digits on its way to 0.
+fn can_square(number: F64) -> Bool { F64.smallest_normal() <= number * number <= F64.max_value() }
+
+fn Options.extreme_tide(self) -> Failure {
+  source = if @orbit_radius is none { "--tidal-radius" } else { "--orbit-radius and --orbit-speed" }
+  :bad_input("the tide from {source} would overflow, or round to nothing")
+}
+
+// There's no telling which value kept the stars from starting, so this names each option that set
+// their scale or the tide's.
+fn Options.cant_start(self, why: Str) -> Failure {
+  var suspects = List<Text>()
+  if @real_units and @input is not none { suspects.push("--input") }
+  if @virial_radius is not none { suspects.push("--virial-radius") }
+  if @real_units and @tidal_radius is not none { suspects.push("--tidal-radius") }
+  if @orbit_radius is not none { suspects.push("--orbit-radius") }
+  if @orbit_speed is not none { suspects.push("--orbit-speed") }
+  :bad_input(if suspects.is_empty() { why } else { "{why} (check {suspects.join(" and ")})" })
 }
 
 fn Options.chosen_radius(self, tidal_radius: Positive?) -> F64 {
@@ -203,12 +227,12 @@ fn run(options: Options) {
   tidal_radius = options.chosen_tidal_radius(initial)
   physics = options.physics(initial, tidal_radius)
   var cluster = Evolution(initial, physics, interval, options.accuracy) catch e {
-    fail Failure.bad_input("at the start, {e}")
+    fail options.cant_start("at the start, {e}")
   }
 
   var observer = Survey(cluster.stars, physics, options.chosen_radius(tidal_radius))
   if not observer.first_energy.total().is_finite() {
-    fail Failure.bad_input("the stars' energy is too large to work with")
+    fail options.cant_start("the stars' energy is too large to work with")
   }
 
   folder = options.out.path()

@@ -723,3 +723,52 @@ test "a virial radius has to be finite and above 0, and can't go with an input" 
     expect_refused("-i in.csv --virial-radius 1", "--virial-radius can't go with --input")
   })
 }
+
+test "a size at which the stars would overflow, or round to nothing, is refused" with scenarios {
+  radius = each("5e-324", "1e-200", "1e-155", "1e-100", "1e154", "1e200", "1.7e308")
+  options = each("", "--real-units --masses 0.01:150", "--softening 0 --snapshots 0")
+  with_input("", () => {
+    expect_refused("-n 10 --virial-radius {radius} {options}", "--virial-radius")
+    expect_refused("-n 10 --virial-radius 1e-200 --interval 1e-110", "--virial-radius")
+  })
+}
+
+test "so is such a tide" with scenarios {
+  (tiny, vast) = each(("5e-324", "1.7e308"), ("1e-300", "1e300"), ("1e-170", "1e170"))
+  source = each("-n 10", "-i in.csv")
+  with_input("{real_header}1,0,0,0,0,0,0\n", () => {
+    for value in [tiny, vast] {
+      expect_refused("--real-units {source} --orbit-radius {value}", "--orbit-radius")
+      expect_refused(
+        "--real-units {source} --orbit-radius 8 --orbit-speed {value}",
+        "--orbit-speed",
+      )
+      expect_refused("--real-units {source} --tidal-radius {value}", "--tidal-radius")
+    }
+  })
+}
+
+test "stars that can't start in real units get the names of the likely options" with scenarios {
+  with_input("{real_header}1,0,0,0,1e308,0,0\n", () => {
+    expect_refused("--real-units -i in.csv", "too large to work with (check --input)")
+    expect_refused("--real-units -n 4 --tidal-radius 1e-80", "(check --tidal-radius)")
+    expect_refused(
+      "--real-units -n 4 --orbit-radius 8 --orbit-speed 1e140",
+      "(check --orbit-radius and --orbit-speed)",
+    )
+  })
+}
+
+test "values that are only unlikely aren't refused" with scenarios {
+  options = each(
+    "--virial-radius 1e100",
+    "--virial-radius 1e-40 --softening 0 --interval 1e-61",
+    "--real-units --orbit-radius 1e100",
+    "--real-units --orbit-radius 1e300 --orbit-speed 1e300",
+    "--tidal-radius 1e300",
+  )
+  with_input("", () => {
+    result = run_command("-n 10 -o run --snapshots 1 {options}")
+    expect result.exit_code == 0 and result.stderr == ""
+  })
+}
