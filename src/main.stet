@@ -21,14 +21,14 @@ claim never uses files except [run]
 // Evolves a star cluster by direct mutual gravity, in units where G is 1, or else in real ones.
 data Options {
   out: cli.File,  // write the results in this folder, which has to be new or empty
-  // use solar masses, km/s, pc for each R and Myr for T, in options, input and results
+  // options, input and results are in solar masses, km/s, pc (each R) and Myr (T)
   real_units: Bool,
   // generate a Plummer sphere of 2 to 1,000,000 stars, of mass 1 unless in real units
   stars: Count?,
   seed: Int = 1,  // which such sphere to generate
-  // draw its stars by Kroupa's law, from 0.01 to 150 solar masses (or each has 1)
+  // draw masses by Kroupa's law, between limits from 0.01 to 150 solar masses (1:1 by default)
   masses: kroupa.Limits?,
-  virial_radius: Positive?,  // its size (1 by default)
+  virial_radius: Positive?,  // the sphere's size (1 by default)
   // or read the stars from a CSV file, with columns mass,x,y,z,vx,vy,vz (in real units,
   // mass_msun,x_pc,y_pc,z_pc,vx_kms,vy_kms,vz_kms)
   input: cli.File?,

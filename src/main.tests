@@ -435,6 +435,15 @@ test "the help gives both limits" with scenarios {
   })
 }
 
+test "the help gives the units" with scenarios {
+  with_input("", () => {
+    help = run_command("--help").stdout
+    for unit in ["solar masses", "km/s", " pc", "Myr", "kpc", "mass_msun,x_pc"] {
+      expect help.contains(unit)
+    }
+  })
+}
+
 test "a folder that has files in it is left alone" with scenarios {
   with_input(lone_star, () => {
     expect run_command("-i in.csv -o .")
