@@ -1,19 +1,27 @@
 #!/usr/bin/env python3
-"""Dissolves two small clusters with the built program, and works their results out again from the
+"""Dissolves three small clusters with the built program, and works their results out again from the
 snapshots alone, with plain loops that follow README.md and NOTES.md."""
 import csv
 import math
 import os
+import re
 import subprocess
 
 COUNT, SNAPSHOTS, TIDAL_RADIUS, SOFTENING = 60, 30, 3, 0.01
 ESCAPE_RADIUS = 2 * TIDAL_RADIUS
 EVERYONE = range(COUNT)
+G = 0.004300917
+
+
+def without_unit(name, cell):
+    """G is 1 in pc and km/s, once each mass is multiplied by it. The program goes another way."""
+    bare, *unit = re.split("_(msun_kms2|msun|pc|kms2|kms|myr)$", name)
+    return bare, G * float(cell) if unit and "msun" in unit[0] else cell
 
 
 def read(path):
     with open(f"{path}.csv") as file:
-        return list(csv.DictReader(file))
+        return [dict(without_unit(*item) for item in row.items()) for row in csv.DictReader(file)]
 
 
 def vector(row, prefix=""):
@@ -181,13 +189,16 @@ def check(stars, summary, listed_pairs, events, gone):
     return now.internal_energy()
 
 
-def dissolve(out, source, masses):
-    options = f"{source} --tidal-radius {TIDAL_RADIUS} --softening {SOFTENING}"
-    options += f" --interval 4 --snapshots {SNAPSHOTS} --out {out}"
-    printed = subprocess.check_output([os.environ["PROGRAM"], *options.split()], text=True)
+def run(options):
+    return subprocess.check_output([os.environ["PROGRAM"], *options.split()], text=True)
+
+
+def dissolve(out, source, masses, tide=f"--tidal-radius {TIDAL_RADIUS}", interval=4, unit=""):
+    options = f"{source} {tide} --softening {SOFTENING}"
+    printed = run(f"{options} --interval {interval} --snapshots {SNAPSHOTS} --out {out}")
 
     history, pairs, events = (read(f"{out}/{name}") for name in ["history", "binaries", "escapes"])
-    assert [float(row["time"]) for row in history] == [4 * n for n in range(SNAPSHOTS + 1)]
+    assert [float(row["time"]) for row in history] == [interval * n for n in range(SNAPSHOTS + 1)]
     gone, energies, half_gone = set(), [], []
     for number, summary in enumerate(history):
         stars = read(f"{out}/snapshot-{number:05}")
@@ -200,7 +211,7 @@ def dissolve(out, source, masses):
             half_gone.append(summary["time"])
 
     assert pairs and len(gone) > COUNT / 2
-    assert printed.endswith(f"Half the mass had escaped by time {half_gone[0]}.\n")
+    assert printed.endswith(f"Half the mass had escaped by time {half_gone[0]}{unit}.\n")
 
 
 dissolve("equal", f"--stars {COUNT}", [1 / COUNT] * COUNT)
@@ -213,3 +224,10 @@ with open("unequal.csv", "w") as file:
     writer.writeheader()
     writer.writerows({**star, "mass": mass} for star, mass in zip(first, masses))
 dissolve("unequal", "--input unequal.csv", masses)
+
+# Drawn masses in real units, on the orbit that gives them the same tidal radius.
+real = f"--real-units --stars {COUNT} --masses 0.1:2 --virial-radius 1.25"
+run(f"{real} --snapshots 0 --out drawn")
+drawn = Snapshot(read("drawn/snapshot-00000"))
+orbit = f"--orbit-radius {220 / drawn.spin / 1000}"
+dissolve("real", real, drawn.mass, orbit, interval=12, unit=" Myr")
