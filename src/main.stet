@@ -101,6 +101,9 @@ fn generated_stars(options: Options, count: Count) -> List<Star> {
 
 // An orbit only chooses the tidal radius, so all else goes as it would with --tidal-radius.
 fn Options.chosen_tidal_radius(self, initial: [Star]) -> Positive? {
+  claim if @orbit_radius is none { succeeds and identical(result, @tidal_radius) }
+  claim if @orbit_radius is not none and succeeds { result is not none }
+
   kpc = @orbit_radius else return @tidal_radius
   spin = @units().working_speed((@orbit_speed else 220.0) / kpc / 1000.0)
   Positive.of(galaxy.tidal_radius(spin, stars.total_mass(initial))) else fail @extreme_tide()
@@ -169,7 +172,13 @@ fn run(options: Options) {
     results.add.calls.size == options.snapshots + 1 and results.add never failed
   }
 
-  // Each has every star that the run began with, with its own mass, and none that isn't finite.
+  // The input is read, and every result is written, in the units that were chosen.
+  claim before stars.parse(_, read_in) { (read_in == :real) == options.real_units }
+  claim before results.start(_, written_in) { (written_in == :real) == options.real_units }
+  claim before results.add(_, _, written_in) { (written_in == :real) == options.real_units }
+
+  // Each snapshot has every star that the run began with, with its own mass, and none that isn't
+  // finite.
   claim before results.add(_, snapshot, _) {
     any initial_stars(_) returned first {
       snapshot.stars.size == first.size and every index, star in snapshot.stars {
