@@ -1,7 +1,7 @@
 # Notes
 
 ## Open questions about the spec
-None.
+1. **May a tie for the densest star be broken in a new way?** Among a few stars of unequal mass, two can be exactly as dense, and rounding in the sum of their masses then chooses one. Scaling the masses can change that choice, even where G is 1. It can move the center, and with it the half-mass radius and the flag of a star near the escape radius. So there rule 10 clashes with rule 12, since any cure changes some old results. Rule 12 is kept. Motions, binaries and the energy error don't depend on the center.
 
 ## Rules that must always hold
 1. Every step is a power of two of whole ticks, and no star is ever stepped early or late.
