@@ -28,15 +28,15 @@
 - Masses have to be above 0. Two stars may start in one place only with softening.
 - A star more than about 1e153 from the origin, or a softening that long, is refused at the start and stops the run at a snapshot, since a distance's square could overflow.
 - One star may be listed twice.
-- In real units, G is 0.004300917 pc (km/s)² per solar mass, and 1 km/s is 1.022712 pc/Myr. Defaults keep their numbers. Every snapshot keeps each mass to the last digit, and its time is its number times the interval.
+- In real units, G is 0.004300917 pc (km/s)² per solar mass, and 1 km/s is 1.022712 pc/Myr. Every snapshot keeps each mass to the last digit, and its time is its number times the interval. A velocity is converted and back, so its last digit in snapshot 0 may differ from the input's.
 - In real units, the line above the table gives the total mass as the table writes a time, and the tidal radius as it writes a radius, or says `no tide`. A time in a sentence is followed by ` Myr`.
 - An input that has both units' columns is read by the run's own. One that has more of the other units' columns than of those is refused, with a message that names `--real-units`.
 - A generated cluster's center of mass is at rest at the origin, in the turning axes. Whatever its masses, its unsoftened mutual energy is -GM²/2R for the virial radius R, and its kinetic energy is half that in size.
-- `--masses LOW:HIGH` needs 0.01 ≤ LOW ≤ HIGH ≤ 150. Each mass is drawn regardless of its place, by Kroupa's law: dN/dm is continuous, and goes as m^-0.3 below 0.08, m^-1.3 up to 0.5, and m^-2.3 above. Equal limits give just that mass.
-- A seed gives the same cluster in either units and at any size, apart from scale.
-- An orbit's angular speed Ω is its speed over its radius. It only sets the tidal radius, to the cube root of GM/3Ω², and everything then goes as with that `--tidal-radius`.
+- In Kroupa's law, dN/dm is continuous, and goes as m^-0.3 below 0.08 solar masses, m^-1.3 up to 0.5, and m^-2.3 above. Equal limits give just that mass.
 - These are refused with exit 2 and the option's name, before anything is created: a radius or speed that isn't finite and above 0, any other form of `--masses`, `--orbit-radius` without `--real-units` or with `--tidal-radius`, `--orbit-speed` without `--orbit-radius`, and `--masses` or `--virial-radius` with `--input`.
-- So are values so extreme that the stars or the tide would overflow, or round to nothing.
+- So are values so extreme that the stars or the tide would overflow, or round to nothing. That's a virial radius or an Ω whose square would, or an interval that's 0 once it's converted. Without `--real-units`, a `--tidal-radius` so long that the tide rounds to nothing is still allowed.
+- If the stars can't start, the message names each of `--virial-radius`, `--orbit-radius` and `--orbit-speed` that was given, and in real units `--tidal-radius` and `--input` too.
+- A cluster of mass 1 that's smaller than about 1e-47 can start, with a short enough interval, but its steps overflow and stop the run, as in a collision.
 - `--tidal-radius` is for the total mass of all the stars, escaped or not, so a run that starts from a snapshot gets the same galaxy from the same option.
 - Escapes and binaries are only looked for at snapshots. An escaped star still pulls and is pulled, and counts in the energy.
 - A star is unbound if it's faster than the escape speed from all the other stars, as seen from axes that move with the cluster and don't turn. The Jacobi energy isn't used, even in a tide.

@@ -26,7 +26,32 @@ A run finds each center from the stars that hadn't escaped at the snapshot befor
 
 `--help` lists the options. Their defaults suit a cluster whose mass and size are about 1. `--stars` can be at most 1,000,000.
 
-With `--tidal-radius`, the cluster is on a circular orbit around a point-mass galaxy. Positions and velocities are then in axes that turn with the orbit, with x away from the galaxy and y along the orbit. Without it, the cluster is alone.
+With `--tidal-radius`, the cluster is on a circular orbit around a point-mass galaxy. Positions and velocities are then in axes that turn with the orbit, with x away from the galaxy and y along the orbit. Without it or `--orbit-radius`, the cluster is alone.
+
+## A real cluster
+With `--real-units`, every option, input, result and message is in solar masses, parsecs, km/s and Myr. Defaults keep their numbers, so the interval is 1 Myr and the softening 0.001 pc. This is how long 200 real stars last at the Sun's orbit:
+
+    $ out/cluster --real-units --stars 200 --masses 0.08:10 --orbit-radius 8 --interval 20 --snapshots 8 --out out/sun
+    Mass 90.1 Msun, tidal radius 5.55 pc.
+      time (Myr)       escaped  half-mass pc      binaries  energy error
+               0             1         0.757             3       0.0e+00
+              20             2          1.26             4      -1.9e-07
+              40            14          2.56             9       8.1e-05
+              60            37          3.76             8       4.1e-04
+              80            77          3.16             9       5.6e-04
+             100            92          2.17             8       5.8e-04
+             120           106          1.88             7       5.9e-04
+             140           125          2.31             7       6.1e-04
+             160           154          1.31             9       6.7e-04
+    Half the mass had escaped by time 140 Myr.
+
+That takes 2 s. With more snapshots, seeds 1 to 12 give 120 to 200 Myr, with a median of 160. **Stars don't age or lose mass,** though a real one of 10 solar masses would be gone in about 25 Myr.
+
+- `--orbit-radius` is in kpc, and `--orbit-speed` is 220 km/s by default. Their ratio is the angular speed Ω, and the tidal radius is the cube root of GM/3Ω², for the mass of all the stars. Everything then goes as with that `--tidal-radius`.
+- `--masses LOW:HIGH` draws each mass by Kroupa's law, regardless of its place, with 0.01 ≤ LOW ≤ HIGH ≤ 150 solar masses. Without it, each star has one solar mass. Without `--real-units`, the masses are then scaled to total 1.
+- `--virial-radius` sets a generated cluster's size, and is 1 by default. A seed gives the same cluster in either units and at any size, apart from scale.
+
+Each column that has a unit gains a suffix: `_msun`, `_pc`, `_kms`, `_myr`, `_msun_kms2` for an energy, or `_kms2` for one per unit of mass. So an input needs `mass_msun,x_pc,y_pc,z_pc,vx_kms,vy_kms,vz_kms`. A snapshot will do, and one in the other units is refused.
 
 ## What it writes
 | File | A row for each | Columns |
@@ -62,10 +87,11 @@ Close pairs aren't regularized, so once hard binaries form they set both the cos
 **Proved,** for runs that don't panic. No proof says that a run ends, or that it only stops for a good reason.
 - **Steps.** The schedule gives each star exactly one step at a time, a power of two of ticks that ends on a multiple of itself, and is no longer than the one that it's asked for. Each star's own clock agrees with the schedule, so none is stepped early or late, and all reach each snapshot together. Working out how long a step to ask for is only tested.
 - **No star vanishes.** Each star always has a place of its own among those that pull, with its own mass, and the spare places have none. It takes its whole motion with it when the stars are reordered, and that motion only changes in its own steps. What a step does to it is only tested.
-- **Snapshots.** A run that succeeds has saved every snapshot, in order, one for each advance. Each has a line for every star that the run began with, with its id, its mass, its motion and its flag. Reading or generating those stars is only tested, and so are a number's digits, and that the command surveys the stars as they've been moved.
+- **Snapshots.** A run that succeeds has saved every snapshot, in order, one for each advance. Each has a line for every star that the run began with, with its id, its mass, its motion and its flag. Drawn masses are within their limits. The rest of reading or generating those stars is only tested, and so are a number's digits, and that the command surveys the stars as they've been moved.
 - **Escapes.** A star is flagged exactly when it's beyond the chosen radius from the reported center and its energy is above 0. That energy is its kinetic energy relative to the cluster, in axes that don't turn, plus its potential, or that of the center of mass for a pair that goes as one body. The history's count is the number of flags, and a snapshot's escapes and returns are the flags that changed. Working out the potentials, the pairs, the cluster's velocity and which radius the options choose is only tested.
 - **The center** is found from just the stars that weren't flagged at the snapshot before, or from all if all were. Working it out from those stars is only tested, and so is that the command starts with none flagged and keeps the flags between snapshots.
-- **The tide** is made for the stars' own total mass, and the stars are judged in the same one that the integrator is given. Its formulas are only tested.
+- **The tide** is made for the stars' own total mass, and the stars are judged in the same one that the integrator is given. Its formulas are only tested, and so is the tidal radius of an orbit.
+- **Units.** A run reads its input, and writes every file, in the units that were chosen, and each snapshot's header names them. A snapshot's masses and positions are never converted, and nor are its velocities where G is 1. The conversions' factors, and refusing a file in the other units, are only tested.
 - **The worst energy error** never falls, and is never below a snapshot's. Working out the energy, taking it from the center of mass, and printing the warning are only tested.
 - **Files.** A run never replaces or removes a file, and saves nothing until it has found its folder empty. A snapshot's row goes in the history after the rest of it is saved. Which file gets which rows is only tested.
 
@@ -78,5 +104,7 @@ Close pairs aren't regularized, so once hard binaries form they set both the cos
 - A collision stops the run, even far from the origin, and the message names a star that was in it. A star whose pulls cancel doesn't stop it, or spoil its energy. A lone star that's listed several times goes as one, in few steps.
 - The energy error is the same wherever the cluster is and however fast it moves, with a tide or without.
 - A fast star that's lighter than the cluster doesn't get bound stars flagged as escaped, and a lone companion, whether a star or a binary, escapes just when Kepler says that it will.
-- The generator and its seed, the binaries, the half-mass radius, the half-life, and the other columns. test/dissolve.py works out the results of two whole runs again from their snapshots, one with equal masses and one without.
+- A run in real units matches the same stars with G = 1, converted, in every column of every file. NOTES.md has the one exception that's known, a tie for the densest star.
+- Drawn masses follow Kroupa's law, and a generated cluster has the right energies at any size. Options that clash, or are too extreme, are refused.
+- The generator and its seed, the binaries, the half-mass radius, the half-life, and the other columns. test/dissolve.py works out the results of three whole runs again from their snapshots: one with equal masses, one without, and one in real units.
 - Results are the same on one core as on several. Two runs can't share a folder, and after a power cut, each snapshot that the history lists is all there.
