@@ -91,7 +91,7 @@ Close pairs aren't regularized, so once hard binaries form they set both the cos
 - **Escapes.** A star is flagged exactly when it's beyond the chosen radius from the reported center and its energy is above 0. That energy is its kinetic energy relative to the cluster, in axes that don't turn, plus its potential, or that of the center of mass for a pair that goes as one body. The history's count is the number of flags, and a snapshot's escapes and returns are the flags that changed. Working out the potentials, the pairs, the cluster's velocity and which radius the options choose is only tested.
 - **The center** is found from just the stars that weren't flagged at the snapshot before, or from all if all were. Working it out from those stars is only tested, and so is that the command starts with none flagged and keeps the flags between snapshots.
 - **The tide** is made for the stars' own total mass, and the stars are judged in the same one that the integrator is given. Its formulas are only tested, and so is the tidal radius of an orbit.
-- **Units.** A run reads its input, and writes every file, in the units that were chosen, and each snapshot's header names them. A snapshot's masses and positions are never converted, and nor are its velocities where G is 1. The conversions' factors, and refusing a file in the other units, are only tested.
+- **Units.** The code that reads the input and the code that writes the files are both given the units that were chosen, and each snapshot's header names them. A snapshot's masses and positions are never converted, and nor are its velocities where G is 1. The conversions' factors, the other three files' headers and numbers, and refusing a file in the other units, are only tested.
 - **The worst energy error** never falls, and is never below a snapshot's. Working out the energy, taking it from the center of mass, and printing the warning are only tested.
 - **Files.** A run never replaces or removes a file, and saves nothing until it has found its folder empty. A snapshot's row goes in the history after the rest of it is saved. Which file gets which rows is only tested.
 
