@@ -1,7 +1,8 @@
 # Notes
 
 ## Open questions about the spec
-1. **May a tie for the densest star be broken in a new way?** Among a few stars of unequal mass, two can be exactly as dense, and rounding in the sum of their masses then chooses one. Scaling the masses can change that choice, even where G is 1. It can move the center, and with it the half-mass radius and the flag of a star near the escape radius. So there rule 10 clashes with rule 12, since any cure changes some old results. Rule 12 is kept. Motions, binaries and the energy error don't depend on the center.
+1. **May `--remnant` replace a file that's already there?** The ticket doesn't say, so rule 7 holds: the file is left alone, even if it's the run's input, and the run exits with 3.
+2. **Should a run stop at the start if its remnant's name is taken?** That would tell you sooner, but it would leave no results, against rule 14. So the run goes to its end, and only then exits with 3.
 
 ## Rules that must always hold
 1. Every step is a power of two of whole ticks, and no star is ever stepped early or late.
@@ -13,9 +14,11 @@
 7. A run never overwrites my files, or mixes its results with another run's.
 8. Stars that had escaped at one snapshot have no say in where the next one's center is, so long as any star remained.
 9. Where a cluster is, and how fast it moves as a whole, never hide its energy error.
-10. Units never change the physics. Until chaos parts them, a run in real units gives the same motions, escapes, binaries and energy error as the same stars with G = 1, converted.
+10. Units never change the physics. Until chaos parts them, a run in real units gives the same motions, escapes, binaries and energy error as the same stars with G = 1, converted. The one exception is a tie for the densest star, which rounding breaks.
 11. No snapshot is ever read in the wrong units.
 12. Without `--real-units`, `--orbit-radius`, `--orbit-speed`, `--masses` and `--virial-radius`, every result is as it was before they were added, to the last digit, and as fast.
+13. The remnant has every star that hadn't escaped at the last snapshot, and no other, to the last digit.
+14. `--remnant` changes none of a run's other results.
 
 ## Other rules
 - The galaxy's pull is the tide of a point mass on a cluster in a circular orbit (Hill's equations), in axes that turn with the orbit.
@@ -37,7 +40,7 @@
 - So are values so extreme that the stars or the tide would overflow, or round to nothing. That's a virial radius or an Ω whose square would, or an interval that's 0 once it's converted. Without `--real-units`, a `--tidal-radius` so long that the tide rounds to nothing is still allowed.
 - If the stars can't start, the message names each of `--virial-radius`, `--orbit-radius` and `--orbit-speed` that was given, and in real units `--tidal-radius` and `--input` too.
 - A cluster of mass 1 that's smaller than about 1e-47 can start, with a short enough interval, but its steps overflow and stop the run, as in a collision.
-- `--tidal-radius` is for the total mass of all the stars, escaped or not, so a run that starts from a snapshot gets the same galaxy from the same option.
+- `--tidal-radius` is for the total mass of all the stars, escaped or not, so a run that starts from a snapshot gets the same galaxy from the same option. One that starts from a remnant goes by just the stars in it.
 - Escapes and binaries are only looked for at snapshots. An escaped star still pulls and is pulled, and counts in the energy.
 - A star is unbound if it's faster than the escape speed from all the other stars, as seen from axes that move with the cluster and don't turn. The Jacobi energy isn't used, even in a tide.
 - An escape isn't final. Each star is judged again at every snapshot, so one that comes back stops counting as escaped.
@@ -48,3 +51,5 @@
 - A binary is two stars that are each other's nearest neighbor and are bound, by their softened energy and without the tide. Escaped pairs are listed too. Its orbit is the Kepler orbit with that energy, which is only a guide for a pair about as close as the softening.
 - A binary that's smaller than its distance from the center is bound to the cluster, or not, as one body with its whole mass. No larger group is.
 - The energy error is relative to the starting energy about the center of mass, and is blank if that's exactly 0. The warning then goes by the change as a fraction of the starting kinetic energy about that center, or of the mutual energy, whichever is larger in size. So a lone star's error is always blank, and it never warns.
+- The remnant is saved last, whole or not at all, after everything else is written and printed. Its missing folders are only made then. So a run that stops sooner, for any reason, leaves neither.
+- A remnant can't be written if anything has its name, be it a file, a folder, a link, a device or one of the run's own results.
