@@ -44,6 +44,25 @@ pub fn star_table(snapshot: Snapshot, units: Units) -> Text {
   text
 }
 
+// What's left of the cluster.
+pub fn remnant_table(snapshot: Snapshot, units: Units) -> Text {
+  require snapshot.standings.size == snapshot.stars.size
+
+  // It's the snapshot's own file, less just the lines of the stars that have escaped.
+  claim result.bytes
+    == star_header(units)
+      + range_list(0, snapshot.stars.size)
+        .filter(index => not snapshot.standings[index].has_escaped)
+        .flat_map(index => star_line(snapshot, units, index))
+
+  var text = "id,{stars.columns(units)},escaped\n"
+  for index, star in snapshot.stars {
+    if not snapshot.standings[index].has_escaped { text.add("{star.cells(index, units)},0\n") }
+  }
+
+  text
+}
+
 pub fn history_header(units: Units) -> Text {
   (length, energy) = (units.length, units.energy)
   "snapshot,time{units.time},escaped,remaining_mass{units.mass},half_mass_radius{length},binaries,"

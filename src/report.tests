@@ -104,6 +104,16 @@ test "in real units, each column names its unit, and speeds and energies are con
   ]
 }
 
+test "a remnant is its snapshot without the flagged lines, down to just the header" {
+  units = each(Units.all)
+  flags = [each(false, true), each(false, true), each(false, true)]
+  standings = flags.map(has_escaped => Standing { distance: 40.0, energy: 1.0, has_escaped })
+  snapshot = Snapshot { ..sample(trio), standings }
+  kept = star_table(snapshot, units).lines().filter(line => not line.ends_with(",1"))
+  expect kept.size == 1 + flags.count(flag => not flag)
+  expect remnant_table(snapshot, units) == "{kept.join("\n")}\n"
+}
+
 test "a radius or an error that there's none of is left blank" {
   snapshot = Snapshot { ..sample(trio), half_mass_radius: none, energy_error: none }
   expect history_row(snapshot, :natural) == "7,3.5,2,0.75,,1,50,51,52,100,-300,5,-195,,900\n"
