@@ -21,6 +21,8 @@ claim never uses files except [run]
 // Evolves a star cluster by direct mutual gravity, in units where G is 1, or else in real ones.
 data Options {
   out: cli.File,  // write the results in this folder, which has to be new or empty
+  // save the last snapshot's stars that haven't escaped in this new file, ready for --input
+  remnant: cli.File?,
   // options, input and results are in solar masses, km/s, pc (each R) and Myr (T)
   real_units: Bool,
   // generate a Plummer sphere of 2 to 1,000,000 stars, of mass 1 unless in real units
@@ -51,6 +53,7 @@ data Options {
 
 Options is cli.Cli {
   out as "-o --out FOLDER",
+  remnant as "--remnant FILE",
   stars as "-n --stars N",
   masses as "--masses LOW:HIGH",
   virial_radius as "--virial-radius R",
@@ -70,7 +73,7 @@ type Snapshots = Int where it >= 0, "can't be negative"
 // Any lower, and the steps would follow rounding error, which is very slow and gains nothing.
 type Accuracy = F64 where it >= 1e-6 and it.is_finite(), "has to be finite and at least 1e-6"
 
-type Failure = bad_input(Text) | broke_down(since: F64, Breakdown)
+type Failure = bad_input(Text) | broke_down(since: F64, Breakdown) | no_remnant(io.Error)
 
 fn Options.units(self) -> Units {
   if @real_units { :real } else { :natural }
@@ -157,8 +160,9 @@ spec fn is_chosen_physics(
 }
 
 fn run(options: Options) {
-  // Nothing is replaced or removed, and results go only in a folder that this run has taken.
-  claim never uses files except [io.read_text, results.start, results.add]
+  // Nothing is replaced or removed, and all but the remnant goes in a folder that this run has
+  // taken.
+  claim never uses files except [io.read_text, results.start, results.add, results.save_remnant]
   claim before results.add(folder, _, _) { results.start(folder, _) returned _ }
 
   // Every snapshot that was asked for is written, in order.
@@ -171,6 +175,18 @@ fn run(options: Options) {
   claim if succeeds {
     results.add.calls.size == options.snapshots + 1 and results.add never failed
   }
+
+  // The remnant is that of the last snapshot, and is only saved once they've all been written.
+  claim before results.save_remnant(_, table) {
+    results.add.calls.size == options.snapshots + 1
+      and results.add never failed
+      and last results.add(_, snapshot, written_in) returned _
+      and snapshot.standings.size == snapshot.stars.size
+      and table == report.remnant_table(snapshot, written_in)
+  }
+
+  // It's saved just when it was asked for and the run succeeds.
+  claim (results.save_remnant returned _) == (succeeds and options.remnant is not none)
 
   // The input is read, and every result is written, in the units that were chosen.
   claim before stars.parse(_, read_in) { (read_in == :real) == options.real_units }
@@ -251,6 +267,7 @@ fn run(options: Options) {
   }
 
   print_now(report.progress_header(units))
+  var remnant = ""
   for number in 0..=options.snapshots {
     invariant results.add.calls.size == number and results.add never failed
     invariant Evolution.advance_to_snapshot.calls.size == max(number - 1, 0)
@@ -269,11 +286,21 @@ fn run(options: Options) {
       observer.observe(cluster.stars, number, F64(number) * options.interval, cluster.steps)
     results.add(folder, snapshot, units)
     print_now(report.progress_line(snapshot))
+    if number == options.snapshots and options.remnant is not none {
+      remnant = report.remnant_table(snapshot, units)
+    }
   }
 
   print_now(report.conclusion(observer.half_life, units))
   if report.warning(observer.worst_error) is some(text) {
     io.print_error("cluster: warning: {text}")
+  }
+
+  // This comes last, so that failing to save it costs none of the other results.
+  if options.remnant is some(file) {
+    results.save_remnant(file.setting(), remnant) catch e {
+      fail Failure.no_remnant(io.error(file.path(), e.reason))
+    }
   }
 }
 
@@ -295,6 +322,7 @@ fn main() -> u8 {
       Failure(:broke_down(since, why)) =>
         complain(1, "stopped after time {since}{report.after_time(options.units())}: {why}")
       Failure(:bad_input(message)) => complain(2, message)
+      Failure(:no_remnant(problem)) => complain(3, "can't write the remnant: {problem}")
       io.Error(problem) => complain(3, "can't write the results: {problem}")
     }
   }

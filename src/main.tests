@@ -797,3 +797,86 @@ test "values that are only unlikely aren't refused" with scenarios {
     expect result.exit_code == 0 and result.stderr == ""
   })
 }
+
+fn table_of(headings: Str, rows: [Str]) -> Text {
+  lines = rows.map(row => row.words().map(cell => cell.pad_start(12)).join("  "))
+  "{headings}\n{lines.join("\n")}\nLess than half the mass has escaped.\n"
+}
+
+const natural_headings = "        time       escaped   half-mass r      binaries  energy error"
+
+test "a remnant carries a run on, in its own units" with scenarios {
+  two_leaving = """
+    1e-30,0,0,2.5,0,0,12
+    3e-30,-0.5,0,0,0,0,0
+    1.5e-30,0,-3,0,0,-9,0
+    2e-30,0.7,0,0,0.1,0,0
+    1.25e-30,0,1.5,0,0,0.5,0
+    """
+  with_input(real_header + two_leaving, () => {
+    expect run_command("--real-units -i in.csv --snapshots 2 --remnant left.csv -o first")
+      == CommandResult {
+        stdout: "Mass 8.75e-30 Msun, no tide.\n" + table_of(real_headings, [
+          "0 0 0.815 0 0.0e+00",
+          "1 0 0.92 0 0.0e+00",
+          "2 2 1.02 0 0.0e+00",
+        ]),
+      }
+
+    expect column("left.csv", "id") == ["2", "4", "5"]
+    expect run_command("--real-units -i left.csv --snapshots 1 -o second") == CommandResult {
+      stdout: "Mass 6.25e-30 Msun, no tide.\n"
+        + table_of(real_headings, ["0 0 0.843 0 0.0e+00", "1 0 0.904 0 0.0e+00"]),
+    }
+
+    expect column("second/snapshot-00000.csv", "id") == ["1", "2", "3"]
+    expect_refused("-i left.csv", "--real-units")
+  })
+}
+
+// The last star is as far away as the second, but it's bound.
+const one_escaped =
+  "{header}0.6,0.2,0,0,0,0.4,0\n0.01,0,0,30,0,0,1\n0.4,-0.3,0,0,0,-0.6,0\n0.02,0,40,0,0.1,0,0\n"
+
+test "it can come from snapshot 0, and go anywhere" with scenarios {
+  file = each("left.csv", "first/left.csv", "first/next/left.csv", "far/away/left.csv")
+  with_input(one_escaped, () => {
+    expect run_command("-i in.csv --snapshots 0 --remnant {file} -o first")
+      == CommandResult { stdout: table_of(natural_headings, ["0 1 0.2 1 0.0e+00"]) }
+    expect saved(file) == """
+      id,mass,x,y,z,vx,vy,vz,escaped
+      1,0.6,0.2,0,0,0,0.4,0,0
+      3,0.4,-0.3,0,0,0,-0.6,0,0
+      4,0.02,0,40,0,0.1,0,0,0
+
+      """
+    expect run_command("-i {file} --snapshots 0 -o second")
+      == CommandResult { stdout: table_of(natural_headings, ["0 0 0.2 1 0.0e+00"]) }
+  })
+}
+
+test "a star that has come back is in it, until it leaves again" with scenarios {
+  (snapshots, ids) = each((0, "1"), (1, "1 2"), (4, "1 2"), (5, "1"))
+  with_input(flyby, () => {
+    expect run_command("-i in.csv -o run --snapshots {snapshots} --remnant left.csv").exit_code == 0
+    expect column("left.csv", "id").join(" ") == ids
+  })
+}
+
+test "a run that's refused, or can't follow its stars, saves none" with scenarios {
+  with_input("{header}1,-0.5,0,0,0,0,0\n1,0.5,0,0,0,0,0\n", () => {
+    result = run_command("-i in.csv --softening 0 --remnant left.csv -o first")
+    expect result.exit_code == 1 and result.stderr.contains("collision")
+    expect result.stdout.lines() == table_of(natural_headings, ["0 0 0.5 1 0.0e+00"]).lines()[..2]
+    expect_refused("-i in.csv --real-units --remnant left.csv", "--real-units")
+    expect run_command("-i in.csv --snapshots 0 --remnant left.csv -o first").exit_code == 3
+    expect read_file("left.csv") is none
+    expect_refused("-i left.csv", "left.csv")
+  })
+}
+
+test "the help lists --remnant" with scenarios {
+  with_input("", () => {
+    expect run_command("--help").stdout.contains("--remnant FILE")
+  })
+}

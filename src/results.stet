@@ -1,5 +1,6 @@
-// The folder that holds a run's results.
+// The folder that holds a run's results, and the remnant, which can be anywhere.
 import io
+import system { Setting }
 import ./report
 import ./survey { Snapshot }
 import ./units { Units }
@@ -42,4 +43,19 @@ pub fn add(folder: Path, snapshot: Snapshot, units: Units) {
   io.append_lines("{folder}/binaries.csv", report.binary_rows(snapshot, units))
   io.append_lines("{folder}/escapes.csv", report.escape_rows(snapshot, units))
   io.append_lines("{folder}/history.csv", report.history_row(snapshot, units))
+}
+
+// The limits list just the file. That lets a run make the missing folders on the way to it, though
+// `stet check` warns that it may not, and test/remnant.sh tries it. They don't let it look at
+// what's already in a folder's place, so the save is tried first, to give the true reason for a
+// failure.
+pub fn save_remnant(file: Setting, table: Str) {
+  claim never uses files except [io.make_folders, io.save_new]
+  claim before io.save_new(_, contents, _) { contents == table.bytes }
+  claim if succeeds { io.save_new returned _ }
+
+  io.save_new("{file}", table) catch io.Error { reason: :missing, .. } {
+    io.make_folders("{file.parent_folder()}")
+    io.save_new("{file}", table)
+  }
 }
