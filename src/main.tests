@@ -880,3 +880,67 @@ test "the help lists --remnant" with scenarios {
     expect run_command("--help").stdout.contains("--remnant FILE")
   })
 }
+
+fn expect_same_results(first: Str, second: Str) {
+  for name in [
+    "snapshot-00000", "snapshot-00001", "snapshot-00002", "history", "binaries", "escapes",
+  ] {
+    expect saved("{first}/{name}.csv") == saved("{second}/{name}.csv")
+  }
+}
+
+test "a remnant has just the stars that remain, and changes nothing else" (
+  count: FewStars,
+  seed: Int,
+  is_real: Bool,
+) with scenarios {
+  set_time_limit(120s)
+  (flag, units) = if is_real { ("--real-units", Units.real) } else { ("", Units.natural) }
+  var input = "id,{stars.columns(units)}\n"
+  for index, star in scattered(count, seed) { input.add("{star.cells(index, units)}\n") }
+
+  with_input(input, () => {
+    options = "{flag} -i in.csv --softening 0.05 --escape-radius 1 --interval 0.125 --snapshots 2"
+    without = run_command("{options} -o plain")
+    expect without.exit_code == 0
+    expect run_command("{options} -o run --remnant run/left.csv") == without
+    expect_same_results("plain", "run")
+    kept = saved("plain/snapshot-00002.csv").lines().filter(line => not line.ends_with(",1"))
+    expect saved("run/left.csv") == "{kept.join("\n")}\n"
+  })
+}
+
+// This run ends with a warning, which mustn't be lost either.
+test "a remnant that can't be written is named, and costs no file or result" with scenarios {
+  (file, why) = each(
+    ("in.csv", "it already exists"),
+    ("plain/snapshot-00002.csv", "it already exists"),
+    ("run/history.csv", "it already exists"),
+    ("run/snapshot-00002.csv", "it already exists"),
+    ("run", "it already exists"),
+    ("in.csv/left.csv", "it isn't a folder"),
+    ("run/snapshot-00001.csv/next/left.csv", "it isn't a folder"),
+  )
+  with_input(one_escaped, () => {
+    options = "-i in.csv --snapshots 2 --accuracy 1000"
+    without = run_command("{options} -o plain")
+    expect without.exit_code == 0 and without.stderr.contains("warning")
+    expect run_command("{options} -o run --remnant {file}") == CommandResult {
+      exit_code: 3,
+      stdout: without.stdout,
+      stderr: "{without.stderr}cluster: can't write the remnant: \"{file}\": {why}\n",
+    }
+
+    expect saved("in.csv") == one_escaped
+    expect_same_results("plain", "run")
+  })
+}
+
+test "of two runs at once, only one gets the remnant's name" with scenarios {
+  with_input(lone_star, () => {
+    check_concurrent(
+      "-i in.csv -o first --snapshots 0 --remnant next/left.csv",
+      "-i in.csv -o second --snapshots 1 --remnant next/left.csv",
+    )
+  })
+}

@@ -61,3 +61,22 @@ test "a file that turns up under a snapshot's name is left alone" {
   expect io.read_text("run/snapshot-00000.csv") == "mine"
   expect io.read_text("run/history.csv") == report.history_header(:natural)
 }
+
+fn expect_whole_or_no_remnant(mishap: fn()) {
+  var succeeded = true
+  save_remnant("far/away/left.csv", "the stars") catch _ { succeeded = false }
+  mishap()
+  if succeeded or io.exists("far/away/left.csv") {
+    expect io.read_text("far/away/left.csv") == "the stars"
+  }
+}
+
+test "after a power cut, a remnant is whole, or else it's missing and its save failed" {
+  Disk.power_loss_after = each(0..20)
+  expect_whole_or_no_remnant(() => Disk.restart(each(0..4)))
+}
+
+test "so is a remnant after a write fails" {
+  Fs.failing_changes = [each(0..20)]
+  expect_whole_or_no_remnant(() => { Fs.failing_changes = [] })
+}
