@@ -57,7 +57,16 @@ pub fn remnant_table(snapshot: Snapshot, units: Units) -> Text {
 
   var text = "id,{stars.columns(units)},escaped\n"
   for index, star in snapshot.stars {
-    if not snapshot.standings[index].has_escaped { text.add("{star.cells(index, units)},0\n") }
+    invariant text.bytes
+      == star_header(units)
+        + range_list(0, index)
+          .filter(at => not snapshot.standings[at].has_escaped)
+          .flat_map(at => star_line(snapshot, units, at))
+
+    if not snapshot.standings[index].has_escaped {
+      prove "{star.cells(index, units)},0\n".bytes == star_line(snapshot, units, index)
+      text.add("{star.cells(index, units)},0\n")
+    }
   }
 
   text
