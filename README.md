@@ -53,6 +53,8 @@ That takes 2 s. With more snapshots, seeds 1 to 12 give 120 to 200 Myr, with a m
 
 Each column that has a unit gains a suffix: `_msun`, `_pc`, `_kms`, `_myr`, `_msun_kms2` for an energy, or `_kms2` for one per unit of mass. So an input needs `mass_msun,x_pc,y_pc,z_pc,vx_kms,vy_kms,vz_kms`. A snapshot will do, and one in the other units is refused.
 
+Units never change the physics, with one exception: **a tie for the densest star.** Among a few stars of unequal mass, two can be exactly as dense, and rounding then chooses one. Scaling the masses can change that choice. That can move the center, and with it the half-mass radius and the flag of a star near the escape radius, but not the motions, the binaries or the energy error.
+
 ## What it writes
 | File | A row for each | Columns |
 |-|-|-|
@@ -104,7 +106,7 @@ Close pairs aren't regularized, so once hard binaries form they set both the cos
 - A collision stops the run, even far from the origin, and the message names a star that was in it. A star whose pulls cancel doesn't stop it, or spoil its energy. A lone star that's listed several times goes as one, in few steps.
 - The energy error is the same wherever the cluster is and however fast it moves, with a tide or without.
 - A fast star that's lighter than the cluster doesn't get bound stars flagged as escaped, and a lone companion, whether a star or a binary, escapes just when Kepler says that it will.
-- A run in real units matches the same stars with G = 1, converted, in every column of every file. NOTES.md has the one exception that's known, a tie for the densest star.
+- A run in real units matches the same stars with G = 1, converted, in every column of every file. The one exception is a tie for the densest star.
 - Drawn masses follow Kroupa's law, and a generated cluster has the right energies at any size. Options that clash, or are too extreme, are refused.
 - The generator and its seed, the binaries, the half-mass radius, the half-life, and the other columns. test/dissolve.py works out the results of three whole runs again from their snapshots: one with equal masses, one without, and one in real units.
 - Results are the same on one core as on several. Two runs can't share a folder, and after a power cut, each snapshot that the history lists is all there.

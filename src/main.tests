@@ -586,7 +586,7 @@ test "nor do they if the masses' digits change" with scenarios {
   expect_same_physics(scattered(each(2, 11, 40), 1), 300.0, each(false, true))
 }
 
-// Two of these stars are exactly as dense, and rounding chooses one. See NOTES.md's open question.
+// Two of these stars are exactly as dense, and rounding chooses one. It's the rule's one exception.
 test "nor if that moves the center, by breaking a tie" with scenarios {
   from_center = ["center_x", "center_y", "center_z", "half_mass_radius"]
   expect_same_physics(scattered(11, 2001), 300.0, false, from_center)
