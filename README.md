@@ -22,7 +22,7 @@ To use your own stars, give it a CSV file with the columns `mass,x,y,z,vx,vy,vz`
 
     $ out/cluster --input out/run/snapshot-00002.csv --tidal-radius 3 --out out/again
 
-A run finds each center from the stars that hadn't escaped at the snapshot before. But one that starts from a snapshot's file begins afresh from all of its stars, and ignores their flags. So if the cluster had nearly dissolved, it can take a clump of escaped stars for the cluster, and stay with that.
+A run finds each center from the stars that hadn't escaped at the snapshot before. But one that starts from a snapshot's file begins afresh from all of its stars, and ignores their flags. So if the cluster had nearly dissolved, it can take a clump of escaped stars for the cluster, and stay with that. A remnant, below, leaves those stars out.
 
 `--help` lists the options. Their defaults suit a cluster whose mass and size are about 1. `--stars` can be at most 1,000,000.
 
@@ -55,6 +55,24 @@ Each column that has a unit gains a suffix: `_msun`, `_pc`, `_kms`, `_myr`, `_ms
 
 Units never change the physics, with one exception: **a tie for the densest star.** Among a few stars of unequal mass, two can be exactly as dense, and rounding then chooses one. Scaling the masses can change that choice. That can move the center, and with it the half-mass radius and the flag of a star near the escape radius, but not the motions, the binaries or the energy error.
 
+## Carrying on with what's left
+Late in a run, most of the time goes on stars that left long ago. `--remnant FILE` saves the last snapshot without the stars that are flagged as escaped. The rest keep their order, ids and digits. This is the run above, carried on with its last 46 stars:
+
+    $ out/cluster --real-units --stars 200 --masses 0.08:10 --orbit-radius 8 --interval 20 --snapshots 8 --out out/early --remnant out/left.csv
+    …
+    $ out/cluster --real-units --input out/left.csv --orbit-radius 8 --interval 20 --snapshots 3 --out out/late
+    Mass 30.8293 Msun, tidal radius 3.88 pc.
+      time (Myr)       escaped  half-mass pc      binaries  energy error
+               0             9          0.58             2       0.0e+00
+              20            18         0.589             1       4.3e-05
+              40            28         0.171             1       7.5e-05
+              60            31         0.185             1       9.8e-05
+    Less than half the mass has escaped.
+
+The second run is like any other. Its time starts at 0, its ids count from 1, and its tidal and escape radii and its "half the mass" go by the stars that it's given. Here the radii have shrunk, so 9 stars count as escaped at once. **The same `--orbit-radius` keeps the same galaxy, while the same `--tidal-radius` gives a weaker tide,** since that tide only has to balance the mass that's left.
+
+FILE can be in the results folder or outside it, and missing folders on the way to it are made. It has to be new, since a run never replaces a file. It's saved last, so if it can't be written, the run names it and exits with 3, but its other results are all there. Running `grep -v ',1$'` on the last snapshot then gives the same remnant. A run that's refused, or can't follow its stars, saves none. If every star is flagged, it has only the header, which `--input` refuses.
+
 ## What it writes
 | File | A row for each | Columns |
 |-|-|-|
@@ -67,7 +85,7 @@ The columns `kinetic`, `mutual`, `tidal` and `energy` are in the input's axes, a
 
 Only a pair is judged as one body. A tight triple's stars hold each other, so it may never count as escaped, however far it goes.
 
-It exits with 1 if the stars can't be followed, as in a collision, with 2 for bad options or input, and with 3 if it can't write the results.
+It exits with 1 if the stars can't be followed, as in a collision, with 2 for bad options or input, and with 3 if it can't write the results or the remnant.
 
 ## Speed and accuracy
 These are on a four-core Xeon with AVX-512, in a tide and with 20 snapshots. `bench/load.py out/cluster` times them.
@@ -90,6 +108,7 @@ Close pairs aren't regularized, so once hard binaries form they set both the cos
 - **Steps.** The schedule gives each star exactly one step at a time, a power of two of ticks that ends on a multiple of itself, and is no longer than the one that it's asked for. Each star's own clock agrees with the schedule, so none is stepped early or late, and all reach each snapshot together. Working out how long a step to ask for is only tested.
 - **No star vanishes.** Each star always has a place of its own among those that pull, with its own mass, and the spare places have none. It takes its whole motion with it when the stars are reordered, and that motion only changes in its own steps. What a step does to it is only tested.
 - **Snapshots.** A run that succeeds has saved every snapshot, in order, one for each advance. Each has a line for every star that the run began with, with its id, its mass, its motion and its flag. Drawn masses are within their limits. The rest of reading or generating those stars is only tested, and so are a number's digits, and that the command surveys the stars as they've been moved.
+- **The remnant** has the last snapshot's header, and its lines for just the stars that aren't flagged, in order. A run that was asked for one succeeds just when it has saved it, which is after every snapshot has been saved. That it goes to the file that you named, that its folders are made, and that the other results are the same without it, are only tested.
 - **Escapes.** A star is flagged exactly when it's beyond the chosen radius from the reported center and its energy is above 0. That energy is its kinetic energy relative to the cluster, in axes that don't turn, plus its potential, or that of the center of mass for a pair that goes as one body. The history's count is the number of flags, and a snapshot's escapes and returns are the flags that changed. Working out the potentials, the pairs, the cluster's velocity and which radius the options choose is only tested.
 - **The center** is found from just the stars that weren't flagged at the snapshot before, or from all if all were. Working it out from those stars is only tested, and so is that the command starts with none flagged and keeps the flags between snapshots.
 - **The tide** is made for the stars' own total mass, and the stars are judged in the same one that the integrator is given. Its formulas are only tested, and so is the tidal radius of an orbit.
@@ -109,4 +128,4 @@ Close pairs aren't regularized, so once hard binaries form they set both the cos
 - A run in real units matches the same stars with G = 1, converted, in every column of every file. The one exception is a tie for the densest star.
 - Drawn masses follow Kroupa's law, and a generated cluster has the right energies at any size. Options that clash, or are too extreme, are refused.
 - The generator and its seed, the binaries, the half-mass radius, the half-life, and the other columns. test/dissolve.py works out the results of three whole runs again from their snapshots: one with equal masses, one without, and one in real units.
-- Results are the same on one core as on several. Two runs can't share a folder, and after a power cut, each snapshot that the history lists is all there.
+- Results are the same on one core as on several. Two runs can't share a folder or a remnant's name. After a power cut, each snapshot that the history lists is all there, and a remnant is whole or missing.
