@@ -104,17 +104,17 @@ Each pair's square root is estimated and then refined, which leaves its pull rig
 Close pairs aren't regularized, so once hard binaries form they set both the cost and the error. With the defaults, 256 stars in a tidal radius of 4 reach time 300 in about 50 s, with an energy error of about 1e-4. More `--softening` is faster, and limits how hard a binary can get. With none, one nearly head-on pass can spoil the energy. So can a star that's listed twice among more than a few others, since rounding parts the two, and they become a very tight binary. A run warns if the error passes 1%. An `--accuracy` below 1e-6 would gain nothing, and is refused.
 
 ## What's proved, and what's tested
-**Proved,** for runs that don't panic. No proof says that a run ends, or that it only stops for a good reason.
-- **Steps.** The schedule gives each star exactly one step at a time, a power of two of ticks that ends on a multiple of itself, and is no longer than the one that it's asked for. Each star's own clock agrees with the schedule, so none is stepped early or late, and all reach each snapshot together. Working out how long a step to ask for is only tested.
-- **No star vanishes.** Each star always has a place of its own among those that pull, with its own mass, and the spare places have none. It takes its whole motion with it when the stars are reordered, and that motion only changes in its own steps. What a step does to it is only tested.
-- **Snapshots.** A run that succeeds has saved every snapshot, in order, one for each advance. Each has a line for every star that the run began with, with its id, its mass, its motion and its flag. Drawn masses are within their limits. The rest of reading or generating those stars is only tested, and so are a number's digits, and that the command surveys the stars as they've been moved.
-- **The remnant** has the last snapshot's header, and its lines for just the stars that aren't flagged, in order. A run that was asked for one succeeds just when it has saved it, which is after every snapshot has been saved. That it goes to the file that you named, that its folders are made, and that the other results are the same without it, are only tested.
-- **Escapes.** A star is flagged exactly when it's beyond the chosen radius from the reported center and its energy is above 0. That energy is its kinetic energy relative to the cluster, in axes that don't turn, plus its potential, or that of the center of mass for a pair that goes as one body. The history's count is the number of flags, and a snapshot's escapes and returns are the flags that changed. Working out the potentials, the pairs, the cluster's velocity and which radius the options choose is only tested.
-- **The center** is found from just the stars that weren't flagged at the snapshot before, or from all if all were. Working it out from those stars is only tested, and so is that the command starts with none flagged and keeps the flags between snapshots.
-- **The tide** is made for the stars' own total mass, and the stars are judged in the same one that the integrator is given. Its formulas are only tested, and so is the tidal radius of an orbit.
-- **Units.** The code that reads the input and the code that writes the files are both given the units that were chosen, and each snapshot's header names them. A snapshot's masses and positions are never converted, and nor are its velocities where G is 1. The conversions' factors, the other three files' headers and numbers, and refusing a file in the other units, are only tested.
-- **The worst energy error** never falls, and is never below a snapshot's. Working out the energy, taking it from the center of mass, and printing the warning are only tested.
-- **Files.** A run never replaces or removes a file, and saves nothing until it has found its folder empty. A snapshot's row goes in the history after the rest of it is saved. Which file gets which rows is only tested.
+**Proved,** for runs that don't panic. The proofs are about bookkeeping: which star is stepped when, and what's saved. They don't say that the physics or the printed digits are right, that a run ends, or that it only stops for a good reason.
+- **Steps.** Each star's step is a power of two of whole ticks, and is no longer than the one chosen for its accuracy. No star is stepped early or late, and all reach each snapshot together. Choosing that length, and moving the star, are only tested.
+- **No star vanishes.** From start to end, the integrator holds each star just once, with its own mass. A star's motion only changes in its own steps.
+- **Snapshots.** A run that succeeds has saved every snapshot, in order. Each has a line for every star that the run began with, giving its id, mass, position, velocity and flag. That these are the positions and velocities that the integrator has reached is only tested.
+- **The starting stars.** Masses are drawn within the limits of `--masses`. The rest of generating or reading the stars is only tested.
+- **The remnant** has the last snapshot's header, and its lines for just the stars that aren't flagged, in order. It's saved after every snapshot, and a run that asks for one only succeeds if it's saved. That `--remnant` changes no other result is only tested.
+- **Escapes.** A star is flagged exactly when it's beyond the escape radius from the reported center, and the energy worked out for it is above 0. That's its kinetic energy relative to the cluster, in axes that don't turn, plus its potential. A pair that goes as one body shares one energy. The history's count is the number of flags. **It isn't proved that a flagged star is really unbound,** since working out the cluster's velocity, the potentials and the pairs is only tested. A tight triple that's leaving can get a bound star flagged, and so left out of the remnant (REVIEWS.md, bug 1).
+- **From one snapshot to the next.** The escapes and returns that are listed are just the flags that changed. The center is found from just the stars that weren't flagged before, or from all if all were. The worst energy error never falls, and is never below a snapshot's. That the command starts with no star flagged, and remembers the flags and that error between snapshots, is only tested. So is working out the center, the energy and the warning. The center is known to go wrong if the escape radius is less than the gaps between the stars (REVIEWS.md, bug 2).
+- **The tide** is made for the stars' total mass, and they're moved and judged in the same one. Its formulas are only tested, and so is working out the tidal and escape radii from the options.
+- **Units.** Reading and writing are both told the units that you chose, and each snapshot's header names them. Writing a snapshot never converts a mass or a position, or a velocity where G is 1. The conversions themselves, the other files' units, and refusing an input in the other units, are only tested.
+- **Files.** A run never replaces or removes a file, and saves nothing until it has found its folder empty. A snapshot's row goes in the history after the rest of it is saved. That everything goes to the right file in the place that you named, that missing folders are made, and the exit codes, are only tested.
 
 **Checked as it runs:** at the start and at each snapshot, every star is finite, and near enough to the origin that distances can be squared. It's proved that each star that's written is finite. Each step also checks that its star's motion is finite, and that its clock is right.
 
