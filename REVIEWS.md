@@ -1,5 +1,55 @@
 # Reviews
 
+## 2027-01-08, second review, at 10845e0
+The code is as it was in the first review, below, so its bugs and questions are still open.
+
+### Bugs, worst first
+**1. A small, dense group that's passing by is taken for the cluster, and the whole cluster is flagged as escaped.** Generate 200 stars:
+
+    cluster --real-units --stars 200 --masses 0.08:10 --snapshots 0 --out a
+
+Copy `a/snapshot-00000.csv` to `in.csv`, and add these seven dwarfs, which are 30 pc away and leaving at 10 km/s:
+
+    201,0.1,30,0,0,10,0,0,0
+    202,0.1,30.05,0,0,10,0.1,0,0
+    203,0.1,29.95,0,0,10,-0.1,0,0
+    204,0.1,30,0.05,0,10,0,0.1,0
+    205,0.1,30,-0.05,0,10,0,-0.1,0
+    206,0.1,30,0,0.05,10.1,0,0,0
+    207,0.1,30,0,-0.05,9.9,0,0,0
+
+    cluster --real-units --input in.csv --interval 5 --snapshots 6 --out o --remnant left.csv
+
+- **Right:** the 200 stars remain, and the half-mass radius starts at 0.757 pc. They have 99% of the mass, and by a separate calculation all are bound to each other at the start, and 184 at the end. SPEC.md says that a star only counts as escaped if it's unbound. Without the last line, the program agrees: it flags the six dwarfs and nothing else.
+- **Seen:** all 200 are flagged in all seven snapshots, and it prints "Half the mass had escaped by time 0 Myr." The remnant has just the seven dwarfs. It exits with 0, with no warning. Snapshot 0 is the same with `--orbit-radius 8`.
+- At 3 km/s the cluster is back by 5 Myr, but the conclusion is still "time 0". At 2 km/s nothing is wrongly flagged, but the first half-mass radius is 30.2 pc. With the group 5 pc away, inside the escape radius, it's 2.38 pc.
+- This follows NOTES.md's rule for the center, but no owner would want the answer. README.md only warns of a cluster that has nearly dissolved, and this one is whole. I didn't see a whole cluster lost in a generated run.
+
+**2. Two runs' results are mixed if the folder is removed or moved while the first is still going.** That happens if you forget a run in the background, clear its folder, and start again. The first run here takes a few seconds:
+
+    cluster --stars 1000 --interval 10 --snapshots 3 --out o &
+    sleep 0.5; rm -r o
+    cluster --stars 100 --snapshots 0 --out o; wait
+
+- **Right:** `o` has only the second run's results, and the first run stops with exit 3, as it does if its folder is just moved away. NOTES.md's rule 7 is that a run never "mixes its results with another run's", and README.md says that two runs can't share a folder.
+- **Seen:** both exit with 0, with no warning. Snapshot 0 has 100 stars, and snapshots 1 to 3 have 1,000. history.csv has the second run's row 0 and then the first run's rows 1 to 3, so it reads as one whole run.
+- It's the same with `mv o o.old`, or if `o` is a link that's pointed at a new folder. If the second run is slower (`--stars 2000 --interval 10 --snapshots 3`), it's the one that's stopped, with exit 3 and "snapshot-00001.csv: it already exists", and the first run fills its folder.
+- With `rm o/*` and no second run, the first exits with 0, and leaves a history.csv with no header and no row 0.
+
+### For the owner to decide
+1. **The default softening breaks up real binaries at once, with no warning.** It's 0.001 pc, or 206 AU. Two suns on a circular orbit 30 AU apart (x = ±7.27e-5 pc, vy = ±3.845 km/s) aren't listed as a binary, and are 6.6 pc apart after 1 Myr, with an energy error of 3e-10. With `--softening 0` they stay a binary. When I split every other star of README.md's 200 into such a pair, half the mass had escaped by 10 Myr, against 140. README.md only says that softening "limits how hard a binary can get". Should a starting pair that only the softening unbinds bring a warning?
+2. **The conclusion can disagree with the last row,** since an escape isn't final (NOTES.md says so) but the time of half the mass is. `--stars 10 --masses 0.08:100 --seed 50 --tidal-radius 3 --interval 5 --snapshots 20` says that half had escaped by time 60, and ends with 0.57 remaining. Two stars had drifted back inside the radius, still unbound. Of seeds 1 to 100, four disagree like this. Should the conclusion mention it?
+3. **The number of binaries includes chance pairs that the tide will part** (NOTES.md says that the tide is left out). In README.md's run of 200 real stars, 2 of the last 9 are about twice as far apart as their own tidal radius, and one has a semi-major axis of 17 pc. Should they count?
+4. **A folder that isn't empty is only refused after the stars are set up.** That took 94 s with `--stars 200000`, and a million hadn't got that far in 40 minutes. Should the folder be looked at first?
+
+### What I tried, and found no other bug in
+- 36 Kepler orbits, with eccentricities up to 0.999, mass ratios down to 1e-12 and three intervals. After ten turns, each was within 6e-4 of its semi-major axis from the right place.
+- A cluster with tracers as light as 1e-300, a central mass of up to 1e6, a fast intruder of up to three times its mass, or a second cluster. A cluster up to 1,000 from the origin in a tide, or at 8 kpc and 220 km/s. Where the energy was spoiled, the run warned.
+- 160 generated runs in a tide, with intervals of 10 to 250 Myr, searched for a flagged, bound group of five or more once half the stars had gone. Three had one, each of just five stars, when 14 or fewer remained.
+- 19 odd CSV files, with stray quotes, comments, empty cells, bare CRs, Fortran's exponents and a second header. Each was read as CSV should be, or refused with exit 2. Also 14 odd options.
+- Ctrl-C, SIGTERM and SIGKILL while writing, a limit on file size, and 100,001 snapshots.
+- 100,000 stars for one short interval (36 s). I stopped a million after 40 minutes, while it was still working out its first pulls in 280 MB, so that size is still untried.
+
 ## 2027-01-08, at 371f15f
 
 ### Bugs, worst first
