@@ -944,3 +944,20 @@ test "of two runs at once, only one gets the remnant's name" with scenarios {
     )
   })
 }
+
+// Star 3's energy is -0.02.
+test "a distant triple gets no bound star flagged, and stays unflagged itself" with scenarios {
+  input = """
+    0.5,0.25,0,0,0,0.7,0
+    0.5,-0.25,0,0,0,-0.7,0
+    0.001,0,25,0,-0.2,0,0
+    0.1,1000.005,0,0,1,2.2,-0.7
+    0.1,999.995,0,0,1,-2.2,-0.7
+    0.1,1000.06,0,0,1,0,1.4
+    """
+  with_input(header + input, () => {
+    expect run_command("-i in.csv --snapshots 0 -o run --remnant left.csv")
+      == CommandResult { stdout: table_of(natural_headings, ["0 0 0.25 2 0.0e+00"]) }
+    expect column("left.csv", "id") == ["1", "2", "3", "4", "5", "6"]
+  })
+}
