@@ -1,6 +1,7 @@
 import vectors { vec3 }
 import ./galaxy { Galaxy }
-import ./helpers { FewStars, scattered, star }
+import ./helpers { FewStars, equal_masses, scattered, star }
+import ./plummer
 import ./report
 
 // A tight pair, and a third star that's as heavy as both.
@@ -198,4 +199,45 @@ test "a parabolic pair's error is blank however it moves, and its drift still co
   faster = moved(passing(share, 98.0), [0; 3], speed)
   expect survey.observe(faster, 0, 0.0, 0).energy_error is none
   expect survey.worst_error == 3.0
+}
+
+type Step = Int where 0 <= it <= 9
+type GroupSize = Int where 1 <= it <= 6
+
+// A group beside or inside a cluster whose mass and size are 1. It has from 0.1% to 30% of that
+// mass, is from 0.2 to 1e-5 across, and is up to 1,000 away.
+data Group { count: GroupSize, mass: Step, size: Step, distance: Step, stir: Step, seed: Int }
+
+// `pace` is its speed as a multiple of the escape speed, along x.
+fn Group.stars(self, pace: F64) -> List<Star> {
+  (mass, size) = (0.3 * F64(0.53).powi(@mass), 0.2 / F64(3).powi(@size))
+  distance = [0.0, 0.3, 0.6, 1.0, 2.0, 5.0, 15.0, 30.0, 100.0, 1000.0][@distance]
+  speed = pace * (2.0 * (1.0 + mass) / distance.hypot(0.5)).sqrt()
+  own = stars.centered(scattered(@count, @seed))
+  own.map(one => Star {
+    mass: one.mass * mass / stars.total_mass(own),
+    position: vec3(0.6, 0.0, 0.8).scale(distance)
+      + one.position.scale(0.5 * size / (1.0 + one.position.length())),
+    velocity: vec3(speed, 0.0, 0.0) + one.velocity.scale(0.2 * F64(@stir) * (mass / size).sqrt()),
+  })
+}
+
+fn first_standings(cluster: [Star], radius: F64) -> List<Standing> {
+  var survey = Survey(cluster, Physics {}, radius)
+  survey.observe(cluster, 0, 0.0, 0).standings
+}
+
+// The comet goes at half of its escape speed, so it soon shows an error in the cluster's velocity.
+test "a light group that's passing or leaving never gets a bound star flagged" (
+  seed: Int,
+  group: Group,
+  pace: Step,
+) {
+  cluster =
+    plummer.generate(equal_masses(60), seed) + [star(1e-9, [0.0, 25.0, 0.0], [-0.14, 0.0, 0.0])]
+  found = first_standings(cluster + group.stars(2.0 * F64(1.5).powi(pace)), 2.0)
+  expect not found[60].has_escaped
+  for index, alone in first_standings(cluster, 2.0) {
+    if alone.energy < -0.05 { expect not found[index].has_escaped }
+  }
 }
