@@ -16,9 +16,10 @@
 9. Where a cluster is, and how fast it moves as a whole, never hide its energy error.
 10. Units never change the physics. Until chaos parts them, a run in real units gives the same motions, escapes, binaries and energy error as the same stars with G = 1, converted. The one exception is a tie for the densest star, which rounding breaks.
 11. No snapshot is ever read in the wrong units.
-12. Without `--real-units`, `--orbit-radius`, `--orbit-speed`, `--masses` and `--virial-radius`, every result is as it was before they were added, to the last digit, and as fast.
+12. Without `--real-units`, `--orbit-radius`, `--orbit-speed`, `--masses` and `--virial-radius`, the motions, binaries and energy errors are as they were before those were added, to the last digit, and as fast.
 13. The remnant has every star that hadn't escaped at the last snapshot, and no other, to the last digit.
 14. `--remnant` changes none of a run's other results.
+15. A light group that's passing or leaving never gets the cluster's bound stars flagged.
 
 ## Other rules
 - The galaxy's pull is the tide of a point mass on a cluster in a circular orbit (Hill's equations), in axes that turn with the orbit.
@@ -47,9 +48,10 @@
 - The half-mass radius is that of the stars that haven't escaped.
 - The center is the density center, from up to six neighbors, of the stars within the escape radius of the densest star. A star has fewer only if it and they are already most of the stars and at least half of the mass.
 - After snapshot 0, that center is found from only the stars that weren't flagged as escaped at the snapshot before, as if the others weren't there, or from all if all were flagged. Every star is then judged against it, and binaries are found among all the stars. So once a cluster has dissolved, its last stars count as what remains.
-- The cluster's velocity is the mean of its bound stars', so a star that's flying through or away has no part in it. Since that decides which are bound, it starts from the stars within the escape radius and is corrected three times. A star joins them if it's bound as one of two bodies, counting its own pull on the cluster.
+- The cluster's velocity is the mean of its bound stars', so a star or a group that's flying through or away has no part in it. Since that decides which are bound, it starts from the stars within the escape radius and is corrected three times. Each star or group counts if it's bound to the rest as one of two bodies, counting its own pull on them.
+- For that velocity, stars that hold each other are one group, which only the other stars can hold. Two neighbors are joined, nearest first, if they're within their Hill radius and are bound, by their own pull or with a larger group's. If they're that near but too fast, their pull on each other is left out.
 - A binary is two stars that are each other's nearest neighbor and are bound, by their softened energy and without the tide. Escaped pairs are listed too. Its orbit is the Kepler orbit with that energy, which is only a guide for a pair about as close as the softening.
-- A binary that's smaller than its distance from the center is bound to the cluster, or not, as one body with its whole mass. No larger group is.
+- For the flags, a binary that's smaller than its distance from the center is bound to the cluster, or not, as one body with its whole mass. No larger group is.
 - The energy error is relative to the starting energy about the center of mass, and is blank if that's exactly 0. The warning then goes by the change as a fraction of the starting kinetic energy about that center, or of the mutual energy, whichever is larger in size. So a lone star's error is always blank, and it never warns.
 - The remnant is saved last, whole or not at all, after everything else is written and printed. Its missing folders are only made then. So a run that stops sooner, for any reason, leaves neither.
 - A remnant can't be written if anything has its name, be it a file, a folder, a link, a device or one of the run's own results.

@@ -83,7 +83,7 @@ FILE can be in the results folder or outside it, and missing folders on the way 
 
 The columns `kinetic`, `mutual`, `tidal` and `energy` are in the input's axes, and the energy error isn't worked out from them. It goes by the energy with every position and velocity taken from the center of mass of all the stars, escaped or not, so the cluster's own place and motion can't hide it, even in a tide.
 
-Only a pair is judged as one body. A tight triple's stars hold each other, so it may never count as escaped, however far it goes.
+Only a pair is flagged as one body. A tight triple's stars hold each other, so it may never count as escaped, however far it goes. But a group that's passing or leaving has no part in the cluster's velocity, so it gets no other star flagged.
 
 It exits with 1 if the stars can't be followed, as in a collision, with 2 for bad options or input, and with 3 if it can't write the results or the remnant.
 
@@ -110,7 +110,7 @@ Close pairs aren't regularized, so once hard binaries form they set both the cos
 - **Snapshots.** A run that succeeds has saved every snapshot, in order. Each has a line for every star that the run began with, giving its id, mass, position, velocity and flag. That these are the positions and velocities that the integrator has reached is only tested.
 - **The starting stars.** Masses are drawn within the limits of `--masses`. The rest of generating or reading the stars is only tested.
 - **The remnant** has the last snapshot's header, and its lines for just the stars that aren't flagged, in order. It's saved after every snapshot, and a run that asks for one only succeeds if it's saved. That `--remnant` changes no other result is only tested.
-- **Escapes.** A star is flagged exactly when it's beyond the escape radius from the reported center, and the energy worked out for it is above 0. That's its kinetic energy relative to the cluster, in axes that don't turn, plus its potential. A pair that goes as one body shares one energy. The history's count is the number of flags. **It isn't proved that a flagged star is really unbound,** since working out the cluster's velocity, the potentials and the pairs is only tested. A tight triple that's leaving can get a bound star flagged, and so left out of the remnant (REVIEWS.md, bug 1).
+- **Escapes.** A star is flagged exactly when it's beyond the escape radius from the reported center, and the energy worked out for it is above 0. That's its kinetic energy relative to the cluster, in axes that don't turn, plus its potential. A pair that goes as one body shares one energy. The history's count is the number of flags. **It isn't proved that a flagged star is really unbound,** since working out the cluster's velocity, the potentials and the pairs is only tested.
 - **From one snapshot to the next.** The escapes and returns that are listed are just the flags that changed. The center is found from just the stars that weren't flagged before, or from all if all were. The worst energy error never falls, and is never below a snapshot's. That the command starts with no star flagged, and remembers the flags and that error between snapshots, is only tested. So is working out the center, the energy and the warning. The center is known to go wrong if the escape radius is less than the gaps between the stars (REVIEWS.md, bug 2).
 - **The tide** is made for the stars' total mass, and they're moved and judged in the same one. Its formulas are only tested, and so is working out the tidal and escape radii from the options.
 - **Units.** Reading and writing are both told the units that you chose, and each snapshot's header names them. Writing a snapshot never converts a mass or a position, or a velocity where G is 1. The conversions themselves, the other files' units, and refusing an input in the other units, are only tested.

@@ -9,15 +9,13 @@ import ./stars { Star, Vector }
 // with the cluster and don't turn, and a star is unbound if that's above 0.
 pub data Standing { distance: F64, energy: F64, has_escaped: Bool }
 
-// The cluster's velocity is that of its bound stars, and which are bound depends on it. So it
-// starts from the stars within the radius, and is then corrected this many times.
-const corrections = 3
-
+// `drift` is the cluster's velocity, in axes that don't turn.
 pub fn judge(
   cluster: [Star],
   potentials: [F64],
   pairs: [Binary],
   center: Vector,
+  drift: Vector,
   radius: F64,
   physics: Physics,
 ) -> List<Standing> {
@@ -34,12 +32,6 @@ pub fn judge(
 
   // The energy is that of the star's motion through the cluster and of the other stars' pull. For
   // a pair that goes as one body, it's that of their center of mass.
-  spec drift = cluster_velocity(
-    cluster,
-    orbits_of(cluster, potentials, pairs, center, physics),
-    center,
-    radius,
-  )
   claim every index, standing in result {
     if is_single(cluster, pairs, center, index) {
       identical(
@@ -67,7 +59,7 @@ pub fn judge(
   }
 
   orbits = orbits_of(cluster, potentials, pairs, center, physics)
-  standings(cluster, orbits, center, cluster_velocity(cluster, orbits, center, radius), radius)
+  standings(cluster, orbits, center, drift, radius)
 }
 
 // These restate the rule for the claims, and are kept apart from the code that they check.
@@ -104,40 +96,6 @@ spec fn pair_potential(cluster: [Star], pair: Binary, physics: Physics) -> F64 {
     + share * energy.potential_without(cluster, pair.second, pair.first, physics.softening)
 }
 
-fn cluster_velocity(cluster: [Star], orbits: [Orbit], center: Vector, radius: F64) -> Vector {
-  var inside = List<Orbit>()
-  for index, star in cluster {
-    if (star.position - center).length() <= radius { inside.push(orbits[index]) }
-  }
-
-  var members = bound_part(if inside.is_empty() { orbits } else { inside })
-  for _ in 0..corrections {
-    (mass, velocity) = (members.sum(orbit => orbit.mass), mean_velocity(members))
-    held = orbits.filter(orbit => orbit.is_held_by(mass, velocity))
-    if held.is_empty() { break }
-    members = bound_part(held)
-  }
-
-  mean_velocity(members)
-}
-
-// Leaves out the stars that are unbound from the rest. One fast star can make them all look
-// unbound, so each round only drops the worst, and never the best.
-fn bound_part(orbits: [Orbit]) -> List<Orbit> {
-  require orbits.size > 0
-
-  var members = copy orbits
-  loop {
-    velocity = mean_velocity(members)
-    energies = members.map(orbit => orbit.energy(velocity))
-    best = energies.min() else panic("there are stars")
-    worst = energies.max() else panic("there are stars")
-    limit = max(0.0, max(best, 0.5 * worst))
-    if not (worst > limit) { return members }
-    members.retain(orbit => orbit.energy(velocity) <= limit)
-  }
-}
-
 pub fn remaining(cluster: [Star], judged: [Standing]) -> List<Star> {
   require judged.size == cluster.size
 
@@ -152,17 +110,11 @@ pub fn remaining(cluster: [Star], judged: [Standing]) -> List<Star> {
   members
 }
 
-// How a star moves through the cluster, in axes that don't turn. Each star of a pair that goes as
-// one body has half of its `body_mass`.
-data Orbit { mass: F64, body_mass: F64, velocity: Vector, potential: F64 }
+// How a star moves through the cluster, in axes that don't turn.
+data Orbit { velocity: Vector, potential: F64 }
 
 fn Orbit.energy(self, drift: Vector) -> F64 {
   0.5 * (@velocity - drift).length_squared() + @potential
-}
-
-// Whether it's bound to a cluster that it isn't yet part of, and that it pulls along in turn.
-fn Orbit.is_held_by(self, mass: F64, drift: Vector) -> Bool {
-  0.5 * (@velocity - drift).length_squared() * (mass / (mass + @body_mass)) + @potential <= 0.0
 }
 
 spec fn is_orbit_of(
@@ -202,8 +154,6 @@ fn orbits_of(
   }
 
   var orbits = List.filled_by(cluster.size, index => Orbit {
-    mass: cluster[index].mass,
-    body_mass: cluster[index].mass,
     velocity: physics.galaxy.unturned_velocity(cluster[index]),
     potential: potentials[index],
   })
@@ -222,8 +172,6 @@ fn orbits_of(
     on_first = energy.potential_without(cluster, pair.first, pair.second, physics.softening)
     on_second = energy.potential_without(cluster, pair.second, pair.first, physics.softening)
     together = Orbit {
-      mass: 0.5 * (a.mass + b.mass),
-      body_mass: a.mass + b.mass,
       velocity: physics.galaxy.unturned_velocity(a).mix(physics.galaxy.unturned_velocity(b), share),
       potential: (1.0 - share) * on_first + share * on_second,
     }
@@ -233,13 +181,6 @@ fn orbits_of(
   }
 
   orbits
-}
-
-fn mean_velocity(members: [Orbit]) -> Vector {
-  mass = members.sum(orbit => orbit.mass)
-  var mean = vec3(0.0, 0.0, 0.0)
-  for orbit in members { mean = mean + orbit.velocity.scale(orbit.mass / mass) }
-  mean
 }
 
 fn standings(

@@ -1,20 +1,29 @@
 import ./galaxy { Galaxy }
 import ./helpers { FewStars, equal_masses, scattered, star }
+import ./members
 import ./neighbors
 import ./plummer
 import ./shape
 
+fn judged_from(
+  center: Vector,
+  cluster: [Star],
+  pairs: [Binary],
+  radius: F64,
+  physics: Physics = Physics {},
+) -> List<Standing> {
+  potentials = energy.potentials(cluster, physics.softening)
+  bound = members.find(cluster, neighbors.find(cluster), potentials, center, radius, physics)
+  judge(cluster, potentials, pairs, center, bound.velocity, radius, physics)
+}
+
 fn judged(cluster: [Star], radius: F64, physics: Physics = Physics {}) -> List<Standing> {
   near = neighbors.find(cluster)
-  judge(
-    cluster,
-    energy.potentials(cluster, physics.softening),
-    binaries.find(cluster, near, physics),
-    shape.center(cluster, near, radius),
-    radius,
-    physics,
-  )
+  pairs = binaries.find(cluster, near, physics)
+  judged_from(shape.center(cluster, near, radius), cluster, pairs, radius, physics)
 }
+
+const origin = vec3(0.0, 0.0, 0.0)
 
 fn escaped(cluster: [Star], radius: F64, physics: Physics = Physics {}) -> List<Bool> {
   judged(cluster, radius, physics).map(standing => standing.has_escaped)
@@ -63,15 +72,8 @@ test "a pair's hold on each other doesn't round the cluster's pull away" {
     star(1.0, [8e6, 0.0, 0.0], [speed, 0.0, 0.0]),
     star(1.0, [8e6, apart, 0.0], [speed, 0.0, 0.0]),
   ]
-  found = judge(
-    cluster,
-    energy.potentials(cluster, 0.0),
-    binaries.find(cluster, neighbors.find(cluster), Physics {}),
-    vec3(0.0, 0.0, 0.0),
-    4.0,
-    Physics {},
-  )
-
+  pairs = binaries.find(cluster, neighbors.find(cluster), Physics {})
+  found = judged_from(origin, cluster, pairs, 4.0)
   expect found.map(standing => standing.has_escaped) == [false, false, leaves, leaves]
 }
 
@@ -92,8 +94,7 @@ test "a pair is one body only if it's smaller than its distance from the center"
     eccentricity: 0.0,
   }
 
-  found =
-    judge(cluster, energy.potentials(cluster, 0.0), [pair], vec3(0.0, 0.0, 0.0), 4.0, Physics {})
+  found = judged_from(origin, cluster, [pair], 4.0)
   expect found.map(standing => standing.has_escaped) == [false, false, light_escapes]
 }
 
@@ -186,10 +187,7 @@ test "of two stars that part, one is what's left of the cluster" {
   expect escaped(parting, 4.0) == [false, true]
 
   // Seen from a center between them, both have gone.
-  expect remaining(
-    parting,
-    judge(parting, energy.potentials(parting, 0.0), [], vec3(0.0, 0.0, 0.0), 4.0, Physics {}),
-  ).is_empty()
+  expect remaining(parting, judged_from(origin, parting, [], 4.0)).is_empty()
 }
 
 test "it doesn't matter where the cluster is, or how fast it's going" (count: FewStars, seed: Int) {
@@ -204,18 +202,23 @@ test "it doesn't matter where the cluster is, or how fast it's going" (count: Fe
 }
 
 test "a single star's energy matches a plain sum over the others" {
-  cluster = scattered(40, each(1..=8))
-  found = judge(cluster, energy.potentials(cluster, 0.0), [], vec3(0.0, 0.0, 0.0), 3.0, Physics {})
+  seed = each(1..=8)
+  cluster = scattered(40, seed)
+  found = judged_from(origin, cluster, [], 3.0)
   expect 0 < remaining(cluster, found).size < cluster.size
 
-  var members = List<Star>()
+  // The velocity is that of these stars. They're the bound ones, unless a close neighbor makes one
+  // look bound, or holds it in a group that is.
+  potentials = energy.potentials(cluster, 0.0)
+  bound = members.find(cluster, neighbors.find(cluster), potentials, origin, 3.0, Physics {}).stars
+  var momentum = vec3(0.0, 0.0, 0.0), exceptions = 0
   for index, one in cluster {
-    if found[index].energy <= 0.0 { members.push(one) }
+    if bound.has(one) { momentum = momentum + one.velocity.scale(one.mass) }
+    if bound.has(one) != (found[index].energy <= 0.0) { exceptions += 1 }
   }
 
-  var momentum = vec3(0.0, 0.0, 0.0)
-  for member in members { momentum = momentum + member.velocity.scale(member.mass) }
-  drift = momentum.scale(1.0 / members.sum(member => member.mass))
+  expect exceptions == Int(seed is 5 | 7)
+  drift = momentum.scale(1.0 / bound.sum(one => one.mass))
   for index, one in cluster {
     var expected = (one.velocity - drift).length().powi(2) / 2.0
     for other in cluster {

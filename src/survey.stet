@@ -3,6 +3,7 @@ import ./binaries { Binary }
 import ./energy { Energy }
 import ./escape { Standing }
 import ./evolution { Physics }
+import ./members
 import ./neighbors { Neighbor }
 import ./shape
 import ./stars { Star, Vector }
@@ -64,6 +65,12 @@ spec fn is_center_without(center: Vector, cluster: [Star], flags: [Bool], radius
   }
 }
 
+// The velocity of the cluster at `center`, as it's worked out from nothing but the stars.
+pub spec fn drift_of(cluster: [Star], center: Vector, reach: F64, physics: Physics) -> Vector {
+  potentials = energy.potentials(cluster, physics.softening)
+  members.find(cluster, neighbors.find(cluster), potentials, center, reach, physics).velocity
+}
+
 pub fn Survey.observe(edit self, cluster: [Star], number: Int, time: F64, steps: Int) -> Snapshot {
   from cluster
   require cluster.size == @had_escaped.size
@@ -78,6 +85,7 @@ pub fn Survey.observe(edit self, cluster: [Star], number: Int, time: F64, steps:
       energy.potentials(cluster, @physics.softening),
       result.binaries,
       result.center,
+      drift_of(cluster, result.center, @escape_radius, @physics),
       @escape_radius,
       @physics,
     ),
@@ -114,8 +122,9 @@ pub fn Survey.observe(edit self, cluster: [Star], number: Int, time: F64, steps:
   center = @center(cluster, near)
   pairs = binaries.find(cluster, near, @physics)
   potentials = energy.potentials(cluster, @physics.softening)
-  standings = escape.judge(cluster, potentials, pairs, center, @escape_radius, @physics)
-  members = escape.remaining(cluster, standings)
+  drift = members.find(cluster, near, potentials, center, @escape_radius, @physics).velocity
+  standings = escape.judge(cluster, potentials, pairs, center, drift, @escape_radius, @physics)
+  remaining = escape.remaining(cluster, standings)
 
   var changed = List<Size>(), escaped_mass = 0.0
   for index, standing in standings {
@@ -124,7 +133,7 @@ pub fn Survey.observe(edit self, cluster: [Star], number: Int, time: F64, steps:
     @had_escaped[index] = standing.has_escaped
   }
 
-  remaining_mass = stars.total_mass(members)
+  remaining_mass = stars.total_mass(remaining)
   if @half_life is none and escaped_mass >= remaining_mass { @half_life = time }
 
   now = Energy.with_potentials(cluster, potentials, @physics.galaxy)
@@ -140,7 +149,7 @@ pub fn Survey.observe(edit self, cluster: [Star], number: Int, time: F64, steps:
     changed,
     remaining_mass,
     center,
-    half_mass_radius: shape.half_mass_radius(members, center),
+    half_mass_radius: shape.half_mass_radius(remaining, center),
     binaries: pairs,
     energy: now,
     energy_error: own.error_since(@first_internal),

@@ -208,17 +208,38 @@ type GroupSize = Int where 1 <= it <= 6
 // mass, is from 0.2 to 1e-5 across, and is up to 1,000 away.
 data Group { count: GroupSize, mass: Step, size: Step, distance: Step, stir: Step, seed: Int }
 
-// `pace` is its speed as a multiple of the escape speed, along x.
-fn Group.stars(self, pace: F64) -> List<Star> {
+// Its stars as they'd be at rest at the origin.
+fn Group.own_stars(self) -> List<Star> {
   (mass, size) = (0.3 * F64(0.53).powi(@mass), 0.2 / F64(3).powi(@size))
+  drawn = stars.centered(scattered(@count, @seed))
+  drawn.map(one => Star {
+    mass: one.mass * mass / stars.total_mass(drawn),
+    position: one.position.scale(0.5 * size / (1.0 + one.position.length())),
+    velocity: one.velocity.scale(0.2 * F64(@stir) * (mass / size).sqrt()),
+  })
+}
+
+// `pace` is its speed along x, as a multiple of the escape speed. If it's flying apart, it's that
+// of its slowest star, or the cluster could really catch a part of it.
+fn Group.stars(self, pace: F64) -> List<Star> {
+  own = @own_stars()
+  (mass, depths) = (stars.total_mass(own), energy.potentials(own, 0.0))
   distance = [0.0, 0.3, 0.6, 1.0, 2.0, 5.0, 15.0, 30.0, 100.0, 1000.0][@distance]
-  speed = pace * (2.0 * (1.0 + mass) / distance.hypot(0.5)).sqrt()
-  own = stars.centered(scattered(@count, @seed))
+  var speed = pace * (2.0 * (1.0 + mass) / distance.hypot(0.5)).sqrt(), holds_together = true
+  for index, one in own {
+    if 0.5 * one.velocity.length_squared() * mass > -depths[index] * (mass - one.mass) {
+      holds_together = false
+    }
+  }
+
+  if not holds_together {
+    speed -= own.map(one => one.velocity.x).min() else panic("it has stars")
+  }
+
   own.map(one => Star {
-    mass: one.mass * mass / stars.total_mass(own),
-    position: vec3(0.6, 0.0, 0.8).scale(distance)
-      + one.position.scale(0.5 * size / (1.0 + one.position.length())),
-    velocity: vec3(speed, 0.0, 0.0) + one.velocity.scale(0.2 * F64(@stir) * (mass / size).sqrt()),
+    ..one,
+    position: one.position + vec3(0.6, 0.0, 0.8).scale(distance),
+    velocity: one.velocity + vec3(speed, 0.0, 0.0),
   })
 }
 

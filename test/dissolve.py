@@ -55,12 +55,12 @@ class Snapshot:
         total = self.mass_of(group)
         return [sum(self.mass[i] * vectors[i][k] for i in group) / total for k in range(3)]
 
-    def potential(self, group):
-        """For each unit of the group's mass, from all the other stars."""
+    def potential(self, group, others=EVERYONE):
+        """For each unit of the group's mass, from the other stars."""
         return -sum(
             self.mass[i] * self.mass[j] / math.hypot(self.apart(i, j), SOFTENING)
             for i in group
-            for j in EVERYONE
+            for j in others
             if j not in group
         ) / self.mass_of(group)
 
@@ -116,35 +116,79 @@ class Snapshot:
                 found[i, j] = (energy, axis, 1 - momentum_squared / (mass * axis))
         return found
 
-    def judge(self, center, pairs):
+    def half_mass_radius(self, group, center):
+        outward = sorted(group, key=lambda i: math.dist(self.place[i], center))
+        for k, i in enumerate(outward):
+            if self.mass_of(outward[: k + 1]) >= self.mass_of(outward[k + 1 :]):
+                return math.dist(self.place[i], center)
+
+    def bodies(self, group, center, size):
+        """Each body's stars, and its potential."""
+        total = self.mass_of(group)
+        out = {i: max(math.dist(self.place[i], center), size) for i in group}
+        near = {(min(i, j), max(i, j)) for i in group for j in self.neighbors(i, group)}
+        close = [
+            (i, j)
+            for i, j in sorted(near, key=lambda pair: self.apart(*pair))
+            if self.apart(i, j) < min(out[i], out[j]) * (self.mass_of([i, j]) / total / 3) ** (1 / 3)
+        ]
+        body = {i: (i,) for i in group}
+        for i, j in close:
+            a, b = body[i], body[j]
+            if a == b:
+                continue
+            own = self.mass_of(a + b) / math.dist(self.mean(self.place, a), self.mean(self.place, b))
+            others = -(self.potential(a, group) + self.potential(b, group) + own) / 2
+            speed = math.dist(self.mean(self.unturned, a), self.mean(self.unturned, b))
+            if speed**2 / 2 <= own + max(others - total / min(out[i], out[j]), 0):
+                body.update(dict.fromkeys(a + b, a + b))
+
+        depths = {one: self.potential(one, group) for one in body.values()}
+        for i, j in close + [(j, i) for i, j in close]:
+            if body[i] != body[j]:
+                depths[body[i]] -= self.potential([i], [j]) * self.mass[i] / self.mass_of(body[i])
+        return depths
+
+    def members(self, group, center, reach):
+        """The stars that are bound together."""
+        inside = {i for i in group if math.dist(self.place[i], center) <= reach}
+        depths = self.bodies(group, center, self.half_mass_radius(inside, center))
+
+        def energies(bound, share):
+            """`share` turns a body's own kinetic energy into that of two bodies."""
+            stars = sum(bound, ())
+            drift, total = self.mean(self.unturned, stars), self.mass_of(stars)
+            speeds = {body: math.dist(self.mean(self.unturned, body), drift) for body in depths}
+            return {
+                body: share(self.mass_of(body), total) * speeds[body] ** 2 / 2 + depth
+                for body, depth in depths.items()
+            }
+
+        def bound_part(bound):
+            energy = energies(bound, lambda mass, total: total / max(total - mass, mass))
+            own = [energy[body] for body in bound]
+            kept = [body for body in bound if energy[body] <= max(0, min(own), max(own) / 2)]
+            return bound if kept == bound else bound_part(kept)
+
+        bound = bound_part([body for body in depths if inside & set(body)])
+        for _ in range(3):
+            energy = energies(bound, lambda mass, total: total / (total + mass))
+            bound = bound_part([body for body in depths if energy[body] <= 0] or bound)
+        return sum(bound, ())
+
+    def judge(self, center, reach, pairs):
         """Each star's energy in the cluster, and the stars that remain."""
         groups = [[i] for i in EVERYONE]
         for i, j in pairs:
             if self.apart(i, j) < math.dist(self.mean(self.place, [i, j]), center):
                 groups[i] = groups[j] = [i, j]
-        orbits = [(self.mean(self.unturned, group), self.potential(group)) for group in groups]
-
-        def energies(group, share=lambda i: 1):
-            drift = self.mean([velocity for velocity, _ in orbits], group)
-            return [
-                share(i) * math.dist(velocity, drift) ** 2 / 2 + depth
-                for i, (velocity, depth) in enumerate(orbits)
-            ]
-
-        def bound_part(group):
-            energy = energies(group)
-            own = [energy[i] for i in group]
-            kept = [i for i in group if energy[i] <= max(0, min(own), max(own) / 2)]
-            return group if kept == group else bound_part(kept)
-
-        inside = [i for i in EVERYONE if math.dist(self.place[i], center) <= ESCAPE_RADIUS]
-        bound = bound_part(inside)
-        for _ in range(3):
-            mass = self.mass_of(bound)
-            energy = energies(bound, lambda i: mass / (mass + self.mass_of(groups[i])))
-            bound = bound_part([i for i in EVERYONE if energy[i] <= 0])
-        energy = energies(bound)
-        return energy, [i for i in EVERYONE if energy[i] <= 0 or i in inside]
+        drift = self.mean(self.unturned, self.members(EVERYONE, center, reach))
+        energy = [
+            math.dist(self.mean(self.unturned, group), drift) ** 2 / 2 + self.potential(group)
+            for group in groups
+        ]
+        inside = [math.dist(place, center) <= ESCAPE_RADIUS for place in self.place]
+        return energy, [i for i in EVERYONE if energy[i] <= 0 or inside[i]]
 
 
 def check(stars, summary, listed_pairs, events, gone):
@@ -167,7 +211,7 @@ def check(stars, summary, listed_pairs, events, gone):
         assert all(math.isclose(a, b, rel_tol=1e-9) for a, b in zip(found, pairs[pair]))
         assert abs(float(row["eccentricity"]) ** 2 - pairs[pair][2]) < 1e-9
 
-    energy, members = now.judge(center, pairs)
+    energy, members = now.judge(center, ESCAPE_RADIUS, pairs)
     assert [star["escaped"] for star in stars] == ["0" if i in members else "1" for i in EVERYONE]
     assert int(summary["escaped"]) + len(members) == COUNT
     expect_near(summary["remaining_mass"], now.mass_of(members))
@@ -181,11 +225,7 @@ def check(stars, summary, listed_pairs, events, gone):
         expect_near(event["energy"], energy[i])
     assert gone == set(EVERYONE) - set(members)
 
-    outward = sorted(members, key=distance.__getitem__)
-    inner = next(
-        k for k in EVERYONE if now.mass_of(outward[: k + 1]) >= now.mass_of(outward[k + 1 :])
-    )
-    expect_near(summary["half_mass_radius"], distance[outward[inner]])
+    expect_near(summary["half_mass_radius"], now.half_mass_radius(members, center))
     return now.internal_energy()
 
 
