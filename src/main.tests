@@ -1,7 +1,7 @@
 // These tests run the real main on a simulated machine.
 import csv
 import math { pi }
-import server/scenarios { CommandResult, check_concurrent, read_file, run_command }
+import server/scenarios { CommandResult, check_concurrent, read_file, run_command, write_file }
 import ./helpers { FewStars, equal_masses, scattered }
 import ./plain
 import ./stars { vector_cells }
@@ -959,5 +959,58 @@ test "a distant triple gets no bound star flagged, and stays unflagged itself" w
     expect run_command("-i in.csv --snapshots 0 -o run --remnant left.csv")
       == CommandResult { stdout: table_of(natural_headings, ["0 0 0.25 2 0.0e+00"]) }
     expect column("left.csv", "id") == ["1", "2", "3", "4", "5", "6"]
+  })
+}
+
+// Thirteen stars at rest, with a half-mass radius of 1.25.
+const jacks = """
+  1,2.4,0,0,0,0,0
+  1,-2.4,0,0,0,0,0
+  1,0,2.2,0,0,0,0
+  1,0,-2.2,0,0,0,0
+  1,0,0,2.1,0,0,0
+  1,0,0,-2.1,0,0,0
+  1,0.8,0,0,0,0,0
+  1,-0.8,0,0,0,0,0
+  1,0,0.9,0,0,0,0
+  1,0,-0.9,0,0,0,0
+  1,0,0,1.25,0,0,0
+  1,0,0,-1.25,0,0,0
+  1,0,0,0,0,0,0
+
+  """
+
+// Seven stars within 0.05 of `x`, each with a speed of 10.
+fn dwarfs(mass: F64, x: F64) -> List<Text> {
+  places: List<Text> = [
+    "{x},0,0",
+    "{x + 0.03},0,0",
+    "{x - 0.03},0,0",
+    "{x},0.04,0",
+    "{x},-0.04,0",
+    "{x},0,0.05",
+    "{x},0,-0.05",
+  ]
+  places.map(place => "{mass},{place},10,0,0")
+}
+
+test "a dense group that's passing isn't taken for the cluster" with scenarios {
+  (mass, x, escaped) = each((0.1, 30.0, 7), (0.01, 5.0, 0))
+  with_input(header + jacks + dwarfs(mass, x).join("\n"), () => {
+    expect run_command("-i in.csv --snapshots 0 -o run")
+      == CommandResult { stdout: table_of(natural_headings, ["0 {escaped} 1.25 4 0.0e+00"]) }
+  })
+}
+
+test "nor is it taken for a real one" with scenarios {
+  (x, escaped) = each((30.0, "201 202 203 204 205 206 207"), (5.0, ""))
+  with_input("", () => {
+    options = "--real-units --snapshots 0"
+    expect run_command("{options} -n 200 --masses 0.08:10 -o alone").exit_code == 0
+    group = dwarfs(0.1, x).map(line => "0,{line},0\n").join("")
+    write_file("both.csv", saved("alone/snapshot-00000.csv") + group)
+    expect run_command("{options} -i both.csv -o run").exit_code == 0
+    expect column("run/escapes.csv", "id").join(" ") == escaped
+    expect numbers("run/history.csv", "half_mass_radius_pc")[0].is_near(0.757, 0.02)
   })
 }
