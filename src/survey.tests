@@ -202,11 +202,14 @@ test "a parabolic pair's error is blank however it moves, and its drift still co
 }
 
 type Step = Int where 0 <= it <= 9
-type GroupSize = Int where 1 <= it <= 6
 
 // A group beside or inside a cluster whose mass and size are 1. It has from 0.1% to 30% of that
 // mass, is from 0.2 to 1e-5 across, and is up to 1,000 away.
-data Group { count: GroupSize, mass: Step, size: Step, distance: Step, stir: Step, seed: Int }
+data Group { count: FewStars, mass: Step, size: Step, away: Step, stir: Step, seed: Int }
+
+fn Group.distance(self) -> F64 {
+  [0.0, 0.3, 0.6, 1.0, 2.0, 5.0, 15.0, 30.0, 100.0, 1000.0][@away]
+}
 
 // Its stars as they'd be at rest at the origin.
 fn Group.own_stars(self) -> List<Star> {
@@ -224,7 +227,7 @@ fn Group.own_stars(self) -> List<Star> {
 fn Group.stars(self, pace: F64) -> List<Star> {
   own = @own_stars()
   (mass, depths) = (stars.total_mass(own), energy.potentials(own, 0.0))
-  distance = [0.0, 0.3, 0.6, 1.0, 2.0, 5.0, 15.0, 30.0, 100.0, 1000.0][@distance]
+  distance = @distance()
   var speed = pace * (2.0 * (1.0 + mass) / distance.hypot(0.5)).sqrt(), holds_together = true
   for index, one in own {
     if 0.5 * one.velocity.length_squared() * mass > -depths[index] * (mass - one.mass) {
@@ -261,4 +264,32 @@ test "a light group that's passing or leaving never gets a bound star flagged" (
   for index, alone in first_standings(cluster, 2.0) {
     if alone.energy < -0.05 { expect not found[index].has_escaped }
   }
+}
+
+// A group that's inside the cluster may draw the center part of the way there.
+test "a light group, however dense, doesn't take the center from the cluster" (
+  seed: Int,
+  group: Group,
+  pace: Step,
+) {
+  cluster = plummer.generate(equal_masses(60), seed)
+  center = first_center(cluster + group.stars(F64(pace)), 20.0)
+  expect shape.half_mass_radius(cluster, center) is some(found)
+    and shape.half_mass_radius(cluster, first_center(cluster, 20.0)) is some(alone)
+    and found < alone * if group.distance() < 5.0 { 1.75 } else { 1.15 }
+}
+
+// Two thirds of the mass has left since the last snapshot, so none of it is flagged yet.
+test "the center stays on what's left of a cluster, though its tails outweigh it" (
+  seed: Int,
+  count: FewStars,
+) {
+  remnant = plummer.generate(equal_masses(count + 6), seed)
+  tails = List.filled_by(100, k => {
+    y = if k < 80 { 60.0 + 5.0 * F64(k) } else { -F64(k) * 7.0 + 500.0 }
+    star(0.02, [0.0, y, 0.0], [0.0, 0.05 * y, 0.0])
+  })
+
+  center = first_center(remnant + tails, 20.0)
+  expect remnant.any(one => one.position.length() >= center.length())
 }
