@@ -22,11 +22,16 @@ To use your own stars, give it a CSV file with the columns `mass,x,y,z,vx,vy,vz`
 
     $ out/cluster --input out/run/snapshot-00002.csv --tidal-radius 3 --out out/again
 
-A run finds each center from the stars that hadn't escaped at the snapshot before. But one that starts from a snapshot's file begins afresh from all of its stars, and ignores their flags. So if the cluster had nearly dissolved, it can take a clump of escaped stars for the cluster, and stay with that. A remnant, below, leaves those stars out.
+A run finds each center from the stars that hadn't escaped at the snapshot before. But one that starts from a snapshot's file begins afresh from all of its stars, and ignores their flags. So if the cluster is no longer whole, as that's defined below, it can take a clump of escaped stars for the cluster, and stay with that. A remnant, below, leaves those stars out.
 
 `--help` lists the options. Their defaults suit a cluster whose mass and size are about 1. `--stars` can be at most 1,000,000.
 
 With `--tidal-radius`, the cluster is on a circular orbit around a point-mass galaxy. Positions and velocities are then in axes that turn with the orbit, with x away from the galaxy and y along the orbit. Without it or `--orbit-radius`, the cluster is alone.
+
+## Which stars are the cluster
+The center is where the stars are densest. A cluster is *whole* if two or more stars that are bound together have more than half of the mass, among those that hadn't escaped at the snapshot before. Then a light group can't take the center, however dense it is, since no star counts as denser than a ball that holds all the mass and reaches from it to the cluster's middle. A group that's inside the cluster can still draw the center part of the way toward it.
+
+**The rule's limit is half of the mass.** If no bound stars have that much, as late in a cluster's life, the densest place is taken for the cluster, even if that's a passing group. A group with more than about a third of the mass may be mistaken for the cluster too, if it's passing through.
 
 ## A real cluster
 With `--real-units`, every option, input, result and message is in solar masses, parsecs, km/s and Myr. Defaults keep their numbers, so the interval is 1 Myr and the softening 0.001 pc. This is how long 200 real stars last at the Sun's orbit:

@@ -29,46 +29,42 @@ pub fn gather(
     potential: potentials[index],
   })
 
+  // The cluster is taken for a point mass, whose pull grows no more within `size`.
+  total_mass = stars.total_mass(cluster)
+  distances = cluster.map(star => max((star.position - center).length(), size))
+
   // A group is kept in its first star's place, which is its root.
-  pairs = close_pairs(cluster, near, center, size)
-  for pair in pairs {
+  for pair in close_pairs(cluster, near, distances) {
     (a, b) = (groups.find(pair.first), groups.find(pair.second))
-    if a == b or found[a].is_flying_past(found[b], pair.cluster_depth) { continue }
+    cluster_depth = total_mass / min(distances[pair.first], distances[pair.second])
+    if a == b or found[a].is_flying_past(found[b], cluster_depth) { continue }
     found.edit_two(min(a, b), max(a, b), (kept, gone) => kept.absorb(edit gone, physics.softening))
     _ = groups.union(a, b)
   }
 
-  // Two that are flying past each other will soon let go, so their hold doesn't count either.
-  for pair in pairs {
-    (a, b) = (groups.find(pair.first), groups.find(pair.second))
-    if a == b { continue }
-    (first, second) = (cluster[pair.first], cluster[pair.second])
-    for body in [a, b] {
-      found[body].let_go(hold(first, second, found[body].mass, physics.softening))
-    }
+  // Any more than this is the pull of close neighbors that are flying past, and will soon let go.
+  for index, edit body in found {
+    body.potential = max(body.potential, -2.0 * total_mass / distances[index])
   }
 
   found.retain(body => not body.stars.is_empty())
   found
 }
 
-// Two stars' indexes, how far apart they are, and about how deep the whole cluster's potential is
-// there.
-data Pair { first: Size, second: Size, distance: F64, cluster_depth: F64 }
+// `first` and `second` are indexes of stars.
+data Pair { first: Size, second: Size, distance: F64 }
 
-// The neighbors that are within their Hill radius, where their pull on each other beats the
-// cluster's tide. That tide is taken to be a point mass's, and to grow no more within `size`.
-fn close_pairs(cluster: [Star], near: [List<Neighbor>], center: Vector, size: F64) -> List<Pair> {
+// The neighbors that are within their Hill radius, where their pull on each other beats the tide of
+// all the mass at their `distances`.
+fn close_pairs(cluster: [Star], near: [List<Neighbor>], distances: [F64]) -> List<Pair> {
   total_mass = stars.total_mass(cluster)
-  distances = cluster.map(star => max((star.position - center).length(), size))
   var pairs = List<Pair>()
   for first, around in near {
     for neighbor in around {
       (second, distance) = (neighbor.star, neighbor.distance)
-      out = min(distances[first], distances[second])
-      if 3.0 * (distance / out).powi(3) < (cluster[first].mass + cluster[second].mass) / total_mass
-          and (first < second or not near[second].any(other => other.star == first)) {
-        pairs.push(Pair { first, second, distance, cluster_depth: total_mass / out })
+      ratio = distance / min(distances[first], distances[second])
+      if 3.0 * ratio.powi(3) < (cluster[first].mass + cluster[second].mass) / total_mass {
+        pairs.push(Pair { first, second, distance })
       }
     }
   }
@@ -85,24 +81,26 @@ fn Body.is_flying_past(self, other: Body, cluster_depth: F64) -> Bool {
   0.5 * (@velocity - other.velocity).length_squared() > own + max(others - cluster_depth, 0.0)
 }
 
+// A potential is only right to about 1e-13 of itself. So a little more than a group's own hold is
+// taken out, or the error in a very tight one's could pass for the cluster's pull.
+const past_rounding = 1.0 + 1e-12
+
 // Takes the other's stars, and leaves the two bodies' hold on each other out of the potential.
 fn Body.absorb(edit self, edit other: Body, softening: Softening) {
   @mass += other.mass
+  var hold = 0.0
+  for a in @stars {
+    for b in other.stars {
+      square = (b.position - a.position).length_squared() + softening * softening
+      hold += 2.0 * (a.mass / @mass) * b.mass / square.sqrt()
+    }
+  }
+
   share = other.mass / @mass
+  mean = (1.0 - share) * @potential + share * other.potential
+  @potential = min(mean + hold * past_rounding, 0.0)
   @position = @position.mix(other.position, share)
   @velocity = @velocity.mix(other.velocity, share)
-  @potential = (1.0 - share) * @potential + share * other.potential
-  @let_go(2.0 * @stars.sum(a => other.stars.sum(b => hold(a, b, @mass, softening))))
   @stars.extend(other.stars)
   other.stars.clear()
 }
-
-// How deep two stars' pull on each other makes the potential of a body that has one of them.
-fn hold(a: Star, b: Star, body_mass: F64, softening: Softening) -> F64 {
-  square = (b.position - a.position).length_squared() + softening * softening
-  a.mass / body_mass * b.mass / square.sqrt()
-}
-
-// A potential is only right to about 1e-13 of itself. So a little more than `depth` is taken out,
-// or the error in a very tight hold could pass for the cluster's pull.
-fn Body.let_go(edit self, depth: F64) { @potential = min(@potential + depth * (1.0 + 1e-12), 0.0) }

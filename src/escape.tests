@@ -207,8 +207,7 @@ test "a single star's energy matches a plain sum over the others" {
   found = judged_from(origin, cluster, [], 3.0)
   expect 0 < remaining(cluster, found).size < cluster.size
 
-  // The velocity is that of these stars. They're the bound ones, unless a close neighbor makes one
-  // look bound, or holds it in a group that is.
+  // The velocity is that of these stars. They're the bound ones, and one that's in a bound group.
   potentials = energy.potentials(cluster, 0.0)
   bound = members.find(cluster, neighbors.find(cluster), potentials, origin, 3.0, Physics {}).stars
   var momentum = vec3(0.0, 0.0, 0.0), exceptions = 0
@@ -217,7 +216,7 @@ test "a single star's energy matches a plain sum over the others" {
     if bound.has(one) != (found[index].energy <= 0.0) { exceptions += 1 }
   }
 
-  expect exceptions == Int(seed is 5 | 7)
+  expect exceptions == Int(seed == 7)
   drift = momentum.scale(1.0 / bound.sum(one => one.mass))
   for index, one in cluster {
     var expected = (one.velocity - drift).length().powi(2) / 2.0

@@ -3,13 +3,30 @@ import vectors { vec3 }
 import ./neighbors { Neighbor }
 import ./stars { Star, Vector }
 
+// Where a whole cluster's mass is: half of it is within `radius` of `middle`. A light group can't
+// move either of them far.
+pub data Bulk { middle: Vector, radius: F64 }
+
+pub fn Bulk.of(cluster: [Star]) -> Bulk {
+  place = middle(cluster)
+  Bulk { middle: place, radius: half_mass_radius(cluster, place) else panic("there are stars") }
+}
+
+fn Bulk.distance_to(self, star: Star) -> F64 { (star.position - @middle).length() }
+
 // The density center of Casertano and Hut (1985), with the density squared. Only stars within
 // `radius` of the densest one count, or those that left long ago could drag it into empty space.
-pub fn center(cluster: [Star], near: [List<Neighbor>], radius: F64) -> Vector {
+// If there's a `bulk`, the densest is looked for in that.
+pub fn center(cluster: [Star], near: [List<Neighbor>], radius: F64, bulk: Bulk? = none) -> Vector {
   require cluster.size > 0, near.size == cluster.size
 
-  density = densities(cluster, near, radius)
-  densest = density.find_max_by(value => value) else panic("there are stars")
+  density = densities(cluster, near, radius, bulk)
+  var eligible = List<Size>.filled_by(cluster.size, index => index)
+  if bulk is some(whole) {
+    eligible.retain(index => whole.distance_to(cluster[index]) <= whole.radius)
+  }
+
+  densest = eligible.max_by(index => density[index]) else panic("there are stars")
   var moment = vec3(0.0, 0.0, 0.0), total_weight = 0.0
   for index, star in cluster {
     offset = star.position - cluster[densest].position
@@ -24,23 +41,35 @@ pub fn center(cluster: [Star], near: [List<Neighbor>], radius: F64) -> Vector {
 
 // Each star's density is that of the ball that holds its neighbors. The ball stops at `radius`, for
 // a remnant with too few stars to fill it. Volumes are relative, so that none overflows.
-fn densities(cluster: [Star], near: [List<Neighbor>], radius: F64) -> List<F64> {
+fn densities(cluster: [Star], near: [List<Neighbor>], radius: F64, bulk: Bulk?) -> List<F64> {
   total_mass = stars.total_mass(cluster)
-  balls = List.filled_by(
-    cluster.size,
-    index => near[index][..ball_size(cluster, index, near[index], total_mass)],
-  )
-  reaches = balls.map(around => min(around.last()?.distance else radius, radius))
-  least_reach = reaches.min() else panic("there are stars")
-  List.filled_by(cluster.size, index => {
-    var mass = cluster[index].mass
-    for neighbor in balls[index] {
+  balls = List.filled_by(cluster.size, index => {
+    around = near[index][..ball_size(cluster, index, near[index], total_mass)]
+    var mass = cluster[index].mass, reach = min(around.last()?.distance else radius, radius)
+    for neighbor in around {
       if neighbor.distance <= radius { mass += cluster[neighbor.star].mass }
     }
 
-    if reaches[index] == least_reach { mass } else { mass * (least_reach / reaches[index]).powi(3) }
+    // No ball counts as denser than one that holds all the mass, and reaches to the middle. So the
+    // farther out a tight group is, the less it matters how tight.
+    if bulk is some(whole) {
+      reach = max(reach, whole.distance_to(cluster[index]) * (mass / total_mass).cbrt())
+    }
+
+    Ball { mass, reach }
+  })
+
+  least_reach = balls.min_by(ball => ball.reach)?.reach else panic("there are stars")
+  balls.map(ball => {
+    if ball.reach == least_reach {
+      ball.mass
+    } else {
+      ball.mass * (least_reach / ball.reach).powi(3)
+    }
   })
 }
+
+data Ball { mass: F64, reach: F64 }
 
 // How many of a star's neighbors its ball holds. Among a handful of stars, all of them would reach
 // across the whole cluster, so it stops once it has most of the stars and half of the mass.
@@ -55,11 +84,31 @@ fn ball_size(cluster: [Star], index: Size, around: [Neighbor], total_mass: F64) 
 }
 
 // The least radius that holds at least half of these stars' mass, or none if there are no stars.
-pub fn half_mass_radius(cluster: [Star], middle: Vector) -> F64? {
+pub fn half_mass_radius(cluster: [Star], from: Vector) -> F64? {
   if cluster.is_empty() { return none }
+  lower_median(cluster, star => (star.position - from).length())
+}
+
+// The place that has half of the mass on either side, along each axis.
+pub fn middle(cluster: [Star]) -> Vector {
+  vec3(
+    median(cluster, star => star.position.x),
+    median(cluster, star => star.position.y),
+    median(cluster, star => star.position.z),
+  )
+}
+
+// If the halves tie, it's midway between them.
+fn median(cluster: [Star], measure: fn(Star) -> F64) -> F64 {
+  0.5 * (lower_median(cluster, measure) - lower_median(cluster, star => -measure(star)))
+}
+
+// The least measure that at least half of the mass is at or below.
+fn lower_median(cluster: [Star], measure: fn(Star) -> F64) -> F64 {
+  require cluster.size > 0
 
   // The two halves are added up from opposite ends, so that equal masses tie exactly.
-  outward = cluster.sorted_by(star => (star.position - middle).length())
+  outward = cluster.sorted_by(measure)
   var low = 0, high = outward.size - 1, inner = outward[low].mass, outer = outward[high].mass
   while low < high {
     if inner < outer {
@@ -71,5 +120,5 @@ pub fn half_mass_radius(cluster: [Star], middle: Vector) -> F64? {
     }
   }
 
-  (outward[low].position - middle).length()
+  measure(outward[low])
 }

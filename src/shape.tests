@@ -77,3 +77,10 @@ test "rounding doesn't move the middle of equal stars" {
 }
 
 expect half_mass_radius([], origin) is none
+
+test "the middle goes by mass, and is midway if the halves tie" {
+  line = [star(1.0, [0.0, 5.0, -1.0]), star(1.0, [1.0, 3.0, -2.0]), star(1.0, [9e9, 4.0, -9.0])]
+  expect middle(line) == vec3(1.0, 4.0, -2.0)
+  expect middle(line[..2]) == vec3(0.5, 4.0, -1.5)
+  expect middle(line + [star(3.1, [7.0; 3])]) == vec3(7.0, 7.0, 7.0)
+}

@@ -5,6 +5,7 @@ import ./escape { Standing }
 import ./evolution { Physics }
 import ./members
 import ./neighbors { Neighbor }
+import ./place
 import ./shape
 import ./stars { Star, Vector }
 
@@ -56,12 +57,23 @@ spec fn not_flagged(cluster: [Star], flags: [Bool]) -> List<Star> {
   range_list(0, cluster.size).filter(index => not flags[index]).map(index => cluster[index])
 }
 
-spec fn is_center_without(center: Vector, cluster: [Star], flags: [Bool], radius: F64) -> Bool {
+spec fn center_of(cluster: [Star], radius: F64, physics: Physics) -> Vector {
+  potentials = energy.potentials(cluster, physics.softening)
+  place.center(cluster, neighbors.find(cluster), potentials, radius, physics)
+}
+
+spec fn is_center_without(
+  center: Vector,
+  cluster: [Star],
+  flags: [Bool],
+  radius: F64,
+  physics: Physics,
+) -> Bool {
   stayed = not_flagged(cluster, flags)
   if stayed.is_empty() {
-    identical(center, shape.center(cluster, neighbors.find(cluster), radius))
+    identical(center, center_of(cluster, radius, physics))
   } else {
-    identical(center, shape.center(stayed, neighbors.find(stayed), radius))
+    identical(center, center_of(stayed, radius, physics))
   }
 }
 
@@ -92,7 +104,7 @@ pub fn Survey.observe(edit self, cluster: [Star], number: Int, time: F64, steps:
   )
 
   // The center is that of the stars that hadn't escaped, as if the others weren't there.
-  claim is_center_without(result.center, cluster, old @had_escaped, @escape_radius)
+  claim is_center_without(result.center, cluster, old @had_escaped, @escape_radius, @physics)
 
   // Each escape and each return is noted once.
   claim @had_escaped == result.standings.map(standing => standing.has_escaped)
@@ -119,9 +131,9 @@ pub fn Survey.observe(edit self, cluster: [Star], number: Int, time: F64, steps:
   claim if old @half_life is not none { identical(@half_life, old @half_life) }
 
   near = neighbors.find(cluster)
-  center = @center(cluster, near)
-  pairs = binaries.find(cluster, near, @physics)
   potentials = energy.potentials(cluster, @physics.softening)
+  center = @center(cluster, near, potentials)
+  pairs = binaries.find(cluster, near, @physics)
   drift = members.find(cluster, near, potentials, center, @escape_radius, @physics).velocity
   standings = escape.judge(cluster, potentials, pairs, center, drift, @escape_radius, @physics)
   remaining = escape.remaining(cluster, standings)
@@ -157,11 +169,12 @@ pub fn Survey.observe(edit self, cluster: [Star], number: Int, time: F64, steps:
 }
 
 // Stars that have escaped are left out, or a chance meeting of a few could pass for the cluster.
-// `near` has the neighbors among all the stars.
-fn Survey.center(self, cluster: [Star], near: [List<Neighbor>]) -> Vector {
+// `near` and `potentials` are from all the stars.
+fn Survey.center(self, cluster: [Star], near: [List<Neighbor>], potentials: [F64]) -> Vector {
   require cluster.size == @had_escaped.size
   proved require identical(near, neighbors.find(cluster)[..])
-  claim is_center_without(result, cluster, @had_escaped, @escape_radius)
+  proved require identical(potentials, energy.potentials(cluster, @physics.softening)[..])
+  claim is_center_without(result, cluster, @had_escaped, @escape_radius, @physics)
 
   var stayed = List<Star>()
   for index, star in cluster {
@@ -173,8 +186,9 @@ fn Survey.center(self, cluster: [Star], near: [List<Neighbor>]) -> Vector {
   }
 
   if 0 < stayed.size < cluster.size {
-    shape.center(stayed, neighbors.find(stayed), @escape_radius)
+    own = energy.potentials(stayed, @physics.softening)
+    place.center(stayed, neighbors.find(stayed), own, @escape_radius, @physics)
   } else {
-    shape.center(cluster, near, @escape_radius)
+    place.center(cluster, near, potentials, @escape_radius, @physics)
   }
 }

@@ -81,6 +81,13 @@ class Snapshot:
             total += m * (math.dist(v, drift) ** 2 + tide) / 2
         return total
 
+    def middle(self, group):
+        def median(measure):
+            upper = -self.lower_median(group, lambda i: -measure(i))
+            return (self.lower_median(group, measure) + upper) / 2
+
+        return [median(lambda i: self.place[i][k]) for k in range(3)]
+
     def density(self, i, group):
         ball = [i]
         for j in self.neighbors(i, group):
@@ -91,8 +98,18 @@ class Snapshot:
         return self.mass_of(j for j in ball if self.apart(i, j) <= ESCAPE_RADIUS) / reach**3
 
     def center(self, group):
-        density = {i: self.density(i, group) for i in group}
-        densest = max(group, key=density.get)
+        density, eligible = {i: self.density(i, group) for i in group}, group
+        bound = self.members(group, self.middle(group), math.inf)
+        if len(bound) > 1 and self.mass_of(bound) > self.mass_of(set(group) - set(bound)):
+            middle = self.middle(bound)
+            size = self.half_mass_radius(bound, middle)
+            out = {i: math.dist(self.place[i], middle) for i in group}
+            eligible = [i for i in group if out[i] <= size]
+            for i in group:
+                if density[i] * out[i] ** 3 > self.mass_of(group):
+                    density[i] = self.mass_of(group) / out[i] ** 3
+
+        densest = max(eligible, key=density.get)
         weights = {
             i: self.mass[i] * density[i] ** 2
             for i in group
@@ -116,11 +133,14 @@ class Snapshot:
                 found[i, j] = (energy, axis, 1 - momentum_squared / (mass * axis))
         return found
 
-    def half_mass_radius(self, group, center):
-        outward = sorted(group, key=lambda i: math.dist(self.place[i], center))
+    def lower_median(self, group, measure):
+        outward = sorted(group, key=measure)
         for k, i in enumerate(outward):
             if self.mass_of(outward[: k + 1]) >= self.mass_of(outward[k + 1 :]):
-                return math.dist(self.place[i], center)
+                return measure(i)
+
+    def half_mass_radius(self, group, center):
+        return self.lower_median(group, lambda i: math.dist(self.place[i], center))
 
     def bodies(self, group, center, size):
         """Each body's stars, and its potential."""
@@ -143,11 +163,8 @@ class Snapshot:
             if speed**2 / 2 <= own + max(others - total / min(out[i], out[j]), 0):
                 body.update(dict.fromkeys(a + b, a + b))
 
-        depths = {one: self.potential(one, group) for one in body.values()}
-        for i, j in close + [(j, i) for i, j in close]:
-            if body[i] != body[j]:
-                depths[body[i]] -= self.potential([i], [j]) * self.mass[i] / self.mass_of(body[i])
-        return depths
+        deepest = {i: -2 * total / out[i] if out[i] else -math.inf for i in group}
+        return {one: max(self.potential(one, group), deepest[min(one)]) for one in body.values()}
 
     def members(self, group, center, reach):
         """The stars that are bound together."""
