@@ -1014,3 +1014,20 @@ test "nor is it taken for a real one" with scenarios {
     expect numbers("run/history.csv", "half_mass_radius_pc")[0].is_near(0.757, 0.02)
   })
 }
+
+test "a small escape radius doesn't spoil the half-mass radius" with scenarios {
+  with_input(header + jacks, () => {
+    expect run_command("--escape-radius 0.01 -i in.csv --snapshots 0 -o run")
+      == CommandResult { stdout: table_of(natural_headings, ["0 0 1.25 3 0.0e+00"]) }
+  })
+}
+
+test "nor does it for a generated cluster, or one that's far larger than 20" with scenarios {
+  set_time_limit(120s)
+  (options, radius) =
+    each(("-n 1000 --escape-radius 0.01", 0.75), ("-n 100 --virial-radius 500", 357.0))
+  with_input("", () => {
+    expect run_command("{options} --snapshots 0 -o run").exit_code == 0
+    expect numbers("run/history.csv", "half_mass_radius")[0].is_near(radius, 0.005 * radius)
+  })
+}
