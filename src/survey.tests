@@ -256,12 +256,14 @@ test "a light group that's passing or leaving never gets a bound star flagged" (
   seed: Int,
   group: Group,
   pace: Step,
+  is_radius_small: Bool,
 ) {
+  radius = if is_radius_small { 0.001 } else { 2.0 }
   cluster =
     plummer.generate(equal_masses(60), seed) + [star(1e-9, [0.0, 25.0, 0.0], [-0.14, 0.0, 0.0])]
-  found = first_standings(cluster + group.stars(2.0 * F64(1.5).powi(pace)), 2.0)
+  found = first_standings(cluster + group.stars(2.0 * F64(1.5).powi(pace)), radius)
   expect not found[60].has_escaped
-  for index, alone in first_standings(cluster, 2.0) {
+  for index, alone in first_standings(cluster, radius) {
     if alone.energy < -0.05 { expect not found[index].has_escaped }
   }
 }
@@ -292,4 +294,31 @@ test "the center stays on what's left of a cluster, though its tails outweigh it
 
   center = first_center(remnant + tails, 20.0)
   expect remnant.any(one => one.position.length() >= center.length())
+}
+
+type Exponent = Int where -6 <= it <= 6
+
+test "the escape radius only decides which of a whole cluster's unbound stars are flagged" (
+  count: FewStars,
+  seed: Int,
+  exponent: Exponent,
+) {
+  cluster = plummer.generate(equal_masses(count + 1), seed)
+  radius = F64(10).powi(exponent)
+  expect first_center(cluster, radius) == first_center(cluster, 20.0)
+  expect (first_center(cluster.reversed(), radius) - first_center(cluster, radius)).length() < 1e-9
+  usual = first_standings(cluster, 20.0)
+  for index, standing in first_standings(cluster, radius) {
+    expect standing.energy == usual[index].energy
+  }
+}
+
+test "nor does a large one let a distant group pull the center from a few stars" (
+  group: Group,
+  exponent: Exponent,
+) {
+  first_mass = each(0.5, 0.6)
+  pair = [star(first_mass, [0.25, 0.0, 0.0]), star(1.0 - first_mass, [-0.25, 0.0, 0.0])]
+  distant = Group { ..group, away: max(group.away, 5) }.stars(3.0)
+  expect first_center(pair + distant, F64(10).powi(exponent)).length() <= 0.25
 }
