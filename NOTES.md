@@ -14,12 +14,13 @@
 7. A run never overwrites my files, or mixes its results with another run's.
 8. Stars that had escaped at one snapshot have no say in where the next one's center is, so long as any star remained.
 9. Where a cluster is, and how fast it moves as a whole, never hide its energy error.
-10. Units never change the physics. Until chaos parts them, a run in real units gives the same motions, escapes, binaries and energy error as the same stars with G = 1, converted. The one exception is a tie for the densest star, which rounding breaks.
+10. Units never change the physics. Until chaos parts them, a run in real units gives the same motions, escapes, binaries and energy error as the same stars with G = 1, converted. The one exception is a tie for the densest star in a cluster that isn't whole, which rounding breaks.
 11. No snapshot is ever read in the wrong units.
 12. Without `--real-units`, `--orbit-radius`, `--orbit-speed`, `--masses` and `--virial-radius`, the motions, binaries and energy errors are as they were before those were added, to the last digit, and as fast.
 13. The remnant has every star that hadn't escaped at the last snapshot, and no other, to the last digit.
 14. `--remnant` changes none of a run's other results.
 15. A light group that's passing or leaving never gets the cluster's bound stars flagged.
+16. The escape radius decides which unbound stars count as escaped. It never pulls the center out of a whole cluster.
 
 ## Other rules
 - The galaxy's pull is the tide of a point mass on a cluster in a circular orbit (Hill's equations), in axes that turn with the orbit.
@@ -46,10 +47,11 @@
 - A star is unbound if it's faster than the escape speed from all the other stars, as seen from axes that move with the cluster and don't turn. The Jacobi energy isn't used, even in a tide.
 - An escape isn't final. Each star is judged again at every snapshot, so one that comes back stops counting as escaped.
 - The half-mass radius is that of the stars that haven't escaped.
-- The center is the density center, from up to six neighbors, of the stars within the escape radius of the densest star. A star has fewer only if it and they are already most of the stars and at least half of the mass.
-- A cluster is whole if two or more stars that are bound together have more than half of the mass. Its middle is then their median by mass along each axis. No star counts as denser than a ball that holds all the mass and reaches from it to the middle, and the densest is chosen from those within the half-mass radius of the middle.
+- The center is the density center, from up to six neighbors, of the stars within reach of a whole cluster's middle, or else of the densest star. A star has fewer only if it and they are already most of the stars and at least half of the mass. One that's out of its reach doesn't count.
+- A cluster is whole if two or more stars that are bound together have more than half of the mass. Its middle is then their median by mass along each axis. No star counts as denser than a ball that holds all the mass and reaches from it to the middle.
+- The reach is four half-mass radii, of the bound stars about their middle, or the escape radius if the cluster isn't whole. If one star has so much of the mass that the half-mass radius is 0, it's four times the distance to the nearest other bound star, or the escape radius if that's less.
 - After snapshot 0, all that is found from only the stars that weren't flagged as escaped at the snapshot before, as if the others weren't there, or from all if all were flagged. Every star is then judged against it, and binaries are found among all the stars. So once a cluster has dissolved, its last stars count as what remains.
-- The cluster's velocity is the mean of its bound stars', so a star or a group that's flying through or away has no part in it. Since that decides which are bound, it starts from the stars within the escape radius and is corrected three times. Each star or group counts if it's bound to the rest as one of two bodies, counting its own pull on them.
+- The cluster's velocity is the mean of its bound stars', so a star or a group that's flying through or away has no part in it. Since that decides which are bound, it starts from the stars within reach of the center and is corrected three times. Each star or group counts if it's bound to the rest as one of two bodies, counting its own pull on them.
 - For that velocity, stars that hold each other are one group, which only the other stars can hold. Two neighbors are joined, nearest first, if they're within their Hill radius and are bound, by their own pull or with a larger group's. No star's or group's potential counts as deeper than twice that of all the mass at the center, seen from the half-mass radius or beyond.
 - A binary is two stars that are each other's nearest neighbor and are bound, by their softened energy and without the tide. Escaped pairs are listed too. Its orbit is the Kepler orbit with that energy, which is only a guide for a pair about as close as the softening.
 - For the flags, a binary that's smaller than its distance from the center is bound to the cluster, or not, as one body with its whole mass. No larger group is.

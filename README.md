@@ -31,7 +31,9 @@ With `--tidal-radius`, the cluster is on a circular orbit around a point-mass ga
 ## Which stars are the cluster
 The center is where the stars are densest. A cluster is *whole* if two or more stars that are bound together have more than half of the mass, among those that hadn't escaped at the snapshot before. Then a light group can't take the center, however dense it is, since no star counts as denser than a ball that holds all the mass and reaches from it to the cluster's middle. A group that's inside the cluster can still draw the center part of the way toward it.
 
-**The rule's limit is half of the mass.** If no bound stars have that much, as late in a cluster's life, the densest place is taken for the cluster, even if that's a passing group. A group with more than about a third of the mass may be mistaken for the cluster too, if it's passing through.
+A whole cluster's center goes by its own size, so the escape radius only decides which of its unbound stars are flagged. If one star has half of the mass, a small radius can move the center, but only onto that star.
+
+**The rule's limit is half of the mass.** If no bound stars have that much, as late in a cluster's life, the cluster is taken to be within the escape radius of the densest place, even if that's a passing group. A group with more than about a third of the mass may be mistaken for the cluster too, if it's passing through.
 
 ## A real cluster
 With `--real-units`, every option, input, result and message is in solar masses, parsecs, km/s and Myr. Defaults keep their numbers, so the interval is 1 Myr and the softening 0.001 pc. This is how long 200 real stars last at the Sun's orbit:
@@ -58,7 +60,7 @@ That takes 2 s. With more snapshots, seeds 1 to 12 give 120 to 200 Myr, with a m
 
 Each column that has a unit gains a suffix: `_msun`, `_pc`, `_kms`, `_myr`, `_msun_kms2` for an energy, or `_kms2` for one per unit of mass. So an input needs `mass_msun,x_pc,y_pc,z_pc,vx_kms,vy_kms,vz_kms`. A snapshot will do, and one in the other units is refused.
 
-Units never change the physics, with one exception: **a tie for the densest star.** Among a few stars of unequal mass, two can be exactly as dense, and rounding then chooses one. Scaling the masses can change that choice. That can move the center, and with it the half-mass radius and the flag of a star near the escape radius, but not the motions, the binaries or the energy error.
+Units never change the physics, with one exception: **a tie for the densest star.** Among a few stars of unequal mass that aren't a whole cluster, two can be exactly as dense, and rounding then chooses one. Scaling the masses can change that choice. That can move the center, and with it the half-mass radius and the flag of a star near the escape radius, but not the motions, the binaries or the energy error.
 
 ## Carrying on with what's left
 Late in a run, most of the time goes on stars that left long ago. `--remnant FILE` saves the last snapshot without the stars that are flagged as escaped. The rest keep their order, ids and digits. This is the run above, carried on with its last 46 stars:
@@ -116,7 +118,7 @@ Close pairs aren't regularized, so once hard binaries form they set both the cos
 - **The starting stars.** Masses are drawn within the limits of `--masses`. The rest of generating or reading the stars is only tested.
 - **The remnant** has the last snapshot's header, and its lines for just the stars that aren't flagged, in order. It's saved after every snapshot, and a run that asks for one only succeeds if it's saved. That `--remnant` changes no other result is only tested.
 - **Escapes.** A star is flagged exactly when it's beyond the escape radius from the reported center, and the energy worked out for it is above 0. That's its kinetic energy relative to the cluster, in axes that don't turn, plus its potential. A pair that goes as one body shares one energy. The history's count is the number of flags. **It isn't proved that a flagged star is really unbound,** since working out the cluster's velocity, the potentials and the pairs is only tested.
-- **From one snapshot to the next.** The escapes and returns that are listed are just the flags that changed. The center is found from just the stars that weren't flagged before, or from all if all were. The worst energy error never falls, and is never below a snapshot's. That the command starts with no star flagged, and remembers the flags and that error between snapshots, is only tested. So is working out the center, the energy and the warning. The center is known to go wrong if the escape radius is less than the gaps between the stars (REVIEWS.md, bug 2).
+- **From one snapshot to the next.** The escapes and returns that are listed are just the flags that changed. The center is found from just the stars that weren't flagged before, or from all if all were. The worst energy error never falls, and is never below a snapshot's. That the command starts with no star flagged, and remembers the flags and that error between snapshots, is only tested. So is working out the center, the energy and the warning.
 - **The tide** is made for the stars' total mass, and they're moved and judged in the same one. Its formulas are only tested, and so is working out the tidal and escape radii from the options.
 - **Units.** Reading and writing are both told the units that you chose, and each snapshot's header names them. Writing a snapshot never converts a mass or a position, or a velocity where G is 1. The conversions themselves, the other files' units, and refusing an input in the other units, are only tested.
 - **Files.** A run never replaces or removes a file, and saves nothing until it has found its folder empty. A snapshot's row goes in the history after the rest of it is saved. That everything goes to the right file in the place that you named, that missing folders are made, and the exit codes, are only tested.

@@ -235,7 +235,7 @@ fn run(options: Options) {
             energy.potentials(snapshot.stars, options.softening),
             snapshot.binaries,
             snapshot.center,
-            survey.drift_of(snapshot.stars, snapshot.center, options.chosen_radius(tide), physics),
+            survey.drift_of(snapshot.stars, snapshot.center, snapshot.reach, physics),
             options.chosen_radius(tide),
             physics,
           ),

@@ -5,16 +5,34 @@ import ./neighbors { Neighbor }
 import ./shape { Bulk }
 import ./stars { Star, Vector }
 
-// If the cluster isn't whole, there's nothing to go by but where its stars are densest.
-pub fn center(
+// The cluster's center, and how far around there it's looked for.
+pub data Place { center: Vector, reach: F64 }
+
+// This many half-mass radii hold 95% of a Plummer sphere.
+const radii_in_reach = 4.0
+
+pub fn find(
   cluster: [Star],
   near: [List<Neighbor>],
   potentials: [F64],
   escape_radius: F64,
   physics: Physics,
-) -> Vector {
-  bulk = whole_cluster(cluster, near, potentials, physics).map(bound => Bulk.of(bound))
-  shape.center(cluster, near, escape_radius, bulk)
+) -> Place {
+  // If it isn't whole, there's nothing to go by but the escape radius, and where it's densest.
+  bound = whole_cluster(cluster, near, potentials, physics)
+    else return Place { center: shape.center(cluster, near, escape_radius), reach: escape_radius }
+
+  bulk = Bulk.of(bound)
+  var reach = radii_in_reach * bulk.radius
+
+  // A star with half of the mass leaves the cluster no such radius, so its companion gives the
+  // size.
+  if bulk.radius == 0.0 {
+    companion = bound.map(star => bulk.distance_to(star)).sorted()[1]
+    reach = min(radii_in_reach * companion, escape_radius)
+  }
+
+  Place { center: shape.center(cluster, near, reach, bulk), reach }
 }
 
 // The stars that are bound together, if they have most of the mass. One star isn't a cluster.

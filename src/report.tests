@@ -26,6 +26,7 @@ fn sample(cluster: [Star]) -> Snapshot {
     changed: [0, 1, 2],
     remaining_mass: 0.75,
     center: vec3(50.0, 51.0, 52.0),
+    reach: 53.0,
     half_mass_radius: 1.2345,
     binaries: [
       Binary {

@@ -12,31 +12,27 @@ pub fn Bulk.of(cluster: [Star]) -> Bulk {
   Bulk { middle: place, radius: half_mass_radius(cluster, place) else panic("there are stars") }
 }
 
-fn Bulk.distance_to(self, star: Star) -> F64 { (star.position - @middle).length() }
+pub fn Bulk.distance_to(self, star: Star) -> F64 { (star.position - @middle).length() }
 
 // The density center of Casertano and Hut (1985), with the density squared. Only stars within
-// `radius` of the densest one count, or those that left long ago could drag it into empty space.
-// If there's a `bulk`, the densest is looked for in that.
+// `radius` of the bulk's middle count, or if there's none, of the densest star. Otherwise those
+// that left long ago could drag it into empty space.
 pub fn center(cluster: [Star], near: [List<Neighbor>], radius: F64, bulk: Bulk? = none) -> Vector {
   require cluster.size > 0, near.size == cluster.size
 
   density = densities(cluster, near, radius, bulk)
-  var eligible = List<Size>.filled_by(cluster.size, index => index)
-  if bulk is some(whole) {
-    eligible.retain(index => whole.distance_to(cluster[index]) <= whole.radius)
-  }
-
-  densest = eligible.max_by(index => density[index]) else panic("there are stars")
+  densest = density.find_max_by(value => value) else panic("there are stars")
+  anchor = bulk?.middle else cluster[densest].position
   var moment = vec3(0.0, 0.0, 0.0), total_weight = 0.0
   for index, star in cluster {
-    offset = star.position - cluster[densest].position
+    offset = star.position - anchor
     if offset.length() > radius { continue }
     weight = star.mass * (density[index] / density[densest]).powi(2)
     moment = moment + offset.scale(weight)
     total_weight += weight
   }
 
-  cluster[densest].position + moment.map(part => part / total_weight)
+  anchor + moment.map(part => part / total_weight)
 }
 
 // Each star's density is that of the ball that holds its neighbors. The ball stops at `radius`, for

@@ -5,7 +5,7 @@ import ./escape { Standing }
 import ./evolution { Physics }
 import ./members
 import ./neighbors { Neighbor }
-import ./place
+import ./place { Place }
 import ./shape
 import ./stars { Star, Vector }
 
@@ -19,6 +19,7 @@ pub data Snapshot {
   changed: List<Size>,  // the stars that have escaped or come back since the last snapshot
   remaining_mass: F64,
   center: Vector,
+  reach: F64,  // how far around the center the cluster was looked for
   half_mass_radius: F64?,
   binaries: List<Binary>,
   energy: Energy,      // in the input's axes
@@ -57,23 +58,17 @@ spec fn not_flagged(cluster: [Star], flags: [Bool]) -> List<Star> {
   range_list(0, cluster.size).filter(index => not flags[index]).map(index => cluster[index])
 }
 
-spec fn center_of(cluster: [Star], radius: F64, physics: Physics) -> Vector {
+spec fn place_of(cluster: [Star], radius: F64, physics: Physics) -> Place {
   potentials = energy.potentials(cluster, physics.softening)
-  place.center(cluster, neighbors.find(cluster), potentials, radius, physics)
+  place.find(cluster, neighbors.find(cluster), potentials, radius, physics)
 }
 
-spec fn is_center_without(
-  center: Vector,
-  cluster: [Star],
-  flags: [Bool],
-  radius: F64,
-  physics: Physics,
-) -> Bool {
+spec fn place_without(cluster: [Star], flags: [Bool], radius: F64, physics: Physics) -> Place {
   stayed = not_flagged(cluster, flags)
   if stayed.is_empty() {
-    identical(center, center_of(cluster, radius, physics))
+    place_of(cluster, radius, physics)
   } else {
-    identical(center, center_of(stayed, radius, physics))
+    place_of(stayed, radius, physics)
   }
 }
 
@@ -97,14 +92,17 @@ pub fn Survey.observe(edit self, cluster: [Star], number: Int, time: F64, steps:
       energy.potentials(cluster, @physics.softening),
       result.binaries,
       result.center,
-      drift_of(cluster, result.center, @escape_radius, @physics),
+      drift_of(cluster, result.center, result.reach, @physics),
       @escape_radius,
       @physics,
     ),
   )
 
   // The center is that of the stars that hadn't escaped, as if the others weren't there.
-  claim is_center_without(result.center, cluster, old @had_escaped, @escape_radius, @physics)
+  claim identical(
+    Place { center: result.center, reach: result.reach },
+    place_without(cluster, old @had_escaped, @escape_radius, @physics),
+  )
 
   // Each escape and each return is noted once.
   claim @had_escaped == result.standings.map(standing => standing.has_escaped)
@@ -132,9 +130,9 @@ pub fn Survey.observe(edit self, cluster: [Star], number: Int, time: F64, steps:
 
   near = neighbors.find(cluster)
   potentials = energy.potentials(cluster, @physics.softening)
-  center = @center(cluster, near, potentials)
+  Place { center, reach } = @place(cluster, near, potentials)
   pairs = binaries.find(cluster, near, @physics)
-  drift = members.find(cluster, near, potentials, center, @escape_radius, @physics).velocity
+  drift = members.find(cluster, near, potentials, center, reach, @physics).velocity
   standings = escape.judge(cluster, potentials, pairs, center, drift, @escape_radius, @physics)
   remaining = escape.remaining(cluster, standings)
 
@@ -161,6 +159,7 @@ pub fn Survey.observe(edit self, cluster: [Star], number: Int, time: F64, steps:
     changed,
     remaining_mass,
     center,
+    reach,
     half_mass_radius: shape.half_mass_radius(remaining, center),
     binaries: pairs,
     energy: now,
@@ -170,11 +169,11 @@ pub fn Survey.observe(edit self, cluster: [Star], number: Int, time: F64, steps:
 
 // Stars that have escaped are left out, or a chance meeting of a few could pass for the cluster.
 // `near` and `potentials` are from all the stars.
-fn Survey.center(self, cluster: [Star], near: [List<Neighbor>], potentials: [F64]) -> Vector {
+fn Survey.place(self, cluster: [Star], near: [List<Neighbor>], potentials: [F64]) -> Place {
   require cluster.size == @had_escaped.size
   proved require identical(near, neighbors.find(cluster)[..])
   proved require identical(potentials, energy.potentials(cluster, @physics.softening)[..])
-  claim is_center_without(result, cluster, @had_escaped, @escape_radius, @physics)
+  claim identical(result, place_without(cluster, @had_escaped, @escape_radius, @physics))
 
   var stayed = List<Star>()
   for index, star in cluster {
@@ -187,8 +186,8 @@ fn Survey.center(self, cluster: [Star], near: [List<Neighbor>], potentials: [F64
 
   if 0 < stayed.size < cluster.size {
     own = energy.potentials(stayed, @physics.softening)
-    place.center(stayed, neighbors.find(stayed), own, @escape_radius, @physics)
+    place.find(stayed, neighbors.find(stayed), own, @escape_radius, @physics)
   } else {
-    place.center(cluster, near, potentials, @escape_radius, @physics)
+    place.find(cluster, near, potentials, @escape_radius, @physics)
   }
 }

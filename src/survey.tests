@@ -304,10 +304,14 @@ test "the escape radius only decides which of a whole cluster's unbound stars ar
   exponent: Exponent,
 ) {
   cluster = plummer.generate(equal_masses(count + 1), seed)
+  usual = first_standings(cluster, 20.0)
+
+  // A handful can be just a hard binary and some stars that it leaves behind, which isn't whole.
+  if 2 * usual.count(standing => standing.energy <= 0.0) <= cluster.size { return }
+
   radius = F64(10).powi(exponent)
   expect first_center(cluster, radius) == first_center(cluster, 20.0)
   expect (first_center(cluster.reversed(), radius) - first_center(cluster, radius)).length() < 1e-9
-  usual = first_standings(cluster, 20.0)
   for index, standing in first_standings(cluster, radius) {
     expect standing.energy == usual[index].energy
   }

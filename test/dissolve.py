@@ -88,35 +88,35 @@ class Snapshot:
 
         return [median(lambda i: self.place[i][k]) for k in range(3)]
 
-    def density(self, i, group):
+    def density(self, i, group, reach):
         ball = [i]
         for j in self.neighbors(i, group):
             if len(ball) > len(group) / 2 and self.mass_of(ball) >= self.mass_of(group) / 2:
                 break
             ball.append(j)
-        reach = min(self.apart(i, ball[-1]), ESCAPE_RADIUS) if ball[1:] else ESCAPE_RADIUS
-        return self.mass_of(j for j in ball if self.apart(i, j) <= ESCAPE_RADIUS) / reach**3
+        radius = min(self.apart(i, ball[-1]), reach) if ball[1:] else reach
+        return self.mass_of(j for j in ball if self.apart(i, j) <= reach) / radius**3
 
-    def center(self, group):
-        density, eligible = {i: self.density(i, group) for i in group}, group
+    def center_and_reach(self, group):
+        reach, middle, out = ESCAPE_RADIUS, None, dict.fromkeys(group, 0)
         bound = self.members(group, self.middle(group), math.inf)
         if len(bound) > 1 and self.mass_of(bound) > self.mass_of(set(group) - set(bound)):
             middle = self.middle(bound)
             size = self.half_mass_radius(bound, middle)
             out = {i: math.dist(self.place[i], middle) for i in group}
-            eligible = [i for i in group if out[i] <= size]
-            for i in group:
-                if density[i] * out[i] ** 3 > self.mass_of(group):
-                    density[i] = self.mass_of(group) / out[i] ** 3
+            reach = 4 * size or min(4 * sorted(out[i] for i in bound)[1], ESCAPE_RADIUS)
 
-        densest = max(eligible, key=density.get)
-        weights = {
-            i: self.mass[i] * density[i] ** 2
-            for i in group
-            if self.apart(i, densest) <= ESCAPE_RADIUS
-        }
+        density = {i: self.density(i, group, reach) for i in group}
+        for i in group:
+            if density[i] * out[i] ** 3 > self.mass_of(group):
+                density[i] = self.mass_of(group) / out[i] ** 3
+
+        anchor = middle or self.place[max(group, key=density.get)]
+        near = [i for i in group if math.dist(self.place[i], anchor) <= reach]
+        weights = {i: self.mass[i] * density[i] ** 2 for i in near}
         total = sum(weights.values())
-        return [sum(w * self.place[i][k] for i, w in weights.items()) / total for k in range(3)]
+        center = [sum(w * self.place[i][k] for i, w in weights.items()) / total for k in range(3)]
+        return center, reach
 
     def binaries(self):
         """Each pair's binding energy, semi-major axis and squared eccentricity."""
@@ -215,7 +215,7 @@ def check(stars, summary, listed_pairs, events, gone):
     for name, value in {**energies, "energy": sum(energies.values())}.items():
         expect_near(summary[name], value)
 
-    center = now.center([i for i in EVERYONE if i not in gone] or EVERYONE)
+    center, reach = now.center_and_reach([i for i in EVERYONE if i not in gone] or EVERYONE)
     assert math.dist(center, vector(summary, "center_")) < 1e-12 * max(1, math.hypot(*center))
 
     pairs = now.binaries()
@@ -228,7 +228,7 @@ def check(stars, summary, listed_pairs, events, gone):
         assert all(math.isclose(a, b, rel_tol=1e-9) for a, b in zip(found, pairs[pair]))
         assert abs(float(row["eccentricity"]) ** 2 - pairs[pair][2]) < 1e-9
 
-    energy, members = now.judge(center, ESCAPE_RADIUS, pairs)
+    energy, members = now.judge(center, reach, pairs)
     assert [star["escaped"] for star in stars] == ["0" if i in members else "1" for i in EVERYONE]
     assert int(summary["escaped"]) + len(members) == COUNT
     expect_near(summary["remaining_mass"], now.mass_of(members))
