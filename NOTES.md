@@ -52,7 +52,7 @@
 - The reach is four half-mass radii, of the bound stars about their middle, or the escape radius if the cluster isn't whole. If one star has so much of the mass that the half-mass radius is 0, it's four times the distance to the nearest other bound star, or the escape radius if that's less.
 - After snapshot 0, all that is found from only the stars that weren't flagged as escaped at the snapshot before, as if the others weren't there, or from all if all were flagged. Every star is then judged against it, and binaries are found among all the stars. So once a cluster has dissolved, its last stars count as what remains.
 - The cluster's velocity is the mean of its bound stars', so a star or a group that's flying through or away has no part in it. Since that decides which are bound, it starts from the stars within reach of the center and is corrected three times. Each star or group counts if it's bound to the rest as one of two bodies, counting its own pull on them.
-- For that velocity, stars that hold each other are one group, which only the other stars can hold. Two neighbors are joined, nearest first, if they're within their Hill radius and are bound, by their own pull or with a larger group's. No star's or group's potential counts as deeper than twice that of all the mass at the center, seen from the half-mass radius or beyond.
+- For that velocity, stars that hold each other are one group, which only the other stars can hold. Two neighbors are joined, nearest first, if they're within their Hill radius and are bound, by their own pull or with a larger group's. No star's or group's potential counts as deeper than 1.5 times that of all the mass at the center, seen from the half-mass radius or beyond.
 - A binary is two stars that are each other's nearest neighbor and are bound, by their softened energy and without the tide. Escaped pairs are listed too. Its orbit is the Kepler orbit with that energy, which is only a guide for a pair about as close as the softening.
 - For the flags, a binary that's smaller than its distance from the center is bound to the cluster, or not, as one body with its whole mass. No larger group is.
 - The energy error is relative to the starting energy about the center of mass, and is blank if that's exactly 0. The warning then goes by the change as a fraction of the starting kinetic energy about that center, or of the mutual energy, whichever is larger in size. So a lone star's error is always blank, and it never warns.

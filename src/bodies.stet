@@ -42,9 +42,10 @@ pub fn gather(
     _ = groups.union(a, b)
   }
 
-  // Any more than this is the pull of close neighbors that are flying past, and will soon let go.
+  // A Plummer sphere's center is 1.3 times as deep as that. Much more is the pull of close
+  // neighbors that are flying past, and will soon let go.
   for index, edit body in found {
-    body.potential = max(body.potential, -2.0 * total_mass / distances[index])
+    body.potential = max(body.potential, -1.5 * total_mass / distances[index])
   }
 
   found.retain(body => not body.stars.is_empty())

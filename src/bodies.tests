@@ -28,10 +28,10 @@ test "a triple is one body, however fast its inner pair circles" {
   expect sizes([sun] + triple) == [1, 3]
 }
 
-test "two stars that fly past each other hold each other no more than the cluster does" {
+test "two stars that fly past each other hold each other little more than the cluster does" {
   pair = [star(0.002, [10.0, 0.0, 0.0]), star(0.001, [10.0, 1e-4, 0.0], [0.0, 0.0, 50.0])]
   found = gathered([sun] + pair)
-  expect found.size == 3 and found[1..].all(body => body.potential.is_near(-0.2, 1e-9))
+  expect found.size == 3 and found[1..].all(body => body.potential.is_near(-0.15, 1e-9))
 }
 
 test "rounding never adds to the cluster's pull on a very tight pair" {
@@ -59,7 +59,7 @@ test "each star is in one body, whose motion and potential match plain sums" (
 
     expect body.mass.is_near(stars.total_mass(body.stars), 1e-12)
     expect (body.velocity - momentum.scale(1.0 / body.mass)).length() < 1e-12
-    deepest = -2.0 * stars.total_mass(cluster) / max(body.stars[0].position.length(), 0.5)
+    deepest = -1.5 * stars.total_mass(cluster) / max(body.stars[0].position.length(), 0.5)
     expect body.potential.is_near(max(depth / body.mass, deepest), 1e-9)
   }
 }

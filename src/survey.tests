@@ -252,6 +252,19 @@ fn first_standings(cluster: [Star], radius: F64) -> List<Standing> {
 }
 
 // The comet goes at half of its escape speed, so it soon shows an error in the cluster's velocity.
+fn expect_bound_stars_remain(seed: Int, group: [Star], radius: F64) {
+  cluster =
+    plummer.generate(equal_masses(60), seed) + [star(1e-9, [0.0, 25.0, 0.0], [-0.14, 0.0, 0.0])]
+  both = cluster + group
+  found = first_standings(both, radius)
+  pairs = binaries.find(both, neighbors.find(both), Physics {})
+  expect not found[60].has_escaped
+  for index, alone in first_standings(cluster, radius) {
+    is_carried_off = pairs.any(pair => pair.first == index and pair.second >= cluster.size)
+    if alone.energy < -0.05 and not is_carried_off { expect not found[index].has_escaped }
+  }
+}
+
 test "a light group that's passing or leaving never gets a bound star flagged" (
   seed: Int,
   group: Group,
@@ -259,13 +272,15 @@ test "a light group that's passing or leaving never gets a bound star flagged" (
   is_radius_small: Bool,
 ) {
   radius = if is_radius_small { 0.001 } else { 2.0 }
-  cluster =
-    plummer.generate(equal_masses(60), seed) + [star(1e-9, [0.0, 25.0, 0.0], [-0.14, 0.0, 0.0])]
-  found = first_standings(cluster + group.stars(2.0 * F64(1.5).powi(pace)), radius)
-  expect not found[60].has_escaped
-  for index, alone in first_standings(cluster, radius) {
-    if alone.energy < -0.05 { expect not found[index].has_escaped }
-  }
+  expect_bound_stars_remain(seed, group.stars(2.0 * F64(1.5).powi(pace)), radius)
+}
+
+test "nor does one that's flying apart, or that only just holds its fastest stars" {
+  (seed, group) = each(
+    (0, Group { count: 13, mass: 0, size: 4, away: 0, stir: 9, seed: 8 }),
+    (20, Group { count: 16, mass: 0, size: 1, away: 3, stir: 9, seed: 60 }),
+  )
+  expect_bound_stars_remain(seed, group.stars(2.0), 2.0)
 }
 
 // A group that's inside the cluster may draw the center part of the way there.

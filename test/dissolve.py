@@ -150,7 +150,7 @@ class Snapshot:
         close = [
             (i, j)
             for i, j in sorted(near, key=lambda pair: self.apart(*pair))
-            if self.apart(i, j) < min(out[i], out[j]) * (self.mass_of([i, j]) / total / 3) ** (1 / 3)
+            if 3 * total * self.apart(i, j) ** 3 < self.mass_of([i, j]) * min(out[i], out[j]) ** 3
         ]
         body = {i: (i,) for i in group}
         for i, j in close:
@@ -163,7 +163,7 @@ class Snapshot:
             if speed**2 / 2 <= own + max(others - total / min(out[i], out[j]), 0):
                 body.update(dict.fromkeys(a + b, a + b))
 
-        deepest = {i: -2 * total / out[i] if out[i] else -math.inf for i in group}
+        deepest = {i: -1.5 * total / out[i] if out[i] else -math.inf for i in group}
         return {one: max(self.potential(one, group), deepest[min(one)]) for one in body.values()}
 
     def members(self, group, center, reach):
