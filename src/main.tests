@@ -1031,3 +1031,25 @@ test "nor does it for a generated cluster, or one that's far larger than 20" wit
     expect numbers("run/history.csv", "half_mass_radius")[0].is_near(radius, 0.005 * radius)
   })
 }
+
+fn softening_warning(first: Int, second: Int) -> Text {
+  "cluster: warning: stars {first} and {second} start closer than the softening, and would be bound "
+    + "without it, so try a lower --softening\n"
+}
+
+// They're 30 AU apart, on a circular orbit.
+const two_suns = "{real_header}1,7.27e-5,0,0,0,3.845,0\n1,-7.27e-5,0,0,0,-3.845,0\n"
+
+test "a real binary that the softening would break up brings a warning" with scenarios {
+  with_input(two_suns, () => {
+    expect run_command("--real-units -i in.csv --snapshots 0 -o run") == CommandResult {
+      stdout: "Mass 2 Msun, no tide.\n" + table_of(real_headings, ["0 0 7.27e-05 0 0.0e+00"]),
+      stderr: softening_warning(1, 2),
+    }
+
+    expect run_command("--real-units -i in.csv --snapshots 3 -o long").stderr
+      == softening_warning(1, 2)
+    expect run_command("--real-units -i in.csv --snapshots 0 --softening 0 -o exact")
+      == first_row("Mass 2 Msun, no tide.", 0, "7.27e-05")
+  })
+}
