@@ -1,6 +1,7 @@
 // These tests run the real main on a simulated machine.
 import csv
 import math { pi }
+import vectors { vec3 }
 import server/scenarios { CommandResult, check_concurrent, read_file, run_command, write_file }
 import ./helpers { FewStars, equal_masses, scattered }
 import ./plain
@@ -1051,5 +1052,38 @@ test "a real binary that the softening would break up brings a warning" with sce
       == softening_warning(1, 2)
     expect run_command("--real-units -i in.csv --snapshots 0 --softening 0 -o exact")
       == first_row("Mass 2 Msun, no tide.", 0, "7.27e-05")
+  })
+}
+
+type Tenths = Int where 0 <= it <= 30
+
+// The stars are so light that few pairs are bound, and seldom the nearest.
+test "a run warns just if some pair starts within the softening, and would be bound without it" (
+  count: FewStars,
+  seed: Int,
+  tenths: Tenths,
+  has_tide: Bool,
+) with scenarios {
+  set_time_limit(120s)
+  softening = F64(tenths) / 10.0
+  cluster = scattered(count, seed).map(star => Star { ..star, mass: star.mass * 0.2 })
+  spin = if has_tide { (stars.total_mass(cluster) / 3.0).sqrt() } else { 0.0 }
+  var input = "id,{header}", warnings = List<Text>()
+  for second, b in cluster {
+    input.add("{b.cells(second, :natural)}\n")
+    for first, a in cluster[..second] {
+      r = b.position - a.position
+      v = b.velocity - a.velocity + vec3(-spin * r.y, spin * r.x, 0.0)
+      if r.length() < softening and v.length() < (2.0 * (a.mass + b.mass) / r.length()).sqrt() {
+        warnings.push(softening_warning(first + 1, second + 1))
+      }
+    }
+  }
+
+  with_input(input, () => {
+    tide = if has_tide { "--tidal-radius 1" } else { "" }
+    result = run_command("-i in.csv -o run --snapshots 0 --softening {softening} {tide}")
+    expect result.exit_code == 0
+    expect if warnings.is_empty() { result.stderr == "" } else { warnings.has(result.stderr) }
   })
 }
