@@ -62,6 +62,16 @@ Each column that has a unit gains a suffix: `_msun`, `_pc`, `_kms`, `_myr`, `_ms
 
 Units never change the physics, with one exception: **a tie for the densest star.** Among a few stars of unequal mass that aren't a whole cluster, two can be exactly as dense, and rounding then chooses one. Scaling the masses can change that choice. That can move the center, and with it the half-mass radius and the flag of a star near the escape radius, but not the motions, the binaries or the energy error.
 
+## Binaries and the softening
+**The default softening breaks up real binaries.** It weakens gravity within about 0.001 pc, which is 206 AU. So two suns that orbit 30 AU apart are too fast for their weakened pull, and are 6.6 pc apart after 1 Myr. A cluster with many such pairs dissolves far too soon, and the energy error doesn't show it.
+
+So before it evolves anything, a run warns once if any two stars start closer than the softening and would be bound without it, and names one such pair. The results and the exit code are the same. If you see that warning:
+- Set `--softening` well below your tightest pair's closest approach, or to 0. The run will be much slower, since it follows every orbit.
+- Or replace each tight pair with one star, which has its total mass and the place and velocity of its center of mass.
+- If the two are one star that's listed twice, remove a line.
+
+A large generated cluster may have such a pair by chance. There's no warning for a pair that starts farther apart and only comes that close later.
+
 ## Carrying on with what's left
 Late in a run, most of the time goes on stars that left long ago. `--remnant FILE` saves the last snapshot without the stars that are flagged as escaped. The rest keep their order, ids and digits. This is the run above, carried on with its last 46 stars:
 
@@ -133,6 +143,7 @@ Close pairs aren't regularized, so once hard binaries form they set both the cos
 - The energy error is the same wherever the cluster is and however fast it moves, with a tide or without.
 - A fast star that's lighter than the cluster doesn't get bound stars flagged as escaped, and a lone companion, whether a star or a binary, escapes just when Kepler says that it will.
 - A run in real units matches the same stars with G = 1, converted, in every column of every file. The one exception is a tie for the densest star.
+- A run warns of the softening just when a plain loop over every pair finds one to warn of.
 - Drawn masses follow Kroupa's law, and a generated cluster has the right energies at any size. Options that clash, or are too extreme, are refused.
 - The generator and its seed, the binaries, the half-mass radius, the half-life, and the other columns. test/dissolve.py works out the results of three whole runs again from their snapshots: one with equal masses, one without, and one in real units.
 - Results are the same on one core as on several. Two runs can't share a folder or a remnant's name. After a power cut, each snapshot that the history lists is all there, and a remnant is whole or missing.

@@ -27,6 +27,28 @@ pub fn find(cluster: [Star], near: [List<Neighbor>], physics: Physics) -> List<B
   found
 }
 
+// Some pair that's closer than the softening, and would be bound without it. They needn't be each
+// other's nearest. Going along x, each star only has to be tried with the few that are just behind.
+pub fn find_softened(cluster: [Star], physics: Physics) -> Binary? {
+  along =
+    List<Size>.filled_by(cluster.size, index => index).sorted_by(index => cluster[index].position.x)
+  places = along.map(index => cluster[index].position)
+  for ahead, place in places {
+    for behind in reverse 0..ahead {
+      offset = place - places[behind]
+      if offset.x >= physics.softening { break }
+      if offset.length() >= physics.softening { continue }
+
+      (a, b) = (along[behind], along[ahead])
+      if orbit(cluster, min(a, b), max(a, b), Physics { ..physics, softening: 0.0 }) is some(pair) {
+        return pair
+      }
+    }
+  }
+
+  none
+}
+
 // Returns none if the two aren't bound.
 fn orbit(cluster: [Star], first: Size, second: Size, physics: Physics) -> Binary? {
   (a, b) = (cluster[first], cluster[second])

@@ -2,6 +2,7 @@
 import cli
 import io
 import system
+import ./binaries
 import ./energy
 import ./escape
 import ./evolution { Breakdown, Evolution, Physics }
@@ -263,6 +264,10 @@ fn run(options: Options) {
 
   folder = options.out.path()
   results.start(folder, units)
+  if binaries.find_softened(cluster.stars, physics) is some(pair) {
+    warn(report.softening_warning(pair))
+  }
+
   if options.real_units {
     print_now(report.introduction(stars.total_mass(cluster.stars), tidal_radius))
   }
@@ -293,9 +298,7 @@ fn run(options: Options) {
   }
 
   print_now(report.conclusion(observer.half_life, units))
-  if report.warning(observer.worst_error) is some(text) {
-    io.print_error("cluster: warning: {text}")
-  }
+  if report.warning(observer.worst_error) is some(text) { warn(text) }
 
   // This comes last, so that failing to save it costs none of the other results.
   if options.remnant is some(file) {
@@ -307,6 +310,8 @@ fn run(options: Options) {
 
 // A run can be long, so its progress isn't held back in a buffer.
 fn print_now(line: Str) { io.write_stdout("{line}\n") }
+
+fn warn(text: Str) { io.print_error("cluster: warning: {text}") }
 
 fn main() -> u8 {
   options = cli.read<Options>("cluster") catch e {

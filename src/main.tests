@@ -262,6 +262,7 @@ test "one star that's listed twice takes few steps" with scenarios {
         Less than half the mass has escaped.
 
         """,
+      stderr: softening_warning(1, 2),
     }
   })
 }

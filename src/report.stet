@@ -1,5 +1,6 @@
 // The text of everything that a run writes.
 import printf
+import ./binaries { Binary }
 import ./stars { digits }
 import ./survey { Snapshot }
 import ./units { Units }
@@ -197,6 +198,11 @@ const tolerable_error = 0.01
 pub fn warning(worst_error: F64) -> Text? {
   if worst_error <= tolerable_error { return none }
   "the energy error reached {rounded(worst_error, 'e', 1)}, so try a lower --accuracy or more --softening"
+}
+
+pub fn softening_warning(pair: Binary) -> Text {
+  "stars {stars.id(pair.first)} and {stars.id(pair.second)} start closer than the softening, "
+    + "and would be bound without it, so try a lower --softening"
 }
 
 fn aligned(cells: [Text]) -> Text { cells.map(text => text.pad_start(12)).join("  ") }

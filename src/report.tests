@@ -1,5 +1,4 @@
 import vectors { vec3 }
-import ./binaries { Binary }
 import ./energy { Energy }
 import ./escape { Standing }
 import ./helpers { star }
