@@ -102,6 +102,11 @@ The columns `kinetic`, `mutual`, `tidal` and `energy` are in the input's axes, a
 
 Only a pair is flagged as one body. A tight triple's stars hold each other, so it may never count as escaped, however far it goes. But a group that's passing or leaving has no part in the cluster's velocity, so it gets no other star flagged.
 
+If the folder is removed, moved or emptied during a run, or a link to it is repointed, the run stops with exit 3 at its next snapshot, and adds nothing. So it does if `history.csv`, `binaries.csv` or `escapes.csv` is removed, replaced, cut or added to. Three swaps can get past that:
+- The run doesn't look at its earlier snapshots, so you can remove them, but it won't notice if they're replaced.
+- It may not notice one of those three files being overwritten in place with just as many bytes.
+- A swap in the instant between its check and a save is noticed too late, or not at all. An emptied folder may then get that one snapshot, though the run still exits with 3. A swap after the last snapshot doesn't stop the remnant.
+
 It exits with 1 if the stars can't be followed, as in a collision, with 2 for bad options or input, and with 3 if it can't write the results or the remnant.
 
 ## Speed and accuracy
@@ -131,7 +136,7 @@ Close pairs aren't regularized, so once hard binaries form they set both the cos
 - **From one snapshot to the next.** The escapes and returns that are listed are just the flags that changed. The center is found from just the stars that weren't flagged before, or from all if all were. The worst energy error never falls, and is never below a snapshot's. That the command starts with no star flagged, and remembers the flags and that error between snapshots, is only tested. So is working out the center, the energy and the warning.
 - **The tide** is made for the stars' total mass, and they're moved and judged in the same one. Its formulas are only tested, and so is working out the tidal and escape radii from the options.
 - **Units.** Reading and writing are both told the units that you chose, and each snapshot's header names them. Writing a snapshot never converts a mass or a position, or a velocity where G is 1. The conversions themselves, the other files' units, and refusing an input in the other units, are only tested.
-- **Files.** A run never replaces or removes a file, and saves nothing until it has found its folder empty. A snapshot's row goes in the history after the rest of it is saved. That everything goes to the right file in the place that you named, that missing folders are made, and the exit codes, are only tested.
+- **Files.** A run never replaces or removes a file, and saves nothing until it has found its folder empty. It checks the folder again before each snapshot, but that the check notices a swap is only tested. A snapshot's row goes in the history after the rest of it is saved. That everything goes to the right file in the place that you named, that missing folders are made, and the exit codes, are only tested.
 
 **Checked as it runs:** at the start and at each snapshot, every star is finite, and near enough to the origin that distances can be squared. It's proved that each star that's written is finite. Each step also checks that its star's motion is finite, and that its clock is right.
 
@@ -146,4 +151,4 @@ Close pairs aren't regularized, so once hard binaries form they set both the cos
 - A run warns of the softening just when a plain loop over every pair finds one to warn of.
 - Drawn masses follow Kroupa's law, and a generated cluster has the right energies at any size. Options that clash, or are too extreme, are refused.
 - The generator and its seed, the binaries, the half-mass radius, the half-life, and the other columns. test/dissolve.py works out the results of three whole runs again from their snapshots: one with equal masses, one without, and one in real units.
-- Results are the same on one core as on several. Two runs can't share a folder or a remnant's name. After a power cut, each snapshot that the history lists is all there, and a remnant is whole or missing.
+- Results are the same on one core as on several. Two runs that start together can't share a folder or a remnant's name. A run whose folder is removed, moved or emptied, before any one of its file operations, stops and leaves another run's files alone. After a power cut, each snapshot that the history lists is all there, and a remnant is whole or missing.

@@ -164,7 +164,7 @@ fn run(options: Options) {
   // Nothing is replaced or removed, and all but the remnant goes in a folder that this run has
   // taken.
   claim never uses files except [io.read_text, results.start, results.add, results.save_remnant]
-  claim before results.add(folder, _, _) { results.start(folder, _) returned _ }
+  claim before results.add(_, _, _) { results.start returned _ and results.start.calls.size == 1 }
 
   // Every snapshot that was asked for is written, in order.
   claim before results.add(_, snapshot, _) {
@@ -262,8 +262,7 @@ fn run(options: Options) {
     fail options.cant_start("the stars' energy is too large to work with")
   }
 
-  folder = options.out.path()
-  results.start(folder, units)
+  var folder = results.start(options.out.path(), units)
   if binaries.find_softened(cluster.stars, physics) is some(pair) {
     warn(report.softening_warning(pair))
   }
@@ -290,7 +289,7 @@ fn run(options: Options) {
 
     snapshot =
       observer.observe(cluster.stars, number, F64(number) * options.interval, cluster.steps)
-    results.add(folder, snapshot, units)
+    results.add(edit folder, snapshot, units)
     print_now(report.progress_line(snapshot))
     if number == options.snapshots and options.remnant is not none {
       remnant = report.remnant_table(snapshot, units)

@@ -481,7 +481,7 @@ fn files_in(folder: Path) -> List<(Text, Text)> {
 // The run is paused before each of its file operations in turn, once it has listed snapshot 0.
 test "whenever a run's folder is swapped, it stops, and leaves what's there alone" with scenarios {
   set_time_limit(120s)
-  (swap, has_second_run, operation) = (each(Swap.all), each(false, true), each(1..=150))
+  (swap, has_second_run, operation) = (each(Swap.all), each(false, true), each(1..=300))
   with_input(falling_pair, () => {
     expect run_command("-n 3 -o other --snapshots 0").exit_code == 0
     (result, left) = sim.pause_at_file_operation(
@@ -500,7 +500,7 @@ test "whenever a run's folder is swapped, it stops, and leaves what's there alon
       },
     )
 
-    if operation == 150 { expect left is none }  // So no operation was left out.
+    if operation == 300 { expect left is none }  // So no operation was left out.
     if left is some(some(files)) {
       expect result.exit_code == 3 and result.stderr.contains("can't write the results")
 

@@ -5,44 +5,101 @@ import ./report
 import ./survey { Snapshot }
 import ./units { Units }
 
+// A run's folder and tables stay open, so what it writes can't go to others that take their names.
+// Nor can those be given the same identity.
+pub type Results {
+  path: Path,
+  folder: io.Folder,
+  history: io.Appender,
+  binaries: io.Appender,
+  escapes: io.Appender,
+}
+
 // Takes a new or empty folder for this run. If two runs try at once, only one can create the
 // history.
-pub fn start(folder: Path, units: Units) {
-  claim never uses files except [io.make_folders, io.list_names, io.save_new]
-  claim before io.save_new(_, _, _) {
-    any io.list_names(listed) returned names { listed == folder and names.is_empty() }
+pub fn start(path: Path, units: Units) -> Results {
+  claim never uses files except [io.Folder.open_or_create, io.Folder.list_names, new_table]
+  claim before new_table(_, _, _) {
+    any io.Folder.list_names(_, listed) returned names { listed == "" and names.is_empty() }
   }
 
-  claim if succeeds { io.save_new.calls.size == 3 and io.save_new never failed }
+  claim if succeeds { new_table.calls.size == 3 and new_table never failed }
 
-  io.make_folders(folder)
-  if not io.list_names(folder).is_empty() { fail io.error(folder, :not_empty) }
-  io.save_new("{folder}/history.csv", report.history_header(units))
-  io.save_new("{folder}/binaries.csv", report.binaries_header(units))
-  io.save_new("{folder}/escapes.csv", report.escapes_header(units))
+  folder = io.Folder.open_or_create(path)
+  if not folder.list_names().is_empty() { fail io.error(path, :not_empty) }
+  history = new_table(folder, "history.csv", report.history_header(units))
+  binaries = new_table(folder, "binaries.csv", report.binaries_header(units))
+  escapes = new_table(folder, "escapes.csv", report.escapes_header(units))
+  Results { path, folder, history, binaries, escapes }
+}
+
+fn new_table(folder: io.Folder, name: Str, header: Str) -> io.Appender {
+  claim never uses files except [io.Folder.save_new, io.Folder.open_appender]
+  claim before io.Folder.open_appender(path: opened) { io.Folder.save_new(path: opened) returned _ }
+
+  folder.save_new(name, header)
+  folder.open_appender(name)
 }
 
 // The history's row goes last, so if a run is cut short, each snapshot that it lists is all there.
-pub fn add(folder: Path, snapshot: Snapshot, units: Units) {
-  claim never uses files except [io.save_new, io.append_lines]
-  claim before io.save_new(_, contents, _) { contents == report.star_table(snapshot, units).bytes }
-  claim before io.append_lines(_, lines, _, _) {
-    io.save_new returned _ and io.append_lines never failed and match io.append_lines.calls.size {
-      0 => lines == report.binary_rows(snapshot, units).bytes
-      1 => lines == report.escape_rows(snapshot, units).bytes
-      2 => lines == report.history_row(snapshot, units).bytes
+pub fn add(edit results: Results, snapshot: Snapshot, units: Units) {
+  claim never uses files except [Results.check, io.Folder.save_new, append]
+
+  // Nothing is saved until the folder has been found to be still this run's.
+  claim before io.Folder.save_new(data: contents) {
+    Results.check returned _ and contents == report.star_table(snapshot, units).bytes
+  }
+
+  claim before append(_, lines) {
+    io.Folder.save_new returned _ and append never failed and match append.calls.size {
+      0 => lines == report.binary_rows(snapshot, units)
+      1 => lines == report.escape_rows(snapshot, units)
+      2 => lines == report.history_row(snapshot, units)
       else => false
     }
   }
 
+  claim if succeeds { append.calls.size == 3 and append never failed }
+
+  table = report.star_table(snapshot, units)
+  results.check()
+  results.folder.save_new(report.file_name(snapshot), table)
+  append(edit results.binaries, report.binary_rows(snapshot, units))
+  append(edit results.escapes, report.escape_rows(snapshot, units))
+  append(edit results.history, report.history_row(snapshot, units))
+
+  // There may be no next snapshot to notice a swap during this one.
+  results.check()
+}
+
+fn append(edit table: io.Appender, lines: Str) {
+  claim never uses files except [io.Appender.add, io.Appender.sync]
   claim if succeeds {
-    io.append_lines.calls.size == 3 and io.append_lines never failed
+    table.added == old table.added + lines.bytes and io.Appender.sync returned _
   }
 
-  io.save_new("{folder}/{report.file_name(snapshot)}", report.star_table(snapshot, units))
-  io.append_lines("{folder}/binaries.csv", report.binary_rows(snapshot, units))
-  io.append_lines("{folder}/escapes.csv", report.escape_rows(snapshot, units))
-  io.append_lines("{folder}/history.csv", report.history_row(snapshot, units))
+  table.add(lines)
+  table.sync()
+}
+
+// Fails unless the path still leads to this run's folder, with its tables as it left them.
+fn Results.check(self) {
+  claim never uses files except [files.read]
+
+  if not (io.stat(@path) is some(found)
+      and @folder.stat() is some(own)
+      and found.is_same_file(own)
+      and @has_intact("history.csv", @history)
+      and @has_intact("binaries.csv", @binaries)
+      and @has_intact("escapes.csv", @escapes)) {
+    fail io.error(@path, :changed)
+  }
+}
+
+fn Results.has_intact(self, name: Str, table: io.Appender) -> Bool {
+  @folder.stat(name) is some(found)
+    and found.is_same_file(table.file.stat())
+    and found.size == table.size
 }
 
 // The limits list just the file. That lets a run make the missing folders on the way to it, though

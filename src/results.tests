@@ -16,8 +16,8 @@ fn expect_whole_or_unlisted(mishap: fn()) {
   snapshot = observer.observe(cluster, 0, 0.0, 0)
   expect snapshot.binaries.size == 1 and snapshot.changed.size == 1
   {
-    start("run", :natural)
-    add("run", snapshot, :natural)
+    var results = start("run", :natural)
+    add(edit results, snapshot, :natural)
   } catch _ {
     succeeded = false
   }
@@ -51,15 +51,42 @@ test "so it is after a write fails" {
 test "a file that turns up under a snapshot's name is left alone" {
   cluster = [star(1.0, [0.0; 3])]
   var observer = Survey(cluster, Physics {}, 20.0)
-  start("run", :natural)
+  var results = start("run", :natural)
   io.save("run/snapshot-00000.csv", "mine")
-  expect add("run", observer.observe(cluster, 0, 0.0, 0), :natural) fails io.Error {
+  expect add(edit results, observer.observe(cluster, 0, 0.0, 0), :natural) fails io.Error {
     reason: :exists,
     ..,
   }
 
   expect io.read_text("run/snapshot-00000.csv") == "mine"
   expect io.read_text("run/history.csv") == report.history_header(:natural)
+}
+
+test "nothing is added once a table has been removed, replaced, cut or added to" {
+  cluster = [star(1.0, [0.0; 3])]
+  var observer = Survey(cluster, Physics {}, 20.0), results = start("run", :natural)
+  table: Path = "run/{each("history", "binaries", "escapes")}.csv"
+  match each(0..4) {
+    0 => io.remove(table)
+    1 => io.save(table, io.read(table))
+    2 => io.open_to_write(table).resize(0)
+    else => io.open_to_write(table).add("another run's row\n")
+  }
+
+  before = copy Fs.files
+  snapshot = observer.observe(cluster, 0, 0.0, 0)
+  expect add(edit results, snapshot, :natural) fails io.Error { reason: :changed, .. }
+  expect Fs.files == before
+}
+
+test "a run goes on if its old snapshots are removed, or another file is put beside them" {
+  cluster = [star(1.0, [0.0; 3])]
+  var observer = Survey(cluster, Physics {}, 20.0), results = start("run", :natural)
+  add(edit results, observer.observe(cluster, 0, 0.0, 0), :natural)
+  io.remove("run/snapshot-00000.csv")
+  io.save("run/notes.txt", "mine")
+  add(edit results, observer.observe(cluster, 1, 1.0, 0), :natural)
+  expect io.read_text("run/history.csv").lines().size == 3
 }
 
 fn expect_whole_or_no_remnant(mishap: fn()) {

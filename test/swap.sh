@@ -6,7 +6,7 @@ set -eu
 for swap in 'rm -r o' 'mv o moved' 'rm o/*' 'mkdir next; ln -sfn next o'; do
   rm -rf o moved first next alone progress
   case $swap in *ln*) mkdir first; ln -s first o ;; esac
-  "$PROGRAM" --stars 1000 --interval 4 --snapshots 2 --out o > progress 2> complaint &
+  "$PROGRAM" --stars 200 --interval 20 --snapshots 5 --out o > progress 2> complaint &
   until [ -f progress ] && [ "$(wc -l < progress)" -ge 2 ]; do kill -0 $!; sleep 0.01; done
 
   kill -STOP $!
