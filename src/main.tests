@@ -1140,3 +1140,9 @@ test "a run warns just if some pair starts within the softening, and would be bo
     expect if warnings.is_empty() { result.stderr == "" } else { warnings.has(result.stderr) }
   })
 }
+
+test "a remnant can't pass for one of a run's snapshots" with scenarios {
+  with_input("", () => {
+    expect_refused("-n 8 --snapshots 1 --remnant run/snapshot-00002.csv", "--remnant")
+  })
+}
