@@ -1146,3 +1146,37 @@ test "a remnant can't pass for one of a run's snapshots" with scenarios {
     expect_refused("-n 8 --snapshots 1 --remnant run/snapshot-00002.csv", "--remnant")
   })
 }
+
+const remnant_folders: List<Text> = ["", "./", "run/", "other/", "far/away/", "other/../"]
+
+// The names come from a real run, so a file that's added to the results later is covered too.
+test "nor for any file that a run writes, wherever it's put" (number: u32) with scenarios {
+  folder = each(remnant_folders)
+  with_input(lone_star, () => {
+    expect run_command("-i in.csv -o other --snapshots 1").exit_code == 0
+    before = files_in("other")
+    for name in io.list_names("other")
+        + ["snapshot-{number}.csv", "snapshot-{number.zero_pad(25)}.csv"] {
+      expect_refused("-i in.csv --remnant {folder}{name}", "--remnant")
+    }
+
+    expect io.list_names(".") == ["in.csv", "other"] and files_in("other") == before
+  })
+}
+
+test "a name that's only like those is allowed" with scenarios {
+  file = each(
+    "snapshot-left.csv",
+    "snapshot-.csv",
+    "snapshot-1a.csv",
+    "snapshot--1.csv",
+    "snapshot-1.csv.bak",
+    "my-history.csv",
+    "history.csv/left.csv",
+  )
+  with_input(two_suns, () => {
+    expect run_command("--real-units --softening 0 --remnant {file} -i in.csv --snapshots 0 -o run")
+      == first_row("Mass 2 Msun, no tide.", 0, "7.27e-05")
+    expect saved(file) == saved("run/snapshot-00000.csv")
+  })
+}
