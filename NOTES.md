@@ -59,4 +59,4 @@
 - The energy error is relative to the starting energy about the center of mass, and is blank if that's exactly 0. The warning then goes by the change as a fraction of the starting kinetic energy about that center, or of the mutual energy, whichever is larger in size. So a lone star's error is always blank, and it never warns.
 - A run keeps its folder and its three tables open, and holds a lock on each table. If the folder is swapped while a snapshot is being saved, that snapshot may be finished in the old one, and the run then exits with 3.
 - The remnant is saved last, whole or not at all, after everything else is written and printed. Its missing folders are only made then. So a run that stops sooner, for any reason, leaves neither.
-- A remnant can't be written if anything has its name, be it a file, a folder, a link, a device or one of the run's own results.
+- A remnant can't be written if anything has its name, be it a file, a folder, a link or a device.

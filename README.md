@@ -88,7 +88,7 @@ Late in a run, most of the time goes on stars that left long ago. `--remnant FIL
 
 The second run is like any other. Its time starts at 0, its ids count from 1, and its tidal and escape radii and its "half the mass" go by the stars that it's given. Here the radii have shrunk, so 9 stars count as escaped at once. **The same `--orbit-radius` keeps the same galaxy, while the same `--tidal-radius` gives a weaker tide,** since that tide only has to balance the mass that's left.
 
-FILE can be in the results folder or outside it, and missing folders on the way to it are made. It has to be new, since a run never replaces a file. It's saved last, so if it can't be written, the run names it and exits with 3, but its other results are all there. Running `grep -v ',1$'` on the last snapshot then gives the same remnant. A run that's refused, or can't follow its stars, saves none. If every star is flagged, it has only the header, which `--input` refuses.
+FILE can be in the results folder or outside it, and missing folders on the way to it are made. So that it can't pass for a run's result, it can't be named `history.csv`, `binaries.csv`, `escapes.csv`, or `snapshot-`, digits and `.csv`, in any folder. That's refused with exit 2. It has to be new, since a run never replaces a file. It's saved last, so if it can't be written, the run names it and exits with 3, but its other results are all there. Running `grep -v ',1$'` on the last snapshot then gives the same remnant. A run that's refused, or can't follow its stars, saves none. If every star is flagged, it has only the header, which `--input` refuses.
 
 ## What it writes
 | File | A row for each | Columns |

@@ -50,7 +50,9 @@ data Options {
     virial_radius is none or input is none, "--virial-radius can't go with --input",
     orbit_radius is none or real_units, "--orbit-radius needs --real-units",
     orbit_radius is none or tidal_radius is none, "--orbit-radius can't go with --tidal-radius",
-    orbit_speed is none or orbit_radius is not none, "--orbit-speed needs --orbit-radius"
+    orbit_speed is none or orbit_radius is not none, "--orbit-speed needs --orbit-radius",
+    not results.has_result_name(remnant?.text() else ""),
+    "--remnant can't be named history.csv, binaries.csv, escapes.csv or snapshot-NUMBER.csv"
 
 Options is cli.Cli {
   out as "-o --out FOLDER",

@@ -968,9 +968,6 @@ test "a remnant has just the stars that remain, and changes nothing else" (
 test "a remnant that can't be written is named, and costs no file or result" with scenarios {
   (file, why) = each(
     ("in.csv", "it already exists"),
-    ("plain/snapshot-00002.csv", "it already exists"),
-    ("run/history.csv", "it already exists"),
-    ("run/snapshot-00002.csv", "it already exists"),
     ("run", "it already exists"),
     ("in.csv/left.csv", "it isn't a folder"),
     ("run/snapshot-00001.csv/next/left.csv", "it isn't a folder"),
@@ -1154,13 +1151,13 @@ test "nor for any file that a run writes, wherever it's put" (number: u32) with 
   folder = each(remnant_folders)
   with_input(lone_star, () => {
     expect run_command("-i in.csv -o other --snapshots 1").exit_code == 0
-    before = files_in("other")
+    before = (io.list_names("."), files_in("other"))
     for name in io.list_names("other")
         + ["snapshot-{number}.csv", "snapshot-{number.zero_pad(25)}.csv"] {
       expect_refused("-i in.csv --remnant {folder}{name}", "--remnant")
     }
 
-    expect io.list_names(".") == ["in.csv", "other"] and files_in("other") == before
+    expect (io.list_names("."), files_in("other")) == before
   })
 }
 

@@ -102,6 +102,14 @@ fn Results.has_intact(self, name: Str, table: io.Appender) -> Bool {
     and found.size == table.size
 }
 
+// Whether the path ends in a name that some run could give to one of its results.
+pub fn has_result_name(path: Str) -> Bool {
+  name = path.split('/').list().last_where(part => part is not "" | ".") else return false
+  if name is "history.csv" | "binaries.csv" | "escapes.csv" { return true }
+  number = name.strip_prefix("snapshot-")?.strip_suffix(".csv") else return false
+  not number.is_empty() and number.bytes.all(byte => byte.is_digit())
+}
+
 // The limits list just the file. That lets a run make the missing folders on the way to it, though
 // `stet check` warns that it may not, and test/remnant.sh tries it. They don't let it look at
 // what's already in a folder's place, so the save is tried first, to give the true reason for a
