@@ -1,8 +1,8 @@
 # Notes
 
 ## Open questions about the spec
-1. **May `--remnant` replace a file that's already there?** The ticket doesn't say, so rule 7 holds: the file is left alone, even if it's the run's input, and the run exits with 3.
-2. **Should a run stop at the start if its remnant's name is taken?** That would tell you sooner, but it would leave no results, against rule 14. So the run goes to its end, and only then exits with 3.
+1. **Should a dense group be passed over when no bound stars have most of the mass?** The ticket asks for a cluster that has most of it. With less, it can't be told from a remnant among its tails by any rule as simple, so the densest place is taken for the cluster. Rules 15 and 16 hold only within that limit, which README.md gives.
+2. **Is one star with most of the mass a cluster?** Here it isn't, unless another is bound to it. So a lone heavy star that flies past a cluster is what escapes, but a lone star that's passed by seven dense dwarfs is flagged itself.
 
 ## Rules that must always hold
 1. Every step is a power of two of whole ticks, and no star is ever stepped early or late.
@@ -18,7 +18,7 @@
 11. No snapshot is ever read in the wrong units.
 12. Without `--real-units`, `--orbit-radius`, `--orbit-speed`, `--masses` and `--virial-radius`, the motions, binaries and energy errors are as they were before those were added, to the last digit, and as fast.
 13. The remnant has every star that hadn't escaped at the last snapshot, and no other, to the last digit.
-14. `--remnant` changes none of a run's other results.
+14. If a run starts, `--remnant` changes none of its other results.
 15. A light group that's passing or leaving never gets the cluster's bound stars flagged.
 16. The escape radius decides which unbound stars count as escaped. It never pulls the center out of a whole cluster.
 
@@ -59,4 +59,4 @@
 - The energy error is relative to the starting energy about the center of mass, and is blank if that's exactly 0. The warning then goes by the change as a fraction of the starting kinetic energy about that center, or of the mutual energy, whichever is larger in size. So a lone star's error is always blank, and it never warns.
 - A run keeps its folder and its three tables open, and holds a lock on each table. If the folder is swapped while a snapshot is being saved, that snapshot may be finished in the old one, and the run then exits with 3.
 - The remnant is saved last, whole or not at all, after everything else is written and printed. Its missing folders are only made then. So a run that stops sooner, for any reason, leaves neither.
-- A remnant can't be written if anything has its name, be it a file, a folder, a link or a device.
+- A remnant can't be written if anything has its name, be it a file, a folder, a link or a device. That's looked at before the input is read. If it can't be, or the path is wrong in another way, the run starts, and fails at the end.

@@ -88,7 +88,7 @@ Late in a run, most of the time goes on stars that left long ago. `--remnant FIL
 
 The second run is like any other. Its time starts at 0, its ids count from 1, and its tidal and escape radii and its "half the mass" go by the stars that it's given. Here the radii have shrunk, so 9 stars count as escaped at once. **The same `--orbit-radius` keeps the same galaxy, while the same `--tidal-radius` gives a weaker tide,** since that tide only has to balance the mass that's left.
 
-FILE can be in the results folder or outside it, and missing folders on the way to it are made. So that it can't pass for a run's result, it can't be named `history.csv`, `binaries.csv`, `escapes.csv`, or `snapshot-`, digits and `.csv`, in any folder. That's refused with exit 2. It has to be new, since a run never replaces a file. It's saved last, so if it can't be written, the run names it and exits with 3, but its other results are all there. Running `grep -v ',1$'` on the last snapshot then gives the same remnant. A run that's refused, or can't follow its stars, saves none. If every star is flagged, it has only the header, which `--input` refuses.
+FILE can be in the results folder or outside it, and missing folders on the way to it are made. So that it can't pass for a run's result, it can't be named `history.csv`, `binaries.csv`, `escapes.csv`, or `snapshot-`, digits and `.csv`, in any folder. That's refused with exit 2. It has to be new, since a run never replaces a file. If the name is taken at the start, the run says so, exits with 3 and creates nothing. The remnant is saved last, so if the name is taken later, or it can't be written, the run names it and exits with 3, but its other results are all there. Running `grep -v ',1$'` on the last snapshot then gives the same remnant. A run that's refused, or can't follow its stars, saves none. If every star is flagged, it has only the header, which `--input` refuses.
 
 ## What it writes
 | File | A row for each | Columns |
@@ -131,7 +131,7 @@ Close pairs aren't regularized, so once hard binaries form they set both the cos
 - **No star vanishes.** From start to end, the integrator holds each star just once, with its own mass. A star's motion only changes in its own steps.
 - **Snapshots.** A run that succeeds has saved every snapshot, in order. Each has a line for every star that the run began with, giving its id, mass, position, velocity and flag. That these are the positions and velocities that the integrator has reached is only tested.
 - **The starting stars.** Masses are drawn within the limits of `--masses`. The rest of generating or reading the stars is only tested.
-- **The remnant** has the last snapshot's header, and its lines for just the stars that aren't flagged, in order. It's saved after every snapshot, and a run that asks for one only succeeds if it's saved. That `--remnant` changes no other result is only tested.
+- **The remnant** has the last snapshot's header, and its lines for just the stars that aren't flagged, in order. It's saved after every snapshot, and a run that asks for one only succeeds if it's saved. That `--remnant` changes no other result of a run that starts is only tested, and so is refusing a name that's taken or is a result's.
 - **Escapes.** A star is flagged exactly when it's beyond the escape radius from the reported center, and the energy worked out for it is above 0. That's its kinetic energy relative to the cluster, in axes that don't turn, plus its potential. A pair that goes as one body shares one energy. The history's count is the number of flags. **It isn't proved that a flagged star is really unbound,** since working out the cluster's velocity, the potentials and the pairs is only tested.
 - **From one snapshot to the next.** The escapes and returns that are listed are just the flags that changed. The center is found from just the stars that weren't flagged before, or from all if all were. The worst energy error never falls, and is never below a snapshot's. That the command starts with no star flagged, and remembers the flags and that error between snapshots, is only tested. So is working out the center, the energy and the warning.
 - **The tide** is made for the stars' total mass, and they're moved and judged in the same one. Its formulas are only tested, and so is working out the tidal and escape radii from the options.

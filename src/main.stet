@@ -165,8 +165,17 @@ spec fn is_chosen_physics(
 fn run(options: Options) {
   // Nothing is replaced or removed, and all but the remnant goes in a folder that this run has
   // taken.
-  claim never uses files except [io.read_text, results.start, results.add, results.save_remnant]
+  claim never uses files except [
+    io.read_text,
+    results.is_taken,
+    results.start,
+    results.add,
+    results.save_remnant,
+  ]
   claim before results.add(_, _, _) { results.start returned _ and results.start.calls.size == 1 }
+
+  // A run that's to save a remnant creates nothing if it has found that name taken.
+  claim before results.start(_, _) { options.remnant is none or results.is_taken returned false }
 
   // Every snapshot that was asked for is written, in order.
   claim before results.add(_, snapshot, _) {
@@ -245,6 +254,10 @@ fn run(options: Options) {
         )
       }
     }
+  }
+
+  if options.remnant is some(file) and results.is_taken(file.path()) {
+    fail Failure.no_remnant(io.error(file.path(), :exists))
   }
 
   units = options.units()

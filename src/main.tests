@@ -967,7 +967,6 @@ test "a remnant has just the stars that remain, and changes nothing else" (
 // This run ends with a warning, which mustn't be lost either.
 test "a remnant that can't be written is named, and costs no file or result" with scenarios {
   (file, why) = each(
-    ("in.csv", "it already exists"),
     ("run", "it already exists"),
     ("in.csv/left.csv", "it isn't a folder"),
     ("run/snapshot-00001.csv/next/left.csv", "it isn't a folder"),
@@ -987,12 +986,27 @@ test "a remnant that can't be written is named, and costs no file or result" wit
   })
 }
 
+// The second runs while the first is paused before each of its file operations in turn.
 test "of two runs at once, only one gets the remnant's name" with scenarios {
+  set_time_limit(120s)
+  operation = each(1..=150)
   with_input(lone_star, () => {
-    check_concurrent(
-      "-i in.csv -o first --snapshots 0 --remnant next/left.csv",
-      "-i in.csv -o second --snapshots 1 --remnant next/left.csv",
+    (first, second) = sim.pause_at_file_operation(
+      operation,
+      1m,
+      () => run_command("-i in.csv -o first --snapshots 0 --remnant next/left.csv"),
+      _ => run_command("-i in.csv -o second --snapshots 1 --remnant next/left.csv"),
     )
+
+    if operation == 150 { expect second is none }  // So no operation was left out.
+    if second is some(other) {
+      expect (first.exit_code, other.exit_code) is (0, 3) | (3, 0)
+      loser = if first.exit_code == 3 { first } else { other }
+      expect loser.stderr.contains("can't write the remnant: \"next/left.csv\"")
+    }
+
+    last = if first.exit_code == 0 { "first/snapshot-00000" } else { "second/snapshot-00001" }
+    expect saved("next/left.csv") == saved("{last}.csv")
   })
 }
 
@@ -1175,5 +1189,33 @@ test "a name that's only like those is allowed" with scenarios {
     expect run_command("--real-units --softening 0 --remnant {file} -i in.csv --snapshots 0 -o run")
       == first_row("Mass 2 Msun, no tide.", 0, "7.27e-05")
     expect saved(file) == saved("run/snapshot-00000.csv")
+  })
+}
+
+test "a remnant's name that's taken stops the run at the start, and nothing is created"
+    with scenarios {
+  file = each("left.csv", "in.csv", "full", "full/left.csv", "full/../left.csv")
+  with_input(two_suns, () => {
+    for mine in ["left.csv", "full/left.csv"] { write_file("{mine}", "mine\n") }
+    before = io.list_names(".")
+    expect run_command("--real-units --remnant {file} -i in.csv --snapshots 0 -o run")
+      == complaint(3, "can't write the remnant: \"{file}\": it already exists")
+    expect io.list_names(".") == before
+    expect saved("left.csv") == "mine\n" and saved("full/left.csv") == "mine\n"
+  })
+}
+
+test "one that's taken during the run fails at the end, and isn't replaced" with scenarios {
+  with_input(lone_star, () => {
+    (result, _) = sim.pause_at_file_operation(
+      60,
+      1m,
+      () => run_command("-i in.csv -o run --snapshots 2 --remnant left.csv"),
+      _ => write_file("left.csv", "mine\n"),
+    )
+
+    expect result.exit_code == 3 and result.stderr.contains("left.csv")
+    expect column("run/history.csv", "snapshot") == ["0", "1", "2"]
+      and saved("left.csv") == "mine\n"
   })
 }

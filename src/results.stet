@@ -110,6 +110,14 @@ pub fn has_result_name(path: Str) -> Bool {
   not number.is_empty() and number.bytes.all(byte => byte.is_digit())
 }
 
+// Whether something is known to have the remnant's name. If it can't be looked at, the save will
+// say why.
+pub fn is_taken(file: Path) -> Bool {
+  claim never uses files except [io.exists]
+
+  io.exists(file) catch _ { false }
+}
+
 // The limits list just the file. That lets a run make the missing folders on the way to it, though
 // `stet check` warns that it may not, and test/remnant.sh tries it. They don't let it look at
 // what's already in a folder's place, so the save is tried first, to give the true reason for a

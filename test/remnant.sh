@@ -18,3 +18,14 @@ for file in left.csv run/left.csv run/a/b/left.csv c/d/left.csv run/../e/left.cs
   diff -r --exclude left.csv --exclude a plain run
   rm -r run
 done
+
+# A link takes a name, even if it leads nowhere.
+ln -s nowhere dangling
+for file in left.csv elsewhere linked dangling /dev/null; do
+  code=0
+  run --out run --remnant "$file" > progress 2> complaint || code=$?
+  [ $code -eq 3 ]
+  grep -q "$file.*already exists" complaint
+  [ ! -s progress ]
+  [ ! -e run ]
+done
