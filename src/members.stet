@@ -23,7 +23,11 @@ pub fn find(
 ) -> Members {
   within = cluster.filter(star => (star.position - center).length() <= reach)
   size = shape.half_mass_radius(within, center) else 0.0
-  candidates = bodies.gather(cluster, near, potentials, center, size, physics)
+  gathered = bodies.gather(cluster, near, potentials, center, size, physics)
+
+  // These are borrowed, so that sifting them doesn't copy their stars.
+  var candidates = List<read Body>()
+  for body in gathered { candidates.push(body) }
   inside =
     candidates.filter(body => body.stars.any(star => (star.position - center).length() <= reach))
 
@@ -36,13 +40,17 @@ pub fn find(
   }
 
   whole = Whole.of(members)
-  members.retain(body => whole.energy_of(body) <= 0.0)
-  Members { stars: members.flat_map(body => body.stars), velocity: whole.velocity }
+  var bound = List<Star>()
+  for body in members {
+    if whole.energy_of(body) <= 0.0 { bound.extend(body.stars) }
+  }
+
+  Members { stars: bound, velocity: whole.velocity }
 }
 
 // Leaves out the bodies that are unbound from the rest. One fast star can make them all look
 // unbound, so each round only drops the worst, and never the best.
-fn bound_part(candidates: [Body]) -> List<Body> {
+fn bound_part(candidates: [read Body]) -> List<read Body> {
   require candidates.size > 0
 
   var members = copy candidates
@@ -60,7 +68,7 @@ fn bound_part(candidates: [Body]) -> List<Body> {
 // Some bodies, taken together.
 data Whole { mass: F64, velocity: Vector }
 
-fn Whole.of(members: [Body]) -> Whole {
+fn Whole.of(members: [read Body]) -> Whole {
   mass = members.sum(body => body.mass)
   var velocity = vec3(0.0, 0.0, 0.0)
   for body in members { velocity = velocity + body.velocity.scale(body.mass / mass) }

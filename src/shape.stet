@@ -82,7 +82,7 @@ fn ball_size(cluster: [Star], index: Size, around: [Neighbor], total_mass: F64) 
 // The least radius that holds at least half of these stars' mass, or none if there are no stars.
 pub fn half_mass_radius(cluster: [Star], from: Vector) -> F64? {
   if cluster.is_empty() { return none }
-  lower_median(cluster, star => (star.position - from).length())
+  lower_median(in_order(cluster, star => (star.position - from).length()))
 }
 
 // The place that has half of the mass on either side, along each axis.
@@ -96,25 +96,34 @@ pub fn middle(cluster: [Star]) -> Vector {
 
 // If the halves tie, it's midway between them.
 fn median(cluster: [Star], measure: fn(Star) -> F64) -> F64 {
-  0.5 * (lower_median(cluster, measure) - lower_median(cluster, star => -measure(star)))
+  rising = in_order(cluster, measure)
+  0.5 * (lower_median(rising) + lower_median(rising.reversed()))
 }
 
-// The least measure that at least half of the mass is at or below.
-fn lower_median(cluster: [Star], measure: fn(Star) -> F64) -> F64 {
-  require cluster.size > 0
+// A star's mass, and some measure of where it is.
+data Measured { mass: F64, value: F64 }
+
+fn in_order(cluster: [Star], measure: fn(Star) -> F64) -> List<Measured> {
+  var row = cluster.map(star => Measured { mass: star.mass, value: measure(star) })
+  row.sort_by(star => star.value)
+  row
+}
+
+// The value of the first star that brings the row up to at least half of its mass.
+fn lower_median(row: [Measured]) -> F64 {
+  require row.size > 0
 
   // The two halves are added up from opposite ends, so that equal masses tie exactly.
-  outward = cluster.sorted_by(measure)
-  var low = 0, high = outward.size - 1, inner = outward[low].mass, outer = outward[high].mass
+  var low = 0, high = row.size - 1, before = row[low].mass, after = row[high].mass
   while low < high {
-    if inner < outer {
+    if before < after {
       low += 1
-      inner += outward[low].mass
+      before += row[low].mass
     } else {
       high -= 1
-      outer += outward[high].mass
+      after += row[high].mass
     }
   }
 
-  measure(outward[low])
+  row[low].value
 }
