@@ -32,7 +32,7 @@
 - The million-star limit is on `--stars` alone, and not on input files.
 - Masses have to be above 0. Two stars may start in one place only with softening.
 - A star more than about 1e153 from the origin, or a softening that long, is refused at the start and stops the run at a snapshot, since a distance's square could overflow.
-- One star may be listed twice. That brings the softening's warning, however their velocities differ.
+- One star may be listed twice. Two in one place bring the softening's warning, whatever their velocities.
 - That warning goes by the pair alone, in axes that don't turn, and is given even if they're bound with the softening too. A run that's refused doesn't give it.
 - In real units, G is 0.004300917 pc (km/s)² per solar mass, and 1 km/s is 1.022712 pc/Myr. Every snapshot keeps each mass to the last digit, and its time is its number times the interval. A velocity is converted and back, so its last digit in snapshot 0 may differ from the input's.
 - In real units, the line above the table gives the total mass as the table writes a time, and the tidal radius as it writes a radius, or says `no tide`. A time in a sentence is followed by ` Myr`.

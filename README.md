@@ -9,10 +9,10 @@ Build it with `stet release -o out/cluster`. This dissolves a Plummer sphere of 
             time       escaped   half-mass r      binaries  energy error
                0             1         0.733             4       0.0e+00
               20            11         0.773             1       8.6e-08
-              40            29          0.78             2       1.2e-06
+              40            29         0.781             2       1.2e-06
               60            40         0.777             6       3.2e-05
               80            48          0.78             5       6.6e-05
-             100            63          0.81             3       1.4e-04
+             100            63         0.795             3       1.4e-04
              120            78           1.5             6       2.0e-04
     Half the mass had escaped by time 120.
 
@@ -31,9 +31,9 @@ With `--tidal-radius`, the cluster is on a circular orbit around a point-mass ga
 ## Which stars are the cluster
 The center is where the stars are densest. A cluster is *whole* if two or more stars that are bound together have more than half of the mass, among those that hadn't escaped at the snapshot before. Then a light group can't take the center, however dense it is, since no star counts as denser than a ball that holds all the mass and reaches from it to the cluster's middle. A group that's inside the cluster can still draw the center part of the way toward it.
 
-A whole cluster's center goes by its own size, so the escape radius only decides which of its unbound stars are flagged. If one star has half of the mass, a small radius can move the center, but only onto that star.
+A whole cluster's center goes by its own size, so the escape radius only decides which of its unbound stars are flagged. If one star has half of the mass, a small radius can move the center, but only toward that star.
 
-**The rule's limit is half of the mass.** If no bound stars have that much, as late in a cluster's life, the cluster is taken to be within the escape radius of the densest place, even if that's a passing group. A group with more than about a third of the mass may be mistaken for the cluster too, if it's passing through.
+**The rule's limit is half of the mass.** If no bound stars have that much, as late in a cluster's life, the cluster is taken to be within the escape radius of the densest place, even if that's a passing group. A group with more than about a third of the mass may be mistaken for the cluster too, if it's passing through. And one that's in the core at little more than the escape speed may count as bound, and so shift the cluster's velocity.
 
 ## A real cluster
 With `--real-units`, every option, input, result and message is in solar masses, parsecs, km/s and Myr. Defaults keep their numbers, so the interval is 1 Myr and the softening 0.001 pc. This is how long 200 real stars last at the Sun's orbit:
@@ -46,7 +46,7 @@ With `--real-units`, every option, input, result and message is in solar masses,
               40            14          2.56             9       8.1e-05
               60            37          3.76             8       4.1e-04
               80            77          3.16             9       5.6e-04
-             100            92          2.17             8       5.8e-04
+             100            92          2.18             8       5.8e-04
              120           106          1.88             7       5.9e-04
              140           125          2.31             7       6.1e-04
              160           154          1.31             9       6.7e-04
@@ -80,13 +80,13 @@ Late in a run, most of the time goes on stars that left long ago. `--remnant FIL
     $ out/cluster --real-units --input out/left.csv --orbit-radius 8 --interval 20 --snapshots 3 --out out/late
     Mass 30.8293 Msun, tidal radius 3.88 pc.
       time (Myr)       escaped  half-mass pc      binaries  energy error
-               0             9          0.58             2       0.0e+00
+               0             9         0.582             2       0.0e+00
               20            18         0.589             1       4.3e-05
-              40            28         0.171             1       7.5e-05
-              60            31         0.185             1       9.8e-05
+              40            28       0.00329             1       7.5e-05
+              60            31       0.00489             1       9.8e-05
     Less than half the mass has escaped.
 
-The second run is like any other. Its time starts at 0, its ids count from 1, and its tidal and escape radii and its "half the mass" go by the stars that it's given. Here the radii have shrunk, so 9 stars count as escaped at once. **The same `--orbit-radius` keeps the same galaxy, while the same `--tidal-radius` gives a weaker tide,** since that tide only has to balance the mass that's left.
+The second run is like any other. Its time starts at 0, its ids count from 1, and its tidal and escape radii and its "half the mass" go by the stars that it's given. Here the radii have shrunk, so 9 stars count as escaped at once. By 40 Myr one binary has most of the mass that's left, so the half-mass radius is just its size. **The same `--orbit-radius` keeps the same galaxy, while the same `--tidal-radius` gives a weaker tide,** since that tide only has to balance the mass that's left.
 
 FILE can be in the results folder or outside it, and missing folders on the way to it are made. So that it can't pass for a run's result, it can't be named `history.csv`, `binaries.csv`, `escapes.csv`, or `snapshot-`, digits and `.csv`, in any folder. That's refused with exit 2. It has to be new, since a run never replaces a file. If the name is taken at the start, the run says so, exits with 3 and creates nothing. The remnant is saved last, so if the name is taken later, or it can't be written, the run names it and exits with 3, but its other results are all there. Running `grep -v ',1$'` on the last snapshot then gives the same remnant. A run that's refused, or can't follow its stars, saves none. If every star is flagged, it has only the header, which `--input` refuses.
 
@@ -132,7 +132,7 @@ Close pairs aren't regularized, so once hard binaries form they set both the cos
 - **Snapshots.** A run that succeeds has saved every snapshot, in order. Each has a line for every star that the run began with, giving its id, mass, position, velocity and flag. That these are the positions and velocities that the integrator has reached is only tested.
 - **The starting stars.** Masses are drawn within the limits of `--masses`. The rest of generating or reading the stars is only tested.
 - **The remnant** has the last snapshot's header, and its lines for just the stars that aren't flagged, in order. It's saved after every snapshot, and a run that asks for one only succeeds if it's saved. That `--remnant` changes no other result of a run that starts is only tested, and so is refusing a name that's taken or is a result's.
-- **Escapes.** A star is flagged exactly when it's beyond the escape radius from the reported center, and the energy worked out for it is above 0. That's its kinetic energy relative to the cluster, in axes that don't turn, plus its potential. A pair that goes as one body shares one energy. The history's count is the number of flags. **It isn't proved that a flagged star is really unbound,** since working out the cluster's velocity, the potentials and the pairs is only tested.
+- **Escapes.** A star is flagged exactly when it's beyond the escape radius from the reported center, and the energy worked out for it is above 0. That's its kinetic energy relative to the cluster, in axes that don't turn, plus its potential. A pair that goes as one body shares one energy. The history's count is the number of flags. **It isn't proved that a flagged star is really unbound,** since working out the cluster's velocity, the groups, the potentials and the pairs is only tested.
 - **From one snapshot to the next.** The escapes and returns that are listed are just the flags that changed. The center is found from just the stars that weren't flagged before, or from all if all were. The worst energy error never falls, and is never below a snapshot's. That the command starts with no star flagged, and remembers the flags and that error between snapshots, is only tested. So is working out the center, the energy and the warning.
 - **The tide** is made for the stars' total mass, and they're moved and judged in the same one. Its formulas are only tested, and so is working out the tidal and escape radii from the options.
 - **Units.** Reading and writing are both told the units that you chose, and each snapshot's header names them. Writing a snapshot never converts a mass or a position, or a velocity where G is 1. The conversions themselves, the other files' units, and refusing an input in the other units, are only tested.
@@ -147,6 +147,7 @@ Close pairs aren't regularized, so once hard binaries form they set both the cos
 - A collision stops the run, even far from the origin, and the message names a star that was in it. A star whose pulls cancel doesn't stop it, or spoil its energy. A lone star that's listed several times goes as one, in few steps.
 - The energy error is the same wherever the cluster is and however fast it moves, with a tide or without.
 - A fast star that's lighter than the cluster doesn't get bound stars flagged as escaped, and a lone companion, whether a star or a binary, escapes just when Kepler says that it will.
+- A group of up to 40 stars and 30% of the cluster's mass, near or far and however dense, gets no bound star flagged if it has twice the escape speed or more. At any speed, it leaves the center in the cluster. A whole cluster of equal stars has the same center at any escape radius, and in either order.
 - A run in real units matches the same stars with G = 1, converted, in every column of every file. The one exception is a tie for the densest star.
 - A run warns of the softening just when a plain loop over every pair finds one to warn of.
 - Drawn masses follow Kroupa's law, and a generated cluster has the right energies at any size. Options that clash, or are too extreme, are refused.
