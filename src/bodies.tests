@@ -1,10 +1,10 @@
 import vectors { vec3 }
 import ./energy
-import ./helpers { FewStars, scattered, star }
+import ./helpers { FewStars, origin, scattered, star }
 
 fn gathered(cluster: [Star], physics: Physics = Physics {}) -> List<Body> {
   potentials = energy.potentials(cluster, physics.softening)
-  gather(cluster, neighbors.find(cluster), potentials, vec3(0.0, 0.0, 0.0), 0.5, physics)
+  gather(cluster, neighbors.find(cluster), potentials, origin, 0.5, physics)
 }
 
 fn sizes(cluster: [Star]) -> List<Size> { gathered(cluster).map(body => body.stars.size) }

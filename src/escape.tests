@@ -1,5 +1,5 @@
 import ./galaxy { Galaxy }
-import ./helpers { FewStars, equal_masses, scattered, star }
+import ./helpers { FewStars, equal_masses, origin, scattered, star }
 import ./members
 import ./neighbors
 import ./plummer
@@ -22,8 +22,6 @@ fn judged(cluster: [Star], radius: F64, physics: Physics = Physics {}) -> List<S
   pairs = binaries.find(cluster, near, physics)
   judged_from(shape.center(cluster, near, radius), cluster, pairs, radius, physics)
 }
-
-const origin = vec3(0.0, 0.0, 0.0)
 
 fn escaped(cluster: [Star], radius: F64, physics: Physics = Physics {}) -> List<Bool> {
   judged(cluster, radius, physics).map(standing => standing.has_escaped)

@@ -1,7 +1,12 @@
-// Stars for the tests of several modules.
+// Stars, and the first lines of their files, for the tests of several modules.
 import random
 import vectors { vec3 }
 import ./stars { Positive, Star, Vector }
+
+pub const header = "mass,x,y,z,vx,vy,vz\n"
+pub const real_header = "mass_msun,x_pc,y_pc,z_pc,vx_kms,vy_kms,vz_kms\n"
+
+pub const origin = vec3(0.0, 0.0, 0.0)
 
 pub type FewStars = Int where 1 <= it <= 40
 

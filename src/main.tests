@@ -4,11 +4,10 @@ import math { pi }
 import sim
 import vectors { vec3 }
 import server/scenarios { CommandResult, check_concurrent, read_file, run_command, write_file }
-import ./helpers { FewStars, equal_masses, scattered }
+import ./helpers { FewStars, equal_masses, header, real_header, scattered }
 import ./plain
 import ./stars { vector_cells }
 
-const header = "mass,x,y,z,vx,vy,vz\n"
 const lone_star = "{header}2,1,0,0,0,0.5,0\n"
 const falling_pair = "{header}0.5,-1,0,0,0,0,0\n0.5,1,0,0,0,0,0\n"
 
@@ -515,7 +514,6 @@ test "whenever a run's folder is swapped, it stops, and leaves what's there alon
   })
 }
 
-const real_header = "mass_msun,x_pc,y_pc,z_pc,vx_kms,vy_kms,vz_kms\n"
 const real_headings = "  time (Myr)       escaped  half-mass pc      binaries  energy error"
 
 test "in real units, 1 km/s is 1.022712 pc in each Myr" with scenarios {

@@ -1,16 +1,23 @@
 import ./helpers { equal_masses, scattered }
 
+fn expect_balanced(cluster: [Star], mass: F64, radius: F64) {
+  expect stars.total_mass(cluster).is_near(mass, 1e-12 * mass)
+  (found, unit) = (Energy.of(cluster, 0.0, Galaxy {}), mass * mass / radius)
+  expect (found.mutual / unit).is_near(-0.5, 1e-12) and (found.kinetic / unit).is_near(0.25, 1e-12)
+  tolerance = 1e-12 / F64(cluster.size)
+  for axis in 0..3 {
+    moment = cluster.sum(star => star.mass * star.position.component(axis))
+    momentum = cluster.sum(star => star.mass * star.velocity.component(axis))
+    expect moment.abs() < tolerance * mass * radius
+    expect momentum.abs() < tolerance * (mass * unit).sqrt()
+  }
+}
+
 test "a cluster is at rest at the origin, in Hénon's units" (more: u8, seed: Int) {
   count = 2 + Int(more) % 50
   cluster = generate(equal_masses(count), seed)
-  expect cluster.size == count and stars.total_mass(cluster).is_near(1.0, 1e-12)
-
-  found = Energy.of(cluster, 0.0, Galaxy {})
-  expect found.kinetic.is_near(0.25, 1e-12) and found.mutual.is_near(-0.5, 1e-12)
-  for axis in 0..3 {
-    expect cluster.sum(star => star.position.component(axis)).abs() < 1e-12
-    expect cluster.sum(star => star.velocity.component(axis)).abs() < 1e-12
-  }
+  expect cluster.size == count
+  expect_balanced(cluster, 1.0, 1.0)
 }
 
 test "the seed decides the cluster" {
@@ -44,17 +51,6 @@ test "a star's mean square speed is a quarter of its escape speed's square" {
   var rng = random.new(1), total = 0.0
   for _ in 0..5000 { total += draw_speed_fraction(edit rng).powi(2) }
   expect (total / 5000.0).is_near(0.25, 0.01)
-}
-
-fn expect_balanced(cluster: [Star], mass: F64, radius: F64) {
-  expect stars.total_mass(cluster).is_near(mass, 1e-12 * mass)
-  (found, unit) = (Energy.of(cluster, 0.0, Galaxy {}), mass * mass / radius)
-  expect (found.mutual / unit).is_near(-0.5, 1e-12) and (found.kinetic / unit).is_near(0.25, 1e-12)
-  for axis in 0..3 {
-    moment = cluster.sum(star => star.mass * star.position.component(axis))
-    momentum = cluster.sum(star => star.mass * star.velocity.component(axis))
-    expect moment.abs() < 1e-12 * mass * radius and momentum.abs() < 1e-12 * (mass * unit).sqrt()
-  }
 }
 
 test "whatever its masses, a cluster is at rest at the origin, in balance" (more: u8, seed: Int) {

@@ -1,9 +1,19 @@
 import system { FakeDisk }
 import ./evolution { Physics }
 import ./helpers { star }
+import ./stars { Star }
 import ./survey { Survey }
 
 with Fs, Disk, FileInfo, FileControl = FakeDisk.new()
+
+const lone_star: List<Star> = [star(1.0, [0.0; 3])]
+
+fn snapshot_of(cluster: [Star], number: Int = 0) -> Snapshot {
+  from cluster
+
+  var observer = Survey(cluster, Physics {}, 20.0)
+  observer.observe(cluster, number, F64(number), 0)
+}
 
 // Writes one snapshot, which has a binary and an escape, and checks what's there after `mishap`.
 fn expect_whole_or_unlisted(mishap: fn()) {
@@ -12,9 +22,9 @@ fn expect_whole_or_unlisted(mishap: fn()) {
     star(1.0, [1.0, 0.0, 0.0]),
     star(0.001, [50.0, 0.0, 0.0], [9.0, 0.0, 0.0]),
   ]
-  var observer = Survey(cluster, Physics {}, 20.0), succeeded = true
-  snapshot = observer.observe(cluster, 0, 0.0, 0)
+  snapshot = snapshot_of(cluster)
   expect snapshot.binaries.size == 1 and snapshot.changed.size == 1
+  var succeeded = true
   {
     var results = start("run", :natural)
     add(edit results, snapshot, :natural)
@@ -49,22 +59,16 @@ test "so it is after a write fails" {
 }
 
 test "a file that turns up under a snapshot's name is left alone" {
-  cluster = [star(1.0, [0.0; 3])]
-  var observer = Survey(cluster, Physics {}, 20.0)
   var results = start("run", :natural)
   io.save("run/snapshot-00000.csv", "mine")
-  expect add(edit results, observer.observe(cluster, 0, 0.0, 0), :natural) fails io.Error {
-    reason: :exists,
-    ..,
-  }
+  expect add(edit results, snapshot_of(lone_star), :natural) fails io.Error { reason: :exists, .. }
 
   expect io.read_text("run/snapshot-00000.csv") == "mine"
   expect io.read_text("run/history.csv") == report.history_header(:natural)
 }
 
 test "nothing is added once a table has been removed, replaced, cut or added to" {
-  cluster = [star(1.0, [0.0; 3])]
-  var observer = Survey(cluster, Physics {}, 20.0), results = start("run", :natural)
+  var results = start("run", :natural)
   table: Path = "run/{each("history", "binaries", "escapes")}.csv"
   match each(0..4) {
     0 => io.remove(table)
@@ -74,18 +78,17 @@ test "nothing is added once a table has been removed, replaced, cut or added to"
   }
 
   before = copy Fs.files
-  snapshot = observer.observe(cluster, 0, 0.0, 0)
+  snapshot = snapshot_of(lone_star)
   expect add(edit results, snapshot, :natural) fails io.Error { reason: :changed, .. }
   expect Fs.files == before
 }
 
 test "a run goes on if its old snapshots are removed, or another file is put beside them" {
-  cluster = [star(1.0, [0.0; 3])]
-  var observer = Survey(cluster, Physics {}, 20.0), results = start("run", :natural)
-  add(edit results, observer.observe(cluster, 0, 0.0, 0), :natural)
+  var results = start("run", :natural)
+  add(edit results, snapshot_of(lone_star), :natural)
   io.remove("run/snapshot-00000.csv")
   io.save("run/notes.txt", "mine")
-  add(edit results, observer.observe(cluster, 1, 1.0, 0), :natural)
+  add(edit results, snapshot_of(lone_star, 1), :natural)
   expect io.read_text("run/history.csv").lines().size == 3
 }
 

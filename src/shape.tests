@@ -1,7 +1,5 @@
-import ./helpers { FewStars, equal_masses, scattered, star }
+import ./helpers { FewStars, equal_masses, origin, scattered, star }
 import ./plummer
-
-const origin = vec3(0.0, 0.0, 0.0)
 
 fn center_of(cluster: [Star], radius: F64 = 20.0) -> Vector {
   center(cluster, neighbors.find(cluster), radius)

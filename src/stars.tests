@@ -1,7 +1,4 @@
-import ./helpers { scattered, star }
-
-const header = "mass,x,y,z,vx,vy,vz\n"
-const real_header = "mass_msun,x_pc,y_pc,z_pc,vx_kms,vy_kms,vz_kms\n"
+import ./helpers { header, real_header, scattered, star }
 
 fn complaint(text: Str, units: Units = :natural) -> Text {
   _ = parse(text, units) catch e { return "{e}" }

@@ -46,10 +46,16 @@ test "the half-life goes by mass, and not by the number of stars" {
   expect survey.half_life == half_life
 }
 
+fn first_snapshot(cluster: [Star], escape_radius: F64) -> Snapshot {
+  from cluster
+
+  var survey = Survey(cluster, Physics {}, escape_radius)
+  survey.observe(cluster, 0, 0.0, 0)
+}
+
 test "the half-mass radius leaves out the stars that have escaped" {
   cluster = trio(1000.0, 5.0) + [star(1.0, [0.0, 0.0, 2000.0], [0.0, 0.0, 5.0])]
-  var survey = Survey(cluster, Physics {}, 100.0)
-  snapshot = survey.observe(cluster, 0, 0.0, 0)
+  snapshot = first_snapshot(cluster, 100.0)
   expect snapshot.escaped_count() == 2
   expect snapshot.half_mass_radius is some(radius) and radius.is_near(0.125, 1e-9)
 }
@@ -64,11 +70,6 @@ test "a light binary that flies past a heavy star is what escapes" {
   snapshot = survey.observe(cluster, 0, 0.0, 0)
   expect snapshot.half_mass_radius == 0.0
   expect snapshot.changed == [1, 2] and survey.half_life is none
-}
-
-fn first_center(cluster: [Star], radius: F64) -> Vector {
-  var survey = Survey(cluster, Physics {}, radius)
-  survey.observe(cluster, 0, 0.0, 0).center
 }
 
 // The escaped stars turn into a dense knot, in the cluster or far from it.
@@ -88,13 +89,13 @@ test "wherever the escaped stars go, the center is that of the others alone" (
     }
   }
 
-  expect survey.observe(after, 1, 1.0, 0).center == first_center(stayed, 2.0)
+  expect survey.observe(after, 1, 1.0, 0).center == first_snapshot(stayed, 2.0).center
 }
 
 test "if every star had escaped, they all count" {
   cluster = scattered(9, 1)
   var survey = Survey { ..Survey(cluster, Physics {}, 2.0), had_escaped: List.filled(9, true) }
-  expect survey.observe(cluster, 1, 1.0, 0).center == first_center(cluster, 2.0)
+  expect survey.observe(cluster, 1, 1.0, 0).center == first_snapshot(cluster, 2.0).center
 }
 
 test "a star that has returned counts again at the next snapshot" {
@@ -246,20 +247,15 @@ fn Group.stars(self, pace: F64) -> List<Star> {
   })
 }
 
-fn first_standings(cluster: [Star], radius: F64) -> List<Standing> {
-  var survey = Survey(cluster, Physics {}, radius)
-  survey.observe(cluster, 0, 0.0, 0).standings
-}
-
 // The comet goes at half of its escape speed, so it soon shows an error in the cluster's velocity.
 fn expect_bound_stars_remain(seed: Int, group: [Star], radius: F64) {
   cluster =
     plummer.generate(equal_masses(60), seed) + [star(1e-9, [0.0, 25.0, 0.0], [-0.14, 0.0, 0.0])]
   both = cluster + group
-  found = first_standings(both, radius)
+  found = first_snapshot(both, radius).standings
   pairs = binaries.find(both, neighbors.find(both), Physics {})
   expect not found[60].has_escaped
-  for index, alone in first_standings(cluster, radius) {
+  for index, alone in first_snapshot(cluster, radius).standings {
     is_carried_off = pairs.any(pair => pair.first == index and pair.second >= cluster.size)
     if alone.energy < -0.05 and not is_carried_off { expect not found[index].has_escaped }
   }
@@ -290,9 +286,9 @@ test "a light group, however dense, doesn't take the center from the cluster" (
   pace: Step,
 ) {
   cluster = plummer.generate(equal_masses(60), seed)
-  center = first_center(cluster + group.stars(F64(pace)), 20.0)
+  center = first_snapshot(cluster + group.stars(F64(pace)), 20.0).center
   expect shape.half_mass_radius(cluster, center) is some(found)
-    and shape.half_mass_radius(cluster, first_center(cluster, 20.0)) is some(alone)
+    and shape.half_mass_radius(cluster, first_snapshot(cluster, 20.0).center) is some(alone)
     and found < alone * if group.distance() < 5.0 { 1.75 } else { 1.15 }
 }
 
@@ -307,7 +303,7 @@ test "the center stays on what's left of a cluster, though its tails outweigh it
     star(0.02, [0.0, y, 0.0], [0.0, 0.05 * y, 0.0])
   })
 
-  center = first_center(remnant + tails, 20.0)
+  center = first_snapshot(remnant + tails, 20.0).center
   expect remnant.any(one => one.position.length() >= center.length())
 }
 
@@ -319,15 +315,17 @@ test "the escape radius only decides which of a whole cluster's unbound stars ar
   exponent: Exponent,
 ) {
   cluster = plummer.generate(equal_masses(count + 1), seed)
-  usual = first_standings(cluster, 20.0)
+  usual = first_snapshot(cluster, 20.0).standings
 
   // A handful can be just a hard binary and some stars that it leaves behind, which isn't whole.
   if 2 * usual.count(standing => standing.energy <= 0.0) <= cluster.size { return }
 
   radius = F64(10).powi(exponent)
-  expect first_center(cluster, radius) == first_center(cluster, 20.0)
-  expect (first_center(cluster.reversed(), radius) - first_center(cluster, radius)).length() < 1e-9
-  for index, standing in first_standings(cluster, radius) {
+  expect first_snapshot(cluster, radius).center == first_snapshot(cluster, 20.0).center
+  expect (
+    first_snapshot(cluster.reversed(), radius).center - first_snapshot(cluster, radius).center
+  ).length() < 1e-9
+  for index, standing in first_snapshot(cluster, radius).standings {
     expect standing.energy == usual[index].energy
   }
 }
@@ -339,5 +337,5 @@ test "nor does a large one let a distant group pull the center from a few stars"
   first_mass = each(0.5, 0.6)
   pair = [star(first_mass, [0.25, 0.0, 0.0]), star(1.0 - first_mass, [-0.25, 0.0, 0.0])]
   distant = Group { ..group, away: max(group.away, 5) }.stars(3.0)
-  expect first_center(pair + distant, F64(10).powi(exponent)).length() <= 0.25
+  expect first_snapshot(pair + distant, F64(10).powi(exponent)).center.length() <= 0.25
 }
