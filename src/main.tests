@@ -15,6 +15,27 @@ fn with_input(input: Str, scene: fn()) {
   scenarios.run(main, autostart: false, files: [("in.csv", input)], scene)
 }
 
+// A run that prints these rows, whose cells are given with one space between them, and no warning.
+// It has an `introduction` just if it's in real units.
+fn success(rows: [Str], introduction: Str? = none, half_life: Str? = none) -> CommandResult {
+  var stdout = if introduction is some(line) {
+    "{line}\n  time (Myr)       escaped  half-mass pc      binaries  energy error\n"
+  } else {
+    "        time       escaped   half-mass r      binaries  energy error\n"
+  }
+
+  for row in rows {
+    stdout.add("{row.words().map(cell => cell.pad_start(12)).join("  ")}\n")
+  }
+
+  stdout.add(match half_life {
+    some(time) => "Half the mass had escaped by time {time}.\n"
+    none => "Less than half the mass has escaped.\n"
+  })
+
+  CommandResult { stdout }
+}
+
 fn complaint(exit_code: u8, message: Str) -> CommandResult {
   CommandResult { exit_code, stderr: "cluster: {message}\n" }
 }
@@ -37,15 +58,8 @@ fn numbers(file: Str, name: Str) -> List<F64> {
 
 test "a run writes its snapshots, its history and its progress" with scenarios {
   with_input(lone_star, () => {
-    expect run_command("-i in.csv -o run --snapshots 1 --interval 4") == CommandResult {
-      stdout: """
-                time       escaped   half-mass r      binaries  energy error
-                   0             0             0             0             -
-                   4             0             0             0             -
-        Less than half the mass has escaped.
-
-        """,
-    }
+    expect run_command("-i in.csv -o run --snapshots 1 --interval 4")
+      == success(["0 0 0 0 -", "4 0 0 0 -"])
 
     expect saved("run/snapshot-00000.csv")
       == "id,mass,x,y,z,vx,vy,vz,escaped\n1,2,1,0,0,0,0.5,0,0\n"
@@ -182,14 +196,8 @@ test "without either it's 20, and a star has to be beyond it" with scenarios {
 // The binary would need a speed of 0.61 to part from the star, or 0.5 if it had no mass.
 test "a heavy binary that's bound by its own pull remains" with scenarios {
   with_input("{header}1,0,0,0,0,0,0\n0.25,8,0,0.05,0,0.55,0\n0.25,8,0,-0.05,0,0.55,0\n", () => {
-    expect run_command("-i in.csv -o run --escape-radius 4 --snapshots 0") == CommandResult {
-      stdout: """
-                time       escaped   half-mass r      binaries  energy error
-                   0             0             0             1       0.0e+00
-        Less than half the mass has escaped.
-
-        """,
-    }
+    expect run_command("-i in.csv -o run --escape-radius 4 --snapshots 0")
+      == success(["0 0 0 1 0.0e+00"])
   })
 }
 
@@ -216,17 +224,10 @@ test "escaped stars that meet don't take the center, and a real return counts" w
     1e-30,0,3,-64,0,0,32
     """
   with_input(header + meeting, () => {
-    expect run_command("-i in.csv -o run --escape-radius 5 --snapshots 3") == CommandResult {
-      stdout: """
-                time       escaped   half-mass r      binaries  energy error
-                   0             5          1.17             1       0.0e+00
-                   1             5         0.584             1       0.0e+00
-                   2             4         0.584             1       0.0e+00
-                   3             5          1.02             1       0.0e+00
-        Half the mass had escaped by time 0.
-
-        """,
-    }
+    expect run_command("-i in.csv -o run --escape-radius 5 --snapshots 3") == success(
+      ["0 5 1.17 1 0.0e+00", "1 5 0.584 1 0.0e+00", "2 4 0.584 1 0.0e+00", "3 5 1.02 1 0.0e+00"],
+      half_life: "0",
+    )
 
     expect column("run/escapes.csv", "id") == ["4", "5", "6", "7", "8", "8", "8"]
     expect column("run/escapes.csv", "event")[5..] == ["returned", "escaped"]
@@ -254,14 +255,7 @@ test "one star that's listed twice takes few steps" with scenarios {
     expect run_command("-i in.csv -o usual").exit_code == 0
     expect numbers("usual/history.csv", "steps")[10] < 1000.0
     expect run_command("-i in.csv -o long --interval 100 --snapshots 2") == CommandResult {
-      stdout: """
-                time       escaped   half-mass r      binaries  energy error
-                   0             0             0             1       0.0e+00
-                 100             0             0             1       0.0e+00
-                 200             0             0             1       0.0e+00
-        Less than half the mass has escaped.
-
-        """,
+      ..success(["0 0 0 1 0.0e+00", "100 0 0 1 0.0e+00", "200 0 0 1 0.0e+00"]),
       stderr: softening_warning(1, 2),
     }
   })
@@ -305,14 +299,7 @@ test "and so does a pair, however fast it moves as a whole" with scenarios {
   with_input("{header}0.5,-0.5,0,0,{speed},-0.3,0\n0.5,0.5,0,0,{speed},0.3,0\n", () => {
     result = run_command("-i in.csv -o run --accuracy 0.5 --interval 8 --snapshots 2")
     expect result == CommandResult {
-      stdout: """
-                time       escaped   half-mass r      binaries  energy error
-                   0             0           0.5             1       0.0e+00
-                   8             0         0.315             1       1.0e-02
-                  16             0         0.389             1       1.6e-02
-        Less than half the mass has escaped.
-
-        """,
+      ..success(["0 0 0.5 1 0.0e+00", "8 0 0.315 1 1.0e-02", "16 0 0.389 1 1.6e-02"]),
       stderr: "cluster: warning: the energy error reached 1.6e-02, so try a lower --accuracy or more --softening\n",
     }
 
@@ -323,16 +310,8 @@ test "and so does a pair, however fast it moves as a whole" with scenarios {
 test "a pair's place in the tide doesn't hide its error" with scenarios {
   with_input("{header}0.5,399.5,0,0,0,-64.25,0\n0.5,400.5,0,0,0,-63.75,0\n", () => {
     options = "--tidal-radius 3 --accuracy 0.1 --interval 2 --snapshots 2"
-    expect run_command("-i in.csv -o run {options}") == CommandResult {
-      stdout: """
-                time       escaped   half-mass r      binaries  energy error
-                   0             0           0.5             1       0.0e+00
-                   2             0         0.314             1       4.6e-05
-                   4             0         0.348             1       8.3e-05
-        Less than half the mass has escaped.
-
-        """,
-    }
+    expect run_command("-i in.csv -o run {options}")
+      == success(["0 0 0.5 1 0.0e+00", "2 0 0.314 1 4.6e-05", "4 0 0.348 1 8.3e-05"])
   })
 }
 
@@ -340,16 +319,8 @@ test "a lone star's error is blank, and it never warns" with scenarios {
   accuracy = each("1e-6", "1000")
   with_input("{header}0.3,1,2,3,0.7,0.1,0.9\n", () => {
     options = "--tidal-radius 3 --accuracy {accuracy} --snapshots 2"
-    expect run_command("-i in.csv -o run {options}") == CommandResult {
-      stdout: """
-                time       escaped   half-mass r      binaries  energy error
-                   0             0             0             0             -
-                   1             0             0             0             -
-                   2             0             0             0             -
-        Less than half the mass has escaped.
-
-        """,
-    }
+    expect run_command("-i in.csv -o run {options}")
+      == success(["0 0 0 0 -", "1 0 0 0 -", "2 0 0 0 -"])
   })
 }
 
@@ -514,8 +485,6 @@ test "whenever a run's folder is swapped, it stops, and leaves what's there alon
   })
 }
 
-const real_headings = "  time (Myr)       escaped  half-mass pc      binaries  energy error"
-
 test "in real units, 1 km/s is 1.022712 pc in each Myr" with scenarios {
   flying_apart = """
     2e-30,-0.5,0,0,0,0,0
@@ -525,30 +494,15 @@ test "in real units, 1 km/s is 1.022712 pc in each Myr" with scenarios {
     1.5e-30,0,0,-3,0,0,-15
     """
   with_input(real_header + flying_apart, () => {
-    expect run_command("--real-units -i in.csv --snapshots 3 -o run") == CommandResult {
-      stdout: """
-        Mass 9e-30 Msun, no tide.
-          time (Myr)       escaped  half-mass pc      binaries  energy error
-                   0             0          1.02             0       0.0e+00
-                   1             0          7.32             0       0.0e+00
-                   2             3          0.51             0       0.0e+00
-                   3             3         0.515             0       0.0e+00
-        Half the mass had escaped by time 2 Myr.
-
-        """,
-    }
+    expect run_command("--real-units -i in.csv --snapshots 3 -o run") == success(
+      ["0 0 1.02 0 0.0e+00", "1 0 7.32 0 0.0e+00", "2 3 0.51 0 0.0e+00", "3 3 0.515 0 0.0e+00"],
+      introduction: "Mass 9e-30 Msun, no tide.",
+      half_life: "2 Myr",
+    )
 
     expect numbers("run/snapshot-00003.csv", "z_pc")[3].is_near(2.0 + 45.0 * 1.022712, 1e-12)
     expect numbers("run/snapshot-00003.csv", "vz_kms")[3].is_near(15.0, 1e-13)
   })
-}
-
-// What a run in real units prints if it has only its first snapshot, and most of the mass remains.
-fn first_row(introduction: Str, escaped: Int, radius: Str) -> CommandResult {
-  row = ["0", "{escaped}", "{radius}", "1", "0.0e+00"].map(cell => cell.pad_start(12)).join("  ")
-  CommandResult {
-    stdout: "{introduction}\n{real_headings}\n{row}\nLess than half the mass has escaped.\n",
-  }
 }
 
 const heavy_pair = "{real_header}500,0.25,0,0,0,1,0\n500,-0.25,0,0,0,-1,0\n"
@@ -556,7 +510,7 @@ const heavy_pair = "{real_header}500,0.25,0,0,0,1,0\n500,-0.25,0,0,0,-1,0\n"
 test "it takes 0.5866 km/s to escape from 1,000 solar masses at 25 pc" with scenarios {
   with_input("{heavy_pair}1e-09,25,0,0,0,0.586,0\n1e-09,0,-25,0,0,0,0.587\n", () => {
     expect run_command("--real-units -i in.csv --snapshots 0 -o run")
-      == first_row("Mass 1000 Msun, no tide.", 1, "0.25")
+      == success(["0 1 0.25 1 0.0e+00"], introduction: "Mass 1000 Msun, no tide.")
     expect column("run/escapes.csv", "id") == ["4"]
   })
 }
@@ -678,7 +632,7 @@ test "an interval that would round to nothing is refused" with scenarios {
 test "an orbit sets the tidal radius, and so the escape radius" with scenarios {
   with_input("{heavy_pair}1e-09,0,0,24.7,0,0,5\n1e-09,0,0,-24.8,0,0,-5\n", () => {
     expect run_command("--real-units -i in.csv --orbit-radius 8 --snapshots 0 -o run")
-      == first_row("Mass 1000 Msun, tidal radius 12.4 pc.", 1, "0.25")
+      == success(["0 1 0.25 1 0.0e+00"], introduction: "Mass 1000 Msun, tidal radius 12.4 pc.")
     expect column("run/escapes.csv", "id") == ["4"]
   })
 }
@@ -757,18 +711,11 @@ test "a generated pair is half its virial radius apart, in either units" with sc
     pair = "-n 2 --masses 3:3 --snapshots 0"
     orbit = "--orbit-radius 4 --orbit-speed 200"
     expect run_command("--real-units {pair} --virial-radius 0.8 {orbit} -o first")
-      == first_row("Mass 6 Msun, tidal radius 1.51 pc.", 0, "0.2")
+      == success(["0 0 0.2 1 0.0e+00"], introduction: "Mass 6 Msun, tidal radius 1.51 pc.")
     expect_refused("-i first/snapshot-00000.csv", "--real-units")
     expect run_command("--real-units -i first/snapshot-00000.csv --snapshots 0 -o second")
-      == first_row("Mass 6 Msun, no tide.", 0, "0.2")
-    expect run_command("{pair} --virial-radius 8 -o natural") == CommandResult {
-      stdout: """
-                time       escaped   half-mass r      binaries  energy error
-                   0             0             2             1       0.0e+00
-        Less than half the mass has escaped.
-
-        """,
-    }
+      == success(["0 0 0.2 1 0.0e+00"], introduction: "Mass 6 Msun, no tide.")
+    expect run_command("{pair} --virial-radius 8 -o natural") == success(["0 0 2 1 0.0e+00"])
   })
 }
 
@@ -850,13 +797,6 @@ test "values that are only unlikely aren't refused" with scenarios {
   })
 }
 
-fn table_of(headings: Str, rows: [Str]) -> Text {
-  lines = rows.map(row => row.words().map(cell => cell.pad_start(12)).join("  "))
-  "{headings}\n{lines.join("\n")}\nLess than half the mass has escaped.\n"
-}
-
-const natural_headings = "        time       escaped   half-mass r      binaries  energy error"
-
 test "a remnant carries a run on, in its own units" with scenarios {
   two_leaving = """
     1e-30,0,0,2.5,0,0,12
@@ -867,19 +807,16 @@ test "a remnant carries a run on, in its own units" with scenarios {
     """
   with_input(real_header + two_leaving, () => {
     expect run_command("--real-units -i in.csv --snapshots 2 --remnant left.csv -o first")
-      == CommandResult {
-        stdout: "Mass 8.75e-30 Msun, no tide.\n" + table_of(real_headings, [
-          "0 0 0.815 0 0.0e+00",
-          "1 0 0.92 0 0.0e+00",
-          "2 2 1.02 0 0.0e+00",
-        ]),
-      }
+      == success(
+        ["0 0 0.815 0 0.0e+00", "1 0 0.92 0 0.0e+00", "2 2 1.02 0 0.0e+00"],
+        introduction: "Mass 8.75e-30 Msun, no tide.",
+      )
 
     expect column("left.csv", "id") == ["2", "4", "5"]
-    expect run_command("--real-units -i left.csv --snapshots 1 -o second") == CommandResult {
-      stdout: "Mass 6.25e-30 Msun, no tide.\n"
-        + table_of(real_headings, ["0 0 0.843 0 0.0e+00", "1 0 0.904 0 0.0e+00"]),
-    }
+    expect run_command("--real-units -i left.csv --snapshots 1 -o second") == success(
+      ["0 0 0.843 0 0.0e+00", "1 0 0.904 0 0.0e+00"],
+      introduction: "Mass 6.25e-30 Msun, no tide.",
+    )
 
     expect column("second/snapshot-00000.csv", "id") == ["1", "2", "3"]
     expect_refused("-i left.csv", "--real-units")
@@ -894,7 +831,7 @@ test "it can come from snapshot 0, and go anywhere" with scenarios {
   file = each("left.csv", "first/left.csv", "first/next/left.csv", "far/away/left.csv")
   with_input(one_escaped, () => {
     expect run_command("-i in.csv --snapshots 0 --remnant {file} -o first")
-      == CommandResult { stdout: table_of(natural_headings, ["0 1 0.2 1 0.0e+00"]) }
+      == success(["0 1 0.2 1 0.0e+00"])
     expect saved(file) == """
       id,mass,x,y,z,vx,vy,vz,escaped
       1,0.6,0.2,0,0,0,0.4,0,0
@@ -902,8 +839,7 @@ test "it can come from snapshot 0, and go anywhere" with scenarios {
       4,0.02,0,40,0,0.1,0,0,0
 
       """
-    expect run_command("-i {file} --snapshots 0 -o second")
-      == CommandResult { stdout: table_of(natural_headings, ["0 0 0.2 1 0.0e+00"]) }
+    expect run_command("-i {file} --snapshots 0 -o second") == success(["0 0 0.2 1 0.0e+00"])
   })
 }
 
@@ -919,7 +855,7 @@ test "a run that's refused, or can't follow its stars, saves none" with scenario
   with_input("{header}1,-0.5,0,0,0,0,0\n1,0.5,0,0,0,0,0\n", () => {
     result = run_command("-i in.csv --softening 0 --remnant left.csv -o first")
     expect result.exit_code == 1 and result.stderr.contains("collision")
-    expect result.stdout.lines() == table_of(natural_headings, ["0 0 0.5 1 0.0e+00"]).lines()[..2]
+    expect result.stdout.lines() == success(["0 0 0.5 1 0.0e+00"]).stdout.lines()[..2]
     expect_refused("-i in.csv --real-units --remnant left.csv", "--real-units")
     expect run_command("-i in.csv --snapshots 0 --remnant left.csv -o first").exit_code == 3
     expect read_file("left.csv") is none
@@ -1020,7 +956,7 @@ test "a distant triple gets no bound star flagged, and stays unflagged itself" w
     """
   with_input(header + input, () => {
     expect run_command("-i in.csv --snapshots 0 -o run --remnant left.csv")
-      == CommandResult { stdout: table_of(natural_headings, ["0 0 0.25 2 0.0e+00"]) }
+      == success(["0 0 0.25 2 0.0e+00"])
     expect column("left.csv", "id") == ["1", "2", "3", "4", "5", "6"]
   })
 }
@@ -1060,8 +996,7 @@ fn dwarfs(mass: F64, x: F64) -> List<Text> {
 test "a dense group that's passing isn't taken for the cluster" with scenarios {
   (mass, x, escaped) = each((0.1, 30.0, 7), (0.01, 5.0, 0))
   with_input(header + jacks + dwarfs(mass, x).join("\n"), () => {
-    expect run_command("-i in.csv --snapshots 0 -o run")
-      == CommandResult { stdout: table_of(natural_headings, ["0 {escaped} 1.25 4 0.0e+00"]) }
+    expect run_command("-i in.csv --snapshots 0 -o run") == success(["0 {escaped} 1.25 4 0.0e+00"])
   })
 }
 
@@ -1081,7 +1016,7 @@ test "nor is it taken for a real one" with scenarios {
 test "a small escape radius doesn't spoil the half-mass radius" with scenarios {
   with_input(header + jacks, () => {
     expect run_command("--escape-radius 0.01 -i in.csv --snapshots 0 -o run")
-      == CommandResult { stdout: table_of(natural_headings, ["0 0 1.25 3 0.0e+00"]) }
+      == success(["0 0 1.25 3 0.0e+00"])
   })
 }
 
@@ -1106,14 +1041,14 @@ const two_suns = "{real_header}1,7.27e-5,0,0,0,3.845,0\n1,-7.27e-5,0,0,0,-3.845,
 test "a real binary that the softening would break up brings a warning" with scenarios {
   with_input(two_suns, () => {
     expect run_command("--real-units -i in.csv --snapshots 0 -o run") == CommandResult {
-      stdout: "Mass 2 Msun, no tide.\n" + table_of(real_headings, ["0 0 7.27e-05 0 0.0e+00"]),
+      ..success(["0 0 7.27e-05 0 0.0e+00"], introduction: "Mass 2 Msun, no tide."),
       stderr: softening_warning(1, 2),
     }
 
     expect run_command("--real-units -i in.csv --snapshots 3 -o long").stderr
       == softening_warning(1, 2)
     expect run_command("--real-units -i in.csv --snapshots 0 --softening 0 -o exact")
-      == first_row("Mass 2 Msun, no tide.", 0, "7.27e-05")
+      == success(["0 0 7.27e-05 1 0.0e+00"], introduction: "Mass 2 Msun, no tide.")
   })
 }
 
@@ -1185,7 +1120,7 @@ test "a name that's only like those is allowed" with scenarios {
   )
   with_input(two_suns, () => {
     expect run_command("--real-units --softening 0 --remnant {file} -i in.csv --snapshots 0 -o run")
-      == first_row("Mass 2 Msun, no tide.", 0, "7.27e-05")
+      == success(["0 0 7.27e-05 1 0.0e+00"], introduction: "Mass 2 Msun, no tide.")
     expect saved(file) == saved("run/snapshot-00000.csv")
   })
 }
