@@ -40,6 +40,14 @@ fn complaint(exit_code: u8, message: Str) -> CommandResult {
   CommandResult { exit_code, stderr: "cluster: {message}\n" }
 }
 
+// Expects a run to exit with 2 before it prints or creates anything, and returns its message.
+fn refusal(options: Str) -> Text {
+  result = run_command("-o run {options}")
+  message = result.stderr.trim_prefix("cluster: ").trim_suffix("\n")
+  expect result == complaint(2, message) and not io.exists("run")
+  message
+}
+
 fn saved(name: Str) -> Text { read_file(name) else panic("{name} wasn't written") }
 
 fn column(file: Str, name: Str) -> List<Text> {
@@ -326,33 +334,27 @@ test "a lone star's error is blank, and it never warns" with scenarios {
 
 test "bad input is refused before anything is written" with scenarios {
   with_input("{header}-1,0,0,0,0,0,0\n", () => {
-    expect run_command("-o run -i x.csv") == complaint(2, "\"x.csv\": no such file or folder")
-    expect run_command("-o run -i in.csv")
-      == complaint(2, "in.csv: mass: has to be finite and above 0, on line 2")
-    expect read_file("run/history.csv") is none
+    expect refusal("-i x.csv") == "\"x.csv\": no such file or folder"
+    expect refusal("-i in.csv") == "in.csv: mass: has to be finite and above 0, on line 2"
   })
 }
 
 test "so is a file with no stars" with scenarios {
   with_input(header, () => {
-    expect run_command("-o run -i in.csv") == complaint(2, "in.csv: there are no stars in it")
+    expect refusal("-i in.csv") == "in.csv: there are no stars in it"
   })
 }
 
 test "so are stars in one place, without softening" with scenarios {
   with_input("{header}1,0,0,0,0,0,0\n1,0,0,0,0,0,0\n", () => {
-    expect run_command("-o run -i in.csv --softening 0") == complaint(
-      2,
-      "at the start, star 1 is on top of another, or its numbers are too large to work with",
-    )
-    expect read_file("run/history.csv") is none
+    expect refusal("-i in.csv --softening 0")
+      == "at the start, star 1 is on top of another, or its numbers are too large to work with"
   })
 }
 
 test "so is a speed whose square overflows" with scenarios {
   with_input("{header}1,0,0,0,1e200,0,0\n", () => {
-    expect run_command("-o run -i in.csv")
-      == complaint(2, "the stars' energy is too large to work with")
+    expect refusal("-i in.csv") == "the stars' energy is too large to work with"
   })
 }
 
@@ -368,19 +370,15 @@ test "so are bad options" with scenarios {
     ("-n 4 --escape-radius 0", "above 0"),
     ("-n 4 --softening -1", "at least 0"),
   )
-  with_input(lone_star, () => {
-    result = run_command("-o run {options}")
-    expect result.exit_code == 2 and result.stderr.contains(message)
-  })
+  with_input(lone_star, () => { expect refusal(options).contains(message) })
 }
 
 test "so is an accuracy below 1e-6" with scenarios {
   stars_option = each("-i in.csv --snapshots 0", "-n 64")
   accuracy = each("9.99e-7", "1e-8", "1e-300", "0")
   with_input(lone_star, () => {
-    expect run_command("{stars_option} --accuracy {accuracy} -o run")
-      == complaint(2, "--accuracy: has to be finite and at least 1e-6 (see --help)")
-    expect read_file("run/history.csv") is none
+    expect refusal("{stars_option} --accuracy {accuracy}")
+      == "--accuracy: has to be finite and at least 1e-6 (see --help)"
   })
 }
 
@@ -391,12 +389,10 @@ test "so are more than 1,000,000 stars" with scenarios {
     ("99999999999999999999", "has to be from 2 to"),
   )
   with_input(lone_star, () => {
-    expect run_command("-n {count} -o run")
-      == complaint(2, "--stars: {rule} 1,000,000 (see --help)")
-    expect read_file("run/history.csv") is none
+    expect refusal("-n {count}") == "--stars: {rule} 1,000,000 (see --help)"
 
     // A million is allowed, so all that's wrong here is the second source.
-    expect run_command("-n 1000000 -i in.csv -o run").stderr.contains("give either")
+    expect refusal("-n 1000000 -i in.csv").contains("give either")
   })
 }
 
@@ -602,14 +598,10 @@ test "a snapshot starts another run only in its own units" with scenarios {
   (own, other) = each(("--real-units", ""), ("", "--real-units"))
   with_input("", () => {
     expect run_command("{own} -n 8 -o first --snapshots 1").exit_code == 0
-    again = "-i first/snapshot-00001.csv -o second --snapshots 0"
-    refused = run_command("{other} {again}")
-    expect refused.exit_code == 2
-      and refused.stdout == ""
-      and refused.stderr.contains("--real-units")
-    expect read_file("second/history.csv") is none
-    expect run_command("{own} {again}").exit_code == 0
-    expect saved("second/snapshot-00000.csv") == saved("first/snapshot-00001.csv")
+    again = "-i first/snapshot-00001.csv --snapshots 0"
+    expect refusal("{other} {again}").contains("--real-units")
+    expect run_command("{own} {again} -o run").exit_code == 0
+    expect saved("run/snapshot-00000.csv") == saved("first/snapshot-00001.csv")
   })
 }
 
@@ -624,8 +616,8 @@ test "a run in real units says when it stopped, in Myr" with scenarios {
 
 test "an interval that would round to nothing is refused" with scenarios {
   with_input("", () => {
-    expect run_command("--real-units -n 2 -o run --interval 5e-324")
-      == complaint(2, "--interval is so short that it would round to nothing")
+    expect refusal("--real-units -n 2 --interval 5e-324")
+      == "--interval is so short that it would round to nothing"
   })
 }
 
@@ -650,30 +642,24 @@ test "the axes turn once in the orbit's length over its speed" with scenarios {
   })
 }
 
-fn expect_refused(options: Str, named: Str) {
-  result = run_command("-o run {options}")
-  expect result.exit_code == 2 and result.stdout == "" and result.stderr.contains(named)
-  expect read_file("run/history.csv") is none
-}
-
 const not_positive: List<Text> = ["0", "-1", "nan", "inf", "1e999", "1e-999", "far"]
 
 test "an orbit's radius and speed have to be finite and above 0" with scenarios {
   value = each(not_positive)
   with_input("", () => {
-    expect_refused("--real-units -n 4 --orbit-radius {value}", "--orbit-radius")
-    expect_refused("--real-units -n 4 --orbit-radius 8 --orbit-speed {value}", "--orbit-speed")
+    expect refusal("--real-units -n 4 --orbit-radius {value}").contains("--orbit-radius")
+    expect refusal("--real-units -n 4 --orbit-radius 8 --orbit-speed {value}")
+      .contains("--orbit-speed")
   })
 }
 
 test "an orbit needs real units and a radius, and no other tide" with scenarios {
   with_input("", () => {
-    expect_refused("-n 4 --orbit-radius 8", "--orbit-radius needs --real-units")
-    expect_refused("--real-units -n 4 --orbit-speed 220", "--orbit-speed needs --orbit-radius")
-    expect_refused(
-      "--real-units -n 100 --masses 0.08:10 --orbit-radius 8 --tidal-radius 5",
-      "--orbit-radius can't go with --tidal-radius",
-    )
+    expect refusal("-n 4 --orbit-radius 8").contains("--orbit-radius needs --real-units")
+    expect refusal("--real-units -n 4 --orbit-speed 220")
+      .contains("--orbit-speed needs --orbit-radius")
+    expect refusal("--real-units -n 100 --masses 0.08:10 --orbit-radius 8 --tidal-radius 5")
+      .contains("--orbit-radius can't go with --tidal-radius")
   })
 }
 
@@ -701,8 +687,9 @@ test "a star's mass has nothing to do with its place or its speed" with scenario
 test "masses in any other form are refused, and so are masses for an input" with scenarios {
   limits = each("1", "2:1", "0.001:1", "1:151", "-1:1", "1:2:3", "nan:1")
   with_input(lone_star, () => {
-    expect_refused("-n 4 --masses {limits}", "--masses has to be LOW:HIGH, with 0.01 <= LOW")
-    expect_refused("-i in.csv --masses 1:2", "--masses can't go with --input")
+    expect refusal("-n 4 --masses {limits}")
+      .contains("--masses has to be LOW:HIGH, with 0.01 <= LOW")
+    expect refusal("-i in.csv --masses 1:2").contains("--masses can't go with --input")
   })
 }
 
@@ -712,7 +699,7 @@ test "a generated pair is half its virial radius apart, in either units" with sc
     orbit = "--orbit-radius 4 --orbit-speed 200"
     expect run_command("--real-units {pair} --virial-radius 0.8 {orbit} -o first")
       == success(["0 0 0.2 1 0.0e+00"], introduction: "Mass 6 Msun, tidal radius 1.51 pc.")
-    expect_refused("-i first/snapshot-00000.csv", "--real-units")
+    expect refusal("-i first/snapshot-00000.csv").contains("--real-units")
     expect run_command("--real-units -i first/snapshot-00000.csv --snapshots 0 -o second")
       == success(["0 0 0.2 1 0.0e+00"], introduction: "Mass 6 Msun, no tide.")
     expect run_command("{pair} --virial-radius 8 -o natural") == success(["0 0 2 1 0.0e+00"])
@@ -743,8 +730,8 @@ test "a seed gives the same cluster in either units and at any size" with scenar
 
 test "a virial radius has to be finite and above 0, and can't go with an input" with scenarios {
   with_input(lone_star, () => {
-    expect_refused("-n 4 --virial-radius {each(not_positive)}", "--virial-radius")
-    expect_refused("-i in.csv --virial-radius 1", "--virial-radius can't go with --input")
+    expect refusal("-n 4 --virial-radius {each(not_positive)}").contains("--virial-radius")
+    expect refusal("-i in.csv --virial-radius 1").contains("--virial-radius can't go with --input")
   })
 }
 
@@ -752,8 +739,8 @@ test "a size at which the stars would overflow, or round to nothing, is refused"
   radius = each("5e-324", "1e-200", "1e-155", "1e-100", "1e154", "1e200", "1.7e308")
   options = each("", "--real-units --masses 0.01:150", "--softening 0 --snapshots 0")
   with_input("", () => {
-    expect_refused("-n 10 --virial-radius {radius} {options}", "--virial-radius")
-    expect_refused("-n 10 --virial-radius 1e-200 --interval 1e-110", "--virial-radius")
+    expect refusal("-n 10 --virial-radius {radius} {options}").contains("--virial-radius")
+    expect refusal("-n 10 --virial-radius 1e-200 --interval 1e-110").contains("--virial-radius")
   })
 }
 
@@ -762,24 +749,20 @@ test "so is such a tide" with scenarios {
   source = each("-n 10", "-i in.csv")
   with_input("{real_header}1,0,0,0,0,0,0\n", () => {
     for value in [tiny, vast] {
-      expect_refused("--real-units {source} --orbit-radius {value}", "--orbit-radius")
-      expect_refused(
-        "--real-units {source} --orbit-radius 8 --orbit-speed {value}",
-        "--orbit-speed",
-      )
-      expect_refused("--real-units {source} --tidal-radius {value}", "--tidal-radius")
+      expect refusal("--real-units {source} --orbit-radius {value}").contains("--orbit-radius")
+      expect refusal("--real-units {source} --orbit-radius 8 --orbit-speed {value}")
+        .contains("--orbit-speed")
+      expect refusal("--real-units {source} --tidal-radius {value}").contains("--tidal-radius")
     }
   })
 }
 
 test "stars that can't start in real units get the names of the likely options" with scenarios {
   with_input("{real_header}1,0,0,0,1e308,0,0\n", () => {
-    expect_refused("--real-units -i in.csv", "too large to work with (check --input)")
-    expect_refused("--real-units -n 4 --tidal-radius 1e-80", "(check --tidal-radius)")
-    expect_refused(
-      "--real-units -n 4 --orbit-radius 8 --orbit-speed 1e140",
-      "(check --orbit-radius and --orbit-speed)",
-    )
+    expect refusal("--real-units -i in.csv").contains("too large to work with (check --input)")
+    expect refusal("--real-units -n 4 --tidal-radius 1e-80").contains("(check --tidal-radius)")
+    expect refusal("--real-units -n 4 --orbit-radius 8 --orbit-speed 1e140")
+      .contains("(check --orbit-radius and --orbit-speed)")
   })
 }
 
@@ -819,7 +802,7 @@ test "a remnant carries a run on, in its own units" with scenarios {
     )
 
     expect column("second/snapshot-00000.csv", "id") == ["1", "2", "3"]
-    expect_refused("-i left.csv", "--real-units")
+    expect refusal("-i left.csv").contains("--real-units")
   })
 }
 
@@ -856,10 +839,10 @@ test "a run that's refused, or can't follow its stars, saves none" with scenario
     result = run_command("-i in.csv --softening 0 --remnant left.csv -o first")
     expect result.exit_code == 1 and result.stderr.contains("collision")
     expect result.stdout.lines() == success(["0 0 0.5 1 0.0e+00"]).stdout.lines()[..2]
-    expect_refused("-i in.csv --real-units --remnant left.csv", "--real-units")
+    expect refusal("-i in.csv --real-units --remnant left.csv").contains("--real-units")
     expect run_command("-i in.csv --snapshots 0 --remnant left.csv -o first").exit_code == 3
     expect read_file("left.csv") is none
-    expect_refused("-i left.csv", "left.csv")
+    expect refusal("-i left.csv").contains("left.csv")
   })
 }
 
@@ -1087,7 +1070,7 @@ test "a run warns just if some pair starts within the softening, and would be bo
 
 test "a remnant can't pass for one of a run's snapshots" with scenarios {
   with_input("", () => {
-    expect_refused("-n 8 --snapshots 1 --remnant run/snapshot-00002.csv", "--remnant")
+    expect refusal("-n 8 --snapshots 1 --remnant run/snapshot-00002.csv").contains("--remnant")
   })
 }
 
@@ -1101,7 +1084,7 @@ test "nor for any file that a run writes, wherever it's put" (number: u32) with 
     before = (io.list_names("."), files_in("other"))
     for name in io.list_names("other")
         + ["snapshot-{number}.csv", "snapshot-{number.zero_pad(25)}.csv"] {
-      expect_refused("-i in.csv --remnant {folder}{name}", "--remnant")
+      expect refusal("-i in.csv --remnant {folder}{name}").contains("--remnant")
     }
 
     expect (io.list_names("."), files_in("other")) == before
