@@ -40,7 +40,7 @@ test "a potential can leave out a star's partner" {
   expect potential_without(line, 0, 1, 0.0) == -2.5 and potential_without(line, 1, 0, 3.0) == -2.0
 }
 
-test "so they do with a softening that's too long to estimate" {
+test "potentials match the exact ones with a softening that's too long to estimate" {
   pair = [star(1.0, [0.0; 3]), star(2.0, [1.0, 0.0, 0.0])]
   expect potentials(pair, 1e25) == exact_potentials(pair, 1e25)
 }

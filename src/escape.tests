@@ -109,13 +109,13 @@ test "a heavy runaway doesn't make the stars that it left look unbound" {
   expect escaped([sun, comet(8.0, 0.4), runaway], 4.0) == [false, false, true]
 }
 
-test "nor does a fast star that's still within the radius" {
+test "a fast star within the radius doesn't make the others look unbound" {
   intruder = star(0.1, [0.0, 0.0, 2.0], [10.0, 0.0, 0.0])
   expect escaped([sun, comet(8.0, 0.0), intruder], 4.0) == [false, false, false]
 }
 
 // The two would need a speed of 0.61 to part.
-test "nor does a runaway split a wide pair of heavy stars" {
+test "a runaway doesn't split a wide pair of heavy stars" {
   companion = star(0.5, [8.0, 0.0, 0.0], [0.0, 0.55, 0.0])
   runaway = star(0.1, [0.0, 0.0, 1000.0], [0.0, -5.0, 0.0])
   expect escaped([sun, companion, runaway], 4.0) == [false, false, true]
@@ -188,7 +188,10 @@ test "of two stars that part, one is what's left of the cluster" {
   expect remaining(parting, judged_from(origin, parting, [], 4.0)).is_empty()
 }
 
-test "it doesn't matter where the cluster is, or how fast it's going" (count: FewStars, seed: Int) {
+test "the flags don't depend on where the cluster is, or how fast it's going" (
+  count: FewStars,
+  seed: Int,
+) {
   cluster = scattered(count, seed)
   moved = cluster.map(one => Star {
     ..one,

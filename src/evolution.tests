@@ -82,7 +82,7 @@ test "a star whose pulls cancel doesn't stall the run" {
 }
 
 // A ring's stars are all equally far, so their errors cancel too. These two stars' errors don't.
-test "nor does one between unequal stars" {
+test "a star that's balanced between unequal stars doesn't stall the run" {
   balanced = [
     star(1.0, [0.0; 3]),
     star(1e-7, [-1.0, 0.0, 0.0], [-1e9, 0.0, 0.0]),
@@ -93,7 +93,7 @@ test "nor does one between unequal stars" {
   expect evolve(balanced, 1e-9, physics).steps < 2 * plain_steps
 }
 
-test "nor does one whose pulls only nearly cancel" {
+test "a star whose pulls only nearly cancel doesn't stall the run" {
   offset = each(1e-14, 1e-13, 1e-12, 1e-11, 1e-10)
   nearly = [
     star(1.0, [offset, 0.0, 0.0]),
@@ -213,7 +213,7 @@ test "a collision stops the run, unless it's softened" {
   expect evolve(at_rest, 4.0, Physics { softening: 0.01 }).stars[0].position.x > 0.0
 }
 
-test "so does one that's far from the origin" {
+test "a collision that's far from the origin stops the run" {
   far = [star(0.5, [1e8 - 1.0, 0.0, 0.0]), star(0.5, [1e8 + 1.0, 0.0, 0.0])]
   expect evolve(far, 4.0) fails :not_finite(_)
 }
@@ -352,7 +352,7 @@ test "any stars take the plain version's steps" (count: FewStars, seed: Int, has
   expect_plain_answers(scattered(count, seed), Physics { softening: 0.01, galaxy }, 0.1)
 }
 
-test "so does a Plummer sphere with a hard binary" {
+test "a Plummer sphere with a hard binary takes the plain version's steps" {
   var cluster = plummer.generate(equal_masses(each(15, 128, 300)), 1)
   host = cluster[9]
   cluster.push(Star {
@@ -364,7 +364,7 @@ test "so does a Plummer sphere with a hard binary" {
   expect_plain_answers(cluster, Physics { softening: 0.001, galaxy: Galaxy { spin: 0.1 } }, 0.01)
 }
 
-test "so does one star that's listed twice" {
+test "one star that's listed twice takes the plain version's steps" {
   expect_plain_answers(
     List.filled(2, star(1.0, [1.0; 3], [0.5; 3])),
     Physics { softening: 0.001 },
@@ -372,7 +372,7 @@ test "so does one star that's listed twice" {
   )
 }
 
-test "so do stars in very large and very small units" {
+test "stars in very large and very small units take the plain version's steps" {
   unit = each(1e-30, 1e-20, 1e-19, 1e-18, 1e16, 1e18, 1e19, 1e30)
   cluster = scattered(27, 3).map(one => Star {
     mass: one.mass * unit,
@@ -383,12 +383,12 @@ test "so do stars in very large and very small units" {
   expect_plain_answers(cluster, Physics {}, 0.1 * unit, unit)
 }
 
-test "so does a pair that parts to a vast distance" {
+test "a pair that parts to a vast distance takes the plain version's steps" {
   pair = [star(1e15, [0.0; 3]), star(1e15, [1e15, 0.0, 0.0], [0.0, 2.02, 0.0])]
   expect_plain_answers(pair, Physics {}, 1e21, 1e21)
 }
 
-test "so do stars whose softening is too long to estimate" {
+test "stars whose softening is too long to estimate take the plain version's steps" {
   pair = [star(1e36, [0.0; 3]), star(1e36, [1e12, 0.0, 0.0])]
   expect_plain_answers(pair, Physics { softening: 1e20 }, 5e11, 1e12)
 }

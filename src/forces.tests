@@ -35,16 +35,16 @@ test "forces match a plain double loop" (
   )
 }
 
-test "they match however full the last block is" {
+test "forces match however full the last block is" {
   count = each(1..26)
   expect_plain_forces(scattered(count, 1), count, each(1, 2), 0.0)
 }
 
-test "they match however many stars are due" {
+test "forces match however many stars are due" {
   expect_plain_forces(scattered(43, 4), each(1..=43), each(1, 4), 0.0)
 }
 
-test "they match in a larger cluster" {
+test "forces match in a larger cluster" {
   expect_plain_forces(scattered(301, 2), each(150, 301), each(1, 4, max_shares), 0.001)
 }
 
@@ -58,7 +58,7 @@ test "a pair matches at every distance in reach, even where an F32 runs out of d
   }
 }
 
-test "so do whole blocks" {
+test "whole blocks' forces match, even where an F32 runs out of digits" {
   unit = each(1e-30, 1e-20, 1e-19, 1e-18, 1e16)
   cluster = scattered(27, 3).map(one => Star { ..one, position: one.position.scale(unit) })
   expect_plain_forces(cluster, 19, each(1, 2), 0.0)

@@ -13,13 +13,13 @@ test "forces match a plain double loop" (count: FewStars, seed: Int, soft: Bool)
   expect_plain_forces(scattered(count, seed), if soft { 0.05 } else { 0.0 })
 }
 
-test "they match however full the last block is" {
+test "forces match however full the last block is" {
   expect_plain_forces(scattered(each(1..26), 1), 0.0)
 }
 
-test "they match in a larger cluster" { expect_plain_forces(scattered(301, 2), 0.001) }
+test "forces match in a larger cluster" { expect_plain_forces(scattered(301, 2), 0.001) }
 
-test "they match in very large and very small units" {
+test "forces match in very large and very small units" {
   unit = each(1e-30, 1e-20, 1e-19, 1e-18, 1e16, 1e30)
   cluster = scattered(11, 3).map(one => Star { ..one, position: one.position.scale(unit) })
   expect_plain_forces(cluster, 0.0)

@@ -3,11 +3,11 @@ test "limits are read as LOW:HIGH" {
   expect Limits.read("3:3e0") == Limits { low: 3.0, high: 3.0 }
 }
 
-test "any other form isn't" {
+test "limits in any other form aren't read" {
   expect Limits.read(each("", ":", "1", "1:", ":1", "1:2:3", "1-2", "1,2", "a:b", "1 :2")) is none
 }
 
-test "nor are limits that are out of range or out of order" {
+test "limits that are out of range or out of order aren't read" {
   expect Limits.read(each("0.00999:1", "1:150.01", "2:1", "-1:1", "nan:1", "1:nan", "1:inf"))
     is none
 }

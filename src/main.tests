@@ -192,7 +192,7 @@ test "the escape radius is the chosen one, or else twice the tidal radius" with 
   })
 }
 
-test "without either it's 20, and a star has to be beyond it" with scenarios {
+test "the escape radius is 20 by default, and a star has to be beyond it" with scenarios {
   (x, escaped) = each((20.0, "0"), (20.000001, "1"))
   option = each("", "--escape-radius 20", "--tidal-radius 10")
   with_input("{header}1,0,0,0,0,0,0\n1e-30,{x},0,0,10,0,0\n", () => {
@@ -291,7 +291,7 @@ test "a run that loses its energy says so" with scenarios {
   })
 }
 
-test "so does one whose energy starts at 0, though its errors are blank" with scenarios {
+test "a run whose energy starts at 0 still warns, though its errors are blank" with scenarios {
   with_input("{header}1,0,0,0,0,1,0\n1,1,0,0,0,-1,0\n", () => {
     options = "-i in.csv --snapshots 2 --softening 0"
     expect run_command("{options} -o fine").stderr == ""
@@ -302,7 +302,7 @@ test "so does one whose energy starts at 0, though its errors are blank" with sc
   })
 }
 
-test "and so does a pair, however fast it moves as a whole" with scenarios {
+test "a pair that loses its energy brings a warning, however fast it moves" with scenarios {
   speed = each(0, 100)
   with_input("{header}0.5,-0.5,0,0,{speed},-0.3,0\n0.5,0.5,0,0,{speed},0.3,0\n", () => {
     result = run_command("-i in.csv -o run --accuracy 0.5 --interval 8 --snapshots 2")
@@ -339,26 +339,26 @@ test "bad input is refused before anything is written" with scenarios {
   })
 }
 
-test "so is a file with no stars" with scenarios {
+test "a file with no stars is refused" with scenarios {
   with_input(header, () => {
     expect refusal("-i in.csv") == "in.csv: there are no stars in it"
   })
 }
 
-test "so are stars in one place, without softening" with scenarios {
+test "stars in one place are refused, without softening" with scenarios {
   with_input("{header}1,0,0,0,0,0,0\n1,0,0,0,0,0,0\n", () => {
     expect refusal("-i in.csv --softening 0")
       == "at the start, star 1 is on top of another, or its numbers are too large to work with"
   })
 }
 
-test "so is a speed whose square overflows" with scenarios {
+test "a speed whose square overflows is refused" with scenarios {
   with_input("{header}1,0,0,0,1e200,0,0\n", () => {
     expect refusal("-i in.csv") == "the stars' energy is too large to work with"
   })
 }
 
-test "so are bad options" with scenarios {
+test "bad options are refused" with scenarios {
   (options, message) = each(
     ("", "give either --stars or --input"),
     ("-n 4 -i in.csv", "give either --stars or --input"),
@@ -373,7 +373,7 @@ test "so are bad options" with scenarios {
   with_input(lone_star, () => { expect refusal(options).contains(message) })
 }
 
-test "so is an accuracy below 1e-6" with scenarios {
+test "an accuracy below 1e-6 is refused" with scenarios {
   stars_option = each("-i in.csv --snapshots 0", "-n 64")
   accuracy = each("9.99e-7", "1e-8", "1e-300", "0")
   with_input(lone_star, () => {
@@ -382,7 +382,7 @@ test "so is an accuracy below 1e-6" with scenarios {
   })
 }
 
-test "so are more than 1,000,000 stars" with scenarios {
+test "more than 1,000,000 stars are refused" with scenarios {
   (count, rule) = each(
     ("1000001", "can't be more than"),
     ("10000000000", "can't be more than"),
@@ -396,7 +396,7 @@ test "so are more than 1,000,000 stars" with scenarios {
   })
 }
 
-test "the help gives both limits" with scenarios {
+test "the help gives the limits of --stars and --accuracy" with scenarios {
   with_input("", () => {
     help = run_command("--help").stdout
     expect help.lines().any(line => line.contains("--stars N") and line.contains("1,000,000"))
@@ -584,12 +584,12 @@ test "units never change the physics" (count: FewStars, seed: Int, has_tide: Boo
   expect_same_physics(scattered(count, seed), 256.0, has_tide)
 }
 
-test "nor do they if the masses' digits change" with scenarios {
+test "units don't change the physics if the masses' digits change" with scenarios {
   expect_same_physics(scattered(each(2, 11, 40), 1), 300.0, each(false, true))
 }
 
 // Two of these stars are exactly as dense, and rounding chooses one. It's the rule's one exception.
-test "nor if that moves the center, by breaking a tie" with scenarios {
+test "units that break a tie for the densest star only move the center" with scenarios {
   from_center = ["center_x", "center_y", "center_z", "half_mass_radius"]
   expect_same_physics(scattered(11, 2001), 300.0, false, from_center)
 }
@@ -684,7 +684,7 @@ test "a star's mass has nothing to do with its place or its speed" with scenario
   })
 }
 
-test "masses in any other form are refused, and so are masses for an input" with scenarios {
+test "--masses has to be LOW:HIGH, and can't go with an input" with scenarios {
   limits = each("1", "2:1", "0.001:1", "1:151", "-1:1", "1:2:3", "nan:1")
   with_input(lone_star, () => {
     expect refusal("-n 4 --masses {limits}")
@@ -744,7 +744,7 @@ test "a size at which the stars would overflow, or round to nothing, is refused"
   })
 }
 
-test "so is such a tide" with scenarios {
+test "a tide that would overflow, or round to nothing, is refused in real units" with scenarios {
   (tiny, vast) = each(("5e-324", "1.7e308"), ("1e-300", "1e300"), ("1e-170", "1e170"))
   source = each("-n 10", "-i in.csv")
   with_input("{real_header}1,0,0,0,0,0,0\n", () => {
@@ -810,7 +810,7 @@ test "a remnant carries a run on, in its own units" with scenarios {
 const one_escaped =
   "{header}0.6,0.2,0,0,0,0.4,0\n0.01,0,0,30,0,0,1\n0.4,-0.3,0,0,0,-0.6,0\n0.02,0,40,0,0.1,0,0\n"
 
-test "it can come from snapshot 0, and go anywhere" with scenarios {
+test "a remnant can come from snapshot 0, and go anywhere" with scenarios {
   file = each("left.csv", "first/left.csv", "first/next/left.csv", "far/away/left.csv")
   with_input(one_escaped, () => {
     expect run_command("-i in.csv --snapshots 0 --remnant {file} -o first")
@@ -826,7 +826,7 @@ test "it can come from snapshot 0, and go anywhere" with scenarios {
   })
 }
 
-test "a star that has come back is in it, until it leaves again" with scenarios {
+test "a star that has come back is in the remnant, until it leaves again" with scenarios {
   (snapshots, ids) = each((0, "1"), (1, "1 2"), (4, "1 2"), (5, "1"))
   with_input(flyby, () => {
     expect run_command("-i in.csv -o run --snapshots {snapshots} --remnant left.csv").exit_code == 0
@@ -834,7 +834,7 @@ test "a star that has come back is in it, until it leaves again" with scenarios 
   })
 }
 
-test "a run that's refused, or can't follow its stars, saves none" with scenarios {
+test "a run that's refused, or can't follow its stars, saves no remnant" with scenarios {
   with_input("{header}1,-0.5,0,0,0,0,0\n1,0.5,0,0,0,0,0\n", () => {
     result = run_command("-i in.csv --softening 0 --remnant left.csv -o first")
     expect result.exit_code == 1 and result.stderr.contains("collision")
@@ -983,7 +983,7 @@ test "a dense group that's passing isn't taken for the cluster" with scenarios {
   })
 }
 
-test "nor is it taken for a real one" with scenarios {
+test "a dense group that's passing isn't taken for a real cluster of 200 stars" with scenarios {
   (x, escaped) = each((30.0, "201 202 203 204 205 206 207"), (5.0, ""))
   with_input("", () => {
     options = "--real-units --snapshots 0"
@@ -1003,7 +1003,8 @@ test "a small escape radius doesn't spoil the half-mass radius" with scenarios {
   })
 }
 
-test "nor does it for a generated cluster, or one that's far larger than 20" with scenarios {
+test "a generated cluster's half-mass radius is right, if it dwarfs the escape radius"
+    with scenarios {
   set_time_limit(120s)
   (options, radius) =
     each(("-n 1000 --escape-radius 0.01", 0.75), ("-n 100 --virial-radius 500", 357.0))
@@ -1077,7 +1078,7 @@ test "a remnant can't pass for one of a run's snapshots" with scenarios {
 const remnant_folders: List<Text> = ["", "./", "run/", "other/", "far/away/", "other/../"]
 
 // The names come from a real run, so a file that's added to the results later is covered too.
-test "nor for any file that a run writes, wherever it's put" (number: u32) with scenarios {
+test "a remnant can't pass for any result, wherever it's put" (number: u32) with scenarios {
   folder = each(remnant_folders)
   with_input(lone_star, () => {
     expect run_command("-i in.csv -o other --snapshots 1").exit_code == 0
@@ -1091,7 +1092,7 @@ test "nor for any file that a run writes, wherever it's put" (number: u32) with 
   })
 }
 
-test "a name that's only like those is allowed" with scenarios {
+test "a remnant's name that's only like a result's is allowed" with scenarios {
   file = each(
     "snapshot-left.csv",
     "snapshot-.csv",
@@ -1121,7 +1122,7 @@ test "a remnant's name that's taken stops the run at the start, and nothing is c
   })
 }
 
-test "one that's taken during the run fails at the end, and isn't replaced" with scenarios {
+test "a remnant's name that's taken during the run fails it, and isn't replaced" with scenarios {
   with_input(lone_star, () => {
     (result, _) = sim.pause_at_file_operation(
       60,

@@ -63,7 +63,7 @@ test "whatever its masses, a cluster is at rest at the origin, in balance" (more
   expect_balanced(whole, masses.sum(mass => mass), 1.0)
 }
 
-test "so it is at any size" {
+test "at any size, a cluster is at rest at the origin, in balance" {
   radius = each(1e-100, 0.8, 8.0, 1e100)
   masses: List<Positive> = [0.01, 150.0, 2.0, 0.3]
   expect_balanced(with_masses(resized(generate(masses, 1), radius), masses), 152.31, radius)

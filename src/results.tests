@@ -53,7 +53,7 @@ test "after a power cut, a snapshot that the history lists is all there" {
   expect_whole_or_unlisted(() => Disk.restart(each(0..4)))
 }
 
-test "so it is after a write fails" {
+test "after a write fails, a snapshot that the history lists is all there" {
   Fs.failing_changes = [each(0..45)]
   expect_whole_or_unlisted(() => { Fs.failing_changes = [] })
 }
@@ -106,7 +106,7 @@ test "after a power cut, a remnant is whole, or else it's missing and its save f
   expect_whole_or_no_remnant(() => Disk.restart(each(0..4)))
 }
 
-test "so is a remnant after a write fails" {
+test "after a write fails, a remnant is whole, or else it's missing and its save failed" {
   Fs.failing_changes = [each(0..20)]
   expect_whole_or_no_remnant(() => { Fs.failing_changes = [] })
 }

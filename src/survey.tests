@@ -271,7 +271,7 @@ test "a light group that's passing or leaving never gets a bound star flagged" (
   expect_bound_stars_remain(seed, group.stars(2.0 * F64(1.5).powi(pace)), radius)
 }
 
-test "nor does one that's flying apart, or that only just holds its fastest stars" {
+test "a group that's flying apart, or only just holds together, gets no bound star flagged" {
   (seed, group) = each(
     (0, Group { count: 13, mass: 0, size: 4, away: 0, stir: 9, seed: 8 }),
     (20, Group { count: 16, mass: 0, size: 1, away: 3, stir: 9, seed: 60 }),
@@ -330,7 +330,7 @@ test "the escape radius only decides which of a whole cluster's unbound stars ar
   }
 }
 
-test "nor does a large one let a distant group pull the center from a few stars" (
+test "no escape radius lets a distant group pull the center from a few stars" (
   group: Group,
   exponent: Exponent,
 ) {
