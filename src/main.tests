@@ -18,7 +18,7 @@ pub fn with_input(input: Str, scene: fn()) {
 
 // A run that prints these rows, whose cells are given with one space between them, and no warning.
 // It has an `introduction` just if it's in real units.
-fn success(rows: [Str], introduction: Str? = none, half_life: Str? = none) -> CommandResult {
+pub fn success(rows: [Str], introduction: Str? = none, half_life: Str? = none) -> CommandResult {
   var stdout = if introduction is some(line) {
     "{line}\n  time (Myr)       escaped  half-mass pc      binaries  energy error\n"
   } else {
@@ -37,7 +37,7 @@ fn success(rows: [Str], introduction: Str? = none, half_life: Str? = none) -> Co
   CommandResult { stdout }
 }
 
-fn complaint(exit_code: u8, message: Str) -> CommandResult {
+pub fn complaint(exit_code: u8, message: Str) -> CommandResult {
   CommandResult { exit_code, stderr: "cluster: {message}\n" }
 }
 
@@ -49,9 +49,9 @@ pub fn refusal(options: Str) -> Text {
   message
 }
 
-fn saved(name: Str) -> Text { read_file(name) else panic("{name} wasn't written") }
+pub fn saved(name: Str) -> Text { read_file(name) else panic("{name} wasn't written") }
 
-fn column(file: Str, name: Str) -> List<Text> {
+pub fn column(file: Str, name: Str) -> List<Text> {
   text = saved(file)
   var reader = csv.named_reader(text, ','), cells = List<Text>()
   while reader.next() {
@@ -164,7 +164,7 @@ test "a bound pair is listed at each snapshot" with scenarios {
 
 // The second star flies through the cluster from one side to the other, at 10 units in each
 // interval.
-const flyby = "{header}1,0,0,0,0,0,0\n1e-9,-25,1,0,10,0,0\n"
+pub const flyby = "{header}1,0,0,0,0,0,0\n1e-9,-25,1,0,10,0,0\n"
 
 test "a fast star counts as escaped only while it's beyond the radius" with scenarios {
   with_input(flyby, () => {
@@ -377,7 +377,7 @@ fn Swap.make(self) {
   }
 }
 
-fn files_in(folder: Path) -> List<(Text, Text)> {
+pub fn files_in(folder: Path) -> List<(Text, Text)> {
   io.list_names(folder).map(name => (name, io.read_text("{folder}/{name}")))
 }
 
@@ -628,150 +628,9 @@ test "a seed gives the same cluster in either units and at any size" with scenar
   })
 }
 
-test "a remnant carries a run on, in its own units" with scenarios {
-  two_leaving = """
-    1e-30,0,0,2.5,0,0,12
-    3e-30,-0.5,0,0,0,0,0
-    1.5e-30,0,-3,0,0,-9,0
-    2e-30,0.7,0,0,0.1,0,0
-    1.25e-30,0,1.5,0,0,0.5,0
-    """
-  with_input(real_header + two_leaving, () => {
-    expect run_command("--real-units -i in.csv --snapshots 2 --remnant left.csv -o first")
-      == success(
-        ["0 0 0.815 0 0.0e+00", "1 0 0.92 0 0.0e+00", "2 2 1.02 0 0.0e+00"],
-        introduction: "Mass 8.75e-30 Msun, no tide.",
-      )
-
-    expect column("left.csv", "id") == ["2", "4", "5"]
-    expect run_command("--real-units -i left.csv --snapshots 1 -o second") == success(
-      ["0 0 0.843 0 0.0e+00", "1 0 0.904 0 0.0e+00"],
-      introduction: "Mass 6.25e-30 Msun, no tide.",
-    )
-
-    expect column("second/snapshot-00000.csv", "id") == ["1", "2", "3"]
-    expect refusal("-i left.csv").contains("--real-units")
-  })
-}
-
-// The last star is as far away as the second, but it's bound.
-const one_escaped =
-  "{header}0.6,0.2,0,0,0,0.4,0\n0.01,0,0,30,0,0,1\n0.4,-0.3,0,0,0,-0.6,0\n0.02,0,40,0,0.1,0,0\n"
-
-test "a remnant can come from snapshot 0, and go anywhere" with scenarios {
-  file = each("left.csv", "first/left.csv", "first/next/left.csv", "far/away/left.csv")
-  with_input(one_escaped, () => {
-    expect run_command("-i in.csv --snapshots 0 --remnant {file} -o first")
-      == success(["0 1 0.2 1 0.0e+00"])
-    expect saved(file) == """
-      id,mass,x,y,z,vx,vy,vz,escaped
-      1,0.6,0.2,0,0,0,0.4,0,0
-      3,0.4,-0.3,0,0,0,-0.6,0,0
-      4,0.02,0,40,0,0.1,0,0,0
-
-      """
-    expect run_command("-i {file} --snapshots 0 -o second") == success(["0 0 0.2 1 0.0e+00"])
-  })
-}
-
-test "a star that has come back is in the remnant, until it leaves again" with scenarios {
-  (snapshots, ids) = each((0, "1"), (1, "1 2"), (4, "1 2"), (5, "1"))
-  with_input(flyby, () => {
-    expect run_command("-i in.csv -o run --snapshots {snapshots} --remnant left.csv").exit_code == 0
-    expect column("left.csv", "id").join(" ") == ids
-  })
-}
-
-test "a run that's refused, or can't follow its stars, saves no remnant" with scenarios {
-  with_input("{header}1,-0.5,0,0,0,0,0\n1,0.5,0,0,0,0,0\n", () => {
-    result = run_command("-i in.csv --softening 0 --remnant left.csv -o first")
-    expect result.exit_code == 1 and result.stderr.contains("collision")
-    expect result.stdout.lines() == success(["0 0 0.5 1 0.0e+00"]).stdout.lines()[..2]
-    expect refusal("-i in.csv --real-units --remnant left.csv").contains("--real-units")
-    expect run_command("-i in.csv --snapshots 0 --remnant left.csv -o first").exit_code == 3
-    expect read_file("left.csv") is none
-    expect refusal("-i left.csv").contains("left.csv")
-  })
-}
-
 test "the help lists --remnant" with scenarios {
   with_input("", () => {
     expect run_command("--help").stdout.contains("--remnant FILE")
-  })
-}
-
-fn expect_same_results(first: Str, second: Str) {
-  for name in [
-    "snapshot-00000", "snapshot-00001", "snapshot-00002", "history", "binaries", "escapes",
-  ] {
-    expect saved("{first}/{name}.csv") == saved("{second}/{name}.csv")
-  }
-}
-
-test "a remnant has just the stars that remain, and changes nothing else" (
-  count: FewStars,
-  seed: Int,
-  is_real: Bool,
-) with scenarios {
-  set_time_limit(120s)
-  (flag, units) = if is_real { ("--real-units", Units.real) } else { ("", Units.natural) }
-  var input = "id,{stars.columns(units)}\n"
-  for index, star in scattered(count, seed) { input.add("{star.cells(index, units)}\n") }
-
-  with_input(input, () => {
-    options = "{flag} -i in.csv --softening 0.05 --escape-radius 1 --interval 0.125 --snapshots 2"
-    without = run_command("{options} -o plain")
-    expect without.exit_code == 0
-    expect run_command("{options} -o run --remnant run/left.csv") == without
-    expect_same_results("plain", "run")
-    kept = saved("plain/snapshot-00002.csv").lines().filter(line => not line.ends_with(",1"))
-    expect saved("run/left.csv") == "{kept.join("\n")}\n"
-  })
-}
-
-// This run ends with a warning, which mustn't be lost either.
-test "a remnant that can't be written is named, and costs no file or result" with scenarios {
-  (file, why) = each(
-    ("run", "it already exists"),
-    ("in.csv/left.csv", "it isn't a folder"),
-    ("run/snapshot-00001.csv/next/left.csv", "it isn't a folder"),
-  )
-  with_input(one_escaped, () => {
-    options = "-i in.csv --snapshots 2 --accuracy 1000"
-    without = run_command("{options} -o plain")
-    expect without.exit_code == 0 and without.stderr.contains("warning")
-    expect run_command("{options} -o run --remnant {file}") == CommandResult {
-      exit_code: 3,
-      stdout: without.stdout,
-      stderr: "{without.stderr}cluster: can't write the remnant: \"{file}\": {why}\n",
-    }
-
-    expect saved("in.csv") == one_escaped
-    expect_same_results("plain", "run")
-  })
-}
-
-// The second runs while the first is paused before each of its file operations in turn.
-test "of two runs at once, only one gets the remnant's name" with scenarios {
-  set_time_limit(120s)
-  operation = each(1..=150)
-  with_input(lone_star, () => {
-    (first, second) = sim.pause_at_file_operation(
-      operation,
-      1m,
-      () => run_command("-i in.csv -o first --snapshots 0 --remnant next/left.csv"),
-      _ => run_command("-i in.csv -o second --snapshots 1 --remnant next/left.csv"),
-    )
-
-    if operation == 150 { expect second is none }  // So no operation was left out.
-    if second is some(other) {
-      expect (first.exit_code, other.exit_code) is (0, 3) | (3, 0)
-      loser = if first.exit_code == 3 { first } else { other }
-      expect loser.stderr.contains("can't write the remnant: \"next/left.csv\"")
-    }
-
-    last = if first.exit_code == 0 { "first/snapshot-00000" } else { "second/snapshot-00001" }
-    expect saved("next/left.csv") == saved("{last}.csv")
   })
 }
 
@@ -868,7 +727,7 @@ fn softening_warning(first: Int, second: Int) -> Text {
 }
 
 // They're 30 AU apart, on a circular orbit.
-const two_suns = "{real_header}1,7.27e-5,0,0,0,3.845,0\n1,-7.27e-5,0,0,0,-3.845,0\n"
+pub const two_suns = "{real_header}1,7.27e-5,0,0,0,3.845,0\n1,-7.27e-5,0,0,0,-3.845,0\n"
 
 test "a real binary that the softening would break up brings a warning" with scenarios {
   with_input(two_suns, () => {
@@ -914,73 +773,5 @@ test "a run warns just if some pair starts within the softening, and would be bo
     result = run_command("-i in.csv -o run --snapshots 0 --softening {softening} {tide}")
     expect result.exit_code == 0
     expect if warnings.is_empty() { result.stderr == "" } else { warnings.has(result.stderr) }
-  })
-}
-
-test "a remnant can't pass for one of a run's snapshots" with scenarios {
-  with_input("", () => {
-    expect refusal("-n 8 --snapshots 1 --remnant run/snapshot-00002.csv").contains("--remnant")
-  })
-}
-
-const remnant_folders: List<Text> = ["", "./", "run/", "other/", "far/away/", "other/../"]
-
-// The names come from a real run, so a file that's added to the results later is covered too.
-test "a remnant can't pass for any result, wherever it's put" (number: u32) with scenarios {
-  folder = each(remnant_folders)
-  with_input(lone_star, () => {
-    expect run_command("-i in.csv -o other --snapshots 1").exit_code == 0
-    before = (io.list_names("."), files_in("other"))
-    for name in io.list_names("other")
-        + ["snapshot-{number}.csv", "snapshot-{number.zero_pad(25)}.csv"] {
-      expect refusal("-i in.csv --remnant {folder}{name}").contains("--remnant")
-    }
-
-    expect (io.list_names("."), files_in("other")) == before
-  })
-}
-
-test "a remnant's name that's only like a result's is allowed" with scenarios {
-  file = each(
-    "snapshot-left.csv",
-    "snapshot-.csv",
-    "snapshot-1a.csv",
-    "snapshot--1.csv",
-    "snapshot-1.csv.bak",
-    "my-history.csv",
-    "history.csv/left.csv",
-  )
-  with_input(two_suns, () => {
-    expect run_command("--real-units --softening 0 --remnant {file} -i in.csv --snapshots 0 -o run")
-      == success(["0 0 7.27e-05 1 0.0e+00"], introduction: "Mass 2 Msun, no tide.")
-    expect saved(file) == saved("run/snapshot-00000.csv")
-  })
-}
-
-test "a remnant's name that's taken stops the run at the start, and nothing is created"
-    with scenarios {
-  file = each("left.csv", "in.csv", "full", "full/left.csv", "full/../left.csv")
-  with_input(two_suns, () => {
-    for mine in ["left.csv", "full/left.csv"] { write_file("{mine}", "mine\n") }
-    before = io.list_names(".")
-    expect run_command("--real-units --remnant {file} -i in.csv --snapshots 0 -o run")
-      == complaint(3, "can't write the remnant: \"{file}\": it already exists")
-    expect io.list_names(".") == before
-    expect saved("left.csv") == "mine\n" and saved("full/left.csv") == "mine\n"
-  })
-}
-
-test "a remnant's name that's taken during the run fails it, and isn't replaced" with scenarios {
-  with_input(lone_star, () => {
-    (result, _) = sim.pause_at_file_operation(
-      60,
-      1m,
-      () => run_command("-i in.csv -o run --snapshots 2 --remnant left.csv"),
-      _ => write_file("left.csv", "mine\n"),
-    )
-
-    expect result.exit_code == 3 and result.stderr.contains("left.csv")
-    expect column("run/history.csv", "snapshot") == ["0", "1", "2"]
-      and saved("left.csv") == "mine\n"
   })
 }
