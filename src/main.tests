@@ -1,14 +1,19 @@
 // These tests run the real main on a simulated machine. Those of an ordinary run are here, after
 // the helpers. The rest are in command/, with a file for each subject.
 import csv
-import sim
-import server/scenarios { CommandResult, check_concurrent, read_file, run_command, write_file }
-import ./helpers { FewStars, equal_masses, header, real_header, scattered }
+import server/scenarios { CommandResult, read_file, run_command }
+import ./helpers { header, real_header }
 import ./plain
-import ./stars { vector_cells }
 
 pub const lone_star = "{header}2,1,0,0,0,0.5,0\n"
 pub const falling_pair = "{header}0.5,-1,0,0,0,0,0\n0.5,1,0,0,0,0,0\n"
+
+// The second star flies through the cluster from one side to the other, at 10 units in each
+// interval.
+pub const flyby = "{header}1,0,0,0,0,0,0\n1e-9,-25,1,0,10,0,0\n"
+
+// They're 30 AU apart, on a circular orbit.
+pub const two_suns = "{real_header}1,7.27e-5,0,0,0,3.845,0\n1,-7.27e-5,0,0,0,-3.845,0\n"
 
 pub fn with_input(input: Str, scene: fn()) {
   scenarios.run(main, autostart: false, files: [("in.csv", input)], scene)
@@ -49,6 +54,8 @@ pub fn refusal(options: Str) -> Text {
 
 pub fn saved(name: Str) -> Text { read_file(name) else panic("{name} wasn't written") }
 
+pub fn saved_stars(file: Str) -> List<Star> { stars.parse(saved(file), :natural) }
+
 pub fn column(file: Str, name: Str) -> List<Text> {
   text = saved(file)
   var reader = csv.named_reader(text, ','), cells = List<Text>()
@@ -61,6 +68,10 @@ pub fn column(file: Str, name: Str) -> List<Text> {
 
 pub fn numbers(file: Str, name: Str) -> List<F64> {
   column(file, name).map(cell => cell.to_float() else panic("{cell} isn't a number"))
+}
+
+pub fn files_in(folder: Path) -> List<(Text, Text)> {
+  io.list_names(folder).map(name => (name, io.read_text("{folder}/{name}")))
 }
 
 test "a run writes its snapshots, its history and its progress" with scenarios {
@@ -94,8 +105,6 @@ test "a cluster in a galaxy keeps every star, and its energy" with scenarios {
   })
 }
 
-fn saved_stars(file: Str) -> List<Star> { stars.parse(saved(file), :natural) }
-
 test "a grain at the tidal radius stays there, whatever the cluster's mass" with scenarios {
   mass = each(0.25, 1.0, 8.0)
   with_input("{header}{mass},0,0,0,0,0,0\n1e-30,4,0,0,0,0,0\n", () => {
@@ -111,14 +120,6 @@ test "the tide is for the mass of the escaped stars too" with scenarios {
     expect run_command("-i in.csv -o run --snapshots 0 --tidal-radius 2").exit_code == 0
     expect column("run/history.csv", "escaped") == ["1"]
     expect numbers("run/history.csv", "tidal") == [-60_000.0]
-  })
-}
-
-test "the seed chooses the sphere" with scenarios {
-  (option, seed) = each(("", 1), ("--seed 1", 1), ("--seed 2", 2), ("--seed -7", -7))
-  with_input("", () => {
-    expect run_command("-n 5 -o run --snapshots 0 {option}").exit_code == 0
-    expect saved_stars("run/snapshot-00000.csv") == plummer.generate(equal_masses(5), seed)
   })
 }
 
@@ -160,10 +161,6 @@ test "a bound pair is listed at each snapshot" with scenarios {
   })
 }
 
-// The second star flies through the cluster from one side to the other, at 10 units in each
-// interval.
-pub const flyby = "{header}1,0,0,0,0,0,0\n1e-9,-25,1,0,10,0,0\n"
-
 test "a snapshot can start another run" with scenarios {
   with_input("", () => {
     expect run_command("-n 8 -o whole --snapshots 2 --tidal-radius 3").exit_code == 0
@@ -195,135 +192,8 @@ test "the help gives the units" with scenarios {
   })
 }
 
-test "a folder that has files in it is left alone" with scenarios {
-  with_input(lone_star, () => {
-    expect run_command("-i in.csv -o .")
-      == complaint(3, "can't write the results: \".\": the folder isn't empty")
-    expect saved("in.csv") == lone_star and read_file("history.csv") is none
-  })
-}
-
-test "of two runs at once, only one gets the folder" with scenarios {
-  with_input(lone_star, () => {
-    check_concurrent(
-      "-i in.csv -o run --snapshots 1",
-      "-i in.csv -o run --snapshots 1 --interval 2",
-    )
-  })
-}
-
-type Swap = removed | moved | emptied
-
-fn Swap.make(self) {
-  match self {
-    :removed => io.remove_tree("run")
-    :moved => io.rename("run", "moved")
-    :emptied => for name in io.list_names("run") { io.remove("run/{name}") }
-  }
-}
-
-pub fn files_in(folder: Path) -> List<(Text, Text)> {
-  io.list_names(folder).map(name => (name, io.read_text("{folder}/{name}")))
-}
-
-// The run is paused before each of its file operations in turn, once it has listed snapshot 0.
-test "whenever a run's folder is swapped, it stops, and leaves what's there alone" with scenarios {
-  set_time_limit(120s)
-  (swap, has_second_run, operation) = (each(Swap.all), each(false, true), each(1..=300))
-  with_input(falling_pair, () => {
-    expect run_command("-n 3 -o other --snapshots 0").exit_code == 0
-    (result, left) = sim.pause_at_file_operation(
-      operation,
-      1m,
-      () => run_command("-i in.csv -o run --snapshots 2"),
-      _ => {
-        if (read_file("run/history.csv") else "").lines().size is not 2 | 3 { return none }
-        swap.make()
-        io.make_folders("run")
-        if has_second_run {
-          for (name, text) in files_in("other") { write_file("run/{name}", text) }
-        }
-
-        files_in("run")
-      },
-    )
-
-    if operation == 300 { expect left is none }  // So no operation was left out.
-    if left is some(some(files)) {
-      expect result.exit_code == 3 and result.stderr.contains("can't write the results")
-
-      // README.md's one gap: a folder that's emptied just as a snapshot is begun may still get it.
-      var found = files_in("run")
-      if swap == :emptied and found.size == files.size + 1 {
-        found.retain(((name, _)) => name is not "snapshot-00001.csv" | "snapshot-00002.csv")
-      }
-
-      expect found == files
-    }
-  })
-}
-
-test "in real units, each star has one solar mass, or the one that's drawn" with scenarios {
-  (option, mass) = each(("", "1"), ("--masses 0.1:0.1", "0.1"))
-  with_input("", () => {
-    expect run_command("--real-units -n 7 {option} -o run --snapshots 0").exit_code == 0
-    expect column("run/snapshot-00000.csv", "mass_msun") == List<Text>.filled(7, mass)
-  })
-}
-
-test "a star's mass has nothing to do with its place or its speed" with scenarios {
-  set_time_limit(120s)
-  with_input("", () => {
-    expect run_command("--real-units -n 2000 --masses 0.08:10 -o run --snapshots 0").exit_code == 0
-    cluster = stars.parse(saved("run/snapshot-00000.csv"), :real)
-    by_place = cluster.sorted_by(star => star.position.length())
-    by_speed = cluster.sorted_by(star => star.velocity.length())
-    for quarter in (by_place + by_speed).chunks(500) {
-      expect (F64(quarter.count(star => star.mass < 0.5)) / 500.0).is_near(0.764, 0.06)
-    }
-  })
-}
-
-test "a generated pair is half its virial radius apart, in either units" with scenarios {
-  with_input("", () => {
-    pair = "-n 2 --masses 3:3 --snapshots 0"
-    orbit = "--orbit-radius 4 --orbit-speed 200"
-    expect run_command("--real-units {pair} --virial-radius 0.8 {orbit} -o first")
-      == success(["0 0 0.2 1 0.0e+00"], introduction: "Mass 6 Msun, tidal radius 1.51 pc.")
-    expect refusal("-i first/snapshot-00000.csv").contains("--real-units")
-    expect run_command("--real-units -i first/snapshot-00000.csv --snapshots 0 -o second")
-      == success(["0 0 0.2 1 0.0e+00"], introduction: "Mass 6 Msun, no tide.")
-    expect run_command("{pair} --virial-radius 8 -o natural") == success(["0 0 2 1 0.0e+00"])
-  })
-}
-
-test "a seed gives the same cluster in either units and at any size" with scenarios {
-  options = "-n 9 --seed 5 --snapshots 0 {each("", "--masses 0.01:150")}"
-  (flag, units, radius) = each(
-    ("", Units.natural, 0.3),
-    ("--real-units", Units.real, 1.0),
-    ("--real-units", Units.real, 7.0),
-  )
-  with_input("", () => {
-    expect run_command("{options} -o usual").exit_code == 0
-    expect run_command("{options} {flag} --virial-radius {radius} -o scaled").exit_code == 0
-    usual = saved_stars("usual/snapshot-00000.csv")
-    scaled = stars.parse(saved("scaled/snapshot-00000.csv"), units)
-    mass = stars.total_mass(scaled)
-    expect stars.total_mass(usual).is_near(1.0, 1e-14)
-    for index, star in usual {
-      expect (scaled[index].mass / mass).is_near(star.mass, 1e-14)
-      expect (scaled[index].position.scale(1.0 / radius) - star.position).length() < 1e-14
-      expect (scaled[index].velocity.scale((radius / mass).sqrt()) - star.velocity).length() < 1e-14
-    }
-  })
-}
-
 test "the help lists --remnant" with scenarios {
   with_input("", () => {
     expect run_command("--help").stdout.contains("--remnant FILE")
   })
 }
-
-// They're 30 AU apart, on a circular orbit.
-pub const two_suns = "{real_header}1,7.27e-5,0,0,0,3.845,0\n1,-7.27e-5,0,0,0,-3.845,0\n"
