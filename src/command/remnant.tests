@@ -179,18 +179,29 @@ test "a remnant's name that's taken stops the run at the start, and nothing is c
   })
 }
 
+// The run is paused before each of its file operations in turn. The name is taken there if the run
+// has its folder, and so has already found the name free, but hasn't yet saved the remnant.
 test "a remnant's name that's taken during the run fails it, and isn't replaced" with scenarios {
+  set_time_limit(120s)
+  operation = each(1..=300)
   with_input(lone_star, () => {
-    (result, _) = sim.pause_at_file_operation(
-      60,
+    (result, was_taken) = sim.pause_at_file_operation(
+      operation,
       1m,
       () => run_command("-i in.csv -o run --snapshots 2 --remnant left.csv"),
-      _ => write_file("left.csv", "mine\n"),
+      _ => {
+        is_midway = io.exists("run") and not io.exists("left.csv")
+        if is_midway { write_file("left.csv", "mine\n") }
+        is_midway
+      },
     )
 
-    expect result.exit_code == 3 and result.stderr.contains("left.csv")
-    expect column("run/history.csv", "snapshot") == ["0", "1", "2"]
-      and saved("left.csv") == "mine\n"
+    if operation == 300 { expect was_taken is none }  // So no operation was left out.
+    if was_taken == true {
+      expect result.exit_code == 3 and result.stderr.contains("left.csv")
+      expect column("run/history.csv", "snapshot") == ["0", "1", "2"]
+        and saved("left.csv") == "mine\n"
+    }
   })
 }
 
