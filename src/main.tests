@@ -6,6 +6,7 @@ import ./helpers { header, real_header }
 import ./plain
 
 pub const lone_star = "{header}2,1,0,0,0,0.5,0\n"
+pub const unequal_pair = "{header}3,0,0,0,0,0,0\n1,8,0,0,0,0.5,0\n"
 pub const falling_pair = "{header}0.5,-1,0,0,0,0,0\n0.5,1,0,0,0,0,0\n"
 
 // The second star flies through the cluster from one side to the other, at 10 units in each

@@ -1,7 +1,7 @@
 // Which stars are taken for the cluster, and which count as escaped.
 import server/scenarios { run_command, write_file }
 import ../helpers { header }
-import ../main { column, flyby, numbers, saved, success, with_input }
+import ../main { column, flyby, numbers, saved, success, unequal_pair, with_input }
 
 test "a fast star counts as escaped only while it's beyond the radius" with scenarios {
   with_input(flyby, () => {
@@ -64,6 +64,15 @@ test "a distant triple gets no bound star flagged, and stays unflagged itself" w
   })
 }
 
+test "an input's own flags are ignored" with scenarios {
+  input = "name,vz,vy,vx,z,y,x,mass,escaped\r\n"
+    + "A,0,0.4,0,0,0,0.2,0.6,1\r\nB,0,-0.6,0,0,0,-0.3,0.4,1\r\nC,1,0,0,30,0,0,0.01,0\r\n"
+  with_input(input, () => {
+    expect run_command("-i in.csv --snapshots 0 -o run") == success(["0 1 0.2 1 0.0e+00"])
+    expect column("run/snapshot-00000.csv", "escaped") == ["0", "0", "1"]
+  })
+}
+
 test "a cluster dissolves down to its last star" with scenarios {
   with_input("{header}1,-8,0,0,-10,0,0\n1,8,0,0,10,0,0\n", () => {
     expect run_command("-i in.csv -o run --snapshots 2").stdout
@@ -115,6 +124,13 @@ const jacks = """
 
   """
 
+test "a lone star that flies past is what escapes, though it has most of the mass" with scenarios {
+  with_input(header + jacks + "20,100,0,0,10,0,0\n", () => {
+    expect run_command("-i in.csv --snapshots 0 -o run")
+      == success(["0 1 1.25 3 0.0e+00"], half_life: "0")
+  })
+}
+
 // Seven stars within 0.05 of `x`, each with a speed of 10.
 fn dwarfs(mass: F64, x: F64) -> List<Text> {
   places: List<Text> = [
@@ -153,6 +169,15 @@ test "a small escape radius doesn't spoil the half-mass radius" with scenarios {
   with_input(header + jacks, () => {
     expect run_command("--escape-radius 0.01 -i in.csv --snapshots 0 -o run")
       == success(["0 0 1.25 3 0.0e+00"])
+  })
+}
+
+// Their center of mass is 2 from the heavy star.
+test "a small escape radius moves the center onto a star that has half the mass" with scenarios {
+  (option, radius) = each(("", "2"), ("--escape-radius 4", "0"))
+  with_input(unequal_pair, () => {
+    expect run_command("-i in.csv {option} --snapshots 0 -o run")
+      == success(["0 0 {radius} 1 0.0e+00"])
   })
 }
 

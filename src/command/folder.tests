@@ -2,13 +2,23 @@
 import io
 import sim
 import server/scenarios { check_concurrent, read_file, run_command, write_file }
-import ../main { complaint, falling_pair, files_in, lone_star, saved, with_input }
+import ../main { complaint, falling_pair, files_in, lone_star, saved, unequal_pair, with_input }
 
 test "a folder that has files in it is left alone" with scenarios {
   with_input(lone_star, () => {
     expect run_command("-i in.csv -o .")
       == complaint(3, "can't write the results: \".\": the folder isn't empty")
     expect saved("in.csv") == lone_star and read_file("history.csv") is none
+  })
+}
+
+test "an earlier run's folder is left alone" with scenarios {
+  with_input(unequal_pair, () => {
+    expect run_command("-i in.csv --snapshots 0 -o run").exit_code == 0
+    before = files_in("run")
+    expect run_command("-i in.csv --snapshots 0 -o run")
+      == complaint(3, "can't write the results: \"run\": the folder isn't empty")
+    expect files_in("run") == before
   })
 }
 

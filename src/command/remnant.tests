@@ -4,7 +4,8 @@ import sim
 import server/scenarios { CommandResult, read_file, run_command, write_file }
 import ../helpers { FewStars, header, real_header, scattered }
 import ../main {
-  column, complaint, files_in, flyby, lone_star, refusal, saved, success, two_suns, with_input,
+  column, complaint, files_in, flyby, lone_star, refusal, saved, success, two_suns, unequal_pair,
+  with_input,
 }
 import ../stars
 import ../units { Units }
@@ -123,6 +124,16 @@ test "a remnant that can't be written is named, and costs no file or result" wit
 
     expect saved("in.csv") == one_escaped
     expect_same_results("plain", "run")
+  })
+}
+
+test "a remnant that's below a file only fails at the end" with scenarios {
+  with_input(unequal_pair, () => {
+    expect run_command("-i in.csv --snapshots 0 --remnant in.csv/left.csv -o run")
+      == CommandResult {
+        ..complaint(3, "can't write the remnant: \"in.csv/left.csv\": it isn't a folder"),
+        stdout: success(["0 0 2 1 0.0e+00"]).stdout,
+      }
   })
 }
 

@@ -27,8 +27,16 @@ test "a run that loses its energy says so" with scenarios {
   })
 }
 
+const parabolic_pair = "{header}1,0,0,0,0,1,0\n1,1,0,0,0,-1,0\n"
+
+test "a pair at just its escape speed isn't a binary, and its error is blank" with scenarios {
+  with_input(parabolic_pair, () => {
+    expect run_command("-i in.csv --softening 0 --snapshots 0 -o run") == success(["0 0 0.5 0 -"])
+  })
+}
+
 test "a run whose energy starts at 0 still warns, though its errors are blank" with scenarios {
-  with_input("{header}1,0,0,0,0,1,0\n1,1,0,0,0,-1,0\n", () => {
+  with_input(parabolic_pair, () => {
     options = "-i in.csv --snapshots 2 --softening 0"
     expect run_command("{options} -o fine").stderr == ""
     result = run_command("{options} -o coarse --accuracy 1000")
