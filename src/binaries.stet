@@ -1,6 +1,6 @@
 // Bound pairs: two stars that are each other's nearest neighbor, and too slow to part.
 import ./evolution { Physics }
-import ./neighbors { Neighbor }
+import ./population { Population }
 import ./stars { Star }
 
 // `first` and `second` are indexes of stars. The orbit is the one that they'd follow if left alone.
@@ -13,13 +13,15 @@ pub data Binary {
 }
 
 // The most tightly bound come first.
-pub fn find(cluster: [Star], near: [List<Neighbor>], physics: Physics) -> List<Binary> {
+pub fn find(population: Population) -> List<Binary> {
   var found = List<Binary>()
-  for first, around in near {
+  for first, around in population.near {
     nearest = around.first() else continue
     second = nearest.star
-    if first < second and near[second][0].star == first {
-      if orbit(cluster, first, second, physics) is some(binary) { found.push(binary) }
+    if first < second and population.near[second][0].star == first {
+      if orbit(population.stars, first, second, population.physics) is some(binary) {
+        found.push(binary)
+      }
     }
   }
 

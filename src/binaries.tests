@@ -2,7 +2,7 @@ import ./galaxy { Galaxy }
 import ./helpers { FewStars, scattered, star }
 
 fn found_in(cluster: [Star], physics: Physics = Physics {}) -> List<Binary> {
-  find(cluster, neighbors.find(cluster), physics)
+  find(Population.of(cluster, physics))
 }
 
 // Their escape speed is 2.

@@ -1,9 +1,8 @@
 // Stars that hold each other would look bound to the cluster wherever they went. So this gathers
 // each such group into one body, which only the other stars can hold.
 import graph
-import ./evolution { Physics }
 import ./gravity { Softening }
-import ./neighbors { Neighbor }
+import ./population { Population }
 import ./stars { Star, Vector }
 
 // A star or a group. Its velocity is in axes that don't turn, and its potential is from the
@@ -12,21 +11,15 @@ pub data Body { stars: List<Star>, mass: F64, position: Vector, velocity: Vector
 
 // `size` is the cluster's half-mass radius. Neighbors are joined nearest first, so a triple's outer
 // star meets the inner two as one body.
-pub fn gather(
-  cluster: [Star],
-  near: [List<Neighbor>],
-  potentials: [F64],
-  center: Vector,
-  size: F64,
-  physics: Physics,
-) -> List<Body> {
+pub fn gather(population: Population, center: Vector, size: F64) -> List<Body> {
+  (cluster, physics) = (population.stars, population.physics)
   var groups = graph.UnionFind()
   var found = List.filled_by(cluster.size, index => Body {
     stars: [cluster[index]],
     mass: cluster[index].mass,
     position: cluster[index].position,
     velocity: physics.galaxy.unturned_velocity(cluster[index]),
-    potential: potentials[index],
+    potential: population.potentials[index],
   })
 
   // The cluster is taken for a point mass, whose pull grows no more within `size`.
@@ -34,7 +27,7 @@ pub fn gather(
   distances = cluster.map(star => max((star.position - center).length(), size))
 
   // A group is kept in its first star's place, which is its root.
-  for pair in close_pairs(cluster, near, distances) {
+  for pair in close_pairs(population, distances) {
     (a, b) = (groups.find(pair.first), groups.find(pair.second))
     cluster_depth = total_mass / min(distances[pair.first], distances[pair.second])
     if a == b or found[a].is_flying_past(found[b], cluster_depth) { continue }
@@ -57,10 +50,11 @@ data Pair { first: Size, second: Size, distance: F64 }
 
 // The neighbors that are within their Hill radius, where their pull on each other beats the tide of
 // all the mass at their `distances`.
-fn close_pairs(cluster: [Star], near: [List<Neighbor>], distances: [F64]) -> List<Pair> {
+fn close_pairs(population: Population, distances: [F64]) -> List<Pair> {
+  cluster = population.stars
   total_mass = stars.total_mass(cluster)
   var pairs = List<Pair>()
-  for first, around in near {
+  for first, around in population.near {
     for neighbor in around {
       (second, distance) = (neighbor.star, neighbor.distance)
       ratio = distance / min(distances[first], distances[second])

@@ -1,10 +1,9 @@
 import vectors { vec3 }
-import ./energy
+import ./evolution { Physics }
 import ./helpers { FewStars, origin, scattered, star }
 
 fn gathered(cluster: [Star], physics: Physics = Physics {}) -> List<Body> {
-  potentials = energy.potentials(cluster, physics.softening)
-  gather(cluster, neighbors.find(cluster), potentials, origin, 0.5, physics)
+  gather(Population.of(cluster, physics), origin, 0.5)
 }
 
 fn sizes(cluster: [Star]) -> List<Size> { gathered(cluster).map(body => body.stars.size) }

@@ -1,8 +1,8 @@
 import ./galaxy { Galaxy }
 import ./helpers { FewStars, equal_masses, origin, scattered, star }
 import ./members
-import ./neighbors
 import ./plummer
+import ./population { Population }
 import ./shape
 
 fn judged_from(
@@ -12,15 +12,14 @@ fn judged_from(
   radius: F64,
   physics: Physics = Physics {},
 ) -> List<Standing> {
-  potentials = energy.potentials(cluster, physics.softening)
-  bound = members.find(cluster, neighbors.find(cluster), potentials, center, radius, physics)
-  judge(cluster, potentials, pairs, center, bound.velocity, radius, physics)
+  population = Population.of(cluster, physics)
+  drift = members.find(population, center, radius).velocity
+  judge(cluster, population.potentials, pairs, center, drift, radius, physics)
 }
 
 fn judged(cluster: [Star], radius: F64, physics: Physics = Physics {}) -> List<Standing> {
-  near = neighbors.find(cluster)
-  pairs = binaries.find(cluster, near, physics)
-  judged_from(shape.center(cluster, near, radius), cluster, pairs, radius, physics)
+  population = Population.of(cluster, physics)
+  judged_from(shape.center(population, radius), cluster, binaries.find(population), radius, physics)
 }
 
 fn escaped(cluster: [Star], radius: F64, physics: Physics = Physics {}) -> List<Bool> {
@@ -70,7 +69,7 @@ test "a pair's hold on each other doesn't round the cluster's pull away" {
     star(1.0, [8e6, 0.0, 0.0], [speed, 0.0, 0.0]),
     star(1.0, [8e6, apart, 0.0], [speed, 0.0, 0.0]),
   ]
-  pairs = binaries.find(cluster, neighbors.find(cluster), Physics {})
+  pairs = binaries.find(Population.of(cluster, Physics {}))
   found = judged_from(origin, cluster, pairs, 4.0)
   expect found.map(standing => standing.has_escaped) == [false, false, leaves, leaves]
 }
@@ -209,8 +208,7 @@ test "a single star's energy matches a plain sum over the others" {
   expect 0 < remaining(cluster, found).size < cluster.size
 
   // The velocity is that of these stars. They're the bound ones, and one that's in a bound group.
-  potentials = energy.potentials(cluster, 0.0)
-  bound = members.find(cluster, neighbors.find(cluster), potentials, origin, 3.0, Physics {}).stars
+  bound = members.find(Population.of(cluster, Physics {}), origin, 3.0).stars
   var momentum = vec3(0.0, 0.0, 0.0), exceptions = 0
   for index, one in cluster {
     if bound.has(one) { momentum = momentum + one.velocity.scale(one.mass) }

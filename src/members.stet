@@ -1,8 +1,7 @@
 // Which stars the cluster holds, and so how fast it's going.
 import vectors { vec3 }
 import ./bodies { Body }
-import ./evolution { Physics }
-import ./neighbors { Neighbor }
+import ./population { Population }
 import ./shape
 import ./stars { Star, Vector }
 
@@ -13,17 +12,10 @@ pub data Members { stars: List<Star>, velocity: Vector }
 // starts from the stars within `reach` of the center, and is then corrected this many times.
 const corrections = 3
 
-pub fn find(
-  cluster: [Star],
-  near: [List<Neighbor>],
-  potentials: [F64],
-  center: Vector,
-  reach: F64,
-  physics: Physics,
-) -> Members {
-  within = cluster.filter(star => (star.position - center).length() <= reach)
+pub fn find(population: Population, center: Vector, reach: F64) -> Members {
+  within = population.stars.filter(star => (star.position - center).length() <= reach)
   size = shape.half_mass_radius(within, center) else 0.0
-  gathered = bodies.gather(cluster, near, potentials, center, size, physics)
+  gathered = bodies.gather(population, center, size)
 
   // These are borrowed, so that sifting them doesn't copy their stars.
   var candidates = List<read Body>()

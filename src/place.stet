@@ -1,7 +1,6 @@
 // Which of the stars are the cluster, and so where it is.
-import ./evolution { Physics }
 import ./members
-import ./neighbors { Neighbor }
+import ./population { Population }
 import ./shape { Bulk }
 import ./stars { Star, Vector }
 
@@ -11,16 +10,10 @@ pub data Place { center: Vector, reach: F64 }
 // This many half-mass radii hold 95% of a Plummer sphere.
 const radii_in_reach = 4.0
 
-pub fn find(
-  cluster: [Star],
-  near: [List<Neighbor>],
-  potentials: [F64],
-  escape_radius: F64,
-  physics: Physics,
-) -> Place {
+pub fn find(population: Population, escape_radius: F64) -> Place {
   // If it isn't whole, there's nothing to go by but the escape radius, and where it's densest.
-  bound = whole_cluster(cluster, near, potentials, physics)
-    else return Place { center: shape.center(cluster, near, escape_radius), reach: escape_radius }
+  bound = whole_cluster(population)
+    else return Place { center: shape.center(population, escape_radius), reach: escape_radius }
 
   bulk = Bulk.of(bound)
   var reach = radii_in_reach * bulk.radius
@@ -32,18 +25,13 @@ pub fn find(
     reach = min(radii_in_reach * companion, escape_radius)
   }
 
-  Place { center: shape.center(cluster, near, reach, bulk), reach }
+  Place { center: shape.center(population, reach, bulk), reach }
 }
 
 // The stars that are bound together, if they have most of the mass. One star isn't a cluster.
-fn whole_cluster(
-  cluster: [Star],
-  near: [List<Neighbor>],
-  potentials: [F64],
-  physics: Physics,
-) -> List<Star>? {
-  bound =
-    members.find(cluster, near, potentials, shape.middle(cluster), F64.infinity(), physics).stars
+fn whole_cluster(population: Population) -> List<Star>? {
+  cluster = population.stars
+  bound = members.find(population, shape.middle(cluster), F64.infinity()).stars
   if bound.size < 2 or stars.total_mass(bound) <= 0.5 * stars.total_mass(cluster) { return none }
   bound
 }

@@ -1,6 +1,7 @@
 // Where the cluster is, and how large.
 import vectors { vec3 }
 import ./neighbors { Neighbor }
+import ./population { Population }
 import ./stars { Star, Vector }
 
 // Where a whole cluster's mass is: half of it is within `radius` of `middle`. A light group can't
@@ -17,10 +18,9 @@ pub fn Bulk.distance_to(self, star: Star) -> F64 { (star.position - @middle).len
 // The density center of Casertano and Hut (1985), with the density squared. Only stars within
 // `radius` of the bulk's middle count, or if there's none, of the densest star. Otherwise those
 // that left long ago could drag it into empty space.
-pub fn center(cluster: [Star], near: [List<Neighbor>], radius: F64, bulk: Bulk? = none) -> Vector {
-  require cluster.size > 0, near.size == cluster.size
-
-  density = densities(cluster, near, radius, bulk)
+pub fn center(population: Population, radius: F64, bulk: Bulk? = none) -> Vector {
+  cluster = population.stars
+  density = densities(population, radius, bulk)
   densest = density.find_max_by(value => value) else panic("there are stars")
   anchor = bulk?.middle else cluster[densest].position
   var moment = vec3(0.0, 0.0, 0.0), total_weight = 0.0
@@ -37,7 +37,8 @@ pub fn center(cluster: [Star], near: [List<Neighbor>], radius: F64, bulk: Bulk? 
 
 // Each star's density is that of the ball that holds its neighbors. The ball stops at `radius`, for
 // a remnant with too few stars to fill it. Volumes are relative, so that none overflows.
-fn densities(cluster: [Star], near: [List<Neighbor>], radius: F64, bulk: Bulk?) -> List<F64> {
+fn densities(population: Population, radius: F64, bulk: Bulk?) -> List<F64> {
+  (cluster, near) = (population.stars, population.near[..])
   total_mass = stars.total_mass(cluster)
   balls = List.filled_by(cluster.size, index => {
     around = near[index][..ball_size(cluster, index, near[index], total_mass)]

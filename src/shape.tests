@@ -1,8 +1,9 @@
+import ./evolution { Physics }
 import ./helpers { FewStars, equal_masses, origin, scattered, star }
 import ./plummer
 
 fn center_of(cluster: [Star], radius: F64 = 20.0) -> Vector {
-  center(cluster, neighbors.find(cluster), radius)
+  center(Population.of(cluster, Physics {}), radius)
 }
 
 test "the center of one or two stars is their center of mass" {

@@ -4,8 +4,9 @@ import ./energy { Energy }
 import ./escape { Standing }
 import ./evolution { Physics }
 import ./members
-import ./neighbors { Neighbor }
+import ./neighbors
 import ./place { Place }
+import ./population { Population }
 import ./shape
 import ./stars { Star, Vector }
 
@@ -58,24 +59,27 @@ spec fn not_flagged(cluster: [Star], flags: [Bool]) -> List<Star> {
   range_list(0, cluster.size).filter(index => not flags[index]).map(index => cluster[index])
 }
 
-spec fn place_of(cluster: [Star], radius: F64, physics: Physics) -> Place {
-  potentials = energy.potentials(cluster, physics.softening)
-  place.find(cluster, neighbors.find(cluster), potentials, radius, physics)
+spec fn population_of(cluster: [Star], physics: Physics) -> Population {
+  Population {
+    stars: cluster,
+    near: neighbors.find(cluster),
+    potentials: energy.potentials(cluster, physics.softening),
+    physics,
+  }
 }
 
 spec fn place_without(cluster: [Star], flags: [Bool], radius: F64, physics: Physics) -> Place {
   stayed = not_flagged(cluster, flags)
   if stayed.is_empty() {
-    place_of(cluster, radius, physics)
+    place.find(population_of(cluster, physics), radius)
   } else {
-    place_of(stayed, radius, physics)
+    place.find(population_of(stayed, physics), radius)
   }
 }
 
 // The velocity of the cluster at `center`, as it's worked out from nothing but the stars.
 pub spec fn drift_of(cluster: [Star], center: Vector, reach: F64, physics: Physics) -> Vector {
-  potentials = energy.potentials(cluster, physics.softening)
-  members.find(cluster, neighbors.find(cluster), potentials, center, reach, physics).velocity
+  members.find(population_of(cluster, physics), center, reach).velocity
 }
 
 pub fn Survey.observe(edit self, cluster: [Star], number: Int, time: F64, steps: Int) -> Snapshot {
@@ -128,12 +132,12 @@ pub fn Survey.observe(edit self, cluster: [Star], number: Int, time: F64, steps:
   claim if result.energy_error is some(error) { not (@worst_error < error.abs()) }
   claim if old @half_life is not none { identical(@half_life, old @half_life) }
 
-  near = neighbors.find(cluster)
-  potentials = energy.potentials(cluster, @physics.softening)
-  Place { center, reach } = @place(cluster, near, potentials)
-  pairs = binaries.find(cluster, near, @physics)
-  drift = members.find(cluster, near, potentials, center, reach, @physics).velocity
-  standings = escape.judge(cluster, potentials, pairs, center, drift, @escape_radius, @physics)
+  everyone = Population.of(cluster, @physics)
+  Place { center, reach } = @place(everyone)
+  pairs = binaries.find(everyone)
+  drift = members.find(everyone, center, reach).velocity
+  standings =
+    escape.judge(cluster, everyone.potentials, pairs, center, drift, @escape_radius, @physics)
   remaining = escape.remaining(cluster, standings)
 
   var changed = List<Size>(), escaped_mass = 0.0
@@ -146,7 +150,7 @@ pub fn Survey.observe(edit self, cluster: [Star], number: Int, time: F64, steps:
   remaining_mass = stars.total_mass(remaining)
   if @half_life is none and escaped_mass >= remaining_mass { @half_life = time }
 
-  now = Energy.with_potentials(cluster, potentials, @physics.galaxy)
+  now = Energy.with_potentials(cluster, everyone.potentials, @physics.galaxy)
   own = now.internal(cluster, @physics.galaxy)
   @worst_error = max(@worst_error, own.drift_since(@first_internal))
 
@@ -168,13 +172,12 @@ pub fn Survey.observe(edit self, cluster: [Star], number: Int, time: F64, steps:
 }
 
 // Stars that have escaped are left out, or a chance meeting of a few could pass for the cluster.
-// `near` and `potentials` are from all the stars.
-fn Survey.place(self, cluster: [Star], near: [List<Neighbor>], potentials: [F64]) -> Place {
-  require cluster.size == @had_escaped.size
-  proved require identical(near, neighbors.find(cluster)[..])
-  proved require identical(potentials, energy.potentials(cluster, @physics.softening)[..])
-  claim identical(result, place_without(cluster, @had_escaped, @escape_radius, @physics))
+fn Survey.place(self, everyone: Population) -> Place {
+  require everyone.stars.size == @had_escaped.size
+  proved require identical(everyone, population_of(everyone.stars, @physics))
+  claim identical(result, place_without(everyone.stars, @had_escaped, @escape_radius, @physics))
 
+  cluster = everyone.stars
   var stayed = List<Star>()
   for index, star in cluster {
     invariant identical(stayed, not_flagged(cluster[..index], @had_escaped))
@@ -185,9 +188,8 @@ fn Survey.place(self, cluster: [Star], near: [List<Neighbor>], potentials: [F64]
   }
 
   if 0 < stayed.size < cluster.size {
-    own = energy.potentials(stayed, @physics.softening)
-    place.find(stayed, neighbors.find(stayed), own, @escape_radius, @physics)
+    place.find(Population.of(stayed, @physics), @escape_radius)
   } else {
-    place.find(cluster, near, potentials, @escape_radius, @physics)
+    place.find(everyone, @escape_radius)
   }
 }

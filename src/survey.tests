@@ -253,7 +253,7 @@ fn expect_bound_stars_remain(seed: Int, group: [Star], radius: F64) {
     plummer.generate(equal_masses(60), seed) + [star(1e-9, [0.0, 25.0, 0.0], [-0.14, 0.0, 0.0])]
   both = cluster + group
   found = first_snapshot(both, radius).standings
-  pairs = binaries.find(both, neighbors.find(both), Physics {})
+  pairs = binaries.find(Population.of(both, Physics {}))
   expect not found[60].has_escaped
   for index, alone in first_snapshot(cluster, radius).standings {
     is_carried_off = pairs.any(pair => pair.first == index and pair.second >= cluster.size)
