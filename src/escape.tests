@@ -1,9 +1,9 @@
+import ./density
 import ./galaxy { Galaxy }
 import ./helpers { FewStars, equal_masses, origin, scattered, star }
 import ./members
 import ./plummer
 import ./population { Population }
-import ./shape
 
 fn judged_from(
   center: Vector,
@@ -19,7 +19,13 @@ fn judged_from(
 
 fn judged(cluster: [Star], radius: F64, physics: Physics = Physics {}) -> List<Standing> {
   population = Population.of(cluster, physics)
-  judged_from(shape.center(population, radius), cluster, binaries.find(population), radius, physics)
+  judged_from(
+    density.center_near_densest(population, radius),
+    cluster,
+    binaries.find(population),
+    radius,
+    physics,
+  )
 }
 
 fn escaped(cluster: [Star], radius: F64, physics: Physics = Physics {}) -> List<Bool> {

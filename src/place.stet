@@ -1,31 +1,27 @@
 // Which of the stars are the cluster, and so where it is.
+import ./density
 import ./members
 import ./population { Population }
-import ./shape { Bulk }
+import ./shape
 import ./stars { Star, Vector }
 
 // The cluster's center, and how far around there it's looked for.
 pub data Place { center: Vector, reach: F64 }
 
-// This many half-mass radii hold 95% of a Plummer sphere.
-const radii_in_reach = 4.0
-
 pub fn find(population: Population, escape_radius: F64) -> Place {
-  // If it isn't whole, there's nothing to go by but the escape radius, and where it's densest.
-  bound = whole_cluster(population)
-    else return Place { center: shape.center(population, escape_radius), reach: escape_radius }
+  match whole_cluster(population) {
+    some(bound) => {
+      middle = shape.middle(bound)
+      reach = reach_of_whole(bound, middle, escape_radius)
+      Place { center: density.center_near_middle(population, middle, reach), reach }
+    }
 
-  bulk = Bulk.of(bound)
-  var reach = radii_in_reach * bulk.radius
-
-  // A star with half of the mass leaves the cluster no such radius, so its companion gives the
-  // size.
-  if bulk.radius == 0.0 {
-    companion = bound.map(star => bulk.distance_to(star)).sorted()[1]
-    reach = min(radii_in_reach * companion, escape_radius)
+    // There's nothing to go by but the escape radius, and where the stars are densest.
+    none => Place {
+      center: density.center_near_densest(population, escape_radius),
+      reach: escape_radius,
+    }
   }
-
-  Place { center: shape.center(population, reach, bulk), reach }
 }
 
 // The stars that are bound together, if they have most of the mass. One star isn't a cluster.
@@ -34,4 +30,22 @@ fn whole_cluster(population: Population) -> List<Star>? {
   bound = members.find(population, shape.middle(cluster), F64.infinity()).stars
   if bound.size < 2 or stars.total_mass(bound) <= 0.5 * stars.total_mass(cluster) { return none }
   bound
+}
+
+// This many half-mass radii hold 95% of a Plummer sphere.
+const radii_in_reach = 4.0
+
+// A whole cluster is looked for by its own size.
+fn reach_of_whole(bound: [Star], middle: Vector, escape_radius: F64) -> F64 {
+  size = shape.half_mass_radius(bound, middle) else panic("there are stars")
+  if size != 0.0 { return radii_in_reach * size }
+
+  // A star at the middle has half of the mass, so its nearest companion has to give the size.
+  [_heavy_star, companion, ..] = bound
+      .map(star => (star.position - middle).length())
+      .sorted() else {
+    panic("a whole cluster has at least two stars")
+  }
+
+  min(radii_in_reach * companion, escape_radius)
 }
