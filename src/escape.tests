@@ -13,7 +13,7 @@ fn judged_from(
   physics: Physics = Physics {},
 ) -> List<Standing> {
   population = Population.of(cluster, physics)
-  drift = members.find(population, center, radius).velocity
+  drift = members.velocity(population, center, radius)
   judge(cluster, population.potentials, pairs, center, drift, radius, physics)
 }
 
@@ -214,7 +214,7 @@ test "a single star's energy matches a plain sum over the others" {
   expect 0 < remaining(cluster, found).size < cluster.size
 
   // The velocity is that of these stars. They're the bound ones, and one that's in a bound group.
-  bound = members.find(Population.of(cluster, Physics {}), origin, 3.0).stars
+  bound = members.bound_stars(Population.of(cluster, Physics {}))
   var momentum = vec3(0.0, 0.0, 0.0), exceptions = 0
   for index, one in cluster {
     if bound.has(one) { momentum = momentum + one.velocity.scale(one.mass) }

@@ -26,9 +26,9 @@ pub fn find(population: Population, escape_radius: F64) -> Place {
 
 // The stars that are bound together, if they have most of the mass. One star isn't a cluster.
 fn whole_cluster(population: Population) -> List<Star>? {
-  cluster = population.stars
-  bound = members.find(population, shape.middle(cluster), F64.infinity()).stars
-  if bound.size < 2 or stars.total_mass(bound) <= 0.5 * stars.total_mass(cluster) { return none }
+  bound = members.bound_stars(population)
+  half = 0.5 * stars.total_mass(population.stars)
+  if bound.size < 2 or stars.total_mass(bound) <= half { return none }
   bound
 }
 

@@ -79,7 +79,7 @@ spec fn place_without(cluster: [Star], flags: [Bool], radius: F64, physics: Phys
 
 // The velocity of the cluster at `center`, as it's worked out from nothing but the stars.
 pub spec fn drift_of(cluster: [Star], center: Vector, reach: F64, physics: Physics) -> Vector {
-  members.find(population_of(cluster, physics), center, reach).velocity
+  members.velocity(population_of(cluster, physics), center, reach)
 }
 
 pub fn Survey.observe(edit self, cluster: [Star], number: Int, time: F64, steps: Int) -> Snapshot {
@@ -135,7 +135,7 @@ pub fn Survey.observe(edit self, cluster: [Star], number: Int, time: F64, steps:
   everyone = Population.of(cluster, @physics)
   Place { center, reach } = @place(everyone)
   pairs = binaries.find(everyone)
-  drift = members.find(everyone, center, reach).velocity
+  drift = members.velocity(everyone, center, reach)
   standings =
     escape.judge(cluster, everyone.potentials, pairs, center, drift, @escape_radius, @physics)
   remaining = escape.remaining(cluster, standings)
