@@ -9,6 +9,11 @@ import ./stars { Star, Vector }
 // stars outside it, for each unit of its mass.
 pub data Body { stars: List<Star>, mass: F64, position: Vector, velocity: Vector, potential: F64 }
 
+// The most that a body's potential counts for, as a multiple of the cluster's as a point mass. A
+// Plummer sphere's center is 1.3 times as deep as such a point's potential at its half-mass radius.
+// Much more is the pull of close neighbors that are flying past, and will soon let go.
+const max_depth_ratio = 1.5
+
 // `size` is the cluster's half-mass radius. Neighbors are joined nearest first, so a triple's outer
 // star meets the inner two as one body.
 pub fn gather(population: Population, center: Vector, size: F64) -> List<Body> {
@@ -35,10 +40,8 @@ pub fn gather(population: Population, center: Vector, size: F64) -> List<Body> {
     _ = groups.union(a, b)
   }
 
-  // A Plummer sphere's center is 1.3 times as deep as that. Much more is the pull of close
-  // neighbors that are flying past, and will soon let go.
   for index, edit body in found {
-    body.potential = max(body.potential, -1.5 * total_mass / distances[index])
+    body.potential = max(body.potential, -max_depth_ratio * total_mass / distances[index])
   }
 
   found.retain(body => not body.stars.is_empty())

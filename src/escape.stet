@@ -102,12 +102,12 @@ pub fn remaining(cluster: [Star], judged: [Standing]) -> List<Star> {
   // Every star either remains or has escaped.
   claim result.size + judged.count(standing => standing.has_escaped) == cluster.size
 
-  var members = List<Star>()
+  var unflagged = List<Star>()
   for index, standing in judged {
-    if not standing.has_escaped { members.push(cluster[index]) }
+    if not standing.has_escaped { unflagged.push(cluster[index]) }
   }
 
-  members
+  unflagged
 }
 
 // How a star moves through the cluster, in axes that don't turn.
