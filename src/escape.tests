@@ -1,31 +1,19 @@
-import ./density
 import ./galaxy { Galaxy }
 import ./helpers { FewStars, equal_masses, origin, scattered, star }
 import ./members
 import ./plummer
 import ./population { Population }
+import ./survey { first_snapshot }
 
-fn judged_from(
-  center: Vector,
-  cluster: [Star],
-  pairs: [Binary],
-  radius: F64,
-  physics: Physics = Physics {},
-) -> List<Standing> {
-  population = Population.of(cluster, physics)
+// With a center and pairs that the test chooses. The cluster is looked for within the radius.
+fn judged_from(center: Vector, cluster: [Star], pairs: [Binary], radius: F64) -> List<Standing> {
+  population = Population.of(cluster, Physics {})
   drift = members.velocity(population, center, radius)
-  judge(cluster, population.potentials, pairs, center, drift, radius, physics)
+  judge(cluster, population.potentials, pairs, center, drift, radius, Physics {})
 }
 
 fn judged(cluster: [Star], radius: F64, physics: Physics = Physics {}) -> List<Standing> {
-  population = Population.of(cluster, physics)
-  judged_from(
-    density.center_near_densest(population, radius),
-    cluster,
-    binaries.find(population),
-    radius,
-    physics,
-  )
+  first_snapshot(cluster, radius, physics).standings
 }
 
 fn escaped(cluster: [Star], radius: F64, physics: Physics = Physics {}) -> List<Bool> {

@@ -1,19 +1,11 @@
 import system { FakeDisk }
-import ./evolution { Physics }
 import ./helpers { star }
 import ./stars { Star }
-import ./survey { Survey }
+import ./survey { first_snapshot }
 
 with Fs, Disk, FileInfo, FileControl = FakeDisk.new()
 
 const lone_star: List<Star> = [star(1.0, [0.0; 3])]
-
-fn snapshot_of(cluster: [Star], number: Int = 0) -> Snapshot {
-  from cluster
-
-  var observer = Survey(cluster, Physics {}, 20.0)
-  observer.observe(cluster, number, F64(number), 0)
-}
 
 // Writes one snapshot, which has a binary and an escape, and checks what's there after `mishap`.
 fn expect_whole_or_unlisted(mishap: fn()) {
@@ -22,7 +14,7 @@ fn expect_whole_or_unlisted(mishap: fn()) {
     star(1.0, [1.0, 0.0, 0.0]),
     star(0.001, [50.0, 0.0, 0.0], [9.0, 0.0, 0.0]),
   ]
-  snapshot = snapshot_of(cluster)
+  snapshot = first_snapshot(cluster, 20.0)
   expect snapshot.binaries.size == 1 and snapshot.changed.size == 1
   var succeeded = true
   {
@@ -61,7 +53,10 @@ test "after a write fails, a snapshot that the history lists is all there" {
 test "a file that turns up under a snapshot's name is left alone" {
   var results = start("run", :natural)
   io.save("run/snapshot-00000.csv", "mine")
-  expect add(edit results, snapshot_of(lone_star), :natural) fails io.Error { reason: :exists, .. }
+  expect add(edit results, first_snapshot(lone_star, 20.0), :natural) fails io.Error {
+    reason: :exists,
+    ..,
+  }
 
   expect io.read_text("run/snapshot-00000.csv") == "mine"
   expect io.read_text("run/history.csv") == report.history_header(:natural)
@@ -78,17 +73,17 @@ test "nothing is added once a table has been removed, replaced, cut or added to"
   }
 
   before = copy Fs.files
-  snapshot = snapshot_of(lone_star)
+  snapshot = first_snapshot(lone_star, 20.0)
   expect add(edit results, snapshot, :natural) fails io.Error { reason: :changed, .. }
   expect Fs.files == before
 }
 
 test "a run goes on if its old snapshots are removed, or another file is put beside them" {
   var results = start("run", :natural)
-  add(edit results, snapshot_of(lone_star), :natural)
+  add(edit results, first_snapshot(lone_star, 20.0), :natural)
   io.remove("run/snapshot-00000.csv")
   io.save("run/notes.txt", "mine")
-  add(edit results, snapshot_of(lone_star, 1), :natural)
+  add(edit results, Snapshot { ..first_snapshot(lone_star, 20.0), number: 1, time: 1.0 }, :natural)
   expect io.read_text("run/history.csv").lines().size == 3
 }
 

@@ -46,10 +46,14 @@ test "the half-life goes by mass, and not by the number of stars" {
   expect survey.half_life == half_life
 }
 
-fn first_snapshot(cluster: [Star], escape_radius: F64) -> Snapshot {
+pub fn first_snapshot(
+  cluster: [Star],
+  escape_radius: F64,
+  physics: Physics = Physics {},
+) -> Snapshot {
   from cluster
 
-  var survey = Survey(cluster, Physics {}, escape_radius)
+  var survey = Survey(cluster, physics, escape_radius)
   survey.observe(cluster, 0, 0.0, 0)
 }
 
