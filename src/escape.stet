@@ -3,6 +3,7 @@ import vectors { vec3 }
 import ./binaries { Binary }
 import ./energy
 import ./evolution { Physics }
+import ./population { Population }
 import ./stars { Star, Vector }
 
 // `distance` is from the cluster's center. `energy` is for each unit of mass, in axes that move
@@ -11,14 +12,15 @@ pub data Standing { distance: F64, energy: F64, has_escaped: Bool }
 
 // `drift` is the cluster's velocity, in axes that don't turn.
 pub fn judge(
-  cluster: [Star],
-  potentials: [F64],
+  population: Population,
   pairs: [Binary],
   center: Vector,
   drift: Vector,
   radius: F64,
-  physics: Physics,
 ) -> List<Standing> {
+  spec cluster = population.stars
+  spec potentials = population.potentials
+  spec physics = population.physics
   claim result.size == cluster.size
   claim every index, standing in result {
     identical(standing.distance, (cluster[index].position - center).length())
@@ -58,8 +60,7 @@ pub fn judge(
     }
   }
 
-  orbits = orbits_of(cluster, potentials, pairs, center, physics)
-  standings(cluster, orbits, center, drift, radius)
+  standings(population.stars, orbits_of(population, pairs, center), center, drift, radius)
 }
 
 // These restate the rule for the claims, and are kept apart from the code that they check.
@@ -118,17 +119,16 @@ fn Orbit.energy(self, drift: Vector) -> F64 {
 }
 
 spec fn is_orbit_of(
-  cluster: [Star],
-  potentials: [F64],
+  population: Population,
   pairs: [Binary],
   center: Vector,
-  physics: Physics,
   index: Int,
   orbit: Orbit,
 ) -> Bool {
+  (cluster, physics) = (population.stars, population.physics)
   if is_single(cluster, pairs, center, index) {
     identical(orbit.velocity, unturned(cluster[index], physics))
-      and identical(orbit.potential, potentials[index])
+      and identical(orbit.potential, population.potentials[index])
   } else {
     any pair in pairs {
       is_one_body_with(cluster, pair, center, index)
@@ -140,28 +140,21 @@ spec fn is_orbit_of(
 
 // A pair's hold on each other would keep both stars bound wherever they went. So a pair that's
 // small beside its distance from the center has one orbit, that of its center of mass.
-fn orbits_of(
-  cluster: [Star],
-  potentials: [F64],
-  pairs: [Binary],
-  center: Vector,
-  physics: Physics,
-) -> List<Orbit> {
-  claim result.size == cluster.size and cluster.size <= potentials.size
-  claim every pair in pairs { pair.first < cluster.size and pair.second < cluster.size }
-  claim every index, orbit in result {
-    is_orbit_of(cluster, potentials, pairs, center, physics, index, orbit)
-  }
+fn orbits_of(population: Population, pairs: [Binary], center: Vector) -> List<Orbit> {
+  claim result.size == population.stars.size and result.size <= population.potentials.size
+  claim every pair in pairs { pair.first < result.size and pair.second < result.size }
+  claim every index, orbit in result { is_orbit_of(population, pairs, center, index, orbit) }
 
+  (cluster, physics) = (population.stars, population.physics)
   var orbits = List.filled_by(cluster.size, index => Orbit {
     velocity: physics.galaxy.unturned_velocity(cluster[index]),
-    potential: potentials[index],
+    potential: population.potentials[index],
   })
 
   for at, pair in pairs {
     invariant every done in pairs[..at] { done.first < cluster.size and done.second < cluster.size }
     invariant every index, orbit in orbits {
-      is_orbit_of(cluster, potentials, pairs[..at], center, physics, index, orbit)
+      is_orbit_of(population, pairs[..at], center, index, orbit)
     }
 
     (a, b) = (cluster[pair.first], cluster[pair.second])

@@ -8,8 +8,7 @@ import ./survey { first_snapshot }
 // With a center and pairs that the test chooses. The cluster is looked for within the radius.
 fn judged_from(center: Vector, cluster: [Star], pairs: [Binary], radius: F64) -> List<Standing> {
   population = Population.of(cluster, Physics {})
-  drift = members.velocity(population, center, radius)
-  judge(cluster, population.potentials, pairs, center, drift, radius, Physics {})
+  judge(population, pairs, center, members.velocity(population, center, radius), radius)
 }
 
 fn judged(cluster: [Star], radius: F64, physics: Physics = Physics {}) -> List<Standing> {

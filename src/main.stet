@@ -3,8 +3,6 @@ import cli
 import io
 import system
 import ./binaries
-import ./energy
-import ./escape
 import ./evolution { Breakdown, Evolution, Physics }
 import ./galaxy { Galaxy }
 import ./gravity { Softening }
@@ -240,18 +238,7 @@ fn run(options: Options) {
   claim before results.add(_, snapshot, _) {
     any Evolution.new(_, physics, _, _) returned _ {
       any Options.chosen_tidal_radius(_, _) returned tide {
-        identical(
-          snapshot.standings,
-          escape.judge(
-            snapshot.stars,
-            energy.potentials(snapshot.stars, options.softening),
-            snapshot.binaries,
-            snapshot.center,
-            survey.drift_of(snapshot.stars, snapshot.center, snapshot.reach, physics),
-            options.chosen_radius(tide),
-            physics,
-          ),
-        )
+        snapshot.is_judged_in(physics, options.chosen_radius(tide))
       }
     }
   }

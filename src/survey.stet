@@ -77,9 +77,12 @@ spec fn place_without(cluster: [Star], flags: [Bool], radius: F64, physics: Phys
   }
 }
 
-// The velocity of the cluster at `center`, as it's worked out from nothing but the stars.
-pub spec fn drift_of(cluster: [Star], center: Vector, reach: F64, physics: Physics) -> Vector {
-  members.velocity(population_of(cluster, physics), center, reach)
+// Whether the stars are judged by their own potentials and their own cluster's velocity, and by the
+// center and pairs that are reported.
+pub spec fn Snapshot.is_judged_in(self, physics: Physics, escape_radius: F64) -> Bool {
+  own = population_of(@stars, physics)
+  drift = members.velocity(own, @center, @reach)
+  identical(@standings, escape.judge(own, @binaries, @center, drift, escape_radius))
 }
 
 pub fn Survey.observe(edit self, cluster: [Star], number: Int, time: F64, steps: Int) -> Snapshot {
@@ -88,19 +91,7 @@ pub fn Survey.observe(edit self, cluster: [Star], number: Int, time: F64, steps:
   claim identical(result.stars, cluster) and result.standings.size == cluster.size
   claim result.number == number and identical(result.time, time)
 
-  // The stars are judged by their own potentials, and by the center and pairs that are reported.
-  claim identical(
-    result.standings,
-    escape.judge(
-      cluster,
-      energy.potentials(cluster, @physics.softening),
-      result.binaries,
-      result.center,
-      drift_of(cluster, result.center, result.reach, @physics),
-      @escape_radius,
-      @physics,
-    ),
-  )
+  claim result.is_judged_in(@physics, @escape_radius)
 
   // The center is that of the stars that hadn't escaped, as if the others weren't there.
   claim identical(
@@ -136,8 +127,7 @@ pub fn Survey.observe(edit self, cluster: [Star], number: Int, time: F64, steps:
   Place { center, reach } = @place(everyone)
   pairs = binaries.find(everyone)
   drift = members.velocity(everyone, center, reach)
-  standings =
-    escape.judge(cluster, everyone.potentials, pairs, center, drift, @escape_radius, @physics)
+  standings = escape.judge(everyone, pairs, center, drift, @escape_radius)
   remaining = escape.remaining(cluster, standings)
 
   var changed = List<Size>(), escaped_mass = 0.0
