@@ -13,12 +13,16 @@ import ./stars { Positive, Star, Vector }
 pub data Physics { softening: Softening = 0.0, galaxy: Galaxy = Galaxy {} }
 
 // Why the stars can't be followed any further. Each case holds a star's index.
-pub type Breakdown = not_finite(Size) | step_too_short(Size)
+pub type Breakdown =
+  | not_finite(Size)      // its motion isn't finite, or its step's square isn't
+  | out_of_range(Size)    // its softened distance from another couldn't be squared
+  | stuck(Size)           // it's too near another for a step to change its position
+  | step_too_short(Size)  // it needs less than a tick
 
 Breakdown is Shown {
   fn text(self) -> LogLine {
     match self {
-      :not_finite(star) =>
+      :not_finite(star) | :out_of_range(star) | :stuck(star) =>
         "star {stars.id(star)} is on top of another, or its numbers are too large to work with"
       :step_too_short(star) =>
         "star {stars.id(star)} needs a step of less than one tick, as in a collision"
@@ -151,7 +155,7 @@ fn check_range(cluster: [Star], softening: Softening) {
   claim succeeds == every star in cluster { star.is_in_range(softening) }
 
   for index, star in cluster {
-    if not star.is_in_range(softening) { fail Breakdown.not_finite(index) }
+    if not star.is_in_range(softening) { fail Breakdown.out_of_range(index) }
   }
 }
 
@@ -335,9 +339,7 @@ fn Evolution.correct_block(edit self, block: Size, count: Size, now: Instant) {
     position = @motions[block].position.get(lane)
     if ratio < 2.0
         and sizes.may_be_noise(lane, () => @most_noise(position, pulls.potential[lane])) {
-      if hermite.is_stuck(position, pulls.get(lane), @accuracy) {
-        fail Breakdown.not_finite(turn.star)
-      }
+      if hermite.is_stuck(position, pulls.get(lane), @accuracy) { fail Breakdown.stuck(turn.star) }
 
       ticks = max(ticks, @cautious_ticks(block * lanes + lane, now))
     }

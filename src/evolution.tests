@@ -215,7 +215,7 @@ test "a collision stops the run, unless it's softened" {
 
 test "a collision that's far from the origin stops the run" {
   far = [star(0.5, [1e8 - 1.0, 0.0, 0.0]), star(0.5, [1e8 + 1.0, 0.0, 0.0])]
-  expect evolve(far, 4.0) fails :not_finite(_)
+  expect evolve(far, 4.0) fails :stuck(_)
 }
 
 type Digits = Int where 0 <= it <= 13
@@ -240,16 +240,16 @@ test "a run stops if its steps are too long to work with" {
 // The light star is bound, but its squared distance overflows, so it would feel no pull.
 test "stars too far apart to pull each other are refused, at the start or at a snapshot" {
   heavy = star(1e200, [0.0; 3])
-  expect evolve([heavy, star(1.0, [1e160, 0.0, 0.0])], 1.0) fails :not_finite(1)
+  expect evolve([heavy, star(1.0, [1e160, 0.0, 0.0])], 1.0) fails :out_of_range(1)
   expect evolve([heavy, star(1.0, [100.0, 0.0, 0.0])], 1.0, Physics {
     softening: 1e160,
-  }) fails :not_finite(0)
+  }) fails :out_of_range(0)
 
   expect evolve([heavy, star(1.0, [1e153, 0.0, 0.0])], 1.0) succeeds
 
   leaving = [star(1.0, [0.0; 3]), star(1.0, [1e150, 0.0, 0.0], [1e100, 0.0, 0.0])]
   var evolution = Evolution(leaving, Physics {}, 1e55, 0.01)
-  expect evolution.advance_to_snapshot() fails :not_finite(1)
+  expect evolution.advance_to_snapshot() fails :out_of_range(1)
   expect evolution.stars == leaving
 }
 

@@ -246,15 +246,19 @@ pub fn cautious_step(
   skips_twins: Bool = false,
 ) -> F64 {
   encounter = encounter_time(blocks, index, softening, skips_twins)
-  0.1 * accuracy.sqrt() * min(encounter, 1.0 / galaxy.spin)
+  cautious_share(accuracy) * min(encounter, 1.0 / galaxy.spin)
 }
+
+// How much of the time to an encounter a cautious step takes, and so about how much of the gap
+// between the two stars it covers.
+fn cautious_share(accuracy: F64) -> F64 { 0.1 * accuracy.sqrt() }
 
 // Whether a star is so near another that a cautious step would only move it by its position's last
 // few digits, so that the two could never meet or part. `pull` is that of the other stars, whose
 // potential / acceleration is never less than the distance to the nearest.
 pub fn is_stuck(position: Vector, pull: Pull, accuracy: F64) -> Bool {
   gap = pull.potential.abs() / pull.acceleration.length()
-  0.1 * accuracy.sqrt() * gap < 4.0 * F64.epsilon() * position.length()
+  cautious_share(accuracy) * gap < 4.0 * F64.epsilon() * position.length()
 }
 
 // The shortest time in which another star could fly past this one or fall onto it.
