@@ -3,11 +3,11 @@ import parallel
 import ./estimate
 import ./forces { Forces, Job }
 import ./galaxy { Galaxy }
-import ./gravity { Softening }
-import ./hermite { Instant, Lane, Motion, Motions }
+import ./gravity { Pulls, Softening }
+import ./hermite { Instant, Lane, Motion, Motions, Sizes }
 import ./lineup { lane_at }
 import ./rows { lanes }
-import ./schedule { Level, Schedule, Tick, ticks_per_snapshot }
+import ./schedule { Level, Schedule, Tick, Turn, ticks_per_snapshot }
 import ./stars { Positive, Star, Vector }
 
 pub data Physics { softening: Softening = 0.0, galaxy: Galaxy = Galaxy {} }
@@ -308,46 +308,70 @@ fn Evolution.correct_block(edit self, block: Size, count: Size, now: Instant) {
   }
 
   turns = @schedule.queue[block * lanes..][..count]
-  for lane, turn in turns {
-    if @motions[block].tick[lane] + F64(1 << turn.level) != now.tick {
-      panic("a star was stepped out of turn")
-    }
-  }
-
+  check_clocks(@motions[block], turns, now)
   pulls = @forces.on_block(block)
   sizes = @motions[block].correct(count, pulls, now, @physics.galaxy)
-  var can_estimate = true
-  for lane, turn in turns {
-    // A star that isn't finite has no finite reach, and nor has a step whose square overflows.
-    is_in_reach = sizes.reach_squared[lane] <= estimate.max_reach * estimate.max_reach
-    noise = estimate.noise(pulls.potential[lane], @least_mass)
-    if not (is_in_reach and noise <= @accuracy * sizes.acceleration[lane].sqrt()) {
-      dt = F64(1 << turn.level) * now.tick_length
-      if not (@motions[block].get(lane).is_finite() and (dt * dt).is_finite()) {
-        fail Breakdown.not_finite(turn.star)
-      }
 
-      can_estimate = false
+  // A star that's fit for estimates is finite, so only the rest need checking.
+  var needs_exact_roots = false
+  for lane, turn in turns {
+    if not @can_estimate(lane, pulls, sizes) {
+      check_finite(@motions[block].get(lane), turn, now)
+      needs_exact_roots = true
     }
   }
 
   // A cautious step looks at the other stars, so this waits until they're known to be finite.
   for lane, turn in turns {
-    // A step never more than doubles, so one that will needs no second opinion.
-    ratio = sizes.step_ratio(lane, @accuracy)
-    var ticks = F64(1 << turn.level) * ratio
-    position = @motions[block].position.get(lane)
-    if ratio < 2.0
-        and sizes.may_be_noise(lane, () => @most_noise(position, pulls.potential[lane])) {
-      if hermite.is_stuck(position, pulls.get(lane), @accuracy) { fail Breakdown.stuck(turn.star) }
-
-      ticks = max(ticks, @cautious_ticks(block * lanes + lane, now))
-    }
-
-    @wanted.push(schedule.level_within(ticks) else fail Breakdown.step_too_short(turn.star))
+    @wanted.push(@next_level(block, lane, turn, pulls, sizes, now))
   }
 
-  if not can_estimate { @forces.stop_estimating() }
+  if needs_exact_roots { @forces.stop_estimating() }
+}
+
+inline fn check_clocks(motions: Motions, turns: [Turn], now: Instant) {
+  for lane, turn in turns {
+    if motions.tick[lane] + F64(1 << turn.level) != now.tick {
+      panic("a star was stepped out of turn")
+    }
+  }
+}
+
+// Whether estimated roots are still good enough for a star that has just been corrected. One that
+// isn't finite has no finite reach, and nor has a step whose square overflows.
+inline fn Evolution.can_estimate(self, lane: Size, pulls: Pulls, sizes: Sizes) -> Bool {
+  is_in_reach = sizes.reach_squared[lane] <= estimate.max_reach * estimate.max_reach
+  noise = estimate.noise(pulls.potential[lane], @least_mass)
+  is_in_reach and noise <= @accuracy * sizes.acceleration[lane].sqrt()
+}
+
+inline fn check_finite(motion: Motion, turn: Turn, now: Instant) {
+  dt = F64(1 << turn.level) * now.tick_length
+  if not (motion.is_finite() and (dt * dt).is_finite()) { fail Breakdown.not_finite(turn.star) }
+}
+
+// The step that a star wants next. It's Aarseth's, but no shorter than a cautious one if that may
+// only be following rounding error.
+inline fn Evolution.next_level(
+  self,
+  block: Size,
+  lane: Size,
+  turn: Turn,
+  pulls: Pulls,
+  sizes: Sizes,
+  now: Instant,
+) -> Level {
+  ratio = sizes.step_ratio(lane, @accuracy)
+  var ticks = F64(1 << turn.level) * ratio
+
+  // A step never more than doubles, so one that will needs no second opinion.
+  position = @motions[block].position.get(lane)
+  if ratio < 2.0 and sizes.may_be_noise(lane, () => @most_noise(position, pulls.potential[lane])) {
+    if hermite.is_stuck(position, pulls.get(lane), @accuracy) { fail Breakdown.stuck(turn.star) }
+    ticks = max(ticks, @cautious_ticks(block * lanes + lane, now))
+  }
+
+  schedule.level_within(ticks) else fail Breakdown.step_too_short(turn.star)
 }
 
 // Far more than the error in a star's acceleration, from the sum and from the positions' last
