@@ -48,9 +48,7 @@ data Options {
     virial_radius is none or input is none, "--virial-radius can't go with --input",
     orbit_radius is none or real_units, "--orbit-radius needs --real-units",
     orbit_radius is none or tidal_radius is none, "--orbit-radius can't go with --tidal-radius",
-    orbit_speed is none or orbit_radius is not none, "--orbit-speed needs --orbit-radius",
-    not results.has_result_name(remnant?.text() else ""),
-    "--remnant can't be named history.csv, binaries.csv, escapes.csv or snapshot-NUMBER.csv"
+    orbit_speed is none or orbit_radius is not none, "--orbit-speed needs --orbit-radius"
 
 Options is cli.Cli {
   out as "-o --out FOLDER",
@@ -314,16 +312,27 @@ fn print_now(line: Str) { io.write_stdout("{line}\n") }
 
 fn warn(text: Str) { io.print_error("cluster: warning: {text}") }
 
-fn main() -> u8 {
+fn read_options() -> Options {
   options = cli.read<Options>("cluster") catch e {
     // A count that doesn't fit in an Int never reaches Count's rule, so this gives it the limits.
     if "{e}".starts_with("--stars is out of range") {
-      return cli.report(cli.invalid("cluster", "--stars: has to be from 2 to 1,000,000"))
+      fail cli.invalid("cluster", "--stars: has to be from 2 to 1,000,000")
     }
 
-    return cli.report(e)
+    fail e
   }
 
+  // This isn't among the record's rules, since their messages have to be written out.
+  if options.remnant is some(file) and results.has_result_name(file.text()) {
+    names = system.unquoted_line(results.result_names())
+    fail cli.invalid("cluster", "--remnant can't be named {names}")
+  }
+
+  options
+}
+
+fn main() -> u8 {
+  options = read_options() catch e { return cli.report(e) }
   run(options) catch e {
     return match e {
       Failure(:broke_down(since, why)) =>

@@ -5,8 +5,6 @@ import ./stars { digits }
 import ./survey { Snapshot }
 import ./units { Units }
 
-pub fn file_name(snapshot: Snapshot) -> Text { "snapshot-{snapshot.number.zero_pad(5)}.csv" }
-
 // The first line of a snapshot's file, and a star's, as README.md gives them.
 spec fn star_header(units: Units) -> [u8] {
   match units {

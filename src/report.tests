@@ -43,7 +43,6 @@ fn sample(cluster: [Star]) -> Snapshot {
 
 test "each number is under its own heading" {
   snapshot = sample(trio)
-  expect file_name(snapshot) == "snapshot-00007.csv"
   expect star_table(snapshot, :natural) == """
     id,mass,x,y,z,vx,vy,vz,escaped
     1,0.5,10,11,12,13,14,15,0

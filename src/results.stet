@@ -5,14 +5,57 @@ import ./report
 import ./survey { Snapshot }
 import ./units { Units }
 
+// The files that gain rows at each snapshot. They're created in this order.
+table Table | file: Str {
+  history   | "history.csv"
+  binaries  | "binaries.csv"
+  escapes   | "escapes.csv"
+}
+
+fn Table.header(self, units: Units) -> Text {
+  match self {
+    :history => report.history_header(units)
+    :binaries => report.binaries_header(units)
+    :escapes => report.escapes_header(units)
+  }
+}
+
+fn Table.rows(self, snapshot: Snapshot, units: Units) -> Text {
+  match self {
+    :history => report.history_row(snapshot, units)
+    :binaries => report.binary_rows(snapshot, units)
+    :escapes => report.escape_rows(snapshot, units)
+  }
+}
+
+// A snapshot's own file has its number between these.
+const snapshot_prefix = "snapshot-"
+const snapshot_suffix = ".csv"
+
+fn snapshot_name(number: Str) -> Text { "{snapshot_prefix}{number}{snapshot_suffix}" }
+
+fn is_snapshot_name(name: Str) -> Bool {
+  number = name.strip_prefix(snapshot_prefix)?.strip_suffix(snapshot_suffix) else return false
+  not number.is_empty() and number.bytes.all(byte => byte.is_digit())
+}
+
+// Whether the path ends in a name that some run could give to one of its results.
+pub fn has_result_name(path: Str) -> Bool {
+  name = path.split('/').list().last_where(part => part is not "" | ".") else return false
+  Table.all.any(table => table.file == name) or is_snapshot_name(name)
+}
+
+// Those names, for a message.
+pub fn result_names() -> Text {
+  "{Table.all.map(table => table.file).join(", ")} or {snapshot_name("NUMBER")}"
+}
+
 // A run's folder and tables stay open, so what it writes can't go to others that take their names.
 // Nor can those be given the same identity.
 pub type Results {
   path: Path,
   folder: io.Folder,
-  history: io.Appender,
-  binaries: io.Appender,
-  escapes: io.Appender,
+  appenders: List<io.Appender>,  // one for each Table, in order
 }
 
 // Takes a new or empty folder for this run. If two runs try at once, only one can create the
@@ -23,14 +66,18 @@ pub fn start(path: Path, units: Units) -> Results {
     any io.Folder.list_names(_, listed) returned names { listed == "" and names.is_empty() }
   }
 
-  claim if succeeds { new_table.calls.size == 3 and new_table never failed }
+  claim if succeeds {
+    new_table.calls.size == Table.all.size and new_table never failed
+  }
 
   folder = io.Folder.open_or_create(path)
   if not folder.list_names().is_empty() { fail io.error(path, :not_empty) }
-  history = new_table(folder, "history.csv", report.history_header(units))
-  binaries = new_table(folder, "binaries.csv", report.binaries_header(units))
-  escapes = new_table(folder, "escapes.csv", report.escapes_header(units))
-  Results { path, folder, history, binaries, escapes }
+  var appenders = List<io.Appender>()
+  for table in Table.all {
+    appenders.push(new_table(folder, table.file, table.header(units)))
+  }
+
+  Results { path, folder, appenders }
 }
 
 fn new_table(folder: io.Folder, name: Str, header: Str) -> io.Appender {
@@ -59,27 +106,31 @@ pub fn add(edit results: Results, snapshot: Snapshot, units: Units) {
     }
   }
 
-  claim if succeeds { append.calls.size == 3 and append never failed }
+  claim if succeeds { append.calls.size == Table.all.size and append never failed }
 
-  table = report.star_table(snapshot, units)
+  star_lines = report.star_table(snapshot, units)
   results.check()
-  results.folder.save_new(report.file_name(snapshot), table)
-  append(edit results.binaries, report.binary_rows(snapshot, units))
-  append(edit results.escapes, report.escape_rows(snapshot, units))
-  append(edit results.history, report.history_row(snapshot, units))
+  results.folder.save_new(snapshot_name(snapshot.number.zero_pad(5)), star_lines)
+  for table in Table.all {
+    if table != :history {
+      append(edit results.appenders[Int(table)], table.rows(snapshot, units))
+    }
+  }
+
+  append(edit results.appenders[Int(Table.history)], Table.history.rows(snapshot, units))
 
   // There may be no next snapshot to notice a swap during this one.
   results.check()
 }
 
-fn append(edit table: io.Appender, lines: Str) {
+fn append(edit appender: io.Appender, lines: Str) {
   claim never uses files except [io.Appender.add, io.Appender.sync]
   claim if succeeds {
-    table.added == old table.added + lines.bytes and io.Appender.sync returned _
+    appender.added == old appender.added + lines.bytes and io.Appender.sync returned _
   }
 
-  table.add(lines)
-  table.sync()
+  appender.add(lines)
+  appender.sync()
 }
 
 // Fails unless the path still leads to this run's folder, with its tables as it left them.
@@ -89,25 +140,16 @@ fn Results.check(self) {
   if not (io.stat(@path) is some(found)
       and @folder.stat() is some(own)
       and found.is_same_file(own)
-      and @has_intact("history.csv", @history)
-      and @has_intact("binaries.csv", @binaries)
-      and @has_intact("escapes.csv", @escapes)) {
+      and Table.all.all(table => @has_intact(table))) {
     fail io.error(@path, :changed)
   }
 }
 
-fn Results.has_intact(self, name: Str, table: io.Appender) -> Bool {
-  @folder.stat(name) is some(found)
-    and found.is_same_file(table.file.stat())
-    and found.size == table.size
-}
-
-// Whether the path ends in a name that some run could give to one of its results.
-pub fn has_result_name(path: Str) -> Bool {
-  name = path.split('/').list().last_where(part => part is not "" | ".") else return false
-  if name is "history.csv" | "binaries.csv" | "escapes.csv" { return true }
-  number = name.strip_prefix("snapshot-")?.strip_suffix(".csv") else return false
-  not number.is_empty() and number.bytes.all(byte => byte.is_digit())
+fn Results.has_intact(self, table: Table) -> Bool {
+  appender = @appenders[Int(table)]
+  @folder.stat(table.file) is some(found)
+    and found.is_same_file(appender.file.stat())
+    and found.size == appender.size
 }
 
 // Whether something is known to have the remnant's name. If it can't be looked at, the save will

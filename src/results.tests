@@ -50,6 +50,13 @@ test "after a write fails, a snapshot that the history lists is all there" {
   expect_whole_or_unlisted(() => { Fs.failing_changes = [] })
 }
 
+test "a snapshot's file is named by its number" {
+  var results = start("run", :natural)
+  add(edit results, Snapshot { ..first_snapshot(lone_star, 20.0), number: 7 }, :natural)
+  expect io.list_names("run")
+    == ["binaries.csv", "escapes.csv", "history.csv", "snapshot-00007.csv"]
+}
+
 test "a file that turns up under a snapshot's name is left alone" {
   var results = start("run", :natural)
   io.save("run/snapshot-00000.csv", "mine")

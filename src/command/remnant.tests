@@ -139,7 +139,8 @@ test "a remnant that's below a file only fails at the end" with scenarios {
 
 test "a remnant can't pass for one of a run's snapshots" with scenarios {
   with_input("", () => {
-    expect refusal("-n 8 --snapshots 1 --remnant run/snapshot-00002.csv").contains("--remnant")
+    expect refusal("-n 8 --snapshots 1 --remnant run/snapshot-00002.csv")
+      == "--remnant can't be named history.csv, binaries.csv, escapes.csv or snapshot-NUMBER.csv (see --help)"
   })
 }
 
