@@ -1,6 +1,7 @@
 // The text of everything that a run writes.
 import printf
 import ./binaries { Binary }
+import ./escape { Standing }
 import ./stars { digits }
 import ./survey { Snapshot }
 import ./units { Units }
@@ -30,17 +31,7 @@ pub fn star_table(snapshot: Snapshot, units: Units) -> Text {
     == star_header(units)
       + range_list(0, snapshot.stars.size).flat_map(index => star_line(snapshot, units, index))
 
-  var text = "id,{stars.columns(units)},escaped\n"
-  for index, star in snapshot.stars {
-    invariant text.bytes
-      == star_header(units) + range_list(0, index).flat_map(at => star_line(snapshot, units, at))
-
-    prove "{star.cells(index, units)},{Int(snapshot.standings[index].has_escaped)}\n".bytes
-      == star_line(snapshot, units, index)
-    text.add("{star.cells(index, units)},{Int(snapshot.standings[index].has_escaped)}\n")
-  }
-
-  text
+  table_of(snapshot, units, _ => true)
 }
 
 // What's left of the cluster.
@@ -54,17 +45,21 @@ pub fn remnant_table(snapshot: Snapshot, units: Units) -> Text {
         .filter(index => not snapshot.standings[index].has_escaped)
         .flat_map(index => star_line(snapshot, units, index))
 
+  table_of(snapshot, units, standing => not standing.has_escaped)
+}
+
+fn table_of(snapshot: Snapshot, units: Units, is_listed: fn(Standing) -> Bool) -> Text {
   var text = "id,{stars.columns(units)},escaped\n"
   for index, star in snapshot.stars {
     invariant text.bytes
       == star_header(units)
         + range_list(0, index)
-          .filter(at => not snapshot.standings[at].has_escaped)
+          .filter(at => is_listed(snapshot.standings[at]))
           .flat_map(at => star_line(snapshot, units, at))
 
-    if not snapshot.standings[index].has_escaped {
-      prove "{star.cells(index, units)},0\n".bytes == star_line(snapshot, units, index)
-      text.add("{star.cells(index, units)},0\n")
+    standing = snapshot.standings[index]
+    if is_listed(standing) {
+      text.add("{star.cells(index, units)},{Int(standing.has_escaped)}\n")
     }
   }
 
