@@ -297,7 +297,7 @@ fn run(options: Options) {
   }
 
   print_now(report.conclusion(observer.half_life, units))
-  if report.warning(observer.worst_error) is some(text) { warn(text) }
+  if report.energy_warning(observer.worst_error) is some(text) { warn(text) }
 
   // This comes last, so that failing to save it costs none of the other results.
   if options.remnant is some(file) {

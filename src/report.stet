@@ -188,7 +188,7 @@ pub fn after_time(units: Units) -> Str {
 // Past this, the escapes may be the integrator's doing and not the cluster's.
 const tolerable_error = 0.01
 
-pub fn warning(worst_error: F64) -> Text? {
+pub fn energy_warning(worst_error: F64) -> Text? {
   if worst_error <= tolerable_error { return none }
   "the energy error reached {rounded(worst_error, 'e', 1)}, so try a lower --accuracy or more --softening"
 }

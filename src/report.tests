@@ -120,6 +120,6 @@ test "a radius or an error that there's none of is left blank" {
 }
 
 test "there's a warning once the error passes 1%" {
-  expect warning(0.0) is none and warning(0.01) is none
-  expect warning(each(0.0101, F64.infinity(), F64.nan())) is not none
+  expect energy_warning(0.0) is none and energy_warning(0.01) is none
+  expect energy_warning(each(0.0101, F64.infinity(), F64.nan())) is not none
 }

@@ -134,7 +134,7 @@ test "an energy that stops being a number isn't forgotten" {
   overflowing = [star(0.5, [0.0; 3]), star(0.5, [1e100, 0.0, 0.0], [1e200, 0.0, 0.0])]
   for cluster in [overflowing[..], parting(0.0)] {
     _ = survey.observe(cluster, 0, 0.0, 0)
-    expect report.warning(survey.worst_error) is not none
+    expect report.energy_warning(survey.worst_error) is not none
     expect survey.worst_error.is_nan()
   }
 }
