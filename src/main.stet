@@ -5,78 +5,18 @@ import system
 import ./binaries
 import ./evolution { Breakdown, Evolution, Physics }
 import ./galaxy { Galaxy }
-import ./gravity { Softening }
 import ./kroupa
+import ./options { Count, Options }
 import ./plummer
 import ./report
 import ./results
 import ./stars { Positive, Star }
 import ./survey { Survey }
-import ./units { Units }
 
 // Only `run` touches files, so its claims cover all that's written.
 claim never uses files except [run]
 
-// Evolves a star cluster by direct mutual gravity, in units where G is 1, or else in real ones.
-data Options {
-  out: cli.File,  // write the results in this folder, which has to be new or empty
-  // save the last snapshot's stars that haven't escaped in this new file, ready for --input
-  remnant: cli.File?,
-  // options, input and results are in solar masses, km/s, pc (each R) and Myr (T)
-  real_units: Bool,
-  // generate a Plummer sphere of 2 to 1,000,000 stars, of mass 1 unless in real units
-  stars: Count?,
-  seed: Int = 1,  // which such sphere to generate
-  // draw masses by Kroupa's law, between limits from 0.01 to 150 solar masses (1:1 by default)
-  masses: kroupa.Limits?,
-  virial_radius: Positive?,  // the sphere's size (1 by default)
-  // or read the stars from a CSV file, with columns mass,x,y,z,vx,vy,vz (in real units,
-  // mass_msun,x_pc,y_pc,z_pc,vx_kms,vy_kms,vz_kms)
-  input: cli.File?,
-  snapshots: Snapshots = 10,  // how many snapshots to take after the first
-  interval: Positive = 1.0,   // the time between snapshots
-  tidal_radius: Positive?,    // orbit a galaxy whose tide balances the stars' total mass at R
-  // or, in real units, take the tide from a circular orbit of this radius in kpc
-  orbit_radius: Positive?,
-  orbit_speed: Positive?,  // that orbit's speed in km/s (220 by default)
-  escape_radius: Positive?,  // an unbound star has escaped beyond R (twice the tidal radius, or 20)
-  softening: Softening = 0.001,  // weaken gravity within about this distance; 0 is exact
-  accuracy: Accuracy = 0.01,  // Aarseth's eta, at least 1e-6: a quarter of it halves the steps
-}
-  where (stars is none) != (input is none), "give either --stars or --input",
-    masses is none or input is none, "--masses can't go with --input",
-    virial_radius is none or input is none, "--virial-radius can't go with --input",
-    orbit_radius is none or real_units, "--orbit-radius needs --real-units",
-    orbit_radius is none or tidal_radius is none, "--orbit-radius can't go with --tidal-radius",
-    orbit_speed is none or orbit_radius is not none, "--orbit-speed needs --orbit-radius"
-
-Options is cli.Cli {
-  out as "-o --out FOLDER",
-  remnant as "--remnant FILE",
-  stars as "-n --stars N",
-  masses as "--masses LOW:HIGH",
-  virial_radius as "--virial-radius R",
-  input as "-i --input FILE",
-  interval as "--interval T",
-  tidal_radius as "--tidal-radius R",
-  orbit_radius as "--orbit-radius KPC",
-  orbit_speed as "--orbit-speed KMS",
-  escape_radius as "--escape-radius R",
-  softening as "--softening R",
-  accuracy as "--accuracy ETA"
-}
-
-type Count = plummer.Count where it <= 1_000_000, "can't be more than 1,000,000"
-type Snapshots = Int where it >= 0, "can't be negative"
-
-// Any lower, and the steps would follow rounding error, which is very slow and gains nothing.
-type Accuracy = F64 where it >= 1e-6 and it.is_finite(), "has to be finite and at least 1e-6"
-
 type Failure = bad_input(Text) | broke_down(since: F64, Breakdown) | no_remnant(io.Error)
-
-fn Options.units(self) -> Units {
-  if @real_units { :real } else { :natural }
-}
 
 fn initial_stars(options: Options) -> List<Star> {
   if options.stars is some(count) { return generated_stars(options, count) }
@@ -102,46 +42,47 @@ fn generated_stars(options: Options, count: Count) -> List<Star> {
 }
 
 // An orbit only chooses the tidal radius, so all else goes as it would with --tidal-radius.
-fn Options.chosen_tidal_radius(self, initial: [Star]) -> Positive? {
-  claim if @orbit_radius is none { succeeds and identical(result, @tidal_radius) }
-  claim if @orbit_radius is not none and succeeds { result is not none }
+fn chosen_tidal_radius(options: Options, initial: [Star]) -> Positive? {
+  claim if options.orbit_radius is none { succeeds and identical(result, options.tidal_radius) }
+  claim if options.orbit_radius is not none and succeeds { result is not none }
 
-  kpc = @orbit_radius else return @tidal_radius
-  spin = @units().working_speed((@orbit_speed else 220.0) / kpc / 1000.0)
-  Positive.of(galaxy.tidal_radius(spin, stars.total_mass(initial))) else fail @extreme_tide()
+  kpc = options.orbit_radius else return options.tidal_radius
+  spin = options.units().working_speed((options.orbit_speed else 220.0) / kpc / 1000.0)
+  Positive.of(galaxy.tidal_radius(spin, stars.total_mass(initial))) else fail extreme_tide(options)
 }
 
-fn Options.physics(self, initial: [Star], tidal_radius: Positive?) -> Physics {
-  radius = tidal_radius else return Physics { softening: @softening }
+fn chosen_physics(options: Options, initial: [Star], tidal_radius: Positive?) -> Physics {
+  radius = tidal_radius else return Physics { softening: options.softening }
   host = Galaxy.with_tidal_radius(radius, stars.total_mass(initial))
 
   // Where G is 1, a tide that rounds to nothing has always been allowed.
-  if @real_units and not can_square(host.spin) { fail @extreme_tide() }
-  Physics { softening: @softening, galaxy: host }
+  if options.real_units and not can_square(host.spin) { fail extreme_tide(options) }
+  Physics { softening: options.softening, galaxy: host }
 }
 
 // Whether its square neither overflows nor loses digits on its way to 0.
 fn can_square(number: F64) -> Bool { F64.smallest_normal() <= number * number <= F64.max_value() }
 
-fn Options.extreme_tide(self) -> Failure {
-  source = if @orbit_radius is none { "--tidal-radius" } else { "--orbit-radius and --orbit-speed" }
+fn extreme_tide(options: Options) -> Failure {
+  source = if options.orbit_radius is none {
+    "--tidal-radius"
+  } else {
+    "--orbit-radius and --orbit-speed"
+  }
+
   :bad_input("the tide from {source} would overflow, or round to nothing")
 }
 
 // There's no telling which value kept the stars from starting, so this names each option that set
 // their scale or the tide's.
-fn Options.cant_start(self, why: Str) -> Failure {
+fn cant_start(options: Options, why: Str) -> Failure {
   var suspects = List<Text>()
-  if @real_units and @input is not none { suspects.push("--input") }
-  if @virial_radius is not none { suspects.push("--virial-radius") }
-  if @real_units and @tidal_radius is not none { suspects.push("--tidal-radius") }
-  if @orbit_radius is not none { suspects.push("--orbit-radius") }
-  if @orbit_speed is not none { suspects.push("--orbit-speed") }
+  if options.real_units and options.input is not none { suspects.push("--input") }
+  if options.virial_radius is not none { suspects.push("--virial-radius") }
+  if options.real_units and options.tidal_radius is not none { suspects.push("--tidal-radius") }
+  if options.orbit_radius is not none { suspects.push("--orbit-radius") }
+  if options.orbit_speed is not none { suspects.push("--orbit-speed") }
   :bad_input(if suspects.is_empty() { why } else { "{why} (check {suspects.join(" and ")})" })
-}
-
-fn Options.chosen_radius(self, tidal_radius: Positive?) -> F64 {
-  @escape_radius else tidal_radius.map(radius => 2.0 * radius) else 20.0
 }
 
 spec fn is_chosen_physics(
@@ -213,20 +154,20 @@ fn run(options: Options) {
 
   // Its escaped stars are those that are unbound and beyond the chosen radius.
   claim before results.add(_, snapshot, _) {
-    any Options.chosen_tidal_radius(_, _) returned tide {
+    any chosen_tidal_radius(_, _) returned tide {
       snapshot.standings.size == snapshot.stars.size
         and every index, standing in snapshot.standings {
           standing.has_escaped
             == (standing.energy > 0.0
               and (snapshot.stars[index].position - snapshot.center).length()
-                > options.chosen_radius(tide))
+                > options.chosen_escape_radius(tide))
         }
     }
   }
 
   // The stars are moved and judged with the options' softening, in a tide for their own total mass.
   claim before Evolution.new(first, physics, interval, accuracy) {
-    (any Options.chosen_tidal_radius(_, weighed) returned tide {
+    (any chosen_tidal_radius(_, weighed) returned tide {
       identical(weighed, first[..]) and is_chosen_physics(physics, options, first, tide)
     })
       and identical(interval, options.units().working_time(options.interval))
@@ -235,8 +176,8 @@ fn run(options: Options) {
 
   claim before results.add(_, snapshot, _) {
     any Evolution.new(_, physics, _, _) returned _ {
-      any Options.chosen_tidal_radius(_, _) returned tide {
-        snapshot.is_judged_in(physics, options.chosen_radius(tide))
+      any chosen_tidal_radius(_, _) returned tide {
+        snapshot.is_judged_in(physics, options.chosen_escape_radius(tide))
       }
     }
   }
@@ -251,15 +192,15 @@ fn run(options: Options) {
 
   initial = initial_stars(options)
   spec given = initial
-  tidal_radius = options.chosen_tidal_radius(initial)
-  physics = options.physics(initial, tidal_radius)
+  tidal_radius = chosen_tidal_radius(options, initial)
+  physics = chosen_physics(options, initial, tidal_radius)
   var cluster = Evolution(initial, physics, interval, options.accuracy) catch e {
-    fail options.cant_start("at the start, {e}")
+    fail cant_start(options, "at the start, {e}")
   }
 
-  var observer = Survey(cluster.stars, physics, options.chosen_radius(tidal_radius))
+  var observer = Survey(cluster.stars, physics, options.chosen_escape_radius(tidal_radius))
   if not observer.first_energy.total().is_finite() {
-    fail options.cant_start("the stars' energy is too large to work with")
+    fail cant_start(options, "the stars' energy is too large to work with")
   }
 
   var folder = results.start(options.out.path(), units)
@@ -312,27 +253,8 @@ fn print_now(line: Str) { io.write_stdout("{line}\n") }
 
 fn warn(text: Str) { io.print_error("cluster: warning: {text}") }
 
-fn read_options() -> Options {
-  options = cli.read<Options>("cluster") catch e {
-    // A count that doesn't fit in an Int never reaches Count's rule, so this gives it the limits.
-    if "{e}".starts_with("--stars is out of range") {
-      fail cli.invalid("cluster", "--stars: has to be from 2 to 1,000,000")
-    }
-
-    fail e
-  }
-
-  // This isn't among the record's rules, since their messages have to be written out.
-  if options.remnant is some(file) and results.has_result_name(file.text()) {
-    names = system.unquoted_line(results.result_names())
-    fail cli.invalid("cluster", "--remnant can't be named {names}")
-  }
-
-  options
-}
-
 fn main() -> u8 {
-  options = read_options() catch e { return cli.report(e) }
+  options = Options.read() catch e { return cli.report(e) }
   run(options) catch e {
     return match e {
       Failure(:broke_down(since, why)) =>
