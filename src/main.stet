@@ -5,85 +5,17 @@ import system
 import ./binaries
 import ./evolution { Breakdown, Evolution, Physics }
 import ./galaxy { Galaxy }
-import ./kroupa
-import ./options { Count, Options }
-import ./plummer
+import ./options { Options }
 import ./report
 import ./results
+import ./setup { Refusal }
 import ./stars { Positive, Star }
 import ./survey { Survey }
 
 // Only `run` touches files, so its claims cover all that's written.
 claim never uses files except [run]
 
-type Failure = bad_input(Text) | broke_down(since: F64, Breakdown) | no_remnant(io.Error)
-
-fn initial_stars(options: Options) -> List<Star> {
-  if options.stars is some(count) { return generated_stars(options, count) }
-
-  file = options.input else panic("the options have either --stars or --input")
-  text = io.read_text(file.path()) catch e { fail Failure.bad_input("{e}") }
-  stars.parse(text, options.units()) catch e { fail Failure.bad_input("{file.text()}: {e}") }
-}
-
-fn generated_stars(options: Options, count: Count) -> List<Star> {
-  radius = options.virial_radius else 1.0
-  if not can_square(radius) {
-    fail Failure.bad_input("at this --virial-radius, distances would overflow, or round to nothing")
-  }
-
-  masses: List<Positive> = match options.masses {
-    some(limits) => kroupa.draw(limits, count, options.seed)
-    none => List.filled(count, 1.0)
-  }
-
-  cluster = plummer.resized(plummer.generate(masses, options.seed), radius)
-  if options.real_units { plummer.with_masses(cluster, masses) } else { cluster }
-}
-
-// An orbit only chooses the tidal radius, so all else goes as it would with --tidal-radius.
-fn chosen_tidal_radius(options: Options, initial: [Star]) -> Positive? {
-  claim if options.orbit_radius is none { succeeds and identical(result, options.tidal_radius) }
-  claim if options.orbit_radius is not none and succeeds { result is not none }
-
-  kpc = options.orbit_radius else return options.tidal_radius
-  spin = options.units().working_speed((options.orbit_speed else 220.0) / kpc / 1000.0)
-  Positive.of(galaxy.tidal_radius(spin, stars.total_mass(initial))) else fail extreme_tide(options)
-}
-
-fn chosen_physics(options: Options, initial: [Star], tidal_radius: Positive?) -> Physics {
-  radius = tidal_radius else return Physics { softening: options.softening }
-  host = Galaxy.with_tidal_radius(radius, stars.total_mass(initial))
-
-  // Where G is 1, a tide that rounds to nothing has always been allowed.
-  if options.real_units and not can_square(host.spin) { fail extreme_tide(options) }
-  Physics { softening: options.softening, galaxy: host }
-}
-
-// Whether its square neither overflows nor loses digits on its way to 0.
-fn can_square(number: F64) -> Bool { F64.smallest_normal() <= number * number <= F64.max_value() }
-
-fn extreme_tide(options: Options) -> Failure {
-  source = if options.orbit_radius is none {
-    "--tidal-radius"
-  } else {
-    "--orbit-radius and --orbit-speed"
-  }
-
-  :bad_input("the tide from {source} would overflow, or round to nothing")
-}
-
-// There's no telling which value kept the stars from starting, so this names each option that set
-// their scale or the tide's.
-fn cant_start(options: Options, why: Str) -> Failure {
-  var suspects = List<Text>()
-  if options.real_units and options.input is not none { suspects.push("--input") }
-  if options.virial_radius is not none { suspects.push("--virial-radius") }
-  if options.real_units and options.tidal_radius is not none { suspects.push("--tidal-radius") }
-  if options.orbit_radius is not none { suspects.push("--orbit-radius") }
-  if options.orbit_speed is not none { suspects.push("--orbit-speed") }
-  :bad_input(if suspects.is_empty() { why } else { "{why} (check {suspects.join(" and ")})" })
-}
+type Failure = broke_down(since: F64, Breakdown) | no_remnant(io.Error)
 
 spec fn is_chosen_physics(
   physics: Physics,
@@ -145,7 +77,7 @@ fn run(options: Options) {
   // Each snapshot has every star that the run began with, with its own mass, and none that isn't
   // finite.
   claim before results.add(_, snapshot, _) {
-    any initial_stars(_) returned first {
+    any setup.initial_stars(_) returned first {
       snapshot.stars.size == first.size and every index, star in snapshot.stars {
         identical(star.mass, first[index].mass) and star.is_finite()
       }
@@ -154,7 +86,7 @@ fn run(options: Options) {
 
   // Its escaped stars are those that are unbound and beyond the chosen radius.
   claim before results.add(_, snapshot, _) {
-    any chosen_tidal_radius(_, _) returned tide {
+    any setup.chosen_tidal_radius(_, _) returned tide {
       snapshot.standings.size == snapshot.stars.size
         and every index, standing in snapshot.standings {
           standing.has_escaped
@@ -167,7 +99,7 @@ fn run(options: Options) {
 
   // The stars are moved and judged with the options' softening, in a tide for their own total mass.
   claim before Evolution.new(first, physics, interval, accuracy) {
-    (any chosen_tidal_radius(_, weighed) returned tide {
+    (any setup.chosen_tidal_radius(_, weighed) returned tide {
       identical(weighed, first[..]) and is_chosen_physics(physics, options, first, tide)
     })
       and identical(interval, options.units().working_time(options.interval))
@@ -176,7 +108,7 @@ fn run(options: Options) {
 
   claim before results.add(_, snapshot, _) {
     any Evolution.new(_, physics, _, _) returned _ {
-      any chosen_tidal_radius(_, _) returned tide {
+      any setup.chosen_tidal_radius(_, _) returned tide {
         snapshot.is_judged_in(physics, options.chosen_escape_radius(tide))
       }
     }
@@ -187,29 +119,15 @@ fn run(options: Options) {
   }
 
   units = options.units()
-  interval = Positive.of(units.working_time(options.interval))
-    else fail Failure.bad_input("--interval is so short that it would round to nothing")
-
-  initial = initial_stars(options)
-  spec given = initial
-  tidal_radius = chosen_tidal_radius(options, initial)
-  physics = chosen_physics(options, initial, tidal_radius)
-  var cluster = Evolution(initial, physics, interval, options.accuracy) catch e {
-    fail cant_start(options, "at the start, {e}")
-  }
-
-  var observer = Survey(cluster.stars, physics, options.chosen_escape_radius(tidal_radius))
-  if not observer.first_energy.total().is_finite() {
-    fail cant_start(options, "the stars' energy is too large to work with")
-  }
-
+  var prepared = setup.prepare(options)
+  spec given = prepared.cluster.stars
   var folder = results.start(options.out.path(), units)
-  if binaries.find_softened(cluster.stars, physics) is some(pair) {
+  if binaries.find_softened(prepared.cluster.stars, prepared.physics) is some(pair) {
     warn(report.softening_warning(pair))
   }
 
   if options.real_units {
-    print_now(report.introduction(stars.total_mass(cluster.stars), tidal_radius))
+    print_now(report.introduction(stars.total_mass(prepared.cluster.stars), prepared.tidal_radius))
   }
 
   print_now(report.progress_header(units))
@@ -219,17 +137,23 @@ fn run(options: Options) {
     invariant Evolution.advance_to_snapshot.calls.size == max(number - 1, 0)
 
     // The prover can find these two itself, but they're why every snapshot has every star.
-    invariant cluster.is_at_snapshot() and cluster.stars.size == given.size
-    invariant every index, star in cluster.stars { identical(star.mass, given[index].mass) }
+    invariant prepared.cluster.is_at_snapshot() and prepared.cluster.stars.size == given.size
+    invariant every index, star in prepared.cluster.stars {
+      identical(star.mass, given[index].mass)
+    }
 
     if number > 0 {
-      cluster.advance_to_snapshot() catch e {
+      prepared.cluster.advance_to_snapshot() catch e {
         fail Failure.broke_down(F64(number - 1) * options.interval, e)
       }
     }
 
-    snapshot =
-      observer.observe(cluster.stars, number, F64(number) * options.interval, cluster.steps)
+    snapshot = prepared.observer.observe(
+      prepared.cluster.stars,
+      number,
+      F64(number) * options.interval,
+      prepared.cluster.steps,
+    )
     results.add(edit folder, snapshot, units)
     print_now(report.progress_line(snapshot))
     if number == options.snapshots and options.remnant is not none {
@@ -237,8 +161,8 @@ fn run(options: Options) {
     }
   }
 
-  print_now(report.conclusion(observer.half_life, units))
-  if report.energy_warning(observer.worst_error) is some(text) { warn(text) }
+  print_now(report.conclusion(prepared.observer.half_life, units))
+  if report.energy_warning(prepared.observer.worst_error) is some(text) { warn(text) }
 
   // This comes last, so that failing to save it costs none of the other results.
   if options.remnant is some(file) {
@@ -259,7 +183,7 @@ fn main() -> u8 {
     return match e {
       Failure(:broke_down(since, why)) =>
         complain(1, "stopped after time {since}{report.after_time(options.units())}: {why}")
-      Failure(:bad_input(message)) => complain(2, message)
+      Refusal(refusal) => complain(2, refusal.message)
       Failure(:no_remnant(problem)) => complain(3, "can't write the remnant: {problem}")
       io.Error(problem) => complain(3, "can't write the results: {problem}")
     }
