@@ -7,10 +7,11 @@ import ./evolution { Breakdown, Evolution, Physics }
 import ./galaxy { Galaxy }
 import ./options { Options }
 import ./report
-import ./results
-import ./setup { Refusal }
+import ./results { Results }
+import ./setup { Refusal, Setup }
 import ./stars { Positive, Star }
-import ./survey { Survey }
+import ./survey { Snapshot, Survey }
+import ./units { Units }
 
 // Only `run` touches files, so its claims cover all that's written.
 claim never uses files except [run]
@@ -114,61 +115,75 @@ fn run(options: Options) {
     }
   }
 
-  if options.remnant is some(file) and results.is_taken(file.path()) {
-    fail Failure.no_remnant(io.error(file.path(), :exists))
-  }
-
-  units = options.units()
+  if options.remnant is some(file) { check_remnant_is_free(file) }
   var prepared = setup.prepare(options)
-  spec given = prepared.cluster.stars
-  var folder = results.start(options.out.path(), units)
-  if binaries.find_softened(prepared.cluster.stars, prepared.physics) is some(pair) {
+  var folder = results.start(options.out.path(), options.units())
+  introduce(prepared, options.units())
+  last_snapshot = evolve(options, edit prepared.cluster, edit prepared.observer, edit folder)
+  conclude(prepared.observer, options.units())
+
+  // This comes last, so that failing to save it costs none of the other results.
+  if options.remnant is some(file) { save_remnant(file, last_snapshot, options.units()) }
+}
+
+fn check_remnant_is_free(file: cli.File) {
+  if results.is_taken(file.path()) { fail Failure.no_remnant(io.error(file.path(), :exists)) }
+}
+
+// What's said before the table's first row.
+fn introduce(prepared: Setup, units: Units) {
+  initial = prepared.cluster.stars
+  if binaries.find_softened(initial, prepared.physics) is some(pair) {
     warn(report.softening_warning(pair))
   }
 
-  if options.real_units {
-    print_now(report.introduction(stars.total_mass(prepared.cluster.stars), prepared.tidal_radius))
+  if units == :real {
+    print_now(report.introduction(stars.total_mass(initial), prepared.tidal_radius))
   }
 
   print_now(report.progress_header(units))
-  var remnant = ""
-  for number in 0..=options.snapshots {
+}
+
+// Saves and prints each snapshot, and returns the last.
+fn evolve(
+  options: Options,
+  edit cluster: Evolution,
+  edit observer: Survey,
+  edit folder: Results,
+) -> Snapshot {
+  proved require cluster.is_at_snapshot()
+
+  var number = 0
+  loop {
+    invariant number <= options.snapshots
     invariant results.add.calls.size == number and results.add never failed
-    invariant Evolution.advance_to_snapshot.calls.size == max(number - 1, 0)
+    invariant Evolution.advance_to_snapshot.calls.size == number
 
     // The prover can find these two itself, but they're why every snapshot has every star.
-    invariant prepared.cluster.is_at_snapshot() and prepared.cluster.stars.size == given.size
-    invariant every index, star in prepared.cluster.stars {
-      identical(star.mass, given[index].mass)
+    invariant cluster.is_at_snapshot() and cluster.stars.size == old cluster.stars.size
+    invariant every index, star in cluster.stars {
+      identical(star.mass, (old cluster.stars)[index].mass)
     }
 
-    if number > 0 {
-      prepared.cluster.advance_to_snapshot() catch e {
-        fail Failure.broke_down(F64(number - 1) * options.interval, e)
-      }
-    }
-
-    snapshot = prepared.observer.observe(
-      prepared.cluster.stars,
-      number,
-      F64(number) * options.interval,
-      prepared.cluster.steps,
-    )
-    results.add(edit folder, snapshot, units)
+    time = F64(number) * options.interval
+    snapshot = observer.observe(cluster.stars, number, time, cluster.steps)
+    results.add(edit folder, snapshot, options.units())
     print_now(report.progress_line(snapshot))
-    if number == options.snapshots and options.remnant is not none {
-      remnant = report.remnant_table(snapshot, units)
-    }
+    if number == options.snapshots { return snapshot }
+
+    cluster.advance_to_snapshot() catch e { fail Failure.broke_down(time, e) }
+    number += 1
   }
+}
 
-  print_now(report.conclusion(prepared.observer.half_life, units))
-  if report.energy_warning(prepared.observer.worst_error) is some(text) { warn(text) }
+fn conclude(observer: Survey, units: Units) {
+  print_now(report.conclusion(observer.half_life, units))
+  if report.energy_warning(observer.worst_error) is some(text) { warn(text) }
+}
 
-  // This comes last, so that failing to save it costs none of the other results.
-  if options.remnant is some(file) {
-    results.save_remnant(file.setting(), remnant) catch e {
-      fail Failure.no_remnant(io.error(file.path(), e.reason))
-    }
+fn save_remnant(file: cli.File, snapshot: Snapshot, units: Units) {
+  results.save_remnant(file.setting(), report.remnant_table(snapshot, units)) catch e {
+    fail Failure.no_remnant(io.error(file.path(), e.reason))
   }
 }
 

@@ -15,7 +15,7 @@ pub data Snapshot {
   number: Int,
   time: F64,  // in the run's units, though all the rest is in those where G is 1
   steps: Int,
-  stars: [Star],
+  stars: List<Star>,
   standings: List<Standing>,
   changed: List<Size>,  // the stars that have escaped or come back since the last snapshot
   remaining_mass: F64,
@@ -86,9 +86,8 @@ pub spec fn Snapshot.is_judged_in(self, physics: Physics, escape_radius: F64) ->
 }
 
 pub fn Survey.observe(edit self, cluster: [Star], number: Int, time: F64, steps: Int) -> Snapshot {
-  from cluster
   require cluster.size == @had_escaped.size
-  claim identical(result.stars, cluster) and result.standings.size == cluster.size
+  claim identical(result.stars[..], cluster) and result.standings.size == cluster.size
   claim result.number == number and identical(result.time, time)
 
   claim result.is_judged_in(@physics, @escape_radius)

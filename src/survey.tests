@@ -51,8 +51,6 @@ pub fn first_snapshot(
   escape_radius: F64,
   physics: Physics = Physics {},
 ) -> Snapshot {
-  from cluster
-
   var survey = Survey(cluster, physics, escape_radius)
   survey.observe(cluster, 0, 0.0, 0)
 }
