@@ -41,11 +41,7 @@ fn reach_of_whole(bound: [Star], middle: Vector, escape_radius: F64) -> F64 {
   if size != 0.0 { return radii_in_reach * size }
 
   // A star at the middle has half of the mass, so its nearest companion has to give the size.
-  [_heavy_star, companion, ..] = bound
-      .map(star => (star.position - middle).length())
-      .sorted() else {
-    panic("a whole cluster has at least two stars")
-  }
-
+  distances = bound.map(star => (star.position - middle).length()).sorted()
+  [_heavy_star, companion, ..] = distances else panic("a whole cluster has at least two stars")
   min(radii_in_reach * companion, escape_radius)
 }

@@ -71,7 +71,7 @@ fn chosen_physics(options: Options, initial: [Star], tidal_radius: Positive?) ->
   radius = tidal_radius else return Physics { softening: options.softening }
   host = Galaxy.with_tidal_radius(radius, stars.total_mass(initial))
 
-  // Where G is 1, a tidal radius that's long enough is just a way to ask for no tide.
+  // Where G is 1, the units can be any size, and a tide that rounds to nothing is just no tide.
   if options.real_units and not can_square(host.spin) { fail extreme_tide(options) }
   Physics { softening: options.softening, galaxy: host }
 }

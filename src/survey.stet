@@ -89,7 +89,6 @@ pub fn Survey.observe(edit self, cluster: [Star], number: Int, time: F64, steps:
   require cluster.size == @had_escaped.size
   claim identical(result.stars[..], cluster) and result.standings.size == cluster.size
   claim result.number == number and identical(result.time, time)
-
   claim result.is_judged_in(@physics, @escape_radius)
 
   // The center is that of the stars that hadn't escaped, as if the others weren't there.
