@@ -18,7 +18,7 @@
 ## Other rules
 
 ### The starting stars
-- Ids count from 1 in the input's order. Other columns of the input are ignored, `id` among them, and a run's time always starts at 0.
+- Ids go by the input's order. Other columns of the input are ignored, `id` among them.
 - Masses have to be above 0. Two stars may start in one place only with softening.
 - An input that has both units' columns is read by the run's own. One that has more of the other units' columns than of those is refused, with a message that names `--real-units`.
 - A generated cluster's center of mass is at rest at the origin, in the turning axes. Whatever its masses, its unsoftened mutual energy is -GM²/2R for the virial radius R, and its kinetic energy is half that in size.
@@ -40,8 +40,8 @@
 - Where a star's pull may be only rounding error, as in the middle of a ring, its step goes by how soon another star could reach it, as its first step does. After that first step, a star that shares its position and velocity, to within rounding, doesn't count.
 
 ### The center
-- It's found from just the stars that weren't flagged at the snapshot before, as if the others weren't there, or from all if all were flagged. So once a cluster has dissolved, its last stars count as what remains.
-- It's the density center of the stars that are within *reach* of an anchor.
+- The stars that were flagged at the snapshot before are left out of finding it, as if they weren't there, unless every star was. So once a cluster has dissolved, its last stars count as what remains.
+- The center is the density center of the stars that are within *reach* of an anchor.
   - In a whole cluster, the anchor is the *middle*, which is the bound stars' median by mass along each axis. The reach is four of their half-mass radii about the middle. If one star has so much of the mass that this is 0, it's four times the distance to the nearest other bound star, or the escape radius if that's less.
   - Otherwise the anchor is the densest star, and the reach is the escape radius.
 - A star's density comes from its six nearest neighbors. It has fewer only if it and they are already most of the stars and at least half of the mass. One that's farther from it than the reach doesn't count.
@@ -51,19 +51,14 @@
 - Stars that hold each other are one group, which only the other stars can hold. Two neighbors are joined, nearest first, if they're within their Hill radius and are bound, by their own pull or with a larger group's. No star's or group's potential counts as deeper than 1.5 times that of all the mass at the center, seen from the half-mass radius or beyond.
 
 ### Escapes and binaries
-- Both are looked for among all the stars, and only at snapshots. An escaped star still pulls and is pulled, and counts in the energy. It's judged again at every snapshot, so one that comes back stops counting as escaped.
+- Both are looked for among all the stars, and only at snapshots. An escaped star still pulls and is pulled, and counts in the energy.
 - A star is unbound if it's faster than the escape speed from all the other stars, as seen from axes that move with the cluster and don't turn. The Jacobi energy isn't used, even in a tide.
-- A binary is two stars that are each other's nearest neighbor and are bound, by their softened energy and without the tide. Escaped pairs are listed too. Its orbit is the Kepler orbit with that energy, which is only a guide for a pair about as close as the softening.
+- Whether a binary is bound goes by its softened energy, without the tide. Escaped pairs are listed too. Its orbit is the Kepler orbit with that energy, which is only a guide for a pair about as close as the softening.
 - For the flags, a binary that's smaller than its distance from the center is bound to the cluster, or not, as one body with its whole mass.
 
 ### The results
-- The half-mass radius is that of the stars that haven't escaped.
 - The energy error is relative to the starting energy about the center of mass, and is blank if that's exactly 0. The warning then goes by the change as a fraction of the starting kinetic energy about that center, or of the mutual energy, whichever is larger in size. So a lone star's error is always blank, and it never warns.
 - In real units, G is 0.004300917 pc (km/s)² per solar mass, and 1 km/s is 1.022712 pc/Myr. Every snapshot keeps each mass to the last digit, and its time is its number times the interval. A velocity is converted and back, so its last digit in snapshot 0 may differ from the input's.
 - In real units, the line above the table gives the total mass as the table writes a time, and the tidal radius as it writes a radius, or says `no tide`. A time in a sentence is followed by ` Myr`.
 - A run keeps its folder and its three tables open, and holds a lock on each table. If the folder is swapped while a snapshot is being saved, that snapshot may be finished in the old one, and the run then exits with 3.
 - The remnant's name is taken if anything has it, be it a file, a folder, a link or a device. That's looked at before the input is read. If it can't be, or the path is wrong in another way, the run starts, and fails at the end. The remnant's missing folders are only made once everything else is written and printed, so a run that stops sooner leaves none.
-
-### The options
-- The tide follows Hill's equations. `--tidal-radius` is for the total mass of all the stars, escaped or not, so a run that starts from a snapshot gets the same galaxy from the same option.
-- The million-star limit is on `--stars` alone, and not on input files.

@@ -1,43 +1,14 @@
 # cluster
 
-Evolves a star cluster by direct mutual gravity, to show how quickly it dissolves in its galaxy's tide. It uses a fourth-order Hermite integrator, sums every pair with SIMD on all cores, and gives each star its own power-of-two step.
+`cluster` is a command that finds how long a star cluster lasts. A cluster's stars pull on each other, and the galaxy's tide draws some of them away, until the cluster has dissolved. The command follows every star, and tells you when half of the mass has gone. It's meant for small clusters, of up to a few thousand stars.
 
-## Running it
-Build it with `stet release -o out/cluster`. This dissolves a Plummer sphere of 128 stars:
+Start with the example below, and read the [limits](#limits) before you rely on an answer. The program's bookkeeping is proved, but its physics is [only tested](#whats-proved-and-whats-tested).
 
-    $ out/cluster --stars 128 --tidal-radius 3 --interval 20 --snapshots 6 --out out/run
-            time       escaped   half-mass r      binaries  energy error
-               0             1         0.733             4       0.0e+00
-              20            11         0.773             1       8.6e-08
-              40            29         0.781             2       1.2e-06
-              60            40         0.777             6       3.2e-05
-              80            48          0.78             5       6.6e-05
-             100            63         0.795             3       1.4e-04
-             120            78           1.5             6       2.0e-04
-    Half the mass had escaped by time 120.
+## How long does a real cluster last?
+Build the command, and then run it on 200 stars that orbit the galaxy where the Sun does:
 
-A cluster is chaotic, so a change in the last digit, or a version that rounds differently, soon gives another history. Run several seeds before you trust a time.
-
-To use your own stars, give it a CSV file with the columns `mass,x,y,z,vx,vy,vz`, in any units where G is 1. A snapshot will do:
-
-    $ out/cluster --input out/run/snapshot-00002.csv --tidal-radius 3 --out out/again
-
-A run finds each center from the stars that hadn't escaped at the snapshot before. But one that starts from a snapshot's file begins afresh from all of its stars, and ignores their flags. So if the cluster is no longer whole, as that's defined below, it can take a clump of escaped stars for the cluster, and stay with that. A remnant, below, leaves those stars out.
-
-`--help` lists the options. Their defaults suit a cluster whose mass and size are about 1. `--stars` can be at most 1,000,000.
-
-With `--tidal-radius`, the cluster is on a circular orbit around a point-mass galaxy. Positions and velocities are then in axes that turn with the orbit, with x away from the galaxy and y along the orbit. Without it or `--orbit-radius`, the cluster is alone.
-
-## Which stars are the cluster
-The center is where the stars are densest. A cluster is *whole* if two or more stars that are bound together have more than half of the mass, among those that hadn't escaped at the snapshot before. Then a light group can't take the center, however dense it is, since no star counts as denser than a ball that holds all the mass and reaches from it to the cluster's middle. A group that's inside the cluster can still draw the center part of the way toward it.
-
-A whole cluster's center goes by its own size, so the escape radius only decides which of its unbound stars are flagged. If one star has half of the mass, a small radius can move the center, but only toward that star.
-
-**The rule's limit is half of the mass.** If no bound stars have that much, as late in a cluster's life, the cluster is taken to be within the escape radius of the densest place, even if that's a passing group. A group with more than about a third of the mass may be mistaken for the cluster too, if it's passing through. And one that's in the core at little more than the escape speed may count as bound, and so shift the cluster's velocity.
-
-## A real cluster
-With `--real-units`, every option, input, result and message is in solar masses, parsecs, km/s and Myr. Defaults keep their numbers, so the interval is 1 Myr and the softening 0.001 pc. This is how long 200 real stars last at the Sun's orbit:
-
+    $ stet release -o out/cluster
+    …
     $ out/cluster --real-units --stars 200 --masses 0.08:10 --orbit-radius 8 --interval 20 --snapshots 8 --out out/sun
     Mass 90.1 Msun, tidal radius 5.55 pc.
       time (Myr)       escaped  half-mass pc      binaries  energy error
@@ -52,28 +23,83 @@ With `--real-units`, every option, input, result and message is in solar masses,
              160           154          1.31             9       6.7e-04
     Half the mass had escaped by time 140 Myr.
 
-That takes 2 s. With more snapshots, seeds 1 to 12 give 120 to 200 Myr, with a median of 160. **Stars don't age or lose mass,** though a real one of 10 solar masses would be gone in about 25 Myr.
+That takes about 2 s. It generates stars of 0.08 to 10 solar masses (Msun), and puts them 8,000 parsecs (pc) from the galaxy's center. It takes a *snapshot* of them at the start, and eight more that are 20 million years (Myr) apart. The results go in the folder out/sun, which has to be new or empty.
 
-- `--orbit-radius` is in kpc, and `--orbit-speed` is 220 km/s by default. Their ratio is the angular speed Ω, and the tidal radius is the cube root of GM/3Ω², for the mass of all the stars. Everything then goes as with that `--tidal-radius`.
+The first line gives the stars' total mass and the *tidal radius*, which is the distance at which the galaxy's tide balances the cluster's pull. The table then has a row for each snapshot.
+
+| Column | What it means |
+|-|-|
+| time | This is the time since the start. |
+| escaped | This many stars have *escaped*. A star has escaped if it's both *unbound*, which means too fast for the other stars to hold, and beyond the *escape radius* from the cluster's center. That radius is twice the tidal radius, unless you choose another. An escaped star is only flagged. It's still followed, and it stops counting if it comes back. |
+| half-mass | This radius around the center holds half the mass of the stars that haven't escaped. |
+| binaries | This many pairs of stars are each other's nearest neighbor, and are bound together. |
+| energy error | The total energy should never change, so this is how far it has drifted, as a fraction of what it was at the start. A run warns you if it passes 1%. |
+
+The last line is the answer, and gives the first snapshot at which half the mass had escaped. If it says "Less than half the mass has escaped", ask for more `--snapshots`.
+
+**Run several seeds before you trust a time,** since each gives another cluster of the same kind. With more snapshots, `--seed 1` to `--seed 12` give 120 to 200 Myr, with a median of 160.
+
+## What it writes
+The results folder gets these CSV files.
+
+| File | A row for each | Columns |
+|-|-|-|
+| `snapshot-00000.csv` … | star | id, mass, position, velocity, and 1 if it has escaped |
+| `history.csv` | snapshot | stars escaped, remaining mass, half-mass radius, binaries, center, energies, relative energy error, steps so far |
+| `binaries.csv` | bound pair at each snapshot, tightest first | the two ids, binding energy, semi-major axis, eccentricity |
+| `escapes.csv` | escape or return | id, distance from the center, energy for each unit of mass |
+
+In real units, each column that has a unit gains a suffix: `_msun`, `_pc`, `_kms`, `_myr`, `_msun_kms2` for an energy, or `_kms2` for one per unit of mass.
+
+The columns `kinetic`, `mutual`, `tidal` and `energy` are in the input's axes, and the energy error isn't worked out from them. It goes by the energy with every position and velocity taken from the center of mass of all the stars, escaped or not, so the cluster's own place and motion can't hide it, even in a tide.
+
+If the folder is removed, moved or emptied during a run, or a link to it is repointed, the run stops with exit 3 at its next snapshot, and adds nothing. So it does if `history.csv`, `binaries.csv` or `escapes.csv` is removed, replaced, cut or added to.
+
+A run exits with 1 if the stars can't be followed, as in a collision, with 2 for bad options or input, and with 3 if it can't write its files.
+
+## Choosing the stars and the galaxy
+`--help` lists all the options.
+
+### Generated stars
+`--stars` generates a Plummer sphere, which is the usual model of a round cluster.
 - `--masses LOW:HIGH` draws each mass by Kroupa's law, regardless of its place, with 0.01 ≤ LOW ≤ HIGH ≤ 150 solar masses. Without it, each star has one solar mass. Without `--real-units`, the masses are then scaled to total 1.
-- `--virial-radius` sets a generated cluster's size, and is 1 by default. A seed gives the same cluster in either units and at any size, apart from scale.
+- `--virial-radius` sets the cluster's size, and is 1 by default. A seed gives the same cluster in either units and at any size, apart from scale.
 
-Each column that has a unit gains a suffix: `_msun`, `_pc`, `_kms`, `_myr`, `_msun_kms2` for an energy, or `_kms2` for one per unit of mass. So an input needs `mass_msun,x_pc,y_pc,z_pc,vx_kms,vy_kms,vz_kms`. A snapshot will do, and one in the other units is refused.
+### Your own stars
+`--input` reads a CSV file with the columns `mass_msun,x_pc,y_pc,z_pc,vx_kms,vy_kms,vz_kms`, or without `--real-units`, `mass,x,y,z,vx,vy,vz`. A file in the other units is refused. A snapshot will do:
 
-Units never change the physics, with one exception: **a tie for the densest star.** Among a few stars of unequal mass that aren't a whole cluster, two can be exactly as dense, and rounding then chooses one. Scaling the masses can change that choice. That can move the center, and with it the half-mass radius and the flag of a star near the escape radius, but not the motions, the binaries or the energy error.
+    $ out/cluster --real-units --input out/sun/snapshot-00002.csv --orbit-radius 8 --out out/again
+    …
 
-## Binaries and the softening
-**The default softening breaks up real binaries.** It weakens gravity within about 0.001 pc, which is 206 AU. So two suns that orbit 30 AU apart are too fast for their weakened pull, and are 6.6 pc apart after 1 Myr. A cluster with many such pairs dissolves far too soon, and the energy error doesn't show it.
+### The galaxy
+With `--orbit-radius` or `--tidal-radius`, the cluster is on a circular orbit around a point-mass galaxy, whose tide follows Hill's equations. Positions and velocities are then in axes that turn with the orbit, with x away from the galaxy and y along the orbit. Without either, the cluster is alone, and the escape radius is 20 by default.
+- `--tidal-radius` is for the total mass of all the stars, escaped or not. So a run that starts from a snapshot gets the same galaxy from the same option.
+- `--orbit-radius` is in kpc, and `--orbit-speed` is 220 km/s by default. Their ratio is the angular speed Ω, and the tidal radius is the cube root of GM/3Ω², for that same mass. Everything then goes as with that `--tidal-radius`.
 
-So before it evolves anything, a run warns once if any two stars start closer than the softening and would be bound without it, and names one such pair. The results and the exit code are the same. If you see that warning:
+### Units
+With `--real-units`, every option, input, result and message is in solar masses, parsecs, km/s and Myr. Without it, you can use any units in which G is 1. The defaults suit a cluster whose mass and size are about 1, and they keep their numbers in real units, so there the interval is 1 Myr and the softening 0.001 pc. This dissolves 128 equal stars with G = 1:
+
+    $ out/cluster --stars 128 --tidal-radius 3 --interval 20 --snapshots 6 --out out/run
+            time       escaped   half-mass r      binaries  energy error
+               0             1         0.733             4       0.0e+00
+              20            11         0.773             1       8.6e-08
+              40            29         0.781             2       1.2e-06
+              60            40         0.777             6       3.2e-05
+              80            48          0.78             5       6.6e-05
+             100            63         0.795             3       1.4e-04
+             120            78           1.5             6       2.0e-04
+    Half the mass had escaped by time 120.
+
+### The softening
+The *softening* weakens gravity between stars that are very close, which saves following their tightest orbits. That can break up a real binary. So before it evolves anything, a run warns once if any two stars start closer than the softening and would be bound without it, and names one such pair. The results and the exit code are the same. If you see that warning:
 - Set `--softening` well below your tightest pair's closest approach, or to 0. The run will be much slower, since it follows every orbit.
 - Or replace each tight pair with one star, which has its total mass and the place and velocity of its center of mass.
 - If the two are one star that's listed twice, remove a line.
 
-A large generated cluster may have such a pair by chance. There's no warning for a pair that starts farther apart and only comes that close later.
+A large generated cluster may have such a pair by chance.
 
 ## Carrying on with what's left
-Late in a run, most of the time goes on stars that left long ago. `--remnant FILE` saves the last snapshot without the stars that are flagged as escaped. The rest keep their order, ids and digits. This is the run above, carried on with its last 46 stars:
+Late in a run, most of the time goes on stars that left long ago. `--remnant FILE` saves the *remnant*, which is the last snapshot without the stars that are flagged as escaped. The rest keep their order, ids and digits. This is the first example, carried on with its last 46 stars:
 
     $ out/cluster --real-units --stars 200 --masses 0.08:10 --orbit-radius 8 --interval 20 --snapshots 8 --out out/early --remnant out/left.csv
     …
@@ -86,31 +112,60 @@ Late in a run, most of the time goes on stars that left long ago. `--remnant FIL
               60            31       0.00489             1       9.8e-05
     Less than half the mass has escaped.
 
-The second run is like any other. Its time starts at 0, its ids count from 1, and its tidal and escape radii and its "half the mass" go by the stars that it's given. Here the radii have shrunk, so 9 stars count as escaped at once. By 40 Myr one binary has most of the mass that's left, so the half-mass radius is just its size. **The same `--orbit-radius` keeps the same galaxy, while the same `--tidal-radius` gives a weaker tide,** since that tide only has to balance the mass that's left.
+The second run is like any other. Its time starts at 0, its ids count from 1, and its tidal and escape radii and its "half the mass" go by the stars that it's given. Here the radii have shrunk, so 9 stars count as escaped at once. By 40 Myr one binary has most of the mass that's left, so the half-mass radius is just its size. The same `--orbit-radius` keeps the same galaxy, but the same `--tidal-radius` doesn't.
 
-FILE can be in the results folder or outside it, and missing folders on the way to it are made. So that it can't pass for a run's result, it can't be named `history.csv`, `binaries.csv`, `escapes.csv`, or `snapshot-`, digits and `.csv`, in any folder. That's refused with exit 2. It has to be new, since a run never replaces a file. If the name is taken at the start, the run says so, exits with 3 and creates nothing. The remnant is saved last, so if the name is taken later, or it can't be written, the run names it and exits with 3, but its other results are all there. Running `grep -v ',1$'` on the last snapshot then gives the same remnant. A run that's refused, or can't follow its stars, saves none. If every star is flagged, it has only the header, which `--input` refuses.
+FILE can be in the results folder or outside it, and missing folders on the way to it are made.
+- So that it can't pass for a run's result, it can't be named `history.csv`, `binaries.csv`, `escapes.csv`, or `snapshot-`, digits and `.csv`, in any folder. That's refused with exit 2.
+- It has to be new, since a run never replaces a file. If the name is taken at the start, the run says so, exits with 3 and creates nothing.
+- It's saved last. So if the name is taken later, or it can't be written, the run names it and exits with 3, but its other results are all there. Running `grep -v ',1$'` on the last snapshot then gives the same remnant.
+- A run that's refused, or can't follow its stars, saves none.
 
-## What it writes
-| File | A row for each | Columns |
-|-|-|-|
-| `snapshot-00000.csv` … | star | id, mass, position, velocity, and 1 if it has escaped |
-| `history.csv` | snapshot | stars escaped, remaining mass, half-mass radius, binaries, center, energies, relative energy error, steps so far |
-| `binaries.csv` | bound pair at each snapshot, tightest first | the two ids, binding energy, semi-major axis, eccentricity |
-| `escapes.csv` | escape or return | id, distance from the center, energy for each unit of mass |
+## Which stars are the cluster
+The center is where the stars are densest, among those that hadn't escaped at the snapshot before. A cluster is *whole* if two or more of those stars are bound together and have more than half of their mass. Then a light group can't take the center, however dense it is, since no star counts as denser than a ball that holds all the mass and reaches from it to the cluster's middle.
 
-The columns `kinetic`, `mutual`, `tidal` and `energy` are in the input's axes, and the energy error isn't worked out from them. It goes by the energy with every position and velocity taken from the center of mass of all the stars, escaped or not, so the cluster's own place and motion can't hide it, even in a tide.
+A whole cluster's center goes by its own size, so the escape radius only decides which of its unbound stars are flagged. A group that's passing or leaving has no part in the cluster's velocity, so it gets no other star flagged.
 
-Only a pair is flagged as one body. A tight triple's stars hold each other, so it may never count as escaped, however far it goes. But a group that's passing or leaving has no part in the cluster's velocity, so it gets no other star flagged.
+## Limits
 
-If the folder is removed, moved or emptied during a run, or a link to it is repointed, the run stops with exit 3 at its next snapshot, and adds nothing. So it does if `history.csv`, `binaries.csv` or `escapes.csv` is removed, replaced, cut or added to. Three swaps can get past that:
-- The run doesn't look at its earlier snapshots, so you can remove them, but it won't notice if they're replaced.
-- It may not notice one of those three files being overwritten in place with just as many bytes.
-- A swap in the instant between its check and a save is noticed too late, or not at all. An emptied folder may then get that one snapshot, though the run still exits with 3. A swap after the last snapshot doesn't stop the remnant.
+### The physics
+- **A cluster is chaotic.** A change in the last digit, or a version that rounds differently, soon gives another history.
+- **Stars don't age or lose mass,** though a real one of 10 solar masses would be gone in about 25 Myr.
+- **The default softening breaks up real binaries.** It weakens gravity within about 0.001 pc, which is 206 AU. So two suns that orbit 30 AU apart are too fast for their weakened pull, and are 6.6 pc apart after 1 Myr. A cluster with many such pairs dissolves far too soon, and the energy error doesn't show it. There's no warning for a pair that starts farther apart than the softening, and only comes that close later.
+- **Hard binaries set both the cost and the error,** since close pairs aren't regularized. With the defaults, 256 stars in a tidal radius of 4 reach time 300 in about 50 s, with an energy error of about 1e-4. More `--softening` is faster, and limits how hard a binary can get. With none, one nearly head-on pass can spoil the energy.
+- **A star that's listed twice can spoil the energy** if it's among more than a few others, since rounding parts the two, and they become a very tight binary.
+- **`--accuracy` can't be below 1e-6,** since a lower one would gain nothing.
 
-It exits with 1 if the stars can't be followed, as in a collision, with 2 for bad options or input, and with 3 if it can't write the results or the remnant.
+### What's counted
+- **The conclusion gives the first time that half the mass had escaped,** even if stars come back. So it can disagree with the last row.
+- **Wide chance pairs count as binaries,** even if the tide will soon part them.
+- **A tight triple may never count as escaped,** however far it goes. Its stars hold each other, and only a pair is flagged as one body.
 
-## Speed and accuracy
-These are on a four-core Xeon with AVX-512, in a tide and with 20 snapshots. `bench/load.py out/cluster` times them.
+### Finding the cluster
+- **If no bound stars have more than half of the mass, the densest place is the cluster,** even if that's a passing group. This happens late in a cluster's life, and the cluster is then taken to be within the escape radius of that place.
+- **One star alone is never a whole cluster,** however heavy it is. If one star has half of a whole cluster's mass, a small escape radius can move the center, but only toward that star.
+- **A passing group can still mislead a run.** One that's inside the cluster can draw the center part of the way toward it. One with more than about a third of the mass may be mistaken for the cluster, if it's passing through. And one that's in the core at little more than the escape speed may count as bound, and so shift the cluster's velocity.
+- **A run that starts from a snapshot ignores its flags,** and begins afresh from all of its stars. So if the cluster is no longer whole, it can take a clump of escaped stars for the cluster, and stay with that. A remnant leaves those stars out.
+- **Units can break a tie for the densest star,** which is the one way that they change an answer. Among a few stars of unequal mass that aren't a whole cluster, two can be exactly as dense, and rounding then chooses one. Scaling the masses can change that choice. That can move the center, and with it the half-mass radius and the flag of a star near the escape radius, but not the motions, the binaries or the energy error.
+
+### The remnant
+- **A remnant can split a binary** that lies across the escape radius, and keep just the inner star.
+- **The same `--tidal-radius` gives a remnant a weaker tide,** since that tide only has to balance the mass that's left.
+- **If every star is flagged, the remnant has only the header,** which `--input` refuses.
+
+### Size and files
+- **A million stars is allowed, but the one try was still setting up after 40 minutes.** `--stars` can't be any higher, though an input file has no such limit.
+- **A folder that isn't empty is only refused after the stars are set up,** which took 94 s for 200,000 stars.
+- **Three swaps of a run's files can go unnoticed:**
+  - The run doesn't look at its earlier snapshots, so you can remove them, but it won't notice if they're replaced.
+  - It may not notice `history.csv`, `binaries.csv` or `escapes.csv` being overwritten in place with just as many bytes.
+  - A swap of the folder in the instant between its check and a save is noticed too late, or not at all. An emptied folder may then get that one snapshot, though the run still exits with 3. A swap after the last snapshot doesn't stop the remnant.
+
+## Method and speed
+The stars are moved by a fourth-order Hermite integrator. Each star has its own step, which is a power of two, so close encounters get shorter ones. At each of a star's steps, the pull of every other star is summed, with SIMD and on all cores.
+
+Each pair's square root is estimated and then refined, which leaves its pull right to about 1e-13. A run changes to exact roots, which are slower, if its distances are beyond about 1e18 or under 1e-19, or if a star's pulls might cancel so finely that the error would shorten its steps.
+
+These times are from a four-core Xeon with AVX-512, with G = 1, in a tide and with 20 snapshots. `bench/load.py out/cluster` measures them.
 
 | Stars | To time | Takes | Memory |
 |-|-|-|-|
@@ -121,12 +176,10 @@ These are on a four-core Xeon with AVX-512, in a tide and with 20 snapshots. `be
 
 A small cluster's steps are mostly too brief to share among cores, so run its seeds side by side.
 
-Each pair's square root is estimated and then refined, which leaves its pull right to about 1e-13. A run changes to exact roots, which are slower, if its distances are beyond about 1e18 or under 1e-19, or if a star's pulls might cancel so finely that the error would shorten its steps.
-
-Close pairs aren't regularized, so once hard binaries form they set both the cost and the error. With the defaults, 256 stars in a tidal radius of 4 reach time 300 in about 50 s, with an energy error of about 1e-4. More `--softening` is faster, and limits how hard a binary can get. With none, one nearly head-on pass can spoil the energy. So can a star that's listed twice among more than a few others, since rounding parts the two, and they become a very tight binary. A run warns if the error passes 1%. An `--accuracy` below 1e-6 would gain nothing, and is refused.
-
 ## What's proved, and what's tested
-**Proved,** for runs that don't panic. The proofs are about bookkeeping: which star is stepped when, and what's saved. They don't say that the physics or the printed digits are right, that a run ends, or that it only stops for a good reason.
+Stet's compiler proves some of the program's rules for every input. The rest are tested on examples and on random stars.
+
+**These are proved,** for runs that don't panic, which means to crash on a failed check. The proofs are about bookkeeping: which star is stepped when, and what's saved. They don't say that the physics or the printed digits are right, that a run ends, or that it only stops for a good reason.
 - **Steps.** Each star's step is a power of two of whole ticks, and is no longer than the one chosen for its accuracy. No star is stepped early or late, and all reach each snapshot together. Choosing that length, and moving the star, are only tested.
 - **No star vanishes.** From start to end, the integrator holds each star just once, with its own mass. A star's motion only changes in its own steps.
 - **Snapshots.** A run that succeeds has saved every snapshot, in order. Each has a line for every star that the run began with, giving its id, mass, position, velocity and flag. That these are the positions and velocities that the integrator has reached is only tested.
@@ -138,9 +191,9 @@ Close pairs aren't regularized, so once hard binaries form they set both the cos
 - **Units.** Reading and writing are both told the units that you chose, and each snapshot's header names them. Writing a snapshot never converts a mass or a position, or a velocity where G is 1. The conversions themselves, the other files' units, and refusing an input in the other units, are only tested.
 - **Files.** A run never replaces or removes a file, and saves nothing until it has found its folder empty. It checks the folder again before each snapshot, but that the check notices a swap is only tested. A snapshot's row goes in the history after the rest of it is saved. That everything goes to the right file in the place that you named, that missing folders are made, and the exit codes, are only tested.
 
-**Checked as it runs:** at the start and at each snapshot, every star is finite, and near enough to the origin that distances can be squared. It's proved that each star that's written is finite. Each step also checks that its star's motion is finite, and that its clock is right.
+**These are checked as it runs.** At the start and at each snapshot, every star is finite, and near enough to the origin that distances can be squared. It's proved that each star that's written is finite. Each step also checks that its star's motion is finite, and that its clock is right.
 
-**Only tested:**
+**These are only tested:**
 - Forces match a plain double loop, to 1e-12 of the sum of the terms' sizes. No proof covers the sums.
 - Over short runs, the stars take as many steps as in a plain version of the integrator, and end within 1e-11 of the cluster's size from its answers. The whole command is compared with it too, with each of the integrator's options.
 - Orbits match Kepler's, the figure eight, a tidal epicycle and a plain leapfrog, and keep their energy.
@@ -151,5 +204,10 @@ Close pairs aren't regularized, so once hard binaries form they set both the cos
 - A run in real units matches the same stars with G = 1, converted, in every column of every file. The one exception is a tie for the densest star.
 - A run warns of the softening just when a plain loop over every pair finds one to warn of.
 - Drawn masses follow Kroupa's law, and a generated cluster has the right energies at any size. Options that clash, or are too extreme, are refused.
-- The generator and its seed, the binaries, the half-mass radius, the half-life, and the other columns. test/dissolve.py works out the results of three whole runs again from their snapshots: one with equal masses, one without, and one in real units.
+- The generator and its seed, the binaries, the half-mass radius, the time by which half the mass had escaped, and the other columns are all tested. test/dissolve.py works out the results of three whole runs again from their snapshots: one with equal masses, one without, and one in real units.
 - Results are the same on one core as on several. Two runs that start together can't share a folder or a remnant's name. A run whose folder is removed, moved or emptied, before any one of its file operations, stops and leaves another run's files alone. After a power cut, each snapshot that the history lists is all there, and a remnant is whole or missing.
+
+## Changing the program
+NOTES.md has the rules that a change has to keep. To check one, run `stet prove --thorough`, and then `stet test --thorough --scripts`.
+
+In src/, `main` lists a run's steps, `options` reads the command line, and `setup` makes the stars and the tide. `evolution` moves the stars, `survey` measures them at each snapshot, and `place` finds the cluster among them. `report` words the results, and `results` saves them. Each module's tests are beside it, and those of the whole command are in main.tests and command/.
