@@ -64,6 +64,9 @@ type Snapshots = Int where it >= 0, "can't be negative"
 type Accuracy = F64 where it >= 1e-6 and it.is_finite(), "has to be finite and at least 1e-6"
 
 pub fn Options.read() -> Options {
+  // The remnant can't pass for a result.
+  claim if succeeds { not results.has_result_name(result.remnant?.text() else "") }
+
   options = cli.read<Options>("cluster") catch e {
     // A count that doesn't fit in an Int never reaches Count's rule, so this gives it the limits.
     if "{e}".starts_with("--stars is out of range") {
